@@ -1,0 +1,71 @@
+// A listing as it was written. Each declaration has its full name, such as `geo.Circle`, but the
+// names that it mentions haven't been looked up. `at` is always a byte offset in the listing.
+import ./types { Type }
+
+pub data Listing {
+  functions: List<Function> = [],
+  types: List<TypeDeclaration> = [],
+  aliases: List<Alias> = [],
+  exports: List<Export> = [],
+  wildcards: List<Wildcard> = [],
+}
+
+pub data Parameter {
+  label: Text?,  // none if it can only be passed by position
+  type: Type,
+  default: Text?,
+}
+
+// What a method asks of implementers. A function outside a type is always `provided`.
+pub type Role = required | provided | final
+
+pub data Function {
+  scope: Text,  // the module or the type that declares it
+  name: Text,
+  parameters: List<Parameter>,
+  returns: Type?,
+  role: Role,
+  at: Size,
+}
+
+pub data TypeDeclaration {
+  name: Text,
+  is_open: Bool,
+  parents: List<Text>,
+  methods: List<Function>,
+  at: Size,
+}
+
+pub data Alias { name: Text, target: Type, at: Size }
+pub data Export { name: Text, target: Text, at: Size }
+
+// Re-exports everything in the module `source` from the module `into`.
+pub data Wildcard { into: Text, source: Text, at: Size }
+
+// Why a listing is refused.
+pub data Mistake { at: Size, message: Text }
+
+// The top level is the scope "".
+pub fn qualified(scope: Str, name: Str) -> Text {
+  if scope.is_empty() { name } else { "{scope}.{name}" }
+}
+
+pub fn scope_of(full_name: Str) -> Str {
+  (scope, name) = full_name.cut_last('.')
+  if name is none { "" } else { scope }
+}
+
+pub fn short_name(full_name: Str) -> Str { full_name.cut_last('.').1 else full_name }
+
+pub fn Function.full_name(self) -> Text { qualified(@scope, @name) }
+
+pub fn Parameter.spelling(self) -> Text {
+  default = if @default is some(value) { " = {value}" } else { "" }
+  "{@label else "_"}: {@type.spelling()}{default}"
+}
+
+// Returns what follows the name in a declaration, such as `(by: Float) -> Shape`.
+pub fn Function.signature(self) -> Text {
+  returns = if @returns is some(returned) { " -> {returned.spelling()}" } else { "" }
+  "({@parameters.map(parameter => parameter.spelling()).join(", ")}){returns}"
+}
