@@ -3,6 +3,7 @@
 import ./types { Type }
 
 pub data Listing {
+  modules: Set<Text> = Set(),
   functions: List<Function> = [],
   types: List<TypeDeclaration> = [],
   aliases: List<Alias> = [],

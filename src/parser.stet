@@ -16,7 +16,10 @@ fn parse_declarations(edit input: Scanner) -> Listing {
   while input.skip_to_token() is not none {
     at = input.offset()
     match eat_name(edit input) {
-      "module" => scope = parse_path(edit input, "a module's name")
+      "module" => {
+        scope = parse_path(edit input, "a module's name")
+        listing.modules.add(scope)
+      }
       "fn" => listing.functions.push(parse_function(edit input, scope, :provided, at))
       "type" => listing.types.push(parse_declared_type(edit input, scope, false, at))
       "open" => {

@@ -6,6 +6,11 @@ pub type Type =
   | optional(Type)
   | none_literal  // the type of the argument `none`, which no listing can spell
 
+// Every type that isn't optional converts to this one.
+pub const any_type = "Any"
+
+pub const built_in_types: List<Text> = [any_type, "Bool", "Float", "Int", "Text"]
+
 // The notation's limit on lists inside lists. The search for calls tries each level both with and
 // without a `?`, so its work doubles with every level.
 pub const max_list_depth = 8
