@@ -28,3 +28,30 @@ pub fn Type.spelling(self) -> Text {
     :none_literal => "none"
   }
 }
+
+// Returns the name inside the brackets and question marks, or none for the type of `none`.
+pub fn Type.core(self) -> Text? {
+  match self {
+    :named(name) => name
+    :list(inner) | :optional(inner) => inner.core()
+    :none_literal => none
+  }
+}
+
+// Puts another type in the place of the core.
+pub fn Type.with_core(self, core: Type) -> Type {
+  match self {
+    :named(_) => copy core
+    :list(item) => :list(item.with_core(core))
+    :optional(inner) => inner.with_core(core).or_none()
+    :none_literal => self
+  }
+}
+
+pub fn Type.list_depth(self) -> Int {
+  match self {
+    :named(_) | :none_literal => 0
+    :list(item) => 1 + item.list_depth()
+    :optional(inner) => inner.list_depth()
+  }
+}

@@ -1,0 +1,139 @@
+// What each type name in a listing means, and which types convert to which.
+import graph
+import ./listing { Alias, Listing, Mistake, TypeDeclaration, scope_of }
+import ./names { Names }
+import ./types { Type, any_type, built_in_types, max_list_depth }
+
+pub data DeclaredType {
+  is_open: Bool,
+  parents: List<Text>,
+  ancestors: Set<Text>,  // includes the type itself, and Any
+}
+
+// A type is *expanded* if it names only declared types, and no alias or re-export.
+pub type Hierarchy {
+  pub readonly meanings: Map<Text, Type>,          // every type name, expanded
+  pub readonly declared: Map<Text, DeclaredType>,  // each type comes after its parents
+}
+
+pub fn Hierarchy.of(listing: Listing, names: Names) -> Hierarchy {
+  var hierarchy = Hierarchy { meanings: Map(), declared: Map() }
+  var by_origin = Map<Text, Type>()
+  for name in built_in_types + listing.types.map(each => each.name) {
+    by_origin[name] = :named(name)
+  }
+
+  expand_aliases(edit by_origin, listing.aliases, names)
+  for name, origin in names.types { hierarchy.meanings[name] = by_origin[origin] }
+
+  for name in built_in_types {
+    ancestors = Set.of([name, any_type])
+    hierarchy.declared[name] = DeclaredType { is_open: false, parents: [], ancestors }
+  }
+
+  hierarchy.declare(listing.types, names)
+  hierarchy
+}
+
+// Returns none if the type mentions a name that this listing doesn't have.
+pub fn Hierarchy.expand(self, written: Type) -> Type? {
+  core = written.core() else return written
+  written.with_core(try @meanings.get(core))
+}
+
+pub fn Hierarchy.knows(self, written: Type) -> Bool { @expand(written) is not none }
+
+// Whether a value of one type may be used where the other is expected.
+pub fn Hierarchy.converts(self, given: Type, wanted: Type) -> Bool {
+  @expand(given) is some(sub) and @expand(wanted) is some(super) and @is_subtype(sub, super)
+}
+
+pub fn Hierarchy.is_same(self, a: Type, b: Type) -> Bool {
+  @expand(a) is some(expanded) and @expand(b) == expanded
+}
+
+// Returns the declared type that a name stands for, or none if it's a list, optional or unknown.
+pub fn Hierarchy.declared_name(self, name: Str) -> Text? {
+  :named(declared) = try @meanings.get(name) else return none
+  declared
+}
+
+// Whether code outside the library may inherit from the type of this name.
+pub fn Hierarchy.is_open(self, name: Str) -> Bool {
+  @declared_name(name) is some(declared) and @declared[declared].is_open
+}
+
+fn Hierarchy.is_subtype(self, sub: Type, super: Type) -> Bool {
+  match sub {
+    :none_literal => super is :optional(_)
+    :optional(inner) => super is :optional(wanted) and @is_subtype(inner, wanted)
+    _ if super is :optional(wanted) => @is_subtype(sub, wanted)
+    :named(name) => super is :named(wanted) and @declared[name].ancestors.has(wanted)
+    :list(item) => match super {
+      :list(wanted) => @is_subtype(item, wanted)
+      else => super is :named(wanted) and wanted == any_type
+    }
+  }
+}
+
+fn expand_aliases(edit by_origin: Map<Text, Type>, aliases: [Alias], names: Names) {
+  targets = aliases.map(alias => names.qualify(alias.target, scope_of(alias.name), alias.at))
+  origins = targets.map(target => names.types[target.core() else panic("a listing names a type")])
+  places = aliases.map(alias => (alias.name, alias.at))
+  for index in in_dependency_order(places, origins.map(origin => [origin]), "is an alias of") {
+    expanded = targets[index].with_core(by_origin[origins[index]])
+    if expanded.list_depth() > max_list_depth {
+      message = "lists are nested more than {max_list_depth} deep"
+      fail Mistake { at: aliases[index].at, message }
+    }
+
+    by_origin[aliases[index].name] = expanded
+  }
+}
+
+fn Hierarchy.declare(edit self, declarations: [TypeDeclaration], names: Names) {
+  parents = declarations.map(declaration => @parents_of(declaration, names))
+  places = declarations.map(declaration => (declaration.name, declaration.at))
+  for index in in_dependency_order(places, parents, "inherits from") {
+    declaration = declarations[index]
+    var ancestors = Set.of([declaration.name, any_type])
+    for parent in parents[index] { ancestors.add_all(@declared[parent].ancestors) }
+
+    @declared[declaration.name] = DeclaredType {
+      is_open: declaration.is_open,
+      parents: parents[index],
+      ancestors,
+    }
+  }
+}
+
+fn Hierarchy.parents_of(self, declaration: TypeDeclaration, names: Names) -> List<Text> {
+  var parents = List<Text>()
+  for name in declaration.parents {
+    written = names.qualify(:named(name), scope_of(declaration.name), declaration.at)
+    some(:named(parent)) = @expand(written) else {
+      message = "{name} is a list or an optional, so it can't be inherited from"
+      fail Mistake { at: declaration.at, message }
+    }
+
+    _ = parents.push_unique(parent)
+  }
+
+  parents
+}
+
+// Returns the indexes of the declarations, each after those that it needs, or refuses a cycle.
+fn in_dependency_order(places: [(Text, Size)], needs: [List<Text>], verb: Str) -> List<Int> {
+  var index_of = Map<Text, Int>()
+  for index, (name, _) in places { index_of[name] = index }
+
+  dependencies =
+    graph.Graph.of_lists(needs.map(each => each.filter_map(name => index_of.get(name))))
+  order = dependencies.reverse_toposort() catch cycle {
+    path = cycle.nodes.map(node => places[node].0)
+    message = "{path[0]} {verb} itself: {path.join(" -> ")} -> {path[0]}"
+    fail Mistake { at: places[cycle.nodes[0]].1, message }
+  }
+
+  order.map(node => Int(node))
+}
