@@ -1,8 +1,7 @@
 import cli
 import io
 import scan
-import ./listing { Listing }
-import ./parser
+import ./api { Api }
 
 // Compares two listings of a library's public interface, and says which changes break callers,
 // which break implementers and which are harmless.
@@ -17,9 +16,9 @@ data BadInput { message: Text }
 
 const exit_bad_input: u8 = 2
 
-fn load(file: cli.File) -> Listing {
+fn load(file: cli.File) -> Api {
   text = io.read_text(file.path()) catch e { fail BadInput { message: e.unquoted() } }
-  parser.parse(text) catch mistake {
+  Api.read(text) catch mistake {
     place = scan.position(text, mistake.at)
     fail BadInput { message: "{file.text()}:{place.line}:{place.column}: {mistake.message}" }
   }

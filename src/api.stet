@@ -1,0 +1,153 @@
+// A listing with every name looked up: all that code outside the library can reach.
+import ./hierarchy { Hierarchy }
+import ./listing { Function, Mistake, TypeDeclaration, qualified, scope_of }
+import ./names { Names }
+import ./parser
+import ./types { Type }
+
+// A function by one of its public names, or a method by one of its type's names.
+pub data Callee { receiver: Text? = none, name: Text }
+
+// Shared, since every subtype has its ancestors' methods.
+type Overloads = Frozen<List<Function>>
+
+// The types in its functions have full names, but still mention aliases, as the listing did.
+pub type Api {
+  pub readonly types: Hierarchy,
+  pub readonly type_origins: Map<Text, Text>,
+  functions: Map<Text, Overloads> = Map(),
+  methods: Map<Text, Map<Text, Overloads>> = Map(),  // by declared type, including inherited ones
+}
+
+pub fn Api.read(text: Str) -> Api {
+  listing = parser.parse(text)
+  names = Names.of(listing)
+  var api = Api { types: Hierarchy.of(listing, names), type_origins: names.types }
+  functions = listing.functions.map(function => with_full_names(function, function.scope, names))
+  refuse_duplicates(functions, api.types)
+  declared = functions.group_by(function => function.full_name())
+  for name, origins in names.functions {
+    api.functions[name] = Frozen.of(origins.sorted().flat_map(origin => declared[origin]))
+  }
+
+  var declarations = Map<Text, read TypeDeclaration>()
+  for declaration in listing.types { declarations[declaration.name] = declaration }
+
+  for name, _ in copy api.types.declared {
+    api.methods[name] = match declarations.get(name) {
+      some(declaration) => api.methods_of(declaration, names)
+      none => Map()  // It's built in.
+    }
+  }
+
+  api
+}
+
+// Returns an empty list if there's no such function or method.
+pub fn Api.overloads(self, callee: Callee) -> [Function] {
+  from self
+
+  receiver = callee.receiver else return @functions.get(callee.name)?.value else []
+  declared = @types.declared_name(receiver) else return []
+  @methods[declared].get(callee.name)?.value else []
+}
+
+pub fn Api.function_names(self) -> List<Text> { @functions.keys() }
+
+pub fn Api.method_names(self, receiver: Str) -> List<Text> {
+  declared = @types.declared_name(receiver) else return []
+  @methods[declared].keys()
+}
+
+pub fn Callee.full_name(self) -> Text { qualified(@receiver else "", @name) }
+
+// Overloads are told apart by this, and a method overrides one for which it's the same. It's none
+// if the function comes from another listing, and mentions a type that isn't in this one.
+pub fn parameter_types(function: Function, types: Hierarchy) -> List<Type>? {
+  var expanded = List<Type>()
+  for parameter in function.parameters { expanded.push(try types.expand(parameter.type)) }
+  expanded
+}
+
+fn with_full_names(function: Function, module: Str, names: Names) -> Function {
+  var resolved = copy function
+  for edit parameter in resolved.parameters {
+    parameter.type = names.qualify(parameter.type, module, function.at)
+  }
+
+  if function.returns is some(returned) {
+    resolved.returns = names.qualify(returned, module, function.at)
+  }
+
+  resolved
+}
+
+fn refuse_duplicates(functions: [Function], types: Hierarchy) {
+  var seen = Set<(Text, List<Type>?)>()
+  for function in functions {
+    key = (function.full_name(), parameter_types(function, types))
+    if seen.has(key) {
+      message = "{function.full_name()} is declared twice with the same parameter types"
+      fail Mistake { at: function.at, message }
+    }
+
+    seen.add(key)
+  }
+}
+
+// The methods of the type's parents have to be known already.
+fn Api.methods_of(self, declaration: TypeDeclaration, names: Names) -> Map<Text, Overloads> {
+  module = scope_of(declaration.name)
+  own = declaration.methods.map(method => with_full_names(method, module, names))
+  refuse_duplicates(own, @types)
+  var methods = Map<Text, Overloads>()
+  var sources = Map<Text, List<Overloads>>()
+  for name, overloads in own.group_by(method => method.name) {
+    sources[name] = [Frozen.of(overloads)]
+  }
+
+  for parent in @types.declared[declaration.name].parents {
+    for name, overloads in @methods[parent] { sources.get_or_insert(name, []).push(overloads) }
+  }
+
+  for name, each in sources {
+    if each is [only] {
+      methods[name] = only
+      continue
+    }
+
+    all = each.flat_map(overloads => overloads.value)
+    rivals = all.group_by(method => parameter_types(method, @types)).values()
+    methods[name] = Frozen.of(rivals.map(group => @prevailing(group, declaration)))
+  }
+
+  methods
+}
+
+// Chooses among a type's own and inherited methods that have the same name and parameter types.
+fn Api.prevailing(self, rivals: [Function], heir: TypeDeclaration) -> Function {
+  nearest = rivals.filter(method => not rivals.any(other => @overrides(other, method)))
+
+  // A method with a body meets another parent's requirement, and a final one stays final.
+  chosen = nearest.max_by(method => (Int(method.role), method.scope[..]))
+    else panic("inheritance has no cycles")
+  if nearest.first_where(other => not @is_alike(other, chosen)) is some(other) {
+    message = "{heir.name} inherits {chosen.name} from both {other.scope} and {chosen.scope}, "
+      + "which differ, so it has to list its own"
+    fail Mistake { at: heir.at, message }
+  }
+
+  chosen
+}
+
+fn Api.overrides(self, method: Function, other: Function) -> Bool {
+  method.scope != other.scope and @types.declared[method.scope].ancestors.has(other.scope)
+}
+
+// Whether two methods with the same parameter types look the same to a caller.
+fn Api.is_alike(self, a: Function, b: Function) -> Bool {
+  a.returns.map(returned => @types.expand(returned))
+      == b.returns.map(returned => @types.expand(returned))
+    and a.parameters.map(each => (each.label, each.default))
+      == b.parameters.map(each => (each.label, each.default))
+}
