@@ -70,3 +70,12 @@ pub fn Function.signature(self) -> Text {
   returns = if @returns is some(returned) { " -> {returned.spelling()}" } else { "" }
   "({@parameters.map(parameter => parameter.spelling()).join(", ")}){returns}"
 }
+
+pub fn Function.position_of(self, label: Str) -> Int? {
+  @parameters.find_where(parameter => parameter.label is some(own) and own == label)
+}
+
+// Returns none if there's no such parameter, or it has no default.
+pub fn Function.default_of(self, label: Str) -> Text? {
+  @parameters[try @position_of(label)].default
+}
