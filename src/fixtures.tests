@@ -1,7 +1,11 @@
 // Helpers that the other tests share.
+import ./api { Api }
 import ./calls { Argument }
+import ./changes { Change }
 import ./parser
 import ./types { Type }
+import ./usage { Audience }
+import ./versions { Versions }
 
 // Reads a type in the listing notation, or `none`.
 pub fn spelled(text: Str) -> Type {
@@ -14,5 +18,18 @@ pub fn arguments_in(text: Str) -> List<Argument> {
   text.split(',').list().map(part => match part.trim().cut(':') {
     (label, some(written)) => Argument { label, type: spelled(written.trim()) }
     (written, none) => Argument { type: spelled(written) }
+  })
+}
+
+pub fn versions_of(old_text: Str, new_text: Str) -> Versions {
+  Versions.of(Api.read(old_text), Api.read(new_text))
+}
+
+// Returns a line for each change, which starts with whom it breaks.
+pub fn verdicts(changes: [Change]) -> List<Text> {
+  changes.map(change => {
+    broken = Audience.all.filter(each => not change.breaks_for(each).is_empty())
+    verdict = if broken.is_empty() { "harmless" } else { broken.map(each => each.name).join(", ") }
+    "[{verdict}] {change.description()}"
   })
 }

@@ -1,0 +1,48 @@
+import ./fixtures { verdicts, versions_of }
+
+fn found(old_text: Str, new_text: Str) -> List<Text> {
+  verdicts(type_changes(versions_of(old_text, new_text)))
+}
+
+test "removing a type or an alias breaks callers, and adding one doesn't" {
+  expect found("type A  alias B = Int", "type C")
+    == ["[callers] type A: removed", "[callers] type B: removed", "[harmless] type C: added"]
+}
+
+test "a type may move, if its old name is kept" {
+  kept = each("export b.T", "export b.*", "alias T = b.T")
+  expect found("module a  type T  type U: T", "module a  type U: T  {kept}  module b  type T") == [
+    "[harmless] type a.T: moved to b.T, and still reachable by this name",
+    "[harmless] type b.T: added",
+  ]
+}
+
+test "an alias has to stay interchangeable with its target" {
+  expect found("alias Id = Int", "alias Id = Text") == ["[callers] type Id: now stands for Text"]
+  expect found("alias Id = Int", "alias Id = Int?") == ["[callers] type Id: now stands for Int?"]
+  expect found("alias Id = Int", "type Id: Int")
+    == ["[callers] type Id: no longer the same type as Int"]
+  expect found("alias A = Int  alias B = A", "alias B = Int  alias A = B") == []
+}
+
+test "two aliases are compared even if their target is gone" {
+  expect found("type T  alias A = T  alias B = T", "type A  type B")
+    == ["[callers] type T: removed", "[callers] type B: no longer the same type as A"]
+}
+
+test "a lost ancestor is reported for the type that lost it" {
+  expect found("type A  type B: A  type C: B", "type A  type B  type C: B")
+    == ["[callers] type B: no longer inherits from A"]
+  expect found("type A  type B: A  type C: B", "type A  type C")
+    == ["[callers] type B: removed", "[callers] type C: no longer inherits from A"]
+}
+
+test "a type may become an alias, if it still converts to all that it did" {
+  expect found("type A", "alias A = Int") == ["[harmless] type A: now stands for Int"]
+  expect found("type A", "alias A = Int?") == ["[callers] type A: now stands for Int?"]
+}
+
+test "a type may be put between another and its parent" {
+  expect found("type A  type C: A", "type A  type B: A  type C: B")
+    == ["[harmless] type C: now inherits from B", "[harmless] type B: added"]
+}

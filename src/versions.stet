@@ -1,0 +1,29 @@
+// The two listings together, and what became of the old one's type names.
+import ./api { Api }
+import ./types { Type }
+
+pub type Versions { pub readonly old: Api, pub readonly new: Api, surviving_names: Map<Text, Text> }
+
+pub fn Versions.of(take old_api: Api, take new_api: Api) -> Versions {
+  var surviving_names = Map<Text, Text>()
+  for name in old_api.types.meanings.keys().sorted() {
+    declared = old_api.types.declared_name(name) else continue
+    is_first_choice = name == declared or not surviving_names.has(declared)
+    if is_first_choice and new_api.types.meanings.has(name) { surviving_names[declared] = name }
+  }
+
+  Versions { old: old_api, new: new_api, surviving_names }
+}
+
+// Returns a name that both listings have for one of the old declared types, its own if possible.
+pub fn Versions.surviving_name(self, declared: Str) -> Text? { @surviving_names.get(declared) }
+
+// Spells an old type with a name that the new listing still has, if there's a way to. The loss of
+// an alias is then one change, and not one for every function that mentioned it.
+pub fn Versions.respell(self, written: Type) -> Type {
+  if @new.types.knows(written) { return written }
+  expanded = @old.types.expand(written) else panic("the type comes from the old listing")
+  name =
+    @surviving_name(expanded.core() else panic("every listing knows `none`")) else return written
+  expanded.with_core(:named(name))
+}
