@@ -1,5 +1,5 @@
 // These tests run the real main on a simulated machine.
-import server/scenarios { CommandResult, run_command, write_file }
+import server/scenarios { CommandResult, run_command, start_command, write_file }
 
 fn with_listings(old_text: Str, new_text: Str, scene: fn()) {
   scenarios.run(main, autostart: false, () => {
@@ -18,5 +18,59 @@ test "a listing that can't be read is refused" with scenarios {
     expect run_command("old.api new.api") == refused("new.api:2:8: expected `:`")
     expect run_command("gone.api old.api") == refused("gone.api: no such file or folder")
     expect run_command("old.api").exit_code == 2
+  })
+}
+
+test "a break is shown with an example, and exits with 1" with scenarios {
+  with_listings(
+    "type A  type B: A  type C  type D",
+    "type A  type B  export m.D  module m  type D",
+    () => {
+      expect run_command("old.api new.api") == CommandResult {
+        exit_code: 1,
+        stdout: `
+          BREAKS CALLERS
+
+          type B: no longer inherits from A
+            This stops working, because B doesn't convert to A:
+              fn example(value: B) -> A { return value }
+
+          type C: removed
+            This stops working, because there's no type named C:
+              fn example(value: C) {}
+
+          HARMLESS
+
+          type D: moved to m.D, and still reachable by this name
+
+          3 changes: 2 break callers, 0 break implementers, 1 is harmless.
+
+          `,
+      }
+    },
+  )
+}
+
+test "harmless changes, or none, exit with 0" with scenarios {
+  with_listings("type A", "type A  type B", () => {
+    expect run_command("old.api old.api") == CommandResult { stdout: "No changes.\n" }
+    expect run_command("old.api new.api") == CommandResult {
+      stdout: `
+        HARMLESS
+
+        type B: added
+
+        1 change: 0 break callers, 0 break implementers, 1 is harmless.
+
+        `,
+    }
+  })
+}
+
+test "a report that's lost exits with 3" with scenarios {
+  with_listings("", "", () => {
+    process = start_command("old.api new.api")
+    process.close_output()
+    expect process.wait_for_exit(1m) == 3
   })
 }
