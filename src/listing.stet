@@ -79,3 +79,8 @@ pub fn Function.position_of(self, label: Str) -> Int? {
 pub fn Function.default_of(self, label: Str) -> Text? {
   @parameters[try @position_of(label)].default
 }
+
+// A parameter with no label goes by its number, counted from 1.
+pub fn Function.parameter_name(self, position: Int) -> Text {
+  @parameters[position].label else "{position + 1}"
+}
