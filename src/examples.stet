@@ -1,5 +1,8 @@
 // Writes out a break for a reader: the code, and why it stops working.
-import ./usage { Code, Problem }
+import ./calls { Mismatch }
+import ./listing { Function, short_name }
+import ./types { Type }
+import ./usage { Call, Code, Problem }
 
 pub fn example_lines(code: Code) -> List<Text> {
   match code {
@@ -7,7 +10,51 @@ pub fn example_lines(code: Code) -> List<Text> {
     :conversion(given, wanted) => {
       ["fn example(value: {given.spelling()}) -> {wanted.spelling()} \{ return value }"]
     }
+    :call(call) => call_lines(call)
   }
+}
+
+fn call_lines(call: Call) -> List<Text> {
+  // No variable may hide the function, or the module that it's in.
+  var variables = Variables { taken: Set.of([copy call.callee.name.cut('.').0]) }
+  callee = match call.callee.receiver {
+    some(receiver) => "{variables.declare(:named(receiver))}.{call.callee.name}"
+    none => call.callee.name
+  }
+
+  var arguments = List<Text>()
+  for argument in call.arguments {
+    value = variables.declare(argument.type)
+    arguments.push(if argument.label is some(label) { "{label}: {value}" } else { value })
+  }
+
+  (returns, keyword) = match call.result {
+    some(result) => (" -> {result.spelling()}", "return ")
+    none => ("", "")
+  }
+
+  [
+    "fn example({variables.declarations.join(", ")}){returns} \{",
+    "  {keyword}{callee}({arguments.join(", ")})",
+    "}",
+  ]
+}
+
+type Variables { taken: Set<Text>, declarations: List<Text> = [] }
+
+// Returns a value of this type: a new variable that's named after it, or `none`.
+fn Variables.declare(edit self, declared: Type) -> Text {
+  core = declared.core() else return "none"
+  stem = short_name(core).lower_ascii()
+  var name = copy stem, number = 1
+  while @taken.has(name) or name == "none" {
+    number += 1
+    name = "{stem}{number}"
+  }
+
+  @taken.add(name)
+  @declarations.push("{name}: {declared.spelling()}")
+  name
 }
 
 // Completes "This stops working, because".
@@ -15,5 +62,34 @@ pub fn reason(problem: Problem) -> Text {
   match problem {
     :unknown_type(name) => "there's no type named {name}"
     :no_conversion(given, wanted) => "{given.spelling()} doesn't convert to {wanted.spelling()}"
+    :unknown_function(callee) => match callee.receiver {
+      some(receiver) => "{receiver} has no method named {callee.name}"
+      none => "there's no function named {callee.name}"
+    }
+    :refused(function, mismatch) => mismatch_reason(function, mismatch)
+    :no_overload => "no overload takes these arguments"
+    :ambiguous(rivals) => "it's ambiguous between {rivals.map(overload).join(" and ")}"
+    :wrong_result(target, _) => {
+      "{overload(target)} returns {target.returns?.spelling() else "nothing"}"
+    }
+    :other_default(_, label, was, now) => "it still compiles, but {label} is {now} and not {was}"
+    :other_parameter(target, position, was) => {
+      "it still compiles, but the value for parameter {was} goes to {target.parameter_name(position)}"
+    }
   }
 }
+
+fn mismatch_reason(function: Function, mismatch: Mismatch) -> Text {
+  match mismatch {
+    :too_many => "it has too many arguments"
+    :unknown_label(label) => "there's no parameter named {label}"
+    :given_twice(position) => "parameter {function.parameter_name(position)} gets two values"
+    :left_out(position) => "parameter {function.parameter_name(position)} gets no value"
+    :wrong_type(position) => {
+      wanted = function.parameters[position].type
+      "parameter {function.parameter_name(position)} takes only {wanted.spelling()}"
+    }
+  }
+}
+
+fn overload(function: Function) -> Text { "{function.full_name()}{function.parameter_list()}" }

@@ -84,3 +84,8 @@ pub fn Function.default_of(self, label: Str) -> Text? {
 pub fn Function.parameter_name(self, position: Int) -> Text {
   @parameters[position].label else "{position + 1}"
 }
+
+// Tells an overload from the others of its name, as in `(Shape, Int?)`.
+pub fn Function.parameter_list(self) -> Text {
+  "({@parameters.map(parameter => parameter.type.spelling()).join(", ")})"
+}

@@ -1,14 +1,30 @@
 // Code that uses a library, and whether it works with a listing. The rest of the program only
 // proposes such code. This module alone decides whether it breaks.
-import ./api { Api }
+import ./api { Api, Callee }
+import ./calls { Argument, Mismatch, mismatch, resolve }
+import ./listing { Function }
 import ./types { Type }
 
 // Names in code are looked up afresh in each listing.
 pub type Code =
   | mention(Text)                          // declares a variable of this type
   | conversion(given: Type, wanted: Type)  // uses a value of one type as another
+  | call(Call)
 
-pub type Problem = unknown_type(Text) | no_conversion(given: Type, wanted: Type)
+// If it has a `result`, the code uses what's returned as a value of that type.
+pub data Call { callee: Callee, arguments: List<Argument>, result: Type? = none }
+
+pub type Problem =
+  | unknown_type(Text)
+  | no_conversion(given: Type, wanted: Type)
+  | unknown_function(Callee)
+  | refused(Function, Mismatch)  // by the only overload
+  | no_overload
+  | ambiguous(List<Function>)
+  | wrong_result(target: Function, wanted: Type)
+  // With these two the call still compiles, but means something else.
+  | other_default(target: Function, label: Text, was: Text, now: Text)
+  | other_parameter(target: Function, position: Int, was: Text)
 
 pub type Audience = callers | implementers
 
@@ -17,14 +33,39 @@ pub type Break { pub readonly example: Code, pub readonly problem: Problem }
 
 pub fn Break.audience(self) -> Audience {
   match @example {
-    :mention(_) | :conversion(_, _) => :callers
+    :mention(_) | :conversion(_, _) | :call(_) => :callers
   }
 }
 
 // Returns what goes wrong with code that worked with the old listing, once it has the new one.
 pub fn breaks_in(code: Code, old_api: Api, new_api: Api) -> List<Break> {
+  // Every example works with the old listing, and code that stops compiling is always a break.
+  claim if result.size > 0 { problems(code, old_api).size == 0 }
+  claim if problems(code, old_api).size == 0 and problems(code, new_api).size > 0 {
+    result.size > 0
+  }
+
+  // An example that still compiles is a call whose meaning has changed.
+  claim every found in result {
+    found.example == code
+      and (problems(code, new_api).has(found.problem)
+        or found.problem is :other_default(..) | :other_parameter(..))
+  }
+
   if not problems(code, old_api).is_empty() { return [] }
-  problems(code, new_api).map(problem => Break { example: code, problem })
+  var found = problems(code, new_api)
+  if found.is_empty() and code is :call(call) {
+    if drift(call, call.target(old_api), call.target(new_api)) is some(problem) {
+      found.push(problem)
+    }
+  }
+
+  found.map(problem => Break { example: code, problem })
+}
+
+// No code is broken by a listing that hasn't changed.
+pub proof fn nothing_breaks_by_itself(code: Code, api: Api) {
+  claim breaks_in(code, api, api).size == 0
 }
 
 // Returns the reasons that the code doesn't compile.
@@ -38,7 +79,59 @@ pub fn problems(code: Code, api: Api) -> List<Problem> {
     :conversion(given, wanted) => {
       if api.types.converts(given, wanted) { [] } else { [:no_conversion(given, wanted)] }
     }
+    :call(call) => if call.problem(api) is some(problem) { [problem] } else { [] }
   }
+}
+
+fn Call.problem(self, api: Api) -> Problem? {
+  overloads = api.overloads(@callee)
+  match resolve(overloads, @arguments, api.types) {
+    :no_target => match overloads {
+      [] => :unknown_function(@callee)
+      [only] => :refused(only, mismatch(only, @arguments, api.types) else panic("it's no target"))
+      else => :no_overload
+    }
+    :ambiguous(rivals) => :ambiguous(rivals.map(index => overloads[index]))
+    :target(index) => {
+      wanted = try @result
+      if overloads[index].returns is some(returned) and api.types.converts(returned, wanted) {
+        return none
+      }
+
+      :wrong_result(overloads[index], wanted)
+    }
+  }
+}
+
+fn Call.target(self, api: Api) -> Function {
+  overloads = api.overloads(@callee)
+  :target(index) = resolve(overloads, @arguments, api.types) else panic("the call compiles")
+  overloads[index]
+}
+
+// Looks for a parameter that both targets have, but that no longer gets the same value.
+fn drift(call: Call, was: Function, now: Function) -> Problem? {
+  claim if was == now { result is none }
+  claim if result is some(problem) { problem is :other_default(..) | :other_parameter(..) }
+
+  positional = call.arguments.count(argument => argument.label is none)
+  for parameter in was.parameters {
+    label = parameter.label else continue
+    (some(old_position), some(new_position)) =
+      (was.position_of(label), now.position_of(label)) else continue
+    position = min(old_position, new_position)
+    if position < positional {
+      if old_position == new_position { continue }
+      return :other_parameter(now, position, was.parameter_name(position))
+    }
+
+    if call.arguments.any(argument => argument.label == parameter.label) { continue }
+    if (was.default_of(label), now.default_of(label)) is (some(a), some(b)) and a != b {
+      return :other_default(now, label, a, b)
+    }
+  }
+
+  none
 }
 
 // Returns the types that the code spells out.
@@ -46,5 +139,12 @@ fn Code.types(self) -> List<Type> {
   match self {
     :mention(name) => [:named(name)]
     :conversion(given, wanted) => [given, wanted]
+    :call(call) => {
+      var spelled = List<Type>()
+      if call.callee.receiver is some(receiver) { spelled.push(:named(receiver)) }
+      for argument in call.arguments { spelled.push(argument.type) }
+      if call.result is some(result) { spelled.push(result) }
+      spelled
+    }
   }
 }
