@@ -1,6 +1,9 @@
 // The two listings together, and what became of the old one's type names.
 import ./api { Api }
+import ./hierarchy { Hierarchy }
 import ./types { Type }
+
+pub type Side = old | new
 
 pub type Versions { pub readonly old: Api, pub readonly new: Api, surviving_names: Map<Text, Text> }
 
@@ -13,6 +16,13 @@ pub fn Versions.of(take old_api: Api, take new_api: Api) -> Versions {
   }
 
   Versions { old: old_api, new: new_api, surviving_names }
+}
+
+pub fn Versions.types(self, side: Side) -> read Hierarchy {
+  match side {
+    :old => @old.types
+    :new => @new.types
+  }
 }
 
 // Returns a name that both listings have for one of the old declared types, its own if possible.
