@@ -3,12 +3,14 @@ import ./types { Type }
 import ./usage { Audience, Break }
 
 // What happened to one type, or to one overload. It's harmless if it has no breaks.
-pub data Change { subject: Subject, name: Text, details: List<Detail>, breaks: List<Break> = [] }
-
-pub table Subject | keyword: Str {
-  type            | "type"
-  function        | "fn"
+pub data Change {
+  subject: Subject,
+  names: List<Text>,  // every name that leads to it, with the main one first
+  details: List<Detail>,
+  breaks: List<Break> = [],
 }
+
+pub type Subject = type | function(parameter_list: Text)
 
 pub type Detail =
   | added
@@ -18,6 +20,10 @@ pub type Detail =
   | split_from(Type)
   | lost_ancestor(Text)
   | gained_parent(Text)
+  | overload_added
+  | overload_removed
+  | altered(description: Text)
+  | types_changed
 
 pub fn Change.is_harmless(self) -> Bool { @breaks.is_empty() }
 
@@ -26,7 +32,19 @@ pub fn Change.breaks_for(self, audience: Audience) -> List<Break> {
 }
 
 pub fn Change.description(self) -> Text {
-  "{@subject.keyword} {@name}: {@details.map(detail => detail.description()).join("; ")}"
+  title = match @subject {
+    :type => "type {@names[0]}"
+    :function(parameter_list) => "fn {@names[0]}{parameter_list}"
+  }
+
+  also = match @names {
+    [_] => ""
+    [_, a] => " (also {a})"
+    [_, a, b] => " (also {a} and {b})"
+    else => " (also {@names[1]}, {@names[2]} and {@names.size - 3} more)"
+  }
+
+  "{title}{also}: {@details.map(detail => detail.description()).join("; ")}"
 }
 
 fn Detail.description(self) -> Text {
@@ -38,5 +56,9 @@ fn Detail.description(self) -> Text {
     :split_from(target) => "no longer the same type as {target.spelling()}"
     :lost_ancestor(ancestor) => "no longer inherits from {ancestor}"
     :gained_parent(parent) => "now inherits from {parent}"
+    :overload_added => "overload added"
+    :overload_removed => "overload removed"
+    :altered(description) => description
+    :types_changed => "unchanged, but the types that it takes are related differently"
   }
 }

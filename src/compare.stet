@@ -1,25 +1,32 @@
 // Finds every change between two listings.
 import ./changes { Change }
+import ./function_changes { function_changes }
 import ./type_changes { type_changes }
 import ./versions { Versions }
 
 // The changes are sorted by name.
 pub fn compare(versions: Versions) -> List<Change> {
   var changes = without_destinations(type_changes(versions))
-  changes.sort_by(change => change.name[..])
+  changes.append(without_destinations(function_changes(versions)))
+  changes.sort_by(change => change.names[0][..])
   changes
 }
 
 // The place that something moved to isn't worth a line of its own.
 fn without_destinations(take changes: List<Change>) -> List<Change> {
-  var destinations = Set<(Str, Text)>()
+  var destinations = Set<Text>()
   for change in changes {
     for detail in change.details {
-      if detail is :moved(to) { destinations.add((change.subject.keyword, to)) }
+      if detail is :moved(to) { destinations.add(to) }
     }
   }
 
-  changes.filter(change => {
-    not (change.details == [:added] and destinations.has((change.subject.keyword, change.name)))
-  })
+  for edit change in changes {
+    if change.is_harmless() and change.details == [:added] {
+      change.names.retain(name => not destinations.has(name))
+    }
+  }
+
+  changes.retain(change => not change.names.is_empty())
+  changes
 }

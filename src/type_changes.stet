@@ -29,7 +29,7 @@ pub fn type_changes(versions: Versions) -> List<Change> {
 // Makes a change, with a break for each piece of code that it really stops.
 fn change(name: Str, detail: Detail, attempts: [Code], versions: Versions) -> Change {
   breaks = attempts.flat_map(code => breaks_in(code, versions.old, versions.new))
-  Change { subject: :type, name, details: [detail], breaks }
+  Change { subject: :type, names: [name], details: [detail], breaks }
 }
 
 // An alias or a re-export has to stay interchangeable with what it stood for.

@@ -26,6 +26,15 @@ pub type Problem =
   | other_default(target: Function, label: Text, was: Text, now: Text)
   | other_parameter(target: Function, position: Int, was: Text)
 
+// Returns the new overloads that the code runs into.
+pub fn Problem.contenders(self) -> List<Function> {
+  match self {
+    :ambiguous(rivals) => rivals
+    :wrong_result(target, _) | :other_default(target, ..) | :other_parameter(target, ..) => [target]
+    :unknown_type(_) | :no_conversion(..) | :unknown_function(_) | :refused(..) | :no_overload => []
+  }
+}
+
 pub type Audience = callers | implementers
 
 // Only `breaks_in` makes one, so there's no break without an example.
@@ -70,6 +79,10 @@ pub proof fn nothing_breaks_by_itself(code: Code, api: Api) {
 
 // Returns the reasons that the code doesn't compile.
 pub fn problems(code: Code, api: Api) -> List<Problem> {
+  if code is :call(call) and api.overloads(call.callee).is_empty() {
+    return [:unknown_function(call.callee)]
+  }
+
   if code.types().first_where(each => not api.types.knows(each)) is some(unknown) {
     return [:unknown_type(unknown.core() else panic("every listing knows `none`"))]
   }
@@ -87,7 +100,6 @@ fn Call.problem(self, api: Api) -> Problem? {
   overloads = api.overloads(@callee)
   match resolve(overloads, @arguments, api.types) {
     :no_target => match overloads {
-      [] => :unknown_function(@callee)
       [only] => :refused(only, mismatch(only, @arguments, api.types) else panic("it's no target"))
       else => :no_overload
     }

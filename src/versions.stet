@@ -1,6 +1,7 @@
 // The two listings together, and what became of the old one's type names.
 import ./api { Api }
 import ./hierarchy { Hierarchy }
+import ./listing { Function }
 import ./types { Type }
 
 pub type Side = old | new
@@ -36,4 +37,11 @@ pub fn Versions.respell(self, written: Type) -> Type {
   name =
     @surviving_name(expanded.core() else panic("every listing knows `none`")) else return written
   expanded.with_core(:named(name))
+}
+
+pub fn Versions.respell_function(self, function: Function) -> Function {
+  var respelled = copy function
+  for edit parameter in respelled.parameters { parameter.type = @respell(parameter.type) }
+  respelled.returns = function.returns.map(returned => @respell(returned))
+  respelled
 }

@@ -1,0 +1,179 @@
+// Changes to functions and methods. Each pair of overloads is one change, and each call that breaks
+// is put down to the change that caused it.
+import ./api { Callee }
+import ./calls { Argument, mismatch, resolve }
+import ./changes { Change, Detail }
+import ./listing { Function }
+import ./pairing { pair_overloads }
+import ./samples { Subtypes }
+import ./search { calls_to_try }
+import ./signatures { differences }
+import ./usage { Break, Call, breaks_in }
+import ./versions { Versions }
+
+pub fn function_changes(versions: Versions) -> List<Change> {
+  subtypes = Subtypes.of(versions)
+  callee_groups(versions).flat_map(callees => {
+    var family = Family.of(callees, versions)
+    family.try_calls(subtypes, versions)
+    family.changes()
+  })
+}
+
+// Gathers the names that lead to the same overloads in the old listing, and in the new one too.
+// A function that's re-exported, or a method that's inherited, is then compared only once.
+fn callee_groups(versions: Versions) -> List<List<Callee>> {
+  function_names = Set.of(versions.old.function_names() + versions.new.function_names())
+  var callees = function_names.map(name => Callee { name })
+  for receiver, _ in versions.old.types.meanings {
+    // The methods of a type that's added or removed go without saying.
+    if not versions.new.types.meanings.has(receiver) { continue }
+    names = Set.of(versions.old.method_names(receiver) + versions.new.method_names(receiver))
+    for name in names { callees.push(Callee { receiver, name }) }
+  }
+
+  callees
+    .group_by(
+      callee => (
+        versions.old.overloads(callee).map(function => function.at),
+        versions.new.overloads(callee).map(function => function.at),
+      )
+    )
+    .values()
+}
+
+// The old and new overloads of one name.
+type Family {
+  callees: List<Callee>,  // the first is the one to use in examples
+  olds: List<Function>,   // with their types respelled
+  news: List<Function>,
+  pairs: List<Pair>,
+}
+
+// `was` and `now` are indexes in a Family's overloads.
+data Pair { was: Int?, now: Int?, details: List<Detail> = [], breaks: List<Break> = [] }
+
+fn Family.of(callees: [Callee], versions: Versions) -> Family {
+  olds = versions.old.overloads(callees[0]).map(function => versions.respell_function(function))
+  news = copy versions.new.overloads(callees[0])
+  pairing = pair_overloads(olds, news, versions.new.types)
+  var pairs = List<Pair>()
+  for (was, now) in pairing.kept {
+    var details = List<Detail>()
+    if relocation(olds[was], news[now], callees[0], versions) is some(moved) { details.push(moved) }
+    for text in differences(olds[was], news[now], versions.new.types) {
+      details.push(:altered(text))
+    }
+
+    pairs.push(Pair { was, now, details })
+  }
+
+  for was in pairing.removed {
+    pairs.push(Pair {
+      was,
+      now: none,
+      details: [if news.is_empty() { :removed } else { :overload_removed }],
+    })
+  }
+
+  for now in pairing.added {
+    pairs.push(Pair {
+      was: none,
+      now,
+      details: [if olds.is_empty() { :added } else { :overload_added }],
+    })
+  }
+
+  // A name that one of them is declared by comes first.
+  declared = Set.of((olds + news).map(function => function.full_name()))
+  ordered = callees.sorted_by(callee => (not declared.has(callee.full_name()), callee.full_name()))
+  Family { callees: ordered, olds, news, pairs }
+}
+
+fn relocation(was: Function, now: Function, callee: Callee, versions: Versions) -> Detail? {
+  if was.full_name() == now.full_name() { return none }
+  if callee.receiver is none { return :moved(now.full_name()) }
+
+  // A method hasn't moved if its whole type has.
+  if versions.new.types.is_same(versions.respell(:named(was.scope)), :named(now.scope)) {
+    return none
+  }
+
+  :altered("now declared in {now.scope}")
+}
+
+fn Family.try_calls(edit self, subtypes: Subtypes, versions: Versions) {
+  for was in 0..@olds.size {
+    for arguments in calls_to_try(@olds[was], @olds, @news, subtypes, versions) {
+      if resolve(@olds, arguments, versions.old.types) != :target(was) { continue }
+
+      call = Call { callee: @callees[0], arguments }
+      var breaks = breaks_in(:call(call), versions.old, versions.new)
+      if @olds[was].returns is some(result) {
+        breaks.append(breaks_in(:call(Call { ..call, result }), versions.old, versions.new))
+      }
+
+      for found in breaks {
+        for index in @culprits(was, arguments, found, versions) { @pairs[index].record(found) }
+      }
+    }
+  }
+}
+
+// Returns the pairs that are to blame for a broken call, which used to go to the overload `was`.
+fn Family.culprits(
+  self,
+  was: Int,
+  arguments: [Argument],
+  found: Break,
+  versions: Versions,
+) -> List<Int> {
+  own = @pairs.find_where(pair => pair.was == was) else panic("every overload is in a pair")
+  if not (@pairs[own].now is some(now)
+      and mismatch(@news[now], arguments, versions.new.types) is none) {
+    return [own]
+  }
+
+  contenders = found.problem.contenders().map(function => @pair_with_new(function))
+  newcomers = contenders.filter(index => {
+    not (@pairs[index].was is some(before)
+      and mismatch(@olds[before], arguments, versions.old.types) is none)
+  })
+
+  if not newcomers.is_empty() { return newcomers }
+
+  // The same overloads take the call as before, so their ranks or their results have changed.
+  changed = Set.of([own] + contenders).filter(index => not @pairs[index].details.is_empty())
+  if changed.is_empty() { [own] } else { changed.keys() }
+}
+
+fn Family.pair_with_new(self, function: Function) -> Int {
+  @pairs.find_where(pair => pair.now is some(now) and @news[now].at == function.at)
+    else panic("every overload is in a pair")
+}
+
+// Keeps the first example of each problem.
+fn Pair.record(edit self, found: Break) {
+  is_known = @breaks.any(other => {
+    other.problem == found.problem
+      or (other.problem, found.problem) is (:ambiguous(_), :ambiguous(_))
+  })
+
+  if not is_known { @breaks.push(found) }
+}
+
+fn Family.changes(self) -> List<Change> {
+  @pairs.filter(pair => not pair.details.is_empty() or not pair.breaks.is_empty()).map(pair => {
+    function = match (pair.was, pair.now) {
+      (some(was), _) => @olds[was]
+      (none, now) => @news[now else panic("a pair has an overload")]
+    }
+
+    Change {
+      subject: :function(function.parameter_list()),
+      names: @callees.map(callee => callee.full_name()),
+      details: if pair.details.is_empty() { [:types_changed] } else { pair.details },
+      breaks: pair.breaks,
+    }
+  })
+}
