@@ -20,6 +20,8 @@ pub type Detail =
   | split_from(Type)
   | lost_ancestor(Text)
   | gained_parent(Text)
+  | opened
+  | closed
   | overload_added
   | overload_removed
   | altered(description: Text)
@@ -56,6 +58,8 @@ fn Detail.description(self) -> Text {
     :split_from(target) => "no longer the same type as {target.spelling()}"
     :lost_ancestor(ancestor) => "no longer inherits from {ancestor}"
     :gained_parent(parent) => "now inherits from {parent}"
+    :opened => "now open to implementers"
+    :closed => "no longer open to implementers"
     :overload_added => "overload added"
     :overload_removed => "overload removed"
     :altered(description) => description

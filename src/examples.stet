@@ -11,7 +11,22 @@ pub fn example_lines(code: Code) -> List<Text> {
       ["fn example(value: {given.spelling()}) -> {wanted.spelling()} \{ return value }"]
     }
     :call(call) => call_lines(call)
+    :heir(parent) => heir_lines(parent, [])
+    :implementation(implementation) => heir_lines(implementation.parent, implementation.methods)
   }
+}
+
+fn heir_lines(parent: Str, methods: [Function]) -> List<Text> {
+  var lines: List<Text> = ["type Example: {parent} \{"]
+  for method in methods {
+    lines.push("  override fn {method.name}{method.signature()} \{ ... }")
+  }
+
+  lines.push(
+    "  # {if methods.is_empty() { "just" } else { "and" }} whatever {parent} used to require"
+  )
+  lines.push("}")
+  lines
 }
 
 fn call_lines(call: Call) -> List<Text> {
@@ -69,9 +84,12 @@ pub fn reason(problem: Problem) -> Text {
     :refused(function, mismatch) => mismatch_reason(function, mismatch)
     :no_overload => "no overload takes these arguments"
     :ambiguous(rivals) => "it's ambiguous between {rivals.map(overload).join(" and ")}"
-    :wrong_result(target, _) => {
-      "{overload(target)} returns {target.returns?.spelling() else "nothing"}"
-    }
+    :wrong_result(target, _) => "{overload(target)} returns {returned(target)}"
+    :not_open(parent) => "{parent} isn't open"
+    :overrides_nothing(written) => "there's no {written.name}{written.parameter_list()} to override"
+    :overrides_final(method) => "{overload(method)} is final"
+    :wrong_override_result(method) => "{overload(method)} has to return {returned(method)}"
+    :not_implemented(method) => "it doesn't implement {overload(method)}"
     :other_default(_, label, was, now) => "it still compiles, but {label} is {now} and not {was}"
     :other_parameter(target, position, was) => {
       "it still compiles, but the value for parameter {was} goes to {target.parameter_name(position)}"
@@ -93,3 +111,5 @@ fn mismatch_reason(function: Function, mismatch: Mismatch) -> Text {
 }
 
 fn overload(function: Function) -> Text { "{function.full_name()}{function.parameter_list()}" }
+
+fn returned(function: Function) -> Text { function.returns?.spelling() else "nothing" }

@@ -8,7 +8,7 @@ import ./pairing { pair_overloads }
 import ./samples { Subtypes }
 import ./search { calls_to_try }
 import ./signatures { differences }
-import ./usage { Break, Call, breaks_in }
+import ./usage { Break, Call, Implementation, breaks_in }
 import ./versions { Versions }
 
 pub fn function_changes(versions: Versions) -> List<Change> {
@@ -16,6 +16,7 @@ pub fn function_changes(versions: Versions) -> List<Change> {
   callee_groups(versions).flat_map(callees => {
     var family = Family.of(callees, versions)
     family.try_calls(subtypes, versions)
+    family.try_implementations(versions)
     family.changes()
   })
 }
@@ -128,7 +129,7 @@ fn Family.culprits(
   found: Break,
   versions: Versions,
 ) -> List<Int> {
-  own = @pairs.find_where(pair => pair.was == was) else panic("every overload is in a pair")
+  own = @pair_with_old(@olds[was])
   if not (@pairs[own].now is some(now)
       and mismatch(@news[now], arguments, versions.new.types) is none) {
     return [own]
@@ -147,16 +148,48 @@ fn Family.culprits(
   if changed.is_empty() { [own] } else { changed.keys() }
 }
 
+// Tries an implementer that writes only the required overloads, and one for each that it may add.
+fn Family.try_implementations(edit self, versions: Versions) {
+  // A type that's no longer open has a change of its own.
+  parent = @callees.filter_map(callee => callee.receiver).first_where(receiver => {
+    versions.old.types.is_open(receiver) and versions.new.types.is_open(receiver)
+  }) else return
+
+  required = @olds.filter(method => method.role == :required)
+  var attempts: List<List<Function>> = [required]
+  for method in @olds {
+    if method.role == :provided { attempts.push(required + [method]) }
+  }
+
+  for methods in take attempts {
+    implementation = Implementation { parent, name: @callees[0].name, methods }
+    for found in breaks_in(:implementation(implementation), versions.old, versions.new) {
+      culprit = match found.problem {
+        :overrides_nothing(written) => @pair_with_old(written)
+        problem => @pair_with_new(problem.contenders()[0])
+      }
+
+      @pairs[culprit].record(found)
+    }
+  }
+}
+
+fn Family.pair_with_old(self, function: Function) -> Int {
+  @pairs.find_where(pair => pair.was is some(was) and @olds[was].at == function.at)
+    else panic("every overload is in a pair")
+}
+
 fn Family.pair_with_new(self, function: Function) -> Int {
   @pairs.find_where(pair => pair.now is some(now) and @news[now].at == function.at)
     else panic("every overload is in a pair")
 }
 
-// Keeps the first example of each problem.
+// Keeps the first example of each problem. One ambiguous call is enough, and so is one implementer.
 fn Pair.record(edit self, found: Break) {
   is_known = @breaks.any(other => {
     other.problem == found.problem
       or (other.problem, found.problem) is (:ambiguous(_), :ambiguous(_))
+      or (other.audience(), found.audience()) == (:implementers, :implementers)
   })
 
   if not is_known { @breaks.push(found) }

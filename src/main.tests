@@ -74,3 +74,30 @@ test "a report that's lost exits with 3" with scenarios {
     expect process.wait_for_exit(1m) == 3
   })
 }
+
+test "a change that breaks both callers and implementers is listed for each" with scenarios {
+  was = `open type Store { required fn put(key: Text?) -> Bool }`
+  with_listings(was, was.replace("Text?", "Text"), () => {
+    expect run_command("old.api new.api").stdout == `
+      BREAKS CALLERS
+
+      fn Store.put(Text?): parameter key is narrowed from Text? to Text
+        This stops working, because parameter key takes only Text:
+          fn example(store: Store, text: Text?) {
+            store.put(text)
+          }
+
+      BREAKS IMPLEMENTERS
+
+      fn Store.put(Text?): parameter key is narrowed from Text? to Text
+        This stops working, because there's no put(Text?) to override:
+          type Example: Store {
+            override fn put(key: Text?) -> Bool { ... }
+            # and whatever Store used to require
+          }
+
+      1 change: 1 breaks callers, 1 breaks implementers, 0 are harmless.
+
+      `
+  })
+}

@@ -9,7 +9,7 @@ pub fn type_changes(versions: Versions) -> List<Change> {
   var changes = List<Change>()
   for name, meaning in versions.old.types.meanings {
     if not versions.new.types.meanings.has(name) {
-      changes.push(change(name, :removed, [:mention(name)], versions))
+      changes.push(change(name, :removed, [:mention(name), :heir(name)], versions))
     } else if meaning is :named(declared) and versions.surviving_name(declared) == name {
       changes.append(declaration_changes(name, declared, versions))
     } else if alias_change(name, meaning, versions) is some(found) {
@@ -46,7 +46,7 @@ fn alias_change(name: Text, meaning: Type, versions: Versions) -> Change? {
 
   now = versions.new.types.meanings[name]
   detail: Detail = if now == alias { :split_from(target) } else { :stands_for(now) }
-  change(name, detail, [:conversion(given, wanted)], versions)
+  change(name, detail, [:conversion(given, wanted), :heir(name)], versions)
 }
 
 // `name` is the surviving name of the old type `declared`.
@@ -60,8 +60,14 @@ fn declaration_changes(name: Text, declared: Text, versions: Versions) -> List<C
     }
     now => {
       upcasts = lost.map(ancestor => upcast(name, ancestor))
-      return [change(name, :stands_for(now), upcasts, versions)]
+      return [change(name, :stands_for(now), upcasts + [Code.heir(name)], versions)]
     }
+  }
+
+  match (versions.old.types.is_open(name), versions.new.types.is_open(name)) {
+    (true, false) => changes.push(change(name, :closed, [:heir(name)], versions))
+    (false, true) => changes.push(change(name, :opened, [], versions))
+    else => {}
   }
 
   for ancestor in lost {

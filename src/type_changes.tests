@@ -46,3 +46,10 @@ test "a type may be put between another and its parent" {
   expect found("type A  type C: A", "type A  type B: A  type C: B")
     == ["[harmless] type C: now inherits from B", "[harmless] type B: added"]
 }
+
+test "implementers need the type to stay open" {
+  expect found("open type A", "type A") == ["[implementers] type A: no longer open to implementers"]
+  expect found("type A", "open type A") == ["[harmless] type A: now open to implementers"]
+  expect found("open type A", "") == ["[callers, implementers] type A: removed"]
+  expect found("open type A", "alias A = Int") == ["[implementers] type A: now stands for Int"]
+}

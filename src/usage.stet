@@ -1,6 +1,6 @@
 // Code that uses a library, and whether it works with a listing. The rest of the program only
 // proposes such code. This module alone decides whether it breaks.
-import ./api { Api, Callee }
+import ./api { Api, Callee, parameter_types }
 import ./calls { Argument, Mismatch, mismatch, resolve }
 import ./listing { Function }
 import ./types { Type }
@@ -10,9 +10,15 @@ pub type Code =
   | mention(Text)                          // declares a variable of this type
   | conversion(given: Type, wanted: Type)  // uses a value of one type as another
   | call(Call)
+  | heir(Text)  // declares a type that inherits from this one
+  | implementation(Implementation)
 
 // If it has a `result`, the code uses what's returned as a value of that type.
 pub data Call { callee: Callee, arguments: List<Argument>, result: Type? = none }
+
+// The methods of one name in a type that inherits from `parent`. Each name is checked by itself,
+// since the methods of other names can't affect it.
+pub data Implementation { parent: Text, name: Text, methods: List<Function> }
 
 pub type Problem =
   | unknown_type(Text)
@@ -22,6 +28,11 @@ pub type Problem =
   | no_overload
   | ambiguous(List<Function>)
   | wrong_result(target: Function, wanted: Type)
+  | not_open(Text)
+  | overrides_nothing(written: Function)
+  | overrides_final(Function)
+  | wrong_override_result(overridden: Function)
+  | not_implemented(Function)
   // With these two the call still compiles, but means something else.
   | other_default(target: Function, label: Text, was: Text, now: Text)
   | other_parameter(target: Function, position: Int, was: Text)
@@ -31,7 +42,9 @@ pub fn Problem.contenders(self) -> List<Function> {
   match self {
     :ambiguous(rivals) => rivals
     :wrong_result(target, _) | :other_default(target, ..) | :other_parameter(target, ..) => [target]
+    :overrides_final(method) | :wrong_override_result(method) | :not_implemented(method) => [method]
     :unknown_type(_) | :no_conversion(..) | :unknown_function(_) | :refused(..) | :no_overload => []
+    :not_open(_) | :overrides_nothing(_) => []
   }
 }
 
@@ -43,6 +56,7 @@ pub type Break { pub readonly example: Code, pub readonly problem: Problem }
 pub fn Break.audience(self) -> Audience {
   match @example {
     :mention(_) | :conversion(_, _) | :call(_) => :callers
+    :heir(_) | :implementation(_) => :implementers
   }
 }
 
@@ -93,7 +107,45 @@ pub fn problems(code: Code, api: Api) -> List<Problem> {
       if api.types.converts(given, wanted) { [] } else { [:no_conversion(given, wanted)] }
     }
     :call(call) => if call.problem(api) is some(problem) { [problem] } else { [] }
+    :heir(parent) => if api.types.is_open(parent) { [] } else { [:not_open(parent)] }
+    :implementation(implementation) => implementation.problems(api)
   }
+}
+
+fn Implementation.problems(self, api: Api) -> List<Problem> {
+  if not api.types.is_open(@parent) { return [:not_open(@parent)] }
+
+  inherited = api.overloads(Callee { receiver: @parent, name: @name })
+  inherited_types = inherited.map(method => parameter_types(method, api.types))
+  var found = List<Problem>(), is_overridden = List.filled(inherited.size, false)
+  for written in @methods {
+    index = inherited_types.find(parameter_types(written, api.types)) else {
+      found.push(:overrides_nothing(written))
+      continue
+    }
+
+    is_overridden[index] = true
+    if override_problem(written, inherited[index], api) is some(problem) { found.push(problem) }
+  }
+
+  for index, method in inherited {
+    if method.role == :required and not is_overridden[index] {
+      found.push(:not_implemented(method))
+    }
+  }
+
+  found
+}
+
+fn override_problem(written: Function, overridden: Function, api: Api) -> Problem? {
+  if overridden.role == :final { return :overrides_final(overridden) }
+  result_fits = match (written.returns, overridden.returns) {
+    (some(given), some(wanted)) => api.types.converts(given, wanted)
+    (none, none) => true
+    else => false
+  }
+
+  if result_fits { none } else { :wrong_override_result(overridden) }
 }
 
 fn Call.problem(self, api: Api) -> Problem? {
@@ -146,10 +198,11 @@ fn drift(call: Call, was: Function, now: Function) -> Problem? {
   none
 }
 
-// Returns the types that the code spells out.
+// Returns the types that the code spells out. Those in an override are checked with that method.
 fn Code.types(self) -> List<Type> {
   match self {
-    :mention(name) => [:named(name)]
+    :mention(name) | :heir(name) => [:named(name)]
+    :implementation(implementation) => [:named(implementation.parent)]
     :conversion(given, wanted) => [given, wanted]
     :call(call) => {
       var spelled = List<Type>()
