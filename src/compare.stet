@@ -1,13 +1,18 @@
 // Finds every change between two listings.
 import ./changes { Change }
 import ./function_changes { function_changes }
+import ./new_parents { blame_new_parents }
+import ./samples { Subtypes }
 import ./type_changes { type_changes }
 import ./versions { Versions }
 
 // The changes are sorted by name.
 pub fn compare(versions: Versions) -> List<Change> {
-  var changes = without_destinations(type_changes(versions))
-  changes.append(without_destinations(function_changes(versions)))
+  subtypes = Subtypes.of(versions)
+  var of_types = without_destinations(type_changes(versions))
+  var of_functions = without_destinations(function_changes(versions, subtypes))
+  blame_new_parents(edit of_types, edit of_functions, subtypes, versions)
+  var changes = of_types + of_functions
   changes.sort_by(change => change.names[0][..])
   changes
 }

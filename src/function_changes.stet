@@ -11,8 +11,7 @@ import ./signatures { differences }
 import ./usage { Break, Call, Implementation, breaks_in }
 import ./versions { Versions }
 
-pub fn function_changes(versions: Versions) -> List<Change> {
-  subtypes = Subtypes.of(versions)
+pub fn function_changes(versions: Versions, subtypes: Subtypes) -> List<Change> {
   callee_groups(versions).flat_map(callees => {
     var family = Family.of(callees, versions)
     family.try_calls(subtypes, versions)

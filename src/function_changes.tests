@@ -2,7 +2,8 @@ import ./fixtures { verdicts, versions_of }
 
 fn found(old_text: Str, new_text: Str) -> List<Text> {
   shapes = "type Shape  type Saved  type Circle: Shape  type Ring: Circle, Saved  "
-  verdicts(function_changes(versions_of(shapes + old_text, shapes + new_text)))
+  versions = versions_of(shapes + old_text, shapes + new_text)
+  verdicts(function_changes(versions, Subtypes.of(versions)))
 }
 
 test "a function is added or removed" {

@@ -64,6 +64,11 @@ pub fn Subtypes.samples(self, declared: Type, rivals: [Rival], versions: Version
   samples
 }
 
+// Returns the old types that convert to this one in the new listing, with itself first.
+pub fn Subtypes.now_converting_to(self, name: Text, versions: Versions) -> List<Text> {
+  @below(versions.new.types.meanings[name], :new).sorted_by(other => other != name)
+}
+
 pub fn Rival.accepts(self, given: Type, versions: Versions) -> Bool {
   versions.types(@side).converts(given, @wanted)
 }

@@ -1,0 +1,91 @@
+// A new parent is usually harmless. But it can bring a method that implementers don't have, or let
+// a second overload accept the type, and those breaks are found with the functions. This gives them
+// to the type that gained the parent.
+import ./calls { wanted_types }
+import ./changes { Change }
+import ./samples { Subtypes }
+import ./usage { Break, Code, breaks_in }
+import ./versions { Versions }
+
+// A break that may come from one of its example's types newly converting to `ancestor`.
+data Suspect { found: Break, slot: Slot, ancestor: Text }
+
+type Slot = receiver | argument(Int)
+
+pub fn blame_new_parents(
+  edit of_types: List<Change>,
+  edit of_functions: List<Change>,
+  subtypes: Subtypes,
+  versions: Versions,
+) {
+  suspects = of_functions.flat_map(suspects_in)
+  for edit change in of_types {
+    [:gained_parent(parent) | :stands_for(:named(parent))] = change.details else continue
+    heirs = subtypes.now_converting_to(change.names[0], versions)
+    for suspect in suspects {
+      if not versions.new.types.converts(:named(parent), :named(suspect.ancestor)) { continue }
+      if change.breaks.any(other => other.problem == suspect.found.problem) { continue }
+      if suspect.repeated_for(heirs, versions) is some(found) { change.breaks.push(found) }
+    }
+  }
+
+  // A function that hasn't changed needs no entry once its breaks are explained.
+  explained = of_types.flat_map(change => change.breaks.map(found => found.problem))
+  of_functions.retain(change => {
+    change.details != [:types_changed]
+      or change.breaks.any(found => not explained.has(found.problem))
+  })
+}
+
+fn suspects_in(change: Change) -> List<Suspect> {
+  is_unchanged = change.details == [:types_changed]
+  is_added = change.details is [:added | :overload_added]
+  var suspects = List<Suspect>()
+  for found in change.breaks {
+    for function in found.problem.contenders() {
+      if is_added and has_receiver(found.example) {
+        suspects.push(Suspect { found, slot: :receiver, ancestor: function.scope })
+      }
+
+      if is_unchanged and found.example is :call(call) {
+        for index, wanted in wanted_types(function, call.arguments) {
+          ancestor = wanted.core() else panic("a parameter's type has a name")
+          suspects.push(Suspect { found, slot: :argument(index), ancestor })
+        }
+      }
+    }
+  }
+
+  suspects
+}
+
+fn has_receiver(code: Code) -> Bool {
+  code is :implementation(_) or (code is :call(call) and call.callee.receiver is not none)
+}
+
+// The example names only one of the types that it breaks for, so this tries it with others.
+fn Suspect.repeated_for(self, heirs: [Text], versions: Versions) -> Break? {
+  for heir in heirs {
+    if versions.old.types.converts(:named(heir), :named(@ancestor)) { continue }
+    for again in breaks_in(@example_with(heir), versions.old, versions.new) {
+      if again.problem == @found.problem { return again }
+    }
+  }
+
+  none
+}
+
+fn Suspect.example_with(self, heir: Text) -> Code {
+  var code = copy @found.example
+  match edit code {
+    :implementation(implementation) => implementation.parent = heir
+    :call(call) => match @slot {
+      :receiver => call.callee.receiver = heir
+      :argument(index) =>
+        call.arguments[index].type = call.arguments[index].type.with_core(:named(heir))
+    }
+    :mention(_) | :conversion(..) | :heir(_) => panic("a function's example uses the function")
+  }
+
+  code
+}
