@@ -4,8 +4,9 @@
 - **Is a broader parameter safe when it hands a call to another overload?** SPEC.md says that it's
   safe unless a call becomes ambiguous. But widen `f(Circle) -> Circle` to `f(Any) -> Circle` beside
   `f(Shape) -> Shape`, and `f(circle)` has one clear target that no longer returns a Circle. The
-  code stops working, so this is reported as a break. So is a call whose new target has another
-  default, or another order of parameters. A call that just goes to another overload is harmless.
+  code stops working, so this is reported as a break. The same goes for a widened overload that takes
+  over another's calls, and for a new target with another default or order of parameters. A call that
+  just goes to another overload is harmless.
 - **Does code that still compiles, but means something else, count as broken?** Taken as yes, for
   a call that relies on a default that changed, and for one whose arguments land in other parameters.
 - **Which calls are "each old call"?** Taken as those whose arguments are `none`, or variables of

@@ -1,0 +1,173 @@
+// A slow, plain version of README.md's rules, which tries every call. It uses none of the program.
+import ./worlds { Kind, Overload, World, type_count }
+
+// An argument with no kind is `none`.
+pub data Passed { label: Text?, kind: Kind? }
+
+pub type Harm = no_target | ambiguous | wrong_result | other_meaning
+
+pub fn every_kind() -> List<Kind> {
+  var kinds = List<Kind>()
+  for base in 0..type_count {
+    for is_optional in [false, true] {
+      kinds.push(Kind { base, is_optional })
+      kinds.push(Kind { base, is_optional, is_list: true })
+      kinds.push(Kind { base, is_optional, is_list: true, has_optional_items: true })
+    }
+  }
+
+  kinds
+}
+
+fn inherits(world: World, heir: Int, ancestor: Int) -> Bool {
+  ancestor == 0
+    or heir == ancestor
+    or world.parents[heir].any(each => inherits(world, each, ancestor))
+}
+
+pub fn fits(world: World, given: Kind?, wanted: Kind) -> Bool {
+  kind = given else return wanted.is_optional
+  if kind.is_optional and not wanted.is_optional { return false }
+  if wanted.base == 0 and not wanted.is_list { return true }
+  kind.is_list == wanted.is_list
+    and (wanted.has_optional_items or not kind.has_optional_items)
+    and inherits(world, kind.base, wanted.base)
+}
+
+pub fn loses_a_conversion(was: World, now: World) -> Bool {
+  every_kind().any(a => every_kind().any(b => fits(was, a, b) and not fits(now, a, b)))
+}
+
+// Returns the slot that each argument fills, or none if the overload doesn't take the call.
+fn bound(world: World, overload: Overload, call: [Passed]) -> List<Int>? {
+  var filled = List<Int>()
+  for index, passed in call {
+    at = if passed.label is none {
+      index
+    } else {
+      try overload.slots.find_where(slot => slot.label == passed.label)
+    }
+
+    slot = try overload.slots.get(at)
+    if filled.has(at) or not fits(world, passed.kind, slot.kind) { return none }
+    filled.push(at)
+  }
+
+  for at, slot in overload.slots {
+    if slot.default is none and not filled.has(at) { return none }
+  }
+
+  filled
+}
+
+fn is_as_narrow(world: World, a: Overload, b: Overload, call: [Passed]) -> Bool {
+  (some(ours), some(theirs)) =
+    (bound(world, a, call), bound(world, b, call)) else panic("both apply")
+  List
+    .filled_by(call.size, i => fits(world, a.slots[ours[i]].kind, b.slots[theirs[i]].kind))
+    .all(ok => ok)
+}
+
+// Returns the narrowest overloads that take the call, and of those the ones with the fewest slots.
+pub fn target_of(world: World, call: [Passed]) -> Overload? {
+  takers = world.overloads.filter(each => bound(world, each, call) is not none)
+  narrowest = takers.filter(a => takers.all(b => is_as_narrow(world, a, b, call)))
+  shortest = narrowest.filter(a => narrowest.all(b => a.slots.size <= b.slots.size))
+  if shortest is [only] { only } else { none }
+}
+
+// Returns what each labeled parameter receives: an argument, by its number, or its default.
+fn values_in(world: World, overload: Overload, call: [Passed]) -> Map<Text, Text> {
+  filled = bound(world, overload, call) else panic("it's the target")
+  var values = Map<Text, Text>()
+  for at, slot in overload.slots {
+    label = slot.label else continue
+    values[label] = match filled.find(at) {
+      some(index) => "argument {index}"
+      none => "default {slot.default else panic("it was left out")}"
+    }
+  }
+
+  values
+}
+
+pub fn harms_to(call: [Passed], was: World, now: World) -> List<Harm> {
+  old_target = target_of(was, call) else return []
+  new_target = target_of(now, call) else {
+    is_taken = now.overloads.any(each => bound(now, each, call) is not none)
+    return if is_taken { [:ambiguous] } else { [:no_target] }
+  }
+
+  var harms = List<Harm>()
+  if old_target.returns is some(wanted) {
+    if not (new_target.returns is some(given) and fits(now, given, wanted)) {
+      harms.push(:wrong_result)
+    }
+  }
+
+  received = values_in(now, new_target, call)
+  if values_in(was, old_target, call)
+      .any((label, value) => received.has(label) and received[label] != value) {
+    harms.push(:other_meaning)
+  }
+
+  harms
+}
+
+fn calls_of(overload: Overload, world: World) -> List<List<Passed>> {
+  kinds: List<Kind?> = every_kind().map(kind => some(kind)) + [none]
+  var calls: List<List<Passed>> = [[]]
+  for at, slot in overload.slots {
+    var longer = if slot.default is none { List<List<Passed>>() } else { copy calls }
+    for call in calls {
+      for kind in kinds {
+        if not fits(world, kind, slot.kind) { continue }
+        if call.count(passed => passed.label is none) == at {
+          longer.push(call + [Passed { label: none, kind }])
+        }
+
+        if slot.label is not none { longer.push(call + [Passed { label: slot.label, kind }]) }
+      }
+    }
+
+    calls = longer
+  }
+
+  calls
+}
+
+pub fn harms_to_callers(was: World, now: World) -> Set<Harm> {
+  var harms = Set<Harm>()
+  for overload in was.overloads {
+    for call in calls_of(overload, was) { harms.extend(harms_to(call, was, now)) }
+  }
+
+  harms
+}
+
+fn has_same_kinds(a: Overload, b: Overload) -> Bool {
+  a.slots.map(slot => slot.kind) == b.slots.map(slot => slot.kind)
+}
+
+fn implements(world: World, written: [Overload]) -> Bool {
+  is_complete = world.overloads.all(method => {
+    method.modifier != "required " or written.any(own => has_same_kinds(own, method))
+  })
+
+  is_complete and written.all(own => world.overloads.any(method => {
+    returns_fit = if method.returns is some(wanted) {
+      own.returns is some(given) and fits(world, given, wanted)
+    } else {
+      own.returns is none
+    }
+
+    has_same_kinds(own, method) and method.modifier != "final " and returns_fit
+  }))
+}
+
+// Tries an implementer for every subset of the old methods.
+pub fn harms_implementers(was: World, now: World) -> Bool {
+  var subsets: List<List<Overload>> = [[]]
+  for method in was.overloads { subsets.append(subsets.map(subset => subset + [method])) }
+  subsets.any(written => implements(was, written) and not implements(now, written))
+}

@@ -1,0 +1,167 @@
+// The rules in NOTES.md, tried on random libraries and compared with the plain model.
+import random
+import ./changes { Change }
+import ./compare { compare }
+import ./fixtures { versions_of }
+import ./model { Harm, Passed, every_kind, fits, harms_implementers, harms_to, harms_to_callers }
+import ./model { loses_a_conversion, target_of }
+import ./usage { Audience, Break, Problem }
+import ./worlds { World, add_parent, change_overloads, give_roles, random_world }
+
+// Each generated seed is used for this many libraries.
+const rounds = 10
+
+fn changes_between(old_text: Str, new_text: Str) -> List<Change> {
+  compare(versions_of(old_text, new_text))
+}
+
+fn breaks_between(old_text: Str, new_text: Str, audience: Audience) -> List<Break> {
+  changes_between(old_text, new_text).flat_map(change => change.breaks_for(audience))
+}
+
+fn harm_of(problem: Problem) -> Harm {
+  match problem {
+    :unknown_function(_) | :refused(..) | :no_overload => :no_target
+    :ambiguous(_) => :ambiguous
+    :wrong_result(..) => :wrong_result
+    :other_default(..) | :other_parameter(..) => :other_meaning
+    else => panic("only calls can break here")
+  }
+}
+
+fn modeled_call(found: Break) -> List<Passed> {
+  :call(call) = found.example else panic("only calls can break here")
+  call.arguments.map(argument => {
+    kind = every_kind().first_where(each => each.written() == argument.type.spelling())
+    expect kind is not none or argument.type == :none_literal
+    Passed { label: argument.label, kind }
+  })
+}
+
+fn next_release(was: World, edit rng: random.Rng) -> World {
+  var now = copy was
+  for _ in 0..=rng.below(2) {
+    if rng.chance(0.2) {
+      add_parent(edit now, edit rng)
+    } else {
+      change_overloads(edit now, edit rng)
+    }
+  }
+
+  now
+}
+
+test "each way that calls break is reported, with an example that does break" (seed: u64) {
+  set_time_limit(120s)
+  var rng = random.new(seed)
+  for _ in 0..rounds {
+    was = random_world(edit rng)
+    now = next_release(was, edit rng)
+    breaks = breaks_between(was.written(), now.written(), :callers)
+    expect Set.of(breaks.map(found => harm_of(found.problem))) == harms_to_callers(was, now)
+    for found in breaks {
+      expect harms_to(modeled_call(found), was, now).has(harm_of(found.problem))
+    }
+  }
+}
+
+test "callers are told of a break exactly when there is one, even if parents are lost" (seed: u64) {
+  set_time_limit(120s)
+  var rng = random.new(seed)
+  for _ in 0..rounds {
+    now = random_world(edit rng)
+    was = next_release(now, edit rng)
+    is_broken = loses_a_conversion(was, now) or not harms_to_callers(was, now).is_empty()
+    (old_text, new_text) = (was.written_as_methods(rng.below(3)), now.written_as_methods(0))
+
+    // Without the methods that Base lost, which would be a break of their own.
+    changes = changes_between(old_text, new_text).filter(change => change.names != ["Base.f"])
+    expect changes.any(change => not change.breaks_for(:callers).is_empty()) == is_broken
+  }
+}
+
+test "implementers are told of a break exactly when there is one" (seed: u64) {
+  var rng = random.new(seed)
+  for _ in 0..rounds {
+    var was = random_world(edit rng)
+    give_roles(edit was, edit rng, 1.0)
+    var now = next_release(was, edit rng)
+    give_roles(edit now, edit rng, 0.2)
+    old_text = was.written_as_methods(rng.below(3))
+    breaks = breaks_between(old_text, now.written_as_methods(rng.below(3)), :implementers)
+    expect (not breaks.is_empty()) == harms_implementers(was, now)
+  }
+}
+
+test "a listing compared with itself yields no changes, in whatever order it's written" (
+  seed: u64,
+) {
+  var rng = random.new(seed)
+  for _ in 0..rounds {
+    var world = random_world(edit rng)
+    other = random_world(edit rng)
+
+    // Re-exports may bring together overloads that have the same types, or are all ambiguous.
+    exports = "\nmodule a\n{world.overloads_written()}export b.*\nalias A = [T2]?\n"
+      + "module b\n{other.overloads_written()}export a.*\nexport f as g\nexport T3"
+    text = world.written_as_methods(0) + "fn f()" + exports
+    expect changes_between(text, text) == []
+
+    in_order = world.written()
+    rng.shuffle(edit world.overloads)
+    expect changes_between(in_order, world.overloads_written() + world.types_written()) == []
+  }
+}
+
+test "a function that has moved, but is reachable by its old name, is just moved" (seed: u64) {
+  var rng = random.new(seed)
+  for _ in 0..rounds {
+    world = random_world(edit rng)
+    var new_text = world.types_written()
+    var stays = ""
+    var moves = ""
+    for overload in world.overloads {
+      if rng.chance(0.3) and not moves.is_empty() {
+        stays.add(overload.written())
+      } else {
+        moves.add(overload.written())
+      }
+    }
+
+    if moves.is_empty() { continue }
+    last = rng.below(4)
+    for hop in 0..=last {
+      route = ["m{hop + 1}.f", "m{hop + 1}.*", "m{hop + 1}.f as f"][rng.below(3)]
+      new_text.add("module m{hop}\nexport {route}\n{if hop == 0 { stays } else { "" }}")
+    }
+
+    new_text.add("module m{last + 1}\n{moves}")
+    old_text = "{world.types_written()}module m0\n{world.overloads_written()}"
+    for change in changes_between(old_text, new_text) {
+      expect change.is_harmless() and change.details is [:moved(_) | :added]
+    }
+  }
+}
+
+test "a broader parameter is safe for callers, unless it makes a call ambiguous" (seed: u64) {
+  var rng = random.new(seed)
+  for _ in 0..rounds * 5 {
+    was = random_world(edit rng)
+    if was.overloads.is_empty() or was.overloads[0].slots.is_empty() { continue }
+    var now = copy was
+    edit slot = now.overloads[0].slots[rng.below(was.overloads[0].slots.size)]
+    slot.kind = rng.choice(every_kind().filter(kind => fits(was, slot.kind, kind)))
+      else panic("it fits itself")
+    if now.has_duplicates() { continue }
+
+    for found in breaks_between(was.written(), now.written(), :callers) {
+      if found.problem is :ambiguous(_) { continue }
+
+      // The exception in NOTES.md's first question: the call now goes to another overload.
+      call = modeled_call(found)
+      (some(old_target), some(new_target)) = (target_of(was, call), target_of(now, call))
+        else panic("a broader parameter left a call with no target")
+      expect was.overloads.find(old_target) != now.overloads.find(new_target)
+    }
+  }
+}

@@ -1,0 +1,142 @@
+// Small random libraries, for the tests that try many. They use few names, so that overloads
+// compete.
+import random { Rng }
+
+// The type 0 is Any, and the others are T1 to T4.
+pub const type_count = 5
+
+pub data Kind {
+  base: Int,
+  is_list: Bool = false,
+  has_optional_items: Bool = false,
+  is_optional: Bool = false,
+}
+
+pub data Slot { label: Text?, kind: Kind, default: Int? }
+pub data Overload { slots: List<Slot>, returns: Kind?, modifier: Text = "" }
+
+// A type only inherits from those with lower numbers.
+pub data World { parents: List<List<Int>>, overloads: List<Overload> }
+
+pub fn Kind.written(self) -> Text {
+  name = if @base == 0 { "Any" } else { "T{@base}" }
+  inner = if @is_list { "[{name}{if @has_optional_items { "?" } else { "" }}]" } else { name }
+  if @is_optional { "{inner}?" } else { inner }
+}
+
+pub fn Overload.written(self) -> Text {
+  slots = @slots.map(slot => {
+    default = if slot.default is some(value) { " = {value}" } else { "" }
+    "{slot.label else "_"}: {slot.kind.written()}{default}"
+  })
+
+  returns = if @returns is some(kind) { " -> {kind.written()}" } else { "" }
+  "{@modifier}fn f({slots.join(", ")}){returns}\n"
+}
+
+pub fn World.types_written(self) -> Text {
+  var text = ""
+  for index in 1..type_count {
+    parents = @parents[index].map(parent => "T{parent}").join(", ")
+    text.add(if parents.is_empty() { "type T{index}\n" } else { "type T{index}: {parents}\n" })
+  }
+
+  text
+}
+
+pub fn World.overloads_written(self) -> Text { @overloads.map(each => each.written()).join("") }
+pub fn World.written(self) -> Text { @types_written() + @overloads_written() }
+
+// The overloads become the methods of an open type, and some are inherited.
+pub fn World.written_as_methods(self, inherited: Int) -> Text {
+  lines = @overloads.map(each => each.written())
+  split = min(inherited, lines.size)
+  "{@types_written()}type Base \{ {lines[..split].join("")} }\n"
+    + "open type Open: Base \{ {lines[split..].join("")} }"
+}
+
+pub fn World.has_duplicates(self) -> Bool {
+  Set.of(@overloads.map(each => each.slots.map(slot => slot.kind))).size < @overloads.size
+}
+
+pub fn random_world(edit rng: Rng) -> World {
+  var world = World { parents: List.filled(type_count, List<Int>()), overloads: [] }
+  for _ in 0..rng.below(7) { add_parent(edit world, edit rng) }
+
+  world.overloads.push(random_overload(edit rng))
+  for _ in 0..rng.below(6) { change_overloads(edit world, edit rng) }
+  world
+}
+
+pub fn add_parent(edit world: World, edit rng: Rng) {
+  heir = 2 + rng.below(type_count - 2)
+  _ = world.parents[heir].push_unique(1 + rng.below(heir - 1))
+}
+
+pub fn give_roles(edit world: World, edit rng: Rng, chance: F64) {
+  for edit overload in world.overloads {
+    if rng.chance(chance) {
+      overload.modifier = ["", "required ", "final "][rng.below(3)]
+    }
+  }
+}
+
+// Alters an overload, adds an altered copy of one, or removes one.
+pub fn change_overloads(edit world: World, edit rng: Rng) {
+  var next = copy world
+  if next.overloads.is_empty() { return world.overloads.push(random_overload(edit rng)) }
+
+  index = rng.below(next.overloads.size)
+  match rng.below(8) {
+    0 => _ = next.overloads.remove(index)
+    1..=3 => next.overloads[index] = altered(world.overloads[index], edit rng)
+    else => next.overloads.push(altered(world.overloads[index], edit rng))
+  }
+
+  if not next.has_duplicates() { world = next }
+}
+
+fn altered(overload: Overload, edit rng: Rng) -> Overload {
+  var next = copy overload
+  for _ in 0..=rng.below(2) {
+    if next.slots.is_empty() { return random_overload(edit rng) }
+    at = rng.below(next.slots.size)
+    match rng.below(10) {
+      0 => _ = next.slots.remove(at)
+      1 => if next.slots.size < 3 { next.slots.insert(at, random_slot(next.slots, edit rng)) }
+      2 => next.slots.swap(0, at)
+      3 => next.slots[at].label = random_slot(next.slots, edit rng).label
+      4 => next.slots[at].default = random_slot([], edit rng).default
+      5 => next.returns = if rng.chance(0.2) { none } else { random_kind(edit rng) }
+      6 => next.slots[at].kind = random_kind(edit rng)
+      else => next.slots[at].kind.base = rng.below(type_count)
+    }
+  }
+
+  next
+}
+
+fn random_overload(edit rng: Rng) -> Overload {
+  var overload = Overload { slots: [], returns: random_kind(edit rng) }
+  for _ in 0..=rng.below(3) { overload.slots.push(random_slot(overload.slots, edit rng)) }
+  overload
+}
+
+fn random_slot(others: [Slot], edit rng: Rng) -> Slot {
+  label: Text = ["a", "b", "c", "d"][rng.below(4)]
+  Slot {
+    label: if others.any(other => other.label == label) { none } else { label },
+    kind: random_kind(edit rng),
+    default: if rng.chance(0.4) { rng.below(2) } else { none },
+  }
+}
+
+fn random_kind(edit rng: Rng) -> Kind {
+  is_list = rng.chance(0.15)
+  Kind {
+    base: rng.below(type_count),
+    is_list,
+    has_optional_items: is_list and rng.chance(0.3),
+    is_optional: rng.chance(0.2),
+  }
+}
