@@ -45,7 +45,17 @@ pub fn Hierarchy.knows(self, written: Type) -> Bool { @expand(written) is not no
 
 // Whether a value of one type may be used where the other is expected.
 pub fn Hierarchy.converts(self, given: Type, wanted: Type) -> Bool {
+  // Most types mention no alias, and expanding them would only make a copy.
+  if @is_expanded(given) and @is_expanded(wanted) { return @is_subtype(given, wanted) }
   @expand(given) is some(sub) and @expand(wanted) is some(super) and @is_subtype(sub, super)
+}
+
+fn Hierarchy.is_expanded(self, written: Type) -> Bool {
+  match written {
+    :named(name) => @declared.has(name)
+    :list(inner) | :optional(inner) => @is_expanded(inner)
+    :none_literal => true
+  }
 }
 
 pub fn Hierarchy.is_same(self, a: Type, b: Type) -> Bool {

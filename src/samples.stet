@@ -1,32 +1,37 @@
 // Chooses the few argument types that are worth passing to a parameter. Two types that the same
 // overloads accept behave alike in every call, so one of them will do.
-import ./hierarchy { Hierarchy }
+import bitset { BitSet }
 import ./types { Type }
 import ./versions { Side, Versions }
 
 // What another overload, in either listing, wants in the same place.
 pub data Rival { wanted: Type, side: Side }
 
-// The surviving names of the old types, by each declared type that they convert to.
+// The old types that both listings have a name for, by each declared type that they convert to.
 pub type Subtypes {
-  in_old: Map<Text, List<Text>> = Map(),
-  in_new: Map<Text, List<Text>> = Map(),
-  reshaped: List<Text> = [],  // those that now stand for a list or an optional
+  names: List<Text> = [],  // The sets hold indexes in this list.
+  in_old: Map<Text, BitSet> = Map(),
+  in_new: Map<Text, BitSet> = Map(),
+  reshaped: List<Text> = [],  // These now stand for a list or an optional, and aren't in the sets.
 }
 
 pub fn Subtypes.of(versions: Versions) -> Subtypes {
   var subtypes = Subtypes {}
   for declared, info in versions.old.types.declared {
     name = versions.surviving_name(declared) else continue
-    for ancestor in info.ancestors { subtypes.in_old.get_or_insert(ancestor, []).push(name) }
-
     now = versions.new.types.declared_name(name) else {
       subtypes.reshaped.push(name)
       continue
     }
 
+    index = subtypes.names.size
+    subtypes.names.push(name)
+    for ancestor in info.ancestors {
+      subtypes.in_old.get_or_insert(ancestor, BitSet.new()).add(index)
+    }
+
     for ancestor in versions.new.types.declared[now].ancestors {
-      subtypes.in_new.get_or_insert(ancestor, []).push(name)
+      subtypes.in_new.get_or_insert(ancestor, BitSet.new()).add(index)
     }
   }
 
@@ -39,21 +44,16 @@ pub fn Subtypes.samples(self, declared: Type, rivals: [Rival], versions: Version
   // A rival that accepts the declared type accepts all of its subtypes, so it tells none apart.
   objectors = Set.of(rivals).filter(rival => not rival.accepts(declared, versions))
   var samples: List<Type> = [declared]
-  if objectors.is_empty() { return samples }
+  if objectors.is_empty() or not versions.new.types.knows(declared) { return samples }
 
-  own = expanded(declared, versions.old.types)
-  var shapes: List<Type> = [own], names = Set.of(@reshaped)
-  for objector in objectors {
-    wanted = expanded(objector.wanted, versions.types(objector.side))
-    shapes.push(wanted)
-
-    // A type that both accept is in both lists, so the shorter one will do.
-    (ours, theirs) = (@below(own, :old), @below(wanted, objector.side))
-    names.extend(if ours.size < theirs.size { ours } else { theirs })
-  }
-
+  // The declared type is a rival to itself in the new listing, which may have lost its subtypes.
+  own = Rival { wanted: declared, side: :old }.expanded(versions)
+  others = ([Rival { wanted: declared, side: :new }] + objectors.keys()).map(
+    rival => rival.expanded(versions)
+  )
+  shapes = others.map(rival => rival.wanted) + [own.wanted]
   var seen = Set.of([objectors.map(_ => false)])
-  for candidate in built_like(shapes, names.keys()) + [Type.none_literal] {
+  for candidate in built_like(shapes, @distinct_names(own, others)) + [Type.none_literal] {
     if not Side.all.all(side => versions.types(side).converts(candidate, declared)) { continue }
     acceptance = objectors.map(objector => objector.accepts(candidate, versions))
     if seen.has(acceptance) { continue }
@@ -66,25 +66,44 @@ pub fn Subtypes.samples(self, declared: Type, rivals: [Rival], versions: Version
 
 // Returns the old types that convert to this one in the new listing, with itself first.
 pub fn Subtypes.now_converting_to(self, name: Text, versions: Versions) -> List<Text> {
-  @below(versions.new.types.meanings[name], :new).sorted_by(other => other != name)
+  heirs = @below(Rival { wanted: :named(name), side: :new }.expanded(versions))
+  heirs.list().map(index => @names[index]).sorted_by(other => other != name)
 }
 
 pub fn Rival.accepts(self, given: Type, versions: Versions) -> Bool {
   versions.types(@side).converts(given, @wanted)
 }
 
-fn Subtypes.below(self, wanted: Type, side: Side) -> [Text] {
-  from self
-
-  core = wanted.core() else panic("a parameter's type has a name")
-  match side {
-    :old => @in_old.get(core) else []
-    :new => @in_new.get(core) else []
-  }
+fn Rival.expanded(self, versions: Versions) -> Rival {
+  wanted = versions.types(@side).expand(@wanted) else panic("a listing knows its own types")
+  Rival { wanted, side: @side }
 }
 
-fn expanded(written: Type, types: Hierarchy) -> Type {
-  types.expand(written) else panic("a listing knows the types of its own parameters")
+// Splits the subtypes of `own`'s core by which of the others' cores they convert to, and returns a
+// name from each part. A library's root type has thousands of subtypes, but only a few parts.
+fn Subtypes.distinct_names(self, own: Rival, others: [Rival]) -> List<Text> {
+  var parts: List<BitSet> = [@below(own)]
+  for other in others {
+    members = @below(other)
+    for index in 0..parts.size {
+      if not parts[index].has_any(members) or members.has_all(parts[index]) { continue }
+      var inside = copy parts[index]
+      inside.retain_all(members)
+      parts[index].remove_all(members)
+      parts.push(inside)
+    }
+  }
+
+  parts.filter_map(part => part.first_from(0)).sorted().map(index => @names[index]) + @reshaped
+}
+
+// The rival's type has to be expanded.
+fn Subtypes.below(self, rival: Rival) -> BitSet {
+  core = rival.wanted.core() else panic("a parameter's type has a name")
+  match rival.side {
+    :old => @in_old.get(core) else BitSet.new()
+    :new => @in_new.get(core) else BitSet.new()
+  }
 }
 
 // Returns the types that these names make, with brackets or a `?` wherever a shape has them.

@@ -1,0 +1,51 @@
+#!/usr/bin/env python3
+"""Runs the built program on two releases of a large library, with a known set of changes."""
+import os
+import subprocess
+
+MODULES = 200
+TYPES = 25  # in each module, with 10 methods each and 20 inherited ones
+FUNCTIONS = 50  # in each module, with 4 overloads each
+
+
+def library(is_new):
+    lines = ["type Saved", "open type Object {"]
+    lines += [f"  fn common{i}(other: Object) -> Bool" for i in range(20)]
+    lines.append("}")
+    for m in range(MODULES):
+        lines += [f"module all{m // 10}.part{m}", f"export m{m}.*", f"module m{m}"]
+        for t in range(TYPES):
+            parents = "Object" if t == 0 else f"T{(t - 1) // 2}"
+            lines.append(f"open type T{t}: {parents}{', Saved' if t == 7 else ''} {{")
+            lines += [f"  fn m{t}_{i}(a: T{t}, b: [Int] = []) -> T0?" for i in range(10)]
+            if is_new and t == TYPES - 1:
+                lines.append("  required fn close()")  # breaks implementers
+            lines.append("}")
+        for f in range(FUNCTIONS):
+            options = ", ".join(f"o{i}: Int = {i}" for i in range(6))
+            wider = "?" if is_new else ""  # harmless
+            lines += [
+                f"fn f{f}(x: Any, {options})",
+                f"fn f{f}(x: Object, {options})",
+                f"fn f{f}(x: T{f % TYPES}, {options})",
+                f"fn f{f}(x: [Text]{wider}, y: Bool) -> Int",
+            ]
+        lines.append("fn show(x: T0)")
+        if is_new:
+            lines.append("fn show(x: Saved)")  # makes show(T7) ambiguous
+    return "\n".join(lines) + "\n"
+
+
+def last_line(old, new, exit_code):
+    run = subprocess.run([os.environ["PROGRAM"], old, new], capture_output=True, text=True, timeout=120)
+    assert (run.returncode, run.stderr) == (exit_code, ""), (run.returncode, run.stderr)
+    return run.stdout.splitlines()[-1]
+
+
+for name, is_new in [("old.api", False), ("new.api", True)]:
+    with open(name, "w") as file:
+        file.write(library(is_new))
+
+summary = last_line("old.api", "new.api", 1)
+assert summary == "10,400 changes: 200 break callers, 200 break implementers, 10,000 are harmless.", summary
+assert last_line("new.api", "new.api", 0) == "No changes."
