@@ -42,3 +42,15 @@ test "a lost parent can leave a call with no narrowest overload" {
     "[callers] fn f(B): unchanged, but the types that it takes are related differently",
   ]
 }
+
+test "a changed default is found, even if only a call with labels reaches it" {
+  was = "fn f(z: Int = 0, _: Int = 0)  fn f(z: Int = 0, a: Int = 0, b: Int = 1)"
+  expect found(was, was.replace("= 1", "= 2"))
+    == ["[callers] fn f(Int, Int, Int): the default of b is 2, and was 1"]
+}
+
+test "a type that becomes a list may go to another overload" {
+  functions = "  fn f(a: Any) -> Int  fn f(a: [Int]) -> Text"
+  expect found("type Ids" + functions, "alias Ids = [Int]" + functions)
+    == ["[callers] type Ids: now stands for [Int]"]
+}

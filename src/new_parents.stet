@@ -20,12 +20,8 @@ pub fn blame_new_parents(
 ) {
   suspects = of_functions.flat_map(suspects_in)
   for edit change in of_types {
-    [:gained_parent(parent) | :stands_for(:named(parent))] = change.details else continue
-    heirs = subtypes.now_converting_to(change.names[0], versions)
-    for suspect in suspects {
-      if not versions.new.types.converts(:named(parent), :named(suspect.ancestor)) { continue }
-      if change.breaks.any(other => other.problem == suspect.found.problem) { continue }
-      if suspect.repeated_for(heirs, versions) is some(found) { change.breaks.push(found) }
+    for found in caused_by(change, suspects, subtypes, versions) {
+      if change.breaks.all(other => other.problem != found.problem) { change.breaks.push(found) }
     }
   }
 
@@ -35,6 +31,35 @@ pub fn blame_new_parents(
     change.details != [:types_changed]
       or change.breaks.any(found => not explained.has(found.problem))
   })
+}
+
+fn caused_by(
+  change: Change,
+  suspects: [Suspect],
+  subtypes: Subtypes,
+  versions: Versions,
+) -> List<Break> {
+  name = change.names[0]
+  var caused = List<Break>()
+  if change.details is [:gained_parent(parent) | :stands_for(:named(parent))] {
+    heirs = subtypes.now_converting_to(name, versions)
+    for suspect in suspects {
+      if not versions.new.types.converts(:named(parent), :named(suspect.ancestor)) { continue }
+      if suspect.repeated_for(heirs, versions) is some(found) { caused.push(found) }
+    }
+  }
+
+  // A type that has become an alias also newly converts to its target, and its target to it.
+  if change.details is [:stands_for(_)] {
+    for suspect in suspects {
+      (:argument(index), :call(call)) = (suspect.slot, suspect.found.example) else continue
+      if suspect.ancestor == name or call.arguments[index].type.core() == name {
+        caused.push(suspect.found)
+      }
+    }
+  }
+
+  caused
 }
 
 fn suspects_in(change: Change) -> List<Suspect> {

@@ -28,3 +28,13 @@ test "the calls don't multiply with the optional parameters" {
   function = "fn f({List.filled_by(40, index => "p{index}: Shape = x").join(", ")})"
   expect proposed(function, function).size == 41
 }
+
+test "a call is kept if it alone shuts out an overload, or lets one in" {
+  expect proposed("fn f(_: Int, b: Int = 0)", "fn f(b: Int)").has("_: Int, b: Int")
+  expect proposed("fn f(a: Int = 0, b: Int = 0)", "fn f(b: Int)").has("b: Int")
+}
+
+test "each narrowed parameter gets a call that it alone refuses" {
+  calls = proposed("fn f(_: Shape, _: Shape)", "fn f(_: Dot, _: Line)")
+  expect calls == ["_: Shape, _: Shape", "_: Dot, _: Shape", "_: Dot, _: Line"]
+}
