@@ -24,6 +24,7 @@ pub type Detail =
   | closed
   | overload_added
   | overload_removed
+  | requirement_added
   | altered(description: Text)
   | types_changed
 
@@ -62,6 +63,7 @@ fn Detail.description(self) -> Text {
     :closed => "no longer open to implementers"
     :overload_added => "overload added"
     :overload_removed => "overload removed"
+    :requirement_added => "added as a required method"
     :altered(description) => description
     :types_changed => "unchanged, but the types that it takes are related differently"
   }

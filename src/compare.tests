@@ -29,7 +29,7 @@ test "a new parent that brings a required method breaks implementers" {
   was = common + "open type A  open type B  type C"
   expect found(was, common + "open type A: Saved  open type B: Saved  type C: Saved") == [
     "[implementers] type A: now inherits from Saved",
-    "[implementers] fn A.save() (also B.save and C.save): added",
+    "[implementers] fn A.save() (also B.save and C.save): added as a required method",
     "[implementers] type B: now inherits from Saved",
     "[harmless] type C: now inherits from Saved",
   ]

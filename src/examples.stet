@@ -72,8 +72,16 @@ fn Variables.declare(edit self, declared: Type) -> Text {
   name
 }
 
-// Completes "This stops working, because".
-pub fn reason(problem: Problem) -> Text {
+// The line that introduces an example.
+pub fn explanation(problem: Problem) -> Text {
+  if problem is :other_default(..) | :other_parameter(..) {
+    "This still compiles, but {reason(problem)}:"
+  } else {
+    "This stops working, because {reason(problem)}:"
+  }
+}
+
+fn reason(problem: Problem) -> Text {
   match problem {
     :unknown_type(name) => "there's no type named {name}"
     :no_conversion(given, wanted) => "{given.spelling()} doesn't convert to {wanted.spelling()}"
@@ -90,9 +98,9 @@ pub fn reason(problem: Problem) -> Text {
     :overrides_final(method) => "{overload(method)} is final"
     :wrong_override_result(method) => "{overload(method)} has to return {returned(method)}"
     :not_implemented(method) => "it doesn't implement {overload(method)}"
-    :other_default(_, label, was, now) => "it still compiles, but {label} is {now} and not {was}"
+    :other_default(_, label, was, now) => "parameter {label} gets {now} in place of {was}"
     :other_parameter(target, position, was) => {
-      "it still compiles, but the value for parameter {was} goes to {target.parameter_name(position)}"
+      "the value for parameter {was} goes to {target.parameter_name(position)}"
     }
   }
 }

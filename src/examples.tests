@@ -52,9 +52,9 @@ test "each way for a call to stop compiling" {
 test "a call that still compiles is broken if a parameter gets another value" {
   was = "fn f(a: Int, b: Int = 1)"
   expect why(call_of_f("Int"), was, "fn f(a: Int, b: Int = 2)")
-    == "it still compiles, but b is 2 and not 1"
+    == "parameter b gets 2 in place of 1"
   expect why(call_of_f("Int, b: Int"), was, "fn f(a: Int, b: Int = 2)") == ""
   expect why(call_of_f("Int, Int"), was, "fn f(b: Int, a: Int)")
-    == "it still compiles, but the value for parameter a goes to b"
+    == "the value for parameter a goes to b"
   expect why(call_of_f("a: Int, b: Int"), was, "fn f(b: Int, a: Int)") == ""
 }

@@ -60,7 +60,7 @@ fn Family.of(callees: [Callee], versions: Versions) -> Family {
   var pairs = List<Pair>()
   for (was, now) in pairing.kept {
     var details = List<Detail>()
-    if relocation(olds[was], news[now], callees[0], versions) is some(moved) { details.push(moved) }
+    if relocation(olds[was], news[now], callees, versions) is some(moved) { details.push(moved) }
     for text in differences(olds[was], news[now], versions.new.types) {
       details.push(:altered(text))
     }
@@ -77,11 +77,13 @@ fn Family.of(callees: [Callee], versions: Versions) -> Family {
   }
 
   for now in pairing.added {
-    pairs.push(Pair {
-      was: none,
-      now,
-      details: [if olds.is_empty() { :added } else { :overload_added }],
-    })
+    detail: Detail = match (news[now].role, olds.is_empty()) {
+      (:required, _) => :requirement_added
+      (_, true) => :added
+      (_, false) => :overload_added
+    }
+
+    pairs.push(Pair { was: none, now, details: [detail] })
   }
 
   // A name that one of them is declared by comes first.
@@ -90,9 +92,13 @@ fn Family.of(callees: [Callee], versions: Versions) -> Family {
   Family { callees: ordered, olds, news, pairs }
 }
 
-fn relocation(was: Function, now: Function, callee: Callee, versions: Versions) -> Detail? {
+fn relocation(was: Function, now: Function, callees: [Callee], versions: Versions) -> Detail? {
   if was.full_name() == now.full_name() { return none }
-  if callee.receiver is none { return :moved(now.full_name()) }
+  if callees.has(Callee { name: now.full_name() }) {
+    return :altered("declared as {now.full_name()} in place of {was.full_name()}")
+  }
+
+  if callees[0].receiver is none { return :moved(now.full_name()) }
 
   // A method hasn't moved if its whole type has.
   if versions.new.types.is_same(versions.respell(:named(was.scope)), :named(now.scope)) {

@@ -65,6 +65,8 @@ test "a call that goes to another overload has to get the result that it did" {
 test "a function or a method that has moved isn't removed" {
   expect found("module a  fn f()", "module a  export b.g as f  module b  fn g()")[0]
     == "[harmless] fn a.f(): moved to b.g, and still reachable by this name"
+  expect found("export b.f  module b  fn f()", "fn f()  module b  export f")
+    == ["[harmless] fn b.f() (also f): declared as f in place of b.f"]
   expect found(`type A  type B: A { fn f() }`, `type A { fn f() }  type B: A`)
     == ["[harmless] fn A.f(): added", "[harmless] fn B.f(): now declared in A"]
   expect found(`type A { fn f() }`, `alias A = B  type B { fn f() }`) == []
@@ -119,7 +121,8 @@ test "a narrower result breaks implementers, and a wider one breaks callers" {
 }
 
 test "a closed type has no implementers, but an open type that inherits from it does" {
-  expect found("type A", `type A { required fn f() }`) == ["[harmless] fn A.f(): added"]
+  expect found("type A", `type A { required fn f() }`)
+    == ["[harmless] fn A.f(): added as a required method"]
   expect found("type A  open type B: A", `type A { required fn f() }  open type B: A`)
-    == ["[implementers] fn A.f() (also B.f): added"]
+    == ["[implementers] fn A.f() (also B.f): added as a required method"]
 }

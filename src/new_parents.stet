@@ -64,7 +64,7 @@ fn caused_by(
 
 fn suspects_in(change: Change) -> List<Suspect> {
   is_unchanged = change.details == [:types_changed]
-  is_added = change.details is [:added | :overload_added]
+  is_added = change.details is [:added | :overload_added | :requirement_added]
   var suspects = List<Suspect>()
   for found in change.breaks {
     for function in found.problem.contenders() {

@@ -1,7 +1,7 @@
 // The text that the command prints. A change that breaks both callers and implementers is listed
 // under each, with the examples that concern them.
 import ./changes { Change }
-import ./examples { example_lines, reason }
+import ./examples { example_lines, explanation }
 import ./usage { Audience }
 
 pub fn report(changes: [Change]) -> Text {
@@ -27,7 +27,7 @@ pub fn report(changes: [Change]) -> Text {
 fn explained(change: Change, audience: Audience) -> Text {
   var text = "{change.description()}\n"
   for each in change.breaks_for(audience) {
-    text.add("  This stops working, because {reason(each.problem)}:\n")
+    text.add("  {explanation(each.problem)}\n")
     for line in example_lines(each.example) { text.add("    {line}\n") }
   }
 
