@@ -22,3 +22,24 @@
 5. If an old call or an old implementation stops working, I'm told of a break, and the exit code
    says so.
 6. A listing with a mistake in it is refused, with the place of the mistake, and never compared.
+
+## Other rules
+- A change is to one type or one overload. If it breaks both callers and implementers, it's listed
+  under each, and counted once in the total. Each section is sorted by name.
+- A function or method that several names lead to is listed once, with its other names.
+- A broken call is blamed on its old target if that no longer takes it. Otherwise it's blamed on the
+  overload that newly takes it, or on the type whose new parent let it.
+- A lost parent, or an alias with a new meaning, is reported for the type, and not again for each
+  function that takes it. The methods of a type that's added or removed aren't listed.
+- The place that something moved to isn't also listed as added.
+- Every name in a listing is public. Moving something without re-exporting it removes it.
+- Renaming a parameter breaks callers, unless it was `_`. It doesn't break implementers.
+- Defaults are compared as they're spelled, so `1.0` differs from `1.00`. They aren't type-checked.
+- A new method that isn't required doesn't break implementers, though one of them might have a
+  method of that name already.
+- Functions that are exported under one name become overloads of each other. Two types can't share
+  a name, except that a module's own type hides one that comes from a wildcard.
+- Two overloads that are declared in one place can't have the same parameter types.
+- A type that inherits one method from two unrelated parents has to list its own, unless they have
+  the same labels, defaults and return type. If they do, one with a body meets the other's requirement.
+- A listing's own overrides aren't checked against what they override. The nearest one counts.
