@@ -114,7 +114,7 @@ pub fn harms_to(call: [Passed], was: World, now: World) -> List<Harm> {
   harms
 }
 
-fn calls_of(overload: Overload, world: World) -> List<List<Passed>> {
+pub fn calls_of(overload: Overload, world: World) -> List<List<Passed>> {
   kinds: List<Kind?> = every_kind().map(kind => some(kind)) + [none]
   var calls: List<List<Passed>> = [[]]
   for at, slot in overload.slots {

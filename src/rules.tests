@@ -1,12 +1,16 @@
 // The rules in NOTES.md, tried on random libraries and compared with the plain model.
 import random
+import ./api { Callee }
+import ./calls { Argument }
 import ./changes { Change }
 import ./compare { compare }
-import ./fixtures { versions_of }
+import ./fixtures { spelled, versions_of }
 import ./model { Harm, Passed, every_kind, fits, harms_implementers, harms_to, harms_to_callers }
-import ./model { loses_a_conversion, target_of }
-import ./usage { Audience, Break, Problem }
-import ./worlds { World, add_parent, change_overloads, give_roles, random_world }
+import ./model { calls_of, loses_a_conversion, target_of }
+import ./usage { Audience, Break, Call, Code, Problem, breaks_in }
+import ./worlds {
+  World, add_parent, change_overloads, give_roles, random_world, with_names_changed,
+}
 
 // Each generated seed is used for this many libraries.
 const rounds = 10
@@ -162,6 +166,37 @@ test "a broader parameter is safe for callers, unless it makes a call ambiguous"
       (some(old_target), some(new_target)) = (target_of(was, call), target_of(now, call))
         else panic("a broader parameter left a call with no target")
       expect was.overloads.find(old_target) != now.overloads.find(new_target)
+    }
+  }
+}
+
+// The model has no aliases, so this asks the program's own check about each piece of code.
+test "whatever becomes of the types' names, no broken code is missed" (seed: u64) {
+  set_time_limit(120s)
+  var rng = random.new(seed)
+  for _ in 0..rounds {
+    was = random_world(edit rng)
+    now = if rng.chance(0.5) { copy was } else { next_release(was, edit rng) }
+    old_text = with_names_changed(was.written(), edit rng)
+    new_text = with_names_changed(now.written(), edit rng)
+    versions = versions_of(old_text, new_text) catch _ { continue }
+    if not compare(versions).all(change => change.is_harmless()) { continue }
+
+    kinds = every_kind().map(kind => spelled(kind.written())) + [spelled("U")]
+    var uses = kinds.flat_map(given => kinds.map(wanted => Code.conversion(given, wanted)))
+    for overload in was.overloads {
+      result = overload.returns.map(kind => spelled(kind.written()))
+      for call in calls_of(overload, was) {
+        arguments = call.map(passed => {
+          Argument { label: passed.label, type: spelled(passed.kind?.written() else "none") }
+        })
+
+        uses.push(:call(Call { callee: Callee { name: "f" }, arguments, result }))
+      }
+    }
+
+    for code in uses {
+      expect breaks_in(code, versions.old, versions.new).is_empty()
     }
   }
 }

@@ -140,3 +140,16 @@ fn random_kind(edit rng: Rng) -> Kind {
     is_optional: rng.chance(0.2),
   }
 }
+
+// Sometimes renames a type, with or without keeping its old name, or turns it into an alias. The
+// result may not be a valid listing.
+pub fn with_names_changed(listing: Str, edit rng: Rng) -> Text {
+  name = "T{1 + rng.below(type_count - 1)}"
+  match rng.below(5) {
+    0 => listing.replace(name, "U")
+    1 => listing.replace(name, "U") + "alias {name} = U\n"
+    2 => listing.replace("type {name}", "alias {name} = {random_kind(edit rng).written()} #")
+    3 => listing + "alias U = {random_kind(edit rng).written()}\n"
+    else => listing
+  }
+}
