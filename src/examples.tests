@@ -58,3 +58,14 @@ test "a call that still compiles is broken if a parameter gets another value" {
     == "the value for parameter a goes to b"
   expect why(call_of_f("a: Int, b: Int"), was, "fn f(b: Int, a: Int)") == ""
 }
+
+test "a parameter is followed by its name, or else by its position if either side is `_`" {
+  code = call_of_f("")
+  expect why(code, "fn f(a: Int = 1)", "fn f(_: Int = 2)") == "parameter a gets 2 in place of 1"
+  expect why(code, "fn f(_: Int = 1)", "fn f(a: Int = 2)") == "parameter 1 gets 2 in place of 1"
+  expect why(code, "fn f(a: Int = 1)", "fn f(b: Int = 2)") == ""
+
+  // A parameter that was followed by its name isn't left over for a `_`.
+  expect why(code, "fn f(_: Int = 1, a: Int = 2)", "fn f(a: Int = 2, _: Int = 3)") == ""
+  expect why(call_of_f("Int"), "fn f(_: Int = 1)", "fn f(_: Int = 2)") == ""
+}

@@ -62,6 +62,16 @@ test "a call that goes to another overload has to get the result that it did" {
     == ["[callers] fn f(Circle): parameter a is widened from Circle to Any"]
 }
 
+test "a call that goes to another overload has to get the defaults that it did" {
+  was = "fn f(a: Shape, _: Int = 1)"
+  expect found(was, was + "  fn f(a: Ring, _: Int = 2)")
+    == ["[callers] fn f(Ring, Int): overload added"]
+  expect found(was, was + "  fn f(a: Ring, _: Int = 1)")
+    == ["[harmless] fn f(Ring, Int): overload added"]
+  expect found(was + "  fn f(a: Ring, b: Int = 2)", was)
+    == ["[callers] fn f(Ring, Int): overload removed"]
+}
+
 test "a function or a method that has moved isn't removed" {
   expect found("module a  fn f()", "module a  export b.g as f  module b  fn g()")[0]
     == "[harmless] fn a.f(): moved to b.g, and still reachable by this name"
