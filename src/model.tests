@@ -76,19 +76,41 @@ pub fn target_of(world: World, call: [Passed]) -> Overload? {
   if shortest is [only] { only } else { none }
 }
 
-// Returns what each labeled parameter receives: an argument, by its number, or its default.
-fn values_in(world: World, overload: Overload, call: [Passed]) -> Map<Text, Text> {
+type Value = argument(Int) | default(Int)
+
+// Returns what each parameter receives.
+fn values_in(world: World, overload: Overload, call: [Passed]) -> List<Value> {
   filled = bound(world, overload, call) else panic("it's the target")
-  var values = Map<Text, Text>()
-  for at, slot in overload.slots {
-    label = slot.label else continue
-    values[label] = match filled.find(at) {
-      some(index) => "argument {index}"
-      none => "default {slot.default else panic("it was left out")}"
+  List.filled_by(overload.slots.size, at => match filled.find(at) {
+    some(index) => Value.argument(index)
+    none => Value.default(overload.slots[at].default else panic("it was left out"))
+  })
+}
+
+// Pairs the slots that share a name, and then the leftovers that share a place if either is `_`.
+fn same_slots(was: Overload, now: Overload) -> List<(Int, Int)> {
+  var pairs = List<(Int, Int)>()
+  for a, ours in was.slots {
+    for b, theirs in now.slots {
+      if ours.label is not none and ours.label == theirs.label { pairs.push((a, b)) }
     }
   }
 
-  values
+  for at in 0..min(was.slots.size, now.slots.size) {
+    if pairs.any(((a, b)) => a == at or b == at) { continue }
+    if was.slots[at].label is none or now.slots[at].label is none { pairs.push((at, at)) }
+  }
+
+  pairs
+}
+
+// Returns the old and new value of each parameter that no longer receives what it did.
+fn changed_values(call: [Passed], was: World, now: World) -> List<(Value, Value)> {
+  (some(old_target), some(new_target)) = (target_of(was, call), target_of(now, call)) else return []
+  (before, after) = (values_in(was, old_target, call), values_in(now, new_target, call))
+  same_slots(old_target, new_target)
+    .map(((a, b)) => (before[a], after[b]))
+    .filter(((a, b)) => a != b)
 }
 
 pub fn harms_to(call: [Passed], was: World, now: World) -> List<Harm> {
@@ -105,12 +127,7 @@ pub fn harms_to(call: [Passed], was: World, now: World) -> List<Harm> {
     }
   }
 
-  received = values_in(now, new_target, call)
-  if values_in(was, old_target, call)
-      .any((label, value) => received.has(label) and received[label] != value) {
-    harms.push(:other_meaning)
-  }
-
+  if not changed_values(call, was, now).is_empty() { harms.push(:other_meaning) }
   harms
 }
 

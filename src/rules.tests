@@ -9,7 +9,8 @@ import ./model { Harm, Passed, every_kind, fits, harms_implementers, harms_to, h
 import ./model { calls_of, loses_a_conversion, target_of }
 import ./usage { Audience, Break, Call, Code, Problem, breaks_in }
 import ./worlds {
-  World, add_parent, change_overloads, give_roles, random_world, with_names_changed,
+  World, add_parent, change_overloads, give_roles, random_world, vary_defaults_and_names,
+  with_names_changed,
 }
 
 // Each generated seed is used for this many libraries.
@@ -55,17 +56,33 @@ fn next_release(was: World, edit rng: random.Rng) -> World {
   now
 }
 
+fn expect_the_models_breaks(was: World, now: World) {
+  breaks = breaks_between(was.written(), now.written(), :callers)
+  expect Set.of(breaks.map(found => harm_of(found.problem))) == harms_to_callers(was, now)
+  for found in breaks {
+    expect harms_to(modeled_call(found), was, now).has(harm_of(found.problem))
+  }
+}
+
 test "each way that calls break is reported, with an example that does break" (seed: u64) {
   set_time_limit(120s)
   var rng = random.new(seed)
   for _ in 0..rounds {
     was = random_world(edit rng)
     now = next_release(was, edit rng)
-    breaks = breaks_between(was.written(), now.written(), :callers)
-    expect Set.of(breaks.map(found => harm_of(found.problem))) == harms_to_callers(was, now)
-    for found in breaks {
-      expect harms_to(modeled_call(found), was, now).has(harm_of(found.problem))
-    }
+    expect_the_models_breaks(was, now)
+  }
+}
+
+test "calls break in the same ways when defaults change, and names come and go" (seed: u64) {
+  set_time_limit(120s)
+  var rng = random.new(seed)
+  for _ in 0..rounds {
+    var was = random_world(edit rng)
+    vary_defaults_and_names(edit was, edit rng)
+    var now = if rng.chance(0.5) { copy was } else { next_release(was, edit rng) }
+    vary_defaults_and_names(edit now, edit rng)
+    expect_the_models_breaks(was, now)
   }
 }
 

@@ -173,8 +173,46 @@ fn Call.target(self, api: Api) -> Function {
   overloads[index]
 }
 
+// The parser refuses any other function.
+spec fn has_distinct_labels(function: Function) -> Bool {
+  every position, parameter in function.parameters {
+    if parameter.label is some(label) { function.position_of(label) == position }
+  }
+}
+
+// README.md's rule for when the parameter at `a` in one target is the one at `b` in the other.
+spec fn is_same_parameter(was: Function, a: Int, now: Function, b: Int) -> Bool {
+  match (was.parameters[a].label, now.parameters[b].label) {
+    (some(name), some(other)) => name == other
+    (some(name), none) => a == b and now.position_of(name) is none
+    (none, some(name)) => a == b and was.position_of(name) is none
+    (none, none) => a == b
+  }
+}
+
+// Whether the call leaves out the parameter at `a`, and the two targets fill it in differently.
+spec fn is_filled_differently(call: Call, was: Function, a: Int, now: Function) -> Bool {
+  positional = call.arguments.count(argument => argument.label is none)
+  parameter = was.parameters[a]
+  (parameter.label is none or not call.arguments.any(argument => argument.label == parameter.label))
+    and any b in 0..now.parameters.size {
+      is_same_parameter(was, a, now, b)
+        and min(a, b) >= positional
+        and (parameter.default, now.parameters[b].default) is (some(before), some(after))
+        and before != after
+    }
+}
+
 // Looks for a parameter that both targets have, but that no longer gets the same value.
 fn drift(call: Call, was: Function, now: Function) -> Problem? {
+  // No changed default is missed, whether or not its parameter has a name, and none is made up.
+  spec has_other_default = any a in 0..was.parameters.size {
+    is_filled_differently(call, was, a, now)
+  }
+
+  claim if has_other_default and has_distinct_labels(now) { result is not none }
+  claim if result is some(:other_default(..)) { has_other_default }
+
   claim if was == now { result is none }
   claim if result is some(problem) { problem is :other_default(..) | :other_parameter(..) }
 

@@ -81,6 +81,19 @@ pub fn give_roles(edit world: World, edit rng: Rng, chance: F64) {
   }
 }
 
+// Gives some parameters a default, which may be another one, and takes away or gives some names.
+pub fn vary_defaults_and_names(edit world: World, edit rng: Rng) {
+  for edit overload in world.overloads {
+    for at in 0..overload.slots.size {
+      if rng.chance(0.5) { overload.slots[at].default = rng.below(2) }
+      if rng.chance(0.3) {
+        name = random_slot(overload.slots, edit rng).label
+        overload.slots[at].label = if overload.slots[at].label is none { name } else { none }
+      }
+    }
+  }
+}
+
 // Alters an overload, adds an altered copy of one, or removes one.
 pub fn change_overloads(edit world: World, edit rng: Rng) {
   var next = copy world
