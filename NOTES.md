@@ -34,6 +34,8 @@
 - The place that something moved to isn't also listed as added.
 - Every name in a listing is public. Moving something without re-exporting it removes it.
 - Renaming a parameter breaks callers, unless it was `_`. It doesn't break implementers.
+- A parameter that gets another default is called what the old listing called it, by its number if
+  it was `_`: "the default of by", but "the default of parameter 1".
 - Defaults are compared as they're spelled, so `1.0` differs from `1.00`. They aren't type-checked.
 - A new method that isn't required doesn't break implementers, though one of them might have a
   method of that name already.

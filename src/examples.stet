@@ -98,7 +98,7 @@ fn reason(problem: Problem) -> Text {
     :overrides_final(method) => "{overload(method)} is final"
     :wrong_override_result(method) => "{overload(method)} has to return {returned(method)}"
     :not_implemented(method) => "it doesn't implement {overload(method)}"
-    :other_default(_, label, was, now) => "parameter {label} gets {now} in place of {was}"
+    :other_default(_, name, was, now) => "parameter {name} gets {now} in place of {was}"
     :other_parameter(target, position, was) => {
       "the value for parameter {was} goes to {target.parameter_name(position)}"
     }

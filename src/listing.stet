@@ -75,9 +75,16 @@ pub fn Function.position_of(self, label: Str) -> Int? {
   @parameters.find_where(parameter => parameter.label is some(own) and own == label)
 }
 
-// Returns none if there's no such parameter, or it has no default.
-pub fn Function.default_of(self, label: Str) -> Text? {
-  @parameters[try @position_of(label)].default
+// Returns where `other` has the parameter that's at `position` here. A parameter is followed by its
+// label. Two that are left over at the same position are the same one if either has no label.
+pub fn Function.position_in(self, other: Function, position: Int) -> Int? {
+  label = @parameters[position].label
+  in_its_place: read Parameter? = other.parameters.get(position)
+  if in_its_place is some(same) and same.label == label { return position }
+  if label is some(name) and other.position_of(name) is some(moved) { return moved }
+
+  their_name = (try in_its_place).label else return position
+  if label is none and @position_of(their_name) is none { position } else { none }
 }
 
 // A parameter with no label goes by its number, counted from 1.

@@ -117,6 +117,8 @@ fn Standing.with_argument(
   next
 }
 
+// Only a label that both have needs noting. Where either has `_`, a call that both take leaves the
+// parameter out exactly when it has too few arguments by position, and `positional` says that.
 fn Standing.without(self, parameter: Parameter, contenders: [Contender]) -> Standing {
   label = parameter.label else return self
   var next = Standing { ..self, alive: [] }

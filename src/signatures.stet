@@ -60,7 +60,10 @@ fn parameter_differences(
   match (was.default, now.default) {
     (none, some(value)) => found.push("parameter {name} now has the default {value}")
     (some(_), none) => found.push("parameter {name} no longer has a default")
-    (some(a), some(b)) => if a != b { found.push("the default of {name} is {b}, and was {a}") }
+    (some(a), some(b)) => if a != b {
+      subject: Text = if was.label is none { "parameter {name}" } else { name }
+      found.push("the default of {subject} is {b}, and was {a}")
+    }
     (none, none) => {}
   }
 

@@ -34,7 +34,7 @@ pub type Problem =
   | wrong_override_result(overridden: Function)
   | not_implemented(Function)
   // With these two the call still compiles, but means something else.
-  | other_default(target: Function, label: Text, was: Text, now: Text)
+  | other_default(target: Function, parameter: Text, was: Text, now: Text)
   | other_parameter(target: Function, position: Int, was: Text)
 
 // Returns the new overloads that the code runs into.
@@ -217,19 +217,20 @@ fn drift(call: Call, was: Function, now: Function) -> Problem? {
   claim if result is some(problem) { problem is :other_default(..) | :other_parameter(..) }
 
   positional = call.arguments.count(argument => argument.label is none)
-  for parameter in was.parameters {
-    label = parameter.label else continue
-    (some(old_position), some(new_position)) =
-      (was.position_of(label), now.position_of(label)) else continue
+  for old_position, parameter in was.parameters {
+    new_position = was.position_in(now, old_position) else continue
     position = min(old_position, new_position)
     if position < positional {
       if old_position == new_position { continue }
       return :other_parameter(now, position, was.parameter_name(position))
     }
 
-    if call.arguments.any(argument => argument.label == parameter.label) { continue }
-    if (was.default_of(label), now.default_of(label)) is (some(a), some(b)) and a != b {
-      return :other_default(now, label, a, b)
+    if parameter.label is some(label) and call.arguments.any(each => each.label == label) {
+      continue
+    }
+
+    if (parameter.default, now.parameters[new_position].default) is (some(a), some(b)) and a != b {
+      return :other_default(now, was.parameter_name(old_position), a, b)
     }
   }
 
