@@ -178,7 +178,7 @@ test "a broader parameter is safe for callers, unless it makes a call ambiguous"
     for found in breaks_between(was.written(), now.written(), :callers) {
       if found.problem is :ambiguous(_) { continue }
 
-      // The exception in NOTES.md's first question: the call now goes to another overload.
+      // The exception in NOTES.md's rule 3: the call now goes to another overload.
       call = modeled_call(found)
       (some(old_target), some(new_target)) = (target_of(was, call), target_of(now, call))
         else panic("a broader parameter left a call with no target")
