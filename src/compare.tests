@@ -1,3 +1,4 @@
+import ./examples { example_lines }
 import ./fixtures { verdicts, versions_of }
 
 fn found(old_text: Str, new_text: Str) -> List<Text> {
@@ -53,4 +54,37 @@ test "a type that becomes a list may go to another overload" {
   functions = "  fn f(a: Any) -> Int  fn f(a: [Int]) -> Text"
   expect found("type Ids" + functions, "alias Ids = [Int]" + functions)
     == ["[callers] type Ids: now stands for [Int]"]
+}
+
+// Returns the calls that are shown for getting another default.
+fn calls_with_other_defaults(old_text: Str, new_text: Str) -> List<Text> {
+  compare(versions_of(old_text, new_text))
+    .flat_map(change => change.breaks.filter(each => each.problem is :other_default(..)))
+    .map(each => copy example_lines(each.example)[1].trim())
+}
+
+test "a call that gets another default is shown, though its argument's type breaks too" {
+  functions = "  fn f(a: Shape, _: Int = 1)  fn f(a: Any, _: Int = 2)"
+  was = "type Shape  type Dot: Shape  alias Figure = Shape" + functions
+  expect calls_with_other_defaults(was, was.replace("Dot: Shape", "Dot")) == ["f(dot)"]
+  expect calls_with_other_defaults(was, was.replace("= Shape", "= Text")) == ["f(figure)"]
+  expect calls_with_other_defaults(was, "type Dot  fn f(a: Any, _: Int = 2)") == ["f(dot)"]
+}
+
+test "a call that gets another default is shown, though its arguments are swapped too" {
+  common = "fn f(_: Int, _: Int, _: Text)  "
+  expect calls_with_other_defaults(
+    common + "fn f(a: Int, b: Int, _: Text, c: Int = 1, d: Bool = no)",
+    common + "fn f(b: Int, a: Int, _: Text, c: Int = 2, d: Bool = no)",
+  ) == ["f(int, int2, text, d: bool)"]
+}
+
+test "a call that gets another default is shown, though a new parent has a similar example" {
+  common = "  type P  type Q  type N: P, Q  type B: A, Q  type C: A, P  "
+    + "fn f(a: Int, b: Int, _: P, _: Int = 1)  fn f(a: Int, b: Int, _: Q, _: Int = 2)  "
+    + "fn f(b: Int, a: Int, _: N, _: Int = 2)"
+  breaks =
+    compare(versions_of("type A" + common, "type A: N" + common)).flat_map(each => each.breaks)
+  expect breaks.map(each => copy example_lines(each.example)[1].trim())
+    == ["f(int, int2, b)", "f(int, int2, c)"]
 }
