@@ -113,6 +113,10 @@ fn changed_values(call: [Passed], was: World, now: World) -> List<(Value, Value)
     .filter(((a, b)) => a != b)
 }
 
+pub fn gets_other_default(call: [Passed], was: World, now: World) -> Bool {
+  changed_values(call, was, now).any(values => values is (:default(_), :default(_)))
+}
+
 pub fn harms_to(call: [Passed], was: World, now: World) -> List<Harm> {
   old_target = target_of(was, call) else return []
   new_target = target_of(now, call) else {

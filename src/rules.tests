@@ -6,11 +6,11 @@ import ./changes { Change }
 import ./compare { compare }
 import ./fixtures { spelled, versions_of }
 import ./model { Harm, Passed, every_kind, fits, harms_implementers, harms_to, harms_to_callers }
-import ./model { calls_of, loses_a_conversion, target_of }
+import ./model { calls_of, gets_other_default, loses_a_conversion, target_of }
 import ./usage { Audience, Break, Call, Code, Problem, breaks_in }
 import ./worlds {
-  World, add_parent, change_overloads, give_roles, random_world, vary_defaults_and_names,
-  with_names_changed,
+  Kind, Slot, World, add_fallback, add_parent, change_overloads, give_roles, random_world,
+  vary_defaults_and_names, with_names_changed,
 }
 
 // Each generated seed is used for this many libraries.
@@ -215,5 +215,60 @@ test "whatever becomes of the types' names, no broken code is missed" (seed: u64
     for code in uses {
       expect breaks_in(code, versions.old, versions.new).is_empty()
     }
+  }
+}
+
+test "a call that gets another default is shown exactly when there is one" (seed: u64) {
+  set_time_limit(120s)
+  var rng = random.new(seed)
+  for _ in 0..rounds {
+    var was = random_world(edit rng)
+    vary_defaults_and_names(edit was, edit rng)
+    if rng.chance(0.7) { add_fallback(edit was, edit rng) }
+    var now = if rng.chance(0.5) { copy was } else { next_release(was, edit rng) }
+    if rng.chance(0.3) { vary_defaults_and_names(edit now, edit rng) }
+    for edit parents in now.parents {
+      if rng.chance(0.3) { parents.clear() }
+    }
+
+    is_shown = breaks_between(was.written(), now.written(), :callers).any(found => {
+      found.example is :call(_) and gets_other_default(modeled_call(found), was, now)
+    })
+
+    calls = was.overloads.flat_map(overload => calls_of(overload, was))
+    expect is_shown == calls.any(call => gets_other_default(call, was, now))
+  }
+}
+
+// With no labels, every call goes by position, and a default is all that can change its meaning.
+test "whatever becomes of the types' names, a call that gets another default is shown" (seed: u64) {
+  set_time_limit(120s)
+  var rng = random.new(seed)
+  spellings = every_kind().map(kind => kind.written())
+  kinds = (spellings + ["none", "U", "V", "V?", "[V]"]).map(each => spelled(each))
+  for _ in 0..rounds {
+    var world = random_world(edit rng)
+    for edit overload in world.overloads {
+      overload.slots.truncate(2)
+      for edit slot in overload.slots { slot.label = none }
+      overload.slots.push(Slot { label: none, kind: Kind { base: 0 }, default: rng.below(2) })
+    }
+
+    add_fallback(edit world, edit rng)
+    listings = List.filled_by(2, _ => {
+      alias = "alias V = {spellings[rng.below(spellings.size)]}\n"
+      with_names_changed(world.written() + alias, edit rng)
+    })
+
+    versions = versions_of(listings[0], listings[1]) catch _ { continue }
+    singles: List<List<Argument>> = kinds.map(kind => [Argument { type: kind }])
+    calls = singles + singles.flat_map(a => singles.map(b => a + b)) + [List<Argument>()]
+    broken = calls.flat_map(arguments => {
+      breaks_in(:call(Call { callee: Callee { name: "f" }, arguments }), versions.old, versions.new)
+    })
+
+    shown = compare(versions).flat_map(change => change.breaks)
+    expect shown.any(found => found.problem is :other_default(..))
+      == broken.any(found => found.problem is :other_default(..))
   }
 }

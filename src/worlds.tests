@@ -94,6 +94,17 @@ pub fn vary_defaults_and_names(edit world: World, edit rng: Rng) {
   }
 }
 
+// Adds a copy of an overload that takes anything first, and has defaults that no other does.
+pub fn add_fallback(edit world: World, edit rng: Rng) {
+  var fallback = rng.choice(world.overloads) else return
+  if fallback.slots.is_empty() { return }
+  fallback.slots[0].kind = Kind { base: 0, is_optional: true }
+  for edit slot in fallback.slots { slot.default = slot.default.map(_ => 2) }
+
+  world.overloads.push(fallback)
+  if world.has_duplicates() { _ = world.overloads.pop() }
+}
+
 // Alters an overload, adds an altered copy of one, or removes one.
 pub fn change_overloads(edit world: World, edit rng: Rng) {
   var next = copy world
