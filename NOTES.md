@@ -23,7 +23,9 @@
 - A broken call is blamed on its old target if that no longer takes it. Otherwise it's blamed on the
   overload that newly takes it, or on the type whose new parent let it.
 - A lost parent, or an alias with a new meaning, is reported for the type, and not again for each
-  function that takes it. The methods of a type that's added or removed aren't listed.
+  function that takes it. But if some call of a function gets another default, and none of the
+  function's examples does, one such call is added. That may list a function that's itself unchanged.
+- The methods of a type that's added or removed aren't listed.
 - The place that something moved to isn't also listed as added.
 - Every name in a listing is public. Moving something without re-exporting it removes it.
 - Renaming a parameter breaks callers, unless it was `_`. It doesn't break implementers.

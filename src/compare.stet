@@ -10,7 +10,8 @@ import ./versions { Versions }
 pub fn compare(versions: Versions) -> List<Change> {
   subtypes = Subtypes.of(versions)
   var of_types = without_destinations(type_changes(versions))
-  var of_functions = without_destinations(function_changes(versions, subtypes))
+  has_broken_types = of_types.any(change => not change.is_harmless())
+  var of_functions = without_destinations(function_changes(versions, subtypes, has_broken_types))
   blame_new_parents(edit of_types, edit of_functions, subtypes, versions)
   var changes = of_types + of_functions
   changes.sort_by(change => change.names[0][..])

@@ -8,13 +8,21 @@ import ./pairing { pair_overloads }
 import ./samples { Subtypes }
 import ./search { calls_to_try }
 import ./signatures { differences }
-import ./usage { Break, Call, Implementation, breaks_in }
+import ./usage { Break, Call, Implementation, breaks_in, default_break }
 import ./versions { Versions }
 
-pub fn function_changes(versions: Versions, subtypes: Subtypes) -> List<Change> {
+pub fn function_changes(
+  versions: Versions,
+  subtypes: Subtypes,
+  has_broken_types: Bool,
+) -> List<Change> {
   callee_groups(versions).flat_map(callees => {
     var family = Family.of(callees, versions)
     family.try_calls(subtypes, versions)
+    if has_broken_types or family.pairs.any(pair => not pair.breaks.is_empty()) {
+      family.try_hidden_defaults(subtypes, versions)
+    }
+
     family.try_implementations(versions)
     family.changes()
   })
@@ -124,6 +132,34 @@ fn Family.try_calls(edit self, subtypes: Subtypes, versions: Versions) {
       }
     }
   }
+}
+
+// Another break can hide a call that gets another default, as when the argument's type has lost a
+// parent. No compiler will point such a call out, so if none is shown yet, this looks for one.
+fn Family.try_hidden_defaults(edit self, subtypes: Subtypes, versions: Versions) {
+  shown = @pairs.flat_map(pair => pair.breaks)
+  if shown.any(found => found.shows_other_default(versions.old, versions.new)) { return }
+
+  for was in 0..@olds.size {
+    if not @news.any(now => differ_in_a_default(@olds[was], now)) { continue }
+    for arguments in calls_to_try(@olds[was], @olds, @news, subtypes, versions, :all) {
+      if resolve(@olds, arguments, versions.old.types) != :target(was) { continue }
+
+      call = Call { callee: @callees[0], arguments }
+      found = default_break(:call(call), versions.old, versions.new) else continue
+      for index in @culprits(was, arguments, found, versions) { @pairs[index].record(found) }
+      return
+    }
+  }
+}
+
+fn differ_in_a_default(was: Function, now: Function) -> Bool {
+  for position, parameter in was.parameters {
+    at = was.position_in(now, position) else continue
+    if parameter.default != now.parameters[at].default { return true }
+  }
+
+  false
 }
 
 // Returns the pairs that are to blame for a broken call, which used to go to the overload `was`.

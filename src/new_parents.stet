@@ -26,11 +26,18 @@ pub fn blame_new_parents(
   }
 
   // A function that hasn't changed needs no entry once its breaks are explained.
-  explained = of_types.flat_map(change => change.breaks.map(found => found.problem))
+  explained = of_types.flat_map(change => change.breaks)
   of_functions.retain(change => {
     change.details != [:types_changed]
-      or change.breaks.any(found => not explained.has(found.problem))
+      or change.breaks.any(found => not explained.any(other => stands_in(other, found, versions)))
   })
+}
+
+// A call that gets another default may only give way to one that does too.
+fn stands_in(other: Break, found: Break, versions: Versions) -> Bool {
+  other.problem == found.problem
+    and (not found.shows_other_default(versions.old, versions.new)
+      or other.shows_other_default(versions.old, versions.new))
 }
 
 fn caused_by(

@@ -245,7 +245,8 @@ test "whatever becomes of the types' names, a call that gets another default is 
   set_time_limit(120s)
   var rng = random.new(seed)
   spellings = every_kind().map(kind => kind.written())
-  kinds = (spellings + ["none", "U", "V", "V?", "[V]"]).map(each => spelled(each))
+  of_aliases = spellings.flat_map(each => [each.replace("T1", "U"), each.replace("T1", "V")])
+  kinds = Set.of(spellings + of_aliases + ["none"]).map(each => spelled(each))
   for _ in 0..rounds {
     var world = random_world(edit rng)
     for edit overload in world.overloads {
@@ -263,11 +264,12 @@ test "whatever becomes of the types' names, a call that gets another default is 
     versions = versions_of(listings[0], listings[1]) catch _ { continue }
     singles: List<List<Argument>> = kinds.map(kind => [Argument { type: kind }])
     calls = singles + singles.flat_map(a => singles.map(b => a + b)) + [List<Argument>()]
-    broken = calls.flat_map(arguments => {
-      breaks_in(:call(Call { callee: Callee { name: "f" }, arguments }), versions.old, versions.new)
-    })
+    codes = calls.map(arguments => Code.call(Call { callee: Callee { name: "f" }, arguments }))
 
+    // Aliases can nest lists deeper than `kinds` does, so the examples are tried as well.
     shown = compare(versions).flat_map(change => change.breaks)
+    tried = codes + shown.map(found => found.example)
+    broken = tried.flat_map(code => breaks_in(code, versions.old, versions.new))
     expect shown.any(found => found.problem is :other_default(..))
       == broken.any(found => found.problem is :other_default(..))
   }

@@ -7,12 +7,17 @@ import ./versions { Side, Versions }
 // What another overload, in either listing, wants in the same place.
 pub data Rival { wanted: Type, side: Side }
 
+// Which of a parameter's old subtypes to try. Those that no longer convert to it are usually left
+// out, since that break belongs to the type.
+pub type Reach = lasting | all
+
 // The old types that both listings have a name for, by each declared type that they convert to.
 pub type Subtypes {
   names: List<Text> = [],  // The sets hold indexes in this list.
   in_old: Map<Text, BitSet> = Map(),
   in_new: Map<Text, BitSet> = Map(),
-  reshaped: List<Text> = [],  // These now stand for a list or an optional, and aren't in the sets.
+  reshaped: List<Text> = [],   // These now stand for a list or an optional, and aren't in the sets.
+  redefined: List<Text> = [],  // These aliases and re-exports have a new meaning.
 }
 
 pub fn Subtypes.of(versions: Versions) -> Subtypes {
@@ -35,26 +40,45 @@ pub fn Subtypes.of(versions: Versions) -> Subtypes {
     }
   }
 
+  for name, meaning in versions.old.types.meanings {
+    if not versions.new.types.meanings.has(name) { continue }
+    if not versions.new.types.is_same(:named(name), versions.respell(meaning)) {
+      subtypes.redefined.push(name)
+    }
+  }
+
   subtypes
 }
 
 // Returns `declared`, and one of its subtypes for each other set of rivals that can accept one.
-// A type that no longer converts to `declared` is left out, since that break belongs to the type.
-pub fn Subtypes.samples(self, declared: Type, rivals: [Rival], versions: Versions) -> List<Type> {
-  // A rival that accepts the declared type accepts all of its subtypes, so it tells none apart.
-  objectors = Set.of(rivals).filter(rival => not rival.accepts(declared, versions))
+pub fn Subtypes.samples(
+  self,
+  declared: Type,
+  rivals: [Rival],
+  reach: Reach,
+  versions: Versions,
+) -> List<Type> {
+  // A rival that accepts the declared type accepts its lasting subtypes, so it tells none apart.
+  objectors = Set.of(rivals).filter(rival => reach == :all or not rival.accepts(declared, versions))
   var samples: List<Type> = [declared]
-  if objectors.is_empty() or not versions.new.types.knows(declared) { return samples }
+  if objectors.is_empty() { return samples }
 
-  // The declared type is a rival to itself in the new listing, which may have lost its subtypes.
+  var others = objectors.map(rival => rival.expanded(versions))
+  if reach == :lasting {
+    // The declared type is a rival to itself in the new listing, which may have lost its subtypes.
+    if not versions.new.types.knows(declared) { return samples }
+    others.insert(0, Rival { wanted: declared, side: :new }.expanded(versions))
+  }
+
   own = Rival { wanted: declared, side: :old }.expanded(versions)
-  others = ([Rival { wanted: declared, side: :new }] + objectors.keys()).map(
-    rival => rival.expanded(versions)
-  )
   shapes = others.map(rival => rival.wanted) + [own.wanted]
-  var seen = Set.of([objectors.map(_ => false)])
-  for candidate in built_like(shapes, @distinct_names(own, others)) + [Type.none_literal] {
-    if not Side.all.all(side => versions.types(side).converts(candidate, declared)) { continue }
+  var names = @distinct_names(own, others)
+  if reach == :all { names.extend(@redefined) }
+
+  var seen = Set.of([objectors.map(objector => objector.accepts(declared, versions))])
+  for candidate in built_like(shapes, names) + [Type.none_literal] {
+    if not versions.old.types.converts(candidate, declared) { continue }
+    if reach == :lasting and not versions.new.types.converts(candidate, declared) { continue }
     acceptance = objectors.map(objector => objector.accepts(candidate, versions))
     if seen.has(acceptance) { continue }
     seen.add(acceptance)

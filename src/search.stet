@@ -4,7 +4,7 @@
 // the first is kept. However they go on, they'd end with the same targets in both listings.
 import ./calls { Argument, destination }
 import ./listing { Function, Parameter }
-import ./samples { Rival, Subtypes }
+import ./samples { Reach, Rival, Subtypes }
 import ./types { Type }
 import ./versions { Side, Versions }
 
@@ -30,6 +30,7 @@ pub fn calls_to_try(
   news: [Function],
   subtypes: Subtypes,
   versions: Versions,
+  reach: Reach = :lasting,
 ) -> List<List<Argument>> {
   var contenders = List<Contender>()
   for function in olds { contenders.push(Contender { function, side: :old }) }
@@ -38,10 +39,10 @@ pub fn calls_to_try(
   var calls = Map<Standing, List<Argument>>()
   calls[Standing { alive: List.filled_by(contenders.size, index => index) }] = []
   for position, parameter in target.parameters {
-    var passings = ways_to_pass(parameter.type, position, none, contenders, subtypes, versions)
-    if parameter.label is some(label) {
-      passings.append(ways_to_pass(parameter.type, position, label, contenders, subtypes, versions))
-    }
+    labels: List<Text?> = if parameter.label is none { [none] } else { [none, parameter.label] }
+    passings = labels.flat_map(label => {
+      ways_to_pass(parameter.type, position, label, contenders, subtypes, versions, reach)
+    })
 
     var longer = Map<Standing, List<Argument>>()
     for standing, arguments in calls {
@@ -70,6 +71,7 @@ fn ways_to_pass(
   contenders: [Contender],
   subtypes: Subtypes,
   versions: Versions,
+  reach: Reach,
 ) -> List<Passing> {
   destinations = contenders.map(contender => destination(contender.function, position, label))
   rivals = List.filled_by(contenders.size, index => {
@@ -77,7 +79,8 @@ fn ways_to_pass(
     destinations[index].map(at => Rival { wanted: contender.wants(at), side: contender.side })
   })
 
-  subtypes.samples(declared, rivals.filter_map(rival => rival), versions).map(sample => Passing {
+  samples = subtypes.samples(declared, rivals.filter_map(rival => rival), reach, versions)
+  samples.map(sample => Passing {
     argument: Argument { label, type: sample },
     positions: List.filled_by(contenders.size, index => {
       if rivals[index] is some(rival) and rival.accepts(sample, versions) {

@@ -50,7 +50,7 @@ pub fn Problem.contenders(self) -> List<Function> {
 
 pub type Audience = callers | implementers
 
-// Only `breaks_in` makes one, so there's no break without an example.
+// Only `breaks_in` and `default_break` make one, so there's no break without an example.
 pub type Break { pub readonly example: Code, pub readonly problem: Problem }
 
 pub fn Break.audience(self) -> Audience {
@@ -58,6 +58,11 @@ pub fn Break.audience(self) -> Audience {
     :mention(_) | :conversion(_, _) | :call(_) => :callers
     :heir(_) | :implementation(_) => :implementers
   }
+}
+
+// Whether the example gets another default, even if it's shown for a different problem.
+pub fn Break.shows_other_default(self, old_api: Api, new_api: Api) -> Bool {
+  default_break(@example, old_api, new_api) is not none
 }
 
 // Returns what goes wrong with code that worked with the old listing, once it has the new one.
@@ -78,7 +83,7 @@ pub fn breaks_in(code: Code, old_api: Api, new_api: Api) -> List<Break> {
   if not problems(code, old_api).is_empty() { return [] }
   var found = problems(code, new_api)
   if found.is_empty() and code is :call(call) {
-    if drift(call, call.target(old_api), call.target(new_api)) is some(problem) {
+    if drift(call, call.target(old_api), call.target(new_api)) is [problem, ..] {
       found.push(problem)
     }
   }
@@ -86,9 +91,29 @@ pub fn breaks_in(code: Code, old_api: Api, new_api: Api) -> List<Break> {
   found.map(problem => Break { example: code, problem })
 }
 
+// Returns a break if the code is a call that silently gets another default. `breaks_in` gives only
+// a call's first change of meaning, which may be a different one.
+pub fn default_break(code: Code, old_api: Api, new_api: Api) -> Break? {
+  claim if result is some(found) {
+    found.example == code
+      and found.problem is :other_default(..)
+      and problems(code, old_api).size == 0
+      and problems(code, new_api).size == 0
+  }
+
+  :call(call) = code else return none
+  if not problems(code, old_api).is_empty() or not problems(code, new_api).is_empty() {
+    return none
+  }
+
+  drifted = drift(call, call.target(old_api), call.target(new_api))
+  Break { example: code, problem: try drifted.first_where(each => each is :other_default(..)) }
+}
+
 // No code is broken by a listing that hasn't changed.
 pub proof fn nothing_breaks_by_itself(code: Code, api: Api) {
   claim breaks_in(code, api, api).size == 0
+  claim default_break(code, api, api) is none
 }
 
 // Returns the reasons that the code doesn't compile.
@@ -203,38 +228,42 @@ spec fn is_filled_differently(call: Call, was: Function, a: Int, now: Function) 
     }
 }
 
-// Looks for a parameter that both targets have, but that no longer gets the same value.
-fn drift(call: Call, was: Function, now: Function) -> Problem? {
+// Returns a problem for each parameter that both targets have, but that gets another value.
+fn drift(call: Call, was: Function, now: Function) -> List<Problem> {
   // No changed default is missed, whether or not its parameter has a name, and none is made up.
   spec has_other_default = any a in 0..was.parameters.size {
     is_filled_differently(call, was, a, now)
   }
 
-  claim if has_other_default and has_distinct_labels(now) { result is not none }
-  claim if result is some(:other_default(..)) { has_other_default }
+  claim if has_other_default and has_distinct_labels(now) {
+    result.any(problem => problem is :other_default(..))
+  }
 
-  claim if was == now { result is none }
-  claim if result is some(problem) { problem is :other_default(..) | :other_parameter(..) }
+  claim if result.any(problem => problem is :other_default(..)) { has_other_default }
+
+  claim if was == now { result.size == 0 }
+  claim every problem in result { problem is :other_default(..) | :other_parameter(..) }
 
   positional = call.arguments.count(argument => argument.label is none)
+  var found = List<Problem>()
   for old_position, parameter in was.parameters {
     new_position = was.position_in(now, old_position) else continue
     position = min(old_position, new_position)
     if position < positional {
-      if old_position == new_position { continue }
-      return :other_parameter(now, position, was.parameter_name(position))
-    }
+      if old_position != new_position {
+        found.push(:other_parameter(now, position, was.parameter_name(position)))
+      }
 
-    if parameter.label is some(label) and call.arguments.any(each => each.label == label) {
       continue
     }
 
+    if parameter.label is some(name) and call.arguments.any(each => each.label == name) { continue }
     if (parameter.default, now.parameters[new_position].default) is (some(a), some(b)) and a != b {
-      return :other_default(now, was.parameter_name(old_position), a, b)
+      found.push(:other_default(now, was.parameter_name(old_position), a, b))
     }
   }
 
-  none
+  found
 }
 
 // Returns the types that the code spells out. Those in an override are checked with that method.
