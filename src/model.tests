@@ -1,22 +1,23 @@
 // A slow, plain version of README.md's rules, which tries every call. It uses none of the program.
-import ./worlds { Kind, Overload, World, type_count }
+import ./worlds { Kind, Layers, Overload, World, type_count }
 
 // An argument with no kind is `none`.
 pub data Passed { label: Text?, kind: Kind? }
 
 pub type Harm = no_target | ambiguous | wrong_result | other_meaning
 
-pub fn every_kind() -> List<Kind> {
-  var kinds = List<Kind>()
-  for base in 0..type_count {
-    for is_optional in [false, true] {
-      kinds.push(Kind { base, is_optional })
-      kinds.push(Kind { base, is_optional, is_list: true })
-      kinds.push(Kind { base, is_optional, is_list: true, has_optional_items: true })
-    }
-  }
+// Every way to wrap a name, with at most one list.
+pub const wrappings: List<Layers> = [
+  [false],
+  [false, false],
+  [false, true],
+  [true],
+  [true, false],
+  [true, true],
+]
 
-  kinds
+pub fn every_kind() -> List<Kind> {
+  List.filled_by(type_count, base => wrappings.map(layers => Kind { base, layers })).join([])
 }
 
 fn inherits(world: World, heir: Int, ancestor: Int) -> Bool {
@@ -26,12 +27,14 @@ fn inherits(world: World, heir: Int, ancestor: Int) -> Bool {
 }
 
 pub fn fits(world: World, given: Kind?, wanted: Kind) -> Bool {
-  kind = given else return wanted.is_optional
-  if kind.is_optional and not wanted.is_optional { return false }
-  if wanted.base == 0 and not wanted.is_list { return true }
-  kind.is_list == wanted.is_list
-    and (wanted.has_optional_items or not kind.has_optional_items)
-    and inherits(world, kind.base, wanted.base)
+  kind = given else return wanted.layers[0]
+  if kind.layers.size < wanted.layers.size { return false }
+  for level, is_optional in wanted.layers {
+    if kind.layers[level] and not is_optional { return false }
+  }
+
+  wanted.base == 0
+    or (kind.layers.size == wanted.layers.size and inherits(world, kind.base, wanted.base))
 }
 
 pub fn loses_a_conversion(was: World, now: World) -> Bool {
@@ -191,4 +194,14 @@ pub fn harms_implementers(was: World, now: World) -> Bool {
   var subsets: List<List<Overload>> = [[]]
   for method in was.overloads { subsets.append(subsets.map(subset => subset + [method])) }
   subsets.any(written => implements(was, written) and not implements(now, written))
+}
+
+test "lists fit at any depth" {
+  world = World { parents: [[], [], [1]], overloads: [] }
+  nested = Kind { base: 2, layers: [false, false, true] }
+  expect nested.written() == "[[T2?]]"
+  expect fits(world, nested, Kind { base: 1, layers: [true, false, true] })
+  expect fits(world, nested, Kind { base: 0, layers: [false, false] })
+  expect not fits(world, nested, Kind { base: 0, layers: [false, false, false] })
+  expect not fits(world, nested, Kind { base: 2, layers: [false, true] })
 }

@@ -5,12 +5,10 @@ import random { Rng }
 // The type 0 is Any, and the others are T1 to T4.
 pub const type_count = 5
 
-pub data Kind {
-  base: Int,
-  is_list: Bool = false,
-  has_optional_items: Bool = false,
-  is_optional: Bool = false,
-}
+// Whether a type is optional, and then whether the items are, for each level of list.
+pub type Layers = List<Bool>
+
+pub data Kind { base: Int, layers: Layers = [false] }
 
 pub data Slot { label: Text?, kind: Kind, default: Int? }
 pub data Overload { slots: List<Slot>, returns: Kind?, modifier: Text = "" }
@@ -18,10 +16,13 @@ pub data Overload { slots: List<Slot>, returns: Kind?, modifier: Text = "" }
 // A type only inherits from those with lower numbers.
 pub data World { parents: List<List<Int>>, overloads: List<Overload> }
 
+pub fn wrapped(name: Str, layers: [Bool]) -> Text {
+  inner: Text = if layers.size == 1 { name } else { "[{wrapped(name, layers[1..])}]" }
+  if layers[0] { "{inner}?" } else { inner }
+}
+
 pub fn Kind.written(self) -> Text {
-  name = if @base == 0 { "Any" } else { "T{@base}" }
-  inner = if @is_list { "[{name}{if @has_optional_items { "?" } else { "" }}]" } else { name }
-  if @is_optional { "{inner}?" } else { inner }
+  wrapped(if @base == 0 { "Any" } else { "T{@base}" }, @layers)
 }
 
 pub fn Overload.written(self) -> Text {
@@ -98,7 +99,7 @@ pub fn vary_defaults_and_names(edit world: World, edit rng: Rng) {
 pub fn add_fallback(edit world: World, edit rng: Rng) {
   var fallback = rng.choice(world.overloads) else return
   if fallback.slots.is_empty() { return }
-  fallback.slots[0].kind = Kind { base: 0, is_optional: true }
+  fallback.slots[0].kind = Kind { base: 0, layers: [true] }
   for edit slot in fallback.slots { slot.default = slot.default.map(_ => 2) }
 
   world.overloads.push(fallback)
@@ -156,13 +157,13 @@ fn random_slot(others: [Slot], edit rng: Rng) -> Slot {
 }
 
 fn random_kind(edit rng: Rng) -> Kind {
-  is_list = rng.chance(0.15)
-  Kind {
-    base: rng.below(type_count),
-    is_list,
-    has_optional_items: is_list and rng.chance(0.3),
-    is_optional: rng.chance(0.2),
-  }
+  Kind { base: rng.below(type_count), layers: random_layers(edit rng) }
+}
+
+pub fn random_layers(edit rng: Rng) -> Layers {
+  var layers: Layers = [rng.chance(0.2)]
+  if rng.chance(0.15) { layers.push(rng.chance(0.3)) }
+  layers
 }
 
 // Sometimes renames a type, with or without keeping its old name, or turns it into an alias. The
