@@ -20,7 +20,7 @@ pub fn every_kind() -> List<Kind> {
   List.filled_by(type_count, base => wrappings.map(layers => Kind { base, layers })).join([])
 }
 
-fn inherits(world: World, heir: Int, ancestor: Int) -> Bool {
+pub fn inherits(world: World, heir: Int, ancestor: Int) -> Bool {
   ancestor == 0
     or heir == ancestor
     or world.parents[heir].any(each => inherits(world, each, ancestor))
