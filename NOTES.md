@@ -25,6 +25,8 @@
 - A lost parent, or an alias with a new meaning, is reported for the type, and not again for each
   function that takes it. But if some call of a function gets another default, and none of the
   function's examples does, one such call is added. That may list a function that's itself unchanged.
+- An example's own function or type is called `example` or `Example`, with a number after it if that
+  would hide a name that the example uses. No variable is called `none`, `return` or `_`.
 - The methods of a type that's added or removed aren't listed.
 - The place that something moved to isn't also listed as added.
 - Every name in a listing is public. Moving something without re-exporting it removes it.

@@ -17,7 +17,10 @@ pub fn example_lines(code: Code) -> List<Text> {
 }
 
 fn heir_lines(parent: Str, methods: [Function]) -> List<Text> {
-  var lines: List<Text> = ["type Example: {parent} \{"]
+  mentioned = methods.flat_map(method => method.parameters.map(parameter => parameter.type))
+    + methods.filter_map(method => method.returns)
+  taken = Set.of(mentioned.filter_map(each => each.core()) + [parent]).map(name => first_part(name))
+  var lines: List<Text> = ["type {unused_name("Example", Set.of(taken))}: {parent} \{"]
   for method in methods {
     lines.push("  override fn {method.name}{method.signature()} \{ ... }")
   }
@@ -30,8 +33,9 @@ fn heir_lines(parent: Str, methods: [Function]) -> List<Text> {
 }
 
 fn call_lines(call: Call) -> List<Text> {
-  // No variable may hide the function, or the module that it's in.
-  var variables = Variables { taken: Set.of([copy call.callee.name.cut('.').0]) }
+  // No name of the example's may hide the function or its module, or read as something else.
+  taken = Set.of([first_part(call.callee.name), "none", "return", "_"])
+  var variables = Variables { taken }
   callee = match call.callee.receiver {
     some(receiver) => "{variables.declare(:named(receiver))}.{call.callee.name}"
     none => call.callee.name
@@ -43,13 +47,19 @@ fn call_lines(call: Call) -> List<Text> {
     arguments.push(if argument.label is some(label) { "{label}: {value}" } else { value })
   }
 
+  own_name: Text = if call.callee.receiver is none {
+    unused_name("example", taken)
+  } else {
+    "example"
+  }
+
   (returns, keyword) = match call.result {
     some(result) => (" -> {result.spelling()}", "return ")
     none => ("", "")
   }
 
   [
-    "fn example({variables.declarations.join(", ")}){returns} \{",
+    "fn {own_name}({variables.declarations.join(", ")}){returns} \{",
     "  {keyword}{callee}({arguments.join(", ")})",
     "}",
   ]
@@ -60,17 +70,23 @@ type Variables { taken: Set<Text>, declarations: List<Text> = [] }
 // Returns a value of this type: a new variable that's named after it, or `none`.
 fn Variables.declare(edit self, declared: Type) -> Text {
   core = declared.core() else return "none"
-  stem = short_name(core).lower_ascii()
-  var name = copy stem, number = 1
-  while @taken.has(name) or name == "none" {
-    number += 1
-    name = "{stem}{number}"
-  }
-
+  name = unused_name(short_name(core).lower_ascii(), @taken)
   @taken.add(name)
   @declarations.push("{name}: {declared.spelling()}")
   name
 }
+
+fn unused_name(stem: Str, taken: Set<Text>) -> Text {
+  var name = copy stem, number = 1
+  while taken.has(name) {
+    number += 1
+    name = "{stem}{number}"
+  }
+
+  name
+}
+
+fn first_part(full_name: Str) -> Text { full_name.cut('.').0 }
 
 // The line that introduces an example.
 pub fn explanation(problem: Problem) -> Text {

@@ -28,6 +28,16 @@ test "a call is written out with a variable for each value" {
   expect example_lines(:call(hidden))[1] == "  text.trim(text2)"
 }
 
+test "an example's own names don't hide the library's, or read as keywords" {
+  call = Call { callee: Callee { name: "example" }, arguments: arguments_in("Return") }
+  expect example_lines(:call(call))[..2] == [`fn example2(return2: Return) {`, "  example(return2)"]
+  expect example_lines(:heir("Example"))[0] == `type Example2: Example {`
+
+  api = Api.read(`type Example  open type T { fn f() -> [Example] }`)
+  methods = copy api.overloads(Callee { receiver: "T", name: "f" })
+  expect heir_lines("T", methods)[0] == `type Example2: T {`
+}
+
 test "code that never worked isn't a break" {
   expect why(call_of_f("Text"), "fn f(a: Int)", "") == ""
   expect why(call_of_f("", "Text"), "fn f() -> Int", "") == ""

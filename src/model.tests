@@ -71,6 +71,10 @@ fn is_as_narrow(world: World, a: Overload, b: Overload, call: [Passed]) -> Bool 
     .all(ok => ok)
 }
 
+pub fn is_taken(world: World, call: [Passed]) -> Bool {
+  world.overloads.any(each => bound(world, each, call) is not none)
+}
+
 // Returns the narrowest overloads that take the call, and of those the ones with the fewest slots.
 pub fn target_of(world: World, call: [Passed]) -> Overload? {
   takers = world.overloads.filter(each => bound(world, each, call) is not none)
@@ -79,7 +83,7 @@ pub fn target_of(world: World, call: [Passed]) -> Overload? {
   if shortest is [only] { only } else { none }
 }
 
-type Value = argument(Int) | default(Int)
+pub type Value = argument(Int) | default(Int)
 
 // Returns what each parameter receives.
 fn values_in(world: World, overload: Overload, call: [Passed]) -> List<Value> {
@@ -107,24 +111,30 @@ fn same_slots(was: Overload, now: Overload) -> List<(Int, Int)> {
   pairs
 }
 
-// Returns the old and new value of each parameter that no longer receives what it did.
-fn changed_values(call: [Passed], was: World, now: World) -> List<(Value, Value)> {
-  (some(old_target), some(new_target)) = (target_of(was, call), target_of(now, call)) else return []
-  (before, after) = (values_in(was, old_target, call), values_in(now, new_target, call))
+// Returns the old and new value of each parameter that no longer receives what it did. The call is
+// given as each world reads it, since a type's name may have changed its meaning.
+pub fn changed_values(
+  old_call: [Passed],
+  was: World,
+  new_call: [Passed],
+  now: World,
+) -> List<(Value, Value)> {
+  old_target = target_of(was, old_call) else return []
+  new_target = target_of(now, new_call) else return []
+  (before, after) = (values_in(was, old_target, old_call), values_in(now, new_target, new_call))
   same_slots(old_target, new_target)
     .map(((a, b)) => (before[a], after[b]))
     .filter(((a, b)) => a != b)
 }
 
 pub fn gets_other_default(call: [Passed], was: World, now: World) -> Bool {
-  changed_values(call, was, now).any(values => values is (:default(_), :default(_)))
+  changed_values(call, was, call, now).any(values => values is (:default(_), :default(_)))
 }
 
 pub fn harms_to(call: [Passed], was: World, now: World) -> List<Harm> {
   old_target = target_of(was, call) else return []
   new_target = target_of(now, call) else {
-    is_taken = now.overloads.any(each => bound(now, each, call) is not none)
-    return if is_taken { [:ambiguous] } else { [:no_target] }
+    return if is_taken(now, call) { [:ambiguous] } else { [:no_target] }
   }
 
   var harms = List<Harm>()
@@ -134,7 +144,7 @@ pub fn harms_to(call: [Passed], was: World, now: World) -> List<Harm> {
     }
   }
 
-  if not changed_values(call, was, now).is_empty() { harms.push(:other_meaning) }
+  if not changed_values(call, was, call, now).is_empty() { harms.push(:other_meaning) }
   harms
 }
 
@@ -173,7 +183,7 @@ fn has_same_kinds(a: Overload, b: Overload) -> Bool {
   a.slots.map(slot => slot.kind) == b.slots.map(slot => slot.kind)
 }
 
-fn implements(world: World, written: [Overload]) -> Bool {
+pub fn implements(world: World, written: [Overload]) -> Bool {
   is_complete = world.overloads.all(method => {
     method.modifier != "required " or written.any(own => has_same_kinds(own, method))
   })

@@ -6,8 +6,9 @@ import ./libraries { last_part, modules, path }
 import ./scopes { Scope, scope_of }
 import ./worlds { random_layers }
 
-const type_names: List<Text> = ["A", "B", "C", "D", "E", "F"]
-const function_names: List<Text> = ["f", "f", "f", "g", "A"]
+// Some of these are names that the printed examples would like to use for themselves.
+const type_names: List<Text> = ["A", "B", "Example", "Return", "F", "None"]
+const function_names: List<Text> = ["f", "f", "f", "f", "example", "A"]
 
 // Replaces the declaration at an index, or only adds some.
 pub data Edit { at: Int?, added: List<Declaration> }
@@ -42,6 +43,18 @@ pub fn random_library(edit rng: Rng) -> Library {
   }
 
   library
+}
+
+// Returns edits that leave the library with no mistakes.
+pub fn random_release(library: Library, count: Int, edit rng: Rng) -> List<Edit> {
+  var edits = List<Edit>()
+  while edits.size < count {
+    next = random_edit(library, edit rng)
+    if next.at is not none and edits.any(other => other.at == next.at) { continue }
+    if is_valid(edited(library, edits + [next])) { edits.push(next) }
+  }
+
+  edits
 }
 
 // It may leave the library with a mistake.

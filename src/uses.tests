@@ -1,0 +1,103 @@
+// Code that uses a whole library, and a plain version of README.md's rules for when it breaks. It
+// uses none of the program.
+import ./libraries { Mention, Routine }
+import ./model { Passed, changed_values, fits, implements, is_taken, target_of }
+import ./scopes { Member, Scope }
+
+// With no type, it's `none`.
+pub data Given { label: Text?, type: Mention? }
+
+// A function, or a method of the type `receiver`.
+pub data Target { receiver: Text? = none, name: Text }
+
+pub type Use =
+  | mention(Text)
+  | conversion(given: Mention, wanted: Mention)
+  | call(Target, values: List<Given>, result: Mention?)
+  | heir(Text)
+  | implementer(Target, overrides: List<Routine>)
+
+pub type Fault =
+  | unknown_type
+  | no_conversion
+  | no_target
+  | ambiguous
+  | wrong_result
+  | not_open
+  | not_implemented  // or an override doesn't fit
+  | other_default(was: Int, now: Int)
+  | other_parameter
+
+pub fn Use.is_callers(self) -> Bool { self is :mention(_) | :conversion(..) | :call(..) }
+
+// Returns nothing for code that never worked.
+pub fn harms(use: Use, was: Scope, now: Scope) -> List<Fault> {
+  if not faults(use, was).is_empty() { return [] }
+  found = faults(use, now)
+  :call(target, values, _) = use else return found
+  if not found.is_empty() { return found }
+
+  (some(before), some(after)) = (passed(values, was), passed(values, now)) else panic("it compiles")
+  changed_values(before, was.world(members(target, was)), after, now.world(members(target, now)))
+    .map(pair => if pair is (:default(a), :default(b)) {
+      Fault.other_default(a, b)
+    } else {
+      Fault.other_parameter
+    })
+}
+
+pub fn members(target: Target, scope: Scope) -> List<Member> {
+  receiver = target.receiver else return scope.functions.get(target.name) else []
+  base = scope.base(receiver) else return []
+  scope.methods[base].filter(method => method.routine.name == target.name)
+}
+
+// Returns reasons that the code doesn't compile.
+fn faults(use: Use, scope: Scope) -> List<Fault> {
+  match use {
+    :mention(name) => if scope.types.has(name) { [] } else { [:unknown_type] }
+    :conversion(given, wanted) => match (scope.kind(given), scope.kind(wanted)) {
+      (some(a), some(b)) => if fits(scope.world([]), a, b) { [] } else { [:no_conversion] }
+      else => [:unknown_type]
+    }
+    :call(target, values, result) => call_faults(target, values, result, scope)
+    :heir(name) => {
+      if not scope.types.has(name) { return [:unknown_type] }
+      if scope.base(name) is some(base) and scope.open.has(base) { [] } else { [:not_open] }
+    }
+    :implementer(target, overrides) => {
+      of_parent = faults(:heir(target.receiver else panic("it's a method")), scope)
+      if not of_parent.is_empty() { return of_parent }
+      written = overrides.filter_map(routine => scope.overload(routine))
+      world = scope.world(members(target, scope))
+      if written.size == overrides.size and implements(world, written) { return [] }
+      [:not_implemented]
+    }
+  }
+}
+
+fn call_faults(target: Target, values: [Given], result: Mention?, scope: Scope) -> List<Fault> {
+  world = scope.world(members(target, scope))
+  if world.overloads.is_empty() { return [:no_target] }
+  call = passed(values, scope) else return [:unknown_type]
+  if result is some(mention) and scope.kind(mention) is none { return [:unknown_type] }
+
+  chosen = target_of(world, call) else {
+    return if is_taken(world, call) { [:ambiguous] } else { [:no_target] }
+  }
+
+  wanted = scope.kind(result else return []) else panic("it's known")
+  if chosen.returns is some(given) and fits(world, given, wanted) { [] } else { [:wrong_result] }
+}
+
+// Returns none if a type is unknown.
+fn passed(values: [Given], scope: Scope) -> List<Passed>? {
+  var call = List<Passed>()
+  for value in values {
+    var each = Passed { label: value.label, kind: none }
+    if value.type is some(mention) { each.kind = some(try scope.kind(mention)) }
+    call.push(each)
+  }
+
+  call
+}
