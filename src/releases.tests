@@ -10,6 +10,9 @@ import ./worlds { random_layers }
 const type_names: List<Text> = ["A", "B", "Example", "Return", "F", "None"]
 const function_names: List<Text> = ["f", "f", "f", "f", "example", "A"]
 
+// With `overloads`, there's one module and no aliases, so that overloads and parents meet often.
+pub type Focus = names | overloads
+
 // Replaces the declaration at an index, or only adds some.
 pub data Edit { at: Int?, added: List<Declaration> }
 
@@ -29,16 +32,20 @@ pub fn is_valid(library: Library) -> Bool {
 }
 
 // It has no mistakes.
-pub fn random_library(edit rng: Rng) -> Library {
+pub fn random_library(focus: Focus, edit rng: Rng) -> Library {
   var library = Library {
     declarations: type_names[..4].map(name => Declaration {
-      module: random_module(edit rng),
+      module: if focus == :names { random_module(edit rng) } else { "" },
       body: :class(Class { name, is_open: rng.chance(0.5) }),
     }),
   }
 
+  var editor = Editor.new(library, edit rng)
+  library.declarations.push(Declaration { module: "", body: :function(editor.routine()) })
+  if not is_valid(library) { _ = library.declarations.pop() }
+
   for _ in 0..8 + rng.below(16) {
-    next = edited(library, [random_edit(library, edit rng)])
+    next = edited(library, [random_edit(library, focus, edit rng)])
     if is_valid(next) { library = next }
   }
 
@@ -46,10 +53,10 @@ pub fn random_library(edit rng: Rng) -> Library {
 }
 
 // Returns edits that leave the library with no mistakes.
-pub fn random_release(library: Library, count: Int, edit rng: Rng) -> List<Edit> {
+pub fn random_release(library: Library, focus: Focus, count: Int, edit rng: Rng) -> List<Edit> {
   var edits = List<Edit>()
   while edits.size < count {
-    next = random_edit(library, edit rng)
+    next = random_edit(library, focus, edit rng)
     if next.at is not none and edits.any(other => other.at == next.at) { continue }
     if is_valid(edited(library, edits + [next])) { edits.push(next) }
   }
@@ -58,18 +65,21 @@ pub fn random_release(library: Library, count: Int, edit rng: Rng) -> List<Edit>
 }
 
 // It may leave the library with a mistake.
-pub fn random_edit(library: Library, edit rng: Rng) -> Edit {
-  var editor = Editor { scope: scope_of(library), rng: random.new(rng.next()) }
-  if library.declarations.is_empty() or rng.chance(0.25) {
+pub fn random_edit(library: Library, focus: Focus, edit rng: Rng) -> Edit {
+  var editor = Editor.new(library, edit rng)
+  if library.declarations.is_empty() or (focus == :names and rng.chance(0.25)) {
     return Edit { at: none, added: [editor.declaration()] }
   }
 
   at = rng.below(library.declarations.size)
   declaration = library.declarations[at]
   match (rng.below(12), declaration.body) {
-    (0, _) => Edit { at, added: [] }
-    (1, _) => Edit { at, added: moved(declaration, edit rng) }
-    (2..=6, :function(routine)) => Edit {
+    (0, _) if focus == :names => Edit { at, added: [] }
+    (1, _) if focus == :names => Edit { at, added: moved(declaration, edit rng) }
+    (_, :class(class)) if focus == :overloads => {
+      Edit { at, added: [Declaration { ..declaration, body: :class(editor.changed_class(class)) }] }
+    }
+    (0..=6, :function(routine)) => Edit {
       at: none,
       added: [Declaration { ..declaration, body: :function(editor.altered(routine)) }],
     }
@@ -100,6 +110,10 @@ fn random_module(edit rng: Rng) -> Text {
 
 // Writes declarations that mostly mention what's in a library.
 type Editor { scope: Scope, rng: Rng }
+
+fn Editor.new(library: Library, edit rng: Rng) -> Editor {
+  Editor { scope: scope_of(library), rng: random.new(rng.next()) }
+}
 
 fn Editor.declaration(edit self) -> Declaration {
   body: Body = match @rng.below(10) {

@@ -1,7 +1,7 @@
 // Code that uses a whole library, and a plain version of README.md's rules for when it breaks. It
 // uses none of the program.
 import ./libraries { Mention, Routine }
-import ./model { Passed, changed_values, fits, implements, is_taken, target_of }
+import ./model { Passed, changed_values, fits, implements, is_taken, target_of, wrappings }
 import ./scopes { Member, Scope }
 
 // With no type, it's `none`.
@@ -100,4 +100,73 @@ fn passed(values: [Given], scope: Scope) -> List<Passed>? {
   }
 
   call
+}
+
+// Returns the code to try on an old library. Of the names for an argument's type that mean the
+// same in it and in each of the `later` ones, only one is passed.
+pub fn every_use(was: Scope, later: [Scope]) -> List<Use> {
+  names = was.types.keys()
+  mentions = names
+    .group_by(name => (was.types[name], later.map(scope => scope.types.get(name))))
+    .values()
+    .flat_map(alike => wrappings.map(layers => Mention { name: alike[0], layers }))
+
+  var uses = names.flat_map(name => [Use.mention(name), Use.heir(name)])
+  for given in mentions {
+    for wanted in mentions { uses.push(:conversion(given, wanted)) }
+  }
+
+  for name, overloads in was.functions {
+    uses.append(calls(Target { name }, overloads, mentions, was))
+  }
+
+  method_names =
+    Set.of((later + [was]).flat_map(scope => scope.methods.join([])).map(each => each.routine.name))
+  for receiver in names {
+    for name in method_names {
+      target = Target { receiver, name }
+      methods = members(target, was)
+      uses.append(calls(target, methods, mentions, was))
+      var subsets: List<List<Routine>> = [[]]
+      for method in methods {
+        subsets.append(subsets.map(subset => subset + [method.routine]))
+      }
+
+      uses.append(subsets.map(subset => Use.implementer(target, subset)))
+    }
+  }
+
+  uses.filter(use => faults(use, was).is_empty())
+}
+
+fn calls(target: Target, overloads: [Member], mentions: [Mention], scope: Scope) -> List<Use> {
+  types: List<Mention?> = mentions.map(mention => some(mention)) + [none]
+  world = scope.world([])
+  var uses = List<Use>()
+  for member in overloads {
+    var lists: List<List<Given>> = [[]]
+    for at, slot in member.overload.slots {
+      var longer = if slot.default is none { List<List<Given>>() } else { copy lists }
+      for type in types {
+        kind = type.map(mention => scope.kind(mention) else panic("it's an old type"))
+        if not fits(world, kind, slot.kind) { continue }
+        for values in lists {
+          if values.count(value => value.label is none) == at {
+            longer.push(values + [Given { label: none, type }])
+          }
+
+          if slot.label is not none { longer.push(values + [Given { label: slot.label, type }]) }
+        }
+      }
+
+      lists = longer
+    }
+
+    for values in lists {
+      uses.push(:call(target, values, none))
+      if member.routine.returns is some(result) { uses.push(:call(target, values, result)) }
+    }
+  }
+
+  uses
 }
