@@ -1,4 +1,5 @@
 // What a comparison finds.
+import ./listing { Function }
 import ./types { Type }
 import ./usage { Audience, Break }
 
@@ -8,7 +9,12 @@ pub data Change {
   names: List<Text>,  // every name that leads to it, with the main one first
   details: List<Detail>,
   breaks: List<Break> = [],
+  captures: List<Capture> = [],
 }
+
+// A call that broke because an overload newly takes it. These aren't shown, but a new parent may be
+// to blame for any of them.
+pub data Capture { found: Break, overload: Function }
 
 pub type Subject = type | function(parameter_list: Text)
 

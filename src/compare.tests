@@ -25,6 +25,20 @@ test "a new parent that makes a call ambiguous breaks callers" {
   ]
 }
 
+test "a new parent is to blame, though the overload that it lets in has changed too" {
+  common = "  type Shape  type Saved  fn f(a: Shape)  fn f(a: Saved"
+  expect found("type A: Shape{common})", "type A: Shape, Saved{common}, b: Int = 0)") == [
+    "[callers] type A: now inherits from Saved",
+    "[callers] fn f(Saved): optional parameter b is added",
+  ]
+}
+
+test "a new parent is to blame, though another one makes the same overload ambiguous" {
+  common = "type P  type Q  type Saved  fn f(a: P)  fn f(a: Q)  fn f(a: Saved)  "
+  expect found(common + "type A: P  type B: Q", common + "type A: P, Saved  type B: Q, Saved")
+    == ["[callers] type A: now inherits from Saved", "[callers] type B: now inherits from Saved"]
+}
+
 test "a new parent that brings a required method breaks implementers" {
   common = `type Saved { required fn save() }  `
   was = common + "open type A  open type B  type C"

@@ -2,9 +2,10 @@
 import ./api { Api }
 import ./calls { Argument }
 import ./changes { Change }
+import ./model { Passed, every_kind }
 import ./parser
 import ./types { Type }
-import ./usage { Audience }
+import ./usage { Audience, Break }
 import ./versions { Versions }
 
 // Reads a type in the listing notation, or `none`.
@@ -31,5 +32,15 @@ pub fn verdicts(changes: [Change]) -> List<Text> {
     broken = Audience.all.filter(each => not change.breaks_for(each).is_empty())
     verdict = if broken.is_empty() { "harmless" } else { broken.map(each => each.name).join(", ") }
     "[{verdict}] {change.description()}"
+  })
+}
+
+// Returns an example's arguments as the plain model has them.
+pub fn modeled_call(found: Break) -> List<Passed> {
+  :call(call) = found.example else panic("only calls can break here")
+  call.arguments.map(argument => {
+    kind = every_kind().first_where(each => each.written() == argument.type.spelling())
+    expect kind is not none or argument.type == :none_literal
+    Passed { label: argument.label, kind }
   })
 }

@@ -2,7 +2,7 @@
 // is put down to the change that caused it.
 import ./api { Callee }
 import ./calls { Argument, mismatch, resolve }
-import ./changes { Change, Detail }
+import ./changes { Capture, Change, Detail }
 import ./listing { Function }
 import ./pairing { pair_overloads }
 import ./samples { Subtypes }
@@ -59,7 +59,13 @@ type Family {
 }
 
 // `was` and `now` are indexes in a Family's overloads.
-data Pair { was: Int?, now: Int?, details: List<Detail> = [], breaks: List<Break> = [] }
+data Pair {
+  was: Int?,
+  now: Int?,
+  details: List<Detail> = [],
+  breaks: List<Break> = [],
+  captures: List<Capture> = [],
+}
 
 fn Family.of(callees: [Callee], versions: Versions) -> Family {
   olds = versions.old.overloads(callees[0]).map(function => versions.respell_function(function))
@@ -127,9 +133,7 @@ fn Family.try_calls(edit self, subtypes: Subtypes, versions: Versions) {
         breaks.append(breaks_in(:call(Call { ..call, result }), versions.old, versions.new))
       }
 
-      for found in breaks {
-        for index in @culprits(was, arguments, found, versions) { @pairs[index].record(found) }
-      }
+      for found in breaks { @blame(was, arguments, found, versions) }
     }
   }
 }
@@ -147,7 +151,7 @@ fn Family.try_hidden_defaults(edit self, subtypes: Subtypes, versions: Versions)
 
       call = Call { callee: @callees[0], arguments }
       found = default_break(:call(call), versions.old, versions.new) else continue
-      for index in @culprits(was, arguments, found, versions) { @pairs[index].record(found) }
+      @blame(was, arguments, found, versions)
       return
     }
   }
@@ -160,6 +164,17 @@ fn differ_in_a_default(was: Function, now: Function) -> Bool {
   }
 
   false
+}
+
+fn Family.blame(edit self, was: Int, arguments: [Argument], found: Break, versions: Versions) {
+  for index in @culprits(was, arguments, found, versions) {
+    edit pair = @pairs[index]
+    pair.record(found)
+    (some(before), some(now)) = (pair.was, pair.now) else continue
+    if mismatch(@olds[before], arguments, versions.old.types) is not none {
+      pair.captures.push(Capture { found, overload: @news[now] })
+    }
+  }
 }
 
 // Returns the pairs that are to blame for a broken call, which used to go to the overload `was`.
@@ -248,6 +263,7 @@ fn Family.changes(self) -> List<Change> {
       names: @callees.map(callee => callee.full_name()),
       details: if pair.details.is_empty() { [:types_changed] } else { pair.details },
       breaks: pair.breaks,
+      captures: pair.captures,
     }
   })
 }

@@ -71,8 +71,20 @@ fn is_as_narrow(world: World, a: Overload, b: Overload, call: [Passed]) -> Bool 
     .all(ok => ok)
 }
 
+pub fn takes(world: World, overload: Overload, call: [Passed]) -> Bool {
+  bound(world, overload, call) is not none
+}
+
 pub fn is_taken(world: World, call: [Passed]) -> Bool {
-  world.overloads.any(each => bound(world, each, call) is not none)
+  world.overloads.any(each => takes(world, each, call))
+}
+
+// Returns the overloads that take the call, and that no other would win it from.
+pub fn front_runners(world: World, call: [Passed]) -> List<Overload> {
+  takers = world.overloads.filter(each => takes(world, each, call))
+  takers.filter(a => {
+    takers.all(b => a == b or target_of(World { ..world, overloads: [a, b] }, call) != b)
+  })
 }
 
 // Returns the narrowest overloads that take the call, and of those the ones with the fewest slots.

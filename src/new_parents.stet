@@ -3,6 +3,7 @@
 // to the type that gained the parent.
 import ./calls { wanted_types }
 import ./changes { Change }
+import ./listing { Function }
 import ./samples { Subtypes }
 import ./usage { Break, Code, breaks_in }
 import ./versions { Versions }
@@ -79,16 +80,20 @@ fn suspects_in(change: Change) -> List<Suspect> {
         suspects.push(Suspect { found, slot: :receiver, ancestor: function.scope })
       }
 
-      if is_unchanged and found.example is :call(call) {
-        for index, wanted in wanted_types(function, call.arguments) {
-          ancestor = wanted.core() else panic("a parameter's type has a name")
-          suspects.push(Suspect { found, slot: :argument(index), ancestor })
-        }
-      }
+      if is_unchanged { suspects.append(suspect_arguments(found, function)) }
     }
   }
 
-  suspects
+  suspects + change.captures.flat_map(each => suspect_arguments(each.found, each.overload))
+}
+
+fn suspect_arguments(found: Break, function: Function) -> List<Suspect> {
+  :call(call) = found.example else return []
+  wanted = wanted_types(function, call.arguments)
+  List.filled_by(wanted.size, index => {
+    ancestor = wanted[index].core() else panic("a parameter's type has a name")
+    Suspect { found, slot: :argument(index), ancestor }
+  })
 }
 
 fn has_receiver(code: Code) -> Bool {

@@ -4,13 +4,13 @@ import ./api { Callee }
 import ./calls { Argument }
 import ./changes { Change }
 import ./compare { compare }
-import ./fixtures { spelled, versions_of }
-import ./model { Harm, Passed, every_kind, fits, harms_implementers, harms_to, harms_to_callers }
+import ./fixtures { modeled_call, spelled, versions_of }
+import ./model { Harm, every_kind, fits, harms_implementers, harms_to, harms_to_callers }
 import ./model { calls_of, gets_other_default, loses_a_conversion, target_of }
 import ./usage { Audience, Break, Call, Code, Problem, breaks_in }
 import ./worlds {
-  Kind, Slot, World, add_fallback, add_parent, change_overloads, give_roles, random_world,
-  vary_defaults_and_names, with_names_changed,
+  Kind, Slot, World, add_fallback, give_roles, next_release, random_world, vary_defaults_and_names,
+  with_names_changed,
 }
 
 // Each generated seed is used for this many libraries.
@@ -32,28 +32,6 @@ fn harm_of(problem: Problem) -> Harm {
     :other_default(..) | :other_parameter(..) => :other_meaning
     else => panic("only calls can break here")
   }
-}
-
-fn modeled_call(found: Break) -> List<Passed> {
-  :call(call) = found.example else panic("only calls can break here")
-  call.arguments.map(argument => {
-    kind = every_kind().first_where(each => each.written() == argument.type.spelling())
-    expect kind is not none or argument.type == :none_literal
-    Passed { label: argument.label, kind }
-  })
-}
-
-fn next_release(was: World, edit rng: random.Rng) -> World {
-  var now = copy was
-  for _ in 0..=rng.below(2) {
-    if rng.chance(0.2) {
-      add_parent(edit now, edit rng)
-    } else {
-      change_overloads(edit now, edit rng)
-    }
-  }
-
-  now
 }
 
 fn expect_the_models_breaks(was: World, now: World) {

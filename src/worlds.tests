@@ -69,6 +69,19 @@ pub fn random_world(edit rng: Rng) -> World {
   world
 }
 
+pub fn next_release(was: World, edit rng: Rng) -> World {
+  var now = copy was
+  for _ in 0..=rng.below(2) {
+    if rng.chance(0.2) {
+      add_parent(edit now, edit rng)
+    } else {
+      change_overloads(edit now, edit rng)
+    }
+  }
+
+  now
+}
+
 pub fn add_parent(edit world: World, edit rng: Rng) {
   heir = 2 + rng.below(type_count - 2)
   _ = world.parents[heir].push_unique(1 + rng.below(heir - 1))

@@ -1,0 +1,126 @@
+// NOTES.md's rules for blame, tried change by change, so that no change can hide behind another's
+// break. The plain model says what breaks. The program only says which overloads are pairs.
+import random
+import ./api { Callee }
+import ./changes { Change }
+import ./compare { compare }
+import ./fixtures { modeled_call, versions_of }
+import ./model { Passed, calls_of, front_runners, harms_implementers, harms_to }
+import ./model { inherits, takes, target_of }
+import ./pairing { pair_overloads }
+import ./usage { Audience, Break }
+import ./worlds { Overload, World, add_parent, give_roles, next_release, random_world }
+
+// Each generated seed is used for this many libraries.
+const rounds = 10
+
+data Pair { was: Overload?, now: Overload? }
+data Release { was: World, now: World, pairs: List<Pair>, changes: List<Change> }
+
+fn Release.of(was: World, now: World) -> Release {
+  versions = versions_of(was.written_as_methods(0), now.written_as_methods(0))
+  callee = Callee { receiver: "Open", name: "f" }
+  (olds, news) = (versions.old.overloads(callee), versions.new.overloads(callee))
+  pairing = pair_overloads(olds, news, versions.new.types)
+  pairs = pairing.kept.map(((a, b)) => Pair { was: was.overloads[a], now: now.overloads[b] })
+    + pairing.removed.map(index => Pair { was: was.overloads[index], now: none })
+    + pairing.added.map(index => Pair { was: none, now: now.overloads[index] })
+  Release { was, now, pairs, changes: compare(versions) }
+}
+
+fn Release.breaks_of(self, pair: Pair, audience: Audience) -> List<Break> {
+  overload = pair.was else pair.now else panic("a pair has an overload")
+  title = "({overload.slots.map(slot => slot.kind.written()).join(", ")})"
+  @changes
+    .filter(change => change.subject == :function(title))
+    .flat_map(change => change.breaks_for(audience))
+}
+
+fn Release.is_blamed(self, pair: Pair) -> Bool { not @breaks_of(pair, :callers).is_empty() }
+
+fn is_taken_by(overload: Overload?, world: World, call: [Passed]) -> Bool {
+  overload is some(each) and takes(world, each, call)
+}
+
+fn Release.expect_blame_for(self, call: [Passed], target: Overload) {
+  // A lost parent is reported for the type, and not again for each function.
+  if not takes(@now, target, call) { return }
+
+  own = @pairs.first_where(pair => pair.was == target) else panic("every overload is in a pair")
+  if not is_taken_by(own.now, @now, call) {
+    expect @is_blamed(own)
+    return
+  }
+
+  ahead = front_runners(@now, call)
+  contenders = @pairs.filter(pair => pair.now is some(overload) and ahead.has(overload))
+  newcomers = contenders.filter(pair => not is_taken_by(pair.was, @was, call))
+  for pair in newcomers {
+    if is_taken_by(pair.was, @now, call) {
+      @expect_blame_for_parents(call, pair.now else panic("it's a contender"))
+    } else {
+      expect @is_blamed(pair)
+    }
+  }
+
+  if newcomers.is_empty() { expect (contenders + [own]).any(pair => @is_blamed(pair)) }
+}
+
+// Each new parent is to blame, if the overload wouldn't take the call without it.
+fn Release.expect_blame_for_parents(self, call: [Passed], newcomer: Overload) {
+  for heir, parents in @now.parents {
+    for parent in parents {
+      var without = copy @now
+      without.parents[heir].retain(each => each != parent)
+      if inherits(@was, heir, parent) or takes(without, newcomer, call) { continue }
+      expect @changes.any(change => {
+        change.names == ["T{heir}"]
+          and change.details == [:gained_parent("T{parent}")]
+          and not change.breaks_for(:callers).is_empty()
+      })
+    }
+  }
+}
+
+test "each broken call is blamed on the change that broke it, and on no bystander" (seed: u64) {
+  set_time_limit(120s)
+  var rng = random.new(seed)
+  for _ in 0..rounds {
+    was = random_world(edit rng)
+    var now = next_release(next_release(was, edit rng), edit rng)
+    if rng.chance(0.2) { now.parents[rng.below(now.parents.size)].clear() }
+    for _ in 0..rng.below(3) { add_parent(edit now, edit rng) }
+
+    release = Release.of(was, now)
+    for target in was.overloads {
+      for call in calls_of(target, was) {
+        if target_of(was, call) != target or harms_to(call, was, now).is_empty() { continue }
+        release.expect_blame_for(call, target)
+      }
+    }
+
+    for pair in release.pairs {
+      for found in release.breaks_of(pair, :callers) {
+        call = modeled_call(found)
+        expect target_of(was, call) == pair.was or is_taken_by(pair.now, now, call)
+      }
+    }
+  }
+}
+
+test "a method is listed for implementers exactly when its own change breaks one" (seed: u64) {
+  var rng = random.new(seed)
+  for _ in 0..rounds {
+    var was = random_world(edit rng)
+    give_roles(edit was, edit rng, 1.0)
+    var now = next_release(next_release(was, edit rng), edit rng)
+    give_roles(edit now, edit rng, 0.2)
+
+    release = Release.of(was, now)
+    for pair in release.pairs {
+      before = World { ..was, overloads: [pair.was].filter_map(each => each) }
+      after = World { ..now, overloads: [pair.now].filter_map(each => each) }
+      expect release.breaks_of(pair, :implementers).is_empty() != harms_implementers(before, after)
+    }
+  }
+}
