@@ -1,5 +1,13 @@
 # Notes
 
+## Open question
+Should every change that has a hand in a broken call be listed as breaking it? Today one is chosen,
+by the rule for blame below, so the other may be under HARMLESS though it would break the call by
+itself. Say that `A` inherits from `P` and `Q`, and there are `f(P)` and `f(P?)`. A release narrows
+the first, and adds `f(Q)`. Then `f(a)` is ambiguous, the narrowing is blamed, and `f(Q)` is called
+harmless. The exit code is 1 either way. Blaming both would also list some changes that are harmless
+by themselves, so the rule stays until the owner decides.
+
 ## Rules that must always hold
 1. A listing compared with itself yields no changes.
 2. A function that has moved, but is still reachable under its old name, is never reported as removed.
@@ -21,10 +29,12 @@
   under each, and counted once in the total. Each section is sorted by name.
 - A function or method that several names lead to is listed once, with its other names.
 - A broken call is blamed on its old target if that no longer takes it. Otherwise it's blamed on the
-  overload that newly takes it, or on the type whose new parent let it.
+  overload that newly takes it, or on the type whose new parent let it. If that overload has
+  changed too, both may be listed. A new parent that brings an override isn't blamed, but the method is.
 - A lost parent, or an alias with a new meaning, is reported for the type, and not again for each
   function that takes it. But if some call of a function gets another default, and none of the
   function's examples does, one such call is added. That may list a function that's itself unchanged.
+  An overload whose own change lets it take and break a call of such an alias is listed too.
 - An example's own function or type is called `example` or `Example`, with a number after it if that
   would hide a name that the example uses. No variable is called `none`, `return` or `_`.
 - The methods of a type that's added or removed aren't listed.

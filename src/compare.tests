@@ -58,6 +58,27 @@ test "a lost parent can leave a call with no narrowest overload" {
   ]
 }
 
+test "an overload is to blame for a call that it takes, though the argument's alias changed too" {
+  was = "alias Id = Int  fn f(a: Any) -> Int"
+  expect found(was, "type Id  fn f(a: Any) -> Int  fn f(a: Id) -> Text")
+    == ["[callers] type Id: no longer the same type as Int", "[callers] fn f(Id): overload added"]
+}
+
+test "an overload isn't to blame for a call that only an alias's new meaning brings it" {
+  functions = "  fn f(a: Any) -> Int  fn f(a: Text"
+  expect found("alias Id = Int{functions})", "alias Id = Text{functions}) -> Text")
+    == ["[callers] type Id: now stands for Text", "[harmless] fn f(Text): now returns Text"]
+}
+
+// NOTES.md has an open question about this.
+test "a call that its old target no longer takes is blamed on that alone" {
+  common = "type P  type Q  type R: P  type A: P, Q  fn f(a: P?)  "
+  expect found(common + "fn f(a: P)", common + "fn f(a: R)  fn f(a: Q)") == [
+    "[callers] fn f(P): parameter a is narrowed from P to R",
+    "[harmless] fn f(Q): overload added",
+  ]
+}
+
 test "a changed default is found, even if only a call with labels reaches it" {
   was = "fn f(z: Int = 0, _: Int = 0)  fn f(z: Int = 0, a: Int = 0, b: Int = 1)"
   expect found(was, was.replace("= 1", "= 2"))

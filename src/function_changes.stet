@@ -23,6 +23,7 @@ pub fn function_changes(
       family.try_hidden_defaults(subtypes, versions)
     }
 
+    if subtypes.has_redefined_names() { family.try_redefined_names(subtypes, versions) }
     family.try_implementations(versions)
     family.changes()
   })
@@ -125,17 +126,24 @@ fn relocation(was: Function, now: Function, callees: [Callee], versions: Version
 fn Family.try_calls(edit self, subtypes: Subtypes, versions: Versions) {
   for was in 0..@olds.size {
     for arguments in calls_to_try(@olds[was], @olds, @news, subtypes, versions) {
-      if resolve(@olds, arguments, versions.old.types) != :target(was) { continue }
-
-      call = Call { callee: @callees[0], arguments }
-      var breaks = breaks_in(:call(call), versions.old, versions.new)
-      if @olds[was].returns is some(result) {
-        breaks.append(breaks_in(:call(Call { ..call, result }), versions.old, versions.new))
+      for found in @breaks_of_call(was, arguments, versions) {
+        @blame(was, arguments, found, versions)
       }
-
-      for found in breaks { @blame(was, arguments, found, versions) }
     }
   }
+}
+
+// Returns nothing unless the call used to go to the overload `was`.
+fn Family.breaks_of_call(self, was: Int, arguments: [Argument], versions: Versions) -> List<Break> {
+  if resolve(@olds, arguments, versions.old.types) != :target(was) { return [] }
+
+  call = Call { callee: @callees[0], arguments }
+  var breaks = breaks_in(:call(call), versions.old, versions.new)
+  if @olds[was].returns is some(result) {
+    breaks.append(breaks_in(:call(Call { ..call, result }), versions.old, versions.new))
+  }
+
+  breaks
 }
 
 // Another break can hide a call that gets another default, as when the argument's type has lost a
@@ -156,6 +164,28 @@ fn Family.try_hidden_defaults(edit self, subtypes: Subtypes, versions: Versions)
     }
   }
 }
+
+// Calls that pass an alias with a new meaning are left to that alias's own break. But an overload
+// mustn't be called harmless if it's through its own change that it takes such a call, and breaks
+// it.
+fn Family.try_redefined_names(edit self, subtypes: Subtypes, versions: Versions) {
+  if @news.size < 2 or not @pairs.any(pair => pair.seems_harmless()) { return }
+
+  for was in 0..@olds.size {
+    for arguments in calls_to_try(@olds[was], @olds, @news, subtypes, versions, :all) {
+      for found in @breaks_of_call(was, arguments, versions) {
+        for index in @culprits(was, arguments, found, versions) {
+          edit pair = @pairs[index]
+          would_take_it_anyway = pair.was is some(before)
+            and (before == was or mismatch(@olds[before], arguments, versions.new.types) is none)
+          if pair.seems_harmless() and not would_take_it_anyway { pair.record(found) }
+        }
+      }
+    }
+  }
+}
+
+fn Pair.seems_harmless(self) -> Bool { not @details.is_empty() and @breaks.is_empty() }
 
 fn differ_in_a_default(was: Function, now: Function) -> Bool {
   for position, parameter in was.parameters {

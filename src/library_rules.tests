@@ -5,11 +5,11 @@ import ./compare { compare }
 import ./fixtures { versions_of }
 import ./libraries { Library, path }
 import ./printed { read_report }
-import ./releases { Focus, edited, is_valid, random_edit, random_library, random_release }
+import ./releases { Edit, Focus, edited, is_valid, random_edit, random_library, random_release }
 import ./report { report }
 import ./scopes { Member, Scope, scope_of }
 import ./usage { Audience }
-import ./uses { Use, every_use, harms, members }
+import ./uses { Use, every_use, harms, members, takers }
 
 // Each generated seed is used for these libraries.
 const rounds: List<Focus> = [:names, :names, :names, :overloads, :overloads]
@@ -21,7 +21,7 @@ fn report_of(was: Library, now: Library) -> Text {
 // Shows the listings on a failure, since a seed says little.
 fn expect_of(was: Library, now: Library, about: Str, holds: Bool) {
   if not holds {
-    Console.print("{about}\nOLD\n{was.written()}\nNEW\n{now.written()}\n{report_of(was, now)}")
+    for text in [about, was.written(), now.written(), report_of(was, now)] { Console.print(text) }
   }
 
   expect holds
@@ -121,5 +121,56 @@ test "each function that gives a call another default has such a call printed" (
       "all shown",
       with_other_defaults(shown, old_scope, new_scope).has_all(affected),
     )
+  }
+}
+
+// This takes no view of how blame is shared out. An edit is the cause if code breaks with that edit
+// alone, and with the whole release, but not with the rest of the release.
+fn is_cause(was: Library, now: Library, alone: Library, rest: Library) -> Bool {
+  old_scope = scope_of(was)
+  (whole, only, others) = (scope_of(now), scope_of(alone), scope_of(rest))
+  every_use(old_scope, [whole, only, others]).any(use => {
+    // Where two edits change who takes a call, NOTES.md blames just one of them.
+    [whole, only, others].map(scope => harms(use, old_scope, scope).is_empty())
+        == [false, false, true]
+      and takers(use, others) == takers(use, old_scope)
+      and takers(use, whole) == takers(use, only)
+  })
+}
+
+fn redefines_a_name(was: Library, now: Library) -> Bool {
+  read_report(report_of(was, now)).any(entry => {
+    entry.section == :callers
+      and (entry.line.contains("now stands for") or entry.line.contains("no longer the same type"))
+  })
+}
+
+fn expect_causes_are_blamed(was: Library, edits: [Edit]) {
+  now = edited(was, edits)
+  entries = read_report(report_of(was, now))
+  harmless = entries.filter(entry => entry.section == :harmless).map(entry => entry.line)
+  for index, suspect in edits {
+    (alone, rest) = (edited(was, [suspect]), edited(was, edits[..index] + edits[index + 1..]))
+    if not is_valid(alone) or not is_valid(rest) { continue }
+
+    // These tell of the edit's breaks when it's the only one. Other tests see that none is missed.
+    breaking = read_report(report_of(was, alone)).filter(entry => entry.section != :harmless)
+    first = breaking.first() else continue
+
+    // NOTES.md leaves a call that passes an alias with a new meaning to that alias, and not a
+    // parent.
+    if first.line.starts_with("type ") and redefines_a_name(was, rest) { continue }
+
+    is_excused = breaking.all(entry => harmless.has(entry.line))
+    expect_of(was, now, first.line, not (is_excused and is_cause(was, now, alone, rest)))
+  }
+}
+
+test "an edit that causes a break isn't listed as harmless, beside other breaks" (seed: u64) {
+  set_time_limit(120s)
+  var rng = random.new(seed)
+  for focus in rounds + rounds {
+    was = random_library(focus, edit rng)
+    expect_causes_are_blamed(was, random_release(was, focus, 2 + rng.below(5), edit rng))
   }
 }

@@ -50,6 +50,8 @@ pub fn Subtypes.of(versions: Versions) -> Subtypes {
   subtypes
 }
 
+pub fn Subtypes.has_redefined_names(self) -> Bool { not @redefined.is_empty() }
+
 // Returns `declared`, and one of its subtypes for each other set of rivals that can accept one.
 pub fn Subtypes.samples(
   self,

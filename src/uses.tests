@@ -1,7 +1,7 @@
 // Code that uses a whole library, and a plain version of README.md's rules for when it breaks. It
 // uses none of the program.
 import ./libraries { Mention, Routine }
-import ./model { Passed, changed_values, fits, implements, is_taken, target_of, wrappings }
+import ./model { Passed, changed_values, fits, implements, is_taken, takes, target_of, wrappings }
 import ./scopes { Member, Scope }
 
 // With no type, it's `none`.
@@ -50,6 +50,14 @@ pub fn members(target: Target, scope: Scope) -> List<Member> {
   receiver = target.receiver else return scope.functions.get(target.name) else []
   base = scope.base(receiver) else return []
   scope.methods[base].filter(method => method.routine.name == target.name)
+}
+
+// Returns the overloads that take the code, if it's a call.
+pub fn takers(use: Use, scope: Scope) -> Set<Routine> {
+  :call(target, values, _) = use else return Set()
+  call = passed(values, scope) else return Set()
+  taking = members(target, scope).filter(member => takes(scope.world([]), member.overload, call))
+  Set.of(taking.map(member => member.routine))
 }
 
 // Returns reasons that the code doesn't compile.
