@@ -71,8 +71,8 @@ pub fn parameter_types(function: Function, types: Hierarchy) -> List<Type>? {
 
 fn with_full_names(function: Function, module: Str, names: Names) -> Function {
   var resolved = copy function
-  for edit parameter in resolved.parameters {
-    parameter.type = names.qualify(parameter.type, module, function.at)
+  for position, parameter in function.parameters {
+    resolved.set_type(position, names.qualify(parameter.type, module, function.at))
   }
 
   if function.returns is some(returned) {

@@ -20,14 +20,18 @@ pub data Parameter {
 // What a method asks of implementers. A function outside a type is always `provided`.
 pub type Role = required | provided | final
 
-pub data Function {
-  scope: Text,  // the module or the type that declares it
-  name: Text,
-  parameters: List<Parameter>,
-  returns: Type?,
-  role: Role,
-  at: Size,
+pub type Function {
+  pub scope: Text,  // the module or the type that declares it
+  pub name: Text,
+  pub readonly parameters: List<Parameter> = [],
+  pub returns: Type? = none,
+  pub role: Role,
+  pub at: Size,
 }
+  // No two parameters share a name.
+  claim every b, second in @parameters {
+    every a in 0..b { second.label is none or @parameters[a].label != second.label }
+  }
 
 pub data TypeDeclaration {
   name: Text,
@@ -57,6 +61,22 @@ pub fn scope_of(full_name: Str) -> Str {
 }
 
 pub fn short_name(full_name: Str) -> Str { full_name.cut_last('.').1 else full_name }
+
+// It has no parameters or result yet.
+pub fn Function.new(scope: Str, name: Str, role: Role, at: Size) -> Function {
+  Function { scope, name, role, at }
+}
+
+// Returns false if the parameter's name is taken.
+pub fn Function.add_parameter(edit self, take parameter: Parameter) -> Bool {
+  if parameter.label is some(label) and @position_of(label) is not none { return false }
+  @parameters.push(parameter)
+  true
+}
+
+pub fn Function.set_type(edit self, position: Int, take written: Type) {
+  @parameters[position].type = written
+}
 
 pub fn Function.full_name(self) -> Text { qualified(@scope, @name) }
 

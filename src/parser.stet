@@ -84,24 +84,23 @@ fn parse_method(edit input: Scanner, owner: Str) -> Function {
 }
 
 fn parse_function(edit input: Scanner, scope: Str, role: Role, at: Size) -> Function {
-  name = parse_name(edit input, "the function's name")
+  var function = Function(scope, parse_name(edit input, "the function's name"), role, at)
   input.expect_token("(")
-  var parameters = List<Parameter>()
   while not input.eat_token(")") {
     start = token_offset(edit input)
     parameter = parse_parameter(edit input)
-    if parameter.label is some(label) and parameters.any(other => other.label == parameter.label) {
+    label = parameter.label else "_"
+    if not function.add_parameter(parameter) {
       fail input.error_at(start, "there are two parameters named {label}")
     }
 
-    parameters.push(parameter)
     if not input.eat_token(",") and input.skip_to_token() != ')' {
       fail input.error("expected a comma or )")
     }
   }
 
-  returns: Type? = if input.eat_token("->") { parse_type(edit input) } else { none }
-  Function { scope, name, parameters, returns, role, at }
+  if input.eat_token("->") { function.returns = parse_type(edit input) }
+  function
 }
 
 fn parse_parameter(edit input: Scanner) -> Parameter {

@@ -80,6 +80,13 @@ pub fn breaks_in(code: Code, old_api: Api, new_api: Api) -> List<Break> {
         or found.problem is :other_default(..) | :other_parameter(..))
   }
 
+  // A call that compiles with both is a break exactly when its meaning has changed.
+  claim if code is :call(call)
+      and problems(code, old_api).size + problems(code, new_api).size == 0 {
+    (was, now) = (call.target(old_api), call.target(new_api))
+    (result.size > 0) == (gets_other_default(call, was, now) or lands_elsewhere(call, was, now))
+  }
+
   if not problems(code, old_api).is_empty() { return [] }
   var found = problems(code, new_api)
   if found.is_empty() and code is :call(call) {
@@ -99,6 +106,11 @@ pub fn default_break(code: Code, old_api: Api, new_api: Api) -> Break? {
       and found.problem is :other_default(..)
       and problems(code, old_api).size == 0
       and problems(code, new_api).size == 0
+  }
+
+  claim if code is :call(call)
+      and problems(code, old_api).size + problems(code, new_api).size == 0 {
+    (result is not none) == gets_other_default(call, call.target(old_api), call.target(new_api))
   }
 
   :call(call) = code else return none
@@ -198,13 +210,6 @@ fn Call.target(self, api: Api) -> Function {
   overloads[index]
 }
 
-// The parser refuses any other function.
-spec fn has_distinct_labels(function: Function) -> Bool {
-  every position, parameter in function.parameters {
-    if parameter.label is some(label) { function.position_of(label) == position }
-  }
-}
-
 // README.md's rule for when the parameter at `a` in one target is the one at `b` in the other.
 spec fn is_same_parameter(was: Function, a: Int, now: Function, b: Int) -> Bool {
   match (was.parameters[a].label, now.parameters[b].label) {
@@ -228,18 +233,28 @@ spec fn is_filled_differently(call: Call, was: Function, a: Int, now: Function) 
     }
 }
 
+spec fn gets_other_default(call: Call, was: Function, now: Function) -> Bool {
+  any a in 0..was.parameters.size { is_filled_differently(call, was, a, now) }
+}
+
+// Whether the parameter at `a` has changed places, and the call passes an argument by position to
+// its old place or its new one.
+spec fn is_displaced(call: Call, was: Function, a: Int, now: Function) -> Bool {
+  positional = call.arguments.count(argument => argument.label is none)
+  any b in 0..now.parameters.size {
+    is_same_parameter(was, a, now, b) and a != b and min(a, b) < positional
+  }
+}
+
+spec fn lands_elsewhere(call: Call, was: Function, now: Function) -> Bool {
+  any a in 0..was.parameters.size { is_displaced(call, was, a, now) }
+}
+
 // Returns a problem for each parameter that both targets have, but that gets another value.
 fn drift(call: Call, was: Function, now: Function) -> List<Problem> {
-  // No changed default is missed, whether or not its parameter has a name, and none is made up.
-  spec has_other_default = any a in 0..was.parameters.size {
-    is_filled_differently(call, was, a, now)
-  }
-
-  claim if has_other_default and has_distinct_labels(now) {
-    result.any(problem => problem is :other_default(..))
-  }
-
-  claim if result.any(problem => problem is :other_default(..)) { has_other_default }
+  // No change of meaning is missed, whether or not its parameter has a name, and none is made up.
+  claim result.any(problem => problem is :other_default(..)) == gets_other_default(call, was, now)
+  claim result.any(problem => problem is :other_parameter(..)) == lands_elsewhere(call, was, now)
 
   claim if was == now { result.size == 0 }
   claim every problem in result { problem is :other_default(..) | :other_parameter(..) }

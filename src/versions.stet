@@ -41,7 +41,10 @@ pub fn Versions.respell(self, written: Type) -> Type {
 
 pub fn Versions.respell_function(self, function: Function) -> Function {
   var respelled = copy function
-  for edit parameter in respelled.parameters { parameter.type = @respell(parameter.type) }
+  for position, parameter in function.parameters {
+    respelled.set_type(position, @respell(parameter.type))
+  }
+
   respelled.returns = function.returns.map(returned => @respell(returned))
   respelled
 }
