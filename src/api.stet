@@ -18,6 +18,7 @@ pub type Api {
   functions: Map<Text, Overloads> = Map(),
   methods: Map<Text, Map<Text, Overloads>> = Map(),  // by declared type, including inherited ones
 }
+  claim @types.is_sound()
 
 pub fn Api.read(text: Str) -> Api {
   listing = parser.parse(text)

@@ -1,8 +1,10 @@
 // What each type name in a listing means, and which types convert to which.
+part proofs/hierarchy
+
 import graph
 import ./listing { Alias, Listing, Mistake, TypeDeclaration, scope_of }
 import ./names { Names }
-import ./types { Type, any_type, built_in_types, max_list_depth }
+import ./types { Type, any_type, built_in_types, core_of, max_list_depth, substituted }
 
 pub data DeclaredType {
   is_open: Bool,
@@ -17,6 +19,8 @@ pub type Hierarchy {
 }
 
 pub fn Hierarchy.of(listing: Listing, names: Names) -> Hierarchy {
+  claim if succeeds { result.is_sound() }
+
   var hierarchy = Hierarchy { meanings: Map(), declared: Map() }
   var by_origin = Map<Text, Type>()
   for name in built_in_types + listing.types.map(each => each.name) {
@@ -26,17 +30,22 @@ pub fn Hierarchy.of(listing: Listing, names: Names) -> Hierarchy {
   expand_aliases(edit by_origin, listing.aliases, names)
   for name, origin in names.types { hierarchy.meanings[name] = by_origin[origin] }
 
-  for name in built_in_types {
-    ancestors = Set.of([name, any_type])
-    hierarchy.declared[name] = DeclaredType { is_open: false, parents: [], ancestors }
-  }
+  for name in built_in_types { add_type(edit hierarchy.declared, name, false, []) }
 
   hierarchy.declare(listing.types, names)
+  if not hierarchy.has_consistent_names() { panic("Names lets no two declarations share a name") }
   hierarchy
+}
+
+fn Hierarchy.has_consistent_names(self) -> Bool {
+  @declared.all((name, _) => @meanings.get(name) == :named(name))
+    and @meanings.all((_, meaning) => @is_expanded(meaning))
 }
 
 // Returns none if the type mentions a name that this listing doesn't have.
 pub fn Hierarchy.expand(self, written: Type) -> Type? {
+  claim result == @expansion(written)
+
   core = written.core() else return written
   written.with_core(try @meanings.get(core))
 }
@@ -45,15 +54,27 @@ pub fn Hierarchy.knows(self, written: Type) -> Bool { @expand(written) is not no
 
 // Whether a value of one type may be used where the other is expected.
 pub fn Hierarchy.converts(self, given: Type, wanted: Type) -> Bool {
+  claim if @is_sound() { result == @is_convertible(given, wanted) }
+
+  prove if @is_sound() and is_plain(@declared, given) and is_plain(@declared, wanted) {
+    @expansion(given) == given and @expansion(wanted) == wanted
+  } by {
+    plain_is_its_expansion(self, given)
+    plain_is_its_expansion(self, wanted)
+  }
+
   // Most types mention no alias, and expanding them would only make a copy.
   if @is_expanded(given) and @is_expanded(wanted) { return @is_subtype(given, wanted) }
   @expand(given) is some(sub) and @expand(wanted) is some(super) and @is_subtype(sub, super)
 }
 
 fn Hierarchy.is_expanded(self, written: Type) -> Bool {
+  claim result == is_plain(@declared, written)
+
   match written {
     :named(name) => @declared.has(name)
-    :list(inner) | :optional(inner) => @is_expanded(inner)
+    :list(inner) => @is_expanded(inner)
+    :optional(inner) => inner is not :optional(_) and @is_expanded(inner)
     :none_literal => true
   }
 }
@@ -74,8 +95,10 @@ pub fn Hierarchy.is_open(self, name: Str) -> Bool {
 }
 
 fn Hierarchy.is_subtype(self, sub: Type, super: Type) -> Bool {
+  claim result == fits(@declared, sub, super)
+
   match sub {
-    :none_literal => super is :optional(_)
+    :none_literal => super is :optional(_) | :none_literal
     :optional(inner) => super is :optional(wanted) and @is_subtype(inner, wanted)
     _ if super is :optional(wanted) => @is_subtype(sub, wanted)
     :named(name) => super is :named(wanted) and @declared[name].ancestors.has(wanted)
@@ -102,19 +125,37 @@ fn expand_aliases(edit by_origin: Map<Text, Type>, aliases: [Alias], names: Name
 }
 
 fn Hierarchy.declare(edit self, declarations: [TypeDeclaration], names: Names) {
+  proved require is_closed(@declared)
+  claim is_closed(@declared)
+
   parents = declarations.map(declaration => @parents_of(declaration, names))
   places = declarations.map(declaration => (declaration.name, declaration.at))
   for index in in_dependency_order(places, parents, "inherits from") {
     declaration = declarations[index]
-    var ancestors = Set.of([declaration.name, any_type])
-    for parent in parents[index] { ancestors.add_all(@declared[parent].ancestors) }
-
-    @declared[declaration.name] = DeclaredType {
-      is_open: declaration.is_open,
-      parents: parents[index],
-      ancestors,
-    }
+    add_type(edit @declared, declaration.name, declaration.is_open, parents[index])
   }
+}
+
+// The parents have to be there already.
+fn add_type(edit declared: Map<Text, DeclaredType>, name: Text, is_open: Bool, parents: [Text]) {
+  require not declared.has(name)
+  proved require declared.is_empty() and name == any_type or is_closed(declared)
+  claim is_closed(declared)
+
+  var ancestors = Set.of([name, any_type])
+  for at, parent in parents {
+    invariant ancestors.has(name) and ancestors.has(any_type)
+    invariant every done in parents[..at] { ancestors.has(done) }
+    invariant every ancestor in ancestors {
+      ancestor == name
+        or (declared.has(ancestor)
+          and every further in declared[ancestor].ancestors { ancestors.has(further) })
+    }
+
+    ancestors.add_all(declared[parent].ancestors)
+  }
+
+  declared[name] = DeclaredType { is_open, parents, ancestors }
 }
 
 fn Hierarchy.parents_of(self, declaration: TypeDeclaration, names: Names) -> List<Text> {

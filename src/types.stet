@@ -31,6 +31,8 @@ pub fn Type.spelling(self) -> Text {
 
 // Returns the name inside the brackets and question marks, or none for the type of `none`.
 pub fn Type.core(self) -> Text? {
+  claim result == core_of(self)
+
   match self {
     :named(name) => name
     :list(inner) | :optional(inner) => inner.core()
@@ -40,6 +42,8 @@ pub fn Type.core(self) -> Text? {
 
 // Puts another type in the place of the core.
 pub fn Type.with_core(self, core: Type) -> Type {
+  claim result == substituted(self, core)
+
   match self {
     :named(_) => copy core
     :list(item) => :list(item.with_core(core))
@@ -53,5 +57,25 @@ pub fn Type.list_depth(self) -> Int {
     :named(_) | :none_literal => 0
     :list(item) => 1 + item.list_depth()
     :optional(inner) => inner.list_depth()
+  }
+}
+
+pub spec fn core_of(written: Type) -> Text? {
+  match written {
+    :named(name) => name
+    :list(inner) | :optional(inner) => core_of(inner)
+    :none_literal => none
+  }
+}
+
+pub spec fn substituted(written: Type, core: Type) -> Type {
+  match written {
+    :named(_) => core
+    :list(item) => :list(substituted(item, core))
+    :optional(inner) => match substituted(inner, core) {
+      :optional(same) => :optional(same)
+      other => :optional(other)
+    }
+    :none_literal => written
   }
 }
