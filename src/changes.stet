@@ -2,6 +2,7 @@
 import ./listing { Function }
 import ./types { Type }
 import ./usage { Audience, Break }
+import ./versions { Versions }
 
 // What happened to one type, or to one overload. It's harmless if it has no breaks.
 pub data Change {
@@ -33,6 +34,15 @@ pub type Detail =
   | requirement_added
   | altered(description: Text)
   | types_changed
+
+pub spec fn are_real(breaks: [Break], captures: [Capture], versions: Versions) -> Bool {
+  (every found in breaks { found.is_real(versions.old, versions.new) })
+    and every capture in captures { capture.found.is_real(versions.old, versions.new) }
+}
+
+pub spec fn have_real_breaks(changes: [Change], versions: Versions) -> Bool {
+  every change in changes { are_real(change.breaks, change.captures, versions) }
+}
 
 pub fn Change.is_harmless(self) -> Bool { @breaks.is_empty() }
 

@@ -1,5 +1,5 @@
 // Finds every change between two listings.
-import ./changes { Change }
+import ./changes { Change, have_real_breaks }
 import ./function_changes { function_changes }
 import ./new_parents { blame_new_parents }
 import ./samples { Subtypes }
@@ -8,6 +8,9 @@ import ./versions { Versions }
 
 // The changes are sorted by name.
 pub fn compare(versions: Versions) -> List<Change> {
+  // Every example works with the old listing, and not with the new one.
+  claim have_real_breaks(result, versions)
+
   subtypes = Subtypes.of(versions)
   var of_types = without_destinations(type_changes(versions))
   has_broken_types = of_types.any(change => not change.is_harmless())
@@ -20,6 +23,10 @@ pub fn compare(versions: Versions) -> List<Change> {
 
 // The place that something moved to isn't worth a line of its own.
 fn without_destinations(take changes: List<Change>) -> List<Change> {
+  claim every kept in result {
+    any change in old changes { identical(kept, Change { ..change, names: kept.names }) }
+  }
+
   var destinations = Set<Text>()
   for change in changes {
     for detail in change.details {

@@ -2,7 +2,7 @@
 // is put down to the change that caused it.
 import ./api { Callee }
 import ./calls { Argument, mismatch, resolve }
-import ./changes { Capture, Change, Detail }
+import ./changes { Capture, Change, Detail, are_real, have_real_breaks }
 import ./listing { Function }
 import ./pairing { pair_overloads }
 import ./samples { Subtypes }
@@ -16,17 +16,30 @@ pub fn function_changes(
   subtypes: Subtypes,
   has_broken_types: Bool,
 ) -> List<Change> {
-  callee_groups(versions).flat_map(callees => {
-    var family = Family.of(callees, versions)
-    family.try_calls(subtypes, versions)
-    if has_broken_types or family.pairs.any(pair => not pair.breaks.is_empty()) {
-      family.try_hidden_defaults(subtypes, versions)
-    }
+  claim have_real_breaks(result, versions)
 
-    if subtypes.has_redefined_names() { family.try_redefined_names(subtypes, versions) }
-    family.try_implementations(versions)
-    family.changes()
+  callee_groups(versions).flat_map(callees => {
+    changes_in_family(callees, versions, subtypes, has_broken_types)
   })
+}
+
+fn changes_in_family(
+  callees: [Callee],
+  versions: Versions,
+  subtypes: Subtypes,
+  has_broken_types: Bool,
+) -> List<Change> {
+  claim have_real_breaks(result, versions)
+
+  var family = Family.of(callees, versions)
+  family.try_calls(subtypes)
+  if has_broken_types or family.pairs.any(pair => not pair.breaks.is_empty()) {
+    family.try_hidden_defaults(subtypes)
+  }
+
+  if subtypes.has_redefined_names() { family.try_redefined_names(subtypes) }
+  family.try_implementations()
+  family.changes()
 }
 
 // Gathers the names that lead to the same overloads in the old listing, and in the new one too.
@@ -53,11 +66,13 @@ fn callee_groups(versions: Versions) -> List<List<Callee>> {
 
 // The old and new overloads of one name.
 type Family {
+  versions: read Versions,
   callees: List<Callee>,  // the first is the one to use in examples
   olds: List<Function>,   // with their types respelled
   news: List<Function>,
   pairs: List<Pair>,
 }
+  claim every pair in @pairs { are_real(pair.breaks, pair.captures, @versions) }
 
 // `was` and `now` are indexes in a Family's overloads.
 data Pair {
@@ -69,6 +84,8 @@ data Pair {
 }
 
 fn Family.of(callees: [Callee], versions: Versions) -> Family {
+  claim identical(result.versions, versions)
+
   olds = versions.old.overloads(callees[0]).map(function => versions.respell_function(function))
   news = copy versions.new.overloads(callees[0])
   pairing = pair_overloads(olds, news, versions.new.types)
@@ -104,7 +121,7 @@ fn Family.of(callees: [Callee], versions: Versions) -> Family {
   // A name that one of them is declared by comes first.
   declared = Set.of((olds + news).map(function => function.full_name()))
   ordered = callees.sorted_by(callee => (not declared.has(callee.full_name()), callee.full_name()))
-  Family { callees: ordered, olds, news, pairs }
+  Family { versions, callees: ordered, olds, news, pairs }
 }
 
 fn relocation(was: Function, now: Function, callees: [Callee], versions: Versions) -> Detail? {
@@ -123,24 +140,24 @@ fn relocation(was: Function, now: Function, callees: [Callee], versions: Version
   :altered("now declared in {now.scope}")
 }
 
-fn Family.try_calls(edit self, subtypes: Subtypes, versions: Versions) {
+fn Family.try_calls(edit self, subtypes: Subtypes) {
   for was in 0..@olds.size {
-    for arguments in calls_to_try(@olds[was], @olds, @news, subtypes, versions) {
-      for found in @breaks_of_call(was, arguments, versions) {
-        @blame(was, arguments, found, versions)
-      }
+    for arguments in calls_to_try(@olds[was], @olds, @news, subtypes, @versions) {
+      for found in @breaks_of_call(was, arguments) { @blame(was, arguments, found) }
     }
   }
 }
 
 // Returns nothing unless the call used to go to the overload `was`.
-fn Family.breaks_of_call(self, was: Int, arguments: [Argument], versions: Versions) -> List<Break> {
-  if resolve(@olds, arguments, versions.old.types) != :target(was) { return [] }
+fn Family.breaks_of_call(self, was: Int, arguments: [Argument]) -> List<Break> {
+  claim every found in result { found.is_real(@versions.old, @versions.new) }
+
+  if resolve(@olds, arguments, @versions.old.types) != :target(was) { return [] }
 
   call = Call { callee: @callees[0], arguments }
-  var breaks = breaks_in(:call(call), versions.old, versions.new)
+  var breaks = breaks_in(:call(call), @versions.old, @versions.new)
   if @olds[was].returns is some(result) {
-    breaks.append(breaks_in(:call(Call { ..call, result }), versions.old, versions.new))
+    breaks.append(breaks_in(:call(Call { ..call, result }), @versions.old, @versions.new))
   }
 
   breaks
@@ -148,18 +165,18 @@ fn Family.breaks_of_call(self, was: Int, arguments: [Argument], versions: Versio
 
 // Another break can hide a call that gets another default, as when the argument's type has lost a
 // parent. No compiler will point such a call out, so if none is shown yet, this looks for one.
-fn Family.try_hidden_defaults(edit self, subtypes: Subtypes, versions: Versions) {
+fn Family.try_hidden_defaults(edit self, subtypes: Subtypes) {
   shown = @pairs.flat_map(pair => pair.breaks)
-  if shown.any(found => found.shows_other_default(versions.old, versions.new)) { return }
+  if shown.any(found => found.shows_other_default(@versions.old, @versions.new)) { return }
 
   for was in 0..@olds.size {
     if not @news.any(now => differ_in_a_default(@olds[was], now)) { continue }
-    for arguments in calls_to_try(@olds[was], @olds, @news, subtypes, versions, :all) {
-      if resolve(@olds, arguments, versions.old.types) != :target(was) { continue }
+    for arguments in calls_to_try(@olds[was], @olds, @news, subtypes, @versions, :all) {
+      if resolve(@olds, arguments, @versions.old.types) != :target(was) { continue }
 
       call = Call { callee: @callees[0], arguments }
-      found = default_break(:call(call), versions.old, versions.new) else continue
-      @blame(was, arguments, found, versions)
+      found = default_break(:call(call), @versions.old, @versions.new) else continue
+      @blame(was, arguments, found)
       return
     }
   }
@@ -168,16 +185,16 @@ fn Family.try_hidden_defaults(edit self, subtypes: Subtypes, versions: Versions)
 // Calls that pass an alias with a new meaning are left to that alias's own break. But an overload
 // mustn't be called harmless if it's through its own change that it takes such a call, and breaks
 // it.
-fn Family.try_redefined_names(edit self, subtypes: Subtypes, versions: Versions) {
+fn Family.try_redefined_names(edit self, subtypes: Subtypes) {
   if @news.size < 2 or not @pairs.any(pair => pair.seems_harmless()) { return }
 
   for was in 0..@olds.size {
-    for arguments in calls_to_try(@olds[was], @olds, @news, subtypes, versions, :all) {
-      for found in @breaks_of_call(was, arguments, versions) {
-        for index in @culprits(was, arguments, found, versions) {
+    for arguments in calls_to_try(@olds[was], @olds, @news, subtypes, @versions, :all) {
+      for found in @breaks_of_call(was, arguments) {
+        for index in @culprits(was, arguments, found) {
           edit pair = @pairs[index]
           would_take_it_anyway = pair.was is some(before)
-            and (before == was or mismatch(@olds[before], arguments, versions.new.types) is none)
+            and (before == was or mismatch(@olds[before], arguments, @versions.new.types) is none)
           if pair.seems_harmless() and not would_take_it_anyway { pair.record(found) }
         }
       }
@@ -196,35 +213,31 @@ fn differ_in_a_default(was: Function, now: Function) -> Bool {
   false
 }
 
-fn Family.blame(edit self, was: Int, arguments: [Argument], found: Break, versions: Versions) {
-  for index in @culprits(was, arguments, found, versions) {
+fn Family.blame(edit self, was: Int, arguments: [Argument], found: Break) {
+  proved require found.is_real(@versions.old, @versions.new)
+
+  for index in @culprits(was, arguments, found) {
     edit pair = @pairs[index]
     pair.record(found)
     (some(before), some(now)) = (pair.was, pair.now) else continue
-    if mismatch(@olds[before], arguments, versions.old.types) is not none {
+    if mismatch(@olds[before], arguments, @versions.old.types) is not none {
       pair.captures.push(Capture { found, overload: @news[now] })
     }
   }
 }
 
 // Returns the pairs that are to blame for a broken call, which used to go to the overload `was`.
-fn Family.culprits(
-  self,
-  was: Int,
-  arguments: [Argument],
-  found: Break,
-  versions: Versions,
-) -> List<Int> {
+fn Family.culprits(self, was: Int, arguments: [Argument], found: Break) -> List<Int> {
   own = @pair_with_old(@olds[was])
   if not (@pairs[own].now is some(now)
-      and mismatch(@news[now], arguments, versions.new.types) is none) {
+      and mismatch(@news[now], arguments, @versions.new.types) is none) {
     return [own]
   }
 
   contenders = found.problem.contenders().map(function => @pair_with_new(function))
   newcomers = contenders.filter(index => {
     not (@pairs[index].was is some(before)
-      and mismatch(@olds[before], arguments, versions.old.types) is none)
+      and mismatch(@olds[before], arguments, @versions.old.types) is none)
   })
 
   if not newcomers.is_empty() { return newcomers }
@@ -235,10 +248,10 @@ fn Family.culprits(
 }
 
 // Tries an implementer that writes only the required overloads, and one for each that it may add.
-fn Family.try_implementations(edit self, versions: Versions) {
+fn Family.try_implementations(edit self) {
   // A type that's no longer open has a change of its own.
   parent = @callees.filter_map(callee => callee.receiver).first_where(receiver => {
-    versions.old.types.is_open(receiver) and versions.new.types.is_open(receiver)
+    @versions.old.types.is_open(receiver) and @versions.new.types.is_open(receiver)
   }) else return
 
   required = @olds.filter(method => method.role == :required)
@@ -249,7 +262,7 @@ fn Family.try_implementations(edit self, versions: Versions) {
 
   for methods in take attempts {
     implementation = Implementation { parent, name: @callees[0].name, methods }
-    for found in breaks_in(:implementation(implementation), versions.old, versions.new) {
+    for found in breaks_in(:implementation(implementation), @versions.old, @versions.new) {
       culprit = match found.problem {
         :overrides_nothing(written) => @pair_with_old(written)
         problem => @pair_with_new(problem.contenders()[0])
@@ -272,6 +285,9 @@ fn Family.pair_with_new(self, function: Function) -> Int {
 
 // Keeps the first example of each problem. One ambiguous call is enough, and so is one implementer.
 fn Pair.record(edit self, found: Break) {
+  claim identical(self, Pair { ..old self, breaks: @breaks })
+  claim every kept in @breaks { kept == found or (old @breaks).has(kept) }
+
   is_known = @breaks.any(other => {
     other.problem == found.problem
       or (other.problem, found.problem) is (:ambiguous(_), :ambiguous(_))
@@ -282,6 +298,8 @@ fn Pair.record(edit self, found: Break) {
 }
 
 fn Family.changes(self) -> List<Change> {
+  claim have_real_breaks(result, @versions)
+
   @pairs.filter(pair => not pair.details.is_empty() or not pair.breaks.is_empty()).map(pair => {
     function = match (pair.was, pair.now) {
       (some(was), _) => @olds[was]

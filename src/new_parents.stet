@@ -2,7 +2,7 @@
 // a second overload accept the type, and those breaks are found with the functions. This gives them
 // to the type that gained the parent.
 import ./calls { wanted_types }
-import ./changes { Change }
+import ./changes { Change, are_real, have_real_breaks }
 import ./listing { Function }
 import ./samples { Subtypes }
 import ./usage { Break, Code, breaks_in }
@@ -19,12 +19,11 @@ pub fn blame_new_parents(
   subtypes: Subtypes,
   versions: Versions,
 ) {
+  proved require have_real_breaks(of_types, versions), have_real_breaks(of_functions, versions)
+  claim have_real_breaks(of_types, versions) and have_real_breaks(of_functions, versions)
+
   suspects = of_functions.flat_map(suspects_in)
-  for edit change in of_types {
-    for found in caused_by(change, suspects, subtypes, versions) {
-      if change.breaks.all(other => other.problem != found.problem) { change.breaks.push(found) }
-    }
-  }
+  for edit change in of_types { take_blame(edit change, suspects, subtypes, versions) }
 
   // A function that hasn't changed needs no entry once its breaks are explained.
   explained = of_types.flat_map(change => change.breaks)
@@ -32,6 +31,16 @@ pub fn blame_new_parents(
     change.details != [:types_changed]
       or change.breaks.any(found => not explained.any(other => stands_in(other, found, versions)))
   })
+}
+
+fn take_blame(edit change: Change, suspects: [Suspect], subtypes: Subtypes, versions: Versions) {
+  proved require every suspect in suspects { suspect.found.is_real(versions.old, versions.new) }
+  proved require are_real(change.breaks, change.captures, versions)
+  claim are_real(change.breaks, change.captures, versions)
+
+  for found in caused_by(change, suspects, subtypes, versions) {
+    if change.breaks.all(other => other.problem != found.problem) { change.breaks.push(found) }
+  }
 }
 
 // A call that gets another default may only give way to one that does too.
@@ -47,6 +56,9 @@ fn caused_by(
   subtypes: Subtypes,
   versions: Versions,
 ) -> List<Break> {
+  proved require every suspect in suspects { suspect.found.is_real(versions.old, versions.new) }
+  claim every found in result { found.is_real(versions.old, versions.new) }
+
   name = change.names[0]
   var caused = List<Break>()
   if change.details is [:gained_parent(parent) | :stands_for(:named(parent))] {
@@ -71,6 +83,10 @@ fn caused_by(
 }
 
 fn suspects_in(change: Change) -> List<Suspect> {
+  claim every suspect in result {
+    change.breaks.has(suspect.found) or change.captures.any(each => each.found == suspect.found)
+  }
+
   is_unchanged = change.details == [:types_changed]
   is_added = change.details is [:added | :overload_added | :requirement_added]
   var suspects = List<Suspect>()
@@ -88,6 +104,8 @@ fn suspects_in(change: Change) -> List<Suspect> {
 }
 
 fn suspect_arguments(found: Break, function: Function) -> List<Suspect> {
+  claim every suspect in result { suspect.found == found }
+
   :call(call) = found.example else return []
   wanted = wanted_types(function, call.arguments)
   List.filled_by(wanted.size, index => {
@@ -102,6 +120,8 @@ fn has_receiver(code: Code) -> Bool {
 
 // The example names only one of the types that it breaks for, so this tries it with others.
 fn Suspect.repeated_for(self, heirs: [Text], versions: Versions) -> Break? {
+  claim if result is some(again) { again.is_real(versions.old, versions.new) }
+
   for heir in heirs {
     if versions.old.types.converts(:named(heir), :named(@ancestor)) { continue }
     for again in breaks_in(@example_with(heir), versions.old, versions.new) {

@@ -1,11 +1,13 @@
 // Changes to types, aliases and inheritance. If none of these is a break, then every conversion
 // between old types still works.
-import ./changes { Change, Detail }
+import ./changes { Change, Detail, are_real, have_real_breaks }
 import ./types { Type }
 import ./usage { Code, breaks_in }
 import ./versions { Versions }
 
 pub fn type_changes(versions: Versions) -> List<Change> {
+  claim have_real_breaks(result, versions)
+
   var changes = List<Change>()
   for name, meaning in versions.old.types.meanings {
     if not versions.new.types.meanings.has(name) {
@@ -28,12 +30,16 @@ pub fn type_changes(versions: Versions) -> List<Change> {
 
 // Makes a change, with a break for each piece of code that it really stops.
 fn change(name: Str, detail: Detail, attempts: [Code], versions: Versions) -> Change {
+  claim are_real(result.breaks, result.captures, versions)
+
   breaks = attempts.flat_map(code => breaks_in(code, versions.old, versions.new))
   Change { subject: :type, names: [name], details: [detail], breaks }
 }
 
 // An alias or a re-export has to stay interchangeable with what it stood for.
 fn alias_change(name: Text, meaning: Type, versions: Versions) -> Change? {
+  claim if result is some(found) { are_real(found.breaks, found.captures, versions) }
+
   alias = Type.named(name)
   target = versions.respell(meaning)
   if versions.new.types.is_same(alias, target) { return none }
@@ -51,6 +57,8 @@ fn alias_change(name: Text, meaning: Type, versions: Versions) -> Change? {
 
 // `name` is the surviving name of the old type `declared`.
 fn declaration_changes(name: Text, declared: Text, versions: Versions) -> List<Change> {
+  claim have_real_breaks(result, versions)
+
   lost = lost_ancestors(name, declared, versions)
   var changes = List<Change>()
   match versions.new.types.meanings[name] {

@@ -65,6 +65,27 @@ pub fn Break.shows_other_default(self, old_api: Api, new_api: Api) -> Bool {
   default_break(@example, old_api, new_api) is not none
 }
 
+// The example compiles with the old listing. With the new one it has this problem, which either
+// stops it compiling or changes its meaning.
+pub spec fn Break.is_real(self, old_api: Api, new_api: Api) -> Bool {
+  opaque
+
+  if not (problems(@example, old_api) returns _ and problems(@example, new_api) returns _) {
+    return false
+  }
+
+  if problems(@example, old_api).size > 0 { return false }
+  if problems(@example, new_api).size > 0 { return problems(@example, new_api).has(@problem) }
+
+  :call(call) = @example else return false
+  if not (call.target(old_api) returns _ and call.target(new_api) returns _) { return false }
+  match @problem {
+    :other_default(..) => gets_other_default(call, call.target(old_api), call.target(new_api))
+    :other_parameter(..) => lands_elsewhere(call, call.target(old_api), call.target(new_api))
+    else => false
+  }
+}
+
 // Returns what goes wrong with code that worked with the old listing, once it has the new one.
 pub fn breaks_in(code: Code, old_api: Api, new_api: Api) -> List<Break> {
   // Every example works with the old listing, and code that stops compiling is always a break.
@@ -86,6 +107,8 @@ pub fn breaks_in(code: Code, old_api: Api, new_api: Api) -> List<Break> {
     (was, now) = (call.target(old_api), call.target(new_api))
     (result.size > 0) == (gets_other_default(call, was, now) or lands_elsewhere(call, was, now))
   }
+
+  claim every found in result { found.is_real(old_api, new_api) }
 
   if not problems(code, old_api).is_empty() { return [] }
   var found = problems(code, new_api)
@@ -112,6 +135,8 @@ pub fn default_break(code: Code, old_api: Api, new_api: Api) -> Break? {
       and problems(code, old_api).size + problems(code, new_api).size == 0 {
     (result is not none) == gets_other_default(call, call.target(old_api), call.target(new_api))
   }
+
+  claim if result is some(found) { found.is_real(old_api, new_api) }
 
   :call(call) = code else return none
   if not problems(code, old_api).is_empty() or not problems(code, new_api).is_empty() {
