@@ -11,6 +11,9 @@ pub fn compare(versions: Versions) -> List<Change> {
   // Every example works with the old listing, and not with the new one.
   claim have_real_breaks(result, versions)
 
+  // A listing compared with itself yields no changes.
+  claim if versions.are_the_same() { result.size == 0 }
+
   subtypes = Subtypes.of(versions)
   var of_types = without_destinations(type_changes(versions))
   has_broken_types = of_types.any(change => not change.is_harmless())

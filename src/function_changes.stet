@@ -8,7 +8,7 @@ import ./pairing { pair_overloads }
 import ./samples { Subtypes }
 import ./search { calls_to_try }
 import ./signatures { differences }
-import ./usage { Break, Call, Implementation, breaks_in, default_break }
+import ./usage { Break, Call, Implementation, breaks_in, default_break, none_is_real_by_itself }
 import ./versions { Versions }
 
 pub fn function_changes(
@@ -17,6 +17,7 @@ pub fn function_changes(
   has_broken_types: Bool,
 ) -> List<Change> {
   claim have_real_breaks(result, versions)
+  claim if versions.are_the_same() { result.size == 0 }
 
   callee_groups(versions).flat_map(callees => {
     changes_in_family(callees, versions, subtypes, has_broken_types)
@@ -30,6 +31,7 @@ fn changes_in_family(
   has_broken_types: Bool,
 ) -> List<Change> {
   claim have_real_breaks(result, versions)
+  claim if versions.are_the_same() { result.size == 0 }
 
   var family = Family.of(callees, versions)
   family.try_calls(subtypes)
@@ -73,6 +75,9 @@ type Family {
   pairs: List<Pair>,
 }
   claim every pair in @pairs { are_real(pair.breaks, pair.captures, @versions) }
+  claim if @versions.are_the_same() {
+    every pair in @pairs { pair.details.size == 0 }
+  }
 
 // `was` and `now` are indexes in a Family's overloads.
 data Pair {
@@ -299,6 +304,13 @@ fn Pair.record(edit self, found: Break) {
 
 fn Family.changes(self) -> List<Change> {
   claim have_real_breaks(result, @versions)
+  claim if @versions.are_the_same() { result.size == 0 }
+
+  prove every pair in @pairs {
+    if @versions.are_the_same() { pair.breaks.size == 0 }
+  } by {
+    if pair.breaks.size > 0 { none_is_real_by_itself(pair.breaks[0], @versions.old) }
+  }
 
   @pairs.filter(pair => not pair.details.is_empty() or not pair.breaks.is_empty()).map(pair => {
     function = match (pair.was, pair.now) {

@@ -2,7 +2,7 @@
 part proofs/hierarchy
 
 import graph
-import ./listing { Alias, Listing, Mistake, TypeDeclaration, scope_of }
+import ./listing { Alias, Function, Listing, Mistake, TypeDeclaration, scope_of }
 import ./names { Names }
 import ./types { Type, any_type, built_in_types, core_of, max_list_depth, substituted }
 

@@ -21,6 +21,7 @@ pub fn blame_new_parents(
 ) {
   proved require have_real_breaks(of_types, versions), have_real_breaks(of_functions, versions)
   claim have_real_breaks(of_types, versions) and have_real_breaks(of_functions, versions)
+  claim of_types.size == old of_types.size and of_functions.size <= old of_functions.size
 
   suspects = of_functions.flat_map(suspects_in)
   for edit change in of_types { take_blame(edit change, suspects, subtypes, versions) }

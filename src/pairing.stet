@@ -1,6 +1,6 @@
 // Decides which new overload is the successor of which old one. This only shapes how changes are
 // described. Whether code breaks doesn't depend on it.
-import ./hierarchy { Hierarchy }
+import ./hierarchy { Hierarchy, converts_to_itself }
 import ./listing { Function }
 
 // Each Int is an index among the old or the new overloads.
@@ -13,11 +13,27 @@ pub fn pair_overloads(olds: [Function], news: [Function], types: Hierarchy) -> P
   claim result.added.size == max(news.size - olds.size, 0)
   claim result.kept.size == min(olds.size, news.size)
 
+  // Overloads that haven't changed are each paired with themselves.
+  spec is_unchanged = olds == news
+    and types.is_sound()
+    and every was in olds { types.knows_all_in(was) }
+  claim if is_unchanged {
+    every pair in result.kept { pair.0 == pair.1 }
+  }
+
   scores = olds.map(was => news.map(now => likeness(was, now, types)))
+  prove if is_unchanged { favors_itself(scores) }
+
   var removed = List.filled_by(olds.size, index => index)
   var added = List.filled_by(news.size, index => index)
   var kept = List<(Int, Int)>()
   while not removed.is_empty() and not added.is_empty() {
+    invariant if is_unchanged {
+      removed == added and every pair in kept { pair.0 == pair.1 }
+    }
+
+    invariant every index in removed { 0 <= index < olds.size }
+
     (row, column) = most_alike(scores, removed, added)
     kept.push((removed.remove(row), added.remove(column)))
   }
@@ -25,11 +41,43 @@ pub fn pair_overloads(olds: [Function], news: [Function], types: Hierarchy) -> P
   Pairing { kept: kept.sorted(), removed, added }
 }
 
+// No overload is more like another than either is like itself.
+spec fn favors_itself(scores: [List<Likeness>]) -> Bool {
+  every a, row in scores {
+    row.size == scores.size and every b, score in row {
+      b < scores[b].size and score <= row[a] and score <= scores[b][b]
+    }
+  }
+}
+
+// `best` pairs an overload with itself, and does as well as any of the first `count` would.
+spec fn leads_diagonal(
+  scores: [List<Likeness>],
+  rows: [Int],
+  best: (Int, Int),
+  count: Int,
+) -> Bool {
+  best.0 == best.1 and 0 <= best.0 <= count and every at in 0..min(count, rows.size) {
+    best.0 < rows.size and scores[rows[at]][rows[at]] <= scores[rows[best.0]][rows[best.0]]
+  }
+}
+
 // Returns positions in `rows` and `columns`.
 fn most_alike(scores: [List<Likeness>], rows: [Int], columns: [Int]) -> (Int, Int) {
+  spec is_unchanged = rows == columns
+    and favors_itself(scores)
+    and every index in rows { 0 <= index < scores.size }
+  claim if is_unchanged { result.0 == result.1 }
+
   var best = (0, 0)
   for row, was in rows {
+    invariant if is_unchanged { leads_diagonal(scores, rows, best, row) }
+
     for column, now in columns {
+      invariant if is_unchanged {
+        leads_diagonal(scores, rows, best, if column > row { row + 1 } else { row })
+      }
+
       if scores[was][now] > scores[rows[best.0]][columns[best.1]] { best = (row, column) }
     }
   }
@@ -42,10 +90,31 @@ data Likeness { has_same_types: Bool, shared: Int, closeness_in_size: Int, has_s
 
 Likeness is Ordered
 
+// The most that a function can share with another.
+spec fn own_share(function: Function) -> Int {
+  function.parameters.count(each => each.label is not none) + 2 * function.parameters.size
+}
+
 fn likeness(was: Function, now: Function, types: Hierarchy) -> Likeness {
-  var same_types = 0, shared = 0
+  claim result.shared <= min(own_share(was), own_share(now)) and result.closeness_in_size <= 0
+  claim if was == now and types.is_sound() and types.knows_all_in(was) {
+    result.has_same_types
+      and result.shared == own_share(was)
+      and result.closeness_in_size == 0
+      and result.has_same_origin
+  }
+
+  spec is_unchanged = was == now and types.is_sound() and types.knows_all_in(was)
+  spec labels = shared_labels(was, now)
+  var same_types = 0, shared = shared_labels(was, now)
   for position, parameter in was.parameters {
-    if parameter.label is some(label) and now.position_of(label) is not none { shared += 1 }
+    invariant shared <= labels + 2 * min(position, now.parameters.size)
+    invariant if is_unchanged { same_types == position and shared == labels + 2 * position }
+
+    prove if is_unchanged { types.is_convertible(parameter.type, parameter.type) } by {
+      converts_to_itself(types, parameter.type)
+    }
+
     other = now.parameters.get(position) else continue
     is_widened = types.converts(parameter.type, other.type)
     is_narrowed = types.converts(other.type, parameter.type)
@@ -60,4 +129,19 @@ fn likeness(was: Function, now: Function, types: Hierarchy) -> Likeness {
     closeness_in_size: -(was.parameters.size - now.parameters.size).abs(),
     has_same_origin: was.scope == now.scope and was.name == now.name,
   }
+}
+
+fn shared_labels(was: Function, now: Function) -> Int {
+  claim result <= was.parameters.count(each => each.label is not none)
+  claim result <= now.parameters.count(each => each.label is not none)
+  claim if was == now {
+    result == was.parameters.count(each => each.label is not none)
+  }
+
+  proof pigeonhole(
+    was.parameters.filter(each => each.label is some(label) and now.position_of(label) is not none),
+    each => each.label,
+    now.parameters.filter(each => each.label is not none).map(each => each.label),
+  )
+  was.parameters.count(each => each.label is some(label) and now.position_of(label) is not none)
 }

@@ -1,9 +1,11 @@
 // Says in words how an overload differs from its successor. `types` is always the new listing's.
-import ./hierarchy { Hierarchy }
+import ./hierarchy { Hierarchy, converts_to_itself }
 import ./listing { Function, Parameter, Role }
 import ./types { Type }
 
 pub fn differences(was: Function, now: Function, types: Hierarchy) -> List<Text> {
+  claim if was == now and types.is_sound() and types.knows_all_in(was) { result.size == 0 }
+
   var found = List<Text>()
   successors = List.filled_by(was.parameters.size, position => successor(was, position, now))
   for position, parameter in was.parameters {
@@ -30,6 +32,8 @@ pub fn differences(was: Function, now: Function, types: Hierarchy) -> List<Text>
 
 // A parameter is followed by its label, or else by its position if that didn't go to another.
 fn successor(was: Function, position: Int, now: Function) -> Int? {
+  claim if was == now { result == position }
+
   if was.parameters[position].label is some(label) and now.position_of(label) is some(same) {
     return same
   }
@@ -45,6 +49,10 @@ fn parameter_differences(
   now: Parameter,
   types: Hierarchy,
 ) -> List<Text> {
+  claim if was == now and types.is_sound() and types.expansion(was.type) is not none {
+    result.size == 0
+  }
+
   var found = List<Text>()
   if was.label != now.label {
     found.push(match now.label {
@@ -80,6 +88,12 @@ fn result_difference(was: Type?, now: Type?, types: Hierarchy) -> Text? {
 }
 
 fn type_difference(was: Type, now: Type, types: Hierarchy) -> Text? {
+  claim if was == now and types.is_sound() and types.expansion(was) is not none {
+    result is none
+  } by {
+    converts_to_itself(types, was)
+  }
+
   verb = match (types.converts(was, now), types.converts(now, was)) {
     (true, true) => return none
     (true, false) => "widened"

@@ -1,12 +1,14 @@
 // Changes to types, aliases and inheritance. If none of these is a break, then every conversion
 // between old types still works.
 import ./changes { Change, Detail, are_real, have_real_breaks }
+import ./hierarchy { plain_is_its_expansion }
 import ./types { Type }
 import ./usage { Code, breaks_in }
 import ./versions { Versions }
 
 pub fn type_changes(versions: Versions) -> List<Change> {
   claim have_real_breaks(result, versions)
+  claim if versions.are_the_same() { result.size == 0 }
 
   var changes = List<Change>()
   for name, meaning in versions.old.types.meanings {
@@ -39,6 +41,11 @@ fn change(name: Str, detail: Detail, attempts: [Code], versions: Versions) -> Ch
 // An alias or a re-export has to stay interchangeable with what it stood for.
 fn alias_change(name: Text, meaning: Type, versions: Versions) -> Change? {
   claim if result is some(found) { are_real(found.breaks, found.captures, versions) }
+  claim if versions.are_the_same() and versions.old.types.meanings.get(name) == meaning {
+    result is none
+  } by {
+    plain_is_its_expansion(versions.old.types, meaning)
+  }
 
   alias = Type.named(name)
   target = versions.respell(meaning)
@@ -58,6 +65,7 @@ fn alias_change(name: Text, meaning: Type, versions: Versions) -> Change? {
 // `name` is the surviving name of the old type `declared`.
 fn declaration_changes(name: Text, declared: Text, versions: Versions) -> List<Change> {
   claim have_real_breaks(result, versions)
+  claim if versions.are_the_same() and name == declared { result.size == 0 }
 
   lost = lost_ancestors(name, declared, versions)
   var changes = List<Change>()
@@ -99,6 +107,8 @@ fn upcast(name: Text, ancestor: Text) -> Code { :conversion(:named(name), :named
 
 // Leaves out an ancestor that was lost by a parent, since that's reported for the parent.
 fn lost_ancestors(name: Text, declared: Text, versions: Versions) -> List<Text> {
+  claim if versions.are_the_same() and name == declared { result.size == 0 }
+
   old_types = versions.old.types
   kept_parents = old_types.declared[declared].parents.filter(parent => {
     versions.surviving_name(parent) is some(kept)
@@ -117,11 +127,17 @@ fn lost_ancestors(name: Text, declared: Text, versions: Versions) -> List<Text> 
 }
 
 fn gained_parents(name: Text, declared: Text, versions: Versions) -> List<Text> {
+  claim if versions.are_the_same() and name == declared { result.size == 0 }
+
   new_types = versions.new.types
   now = new_types.declared_name(name) else return []
   had = Set.of(versions.old.types.declared[declared].ancestors.filter_map(ancestor => {
     new_types.declared_name(try versions.surviving_name(ancestor))
   }))
+
+  prove if versions.are_the_same() and name == declared {
+    every ancestor in new_types.declared[now].ancestors { had.has(ancestor) }
+  }
 
   new_types.declared[now].parents.filter(parent => not had.has(parent)).sorted()
 }

@@ -153,6 +153,8 @@ pub proof fn nothing_breaks_by_itself(code: Code, api: Api) {
   claim default_break(code, api, api) is none
 }
 
+pub proof fn none_is_real_by_itself(found: Break, api: Api) { claim not found.is_real(api, api) }
+
 // Returns the reasons that the code doesn't compile.
 pub fn problems(code: Code, api: Api) -> List<Problem> {
   if code is :call(call) and api.overloads(call.callee).is_empty() {

@@ -7,10 +7,28 @@ import ./types { Type }
 pub type Side = old | new
 
 pub type Versions { pub readonly old: Api, pub readonly new: Api, surviving_names: Map<Text, Text> }
+  // A surviving name stood for its type, and a type whose own name survives has one.
+  claim every declared, name in @surviving_names {
+    @old.types.meanings.get(name) == :named(declared)
+  }
+  claim every declared, _ in @old.types.declared {
+    if @new.types.meanings.has(declared) { @surviving_names.get(declared) == declared }
+  }
+
+pub spec fn Versions.are_the_same(self) -> Bool { identical(@old, @new) }
 
 pub fn Versions.of(take old_api: Api, take new_api: Api) -> Versions {
+  claim identical(result.old, old old_api) and identical(result.new, old new_api)
+
   var surviving_names = Map<Text, Text>()
-  for name in old_api.types.meanings.keys().sorted() {
+  names = old_api.types.meanings.keys().sorted()
+  for at, name in names {
+    invariant every done in names[..at] {
+      if old_api.types.meanings.get(done) == :named(done) and new_api.types.meanings.has(done) {
+        surviving_names.get(done) == done
+      }
+    }
+
     declared = old_api.types.declared_name(name) else continue
     is_first_choice = name == declared or not surviving_names.has(declared)
     if is_first_choice and new_api.types.meanings.has(name) { surviving_names[declared] = name }
@@ -40,6 +58,8 @@ pub fn Versions.respell(self, written: Type) -> Type {
 }
 
 pub fn Versions.respell_function(self, function: Function) -> Function {
+  claim if @are_the_same() { result == function and @new.types.knows_all_in(function) }
+
   var respelled = copy function
   for position, parameter in function.parameters {
     respelled.set_type(position, @respell(parameter.type))

@@ -37,6 +37,12 @@ pub spec fn Hierarchy.expansion(self, written: Type) -> Type? {
   substituted(written, try @meanings.get(core))
 }
 
+// It knows every type that the function mentions.
+pub spec fn Hierarchy.knows_all_in(self, function: Function) -> Bool {
+  (every parameter in function.parameters { @expansion(parameter.type) is not none })
+    and if function.returns is some(returned) { @expansion(returned) is not none }
+}
+
 // README.md's rule for conversions, between expanded types.
 spec fn fits(declared: Map<Text, DeclaredType>, sub: Type, super: Type) -> Bool {
   match (sub, super) {
@@ -66,7 +72,7 @@ proof fn fits_onward(declared: Map<Text, DeclaredType>, a: Type, b: Type, c: Typ
   claim fits(declared, a, c)
 }
 
-proof fn plain_is_its_expansion(types: Hierarchy, written: Type) {
+pub proof fn plain_is_its_expansion(types: Hierarchy, written: Type) {
   require types.is_sound(), is_plain(types.declared, written)
   claim types.expansion(written) == written
 }
@@ -77,13 +83,20 @@ proof fn substitution_is_plain(declared: Map<Text, DeclaredType>, written: Type,
 }
 
 pub proof fn converts_to_itself(types: Hierarchy, written: Type) {
-  require types.is_sound(), core_of(written) is some(core) and types.meanings.has(core)
+  require types.is_sound(), types.expansion(written) is not none
   claim types.is_convertible(written, written)
 
   if core_of(written) is some(core) {
     substitution_is_plain(types.declared, written, types.meanings[core])
     fits_itself(types.declared, substituted(written, types.meanings[core]))
+  } else {
+    coreless_fits_itself(types.declared, written)
   }
+}
+
+proof fn coreless_fits_itself(declared: Map<Text, DeclaredType>, written: Type) {
+  require core_of(written) is none
+  claim fits(declared, written, written)
 }
 
 pub proof fn converts_onward(types: Hierarchy, a: Type, b: Type, c: Type) {
