@@ -47,10 +47,18 @@ pub fn Api.read(text: Str) -> Api {
 // Returns an empty list if there's no such function or method.
 pub fn Api.overloads(self, callee: Callee) -> [Function] {
   from self
+  claim result.size == @overload_count(callee)
 
   receiver = callee.receiver else return @functions.get(callee.name)?.value else []
   declared = @types.declared_name(receiver) else return []
   @methods[declared].get(callee.name)?.value else []
+}
+
+pub spec fn Api.overload_count(self, callee: Callee) -> Int {
+  receiver = callee.receiver else return @functions.get(callee.name)?.size else 0
+  some(:named(declared)) = @types.meanings.get(receiver) else return 0
+  methods = @methods.get(declared) else return 0
+  methods.get(callee.name)?.size else 0
 }
 
 pub fn Api.function_names(self) -> List<Text> { @functions.keys() }

@@ -1,4 +1,5 @@
 // What a comparison finds.
+import ./api { Callee }
 import ./listing { Function }
 import ./types { Type }
 import ./usage { Audience, Break }
@@ -42,6 +43,22 @@ pub spec fn are_real(breaks: [Break], captures: [Capture], versions: Versions) -
 
 pub spec fn have_real_breaks(changes: [Change], versions: Versions) -> Bool {
   every change in changes { are_real(change.breaks, change.captures, versions) }
+}
+
+// A function is only called removed if its name leads to nothing any more, and an overload only if
+// its name leads to fewer than it did.
+pub spec fn is_true_of(details: [Detail], callee: Callee, versions: Versions) -> Bool {
+  (was, now) = (versions.old.overload_count(callee), versions.new.overload_count(callee))
+  (not details.has(:removed) or (was > 0 and now == 0))
+    and (not details.has(:overload_removed) or was > now)
+}
+
+pub spec fn Change.removes_only_what_is_gone(self, versions: Versions) -> Bool {
+  @subject == :type or every name in @names {
+    any callee: Callee {
+      callee.full_name() == name and is_true_of(@details, callee, versions)
+    }
+  }
 }
 
 pub fn Change.is_harmless(self) -> Bool { @breaks.is_empty() }

@@ -14,6 +14,9 @@ pub fn compare(versions: Versions) -> List<Change> {
   // A listing compared with itself yields no changes.
   claim if versions.are_the_same() { result.size == 0 }
 
+  // A function that's still reachable by its old name is never reported as removed.
+  claim every change in result { change.removes_only_what_is_gone(versions) }
+
   subtypes = Subtypes.of(versions)
   var of_types = without_destinations(type_changes(versions))
   has_broken_types = of_types.any(change => not change.is_harmless())
@@ -27,7 +30,10 @@ pub fn compare(versions: Versions) -> List<Change> {
 // The place that something moved to isn't worth a line of its own.
 fn without_destinations(take changes: List<Change>) -> List<Change> {
   claim every kept in result {
-    any change in old changes { identical(kept, Change { ..change, names: kept.names }) }
+    any change in old changes {
+      identical(kept, Change { ..change, names: kept.names })
+        and every name in kept.names { change.names.has(name) }
+    }
   }
 
   var destinations = Set<Text>()

@@ -2,7 +2,7 @@
 // is put down to the change that caused it.
 import ./api { Callee }
 import ./calls { Argument, mismatch, resolve }
-import ./changes { Capture, Change, Detail, are_real, have_real_breaks }
+import ./changes { Capture, Change, Detail, are_real, have_real_breaks, is_true_of }
 import ./listing { Function }
 import ./pairing { pair_overloads }
 import ./samples { Subtypes }
@@ -17,6 +17,7 @@ pub fn function_changes(
   has_broken_types: Bool,
 ) -> List<Change> {
   claim have_real_breaks(result, versions)
+  claim every change in result { change.removes_only_what_is_gone(versions) }
   claim if versions.are_the_same() { result.size == 0 }
 
   callee_groups(versions).flat_map(callees => {
@@ -30,7 +31,9 @@ fn changes_in_family(
   subtypes: Subtypes,
   has_broken_types: Bool,
 ) -> List<Change> {
+  proved require are_alike(callees, versions)
   claim have_real_breaks(result, versions)
+  claim every change in result { change.removes_only_what_is_gone(versions) }
   claim if versions.are_the_same() { result.size == 0 }
 
   var family = Family.of(callees, versions)
@@ -44,9 +47,18 @@ fn changes_in_family(
   family.changes()
 }
 
+spec fn are_alike(callees: [Callee], versions: Versions) -> Bool {
+  every callee in callees {
+    versions.old.overload_count(callee) == versions.old.overload_count(callees[0])
+      and versions.new.overload_count(callee) == versions.new.overload_count(callees[0])
+  }
+}
+
 // Gathers the names that lead to the same overloads in the old listing, and in the new one too.
 // A function that's re-exported, or a method that's inherited, is then compared only once.
 fn callee_groups(versions: Versions) -> List<List<Callee>> {
+  claim every group in result { are_alike(group, versions) }
+
   function_names = Set.of(versions.old.function_names() + versions.new.function_names())
   var callees = function_names.map(name => Callee { name })
   for receiver, _ in versions.old.types.meanings {
@@ -75,6 +87,9 @@ type Family {
   pairs: List<Pair>,
 }
   claim every pair in @pairs { are_real(pair.breaks, pair.captures, @versions) }
+  claim every pair in @pairs {
+    every callee in @callees { is_true_of(pair.details, callee, @versions) }
+  }
   claim if @versions.are_the_same() {
     every pair in @pairs { pair.details.size == 0 }
   }
@@ -89,6 +104,7 @@ data Pair {
 }
 
 fn Family.of(callees: [Callee], versions: Versions) -> Family {
+  proved require are_alike(callees, versions)
   claim identical(result.versions, versions)
 
   olds = versions.old.overloads(callees[0]).map(function => versions.respell_function(function))
@@ -304,6 +320,7 @@ fn Pair.record(edit self, found: Break) {
 
 fn Family.changes(self) -> List<Change> {
   claim have_real_breaks(result, @versions)
+  claim every change in result { change.removes_only_what_is_gone(@versions) }
   claim if @versions.are_the_same() { result.size == 0 }
 
   prove every pair in @pairs {

@@ -22,6 +22,8 @@ pub fn blame_new_parents(
   proved require have_real_breaks(of_types, versions), have_real_breaks(of_functions, versions)
   claim have_real_breaks(of_types, versions) and have_real_breaks(of_functions, versions)
   claim of_types.size == old of_types.size and of_functions.size <= old of_functions.size
+  claim every index, change in of_types { change.subject == (old of_types)[index].subject }
+  claim every change in of_functions { (old of_functions).has(change) }
 
   suspects = of_functions.flat_map(suspects_in)
   for edit change in of_types { take_blame(edit change, suspects, subtypes, versions) }
@@ -37,7 +39,7 @@ pub fn blame_new_parents(
 fn take_blame(edit change: Change, suspects: [Suspect], subtypes: Subtypes, versions: Versions) {
   proved require every suspect in suspects { suspect.found.is_real(versions.old, versions.new) }
   proved require are_real(change.breaks, change.captures, versions)
-  claim are_real(change.breaks, change.captures, versions)
+  claim are_real(change.breaks, change.captures, versions) and change.subject == old change.subject
 
   for found in caused_by(change, suspects, subtypes, versions) {
     if change.breaks.all(other => other.problem != found.problem) { change.breaks.push(found) }

@@ -8,6 +8,7 @@ import ./versions { Versions }
 
 pub fn type_changes(versions: Versions) -> List<Change> {
   claim have_real_breaks(result, versions)
+  claim every each in result { each.subject == :type }
   claim if versions.are_the_same() { result.size == 0 }
 
   var changes = List<Change>()
@@ -32,7 +33,7 @@ pub fn type_changes(versions: Versions) -> List<Change> {
 
 // Makes a change, with a break for each piece of code that it really stops.
 fn change(name: Str, detail: Detail, attempts: [Code], versions: Versions) -> Change {
-  claim are_real(result.breaks, result.captures, versions)
+  claim result.subject == :type and are_real(result.breaks, result.captures, versions)
 
   breaks = attempts.flat_map(code => breaks_in(code, versions.old, versions.new))
   Change { subject: :type, names: [name], details: [detail], breaks }
@@ -40,7 +41,10 @@ fn change(name: Str, detail: Detail, attempts: [Code], versions: Versions) -> Ch
 
 // An alias or a re-export has to stay interchangeable with what it stood for.
 fn alias_change(name: Text, meaning: Type, versions: Versions) -> Change? {
-  claim if result is some(found) { are_real(found.breaks, found.captures, versions) }
+  claim if result is some(found) {
+    found.subject == :type and are_real(found.breaks, found.captures, versions)
+  }
+
   claim if versions.are_the_same() and versions.old.types.meanings.get(name) == meaning {
     result is none
   } by {
@@ -65,6 +69,7 @@ fn alias_change(name: Text, meaning: Type, versions: Versions) -> Change? {
 // `name` is the surviving name of the old type `declared`.
 fn declaration_changes(name: Text, declared: Text, versions: Versions) -> List<Change> {
   claim have_real_breaks(result, versions)
+  claim every each in result { each.subject == :type }
   claim if versions.are_the_same() and name == declared { result.size == 0 }
 
   lost = lost_ancestors(name, declared, versions)
