@@ -1,7 +1,7 @@
 // A listing with every name looked up: all that code outside the library can reach.
 import ./hierarchy { Hierarchy }
-import ./listing { Function, Mistake, TypeDeclaration, qualified, scope_of }
-import ./names { Names }
+import ./listing { Function, Listing, Mistake, TypeDeclaration, qualified, scope_of }
+import ./names { Names, exports_as }
 import ./parser
 import ./types { Type }
 
@@ -20,16 +20,34 @@ pub type Api {
 }
   claim @types.is_sound()
 
-pub fn Api.read(text: Str) -> Api {
-  listing = parser.parse(text)
-  names = Names.of(listing)
-  var api = Api { types: Hierarchy.of(listing, names), type_origins: names.types }
-  functions = listing.functions.map(function => with_full_names(function, function.scope, names))
-  refuse_duplicates(functions, api.types)
-  declared = functions.group_by(function => function.full_name())
-  for name, origins in names.functions {
-    api.functions[name] = Frozen.of(origins.sorted().flat_map(origin => declared[origin]))
+// Whether a call of this name can go to a function that's declared as `origin`.
+pub spec fn Api.leads_to(self, name: Text, origin: Text) -> Bool {
+  @functions.get(name) is some(overloads) and has_origin(overloads.value, origin)
+}
+
+pub fn Api.read(text: Str) -> Api { Api.of(parser.parse(text)) }
+
+fn Api.of(listing: Listing) -> Api {
+  // A function is found by its own name, and by every re-export of a name that it's found by.
+  claim if succeeds {
+    every function in listing.functions {
+      result.leads_to(function.full_name(), function.full_name())
+    }
   }
+
+  claim if succeeds {
+    every from: Text, to: Text, origin: Text {
+      if result.leads_to(from, origin) and exports_as(listing, from, to) {
+        result.leads_to(to, origin)
+      }
+    }
+  }
+
+  names = Names.of(listing)
+  types = Hierarchy.of(listing, names)
+  functions = listing.functions.map(function => with_full_names(function, function.scope, names))
+  refuse_duplicates(functions, types)
+  var api = Api { types, type_origins: names.types, functions: overloads_by_name(functions, names) }
 
   var declarations = Map<Text, read TypeDeclaration>()
   for declaration in listing.types { declarations[declaration.name] = declaration }
@@ -76,6 +94,38 @@ pub fn parameter_types(function: Function, types: Hierarchy) -> List<Type>? {
   var expanded = List<Type>()
   for parameter in function.parameters { expanded.push(try types.expand(parameter.type)) }
   expanded
+}
+
+fn overloads_by_name(functions: [Function], names: Names) -> Map<Text, Overloads> {
+  claim every name: Text, origin: Text {
+    names.leads_to(name, origin)
+      == (result.get(name) is some(overloads) and has_origin(overloads.value, origin))
+  }
+
+  declared = functions.group_by(function => function.full_name())
+  var by_name = Map<Text, Overloads>()
+  for name, origins in names.functions { by_name[name] = Frozen.of(declared_as(origins, declared)) }
+
+  by_name
+}
+
+fn declared_as(origins: [Text], declared: Map<Text, List<Function>>) -> List<Function> {
+  proved require every name, group in declared {
+    group.size > 0 and every function in group { function.full_name() == name }
+  }
+
+  claim every origin: Text { origins.has(origin) == has_origin(result, origin) }
+
+  overloads = origins.sorted().flat_map(origin => declared[origin])
+  prove every origin in origins.sorted() {
+    declared.has(origin) and overloads.has(declared[origin][0])
+  }
+
+  overloads
+}
+
+spec fn has_origin(overloads: [Function], origin: Text) -> Bool {
+  any function in overloads { function.full_name() == origin }
 }
 
 fn with_full_names(function: Function, module: Str, names: Names) -> Function {

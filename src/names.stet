@@ -8,15 +8,43 @@ pub data Names {
   functions: Map<Text, List<Text>>,  // several origins are overloads of one another
 }
 
+// Whether the listing re-exports the name `from` as `to`, by itself or by a wildcard.
+pub spec fn exports_as(listing: Listing, from: Text, to: Text) -> Bool {
+  (any export in listing.exports { export.target == from and export.name == to })
+    or any wildcard in listing.wildcards {
+      wildcard.source == scope_of(from) and carries(wildcard, from, to)
+    }
+}
+
+spec fn carries(wildcard: Wildcard, from: Text, to: Text) -> Bool {
+  qualified(wildcard.into, short_name(from)) == to
+}
+
+pub spec fn Names.leads_to(self, name: Text, origin: Text) -> Bool {
+  @functions.get(name) is some(origins) and origins.has(origin)
+}
+
 pub fn Names.of(listing: Listing) -> Names {
+  // A function is found by its own name, and by every re-export of a name that it's found by.
+  claim if succeeds {
+    every function in listing.functions {
+      result.leads_to(function.full_name(), function.full_name())
+    }
+  }
+
+  claim if succeeds {
+    every from: Text, to: Text, origin: Text {
+      if result.leads_to(from, origin) and exports_as(listing, from, to) {
+        result.leads_to(to, origin)
+      }
+    }
+  }
+
   routes = Routes.of(listing)
   type_names = declared_type_names(listing)
   function_names = Set.of(listing.functions.map(function => function.full_name()))
-  var names = Names { types: Map(), functions: Map() }
-  for reached in routes.follow(function_names, hiding: Set()) {
-    names.functions.get_or_insert(reached.name, []).push(reached.origin)
-  }
-
+  functions = origins_by_name(routes.follow(function_names, hiding: Set()))
+  var names = Names { types: Map(), functions }
   for reached in routes.follow(type_names, hiding: type_names) {
     if names.types.get(reached.name) is some(first) {
       message = "{reached.name} would stand for both {first} and {reached.origin}"
@@ -33,6 +61,16 @@ pub fn Names.of(listing: Listing) -> Names {
   }
 
   names
+}
+
+fn origins_by_name(found: [Reached]) -> Map<Text, List<Text>> {
+  claim every name: Text, origin: Text {
+    (result.get(name) is some(origins) and origins.has(origin)) == is_among(found, name, origin)
+  }
+
+  var origins = Map<Text, List<Text>>()
+  for reached in found { origins.get_or_insert(reached.name, []).push(reached.origin) }
+  origins
 }
 
 // Gives each name in a type its full form. A name with no dot is looked for in `scope` first.
@@ -69,7 +107,26 @@ type Routes { exports: Map<Text, List<Export>>, wildcards: Map<Text, List<Wildca
 // `name` leads to the declaration `origin`, through the re-export at `at` if the two differ.
 data Reached { name: Text, origin: Text, at: Size }
 
+spec fn is_among(found: [Reached], name: Text, origin: Text) -> Bool {
+  any reached in found { reached.name == name and reached.origin == origin }
+}
+
+spec fn Routes.has_step(self, from: Text, to: Text) -> Bool {
+  (@exports.get(from) is some(exports) and any export in exports { export.name == to })
+    or (@wildcards.get(scope_of(from)) is some(wildcards)
+      and any wildcard in wildcards { carries(wildcard, from, to) })
+}
+
 fn Routes.of(listing: Listing) -> Routes {
+  claim if succeeds {
+    (every export in listing.exports {
+      result.exports.get(export.target) is some(all) and all.has(export)
+    })
+      and every wildcard in listing.wildcards {
+        result.wildcards.get(wildcard.source) is some(all) and all.has(wildcard)
+      }
+  }
+
   var routes = Routes { exports: Map(), wildcards: Map() }
   for export in listing.exports { routes.exports.get_or_insert(export.target, []).push(export) }
 
@@ -87,28 +144,72 @@ fn Routes.of(listing: Listing) -> Routes {
 // Spreads outward from the declarations, so a cycle of re-exports does no harm. A wildcard leaves
 // out the names in `hiding`.
 fn Routes.follow(self, declared: Set<Text>, hiding: Set<Text>) -> List<Reached> {
+  claim every name in declared { is_among(result, name, name) }
+  claim every reached in result {
+    every to: Text {
+      if @has_step(reached.name, to) and not hiding.has(to) { is_among(result, to, reached.origin) }
+    }
+  }
+
   var pending = Deque<Reached>(), seen = Set<(Text, Text)>(), found = List<Reached>()
   for name in declared { pending.push_back(Reached { name, origin: name, at: 0 }) }
 
-  while pending.pop_front() is some(reached) {
+  loop {
+    invariant every (name, origin) in seen { is_among(found, name, origin) }
+    invariant every name in declared {
+      is_among(found, name, name) or is_among(pending.items(), name, name)
+    }
+
+    invariant every done in found {
+      every to: Text {
+        if @has_step(done.name, to) and not hiding.has(to) {
+          is_among(found, to, done.origin) or is_among(pending.items(), to, done.origin)
+        }
+      }
+    }
+
+    reached = pending.pop_front() else return found
     if seen.has((reached.name, reached.origin)) { continue }
     seen.add((reached.name, reached.origin))
-    if @exports.get(reached.name) is some(exports) {
-      for export in exports {
-        pending.push_back(Reached { name: export.name, origin: reached.origin, at: export.at })
-      }
-    }
-
-    if @wildcards.get(scope_of(reached.name)) is some(wildcards) {
-      for wildcard in wildcards {
-        name = qualified(wildcard.into, short_name(reached.name))
-        if hiding.has(name) { continue }
-        pending.push_back(Reached { name, origin: reached.origin, at: wildcard.at })
-      }
-    }
-
+    @add_steps(reached, hiding, edit pending)
     found.push(reached)
   }
+}
 
-  found
+fn Routes.add_steps(self, from: Reached, hiding: Set<Text>, edit pending: Deque<Reached>) {
+  claim (old pending).items().is_prefix_of(pending.items())
+  claim every to: Text {
+    if @has_step(from.name, to) and not hiding.has(to) {
+      is_among(pending.items(), to, from.origin)
+    }
+  }
+
+  if @exports.get(from.name) is some(exports) {
+    for at, export in exports {
+      invariant (old pending).items().is_prefix_of(pending.items())
+      invariant every done in exports[..at] { is_among(pending.items(), done.name, from.origin) }
+
+      pending.push_back(Reached { name: export.name, origin: from.origin, at: export.at })
+    }
+  }
+
+  if @wildcards.get(scope_of(from.name)) is some(wildcards) {
+    spec before = pending.items()
+    for at, wildcard in wildcards {
+      invariant before.is_prefix_of(pending.items())
+      invariant every to: Text {
+        if is_among(before, to, from.origin) { is_among(pending.items(), to, from.origin) }
+      }
+
+      invariant every done in wildcards[..at], to: Text {
+        if carries(done, from.name, to) and not hiding.has(to) {
+          is_among(pending.items(), to, from.origin)
+        }
+      }
+
+      name = qualified(wildcard.into, short_name(from.name))
+      if hiding.has(name) { continue }
+      pending.push_back(Reached { name, origin: from.origin, at: wildcard.at })
+    }
+  }
 }
