@@ -65,18 +65,19 @@ fn Api.of(listing: Listing) -> Api {
 // Returns an empty list if there's no such function or method.
 pub fn Api.overloads(self, callee: Callee) -> [Function] {
   from self
-  claim result.size == @overload_count(callee)
+  claim result == @listed(callee)
 
   receiver = callee.receiver else return @functions.get(callee.name)?.value else []
   declared = @types.declared_name(receiver) else return []
   @methods[declared].get(callee.name)?.value else []
 }
 
-pub spec fn Api.overload_count(self, callee: Callee) -> Int {
-  receiver = callee.receiver else return @functions.get(callee.name)?.size else 0
-  some(:named(declared)) = @types.meanings.get(receiver) else return 0
-  methods = @methods.get(declared) else return 0
-  methods.get(callee.name)?.size else 0
+// What `overloads` returns, for claims to use.
+pub spec fn Api.listed(self, callee: Callee) -> [Function] {
+  receiver = callee.receiver else return @functions.get(callee.name)?.value else []
+  some(:named(declared)) = @types.meanings.get(receiver) else return []
+  methods = @methods.get(declared) else return []
+  methods.get(callee.name)?.value else []
 }
 
 pub fn Api.function_names(self) -> List<Text> { @functions.keys() }

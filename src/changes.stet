@@ -48,7 +48,7 @@ pub spec fn have_real_breaks(changes: [Change], versions: Versions) -> Bool {
 // A function is only called removed if its name leads to nothing any more, and an overload only if
 // its name leads to fewer than it did.
 pub spec fn is_true_of(details: [Detail], callee: Callee, versions: Versions) -> Bool {
-  (was, now) = (versions.old.overload_count(callee), versions.new.overload_count(callee))
+  (was, now) = (versions.old.listed(callee).size, versions.new.listed(callee).size)
   (not details.has(:removed) or (was > 0 and now == 0))
     and (not details.has(:overload_removed) or was > now)
 }

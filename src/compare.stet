@@ -4,6 +4,7 @@ import ./function_changes { function_changes }
 import ./new_parents { blame_new_parents }
 import ./samples { Subtypes }
 import ./type_changes { type_changes }
+import ./usage { Break, Call, broadening_only_breaks_by_rivalry, loses_its_target, only_broadens }
 import ./versions { Versions }
 
 // The changes are sorted by name.
@@ -25,6 +26,28 @@ pub fn compare(versions: Versions) -> List<Change> {
   var changes = of_types + of_functions
   changes.sort_by(change => change.names[0][..])
   changes
+}
+
+// Accepting a broader type is safe for callers, unless another overload then competes for the call.
+pub proof fn broader_types_are_safe(versions: Versions) {
+  claim if compare(versions) returns changes {
+    every change in changes, found in change.breaks {
+      if found.example is :call(call) and only_broadens(call.callee, versions.old, versions.new) {
+        loses_its_target(call, versions.old, versions.new)
+          and versions.new.listed(call.callee).size > 1
+      }
+    }
+  }
+
+  prove every found: Break, call: Call {
+    if found.is_real(versions.old, versions.new)
+        and found.example == :call(call)
+        and only_broadens(call.callee, versions.old, versions.new) {
+      loses_its_target(call, versions.old, versions.new)
+    }
+  } by {
+    broadening_only_breaks_by_rivalry(found, call, versions.old, versions.new)
+  }
 }
 
 // The place that something moved to isn't worth a line of its own.

@@ -49,8 +49,8 @@ fn changes_in_family(
 
 spec fn are_alike(callees: [Callee], versions: Versions) -> Bool {
   every callee in callees {
-    versions.old.overload_count(callee) == versions.old.overload_count(callees[0])
-      and versions.new.overload_count(callee) == versions.new.overload_count(callees[0])
+    versions.old.listed(callee).size == versions.old.listed(callees[0]).size
+      and versions.new.listed(callee).size == versions.new.listed(callees[0]).size
   }
 }
 

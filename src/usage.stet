@@ -1,7 +1,11 @@
 // Code that uses a library, and whether it works with a listing. The rest of the program only
 // proposes such code. This module alone decides whether it breaks.
+part proofs/usage
+
 import ./api { Api, Callee, parameter_types }
-import ./calls { Argument, Mismatch, mismatch, resolve }
+import ./calls {
+  Argument, Mismatch, is_broadened, is_target, mismatch, resolve, still_takes, takes,
+}
 import ./listing { Function }
 import ./types { Type }
 
@@ -146,14 +150,6 @@ pub fn default_break(code: Code, old_api: Api, new_api: Api) -> Break? {
   drifted = drift(call, call.target(old_api), call.target(new_api))
   Break { example: code, problem: try drifted.first_where(each => each is :other_default(..)) }
 }
-
-// No code is broken by a listing that hasn't changed.
-pub proof fn nothing_breaks_by_itself(code: Code, api: Api) {
-  claim breaks_in(code, api, api).size == 0
-  claim default_break(code, api, api) is none
-}
-
-pub proof fn none_is_real_by_itself(found: Break, api: Api) { claim not found.is_real(api, api) }
 
 // Returns the reasons that the code doesn't compile.
 pub fn problems(code: Code, api: Api) -> List<Problem> {
