@@ -38,6 +38,16 @@ fn exit_code(changes: [Change]) -> u8 {
 }
 
 fn main() -> u8 {
+  // A listing that's refused is never compared.
+  claim if load failed _ { compare never called and result == 2 }
+
+  // Unless the output is lost, it's the report of the comparison, and the exit code agrees with it.
+  claim every compare(_) returned changes {
+    result == 3
+      or (io.printed() == report(changes)
+        and (result == 0) == every change in changes { change.breaks.size == 0 })
+  }
+
   options = cli.read<Options>("will-callers-break") catch e { return cli.report(e) }
   versions = Versions.of(load(options.old_file), load(options.new_file)) catch e {
     io.print_error("will-callers-break: {e.message}")

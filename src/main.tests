@@ -21,6 +21,24 @@ test "a listing that can't be read is refused" with scenarios {
   })
 }
 
+test "a mistake in the names is refused, with the place of its declaration" with scenarios {
+  (mistake, message) = each(
+    ("fn g(a: Gone)", "2:3: there's no type named Gone"),
+    (`type B { fn g() -> Gone }`, "2:12: there's no type named Gone"),
+    ("alias A = Int", "2:3: A is declared twice"),
+    ("fn f()", "2:3: f is declared twice with the same parameter types"),
+    ("export gone", "2:3: gone doesn't lead to any declaration"),
+    ("export gone.*", "2:3: there's no module named gone"),
+    ("export Int as A", "2:3: A would stand for both A and Int"),
+    ("alias B = [B]", "2:3: B is an alias of itself: B -> B"),
+    ("type B: B", "2:3: B inherits from itself: B -> B"),
+  )
+  with_listings("type A  fn f()\n  {mistake}", "", () => {
+    expect run_command("old.api new.api") == refused("old.api:{message}")
+    expect run_command("new.api old.api") == refused("old.api:{message}")
+  })
+}
+
 test "a break is shown with an example, and exits with 1" with scenarios {
   with_listings(
     "type A  type B: A  type C  type D",

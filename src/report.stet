@@ -5,6 +5,8 @@ import ./examples { example_lines, explanation }
 import ./usage { Audience }
 
 pub fn report(changes: [Change]) -> Text {
+  claim if changes.size == 0 { result == "No changes.\n" }
+
   if changes.is_empty() { return "No changes.\n" }
 
   var text = "", totals = List<Text>()
