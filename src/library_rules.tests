@@ -1,15 +1,15 @@
 // The rules in NOTES.md, tried on whole random libraries and compared with the plain model.
 import random
-import ./api { Api }
+import ./api { Api, Callee }
 import ./compare { compare }
 import ./fixtures { versions_of }
 import ./libraries { Library, path }
-import ./printed { read_report }
+import ./printed { Section, read_report }
 import ./releases { Edit, Focus, edited, is_valid, random_edit, random_library, random_release }
 import ./report { report }
 import ./scopes { Member, Scope, scope_of }
 import ./usage { Audience }
-import ./uses { Use, every_use, harms, members, takers }
+import ./uses { Target, Use, every_use, harms, members, takers }
 
 // Each generated seed is used for these libraries.
 const rounds: List<Focus> = [:names, :names, :names, :overloads, :overloads]
@@ -44,6 +44,35 @@ test "a listing is refused exactly when it has a mistake" (seed: u64) {
   }
 }
 
+test "each name leads to the overloads that the model finds, inherited or re-exported" (seed: u64) {
+  set_time_limit(120s)
+  var rng = random.new(seed)
+  for focus in rounds {
+    library = random_library(focus, edit rng)
+    (api, scope) = (Api.read(library.written()), scope_of(library))
+    expect Set.of(api.function_names()) == Set.of(scope.functions.keys())
+    expect Set.of(api.types.meanings.keys()) == Set.of(scope.types.keys())
+
+    method_names = Set.of(scope.methods.join([]).map(method => method.routine.name))
+    targets = scope.functions.keys().map(name => Target { name })
+      + scope.types.keys().flat_map(receiver => method_names.map(name => Target { receiver, name }))
+    for target in targets {
+      // Two parents may spell the same method differently, so this leaves out the types' names.
+      found = api.overloads(Callee { receiver: target.receiver, name: target.name })
+        .map(function => {
+          modifier = if function.role == :provided { "" } else { "{function.role.name} " }
+          (modifier, function.parameters.map(each => (each.label, each.default?.to_int())))
+        })
+
+      modeled = members(target, scope).map(member => {
+        (member.routine.modifier, member.routine.inputs.map(each => (each.label, each.default)))
+      })
+
+      expect found.size == modeled.size and Set.of(found) == Set.of(modeled)
+    }
+  }
+}
+
 test "a whole library compared with itself yields no changes, in any order" (seed: u64) {
   set_time_limit(120s)
   var rng = random.new(seed)
@@ -52,6 +81,27 @@ test "a whole library compared with itself yields no changes, in any order" (see
     in_order = library.written()
     rng.shuffle(edit library.declarations)
     expect compare(versions_of(in_order, library.written())) == []
+  }
+}
+
+test "each change is printed under every heading that applies, and under no other" (seed: u64) {
+  set_time_limit(120s)
+  var rng = random.new(seed)
+  for focus in rounds {
+    was = random_library(focus, edit rng)
+    now = edited(was, random_release(was, focus, 1 + rng.below(5), edit rng))
+    changes = compare(versions_of(was.written(), now.written()))
+    entries = read_report(report(changes))
+    for section in Section.all {
+      expected = changes.filter_map(change => {
+        count = change.breaks.count(found => found.audience().name == section.name)
+        belongs = if section == :harmless { change.breaks.is_empty() } else { count > 0 }
+        if belongs { (change.description(), count) } else { none }
+      })
+
+      printed = entries.filter(entry => entry.section == section)
+      expect printed.map(entry => (entry.line, entry.examples.size)) == expected
+    }
   }
 }
 
