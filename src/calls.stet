@@ -69,7 +69,6 @@ pub fn mismatch(function: Function, arguments: [Argument], types: Hierarchy) -> 
 
   var is_given = List.filled(function.parameters.size, false)
   for index, argument in arguments {
-    invariant is_given.size == function.parameters.size
     invariant every position, is_taken in is_given {
       is_taken == any earlier in 0..index { goes_to(arguments, earlier, function, position) }
     }
@@ -150,7 +149,6 @@ fn clear_winner(matches: [Match], types: Hierarchy) -> Int? {
   if matches.is_empty() { return none }
   var best = 0
   for index in 1..matches.size {
-    invariant 0 <= best < index
     invariant if types.is_sound() {
       every earlier in 0..index { earlier == best or not beats_all(matches, earlier, types) }
     }

@@ -60,7 +60,6 @@ pub fn Hierarchy.converts(self, given: Type, wanted: Type) -> Bool {
     @expansion(given) == given and @expansion(wanted) == wanted
   } by {
     plain_is_its_expansion(self, given)
-    plain_is_its_expansion(self, wanted)
   }
 
   // Most types mention no alias, and expanding them would only make a copy.

@@ -186,7 +186,6 @@ fn Routes.add_steps(self, from: Reached, hiding: Set<Text>, edit pending: Deque<
 
   if @exports.get(from.name) is some(exports) {
     for at, export in exports {
-      invariant (old pending).items().is_prefix_of(pending.items())
       invariant every done in exports[..at] { is_among(pending.items(), done.name, from.origin) }
 
       pending.push_back(Reached { name: export.name, origin: from.origin, at: export.at })
@@ -197,9 +196,6 @@ fn Routes.add_steps(self, from: Reached, hiding: Set<Text>, edit pending: Deque<
     spec before = pending.items()
     for at, wildcard in wildcards {
       invariant before.is_prefix_of(pending.items())
-      invariant every to: Text {
-        if is_among(before, to, from.origin) { is_among(pending.items(), to, from.origin) }
-      }
 
       invariant every done in wildcards[..at], to: Text {
         if carries(done, from.name, to) and not hiding.has(to) {

@@ -32,8 +32,6 @@ pub fn pair_overloads(olds: [Function], news: [Function], types: Hierarchy) -> P
       removed == added and every pair in kept { pair.0 == pair.1 }
     }
 
-    invariant every index in removed { 0 <= index < olds.size }
-
     (row, column) = most_alike(scores, removed, added)
     kept.push((removed.remove(row), added.remove(column)))
   }
@@ -71,8 +69,6 @@ fn most_alike(scores: [List<Likeness>], rows: [Int], columns: [Int]) -> (Int, In
 
   var best = (0, 0)
   for row, was in rows {
-    invariant if is_unchanged { leads_diagonal(scores, rows, best, row) }
-
     for column, now in columns {
       invariant if is_unchanged {
         leads_diagonal(scores, rows, best, if column > row { row + 1 } else { row })
@@ -108,7 +104,6 @@ fn likeness(was: Function, now: Function, types: Hierarchy) -> Likeness {
   spec labels = shared_labels(was, now)
   var same_types = 0, shared = shared_labels(was, now)
   for position, parameter in was.parameters {
-    invariant shared <= labels + 2 * min(position, now.parameters.size)
     invariant if is_unchanged { same_types == position and shared == labels + 2 * position }
 
     prove if is_unchanged { types.is_convertible(parameter.type, parameter.type) } by {

@@ -89,14 +89,7 @@ pub proof fn converts_to_itself(types: Hierarchy, written: Type) {
   if core_of(written) is some(core) {
     substitution_is_plain(types.declared, written, types.meanings[core])
     fits_itself(types.declared, substituted(written, types.meanings[core]))
-  } else {
-    coreless_fits_itself(types.declared, written)
   }
-}
-
-proof fn coreless_fits_itself(declared: Map<Text, DeclaredType>, written: Type) {
-  require core_of(written) is none
-  claim fits(declared, written, written)
 }
 
 pub proof fn converts_onward(types: Hierarchy, a: Type, b: Type, c: Type) {
