@@ -207,9 +207,13 @@ fn Family.try_hidden_defaults(edit self, subtypes: Subtypes) {
 // mustn't be called harmless if it's through its own change that it takes such a call, and breaks
 // it.
 fn Family.try_redefined_names(edit self, subtypes: Subtypes) {
-  if @news.size < 2 or not @pairs.any(pair => pair.seems_harmless()) { return }
+  if @news.size < 2 { return }
 
   for was in 0..@olds.size {
+    if not @pairs.any(pair => pair.seems_harmless() and @competes_with(was, pair, subtypes)) {
+      continue
+    }
+
     for arguments in calls_to_try(@olds[was], @olds, @news, subtypes, @versions, :all) {
       for found in @breaks_of_call(was, arguments) {
         for index in @culprits(was, arguments, found) {
@@ -221,6 +225,15 @@ fn Family.try_redefined_names(edit self, subtypes: Subtypes) {
       }
     }
   }
+}
+
+// Whether another pair's new overload takes a call that the old overload `was` does. With just two
+// overloads in it, this search is far quicker than the whole one.
+fn Family.competes_with(self, was: Int, pair: Pair, subtypes: Subtypes) -> Bool {
+  now = pair.now else return false
+  pair.was != was
+    and calls_to_try(@olds[was], [], @news[now..now + 1], subtypes, @versions, :all)
+      .any(arguments => mismatch(@news[now], arguments, @versions.new.types) is none)
 }
 
 fn Pair.seems_harmless(self) -> Bool { not @details.is_empty() and @breaks.is_empty() }
