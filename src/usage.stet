@@ -153,6 +153,12 @@ pub fn default_break(code: Code, old_api: Api, new_api: Api) -> Break? {
 
 // Returns the reasons that the code doesn't compile.
 pub fn problems(code: Code, api: Api) -> List<Problem> {
+  claim if code is :conversion(given, wanted) {
+    (result.size == 0) == api.types.is_convertible(given, wanted)
+  }
+
+  claim if code is :call(call) { (result.size == 0) == call.compiles(api) }
+
   if code is :call(call) and api.overloads(call.callee).is_empty() {
     return [:unknown_function(call.callee)]
   }
@@ -208,7 +214,19 @@ fn override_problem(written: Function, overridden: Function, api: Api) -> Proble
   if result_fits { none } else { :wrong_override_result(overridden) }
 }
 
+// It has a target, whose result can be used as the call uses it.
+spec fn Call.compiles(self, api: Api) -> Bool {
+  any index, function in api.listed(@callee) {
+    is_target(api.listed(@callee), index, @arguments, api.types)
+      and if @result is some(wanted) {
+        function.returns is some(returned) and api.types.is_convertible(returned, wanted)
+      }
+  }
+}
+
 fn Call.problem(self, api: Api) -> Problem? {
+  claim (result is none) == @compiles(api)
+
   overloads = api.overloads(@callee)
   match resolve(overloads, @arguments, api.types) {
     :no_target => match overloads {
@@ -228,6 +246,10 @@ fn Call.problem(self, api: Api) -> Problem? {
 }
 
 fn Call.target(self, api: Api) -> Function {
+  claim every index, function in api.listed(@callee) {
+    if is_target(api.listed(@callee), index, @arguments, api.types) { result == function }
+  }
+
   overloads = api.overloads(@callee)
   :target(index) = resolve(overloads, @arguments, api.types) else panic("the call compiles")
   overloads[index]
