@@ -10,7 +10,8 @@ by themselves, so the rule stays until the owner decides.
 
 ## Rules that must always hold
 1. A listing compared with itself yields no changes.
-2. A function that has moved, but is still reachable under its old name, is never reported as removed.
+2. A function that has moved, but is still reachable under its old name, is never reported as
+   removed.
 3. Accepting a broader type is safe for callers, unless it makes a call ambiguous, or hands it to
    another overload with which it stops compiling or changes meaning. Those are breaks.
 4. Every break comes with an example that works with the old listing, and not with the new one.
@@ -29,12 +30,13 @@ by themselves, so the rule stays until the owner decides.
   under each, and counted once in the total. Each section is sorted by name.
 - A function or method that several names lead to is listed once, with its other names.
 - A broken call is blamed on its old target if that no longer takes it. Otherwise it's blamed on the
-  overload that newly takes it, or on the type whose new parent let it. If that overload has
-  changed too, both may be listed. A new parent that brings an override isn't blamed, but the method is.
+  overload that newly takes it, or on the type whose new parent let it. If that overload has changed
+  too, both may be listed. A new parent that brings an override isn't blamed, but the method is.
 - A lost parent, or an alias with a new meaning, is reported for the type, and not again for each
   function that takes it. But if some call of a function gets another default, and none of the
-  function's examples does, one such call is added. That may list a function that's itself unchanged.
-  An overload whose own change lets it take and break a call of such an alias is listed too.
+  function's examples does, one such call is added. That may list a function that's itself
+  unchanged. An overload whose own change lets it take and break a call that passes such an alias is
+  listed too. A new parent that does so may not be.
 - An example's own function or type is called `example` or `Example`, with a number after it if that
   would hide a name that the example uses. No variable is called `none`, `return` or `_`.
 - The methods of a type that's added or removed aren't listed.
@@ -50,5 +52,6 @@ by themselves, so the rule stays until the owner decides.
   a name, except that a module's own type hides one that comes from a wildcard.
 - Two overloads that are declared in one place can't have the same parameter types.
 - A type that inherits one method from two unrelated parents has to list its own, unless they have
-  the same labels, defaults and return type. If they do, one with a body meets the other's requirement.
+  the same labels, defaults and return type. If they do, one with a body meets the other's
+  requirement.
 - A listing's own overrides aren't checked against what they override. The nearest one counts.
