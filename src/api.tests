@@ -50,3 +50,13 @@ test "overloads that can't be told apart are refused" {
   expect refusal(parents + `type C: A, B { fn f() -> Int }`) == "accepted"
   expect refusal("fn f() -> Gone") == "there's no type named Gone"
 }
+
+test "a body that comes through one parent isn't lost to another parent's override" {
+  body = each("A", "Z")
+  text = "type {body} \{ fn f(x: Int = 1) }  type B \{ fn f(x: Int = 1) }  type C: {body}, B  "
+    + "type D: C, R  type R: B "
+  expect listed(text + `{ required fn f(x: Int = 1) }`, method("D", "f"))
+    == ["provided {body}.f(x: Int = 1)"]
+  expect refusal(text + `{ required fn f(x: Int = 2) }`)
+    == "D inherits f from both R and {body}, which differ, so it has to list its own"
+}
