@@ -6,6 +6,7 @@ import ./fixtures { versions_of }
 import ./libraries { Library, path }
 import ./printed { Section, read_report }
 import ./releases { Edit, Focus, edited, is_valid, random_edit, random_library, random_release }
+import ./releases { random_lattice }
 import ./report { report }
 import ./scopes { Member, Scope, scope_of }
 import ./usage { Audience }
@@ -44,32 +45,42 @@ test "a listing is refused exactly when it has a mistake" (seed: u64) {
   }
 }
 
+fn expect_the_models_overloads(library: Library) {
+  (api, scope) = (Api.read(library.written()), scope_of(library))
+  expect Set.of(api.function_names()) == Set.of(scope.functions.keys())
+  expect Set.of(api.types.meanings.keys()) == Set.of(scope.types.keys())
+
+  method_names = Set.of(scope.methods.join([]).map(method => method.routine.name))
+  targets = scope.functions.keys().map(name => Target { name })
+    + scope.types.keys().flat_map(receiver => method_names.map(name => Target { receiver, name }))
+  for target in targets {
+    // Two parents may spell the same method differently, so this leaves out the types' names.
+    found = api.overloads(Callee { receiver: target.receiver, name: target.name }).map(function => {
+      modifier = if function.role == :provided { "" } else { "{function.role.name} " }
+      (modifier, function.parameters.map(each => (each.label, each.default?.to_int())))
+    })
+
+    modeled = members(target, scope).map(member => {
+      (member.routine.modifier, member.routine.inputs.map(each => (each.label, each.default)))
+    })
+
+    expect found.size == modeled.size and Set.of(found) == Set.of(modeled)
+  }
+}
+
 test "each name leads to the overloads that the model finds, inherited or re-exported" (seed: u64) {
   set_time_limit(120s)
   var rng = random.new(seed)
-  for focus in rounds {
-    library = random_library(focus, edit rng)
-    (api, scope) = (Api.read(library.written()), scope_of(library))
-    expect Set.of(api.function_names()) == Set.of(scope.functions.keys())
-    expect Set.of(api.types.meanings.keys()) == Set.of(scope.types.keys())
+  for focus in rounds { expect_the_models_overloads(random_library(focus, edit rng)) }
+}
 
-    method_names = Set.of(scope.methods.join([]).map(method => method.routine.name))
-    targets = scope.functions.keys().map(name => Target { name })
-      + scope.types.keys().flat_map(receiver => method_names.map(name => Target { receiver, name }))
-    for target in targets {
-      // Two parents may spell the same method differently, so this leaves out the types' names.
-      found = api.overloads(Callee { receiver: target.receiver, name: target.name })
-        .map(function => {
-          modifier = if function.role == :provided { "" } else { "{function.role.name} " }
-          (modifier, function.parameters.map(each => (each.label, each.default?.to_int())))
-        })
-
-      modeled = members(target, scope).map(member => {
-        (member.routine.modifier, member.routine.inputs.map(each => (each.label, each.default)))
-      })
-
-      expect found.size == modeled.size and Set.of(found) == Set.of(modeled)
-    }
+test "a method that's inherited by many routes is the one that the model finds" (seed: u64) {
+  set_time_limit(120s)
+  var rng = random.new(seed)
+  for _ in 0..20 {
+    library = random_lattice(edit rng)
+    expect is_accepted(library) == is_valid(library)
+    if is_valid(library) { expect_the_models_overloads(library) }
   }
 }
 

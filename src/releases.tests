@@ -52,6 +52,25 @@ pub fn random_library(focus: Focus, edit rng: Rng) -> Library {
   library
 }
 
+// Types with several parents each, many of which list the same method. It may have a mistake.
+pub fn random_lattice(edit rng: Rng) -> Library {
+  var names = List.filled_by(8, index => "T{index}")
+  rng.shuffle(edit names)
+  var library = Library { declarations: [] }
+  for index, name in names {
+    var class = Class { name, parents: names[..index].filter(_ => rng.chance(0.35)) }
+    if rng.chance(if class.parents.is_empty() { 0.9 } else { 0.4 }) {
+      input = Input { label: "x", type: Mention { name: "Int" }, default: rng.below(8) / 7 }
+      modifier = pick(["", "required ", "final "], edit rng)
+      class.methods.push(Routine { name: "f", inputs: [input], returns: none, modifier })
+    }
+
+    library.declarations.push(Declaration { module: "", body: :class(class) })
+  }
+
+  library
+}
+
 // Returns edits that leave the library with no mistakes.
 pub fn random_release(library: Library, focus: Focus, count: Int, edit rng: Rng) -> List<Edit> {
   var edits = List<Edit>()
