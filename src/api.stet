@@ -166,7 +166,8 @@ fn Api.methods_of(self, declaration: TypeDeclaration, names: Names) -> Map<Text,
     sources[name] = [Frozen.of(overloads)]
   }
 
-  for parent in @types.declared[declaration.name].parents {
+  declared = @types.declared[declaration.name]
+  for parent in declared.parents {
     for name, overloads in @methods[parent] { sources.get_or_insert(name, []).push(overloads) }
   }
 
@@ -176,12 +177,28 @@ fn Api.methods_of(self, declaration: TypeDeclaration, names: Names) -> Map<Text,
       continue
     }
 
-    all = each.flat_map(overloads => overloads.value)
+    var all = each.flat_map(overloads => overloads.value)
+
+    // A parent keeps just one of two equal methods, and another parent may override that one alone.
+    if declared.parents.size > 1 { all.append(@declared_above(declaration.name, name)) }
+
     rivals = all.group_by(method => parameter_types(method, @types)).values()
     methods[name] = Frozen.of(rivals.map(group => @prevailing(group, declaration)))
   }
 
   methods
+}
+
+// Returns the methods of this name that the type's ancestors declare themselves.
+fn Api.declared_above(self, heir: Str, name: Str) -> List<Function> {
+  var found = List<Function>()
+  for ancestor in @types.declared[heir].ancestors {
+    if ancestor == heir { continue }
+    overloads = @methods[ancestor].get(name) else continue
+    found.append(overloads.value.filter(method => method.scope == ancestor))
+  }
+
+  found
 }
 
 // Chooses among a type's own and inherited methods that have the same name and parameter types.
