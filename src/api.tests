@@ -60,3 +60,8 @@ test "a body that comes through one parent isn't lost to another parent's overri
   expect refusal(text + `{ required fn f(x: Int = 2) }`)
     == "D inherits f from both R and {body}, which differ, so it has to list its own"
 }
+
+test "an alias can't take a parameter past the limit on nested lists" {
+  expect refusal("alias A = [[[[[Int]]]]]  fn f(a: [[[[A]]]])")
+    == "lists are nested more than 8 deep"
+}
