@@ -65,3 +65,18 @@ test "an alias can't take a parameter past the limit on nested lists" {
   expect refusal("alias A = [[[[[Int]]]]]  fn f(a: [[[[A]]]])")
     == "lists are nested more than 8 deep"
 }
+
+test "wherever a type is written, it's accepted exactly when its lists nest at most 8 deep" {
+  place = each(
+    "alias B = @",
+    "fn f(a: @)",
+    "fn f() -> @",
+    `type T { fn f(a: Int, b: @) }`,
+    `type T { fn f() -> @ }`,
+  )
+  (inner, outer) = (each(0..=8), each(0..=8))
+  alias = "alias A = {"[".repeat(inner)}Int{"]?".repeat(inner)}  "
+  text = alias + place.replace("@", "{"[".repeat(outer)}A{"]".repeat(outer)}")
+  expect refusal(text)
+    == if inner + outer <= 8 { "accepted" } else { "lists are nested more than 8 deep" }
+}
