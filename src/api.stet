@@ -1,5 +1,5 @@
 // A listing with every name looked up: all that code outside the library can reach.
-import ./hierarchy { Hierarchy }
+import ./hierarchy { Hierarchy, refuse_deep_lists }
 import ./listing { Function, Listing, Mistake, TypeDeclaration, qualified, scope_of }
 import ./names { Names, exports_as }
 import ./parser
@@ -46,7 +46,7 @@ fn Api.of(listing: Listing) -> Api {
   names = Names.of(listing)
   types = Hierarchy.of(listing, names)
   functions = listing.functions.map(function => with_full_names(function, function.scope, names))
-  refuse_duplicates(functions, types)
+  check_signatures(functions, types)
   var api = Api { types, type_origins: names.types, functions: overloads_by_name(functions, names) }
 
   var declarations = Map<Text, read TypeDeclaration>()
@@ -142,9 +142,13 @@ fn with_full_names(function: Function, module: Str, names: Names) -> Function {
   resolved
 }
 
-fn refuse_duplicates(functions: [Function], types: Hierarchy) {
+fn check_signatures(functions: [Function], types: Hierarchy) {
   var seen = Set<(Text, List<Type>?)>()
   for function in functions {
+    for written in function.mentioned_types() {
+      refuse_deep_lists(types.expand(written) else panic("its names were looked up"), function.at)
+    }
+
     key = (function.full_name(), parameter_types(function, types))
     if seen.has(key) {
       message = "{function.full_name()} is declared twice with the same parameter types"
@@ -159,7 +163,7 @@ fn refuse_duplicates(functions: [Function], types: Hierarchy) {
 fn Api.methods_of(self, declaration: TypeDeclaration, names: Names) -> Map<Text, Overloads> {
   module = scope_of(declaration.name)
   own = declaration.methods.map(method => with_full_names(method, module, names))
-  refuse_duplicates(own, @types)
+  check_signatures(own, @types)
   var methods = Map<Text, Overloads>()
   var sources = Map<Text, List<Overloads>>()
   for name, overloads in own.group_by(method => method.name) {

@@ -17,8 +17,7 @@ pub fn example_lines(code: Code) -> List<Text> {
 }
 
 fn heir_lines(parent: Str, methods: [Function]) -> List<Text> {
-  mentioned = methods.flat_map(method => method.parameters.map(parameter => parameter.type))
-    + methods.filter_map(method => method.returns)
+  mentioned = methods.flat_map(method => method.mentioned_types())
   taken = Set.of(mentioned.filter_map(each => each.core()) + [parent]).map(name => first_part(name))
   var lines: List<Text> = ["type {unused_name("Example", Set.of(taken))}: {parent} \{"]
   for method in methods {

@@ -114,12 +114,14 @@ fn expand_aliases(edit by_origin: Map<Text, Type>, aliases: [Alias], names: Name
   places = aliases.map(alias => (alias.name, alias.at))
   for index in in_dependency_order(places, origins.map(origin => [origin]), "is an alias of") {
     expanded = targets[index].with_core(by_origin[origins[index]])
-    if expanded.list_depth() > max_list_depth {
-      message = "lists are nested more than {max_list_depth} deep"
-      fail Mistake { at: aliases[index].at, message }
-    }
-
+    refuse_deep_lists(expanded, aliases[index].at)
     by_origin[aliases[index].name] = expanded
+  }
+}
+
+pub fn refuse_deep_lists(expanded: Type, at: Size) {
+  if expanded.list_depth() > max_list_depth {
+    fail Mistake { at, message: "lists are nested more than {max_list_depth} deep" }
   }
 }
 

@@ -80,6 +80,13 @@ pub fn Function.set_type(edit self, position: Int, take written: Type) {
 
 pub fn Function.full_name(self) -> Text { qualified(@scope, @name) }
 
+// Returns the types of its parameters and its result.
+pub fn Function.mentioned_types(self) -> List<Type> {
+  var mentioned = @parameters.map(parameter => parameter.type)
+  if @returns is some(returned) { mentioned.push(returned) }
+  mentioned
+}
+
 pub fn Parameter.spelling(self) -> Text {
   default = if @default is some(value) { " = {value}" } else { "" }
   "{@label else "_"}: {@type.spelling()}{default}"
