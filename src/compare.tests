@@ -13,6 +13,22 @@ test "a move is one change" {
     ]
 }
 
+test "an overload that has moved isn't called removed in place of the one that's gone" {
+  was = "fn f(x: Int)  fn f(x: Int, y: Text)"
+  expect found(was, "export b.f  module b  fn f(x: Int, z: Int = 0)") == [
+    "[harmless] fn f(Int): moved to b.f, and still reachable by this name; "
+      + "optional parameter z is added",
+    "[callers] fn f(Int, Text): overload removed",
+  ]
+
+  kept = "fn f(x: Int = 0) -> Int"
+  expect found("fn f(x: Int)  export a.f  module a  {kept}", "export b.f  module b  {kept}")[1..]
+    == [
+      "[harmless] fn f(Int): moved to b.f, and still reachable by this name",
+      "[harmless] fn f(Int): overload removed",
+    ]
+}
+
 test "a new parent that makes a call ambiguous breaks callers" {
   common = "type Shape  type Saved  fn f(a: [Shape])  fn f(a: [Saved])  type D: C, Shape  "
   was = common + "type A: Shape  type B: Shape  type C  type E"
