@@ -1,4 +1,7 @@
+import random
 import ./api { Api, Callee }
+import ./model { calls_of, takes }
+import ./worlds { Overload, World, next_release, random_world }
 
 fn paired(old_text: Str, new_text: Str) -> Pairing {
   shapes = "type Shape  type Circle: Shape  "
@@ -23,4 +26,43 @@ test "re-exported overloads with the same types are paired by where they're decl
   modules = "module a  fn f() -> Int  module b  fn f() -> Text"
   expect paired("export a.f  export b.f  {modules}", "export b.f  {modules}")
     == Pairing { kept: [(1, 0)], removed: [0], added: [] }
+}
+
+// It has the same types, or it takes every call that the old overload took.
+fn carries_on(now: Overload, was: Overload, world: World) -> Bool {
+  now.slots.map(slot => slot.kind) == was.slots.map(slot => slot.kind)
+    or calls_of(was, world).all(call => takes(world, now, call))
+}
+
+test "an overload that's carried on isn't called removed in place of one that isn't" (seed: u64) {
+  set_time_limit(120s)
+  var rng = random.new(seed)
+  for _ in 0..50 {
+    now = random_world(edit rng)
+    was = World { ..next_release(next_release(now, edit rng), edit rng), parents: now.parents }
+    pairing = paired(was.written(), now.written())
+    for gone in pairing.removed {
+      for (kept, successor) in pairing.kept {
+        expect carries_on(now.overloads[successor], was.overloads[kept], now)
+          or not carries_on(now.overloads[successor], was.overloads[gone], now)
+      }
+    }
+  }
+}
+
+test "overloads that only move are the ones kept, whatever else had their name" (seed: u64) {
+  var rng = random.new(seed)
+  for _ in 0..10 {
+    world = random_world(edit rng)
+    others = next_release(world, edit rng)
+    (types, moved) = (world.types_written(), world.overloads_written())
+    pairing = paired(
+      "{types}export a.*  export b.*  module a  {others.overloads_written()}module b  {moved}",
+      "{types}export c.*  module c  {moved}",
+    )
+
+    olds = others.overloads + world.overloads
+    expect pairing.kept.size == world.overloads.size
+    for (was, now) in pairing.kept { expect olds[was] == world.overloads[now] }
+  }
 }
