@@ -1,5 +1,6 @@
 // Decides which new overload is the successor of which old one. This only shapes how changes are
 // described. Whether code breaks doesn't depend on it.
+import ./calls { Argument, mismatch }
 import ./hierarchy { Hierarchy, converts_to_itself }
 import ./listing { Function }
 
@@ -82,7 +83,14 @@ fn most_alike(scores: [List<Likeness>], rows: [Int], columns: [Int]) -> (Int, In
 }
 
 // Compared field by field. No overload is more like another than like itself.
-data Likeness { has_same_types: Bool, shared: Int, closeness_in_size: Int, has_same_origin: Bool }
+data Likeness {
+  has_same_types: Bool,
+  carries_on: Bool,  // it has the same types, or takes all the calls
+  shared: Int,
+  closeness_in_size: Int,
+  has_same_origin: Bool,
+  is_spelled_alike: Bool,
+}
 
 Likeness is Ordered
 
@@ -95,9 +103,11 @@ fn likeness(was: Function, now: Function, types: Hierarchy) -> Likeness {
   claim result.shared <= min(own_share(was), own_share(now)) and result.closeness_in_size <= 0
   claim if was == now and types.is_sound() and types.knows_all_in(was) {
     result.has_same_types
+      and result.carries_on
       and result.shared == own_share(was)
       and result.closeness_in_size == 0
       and result.has_same_origin
+      and result.is_spelled_alike
   }
 
   spec is_unchanged = was == now and types.is_sound() and types.knows_all_in(was)
@@ -118,12 +128,40 @@ fn likeness(was: Function, now: Function, types: Hierarchy) -> Likeness {
     if is_widened and is_narrowed { same_types += 1 }
   }
 
+  has_same_types = same_types == was.parameters.size and same_types == now.parameters.size
   Likeness {
-    has_same_types: same_types == was.parameters.size and same_types == now.parameters.size,
+    has_same_types,
+    carries_on: has_same_types or takes_every_call(now, was, types),
     shared,
     closeness_in_size: -(was.parameters.size - now.parameters.size).abs(),
     has_same_origin: was.scope == now.scope and was.name == now.name,
+    is_spelled_alike: was.parameters == now.parameters and was.returns == now.returns,
   }
+}
+
+// For each count of arguments by position, it's enough to try the fullest call and the barest.
+fn takes_every_call(now: Function, was: Function, types: Hierarchy) -> Bool {
+  for positional in reverse 0..=was.parameters.size {
+    var fullest = List<Argument>(), barest = List<Argument>()
+    for position, parameter in was.parameters {
+      is_positional = position < positional
+      if not is_positional and parameter.label is none {
+        // No call has this few by position, or fewer.
+        if parameter.default is none { return true }
+        continue
+      }
+
+      label = if is_positional { none } else { parameter.label }
+      fullest.push(Argument { label, type: parameter.type })
+      if is_positional or parameter.default is none {
+        barest.push(Argument { label, type: parameter.type })
+      }
+    }
+
+    if [fullest, barest].any(call => mismatch(now, call, types) is not none) { return false }
+  }
+
+  true
 }
 
 fn shared_labels(was: Function, now: Function) -> Int {
