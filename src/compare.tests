@@ -55,6 +55,33 @@ test "a new parent is to blame, though another one makes the same overload ambig
     == ["[callers] type A: now inherits from Saved", "[callers] type B: now inherits from Saved"]
 }
 
+test "a new parent is to blame, though its type is hidden in an alias of a list" {
+  common = each(
+    "  type P  type Q  alias Qs = [Q]  fn f(a: [P])  fn f(a: Qs)",
+    "  type P  type Q  alias As = [A]  fn f(a: As, b: Any)  fn f(a: [Q], b: Int)",
+  )
+  expect found("type A: P" + common, "type A: P, Q" + common)
+    == ["[callers] type A: now inherits from Q"]
+}
+
+test "two types that become one new type haven't just moved" {
+  common = "  fn f(a: A) -> Text  fn f(a: Any) -> Int"
+  expect found("type A  type B" + common, "type C  alias A = C  alias B = C" + common) == [
+    "[callers] type A: now stands for C",
+    "[callers] type B: now stands for C",
+    "[harmless] type C: added",
+  ]
+}
+
+test "a type isn't to blame for a break that it only appears in" {
+  common = "  type P  type Q  fn f(a: P, id: Id)  fn f(a: Q, id: Id)"
+  expect found("type A: P  type Id" + common, "type A: P, Q  alias Id = Int" + common)
+    == ["[callers] type A: now inherits from Q", "[harmless] type Id: now stands for Int"]
+
+  moved = `type B: A  open type C: B  export m.A  module m  type A { required fn f() }`
+  expect found("type A  open type C: A", moved).has("[harmless] type C: now inherits from B")
+}
+
 test "a new parent that brings a required method breaks implementers" {
   common = `type Saved { required fn save() }  `
   was = common + "open type A  open type B  type C"
