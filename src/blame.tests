@@ -9,7 +9,9 @@ import ./model { Passed, calls_of, front_runners, harms_implementers, harms_to }
 import ./model { inherits, takes, target_of }
 import ./pairing { pair_overloads }
 import ./usage { Audience, Break }
-import ./worlds { Overload, World, add_parent, give_roles, next_release, random_world }
+import ./worlds {
+  Overload, World, add_parent, give_roles, next_release, random_merger, random_world,
+}
 
 // Each generated seed is used for this many libraries.
 const rounds = 10
@@ -122,5 +124,47 @@ test "a method is listed for implementers exactly when its own change breaks one
       after = World { ..now, overloads: [pair.now].filter_map(each => each) }
       expect release.breaks_of(pair, :implementers).is_empty() != harms_implementers(before, after)
     }
+  }
+}
+
+fn blamed_types(old_text: Str, new_text: Str) -> List<Text> {
+  compare(versions_of(old_text, new_text))
+    .filter(change => change.subject == :type and not change.is_harmless())
+    .map(change => change.names[0])
+}
+
+test "the same types are blamed, whether they're spelled out, aliased or moved" (seed: u64) {
+  set_time_limit(120s)
+  var rng = random.new(seed)
+  for _ in 0..rounds * 3 {
+    was = random_world(edit rng)
+    var now = copy was
+    for _ in 0..=rng.below(3) { add_parent(edit now, edit rng) }
+
+    blamed = blamed_types(was.written(), now.written())
+    expect blamed_types(was.written_with_aliases(), now.written_with_aliases()) == blamed
+
+    name = "T{1 + rng.below(4)}"
+    moved = now.written().replace(name, "U") + "alias {name} = U"
+    expect blamed_types(was.written(), moved) == blamed
+
+    // Every overload takes an Id in the same way, so what becomes of it makes no difference.
+    (old_text, new_text) =
+      (was.written().replace("f(", "f(id: Id, "), now.written().replace("f(", "f(id: Id, "))
+    expect blamed_types(old_text + "type Id", new_text + "alias Id = Int") == blamed
+  }
+}
+
+test "if making two types one is all that breaks a call, one of them is blamed" (seed: u64) {
+  set_time_limit(120s)
+  var rng = random.new(seed)
+  for _ in 0..rounds * 3 {
+    was = random_world(edit rng)
+    merger = random_merger(edit rng)
+    now = merger.world(was)
+    if now.overloads.size < was.overloads.size { continue }
+
+    changes = compare(versions_of(was.written(), merger.listing(now.written(), rng.chance(0.5))))
+    expect changes.all(change => change.is_harmless() or change.subject == :type)
   }
 }

@@ -25,10 +25,12 @@ pub fn Kind.written(self) -> Text {
   wrapped(if @base == 0 { "Any" } else { "T{@base}" }, @layers)
 }
 
-pub fn Overload.written(self) -> Text {
-  slots = @slots.map(slot => {
-    default = if slot.default is some(value) { " = {value}" } else { "" }
-    "{slot.label else "_"}: {slot.kind.written()}{default}"
+pub fn Overload.written(self) -> Text { @written_with(@slots.map(slot => slot.kind.written())) }
+
+fn Overload.written_with(self, types: [Text]) -> Text {
+  slots = List.filled_by(@slots.size, at => {
+    default = if @slots[at].default is some(value) { " = {value}" } else { "" }
+    "{@slots[at].label else "_"}: {types[at]}{default}"
   })
 
   returns = if @returns is some(kind) { " -> {kind.written()}" } else { "" }
@@ -190,4 +192,55 @@ pub fn with_names_changed(listing: Str, edit rng: Rng) -> Text {
     3 => listing + "alias U = {random_kind(edit rng).written()}\n"
     else => listing
   }
+}
+
+// The same library, with an alias for each parameter's type.
+pub fn World.written_with_aliases(self) -> Text {
+  var text = @types_written()
+  for index, overload in @overloads {
+    for at, slot in overload.slots { text.add("alias P{index}_{at} = {slot.kind.written()}\n") }
+
+    text.add(overload.written_with(List.filled_by(overload.slots.size, at => "P{index}_{at}")))
+  }
+
+  text
+}
+
+// Makes the type `gone` one with `kept`, which has a lower number and takes over its parents.
+pub data Merger { gone: Int, kept: Int }
+
+pub fn random_merger(edit rng: Rng) -> Merger {
+  kept = 1 + rng.below(type_count - 2)
+  Merger { gone: kept + 1, kept }
+}
+
+fn Merger.base(self, base: Int) -> Int { if base == @gone { @kept } else { base } }
+
+pub fn Merger.kind(self, kind: Kind) -> Kind { Kind { ..kind, base: @base(kind.base) } }
+
+pub fn Merger.overload(self, overload: Overload) -> Overload {
+  Overload {
+    ..overload,
+    slots: overload.slots.map(slot => Slot { ..slot, kind: @kind(slot.kind) }),
+    returns: overload.returns.map(kind => @kind(kind)),
+  }
+}
+
+// Of overloads that come to have the same types, the first is kept.
+pub fn Merger.world(self, was: World) -> World {
+  var now = World { parents: was.parents.map(each => each.map(base => @base(base))), overloads: [] }
+  now.parents[@kept].append(was.parents[@gone].filter(parent => parent != @kept))
+  now.parents[@gone].clear()
+  for overload in was.overloads {
+    now.overloads.push(@overload(overload))
+    if now.has_duplicates() { _ = now.overloads.pop() }
+  }
+
+  now
+}
+
+// Takes the merged world's listing. Both names may become aliases of a new one.
+pub fn Merger.listing(self, written: Str, is_renamed: Bool) -> Text {
+  merged = written.replace("type T{@gone}", "alias T{@gone} = T{@kept}")
+  if is_renamed { merged.replace("type T{@kept}", "alias T{@kept} = U  type U") } else { merged }
 }
