@@ -1,6 +1,5 @@
 // What a comparison finds.
 import ./api { Callee }
-import ./listing { Function }
 import ./types { Type }
 import ./usage { Audience, Break }
 import ./versions { Versions }
@@ -14,9 +13,11 @@ pub data Change {
   captures: List<Capture> = [],
 }
 
-// A call that broke because an overload newly takes it. These aren't shown, but a new parent may be
-// to blame for any of them.
-pub data Capture { found: Break, overload: Function }
+// A broken call that a change to a type may be to blame for, through one of these conversions.
+pub data Capture { found: Break, conversions: List<Conversion> }
+
+// It works in just one of the listings, and bears on where the argument at this index goes.
+pub data Conversion { argument: Int, given: Type, wanted: Type }
 
 pub type Subject = type | function(parameter_list: Text)
 

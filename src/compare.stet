@@ -19,7 +19,7 @@ pub fn compare(versions: Versions) -> List<Change> {
   claim every change in result { change.removes_only_what_is_gone(versions) }
 
   subtypes = Subtypes.of(versions)
-  var of_types = without_destinations(type_changes(versions))
+  var of_types = without_destinations(type_changes(versions, subtypes))
   has_broken_types = of_types.any(change => not change.is_harmless())
   var of_functions = without_destinations(function_changes(versions, subtypes, has_broken_types))
   blame_new_parents(edit of_types, edit of_functions, subtypes, versions)

@@ -1,8 +1,8 @@
 // Changes to functions and methods. Each pair of overloads is one change, and each call that breaks
 // is put down to the change that caused it.
 import ./api { Callee }
-import ./calls { Argument, mismatch, resolve }
-import ./changes { Capture, Change, Detail, are_real, have_real_breaks, is_true_of }
+import ./calls { Argument, mismatch, resolve, wanted_types }
+import ./changes { Capture, Change, Conversion, Detail, are_real, have_real_breaks, is_true_of }
 import ./listing { Function }
 import ./pairing { pair_overloads }
 import ./samples { Subtypes }
@@ -250,14 +250,44 @@ fn differ_in_a_default(was: Function, now: Function) -> Bool {
 fn Family.blame(edit self, was: Int, arguments: [Argument], found: Break) {
   proved require found.is_real(@versions.old, @versions.new)
 
-  for index in @culprits(was, arguments, found) {
-    edit pair = @pairs[index]
-    pair.record(found)
-    (some(before), some(now)) = (pair.was, pair.now) else continue
-    if mismatch(@olds[before], arguments, @versions.old.types) is not none {
-      pair.captures.push(Capture { found, overload: @news[now] })
+  culprits = @culprits(was, arguments, found)
+  for index in culprits { @pairs[index].record(found) }
+
+  rivals = found.problem.contenders().filter_map(function => @pairs[@pair_with_new(function)].was)
+  conversions = Set.of([was] + rivals).keys().flat_map(rival => {
+    changed_conversions(arguments, @olds[was], @olds[rival], @versions)
+  })
+
+  if not conversions.is_empty() {
+    @pairs[culprits[0]].captures.push(Capture { found, conversions })
+  }
+}
+
+// Returns those that decide whether an old overload takes a call, and how it ranks against the
+// call's old target.
+fn changed_conversions(
+  arguments: [Argument],
+  target: Function,
+  rival: Function,
+  versions: Versions,
+) -> List<Conversion> {
+  took_it = mismatch(rival, arguments, versions.old.types) is none
+  if not took_it and mismatch(rival, arguments, versions.new.types) is not none { return [] }
+
+  (ours, theirs) = (wanted_types(target, arguments), wanted_types(rival, arguments))
+  var conversions = List<Conversion>()
+  for argument, wanted in theirs {
+    conversions.push(Conversion { argument, given: arguments[argument].type, wanted })
+    if took_it {
+      conversions.push(Conversion { argument, given: ours[argument], wanted })
+      conversions.push(Conversion { argument, given: wanted, wanted: ours[argument] })
     }
   }
+
+  conversions.filter(each => {
+    versions.old.types.converts(each.given, each.wanted)
+      != versions.new.types.converts(each.given, each.wanted)
+  })
 }
 
 // Returns the pairs that are to blame for a broken call, which used to go to the overload `was`.

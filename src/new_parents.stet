@@ -1,15 +1,15 @@
 // A new parent is usually harmless. But it can bring a method that implementers don't have, or let
 // a second overload accept the type, and those breaks are found with the functions. This gives them
 // to the type that gained the parent.
-import ./calls { wanted_types }
 import ./changes { Change, are_real, have_real_breaks }
-import ./listing { Function }
 import ./samples { Subtypes }
+import ./types { Type }
 import ./usage { Break, Code, breaks_in }
 import ./versions { Versions }
 
-// A break that may come from one of its example's types newly converting to `ancestor`.
-data Suspect { found: Break, slot: Slot, ancestor: Text }
+// A break that may come from one of its example's types newly converting to `ancestor`, or from one
+// of `names` standing for something else.
+data Suspect { found: Break, slot: Slot, ancestor: Text, names: List<Text> = [] }
 
 type Slot = receiver | argument(Int)
 
@@ -25,7 +25,7 @@ pub fn blame_new_parents(
   claim every index, change in of_types { change.subject == (old of_types)[index].subject }
   claim every change in of_functions { (old of_functions).has(change) }
 
-  suspects = of_functions.flat_map(suspects_in)
+  suspects = of_functions.flat_map(change => suspects_in(change, subtypes, versions))
   for edit change in of_types { take_blame(edit change, suspects, subtypes, versions) }
 
   // A function that hasn't changed needs no entry once its breaks are explained.
@@ -64,7 +64,8 @@ fn caused_by(
 
   name = change.names[0]
   var caused = List<Break>()
-  if change.details is [:gained_parent(parent) | :stands_for(:named(parent))] {
+  if change.details is [:gained_parent(parent) | :stands_for(:named(parent))]
+      and not subtypes.is_redefined(name) {
     heirs = subtypes.now_converting_to(name, versions)
     for suspect in suspects {
       if not versions.new.types.converts(:named(parent), :named(suspect.ancestor)) { continue }
@@ -75,46 +76,50 @@ fn caused_by(
   // A type that has become an alias also newly converts to its target, and its target to it.
   if change.details is [:stands_for(_)] {
     for suspect in suspects {
-      (:argument(index), :call(call)) = (suspect.slot, suspect.found.example) else continue
-      if suspect.ancestor == name or call.arguments[index].type.core() == name {
-        caused.push(suspect.found)
-      }
+      if suspect.names.has(name) { caused.push(suspect.found) }
     }
   }
 
   caused
 }
 
-fn suspects_in(change: Change) -> List<Suspect> {
+fn suspects_in(change: Change, subtypes: Subtypes, versions: Versions) -> List<Suspect> {
   claim every suspect in result {
     change.breaks.has(suspect.found) or change.captures.any(each => each.found == suspect.found)
   }
 
-  is_unchanged = change.details == [:types_changed]
   is_added = change.details is [:added | :overload_added | :requirement_added]
   var suspects = List<Suspect>()
   for found in change.breaks {
+    if not is_added or not has_receiver(found.example) { continue }
     for function in found.problem.contenders() {
-      if is_added and has_receiver(found.example) {
-        suspects.push(Suspect { found, slot: :receiver, ancestor: function.scope })
+      for ancestor in subtypes.old_names_of(function.scope) {
+        suspects.push(Suspect { found, slot: :receiver, ancestor })
       }
-
-      if is_unchanged { suspects.append(suspect_arguments(found, function)) }
     }
   }
 
-  suspects + change.captures.flat_map(each => suspect_arguments(each.found, each.overload))
+  for capture in change.captures {
+    for each in capture.conversions {
+      (given, wanted) =
+        (without_aliases(each.given, versions), without_aliases(each.wanted, versions))
+      suspects.push(Suspect {
+        found: capture.found,
+        slot: :argument(each.argument),
+        ancestor: wanted.core() else panic("a parameter's type has a name"),
+        names: [each.given, each.wanted, given, wanted].filter_map(written => written.core()),
+      })
+    }
+  }
+
+  suspects
 }
 
-fn suspect_arguments(found: Break, function: Function) -> List<Suspect> {
-  claim every suspect in result { suspect.found == found }
-
-  :call(call) = found.example else return []
-  wanted = wanted_types(function, call.arguments)
-  List.filled_by(wanted.size, index => {
-    ancestor = wanted[index].core() else panic("a parameter's type has a name")
-    Suspect { found, slot: :argument(index), ancestor }
-  })
+// An alias may hide a list, whose items are what gained a parent.
+fn without_aliases(written: Type, versions: Versions) -> Type {
+  versions.respell(
+    versions.old.types.expand(written) else panic("the type comes from the old listing")
+  )
 }
 
 fn has_receiver(code: Code) -> Bool {
@@ -127,7 +132,7 @@ fn Suspect.repeated_for(self, heirs: [Text], versions: Versions) -> Break? {
 
   for heir in heirs {
     if versions.old.types.converts(:named(heir), :named(@ancestor)) { continue }
-    for again in breaks_in(@example_with(heir), versions.old, versions.new) {
+    for again in breaks_in(@example_with(heir, versions), versions.old, versions.new) {
       if again.problem == @found.problem { return again }
     }
   }
@@ -135,14 +140,14 @@ fn Suspect.repeated_for(self, heirs: [Text], versions: Versions) -> Break? {
   none
 }
 
-fn Suspect.example_with(self, heir: Text) -> Code {
+fn Suspect.example_with(self, heir: Text, versions: Versions) -> Code {
   var code = copy @found.example
   match edit code {
     :implementation(implementation) => implementation.parent = heir
     :call(call) => match @slot {
       :receiver => call.callee.receiver = heir
-      :argument(index) =>
-        call.arguments[index].type = call.arguments[index].type.with_core(:named(heir))
+      :argument(index) => call.arguments[index].type =
+        without_aliases(call.arguments[index].type, versions).with_core(:named(heir))
     }
     :mention(_) | :conversion(..) | :heir(_) => panic("a function's example uses the function")
   }

@@ -16,6 +16,7 @@ pub type Subtypes {
   names: List<Text> = [],  // The sets hold indexes in this list.
   in_old: Map<Text, BitSet> = Map(),
   in_new: Map<Text, BitSet> = Map(),
+  by_new_name: Map<Text, List<Text>> = Map(),
   reshaped: List<Text> = [],   // These now stand for a list or an optional, and aren't in the sets.
   redefined: List<Text> = [],  // These aliases and re-exports have a new meaning.
 }
@@ -31,6 +32,7 @@ pub fn Subtypes.of(versions: Versions) -> Subtypes {
 
     index = subtypes.names.size
     subtypes.names.push(name)
+    subtypes.by_new_name.get_or_insert(now, []).push(name)
     for ancestor in info.ancestors {
       subtypes.in_old.get_or_insert(ancestor, BitSet.new()).add(index)
     }
@@ -51,6 +53,8 @@ pub fn Subtypes.of(versions: Versions) -> Subtypes {
 }
 
 pub fn Subtypes.has_redefined_names(self) -> Bool { not @redefined.is_empty() }
+
+pub fn Subtypes.is_redefined(self, name: Text) -> Bool { @redefined.has(name) }
 
 // Returns `declared`, and one of its subtypes for each other set of rivals that can accept one.
 pub fn Subtypes.samples(
@@ -95,6 +99,14 @@ pub fn Subtypes.now_converting_to(self, name: Text, versions: Versions) -> List<
   heirs = @below(Rival { wanted: :named(name), side: :new }.expanded(versions))
   heirs.list().map(index => @names[index]).sorted_by(other => other != name)
 }
+
+// Returns the old types that have become this one, or its own name if it's new.
+pub fn Subtypes.old_names_of(self, declared: Text) -> List<Text> {
+  @by_new_name.get(declared) else [declared]
+}
+
+// Whether several old types have become this one.
+pub fn Subtypes.is_merged(self, declared: Text) -> Bool { @old_names_of(declared).size > 1 }
 
 pub fn Rival.accepts(self, given: Type, versions: Versions) -> Bool {
   versions.types(@side).converts(given, @wanted)

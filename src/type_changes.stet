@@ -2,11 +2,12 @@
 // between old types still works.
 import ./changes { Change, Detail, are_real, have_real_breaks }
 import ./hierarchy { plain_is_its_expansion }
+import ./samples { Subtypes }
 import ./types { Type }
 import ./usage { Code, breaks_in }
 import ./versions { Versions }
 
-pub fn type_changes(versions: Versions) -> List<Change> {
+pub fn type_changes(versions: Versions, subtypes: Subtypes) -> List<Change> {
   claim have_real_breaks(result, versions)
   claim every each in result { each.subject == :type }
   claim if versions.are_the_same() { result.size == 0 }
@@ -16,7 +17,7 @@ pub fn type_changes(versions: Versions) -> List<Change> {
     if not versions.new.types.meanings.has(name) {
       changes.push(change(name, :removed, [:mention(name), :heir(name)], versions))
     } else if meaning is :named(declared) and versions.surviving_name(declared) == name {
-      changes.append(declaration_changes(name, declared, versions))
+      changes.append(declaration_changes(name, declared, subtypes, versions))
     } else if alias_change(name, meaning, versions) is some(found) {
       changes.push(found)
     }
@@ -67,7 +68,12 @@ fn alias_change(name: Text, meaning: Type, versions: Versions) -> Change? {
 }
 
 // `name` is the surviving name of the old type `declared`.
-fn declaration_changes(name: Text, declared: Text, versions: Versions) -> List<Change> {
+fn declaration_changes(
+  name: Text,
+  declared: Text,
+  subtypes: Subtypes,
+  versions: Versions,
+) -> List<Change> {
   claim have_real_breaks(result, versions)
   claim every each in result { each.subject == :type }
   claim if versions.are_the_same() and name == declared { result.size == 0 }
@@ -76,7 +82,7 @@ fn declaration_changes(name: Text, declared: Text, versions: Versions) -> List<C
   var changes = List<Change>()
   match versions.new.types.meanings[name] {
     :named(now) if now == declared or now == name => {}
-    :named(now) if is_moved(name, now, versions) => {
+    :named(now) if is_moved(name, now, versions) and not subtypes.is_merged(now) => {
       changes.push(change(name, :moved(now), [], versions))
     }
     now => {

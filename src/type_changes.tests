@@ -1,7 +1,8 @@
 import ./fixtures { verdicts, versions_of }
 
 fn found(old_text: Str, new_text: Str) -> List<Text> {
-  verdicts(type_changes(versions_of(old_text, new_text)))
+  versions = versions_of(old_text, new_text)
+  verdicts(type_changes(versions, Subtypes.of(versions)))
 }
 
 test "removing a type or an alias breaks callers, and adding one doesn't" {

@@ -214,7 +214,9 @@ pub fn random_merger(edit rng: Rng) -> Merger {
   Merger { gone: kept + 1, kept }
 }
 
-fn Merger.base(self, base: Int) -> Int { if base == @gone { @kept } else { base } }
+fn Merger.base(self, base: Int) -> Int {
+  if base == @gone { @kept } else { base }
+}
 
 pub fn Merger.kind(self, kind: Kind) -> Kind { Kind { ..kind, base: @base(kind.base) } }
 
@@ -242,5 +244,9 @@ pub fn Merger.world(self, was: World) -> World {
 // Takes the merged world's listing. Both names may become aliases of a new one.
 pub fn Merger.listing(self, written: Str, is_renamed: Bool) -> Text {
   merged = written.replace("type T{@gone}", "alias T{@gone} = T{@kept}")
-  if is_renamed { merged.replace("type T{@kept}", "alias T{@kept} = U  type U") } else { merged }
+  if is_renamed {
+    merged.replace("type T{@kept}", "alias T{@kept} = U  type U")
+  } else {
+    merged
+  }
 }
