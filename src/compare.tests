@@ -45,7 +45,7 @@ test "a new parent is to blame, though the overload that it lets in has changed 
   common = "  type Shape  type Saved  fn f(a: Shape)  fn f(a: Saved"
   expect found("type A: Shape{common})", "type A: Shape, Saved{common}, b: Int = 0)") == [
     "[callers] type A: now inherits from Saved",
-    "[callers] fn f(Saved): optional parameter b is added",
+    "[harmless] fn f(Saved): optional parameter b is added",
   ]
 }
 
@@ -113,12 +113,33 @@ test "an overload isn't to blame for a call that only an alias's new meaning bri
     == ["[callers] type Id: now stands for Text", "[harmless] fn f(Text): now returns Text"]
 }
 
-// NOTES.md has an open question about this.
-test "a call that its old target no longer takes is blamed on that alone" {
+test "an overload that breaks a call is blamed, though the call's old target has changed too" {
   common = "type P  type Q  type R: P  type A: P, Q  fn f(a: P?)  "
   expect found(common + "fn f(a: P)", common + "fn f(a: R)  fn f(a: Q)") == [
-    "[callers] fn f(P): parameter a is narrowed from P to R",
-    "[harmless] fn f(Q): overload added",
+    "[harmless] fn f(P): parameter a is narrowed from P to R",
+    "[callers] fn f(Q): overload added",
+  ]
+}
+
+test "a broader type that makes a call ambiguous is blamed, though a new overload does too" {
+  common = "type P  type Q  type R  type A: P, Q, R  fn f(a: Q)  "
+  expect found(common + "fn f(a: A)", common + "fn f(a: P)  fn f(a: R, b: Int = 0)") == [
+    "[callers] fn f(A): parameter a is widened from A to P",
+    "[callers] fn f(R, Int): overload added",
+  ]
+}
+
+test "a broader type isn't blamed for a call that a change to a type breaks" {
+  common = "  type P  type Q  fn f(a: P)  fn f(a: Q"
+  expect found("type A: P{common})", "type A: P, Q{common}?)") == [
+    "[callers] type A: now inherits from Q",
+    "[harmless] fn f(Q): parameter a is widened from Q to Q?",
+  ]
+
+  rivals = "  type A  type C: A, B  fn f(x: A?)  fn f(x: B"
+  expect found("type B: A{rivals})", "type B{rivals}?)") == [
+    "[callers] type B: no longer inherits from A",
+    "[harmless] fn f(B): parameter x is widened from B to B?",
   ]
 }
 
