@@ -6,7 +6,7 @@ import ./changes { Change }
 import ./compare { compare }
 import ./fixtures { modeled_call, versions_of }
 import ./model { Passed, calls_of, front_runners, harms_implementers, harms_to }
-import ./model { inherits, takes, target_of }
+import ./model { gets_other_default, inherits, takes, target_of }
 import ./pairing { pair_overloads }
 import ./usage { Audience, Break }
 import ./worlds {
@@ -44,28 +44,51 @@ fn is_taken_by(overload: Overload?, world: World, call: [Passed]) -> Bool {
   overload is some(each) and takes(world, each, call)
 }
 
+// Whether the call breaks with the parents of `types`, if only the chosen pairs change.
+fn Release.breaks_with(self, call: [Passed], types: World, is_chosen: fn(Pair) -> Bool) -> Bool {
+  overloads = @pairs.filter_map(pair => if is_chosen(pair) { pair.now } else { pair.was })
+  not harms_to(call, @was, World { parents: types.parents, overloads }).is_empty()
+}
+
+fn Release.is_mended_without(self, pair: Pair, call: [Passed]) -> Bool {
+  not @breaks_with(call, @now, other => other != pair)
+}
+
 fn Release.expect_blame_for(self, call: [Passed], target: Overload) {
   // A lost parent is reported for the type, and not again for each function.
   if not takes(@now, target, call) { return }
 
-  own = @pairs.first_where(pair => pair.was == target) else panic("every overload is in a pair")
-  if not is_taken_by(own.now, @now, call) {
-    expect @is_blamed(own)
-    return
-  }
-
   ahead = front_runners(@now, call)
-  contenders = @pairs.filter(pair => pair.now is some(overload) and ahead.has(overload))
-  newcomers = contenders.filter(pair => not is_taken_by(pair.was, @was, call))
-  for pair in newcomers {
-    if is_taken_by(pair.was, @now, call) {
-      @expect_blame_for_parents(call, pair.now else panic("it's a contender"))
-    } else {
+  for pair in @pairs {
+    is_contender = pair.now is some(overload) and ahead.has(overload)
+    breaks_it_alone = @breaks_with(call, @was, other => other == pair)
+      and @breaks_with(call, @now, other => other == pair)
+    if @is_mended_without(pair, call)
+        or (breaks_it_alone and (is_contender or pair.was == target)) {
       expect @is_blamed(pair)
+    }
+
+    if is_contender
+        and not is_taken_by(pair.was, @was, call)
+        and is_taken_by(pair.was, @now, call) {
+      @expect_blame_for_parents(call, pair.now else panic("it's a contender"))
     }
   }
 
-  if newcomers.is_empty() { expect (contenders + [own]).any(pair => @is_blamed(pair)) }
+  if not @breaks_with(call, @now, _ => false) { expect @pairs.any(pair => @is_blamed(pair)) }
+}
+
+// A change has no hand in a call that it never takes, or that the types break with or without it.
+fn Release.is_bystander(self, pair: Pair, call: [Passed]) -> Bool {
+  is_involved = [pair.was, pair.now].any(
+    overload => is_taken_by(overload, @was, call) or is_taken_by(overload, @now, call)
+  )
+  not is_involved
+    or (pair.was != pair.now
+      and @breaks_with(call, @now, _ => false)
+      and not @is_mended_without(pair, call)
+      and not @breaks_with(call, @was, other => other == pair)
+      and not gets_other_default(call, @was, @now))
 }
 
 // Each new parent is to blame, if the overload wouldn't take the call without it.
@@ -103,8 +126,7 @@ test "each broken call is blamed on the change that broke it, and on no bystande
 
     for pair in release.pairs {
       for found in release.breaks_of(pair, :callers) {
-        call = modeled_call(found)
-        expect target_of(was, call) == pair.was or is_taken_by(pair.now, now, call)
+        expect not release.is_bystander(pair, modeled_call(found))
       }
     }
   }

@@ -10,7 +10,7 @@ import ./releases { random_lattice }
 import ./report { report }
 import ./scopes { Member, Scope, scope_of }
 import ./usage { Audience }
-import ./uses { Target, Use, every_use, harms, members, takers }
+import ./uses { Target, Use, every_use, harms, members }
 
 // Each generated seed is used for these libraries.
 const rounds: List<Focus> = [:names, :names, :names, :overloads, :overloads]
@@ -191,18 +191,8 @@ fn is_cause(was: Library, now: Library, alone: Library, rest: Library) -> Bool {
   old_scope = scope_of(was)
   (whole, only, others) = (scope_of(now), scope_of(alone), scope_of(rest))
   every_use(old_scope, [whole, only, others]).any(use => {
-    // Where two edits change who takes a call, NOTES.md blames just one of them.
     [whole, only, others].map(scope => harms(use, old_scope, scope).is_empty())
-        == [false, false, true]
-      and takers(use, others) == takers(use, old_scope)
-      and takers(use, whole) == takers(use, only)
-  })
-}
-
-fn redefines_a_name(was: Library, now: Library) -> Bool {
-  read_report(report_of(was, now)).any(entry => {
-    entry.section == :callers
-      and (entry.line.contains("now stands for") or entry.line.contains("no longer the same type"))
+      == [false, false, true]
   })
 }
 
@@ -217,10 +207,6 @@ fn expect_causes_are_blamed(was: Library, edits: [Edit]) {
     // These tell of the edit's breaks when it's the only one. Other tests see that none is missed.
     breaking = read_report(report_of(was, alone)).filter(entry => entry.section != :harmless)
     first = breaking.first() else continue
-
-    // NOTES.md leaves a call that passes an alias with a new meaning to that alias, and not a
-    // parent.
-    if first.line.starts_with("type ") and redefines_a_name(was, rest) { continue }
 
     is_excused = breaking.all(entry => harmless.has(entry.line))
     expect_of(was, now, first.line, not (is_excused and is_cause(was, now, alone, rest)))

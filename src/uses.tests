@@ -52,14 +52,6 @@ pub fn members(target: Target, scope: Scope) -> List<Member> {
   scope.methods[base].filter(method => method.routine.name == target.name)
 }
 
-// Returns the overloads that take the code, if it's a call.
-pub fn takers(use: Use, scope: Scope) -> Set<Routine> {
-  :call(target, values, _) = use else return Set()
-  call = passed(values, scope) else return Set()
-  taking = members(target, scope).filter(member => takes(scope.world([]), member.overload, call))
-  Set.of(taking.map(member => member.routine))
-}
-
 // Returns reasons that the code doesn't compile.
 fn faults(use: Use, scope: Scope) -> List<Fault> {
   match use {
