@@ -1,8 +1,9 @@
 // Changes to functions and methods. Each pair of overloads is one change, and each call that breaks
 // is put down to the change that caused it.
 import ./api { Callee }
-import ./calls { Argument, mismatch, resolve, wanted_types }
-import ./changes { Capture, Change, Conversion, Detail, are_real, have_real_breaks, is_true_of }
+import ./blame { Overload, causes, changed_conversions }
+import ./calls { Argument, mismatch, resolve }
+import ./changes { Capture, Change, Detail, are_real, have_real_breaks, is_true_of }
 import ./listing { Function }
 import ./pairing { pair_overloads }
 import ./samples { Subtypes }
@@ -38,7 +39,7 @@ fn changes_in_family(
 
   var family = Family.of(callees, versions)
   family.try_calls(subtypes)
-  if has_broken_types or family.pairs.any(pair => not pair.breaks.is_empty()) {
+  if has_broken_types or family.pairs.any(pair => pair.breaks.size + pair.captures.size > 0) {
     family.try_hidden_defaults(subtypes)
   }
 
@@ -216,11 +217,8 @@ fn Family.try_redefined_names(edit self, subtypes: Subtypes) {
 
     for arguments in calls_to_try(@olds[was], @olds, @news, subtypes, @versions, :all) {
       for found in @breaks_of_call(was, arguments) {
-        for index in @culprits(was, arguments, found) {
-          edit pair = @pairs[index]
-          would_take_it_anyway = pair.was is some(before)
-            and (before == was or mismatch(@olds[before], arguments, @versions.new.types) is none)
-          if pair.seems_harmless() and not would_take_it_anyway { pair.record(found) }
+        for index in @culprits(was, found) {
+          if @pairs[index].seems_harmless() { @pairs[index].record(found) }
         }
       }
     }
@@ -250,7 +248,7 @@ fn differ_in_a_default(was: Function, now: Function) -> Bool {
 fn Family.blame(edit self, was: Int, arguments: [Argument], found: Break) {
   proved require found.is_real(@versions.old, @versions.new)
 
-  culprits = @culprits(was, arguments, found)
+  culprits = @culprits(was, found)
   for index in culprits { @pairs[index].record(found) }
 
   rivals = found.problem.contenders().filter_map(function => @pairs[@pair_with_new(function)].was)
@@ -258,57 +256,28 @@ fn Family.blame(edit self, was: Int, arguments: [Argument], found: Break) {
     changed_conversions(arguments, @olds[was], @olds[rival], @versions)
   })
 
-  if not conversions.is_empty() {
-    @pairs[culprits[0]].captures.push(Capture { found, conversions })
-  }
-}
+  if conversions.is_empty() and not culprits.is_empty() { return }
 
-// Returns those that decide whether an old overload takes a call, and how it ranks against the
-// call's old target.
-fn changed_conversions(
-  arguments: [Argument],
-  target: Function,
-  rival: Function,
-  versions: Versions,
-) -> List<Conversion> {
-  took_it = mismatch(rival, arguments, versions.old.types) is none
-  if not took_it and mismatch(rival, arguments, versions.new.types) is not none { return [] }
-
-  (ours, theirs) = (wanted_types(target, arguments), wanted_types(rival, arguments))
-  var conversions = List<Conversion>()
-  for argument, wanted in theirs {
-    conversions.push(Conversion { argument, given: arguments[argument].type, wanted })
-    if took_it {
-      conversions.push(Conversion { argument, given: ours[argument], wanted })
-      conversions.push(Conversion { argument, given: wanted, wanted: ours[argument] })
-    }
-  }
-
-  conversions.filter(each => {
-    versions.old.types.converts(each.given, each.wanted)
-      != versions.new.types.converts(each.given, each.wanted)
-  })
+  edit holder = @pairs[culprits.first() else @pair_with_old(@olds[was])]
+  holder.captures.push(Capture { found, conversions })
+  if holder.details.is_empty() { holder.record(found) }
 }
 
 // Returns the pairs that are to blame for a broken call, which used to go to the overload `was`.
-fn Family.culprits(self, was: Int, arguments: [Argument], found: Break) -> List<Int> {
-  own = @pair_with_old(@olds[was])
-  if not (@pairs[own].now is some(now)
-      and mismatch(@news[now], arguments, @versions.new.types) is none) {
-    return [own]
+fn Family.culprits(self, was: Int, found: Break) -> List<Int> {
+  :call(call) = found.example else panic("it's a broken call")
+  contenders = found.problem.contenders().map(function => function.at)
+  var overloads = List<Overload>()
+  for pair in @pairs {
+    overloads.push(Overload {
+      was: if pair.was is some(index) { @olds.get(index) } else { none },
+      now: if pair.now is some(index) { @news.get(index) } else { none },
+      is_changed: not pair.details.is_empty(),
+      is_contender: pair.was == was or (pair.now is some(now) and contenders.has(@news[now].at)),
+    })
   }
 
-  contenders = found.problem.contenders().map(function => @pair_with_new(function))
-  newcomers = contenders.filter(index => {
-    not (@pairs[index].was is some(before)
-      and mismatch(@olds[before], arguments, @versions.old.types) is none)
-  })
-
-  if not newcomers.is_empty() { return newcomers }
-
-  // The same overloads take the call as before, so their ranks or their results have changed.
-  changed = Set.of([own] + contenders).filter(index => not @pairs[index].details.is_empty())
-  if changed.is_empty() { [own] } else { changed.keys() }
+  causes(call, @olds[was], overloads, @versions)
 }
 
 // Tries an implementer that writes only the required overloads, and one for each that it may add.

@@ -23,13 +23,19 @@ pub fn blame_new_parents(
   claim have_real_breaks(of_types, versions) and have_real_breaks(of_functions, versions)
   claim of_types.size == old of_types.size and of_functions.size <= old of_functions.size
   claim every index, change in of_types { change.subject == (old of_types)[index].subject }
-  claim every change in of_functions { (old of_functions).has(change) }
+  claim every change in of_functions {
+    any before in old of_functions {
+      identical(change, Change { ..before, breaks: change.breaks })
+    }
+  }
 
   suspects = of_functions.flat_map(change => suspects_in(change, subtypes, versions))
   for edit change in of_types { take_blame(edit change, suspects, subtypes, versions) }
 
-  // A function that hasn't changed needs no entry once its breaks are explained.
   explained = of_types.flat_map(change => change.breaks)
+  for edit change in of_functions { show_unexplained(edit change, explained, versions) }
+
+  // A function that hasn't changed needs no entry once its breaks are explained.
   of_functions.retain(change => {
     change.details != [:types_changed]
       or change.breaks.any(found => not explained.any(other => stands_in(other, found, versions)))
@@ -43,6 +49,27 @@ fn take_blame(edit change: Change, suspects: [Suspect], subtypes: Subtypes, vers
 
   for found in caused_by(change, suspects, subtypes, versions) {
     if change.breaks.all(other => other.problem != found.problem) { change.breaks.push(found) }
+  }
+}
+
+// A call that only the types break is left to them. But if no type says that callers break, or the
+// call gets another default and none like it is shown, it stays with the function.
+fn show_unexplained(edit change: Change, explained: [Break], versions: Versions) {
+  proved require are_real(change.breaks, change.captures, versions)
+  claim are_real(change.breaks, change.captures, versions)
+  claim identical(change, Change { ..old change, breaks: change.breaks })
+
+  for capture in change.captures {
+    found = capture.found
+    is_shown = if found.shows_other_default(versions.old, versions.new) {
+      change.breaks.any(other => other.shows_other_default(versions.old, versions.new))
+        or explained.any(other => stands_in(other, found, versions))
+    } else {
+      change.breaks.any(other => other.audience() == :callers)
+        or explained.any(other => other.audience() == :callers)
+    }
+
+    if not is_shown { change.breaks.push(found) }
   }
 }
 

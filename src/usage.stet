@@ -6,6 +6,7 @@ import ./api { Api, Callee, parameter_types }
 import ./calls {
   Argument, Mismatch, is_broadened, is_target, mismatch, resolve, still_takes, takes,
 }
+import ./hierarchy { Hierarchy }
 import ./listing { Function }
 import ./types { Type }
 
@@ -235,14 +236,15 @@ fn Call.problem(self, api: Api) -> Problem? {
     }
     :ambiguous(rivals) => :ambiguous(rivals.map(index => overloads[index]))
     :target(index) => {
-      wanted = try @result
-      if overloads[index].returns is some(returned) and api.types.converts(returned, wanted) {
-        return none
-      }
-
-      :wrong_result(overloads[index], wanted)
+      if @can_use_result_of(overloads[index], api.types) { return none }
+      :wrong_result(overloads[index], try @result)
     }
   }
+}
+
+fn Call.can_use_result_of(self, target: Function, types: Hierarchy) -> Bool {
+  wanted = @result else return true
+  target.returns is some(returned) and types.converts(returned, wanted)
 }
 
 fn Call.target(self, api: Api) -> Function {
@@ -253,6 +255,12 @@ fn Call.target(self, api: Api) -> Function {
   overloads = api.overloads(@callee)
   :target(index) = resolve(overloads, @arguments, api.types) else panic("the call compiles")
   overloads[index]
+}
+
+// Whether a call that went to `was` would compile and keep its meaning with just these overloads.
+pub fn Call.works_as_before(self, was: Function, overloads: [Function], types: Hierarchy) -> Bool {
+  :target(index) = resolve(overloads, @arguments, types) else return false
+  @can_use_result_of(overloads[index], types) and drift(self, was, overloads[index]).is_empty()
 }
 
 // README.md's rule for when the parameter at `a` in one target is the one at `b` in the other.

@@ -1,0 +1,102 @@
+// Works out which changes a broken call is due to, by trying it with only some of them made.
+import ./calls { Argument, mismatch, wanted_types }
+import ./changes { Conversion }
+import ./listing { Function }
+import ./usage { Call }
+import ./versions { Side, Versions }
+
+// An overload before and after. It's a contender if the call used to go to it, or now runs into it.
+pub data Overload { was: read Function?, now: read Function?, is_changed: Bool, is_contender: Bool }
+
+type Trial {
+  call: read Call,
+  target: read Function,
+  overloads: [Overload],
+  involved: List<Int>,  // The others never take the call.
+  versions: read Versions,
+}
+
+// Returns the indexes of the overloads whose changes break a call that used to go to `target`. With
+// none, it's only the types that do.
+pub fn causes(
+  call: Call,
+  target: Function,
+  overloads: [Overload],
+  versions: Versions,
+) -> List<Int> {
+  involved = List
+    .filled_by(overloads.size, index => index)
+    .filter(index => overloads[index].ever_takes(call.arguments, versions))
+  trial = Trial { call, target, overloads, involved, versions }
+  types_break_it = trial.breaks_with(:new, _ => false)
+  changed = involved.filter(index => overloads[index].is_changed)
+  found = changed.filter(index => {
+    not trial.breaks_with(:new, other => other != index)
+      or (overloads[index].is_contender and trial.is_broken_by(index, types_break_it))
+  })
+
+  if types_break_it or not found.is_empty() { return found }
+
+  // It takes several changes to break the call, and several have to be undone to mend it.
+  changed
+}
+
+fn Overload.ever_takes(self, arguments: [Argument], versions: Versions) -> Bool {
+  Side.all.any(side => {
+    types = versions.types(side)
+    (@was is some(was) and mismatch(was, arguments, types) is none)
+      or (@now is some(now) and mismatch(now, arguments, types) is none)
+  })
+}
+
+// Whether the call breaks with one listing's types, if only some overloads' changes are made.
+fn Trial.breaks_with(self, side: Side, is_made: fn(Int) -> Bool) -> Bool {
+  var listed = List<Function>()
+  for index in @involved {
+    form = if is_made(index) { @overloads[index].now } else { @overloads[index].was }
+    if form is some(function) { listed.push(function) }
+  }
+
+  not @call.works_as_before(@target, listed, @versions.types(side))
+}
+
+// Whether one overload's change would break the call without the others.
+fn Trial.is_broken_by(self, index: Int, types_break_it: Bool) -> Bool {
+  if not types_break_it { return @breaks_with(:new, other => other == index) }
+
+  // An overload that names a new type can't be tried with the old types, so it's tried with no
+  // rival.
+  if @overloads[index].now is some(now)
+      and not now.mentioned_types().all(written => @versions.old.types.knows(written)) {
+    return not @call.works_as_before(@target, [now], @versions.new.types)
+  }
+
+  @breaks_with(:old, other => other == index)
+}
+
+// Returns the changed conversions that decide whether an old overload takes a call, and how it
+// ranks against the call's old target.
+pub fn changed_conversions(
+  arguments: [Argument],
+  target: Function,
+  rival: Function,
+  versions: Versions,
+) -> List<Conversion> {
+  took_it = mismatch(rival, arguments, versions.old.types) is none
+  if not took_it and mismatch(rival, arguments, versions.new.types) is not none { return [] }
+
+  (ours, theirs) = (wanted_types(target, arguments), wanted_types(rival, arguments))
+  var conversions = List<Conversion>()
+  for argument, wanted in theirs {
+    conversions.push(Conversion { argument, given: arguments[argument].type, wanted })
+    if took_it {
+      conversions.push(Conversion { argument, given: ours[argument], wanted })
+      conversions.push(Conversion { argument, given: wanted, wanted: ours[argument] })
+    }
+  }
+
+  conversions.filter(each => {
+    versions.old.types.converts(each.given, each.wanted)
+      != versions.new.types.converts(each.given, each.wanted)
+  })
+}
