@@ -93,6 +93,13 @@ test "a new parent that brings a required method breaks implementers" {
   ]
 }
 
+test "making two types one breaks an implementer that has a method for each" {
+  role = each("", "required ")
+  was = "type A  type B  open type V \{ {role}fn f(x: A)  {role}fn f(x: B) }"
+  expect found(was, "alias A = B  type B  open type V \{ {role}fn f(x: B) }")
+    == ["[implementers] type A: now stands for B", "[implementers] fn V.f(A): overload removed"]
+}
+
 test "a lost parent can leave a call with no narrowest overload" {
   common = "type A  type C: A, B  fn f(x: A)  fn f(x: B)  "
   expect found(common + "type B: A", common + "type B") == [
