@@ -200,22 +200,28 @@ pub fn implements(world: World, written: [Overload]) -> Bool {
     method.modifier != "required " or written.any(own => has_same_kinds(own, method))
   })
 
-  is_complete and written.all(own => world.overloads.any(method => {
-    returns_fit = if method.returns is some(wanted) {
-      own.returns is some(given) and fits(world, given, wanted)
-    } else {
-      own.returns is none
-    }
+  is_complete
+    and not World { ..world, overloads: written }.has_duplicates()
+    and written.all(own => world.overloads.any(method => {
+      returns_fit = if method.returns is some(wanted) {
+        own.returns is some(given) and fits(world, given, wanted)
+      } else {
+        own.returns is none
+      }
 
-    has_same_kinds(own, method) and method.modifier != "final " and returns_fit
-  }))
+      has_same_kinds(own, method) and method.modifier != "final " and returns_fit
+    }))
 }
 
-// Tries an implementer for every subset of the old methods.
-pub fn harms_implementers(was: World, now: World) -> Bool {
+// Returns every set of methods that an implementer could write.
+pub fn implementers_of(world: World) -> List<List<Overload>> {
   var subsets: List<List<Overload>> = [[]]
-  for method in was.overloads { subsets.append(subsets.map(subset => subset + [method])) }
-  subsets.any(written => implements(was, written) and not implements(now, written))
+  for method in world.overloads { subsets.append(subsets.map(subset => subset + [method])) }
+  subsets.filter(written => implements(world, written))
+}
+
+pub fn harms_implementers(was: World, now: World) -> Bool {
+  implementers_of(was).any(written => not implements(now, written))
 }
 
 test "lists fit at any depth" {

@@ -6,11 +6,13 @@ import ./changes { Change }
 import ./compare { compare }
 import ./fixtures { modeled_call, spelled, versions_of }
 import ./model { Harm, every_kind, fits, harms_implementers, harms_to, harms_to_callers }
-import ./model { calls_of, gets_other_default, loses_a_conversion, target_of }
+import ./model {
+  calls_of, gets_other_default, implementers_of, implements, loses_a_conversion, target_of,
+}
 import ./usage { Audience, Break, Call, Code, Problem, breaks_in }
 import ./worlds {
-  Kind, Slot, World, add_fallback, give_roles, next_release, random_world, vary_defaults_and_names,
-  with_names_changed,
+  Kind, Slot, World, add_fallback, give_roles, next_release, random_merger, random_world,
+  vary_defaults_and_names, with_names_changed,
 }
 
 // Each generated seed is used for this many libraries.
@@ -89,6 +91,26 @@ test "implementers are told of a break exactly when there is one" (seed: u64) {
     old_text = was.written_as_methods(rng.below(3))
     breaks = breaks_between(old_text, now.written_as_methods(rng.below(3)), :implementers)
     expect (not breaks.is_empty()) == harms_implementers(was, now)
+  }
+}
+
+test "when two types become one, implementers are told exactly when they break" (seed: u64) {
+  set_time_limit(120s)
+  var rng = random.new(seed)
+  for _ in 0..rounds * 3 {
+    var was = random_world(edit rng)
+    give_roles(edit was, edit rng, 1.0)
+    merger = random_merger(edit rng)
+    now = merger.world(was)
+    is_broken = implementers_of(was).any(written => {
+      not implements(now, written.map(method => merger.overload(method)))
+    })
+
+    new_text = merger.listing(now.written_as_methods(0), rng.chance(0.5))
+    breaking = changes_between(was.written_as_methods(0), new_text)
+      .filter(change => not change.breaks_for(:implementers).is_empty())
+    expect breaking.is_empty() != is_broken
+    expect breaking.any(change => change.subject == :type) == is_broken
   }
 }
 
