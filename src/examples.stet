@@ -110,6 +110,9 @@ fn reason(problem: Problem) -> Text {
     :wrong_result(target, _) => "{overload(target)} returns {returned(target)}"
     :not_open(parent) => "{parent} isn't open"
     :overrides_nothing(written) => "there's no {written.name}{written.parameter_list()} to override"
+    :written_twice(a, b) => {
+      "{a.name}{a.parameter_list()} and {b.name}{b.parameter_list()} are the same method"
+    }
     :overrides_final(method) => "{overload(method)} is final"
     :wrong_override_result(method) => "{overload(method)} has to return {returned(method)}"
     :not_implemented(method) => "it doesn't implement {overload(method)}"

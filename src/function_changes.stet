@@ -1,6 +1,6 @@
 // Changes to functions and methods. Each pair of overloads is one change, and each call that breaks
 // is put down to the change that caused it.
-import ./api { Callee }
+import ./api { Callee, parameter_types }
 import ./blame { Overload, causes, changed_conversions }
 import ./calls { Argument, mismatch, resolve }
 import ./changes { Capture, Change, Detail, are_real, have_real_breaks, is_true_of }
@@ -293,17 +293,30 @@ fn Family.try_implementations(edit self) {
     if method.role == :provided { attempts.push(required + [method]) }
   }
 
+  // Overloads whose types have become the same only clash if they're written together.
+  provided = @olds.filter(method => method.role == :provided)
+  for types, twins in provided.group_by(method => parameter_types(method, @versions.new.types)) {
+    if types is not none and twins.size > 1 { attempts.push(required + twins) }
+  }
+
   for methods in take attempts {
     implementation = Implementation { parent, name: @callees[0].name, methods }
     for found in breaks_in(:implementation(implementation), @versions.old, @versions.new) {
       culprit = match found.problem {
         :overrides_nothing(written) => @pair_with_old(written)
+        :written_twice(a, b) => @pair_with_old(if @keeps_its_types(a) { b } else { a })
         problem => @pair_with_new(problem.contenders()[0])
       }
 
       @pairs[culprit].record(found)
     }
   }
+}
+
+fn Family.keeps_its_types(self, was: Function) -> Bool {
+  types = @versions.new.types
+  @pairs[@pair_with_old(was)].now is some(now)
+    and parameter_types(@news[now], types) == parameter_types(was, types)
 }
 
 fn Family.pair_with_old(self, function: Function) -> Int {
@@ -316,7 +329,8 @@ fn Family.pair_with_new(self, function: Function) -> Int {
     else panic("every overload is in a pair")
 }
 
-// Keeps the first example of each problem. One ambiguous call is enough, and so is one implementer.
+// Keeps the first example of each problem. One ambiguous call is enough, and so is one implementer,
+// except that each clash of two methods is kept, since it shows a type to blame.
 fn Pair.record(edit self, found: Break) {
   claim identical(self, Pair { ..old self, breaks: @breaks })
   claim every kept in @breaks { kept == found or (old @breaks).has(kept) }
@@ -324,7 +338,8 @@ fn Pair.record(edit self, found: Break) {
   is_known = @breaks.any(other => {
     other.problem == found.problem
       or (other.problem, found.problem) is (:ambiguous(_), :ambiguous(_))
-      or (other.audience(), found.audience()) == (:implementers, :implementers)
+      or ((other.audience(), found.audience()) == (:implementers, :implementers)
+        and found.problem is not :written_twice(..))
   })
 
   if not is_known { @breaks.push(found) }

@@ -9,7 +9,7 @@ import ./versions { Versions }
 
 // A break that may come from one of its example's types newly converting to `ancestor`, or from one
 // of `names` standing for something else.
-data Suspect { found: Break, slot: Slot, ancestor: Text, names: List<Text> = [] }
+data Suspect { found: Break, slot: Slot, ancestor: Text?, names: List<Text> = [] }
 
 type Slot = receiver | argument(Int)
 
@@ -95,8 +95,9 @@ fn caused_by(
       and not subtypes.is_redefined(name) {
     heirs = subtypes.now_converting_to(name, versions)
     for suspect in suspects {
-      if not versions.new.types.converts(:named(parent), :named(suspect.ancestor)) { continue }
-      if suspect.repeated_for(heirs, versions) is some(found) { caused.push(found) }
+      ancestor = suspect.ancestor else continue
+      if not versions.new.types.converts(:named(parent), :named(ancestor)) { continue }
+      if suspect.repeated_for(heirs, ancestor, versions) is some(found) { caused.push(found) }
     }
   }
 
@@ -118,6 +119,15 @@ fn suspects_in(change: Change, subtypes: Subtypes, versions: Versions) -> List<S
   is_added = change.details is [:added | :overload_added | :requirement_added]
   var suspects = List<Suspect>()
   for found in change.breaks {
+    if found.problem is :written_twice(a, b) {
+      for position, parameter in a.parameters {
+        other = b.parameters[position].type
+        if versions.old.types.is_same(parameter.type, other) { continue }
+        names = names_in([parameter.type, other], versions)
+        suspects.push(Suspect { found, slot: :argument(position), ancestor: none, names })
+      }
+    }
+
     if not is_added or not has_receiver(found.example) { continue }
     for function in found.problem.contenders() {
       for ancestor in subtypes.old_names_of(function.scope) {
@@ -128,18 +138,22 @@ fn suspects_in(change: Change, subtypes: Subtypes, versions: Versions) -> List<S
 
   for capture in change.captures {
     for each in capture.conversions {
-      (given, wanted) =
-        (without_aliases(each.given, versions), without_aliases(each.wanted, versions))
       suspects.push(Suspect {
         found: capture.found,
         slot: :argument(each.argument),
-        ancestor: wanted.core() else panic("a parameter's type has a name"),
-        names: [each.given, each.wanted, given, wanted].filter_map(written => written.core()),
+        ancestor: without_aliases(each.wanted, versions).core(),
+        names: names_in([each.given, each.wanted], versions),
       })
     }
   }
 
   suspects
+}
+
+fn names_in(types: [Type], versions: Versions) -> List<Text> {
+  (types + types.map(written => without_aliases(written, versions))).filter_map(
+    written => written.core()
+  )
 }
 
 // An alias may hide a list, whose items are what gained a parent.
@@ -154,11 +168,11 @@ fn has_receiver(code: Code) -> Bool {
 }
 
 // The example names only one of the types that it breaks for, so this tries it with others.
-fn Suspect.repeated_for(self, heirs: [Text], versions: Versions) -> Break? {
+fn Suspect.repeated_for(self, heirs: [Text], ancestor: Text, versions: Versions) -> Break? {
   claim if result is some(again) { again.is_real(versions.old, versions.new) }
 
   for heir in heirs {
-    if versions.old.types.converts(:named(heir), :named(@ancestor)) { continue }
+    if versions.old.types.converts(:named(heir), :named(ancestor)) { continue }
     for again in breaks_in(@example_with(heir, versions), versions.old, versions.new) {
       if again.problem == @found.problem { return again }
     }

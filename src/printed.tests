@@ -47,6 +47,7 @@ const wordings: List<(Text, Fault)> = [
   (") returns ", :wrong_result),
   ("isn't open", :not_open),
   ("to override", :not_implemented),
+  ("are the same method", :not_implemented),
   ("is final", :not_implemented),
   ("has to return", :not_implemented),
   ("doesn't implement", :not_implemented),

@@ -102,15 +102,15 @@ test "when two types become one, implementers are told exactly when they break" 
     give_roles(edit was, edit rng, 1.0)
     merger = random_merger(edit rng)
     now = merger.world(was)
-    is_broken = implementers_of(was).any(written => {
-      not implements(now, written.map(method => merger.overload(method)))
-    })
-
+    implementers = implementers_of(was).map(each => each.map(method => merger.overload(method)))
     new_text = merger.listing(now.written_as_methods(0), rng.chance(0.5))
     breaking = changes_between(was.written_as_methods(0), new_text)
       .filter(change => not change.breaks_for(:implementers).is_empty())
-    expect breaking.is_empty() != is_broken
-    expect breaking.any(change => change.subject == :type) == is_broken
+    expect breaking.is_empty() == implementers.all(written => implements(now, written))
+
+    // Any other break comes from the overload that was kept, as when that one is final.
+    expect breaking.any(change => change.subject == :type)
+      == implementers.any(written => World { ..now, overloads: written }.has_duplicates())
   }
 }
 

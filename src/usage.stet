@@ -35,6 +35,7 @@ pub type Problem =
   | wrong_result(target: Function, wanted: Type)
   | not_open(Text)
   | overrides_nothing(written: Function)
+  | written_twice(Function, Function)  // Their parameters have the same types.
   | overrides_final(Function)
   | wrong_override_result(overridden: Function)
   | not_implemented(Function)
@@ -49,7 +50,7 @@ pub fn Problem.contenders(self) -> List<Function> {
     :wrong_result(target, _) | :other_default(target, ..) | :other_parameter(target, ..) => [target]
     :overrides_final(method) | :wrong_override_result(method) | :not_implemented(method) => [method]
     :unknown_type(_) | :no_conversion(..) | :unknown_function(_) | :refused(..) | :no_overload => []
-    :not_open(_) | :overrides_nothing(_) => []
+    :not_open(_) | :overrides_nothing(_) | :written_twice(..) => []
   }
 }
 
@@ -185,10 +186,15 @@ fn Implementation.problems(self, api: Api) -> List<Problem> {
   inherited = api.overloads(Callee { receiver: @parent, name: @name })
   inherited_types = inherited.map(method => parameter_types(method, api.types))
   var found = List<Problem>(), is_overridden = List.filled(inherited.size, false)
-  for written in @methods {
-    index = inherited_types.find(parameter_types(written, api.types)) else {
+  written_types = @methods.map(method => parameter_types(method, api.types))
+  for at, written in @methods {
+    index = inherited_types.find(written_types[at]) else {
       found.push(:overrides_nothing(written))
       continue
+    }
+
+    if written_types[..at].find(written_types[at]) is some(twin) {
+      found.push(:written_twice(@methods[twin], written))
     }
 
     is_overridden[index] = true
