@@ -191,3 +191,17 @@ test "a call that gets another default is shown, though a new parent has a simil
   expect breaks.map(each => copy example_lines(each.example)[1].trim())
     == ["f(int, int2, b)", "f(int, int2, c)"]
 }
+
+// Each overload narrows another parameter, so a search of their calls would never end.
+fn tangled_overloads() -> Text {
+  overloads = List.filled_by(30, narrowed => {
+    types = List.filled_by(30, at => if at == narrowed { "Circle" } else { "Shape" })
+    "fn tangled(_: {types.join(", _: ")})  "
+  })
+
+  "type Shape  type Circle: Shape  " + overloads.join("")
+}
+
+test "a listing compared with itself yields no changes, however its overloads compete" {
+  expect found(tangled_overloads(), tangled_overloads()) == []
+}
