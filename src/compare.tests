@@ -205,3 +205,19 @@ fn tangled_overloads() -> Text {
 test "a listing compared with itself yields no changes, however its overloads compete" {
   expect found(tangled_overloads(), tangled_overloads()) == []
 }
+
+test "a function that a release doesn't affect can't hold it up" {
+  was = "type P  type Q  type A: P  alias Id = Int  fn f(a: Id)  "
+  (before, after) = each(
+    ("a: Id", "a: Text"),
+    ("A: P", "A: P, Q"),
+    ("A: P", "A"),
+    ("type Q", ""),
+    ("type Q", "alias Q = P"),
+    ("type Q", "alias Q = [P]"),
+    ("type Q", "type Q  type Dot: Circle"),
+    ("= Int", "= Text"),
+  )
+  now = was.replace(before, after)
+  expect found(was + tangled_overloads(), now + tangled_overloads()) == found(was, now)
+}
