@@ -199,15 +199,16 @@ fn tangled_overloads() -> Text {
     "fn tangled(_: {types.join(", _: ")})  "
   })
 
-  "type Shape  type Circle: Shape  " + overloads.join("")
+  overloads.join("")
 }
 
 test "a listing compared with itself yields no changes, however its overloads compete" {
-  expect found(tangled_overloads(), tangled_overloads()) == []
+  listing = "type Shape  type Circle: Shape  " + tangled_overloads()
+  expect found(listing, listing) == []
 }
 
 test "a function that a release doesn't affect can't hold it up" {
-  was = "type P  type Q  type A: P  alias Id = Int  fn f(a: Id)  "
+  was = "type Shape  type Circle: Shape  type P  type Q  type A: P  alias Id = Int  fn f(a: Id)  "
   (before, after) = each(
     ("a: Id", "a: Text"),
     ("A: P", "A: P, Q"),

@@ -38,6 +38,8 @@ fn changes_in_family(
   claim if versions.are_the_same() { result.size == 0 }
 
   var family = Family.of(callees, versions)
+  if family.is_unaffected(subtypes) { return [] }
+
   family.try_calls(subtypes)
   if has_broken_types or family.pairs.any(pair => pair.breaks.size + pair.captures.size > 0) {
     family.try_hidden_defaults(subtypes)
@@ -160,6 +162,12 @@ fn relocation(was: Function, now: Function, callees: [Callee], versions: Version
   }
 
   :altered("now declared in {now.scope}")
+}
+
+// The same overloads take the same arguments as before, so there's nothing to search for.
+fn Family.is_unaffected(self, subtypes: Subtypes) -> Bool {
+  @pairs.all(pair => pair.details.is_empty())
+    and not @olds.any(function => subtypes.disturbs(function, @versions))
 }
 
 fn Family.try_calls(edit self, subtypes: Subtypes) {

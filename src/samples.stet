@@ -1,6 +1,7 @@
 // Chooses the few argument types that are worth passing to a parameter. Two types that the same
 // overloads accept behave alike in every call, so one of them will do.
 import bitset { BitSet }
+import ./listing { Function }
 import ./types { Type }
 import ./versions { Side, Versions }
 
@@ -17,8 +18,9 @@ pub type Subtypes {
   in_old: Map<Text, BitSet> = Map(),
   in_new: Map<Text, BitSet> = Map(),
   by_new_name: Map<Text, List<Text>> = Map(),
-  reshaped: List<Text> = [],   // These now stand for a list or an optional, and aren't in the sets.
+  reshaped: List<Text> = [],  // These now stand for a list or an optional, and aren't in the sets.
   redefined: List<Text> = [],  // These aliases and re-exports have a new meaning.
+  disturbed: Set<Text> = Set(),  // Something converts to these old declared types differently.
 }
 
 pub fn Subtypes.of(versions: Versions) -> Subtypes {
@@ -49,7 +51,36 @@ pub fn Subtypes.of(versions: Versions) -> Subtypes {
     }
   }
 
+  subtypes.disturbed = subtypes.find_disturbed(versions)
   subtypes
+}
+
+fn Subtypes.find_disturbed(self, versions: Versions) -> Set<Text> {
+  var disturbed = Set<Text>()
+  for declared, _ in versions.old.types.declared {
+    if not @keeps_its_subtypes(declared, versions) { disturbed.add(declared) }
+  }
+
+  for name in @reshaped + @redefined {
+    disturbed.add_all(versions.old.types.declared[old_core(:named(name), versions)].ancestors)
+  }
+
+  disturbed
+}
+
+fn Subtypes.keeps_its_subtypes(self, declared: Text, versions: Versions) -> Bool {
+  name = versions.surviving_name(declared) else return false
+  now = versions.new.types.declared_name(name) else return false
+  @in_old[declared].has_all(@in_new[now]) and @in_new[now].has_all(@in_old[declared])
+}
+
+fn old_core(written: Type, versions: Versions) -> Text {
+  versions.old.types.expand(written)?.core() else panic("the old listing spells this type")
+}
+
+// Whether the changes to types may affect which arguments one of the old functions takes.
+pub fn Subtypes.disturbs(self, function: Function, versions: Versions) -> Bool {
+  function.parameters.any(parameter => @disturbed.has(old_core(parameter.type, versions)))
 }
 
 pub fn Subtypes.has_redefined_names(self) -> Bool { not @redefined.is_empty() }
