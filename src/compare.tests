@@ -120,6 +120,14 @@ test "an overload isn't to blame for a call that only an alias's new meaning bri
     == ["[callers] type Id: now stands for Text", "[harmless] fn f(Text): now returns Text"]
 }
 
+test "a new parent is to blame for a call, though it passes an alias with a new meaning" {
+  common = "  type Q  fn f(id: Any, a: Any) -> Int  fn f(id: Id, a: Q)"
+  expect found("alias Id = Int  type A" + common, "type Id  type A: Q" + common) == [
+    "[callers] type A: now inherits from Q",
+    "[callers] type Id: no longer the same type as Int",
+  ]
+}
+
 test "an overload that breaks a call is blamed, though the call's old target has changed too" {
   common = "type P  type Q  type R: P  type A: P, Q  fn f(a: P?)  "
   expect found(common + "fn f(a: P)", common + "fn f(a: R)  fn f(a: Q)") == [
