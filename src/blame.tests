@@ -190,3 +190,24 @@ test "if making two types one is all that breaks a call, one of them is blamed" 
     expect changes.all(change => change.is_harmless() or change.subject == :type)
   }
 }
+
+test "an alias with a new meaning hides no new parent's break" (seed: u64) {
+  set_time_limit(120s)
+  var rng = random.new(seed)
+  for _ in 0..rounds * 3 {
+    was = random_world(edit rng)
+    var now = copy was
+    for _ in 0..=rng.below(3) { add_parent(edit now, edit rng) }
+
+    // Only a call that passes an Id reaches all the overloads.
+    var functions = ""
+    for overload in was.overloads {
+      first = if rng.chance(0.5) { "Id" } else { "Any" }
+      functions.add(overload.written().replace("f(", "f(id: {first}, "))
+    }
+
+    (old_text, new_text) = (was.types_written() + functions, now.types_written() + functions)
+    blamed = blamed_types(old_text + "alias Id = Int", new_text + "type Id")
+    for name in blamed_types(old_text + "type Id", new_text + "type Id") { expect blamed.has(name) }
+  }
+}
