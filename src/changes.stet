@@ -19,6 +19,15 @@ pub data Capture { found: Break, conversions: List<Conversion> }
 // It works in just one of the listings, and bears on where the argument at this index goes.
 pub data Conversion { argument: Int, given: Type, wanted: Type }
 
+// Whether it newly works, even if every alias keeps its old meaning.
+pub fn Conversion.is_gained(self, versions: Versions) -> Bool {
+  not versions.old.types.converts(@given, @wanted)
+    and versions.new.types.converts(
+      versions.without_aliases(@given),
+      versions.without_aliases(@wanted),
+    )
+}
+
 pub type Subject = type | function(parameter_list: Text)
 
 pub type Detail =

@@ -3,7 +3,7 @@
 import ./api { Callee, parameter_types }
 import ./blame { Overload, causes, changed_conversions }
 import ./calls { Argument, mismatch, resolve }
-import ./changes { Capture, Change, Detail, are_real, have_real_breaks, is_true_of }
+import ./changes { Capture, Change, Conversion, Detail, are_real, have_real_breaks, is_true_of }
 import ./listing { Function }
 import ./pairing { pair_overloads }
 import ./samples { Subtypes }
@@ -212,22 +212,24 @@ fn Family.try_hidden_defaults(edit self, subtypes: Subtypes) {
   }
 }
 
-// Calls that pass an alias with a new meaning are left to that alias's own break. But an overload
-// mustn't be called harmless if it's through its own change that it takes such a call, and breaks
-// it.
+// Calls that pass an alias with a new meaning are left to that alias's own break. But an overload's
+// change or a new parent mustn't be called harmless if it breaks such a call.
 fn Family.try_redefined_names(edit self, subtypes: Subtypes) {
   if @news.size < 2 { return }
 
   for was in 0..@olds.size {
-    if not @pairs.any(pair => pair.seems_harmless() and @competes_with(was, pair, subtypes)) {
-      continue
-    }
+    has_a_suspect = @pairs.any(pair => {
+      takes_more = pair.was is some(before)
+        and @olds[before].parameters.any(each => subtypes.has_grown(each.type, @versions))
+      (pair.seems_harmless() or takes_more) and @competes_with(was, pair, subtypes)
+    })
 
+    if not has_a_suspect { continue }
     for arguments in calls_to_try(@olds[was], @olds, @news, subtypes, @versions, :all) {
       for found in @breaks_of_call(was, arguments) {
-        for index in @culprits(was, found) {
-          if @pairs[index].seems_harmless() { @pairs[index].record(found) }
-        }
+        has_another_cause = @culprits(was, found).any(index => @pairs[index].seems_harmless())
+          or @conversions_behind(was, arguments, found).any(each => each.is_gained(@versions))
+        if has_another_cause { @blame(was, arguments, found) }
       }
     }
   }
@@ -259,16 +261,24 @@ fn Family.blame(edit self, was: Int, arguments: [Argument], found: Break) {
   culprits = @culprits(was, found)
   for index in culprits { @pairs[index].record(found) }
 
-  rivals = found.problem.contenders().filter_map(function => @pairs[@pair_with_new(function)].was)
-  conversions = Set.of([was] + rivals).keys().flat_map(rival => {
-    changed_conversions(arguments, @olds[was], @olds[rival], @versions)
-  })
-
+  conversions = @conversions_behind(was, arguments, found)
   if conversions.is_empty() and not culprits.is_empty() { return }
 
   edit holder = @pairs[culprits.first() else @pair_with_old(@olds[was])]
   holder.captures.push(Capture { found, conversions })
   if holder.details.is_empty() { holder.record(found) }
+}
+
+fn Family.conversions_behind(
+  self,
+  was: Int,
+  arguments: [Argument],
+  found: Break,
+) -> List<Conversion> {
+  rivals = found.problem.contenders().filter_map(function => @pairs[@pair_with_new(function)].was)
+  Set.of([was] + rivals).keys().flat_map(rival => {
+    changed_conversions(arguments, @olds[was], @olds[rival], @versions)
+  })
 }
 
 // Returns the pairs that are to blame for a broken call, which used to go to the overload `was`.

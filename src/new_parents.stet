@@ -141,7 +141,7 @@ fn suspects_in(change: Change, subtypes: Subtypes, versions: Versions) -> List<S
       suspects.push(Suspect {
         found: capture.found,
         slot: :argument(each.argument),
-        ancestor: without_aliases(each.wanted, versions).core(),
+        ancestor: versions.without_aliases(each.wanted).core(),
         names: names_in([each.given, each.wanted], versions),
       })
     }
@@ -151,15 +151,8 @@ fn suspects_in(change: Change, subtypes: Subtypes, versions: Versions) -> List<S
 }
 
 fn names_in(types: [Type], versions: Versions) -> List<Text> {
-  (types + types.map(written => without_aliases(written, versions))).filter_map(
+  (types + types.map(written => versions.without_aliases(written))).filter_map(
     written => written.core()
-  )
-}
-
-// An alias may hide a list, whose items are what gained a parent.
-fn without_aliases(written: Type, versions: Versions) -> Type {
-  versions.respell(
-    versions.old.types.expand(written) else panic("the type comes from the old listing")
   )
 }
 
@@ -188,7 +181,7 @@ fn Suspect.example_with(self, heir: Text, versions: Versions) -> Code {
     :call(call) => match @slot {
       :receiver => call.callee.receiver = heir
       :argument(index) => call.arguments[index].type =
-        without_aliases(call.arguments[index].type, versions).with_core(:named(heir))
+        versions.without_aliases(call.arguments[index].type).with_core(:named(heir))
     }
     :mention(_) | :conversion(..) | :heir(_) => panic("a function's example uses the function")
   }

@@ -69,8 +69,7 @@ fn Subtypes.find_disturbed(self, versions: Versions) -> Set<Text> {
 }
 
 fn Subtypes.keeps_its_subtypes(self, declared: Text, versions: Versions) -> Bool {
-  name = versions.surviving_name(declared) else return false
-  now = versions.new.types.declared_name(name) else return false
+  now = versions.successor(declared) else return false
   @in_old[declared].has_all(@in_new[now]) and @in_new[now].has_all(@in_old[declared])
 }
 
@@ -81,6 +80,12 @@ fn old_core(written: Type, versions: Versions) -> Text {
 // Whether the changes to types may affect which arguments one of the old functions takes.
 pub fn Subtypes.disturbs(self, function: Function, versions: Versions) -> Bool {
   function.parameters.any(parameter => @disturbed.has(old_core(parameter.type, versions)))
+}
+
+// Whether some old type newly converts to this one's core.
+pub fn Subtypes.has_grown(self, written: Type, versions: Versions) -> Bool {
+  declared = old_core(written, versions)
+  versions.successor(declared) is some(now) and not @in_old[declared].has_all(@in_new[now])
 }
 
 pub fn Subtypes.has_redefined_names(self) -> Bool { not @redefined.is_empty() }

@@ -47,6 +47,11 @@ pub fn Versions.types(self, side: Side) -> read Hierarchy {
 // Returns a name that both listings have for one of the old declared types, its own if possible.
 pub fn Versions.surviving_name(self, declared: Str) -> Text? { @surviving_names.get(declared) }
 
+// Returns the new declared type that one of the old ones has become.
+pub fn Versions.successor(self, declared: Str) -> Text? {
+  @new.types.declared_name(try @surviving_name(declared))
+}
+
 // Spells an old type with a name that the new listing still has, if there's a way to. The loss of
 // an alias is then one change, and not one for every function that mentioned it.
 pub fn Versions.respell(self, written: Type) -> Type {
@@ -55,6 +60,11 @@ pub fn Versions.respell(self, written: Type) -> Type {
   name =
     @surviving_name(expanded.core() else panic("every listing knows `none`")) else return written
   expanded.with_core(:named(name))
+}
+
+// Spells out what an old type meant, with a name that the new listing still has if there is one.
+pub fn Versions.without_aliases(self, written: Type) -> Type {
+  @respell(@old.types.expand(written) else panic("the type comes from the old listing"))
 }
 
 pub fn Versions.respell_function(self, function: Function) -> Function {
