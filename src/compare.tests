@@ -64,6 +64,12 @@ test "a new parent is to blame, though its type is hidden in an alias of a list"
     == ["[callers] type A: now inherits from Q"]
 }
 
+test "a new parent is to blame, though a new overload beats the one that it lets in" {
+  common = "  type P  fn f(a: Any) -> Int  fn f(a: P?)"
+  expect found("type A" + common, "type A: P{common}  fn f(a: P)")
+    == ["[callers] type A: now inherits from P", "[harmless] fn f(P): overload added"]
+}
+
 test "two types that become one new type haven't just moved" {
   common = "  fn f(a: A) -> Text  fn f(a: Any) -> Int"
   expect found("type A  type B" + common, "type C  alias A = C  alias B = C" + common) == [
