@@ -10,7 +10,7 @@ import ./model { gets_other_default, inherits, takes, target_of }
 import ./pairing { pair_overloads }
 import ./usage { Audience, Break }
 import ./worlds {
-  Overload, World, add_parent, give_roles, next_release, random_merger, random_world,
+  Kind, Overload, Slot, World, add_parent, give_roles, next_release, random_merger, random_world,
 }
 
 // Each generated seed is used for this many libraries.
@@ -209,5 +209,28 @@ test "an alias with a new meaning hides no new parent's break" (seed: u64) {
     (old_text, new_text) = (was.types_written() + functions, now.types_written() + functions)
     blamed = blamed_types(old_text + "alias Id = Int", new_text + "type Id")
     for name in blamed_types(old_text + "type Id", new_text + "type Id") { expect blamed.has(name) }
+  }
+}
+
+test "a new parent's break is blamed on a type, whichever overloads are added beside it" (
+  seed: u64,
+) {
+  set_time_limit(120s)
+  var rng = random.new(seed)
+  for _ in 0..rounds * 3 {
+    var was = random_world(edit rng)
+    var now = copy was
+    for _ in 0..=rng.below(3) { add_parent(edit now, edit rng) }
+
+    // Each old overload has one more parameter than a new twin, which so beats it.
+    for edit overload in was.overloads {
+      overload.slots.push(Slot { label: none, kind: Kind { base: 0 }, default: 0 })
+    }
+
+    now.overloads.append(was.overloads)
+    if now.has_duplicates() { continue }
+    for change in compare(versions_of(was.written(), now.written())) {
+      expect change.details != [:types_changed]
+    }
   }
 }
