@@ -227,8 +227,10 @@ fn Family.try_redefined_names(edit self, subtypes: Subtypes) {
     if not has_a_suspect { continue }
     for arguments in calls_to_try(@olds[was], @olds, @news, subtypes, @versions, :all) {
       for found in @breaks_of_call(was, arguments) {
-        has_another_cause = @culprits(was, found).any(index => @pairs[index].seems_harmless())
-          or @conversions_behind(was, arguments, found).any(each => each.is_gained(@versions))
+        culprits = @culprits(was, found)
+        has_another_cause = culprits.any(index => @pairs[index].seems_harmless())
+          or @conversions_behind(was, arguments, found, culprits)
+            .any(each => each.is_gained(@versions))
         if has_another_cause { @blame(was, arguments, found) }
       }
     }
@@ -261,7 +263,7 @@ fn Family.blame(edit self, was: Int, arguments: [Argument], found: Break) {
   culprits = @culprits(was, found)
   for index in culprits { @pairs[index].record(found) }
 
-  conversions = @conversions_behind(was, arguments, found)
+  conversions = @conversions_behind(was, arguments, found, culprits)
   if conversions.is_empty() and not culprits.is_empty() { return }
 
   edit holder = @pairs[culprits.first() else @pair_with_old(@olds[was])]
@@ -274,8 +276,20 @@ fn Family.conversions_behind(
   was: Int,
   arguments: [Argument],
   found: Break,
+  culprits: [Int],
 ) -> List<Conversion> {
-  rivals = found.problem.contenders().filter_map(function => @pairs[@pair_with_new(function)].was)
+  var rivals =
+    found.problem.contenders().filter_map(function => @pairs[@pair_with_new(function)].was)
+
+  // If only the types break the call, a new overload may hide the old ones that they send it to.
+  if culprits.is_empty() {
+    match resolve(@olds, arguments, @versions.new.types) {
+      :target(index) => rivals.push(index)
+      :ambiguous(indexes) => rivals.append(indexes)
+      :no_target => {}
+    }
+  }
+
   Set.of([was] + rivals).keys().flat_map(rival => {
     changed_conversions(arguments, @olds[was], @olds[rival], @versions)
   })
