@@ -70,6 +70,12 @@ test "a new parent is to blame, though a new overload beats the one that it lets
     == ["[callers] type A: now inherits from P", "[harmless] fn f(P): overload added"]
 }
 
+test "a new parent is to blame, though a changed overload breaks a like call without it" {
+  common = "type P  fn f(_: Any, _: A) -> Int  "
+  expect found(common + "type A  fn f(_: A, _: P)", common + "type A: P  fn f(_: P, _: A)")[0]
+    == "[callers] type A: now inherits from P"
+}
+
 test "two types that become one new type haven't just moved" {
   common = "  fn f(a: A) -> Text  fn f(a: Any) -> Int"
   expect found("type A  type B" + common, "type C  alias A = C  alias B = C" + common) == [
