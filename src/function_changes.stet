@@ -171,8 +171,18 @@ fn Family.is_unaffected(self, subtypes: Subtypes) -> Bool {
 }
 
 fn Family.try_calls(edit self, subtypes: Subtypes) {
+  // To blame a new parent, the search also has to tell apart the calls that it would bring to a
+  // changed overload's old form.
+  var takers = copy @news
+  for pair in @pairs {
+    before = pair.was else continue
+    if not pair.details.is_empty() and subtypes.takes_more(@olds[before], @versions) {
+      takers.push(@olds[before])
+    }
+  }
+
   for was in 0..@olds.size {
-    for arguments in calls_to_try(@olds[was], @olds, @news, subtypes, @versions) {
+    for arguments in calls_to_try(@olds[was], @olds, takers, subtypes, @versions) {
       for found in @breaks_of_call(was, arguments) { @blame(was, arguments, found) }
     }
   }
@@ -219,8 +229,7 @@ fn Family.try_redefined_names(edit self, subtypes: Subtypes) {
 
   for was in 0..@olds.size {
     has_a_suspect = @pairs.any(pair => {
-      takes_more = pair.was is some(before)
-        and @olds[before].parameters.any(each => subtypes.has_grown(each.type, @versions))
+      takes_more = pair.was is some(before) and subtypes.takes_more(@olds[before], @versions)
       (pair.seems_harmless() or takes_more) and @competes_with(was, pair, subtypes)
     })
 

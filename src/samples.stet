@@ -82,10 +82,13 @@ pub fn Subtypes.disturbs(self, function: Function, versions: Versions) -> Bool {
   function.parameters.any(parameter => @disturbed.has(old_core(parameter.type, versions)))
 }
 
-// Whether some old type newly converts to this one's core.
-pub fn Subtypes.has_grown(self, written: Type, versions: Versions) -> Bool {
-  declared = old_core(written, versions)
-  versions.successor(declared) is some(now) and not @in_old[declared].has_all(@in_new[now])
+// Whether one of the old functions could be written in the new listing, and would take more types.
+pub fn Subtypes.takes_more(self, function: Function, versions: Versions) -> Bool {
+  function.parameters.all(parameter => versions.new.types.knows(parameter.type))
+    and function.parameters.any(parameter => {
+      declared = old_core(parameter.type, versions)
+      versions.successor(declared) is some(now) and not @in_old[declared].has_all(@in_new[now])
+    })
 }
 
 pub fn Subtypes.has_redefined_names(self) -> Bool { not @redefined.is_empty() }
