@@ -29,17 +29,42 @@ pub fn blame_new_parents(
     }
   }
 
+  // However the blame is shared out, a release with a broken function isn't left looking harmless.
+  claim if any change in old of_functions { change.breaks.size + change.captures.size > 0 } {
+    has_a_break(of_types) or has_a_break(of_functions)
+  }
+
   suspects = of_functions.flat_map(change => suspects_in(change, subtypes, versions))
   for edit change in of_types { take_blame(edit change, suspects, subtypes, versions) }
 
   explained = of_types.flat_map(change => change.breaks)
+  prove if explained.size > 0 { has_a_break(of_types) }
   for edit change in of_functions { show_unexplained(edit change, explained, versions) }
 
-  // A function that hasn't changed needs no entry once its breaks are explained.
-  of_functions.retain(change => {
+  prove every index, change in old of_functions {
+    if change.breaks.size + change.captures.size > 0 {
+      of_functions[index].breaks.size + explained.size > 0
+    }
+  }
+
+  drop_explained(edit of_functions, explained, versions)
+}
+
+// A function that hasn't changed needs no entry once its breaks are explained.
+fn drop_explained(edit changes: List<Change>, explained: [Break], versions: Versions) {
+  claim changes.size <= old changes.size
+  claim every change in changes { (old changes).has(change) }
+  claim if explained.size == 0 and has_a_break(old changes) { has_a_break(changes) }
+
+  if explained.is_empty() { return }
+  changes.retain(change => {
     change.details != [:types_changed]
       or change.breaks.any(found => not explained.any(other => stands_in(other, found, versions)))
   })
+}
+
+spec fn has_a_break(changes: [Change]) -> Bool {
+  any change in changes { change.breaks.size > 0 }
 }
 
 fn take_blame(edit change: Change, suspects: [Suspect], subtypes: Subtypes, versions: Versions) {
@@ -58,6 +83,9 @@ fn show_unexplained(edit change: Change, explained: [Break], versions: Versions)
   proved require are_real(change.breaks, change.captures, versions)
   claim are_real(change.breaks, change.captures, versions)
   claim identical(change, Change { ..old change, breaks: change.breaks })
+  claim if old change.breaks.size + change.captures.size > 0 {
+    change.breaks.size + explained.size > 0
+  }
 
   for capture in change.captures {
     found = capture.found
