@@ -1,12 +1,18 @@
 # Notes
 
-## Open question
-Should every change that has a hand in a broken call be listed as breaking it? Today one is chosen,
-by the rule for blame below, so the other may be under HARMLESS though it would break the call by
-itself. Say that `A` inherits from `P` and `Q`, and there are `f(P)` and `f(P?)`. A release narrows
-the first, and adds `f(Q)`. Then `f(a)` is ambiguous, the narrowing is blamed, and `f(Q)` is called
-harmless. The exit code is 1 either way. Blaming both would also list some changes that are harmless
-by themselves, so the rule stays until the owner decides.
+## Open questions
+- **Should a new parent be blamed for a break that it only shares?** It's HARMLESS if a call breaks
+  only together with an added overload, or if it brings an override, as when it makes a method
+  final. The overload or the method is listed as the break. The alternative is to list both.
+- **Should a lost parent or a redefined alias also be listed for implementers?** After
+  `alias Id = Int` becomes `alias Id = Text`, an override that wrote `Int` for `Id` no longer fits.
+  So does one that returns a subtype which has lost its parent. Only callers are said to break, since
+  overrides are tried as the listing spells them. The alternative is to try other spellings too.
+- **Is a default of `1.00` another default than `1.0`?** Today it's a break. The alternative is to
+  compare numbers by value.
+- **Is a name that's re-exported from another function a move?** If `export a.f as g` becomes
+  `export a.h as g`, and both functions remain, `g` is called moved, and is harmless if the signature
+  fits. The alternative is to call it a change of meaning.
 
 ## Rules that must always hold
 1. A listing compared with itself yields no changes.
@@ -29,14 +35,19 @@ by themselves, so the rule stays until the owner decides.
 - A change is to one type or one overload. If it breaks both callers and implementers, it's listed
   under each, and counted once in the total. Each section is sorted by name.
 - A function or method that several names lead to is listed once, with its other names.
-- A broken call is blamed on its old target if that no longer takes it. Otherwise it's blamed on the
-  overload that newly takes it, or on the type whose new parent let it. If that overload has changed
-  too, both may be listed. A new parent that brings an override isn't blamed, but the method is.
+- A broken call is blamed on each overload whose change, if undone, would mend it. It's also blamed
+  on its old target, and on each overload that it now runs into, if that change would break it alone.
+  If no one change does either, every changed overload that takes or took the call is listed, unless
+  the changes to types break it by themselves.
+- A new parent, or a type that has become an alias, is blamed if it lets in an overload that a broken
+  call runs into. A new parent that brings an override isn't blamed, but the method is.
+- Two types that become one new type are each said to stand for it, and not to have moved. If an
+  implementer could have a method for each, the two now clash, and that's a break.
 - A lost parent, or an alias with a new meaning, is reported for the type, and not again for each
   function that takes it. But if some call of a function gets another default, and none of the
   function's examples does, one such call is added. That may list a function that's itself
-  unchanged. An overload whose own change lets it take and break a call that passes such an alias is
-  listed too. A new parent that does so may not be.
+  unchanged. A rival overload or a new parent that breaks a call which passes such an alias is
+  listed too.
 - An example's own function or type is called `example` or `Example`, with a number after it if that
   would hide a name that the example uses. No variable is called `none`, `return` or `_`.
 - The methods of a type that's added or removed aren't listed.
