@@ -76,6 +76,23 @@ test "a new parent is to blame, though a changed overload breaks a like call wit
     == "[callers] type A: now inherits from P"
 }
 
+test "each type that a broken call needs is to blame, in whatever order they're declared" {
+  (before, after) = each(("type P  type Q  ", ""), ("", "  type P  type Q"))
+  functions = "  fn f(a: Any, b: Any) -> Int  fn f(a: P, b: Q)"
+  was = "{before}type A  type B{after}{functions}"
+  expect found(was, "{before}type A: P  type B: Q{after}{functions}")
+    == ["[callers] type A: now inherits from P", "[callers] type B: now inherits from Q"]
+  expect found(was, "{before}alias A = P  alias B = Q{after}{functions}")
+    == ["[callers] type A: now stands for P", "[callers] type B: now stands for Q"]
+}
+
+test "a new parent is to blame, though a changed overload takes a like call without it" {
+  common = "type P  fn f(_: Any, _: B, _: P) -> Int  "
+  was = common + "type A  type B  fn f(_: P, _: P, _: Any)"
+  now = common + "type A: P  type B: P  fn f(_: P, _: P, _: P)"
+  expect found(was, now).has("[callers] type A: now inherits from P")
+}
+
 test "two types that become one new type haven't just moved" {
   common = "  fn f(a: A) -> Text  fn f(a: Any) -> Int"
   expect found("type A  type B" + common, "type C  alias A = C  alias B = C" + common) == [
