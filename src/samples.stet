@@ -151,6 +151,11 @@ pub fn Rival.accepts(self, given: Type, versions: Versions) -> Bool {
   versions.types(@side).converts(given, @wanted)
 }
 
+// Whether an old overload refuses this type, but would accept it once the types have changed.
+pub fn Rival.newly_accepts(self, given: Type, versions: Versions) -> Bool {
+  @side == :old and not @accepts(given, versions) and versions.new.types.converts(given, @wanted)
+}
+
 fn Rival.expanded(self, versions: Versions) -> Rival {
   wanted = versions.types(@side).expand(@wanted) else panic("a listing knows its own types")
   Rival { wanted, side: @side }

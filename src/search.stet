@@ -2,6 +2,9 @@
 // parameter may be passed by position, passed by label or left out, with any subtype. So calls are
 // built a parameter at a time, and of those that leave the overloads in the same standing, only
 // the first is kept. However they go on, they'd end with the same targets in both listings.
+//
+// A type is only blamed for a call that passes it, or one like it. So each standing also keeps a
+// call for each argument that the changes to types have let into an overload.
 import ./calls { Argument, destination }
 import ./listing { Function, Parameter }
 import ./samples { Reach, Rival, Subtypes }
@@ -17,11 +20,12 @@ data Standing {
   not_as_narrow: List<(Int, Int)> = [],  // the first wants a type that the second doesn't accept
   other_default: List<Int> = [],         // those that fill in a different default
   lost_at: Int? = none,                  // where the last new one dropped out, to vary the examples
+  kept_for: (Int, Argument)? = none,     // a newly accepted argument, by its parameter's position
 }
 
 // One way to pass a parameter. For each contender, it has the position that the argument goes to,
 // or none if that contender doesn't accept it.
-data Passing { argument: Argument, positions: List<Int?> }
+data Passing { argument: Argument, positions: List<Int?>, is_newly_accepted: Bool }
 
 // Returns the arguments of calls that `target`, one of `olds`, accepts. The simplest come first.
 pub fn calls_to_try(
@@ -53,15 +57,23 @@ pub fn calls_to_try(
 
       for passing in passings {
         if passing.argument.label is none and standing.positional < position { continue }
-        next = standing.with_argument(passing, contenders, versions).settled(position, contenders)
+        var next =
+          standing.with_argument(passing, contenders, versions).settled(position, contenders)
         if not longer.has(next) { longer[next] = arguments + [passing.argument] }
+
+        if passing.is_newly_accepted and next.kept_for is none {
+          next.kept_for = (position, passing.argument)
+          if not longer.has(next) { longer[next] = arguments + [passing.argument] }
+        }
       }
     }
 
     calls = longer
   }
 
-  calls.values().sorted_by(call => (call.size, call.count(argument => argument.label is not none)))
+  Set.of(calls.values())
+    .keys()
+    .sorted_by(call => (call.size, call.count(argument => argument.label is not none)))
 }
 
 fn ways_to_pass(
@@ -79,7 +91,8 @@ fn ways_to_pass(
     destinations[index].map(at => Rival { wanted: contender.wants(at), side: contender.side })
   })
 
-  samples = subtypes.samples(declared, rivals.filter_map(rival => rival), reach, versions)
+  present = rivals.filter_map(rival => rival)
+  samples = subtypes.samples(declared, present, reach, versions)
   samples.map(sample => Passing {
     argument: Argument { label, type: sample },
     positions: List.filled_by(contenders.size, index => {
@@ -89,6 +102,7 @@ fn ways_to_pass(
         none
       }
     }),
+    is_newly_accepted: present.any(rival => rival.newly_accepts(sample, versions)),
   })
 }
 
@@ -148,6 +162,7 @@ fn Standing.settled(take self, position: Int, contenders: [Contender]) -> Standi
     not_as_narrow: pairs.keys().sorted(),
     other_default: @alive.filter(index => @other_default.has(index)),
     lost_at: if is_lost { @lost_at else position } else { none },
+    kept_for: @kept_for,
     alive: @alive,
   }
 }
