@@ -157,6 +157,14 @@ test "a new parent is to blame for a call, though it passes an alias with a new 
   ]
 }
 
+test "a new parent is to blame for such a call, though the overload has changed too" {
+  common = "type P  fn f(_: Any, _: Any, _: A) -> Int  "
+  expect found(
+    common + "alias Id = Int  type A  fn f(_: Id, _: A, _: P)",
+    common + "type Id  type A: P  fn f(_: Id, _: P, _: A)",
+  )[0] == "[callers] type A: now inherits from P"
+}
+
 test "an overload that breaks a call is blamed, though the call's old target has changed too" {
   common = "type P  type Q  type R: P  type A: P, Q  fn f(a: P?)  "
   expect found(common + "fn f(a: P)", common + "fn f(a: R)  fn f(a: Q)") == [
