@@ -212,6 +212,31 @@ test "an alias with a new meaning hides no new parent's break" (seed: u64) {
   }
 }
 
+fn random_overloads(edit rng: random.Rng) -> List<Text> {
+  List.filled_by(3, _ => {
+    types = List.filled_by(2, _ => Kind { base: rng.below(3) }.written())
+    "_: {types.join(", _: ")}){if rng.chance(0.5) { " -> Int" } else { "" }}\n"
+  })
+}
+
+test "nor does such an alias hide one, if the overloads change too" (seed: u64) {
+  set_time_limit(120s)
+  var rng = random.new(seed)
+  for _ in 0..rounds * 3 {
+    (olds, news) = (random_overloads(edit rng), random_overloads(edit rng))
+    var old_text = "type T1  type T2\n", new_text = "type T1  type T2: T1\n"
+    for index, overload in olds {
+      start = "fn f(id: {if rng.chance(0.5) { "Id" } else { "Any" }}, "
+      old_text.add(start + overload)
+      new_text.add(start + if rng.chance(0.5) { overload } else { news[index] })
+    }
+
+    expected = blamed_types(old_text + "type Id", new_text + "type Id") catch _ { continue }
+    blamed = blamed_types(old_text + "alias Id = Int", new_text + "type Id")
+    for name in expected { expect blamed.has(name) }
+  }
+}
+
 test "a new parent's break is blamed on a type, whichever overloads are added beside it" (
   seed: u64,
 ) {
