@@ -171,8 +171,17 @@ fn Family.is_unaffected(self, subtypes: Subtypes) -> Bool {
 }
 
 fn Family.try_calls(edit self, subtypes: Subtypes) {
-  // To blame a new parent, the search also has to tell apart the calls that it would bring to a
-  // changed overload's old form.
+  takers = @takers(subtypes)
+  for was in 0..@olds.size {
+    for arguments in calls_to_try(@olds[was], @olds, takers, subtypes, @versions) {
+      for found in @breaks_of_call(was, arguments) { @blame(was, arguments, found) }
+    }
+  }
+}
+
+// Returns the overloads to search with the new types. To blame a new parent, the search also has to
+// tell apart the calls that it would bring to a changed overload's old form.
+fn Family.takers(self, subtypes: Subtypes) -> List<Function> {
   var takers = copy @news
   for pair in @pairs {
     before = pair.was else continue
@@ -181,11 +190,7 @@ fn Family.try_calls(edit self, subtypes: Subtypes) {
     }
   }
 
-  for was in 0..@olds.size {
-    for arguments in calls_to_try(@olds[was], @olds, takers, subtypes, @versions) {
-      for found in @breaks_of_call(was, arguments) { @blame(was, arguments, found) }
-    }
-  }
+  takers
 }
 
 // Returns nothing unless the call used to go to the overload `was`.
@@ -234,7 +239,7 @@ fn Family.try_redefined_names(edit self, subtypes: Subtypes) {
     })
 
     if not has_a_suspect { continue }
-    for arguments in calls_to_try(@olds[was], @olds, @news, subtypes, @versions, :all) {
+    for arguments in calls_to_try(@olds[was], @olds, @takers(subtypes), subtypes, @versions, :all) {
       for found in @breaks_of_call(was, arguments) {
         culprits = @culprits(was, found)
         has_another_cause = culprits.any(index => @pairs[index].seems_harmless())
