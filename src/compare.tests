@@ -93,6 +93,12 @@ test "a new parent is to blame, though a changed overload takes a like call with
   expect found(was, now).has("[callers] type A: now inherits from P")
 }
 
+test "a new parent is to blame, though only its type's optional form breaks" {
+  common = "type P  fn f(a: Any?) -> Int  fn f(a: P?)  fn f(a: B) -> Int  "
+  expect found(common + "type A  type B", common + "type A: P  type B: P")
+    == ["[callers] type A: now inherits from P", "[callers] type B: now inherits from P"]
+}
+
 test "two types that become one new type haven't just moved" {
   common = "  fn f(a: A) -> Text  fn f(a: Any) -> Int"
   expect found("type A  type B" + common, "type C  alias A = C  alias B = C" + common) == [
@@ -202,6 +208,12 @@ test "a type that becomes a list may go to another overload" {
   functions = "  fn f(a: Any) -> Int  fn f(a: [Int]) -> Text"
   expect found("type Ids" + functions, "alias Ids = [Int]" + functions)
     == ["[callers] type Ids: now stands for [Int]"]
+}
+
+test "each of two types that become the same list is to blame" {
+  common = "type P  fn f(a: Any) -> Int  fn f(a: [P])  "
+  expect found(common + "type A  type B", common + "alias A = [P]  alias B = [P]")
+    == ["[callers] type A: now stands for [P]", "[callers] type B: now stands for [P]"]
 }
 
 // Returns the calls that are shown for getting another default.
