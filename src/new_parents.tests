@@ -10,12 +10,14 @@ import ./usage { Call }
 // The overloads mostly ask for the roots, which the heirs come to convert to.
 const roots: List<Text> = ["P", "Q"]
 const heirs: List<Text> = ["A", "B", "C"]
-const shapes: List<Text> = ["T"]
+const shapes: List<Text> = ["T", "T", "T?", "[T]"]
 
 data Declaration { name: Text, was: Text, now: Text }
 data Release { types: List<Declaration>, functions: Text }
 
 fn pick(choices: [Text], edit rng: Rng) -> Text { choices[rng.below(choices.size)] }
+
+fn in_some_shape(name: Str, edit rng: Rng) -> Text { pick(shapes, edit rng).replace("T", name) }
 
 fn random_release(edit rng: Rng) -> Release {
   var types = roots.map(name => Declaration { name, was: "type {name}", now: "type {name}" })
@@ -24,7 +26,7 @@ fn random_release(edit rng: Rng) -> Release {
     was = if rng.chance(0.3) { "type {name}: {parent}" } else { "type {name}" }
     now = match rng.below(5) {
       0 => copy was
-      1 => "alias {name} = {gained}"
+      1 => "alias {name} = {in_some_shape(gained, edit rng)}"
       else => "{was}{if was.has(':') { "," } else { ":" }} {pick(roots + heirs[..index], edit rng)}"
     }
 
@@ -35,7 +37,7 @@ fn random_release(edit rng: Rng) -> Release {
   var functions = "fn f(a: Any?, b: Any?) -> Int\n"
   for _ in 0..=rng.below(3) {
     wanted = List.filled_by(2, _ => {
-      pick(shapes, edit rng).replace("T", pick(roots + roots + heirs + ["Any"], edit rng))
+      in_some_shape(pick(roots + roots + heirs + ["Any"], edit rng), edit rng)
     })
 
     returns = pick(["", "", " -> Int"], edit rng)
@@ -63,7 +65,7 @@ fn Release.expect_that(self, holds: Bool) {
 
 fn every_call() -> List<Code> {
   written = shapes.flat_map(shape => (roots + heirs).map(name => shape.replace("T", name)))
-  arguments = written.map(each => Argument { type: spelled(each) })
+  arguments = Set.of(written).map(each => Argument { type: spelled(each) })
   arguments.flat_map(a => arguments.map(b => {
     Code.call(Call { callee: Callee { name: "f" }, arguments: [a, b], result: spelled("Int") })
   }))
