@@ -2,14 +2,14 @@
 // a second overload accept the type, and those breaks are found with the functions. This gives them
 // to the type that gained the parent.
 import ./changes { Change, are_real, have_real_breaks }
-import ./samples { Subtypes }
+import ./samples { Subtypes, built_like }
 import ./types { Type }
 import ./usage { Break, Code, breaks_in }
 import ./versions { Versions }
 
-// A break that may come from one of its example's types newly converting to `ancestor`, or from one
+// A break that may come from one of its example's types newly converting to `wanted`, or from one
 // of `names` standing for something else.
-data Suspect { found: Break, slot: Slot, ancestor: Text?, names: List<Text> = [] }
+data Suspect { found: Break, slot: Slot, wanted: Type?, names: List<Text> = [] }
 
 type Slot = receiver | argument(Int)
 
@@ -119,13 +119,10 @@ fn caused_by(
 
   name = change.names[0]
   var caused = List<Break>()
-  if change.details is [:gained_parent(parent) | :stands_for(:named(parent))]
-      and not subtypes.is_redefined(name) {
+  if new_parent(change) is some(parent) and not subtypes.is_redefined(name) {
     heirs = subtypes.now_converting_to(name, versions)
     for suspect in suspects {
-      ancestor = suspect.ancestor else continue
-      if not versions.new.types.converts(:named(parent), :named(ancestor)) { continue }
-      if suspect.repeated_for(heirs, ancestor, versions) is some(found) { caused.push(found) }
+      if suspect.repeated_for(heirs, parent, versions) is some(found) { caused.push(found) }
     }
   }
 
@@ -137,6 +134,15 @@ fn caused_by(
   }
 
   caused
+}
+
+// A type that has become an alias converts to what it stands for, as it would to a parent.
+fn new_parent(change: Change) -> Text? {
+  match change.details {
+    [:gained_parent(parent)] => parent
+    [:stands_for(meaning)] => meaning.core()
+    else => none
+  }
 }
 
 fn suspects_in(change: Change, subtypes: Subtypes, versions: Versions) -> List<Suspect> {
@@ -152,14 +158,14 @@ fn suspects_in(change: Change, subtypes: Subtypes, versions: Versions) -> List<S
         other = b.parameters[position].type
         if versions.old.types.is_same(parameter.type, other) { continue }
         names = names_in([parameter.type, other], versions)
-        suspects.push(Suspect { found, slot: :argument(position), ancestor: none, names })
+        suspects.push(Suspect { found, slot: :argument(position), wanted: none, names })
       }
     }
 
     if not is_added or not has_receiver(found.example) { continue }
     for function in found.problem.contenders() {
       for ancestor in subtypes.old_names_of(function.scope) {
-        suspects.push(Suspect { found, slot: :receiver, ancestor })
+        suspects.push(Suspect { found, slot: :receiver, wanted: :named(ancestor) })
       }
     }
   }
@@ -169,7 +175,7 @@ fn suspects_in(change: Change, subtypes: Subtypes, versions: Versions) -> List<S
       suspects.push(Suspect {
         found: capture.found,
         slot: :argument(each.argument),
-        ancestor: versions.without_aliases(each.wanted).core(),
+        wanted: versions.without_aliases(each.wanted),
         names: names_in([each.given, each.wanted], versions),
       })
     }
@@ -188,28 +194,37 @@ fn has_receiver(code: Code) -> Bool {
   code is :implementation(_) or (code is :call(call) and call.callee.receiver is not none)
 }
 
-// The example names only one of the types that it breaks for, so this tries it with others.
-fn Suspect.repeated_for(self, heirs: [Text], ancestor: Text, versions: Versions) -> Break? {
+// The example names only one of the types that it breaks for, so this tries it with others. Each
+// may break it by itself, as an optional or in a list.
+fn Suspect.repeated_for(self, heirs: [Text], parent: Text, versions: Versions) -> Break? {
   claim if result is some(again) { again.is_real(versions.old, versions.new) }
 
+  wanted = try @wanted
+  meaning = try versions.new.types.expand(wanted)
+  if not versions.new.types.converts(:named(parent), :named(try meaning.core())) { return none }
+
+  shapes = [meaning]
   for heir in heirs {
-    if versions.old.types.converts(:named(heir), :named(ancestor)) { continue }
-    for again in breaks_in(@example_with(heir, versions), versions.old, versions.new) {
-      if again.problem == @found.problem { return again }
+    for given in built_like(shapes, [heir]) {
+      if versions.old.types.converts(given, wanted) { continue }
+      if not versions.new.types.converts(given, wanted) { continue }
+      for again in breaks_in(@example_with(given), versions.old, versions.new) {
+        if again.problem == @found.problem { return again }
+      }
     }
   }
 
   none
 }
 
-fn Suspect.example_with(self, heir: Text, versions: Versions) -> Code {
+fn Suspect.example_with(self, given: Type) -> Code {
   var code = copy @found.example
+  heir = given.core() else panic("it's built from an heir")
   match edit code {
     :implementation(implementation) => implementation.parent = heir
     :call(call) => match @slot {
       :receiver => call.callee.receiver = heir
-      :argument(index) => call.arguments[index].type =
-        versions.without_aliases(call.arguments[index].type).with_core(:named(heir))
+      :argument(index) => call.arguments[index].type = given
     }
     :mention(_) | :conversion(..) | :heir(_) => panic("a function's example uses the function")
   }

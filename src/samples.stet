@@ -133,10 +133,17 @@ pub fn Subtypes.samples(
   samples
 }
 
-// Returns the old types that convert to this one in the new listing, with itself first.
+// Returns the old types that convert to this one in the new listing, or whose items do, with itself
+// first.
 pub fn Subtypes.now_converting_to(self, name: Text, versions: Versions) -> List<Text> {
+  types = versions.new.types
+  if types.declared_name(name) is none { return [name] }
+
   heirs = @below(Rival { wanted: :named(name), side: :new }.expanded(versions))
   heirs.list().map(index => @names[index]).sorted_by(other => other != name)
+    + @reshaped.filter(other => {
+      types.meanings[other].core() is some(item) and types.converts(:named(item), :named(name))
+    })
 }
 
 // Returns the old types that have become this one, or its own name if it's new.
@@ -189,7 +196,7 @@ fn Subtypes.below(self, rival: Rival) -> BitSet {
 }
 
 // Returns the types that these names make, with brackets or a `?` wherever a shape has them.
-fn built_like(shapes: [Type], names: [Text]) -> List<Type> {
+pub fn built_like(shapes: [Type], names: [Text]) -> List<Type> {
   var built = names.map(name => Type.named(name))
   items = shapes.filter_map(shape => match shape {
     :list(item) | :optional(:list(item)) => some(copy item)
