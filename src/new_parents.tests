@@ -79,6 +79,10 @@ test "a type is blamed if undoing its change would mend a call" (seed: u64) {
   set_time_limit(120s)
   var rng = random.new(seed)
   calls = every_call()
+  upcasts = heirs.flat_map(heir => {
+    (roots + heirs).map(other => Code.conversion(spelled(heir), spelled(other)))
+  })
+
   for _ in 0..10 {
     release = random_release(edit rng)
     whole = release.with_changes_to(heirs) catch _ { continue }
@@ -87,6 +91,9 @@ test "a type is blamed if undoing its change would mend a call" (seed: u64) {
     for name in heirs {
       if blamed.has(name) { continue }
       rest = release.with_changes_to(heirs.filter(other => other != name)) catch _ { continue }
+
+      // It's no mend to take away an ancestor that the type has always had.
+      if upcasts.any(code => is_broken(code, rest) and not is_broken(code, whole)) { continue }
       release.expect_that(broken.all(code => is_broken(code, rest)))
     }
   }
