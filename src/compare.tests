@@ -117,6 +117,12 @@ test "a type isn't to blame for a break that it only appears in" {
   expect found("type A  open type C: A", moved).has("[harmless] type C: now inherits from B")
 }
 
+test "a type that becomes an alias isn't to blame for its target's other heirs" {
+  common = "type P  type R  fn f(a: R) -> Int  fn f(a: P)  "
+  expect found(common + "type A  type B: R", common + "alias A = P  type B: R, P")
+    == ["[harmless] type A: now stands for P", "[callers] type B: now inherits from P"]
+}
+
 test "a new parent that brings a required method breaks implementers" {
   common = `type Saved { required fn save() }  `
   was = common + "open type A  open type B  type C"
