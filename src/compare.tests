@@ -123,6 +123,16 @@ test "a type that becomes an alias isn't to blame for its target's other heirs" 
     == ["[harmless] type A: now stands for P", "[callers] type B: now inherits from P"]
 }
 
+test "a type isn't to blame for an ancestor that it always had" {
+  common = "type P  type R  type M: P  fn f(a: R) -> Int  fn f(a: P)  "
+  expect found(common + "type A: P  type B: R", common + "type A: P, M  type B: R, A")
+    == ["[harmless] type A: now inherits from M", "[callers] type B: now inherits from A"]
+
+  functions = "  type P  fn f(a: Any) -> Int  fn f(a: B)"
+  expect found("type A: P  type B" + functions, "alias A = P  alias B = P" + functions)
+    == ["[harmless] type A: now stands for P", "[callers] type B: now stands for P"]
+}
+
 test "a new parent that brings a required method breaks implementers" {
   common = `type Saved { required fn save() }  `
   was = common + "open type A  open type B  type C"
