@@ -5,7 +5,7 @@ import ./changes { Change, are_real, have_real_breaks }
 import ./samples { Subtypes, built_like }
 import ./types { Type }
 import ./usage { Break, Code, breaks_in }
-import ./versions { Versions }
+import ./versions { Side, Versions }
 
 // A break that may come from one of its example's types newly converting to `wanted`, or from one
 // of `names` standing for something else.
@@ -118,12 +118,12 @@ fn caused_by(
   claim every found in result { found.is_real(versions.old, versions.new) }
 
   name = change.names[0]
+  parent = new_parent(change) else return []
+  heirs = heirs_of(change, subtypes, versions).filter(heir => could_gain(heir, parent, versions))
   var caused = List<Break>()
-  if new_parent(change) is some(parent) and not subtypes.is_redefined(name) {
-    heirs = subtypes.now_converting_to(name, versions)
-    for suspect in suspects {
-      if suspect.repeated_for(heirs, parent, versions) is some(found) { caused.push(found) }
-    }
+  for suspect in suspects {
+    if not suspect.is_reached_by(name, parent, versions) { continue }
+    if suspect.repeated_for(heirs, versions) is some(found) { caused.push(found) }
   }
 
   // A type that has become an alias also newly converts to its target, and its target to it.
@@ -143,6 +143,22 @@ fn new_parent(change: Change) -> Text? {
     [:stands_for(meaning)] => meaning.core()
     else => none
   }
+}
+
+// Returns the old types that the change gives its new parent to.
+fn heirs_of(change: Change, subtypes: Subtypes, versions: Versions) -> List<Text> {
+  name = change.names[0]
+  if subtypes.is_redefined(name) { return [] }
+  if change.details is [:gained_parent(_)] { return subtypes.now_converting_to(name, versions) }
+
+  // An alias now shares its target's heirs, but only its own old ones gain by that.
+  subtypes.lasting_heirs(name, versions).flat_map(heir => {
+    if versions.new.types.is_same(:named(heir), :named(name)) {
+      [heir]
+    } else {
+      subtypes.now_converting_to(heir, versions)
+    }
+  })
 }
 
 fn suspects_in(change: Change, subtypes: Subtypes, versions: Versions) -> List<Suspect> {
@@ -172,16 +188,28 @@ fn suspects_in(change: Change, subtypes: Subtypes, versions: Versions) -> List<S
 
   for capture in change.captures {
     for each in capture.conversions {
+      changed = if only_wanted_has_changed(each.given, each.wanted, versions) {
+        names_in([each.wanted], versions)
+      } else {
+        names_in([each.given, each.wanted], versions)
+      }
+
       suspects.push(Suspect {
         found: capture.found,
         slot: :argument(each.argument),
         wanted: versions.without_aliases(each.wanted),
-        names: names_in([each.given, each.wanted], versions),
+        names: changed,
       })
     }
   }
 
   suspects
+}
+
+// Whether `given` converts in both listings to what `wanted` now stands for.
+fn only_wanted_has_changed(given: Type, wanted: Type, versions: Versions) -> Bool {
+  versions.new.types.expand(wanted) is some(meaning)
+    and Side.all.all(side => versions.types(side).converts(given, meaning))
 }
 
 fn names_in(types: [Type], versions: Versions) -> List<Text> {
@@ -194,20 +222,36 @@ fn has_receiver(code: Code) -> Bool {
   code is :implementation(_) or (code is :call(call) and call.callee.receiver is not none)
 }
 
+// Whether the parent leads to the wanted type, which the type `name` didn't convert to before.
+fn Suspect.is_reached_by(self, name: Text, parent: Text, versions: Versions) -> Bool {
+  wanted = @wanted?.core() else return false
+  ancestor = versions.new.types.meanings.get(wanted)?.core() else return false
+  versions.new.types.converts(:named(parent), :named(ancestor))
+    and could_gain(name, wanted, versions)
+    and could_gain(name, ancestor, versions)
+}
+
+// A type that has become a list or an optional may fit where it didn't, whatever its old ancestors.
+fn could_gain(name: Text, ancestor: Text, versions: Versions) -> Bool {
+  versions.new.types.declared_name(name) is none
+    or not versions.old.types.converts(:named(name), :named(ancestor))
+}
+
 // The example names only one of the types that it breaks for, so this tries it with others. Each
 // may break it by itself, as an optional or in a list.
-fn Suspect.repeated_for(self, heirs: [Text], parent: Text, versions: Versions) -> Break? {
+fn Suspect.repeated_for(self, heirs: [Text], versions: Versions) -> Break? {
   claim if result is some(again) { again.is_real(versions.old, versions.new) }
 
   wanted = try @wanted
-  meaning = try versions.new.types.expand(wanted)
-  if not versions.new.types.converts(:named(parent), :named(try meaning.core())) { return none }
-
-  shapes = [meaning]
+  shapes = [try versions.new.types.expand(wanted)]
   for heir in heirs {
     for given in built_like(shapes, [heir]) {
-      if versions.old.types.converts(given, wanted) { continue }
-      if not versions.new.types.converts(given, wanted) { continue }
+      if versions.old.types.converts(given, wanted)
+          or not versions.new.types.converts(given, wanted)
+          or only_wanted_has_changed(given, wanted, versions) {
+        continue
+      }
+
       for again in breaks_in(@example_with(given), versions.old, versions.new) {
         if again.problem == @found.problem { return again }
       }

@@ -137,13 +137,19 @@ pub fn Subtypes.samples(
 // first.
 pub fn Subtypes.now_converting_to(self, name: Text, versions: Versions) -> List<Text> {
   types = versions.new.types
-  if types.declared_name(name) is none { return [name] }
-
   heirs = @below(Rival { wanted: :named(name), side: :new }.expanded(versions))
   heirs.list().map(index => @names[index]).sorted_by(other => other != name)
     + @reshaped.filter(other => {
       types.meanings[other].core() is some(item) and types.converts(:named(item), :named(name))
     })
+}
+
+// Returns the old types that convert to this one in both listings, with itself first.
+pub fn Subtypes.lasting_heirs(self, name: Text, versions: Versions) -> List<Text> {
+  heirs = @below(Rival { wanted: :named(name), side: :old }.expanded(versions))
+  [copy name] + heirs.list().map(index => @names[index]).filter(other => {
+    other != name and versions.new.types.converts(:named(other), :named(name))
+  })
 }
 
 // Returns the old types that have become this one, or its own name if it's new.
