@@ -17,7 +17,14 @@ import ./worlds {
 const rounds = 10
 
 data Pair { was: Overload?, now: Overload? }
-data Release { was: World, now: World, pairs: List<Pair>, changes: List<Change> }
+
+data Release {
+  was: World,
+  now: World,
+  pairs: List<Pair>,
+  changes: List<Change>,
+  are_results_used: Bool = true,  // by the calls that it's asked about
+}
 
 fn Release.of(was: World, now: World) -> Release {
   versions = versions_of(was.written_as_methods(0), now.written_as_methods(0))
@@ -47,7 +54,8 @@ fn is_taken_by(overload: Overload?, world: World, call: [Passed]) -> Bool {
 // Whether the call breaks with the parents of `types`, if only the chosen pairs change.
 fn Release.breaks_with(self, call: [Passed], types: World, is_chosen: fn(Pair) -> Bool) -> Bool {
   overloads = @pairs.filter_map(pair => if is_chosen(pair) { pair.now } else { pair.was })
-  not harms_to(call, @was, World { parents: types.parents, overloads }).is_empty()
+  harms_to(call, @was, World { parents: types.parents, overloads })
+    .any(harm => harm != :wrong_result or @are_results_used)
 }
 
 fn Release.is_mended_without(self, pair: Pair, call: [Passed]) -> Bool {
@@ -91,6 +99,15 @@ fn Release.is_bystander(self, pair: Pair, call: [Passed]) -> Bool {
       and not gets_other_default(call, @was, @now))
 }
 
+fn Release.expect_no_bystanders(self) {
+  for pair in @pairs {
+    for found in @breaks_of(pair, :callers) {
+      are_results_used = found.example is :call(call) and call.result is not none
+      expect not Release { ..self, are_results_used }.is_bystander(pair, modeled_call(found))
+    }
+  }
+}
+
 // Each new parent is to blame, if the overload wouldn't take the call without it.
 fn Release.expect_blame_for_parents(self, call: [Passed], newcomer: Overload) {
   for heir, parents in @now.parents {
@@ -124,12 +141,27 @@ test "each broken call is blamed on the change that broke it, and on no bystande
       }
     }
 
-    for pair in release.pairs {
-      for found in release.breaks_of(pair, :callers) {
-        expect not release.is_bystander(pair, modeled_call(found))
-      }
-    }
+    release.expect_no_bystanders()
   }
+}
+
+test "a change is judged by its example, which may leave the call's result unused" {
+  (t1, t2, any) = (Kind { base: 1 }, Kind { base: 2 }, Kind { base: 0 })
+  (first, second) =
+    (Slot { label: none, kind: any, default: none }, Slot { label: none, kind: any, default: 0 })
+  was = World {
+    parents: [[], [], [], [1], []],
+    overloads: [
+      Overload { slots: [Slot { ..first, kind: t2 }], returns: none },
+      Overload { slots: [Slot { ..first, kind: t2 }, second], returns: any },
+      Overload { slots: [first, second], returns: any },
+    ],
+  }
+
+  var now = copy was
+  now.parents[3].push(2)
+  now.overloads[1].slots[0].kind = t1
+  Release.of(was, now).expect_no_bystanders()
 }
 
 test "a method is listed for implementers exactly when its own change breaks one" (seed: u64) {
