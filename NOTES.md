@@ -2,8 +2,12 @@
 
 ## Open questions
 - **Should a new parent be blamed for a break that it only shares?** It's HARMLESS if a call breaks
-  only together with an added overload, or if it brings an override, as when it makes a method
-  final. The overload or the method is listed as the break. The alternative is to list both.
+  only together with an added or changed overload, or if it brings an override, as when it makes a
+  method final. The overload or the method is listed as the break. The alternative is to list both.
+- **Should a type be blamed for a call that the other changes would break anyway?** If a type gains
+  an ancestor by two new routes, the new parents on both are blamed. So is a type that has become an
+  alias, whenever a broken call's argument newly converts to it, even through a new parent. The
+  alternative is to blame only what has to be undone, which could leave both routes HARMLESS.
 - **Should a lost parent or a redefined alias also be listed for implementers?** After
   `alias Id = Int` becomes `alias Id = Text`, an override that wrote `Int` for `Id` no longer fits.
   So does one that returns a subtype which has lost its parent. Only callers are said to break, since
@@ -40,7 +44,9 @@
   If no one change does either, every changed overload that takes or took the call is listed, unless
   the changes to types break it by themselves.
 - A new parent, or a type that has become an alias, is blamed if it lets in an overload that a broken
-  call runs into. A new parent that brings an override isn't blamed, but the method is.
+  call runs into, as that overload used to be. If the call needs several of them, each is blamed.
+  A type isn't blamed for an ancestor that it always had, nor an alias for its target's other heirs.
+  A new parent that brings an override isn't blamed, but the method is.
 - Two types that become one new type are each said to stand for it, and not to have moved. If an
   implementer could have a method for each, the two now clash, and that's a break.
 - A lost parent, or an alias with a new meaning, is reported for the type, and not again for each

@@ -79,7 +79,7 @@ fn Release.expect_blame_for(self, call: [Passed], target: Overload) {
     if is_contender
         and not is_taken_by(pair.was, @was, call)
         and is_taken_by(pair.was, @now, call) {
-      @expect_blame_for_parents(call, pair.now else panic("it's a contender"))
+      @expect_blame_for_parents(call, pair)
     }
   }
 
@@ -108,13 +108,14 @@ fn Release.expect_no_bystanders(self) {
   }
 }
 
-// Each new parent is to blame, if the overload wouldn't take the call without it.
-fn Release.expect_blame_for_parents(self, call: [Passed], newcomer: Overload) {
+// Each new parent is to blame, if neither form of the overload would take the call without it.
+fn Release.expect_blame_for_parents(self, call: [Passed], newcomer: Pair) {
   for heir, parents in @now.parents {
     for parent in parents {
       var without = copy @now
       without.parents[heir].retain(each => each != parent)
-      if inherits(@was, heir, parent) or takes(without, newcomer, call) { continue }
+      if inherits(@was, heir, parent) { continue }
+      if [newcomer.was, newcomer.now].any(form => is_taken_by(form, without, call)) { continue }
       expect @changes.any(change => {
         change.names == ["T{heir}"]
           and change.details == [:gained_parent("T{parent}")]

@@ -76,6 +76,14 @@ test "a new parent is to blame, though a changed overload breaks a like call wit
     == "[callers] type A: now inherits from P"
 }
 
+test "a new parent isn't blamed for a call that breaks only once an overload is added or changed" {
+  common = "type P  type Q  type R  fn f(a: R)  "
+  was = common + "type A: R  " + each("", "fn f(a: Q)")
+  [parent, overload] = found(was, common + "type A: R, P  fn f(a: P)") else panic("two changes")
+  expect parent == "[harmless] type A: now inherits from P"
+  expect overload.starts_with("[callers] fn f(")
+}
+
 test "each type that a broken call needs is to blame, in whatever order they're declared" {
   (before, after) = each(("type P  type Q  ", ""), ("", "  type P  type Q"))
   functions = "  fn f(a: Any, b: Any) -> Int  fn f(a: P, b: Q)"
