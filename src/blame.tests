@@ -114,6 +114,7 @@ fn Release.expect_blame_for_parents(self, call: [Passed], newcomer: Pair) {
     for parent in parents {
       var without = copy @now
       without.parents[heir].retain(each => each != parent)
+      without.parents[heir].extend(@was.parents[heir])  // The new one may have replaced these.
       if inherits(@was, heir, parent) { continue }
       if [newcomer.was, newcomer.now].any(form => is_taken_by(form, without, call)) { continue }
       expect @changes.any(change => {
