@@ -211,6 +211,14 @@ test "a broader type that makes a call ambiguous is blamed, though an overload i
   ]
 }
 
+test "a broader type that makes a call ambiguous is blamed, though a shorter call breaks without it" {
+  common = "type P  type A: P  fn f(_: Int = 0, a: "
+  expect found(common + "A = x)", common + "P = x)  fn f(_: Text = t, a: P = x)") == [
+    "[callers] fn f(Int, A): parameter a is widened from A to P",
+    "[callers] fn f(Text, P): overload added",
+  ]
+}
+
 test "a broader type isn't blamed for a call that a change to a type breaks" {
   common = "  type P  type Q  fn f(a: P)  fn f(a: Q"
   expect found("type A: P{common})", "type A: P, Q{common}?)") == [
