@@ -11,6 +11,7 @@ import ./pairing { pair_overloads }
 import ./usage { Audience, Break }
 import ./worlds {
   Kind, Overload, Slot, World, add_parent, give_roles, next_release, random_merger, random_world,
+  type_count,
 }
 
 // Each generated seed is used for this many libraries.
@@ -126,6 +127,17 @@ fn Release.expect_blame_for_parents(self, call: [Passed], newcomer: Pair) {
   }
 }
 
+fn Release.expect_the_right_blame(self) {
+  for target in @was.overloads {
+    for call in calls_of(target, @was) {
+      if target_of(@was, call) != target or harms_to(call, @was, @now).is_empty() { continue }
+      @expect_blame_for(call, target)
+    }
+  }
+
+  @expect_no_bystanders()
+}
+
 test "each broken call is blamed on the change that broke it, and on no bystander" (seed: u64) {
   set_time_limit(120s)
   var rng = random.new(seed)
@@ -135,15 +147,36 @@ test "each broken call is blamed on the change that broke it, and on no bystande
     if rng.chance(0.2) { now.parents[rng.below(now.parents.size)].clear() }
     for _ in 0..rng.below(3) { add_parent(edit now, edit rng) }
 
-    release = Release.of(was, now)
-    for target in was.overloads {
-      for call in calls_of(target, was) {
-        if target_of(was, call) != target or harms_to(call, was, now).is_empty() { continue }
-        release.expect_blame_for(call, target)
-      }
+    Release.of(was, now).expect_the_right_blame()
+  }
+}
+
+fn with_another_type(take overload: Overload, edit rng: random.Rng) -> Overload {
+  if overload.slots.is_empty() { return overload }
+  overload.slots[rng.below(overload.slots.size)].kind.base = rng.below(type_count)
+  overload
+}
+
+test "the same goes for overloads that change together, and take calls that leave much out" (
+  seed: u64,
+) {
+  set_time_limit(120s)
+  var rng = random.new(seed)
+  for _ in 0..rounds {
+    var was = random_world(edit rng)
+    for edit overload in was.overloads {
+      overload.slots.truncate(2)
+      for edit slot in overload.slots { slot.default = 0 }
     }
 
-    release.expect_no_bystanders()
+    // One overload changes a parameter's type, and another is added that's much like the result.
+    var now = copy was
+    if now.overloads.is_empty() { continue }
+    at = rng.below(now.overloads.size)
+    now.overloads[at] = with_another_type(now.overloads[at], edit rng)
+    now.overloads.push(with_another_type(now.overloads[at], edit rng))
+    if was.has_duplicates() or now.has_duplicates() { continue }
+    Release.of(was, now).expect_the_right_blame()
   }
 }
 
