@@ -179,15 +179,17 @@ fn Family.try_calls(edit self, subtypes: Subtypes) {
   }
 }
 
-// Returns the overloads to search with the new types. To blame a new parent, the search also has to
-// tell apart the calls that it would bring to a changed overload's old form.
+// Returns the overloads to search with the new types. Blame tries a call with some changes undone.
+// So where a changed overload could share it, with another one or with a new parent, the search
+// also has to tell apart the calls that its old form would take.
 fn Family.takers(self, subtypes: Subtypes) -> List<Function> {
+  changed = @pairs.filter(pair => not pair.details.is_empty())
   var takers = copy @news
-  for pair in @pairs {
-    before = pair.was else continue
-    if not pair.details.is_empty() and subtypes.takes_more(@olds[before], @versions) {
-      takers.push(@olds[before])
-    }
+  for pair in changed {
+    was = @olds[pair.was else continue]
+    if not was.parameters.all(parameter => @versions.new.types.knows(parameter.type)) { continue }
+    if pair.now is some(now) and @news[now].parameters == was.parameters { continue }
+    if changed.size > 1 or subtypes.takes_more(was, @versions) { takers.push(was) }
   }
 
   takers
