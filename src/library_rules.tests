@@ -199,7 +199,10 @@ fn is_cause(was: Library, now: Library, alone: Library, rest: Library) -> Bool {
 fn expect_causes_are_blamed(was: Library, edits: [Edit]) {
   now = edited(was, edits)
   entries = read_report(report_of(was, now))
-  harmless = entries.filter(entry => entry.section == :harmless).map(entry => entry.line)
+
+  // Re-exports can give a name two overloads of the same types, whose lines then read alike.
+  blamed = entries.filter(entry => entry.section != :harmless).map(entry => entry.line)
+  harmless = entries.map(entry => entry.line).filter(line => not blamed.has(line))
   for index, suspect in edits {
     (alone, rest) = (edited(was, [suspect]), edited(was, edits[..index] + edits[index + 1..]))
     if not is_valid(alone) or not is_valid(rest) { continue }
