@@ -70,6 +70,13 @@ test "a new parent is to blame, though a new overload beats the one that it lets
     == ["[callers] type A: now inherits from P", "[harmless] fn f(P): overload added"]
 }
 
+test "a new parent is to blame, though the call ends up ambiguous between two new overloads" {
+  common = "type P  type Q  fn f(a: Any) -> Int  fn f(a: P, b: Int = 0)  "
+  added = "  fn f(a: P) -> Int  fn f(a: Q) -> Int"
+  expect found(common + "type A: Q", common + "type A: Q, P" + added)[0]
+    == "[callers] type A: now inherits from P"
+}
+
 test "a new parent is to blame, though a changed overload breaks a like call without it" {
   common = "type P  fn f(_: Any, _: A) -> Int  "
   expect found(common + "type A  fn f(_: A, _: P)", common + "type A: P  fn f(_: P, _: A)")[0]
