@@ -84,7 +84,12 @@ fn Release.expect_blame_for(self, call: [Passed], target: Overload) {
     }
   }
 
-  if not @breaks_with(call, @now, _ => false) { expect @pairs.any(pair => @is_blamed(pair)) }
+  if not @breaks_with(call, @now, _ => false) {
+    expect @pairs.any(pair => @is_blamed(pair))
+  } else if not @breaks_with(call, @was, _ => true) {
+    // The types break it by themselves, and undoing them would mend it.
+    expect @changes.any(change => change.subject == :type and not change.is_harmless())
+  }
 }
 
 // A change has no hand in a call that it never takes, or that the types break with or without it.
@@ -177,6 +182,28 @@ test "the same goes for overloads that change together, and take calls that leav
     now.overloads.push(with_another_type(now.overloads[at], edit rng))
     if was.has_duplicates() or now.has_duplicates() { continue }
     Release.of(was, now).expect_the_right_blame()
+  }
+}
+
+test "the same goes for a new parent, when the overloads that it lets in get rivals" (seed: u64) {
+  set_time_limit(120s)
+  var rng = random.new(seed)
+  for _ in 0..rounds * 3 {
+    var was = random_world(edit rng)
+    slots = List.filled_by(4, at => Slot {
+      label: none,
+      kind: Kind { base: if at == 0 { 0 } else { rng.below(type_count) } },
+      default: none,
+    })
+
+    // The old rival returns nothing, and has a parameter more than the new ones, which so beat it.
+    extra = Slot { label: none, kind: Kind { base: 0 }, default: 0 }
+    overloads = slots.map(slot => Overload { slots: [slot], returns: Kind { base: 0 } })
+    was.overloads = [overloads[0], Overload { slots: [slots[1], extra], returns: none }]
+    var now = World { ..was, overloads: was.overloads + overloads[1..] }
+    for _ in 0..=rng.below(3) { add_parent(edit now, edit rng) }
+
+    if not now.has_duplicates() { Release.of(was, now).expect_the_right_blame() }
   }
 }
 
