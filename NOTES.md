@@ -43,10 +43,11 @@
   on its old target, and on each overload that it now runs into, if that change would break it alone.
   If no one change does either, every changed overload that takes or took the call is listed, unless
   the changes to types break it by themselves.
-- A new parent, or a type that has become an alias, is blamed if it lets in an overload that a broken
-  call runs into, as that overload used to be. If the call needs several of them, each is blamed.
-  A type isn't blamed for an ancestor that it always had, nor an alias for its target's other heirs.
-  A new parent that brings an override isn't blamed, but the method is.
+- A new parent, or a type that has become an alias, is blamed if it lets in an old overload that a
+  broken call runs into, or that would break the call had no overload changed. If the call needs
+  several such types, each is blamed. A type isn't blamed for an ancestor that it always had, nor an
+  alias for its target's other heirs. A new parent that brings an override isn't blamed, but the
+  method is.
 - Two types that become one new type are each said to stand for it, and not to have moved. If an
   implementer could have a method for each, the two now clash, and that's a break.
 - A lost parent, or an alias with a new meaning, is reported for the type, and not again for each

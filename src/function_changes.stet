@@ -174,7 +174,7 @@ fn Family.try_calls(edit self, subtypes: Subtypes) {
   takers = @takers(subtypes)
   for was in 0..@olds.size {
     for arguments in calls_to_try(@olds[was], @olds, takers, subtypes, @versions) {
-      for found in @breaks_of_call(was, arguments) { @blame(was, arguments, found) }
+      for found in @breaks_of_call(was, arguments) { @blame(was, found) }
     }
   }
 }
@@ -223,7 +223,7 @@ fn Family.try_hidden_defaults(edit self, subtypes: Subtypes) {
 
       call = Call { callee: @callees[0], arguments }
       found = default_break(:call(call), @versions.old, @versions.new) else continue
-      @blame(was, arguments, found)
+      @blame(was, found)
       return
     }
   }
@@ -232,34 +232,36 @@ fn Family.try_hidden_defaults(edit self, subtypes: Subtypes) {
 // Calls that pass an alias with a new meaning are left to that alias's own break. But an overload's
 // change or a new parent mustn't be called harmless if it breaks such a call.
 fn Family.try_redefined_names(edit self, subtypes: Subtypes) {
-  if @news.size < 2 { return }
+  if @pairs.size < 2 { return }
 
   for was in 0..@olds.size {
     has_a_suspect = @pairs.any(pair => {
-      takes_more = pair.was is some(before) and subtypes.takes_more(@olds[before], @versions)
-      (pair.seems_harmless() or takes_more) and @competes_with(was, pair, subtypes)
+      if pair.was == was { return false }
+      if pair.was is some(before)
+          and subtypes.takes_more(@olds[before], @versions)
+          and @competes_with(was, @olds[before], subtypes) {
+        return true
+      }
+
+      pair.seems_harmless() and pair.now is some(now) and @competes_with(was, @news[now], subtypes)
     })
 
     if not has_a_suspect { continue }
     for arguments in calls_to_try(@olds[was], @olds, @takers(subtypes), subtypes, @versions, :all) {
       for found in @breaks_of_call(was, arguments) {
-        culprits = @culprits(was, found)
-        has_another_cause = culprits.any(index => @pairs[index].seems_harmless())
-          or @conversions_behind(was, arguments, found, culprits)
-            .any(each => each.is_gained(@versions))
-        if has_another_cause { @blame(was, arguments, found) }
+        has_another_cause = @culprits(was, found).any(index => @pairs[index].seems_harmless())
+          or @conversions_behind(was, found).any(each => each.is_gained(@versions))
+        if has_another_cause { @blame(was, found) }
       }
     }
   }
 }
 
-// Whether another pair's new overload takes a call that the old overload `was` does. With just two
-// overloads in it, this search is far quicker than the whole one.
-fn Family.competes_with(self, was: Int, pair: Pair, subtypes: Subtypes) -> Bool {
-  now = pair.now else return false
-  pair.was != was
-    and calls_to_try(@olds[was], [], @news[now..now + 1], subtypes, @versions, :all)
-      .any(arguments => mismatch(@news[now], arguments, @versions.new.types) is none)
+// Whether the rival, with the new types, takes a call that the old overload `was` does. With just
+// two overloads in it, this search is far quicker than the whole one.
+fn Family.competes_with(self, was: Int, rival: Function, subtypes: Subtypes) -> Bool {
+  calls_to_try(@olds[was], [], [copy rival], subtypes, @versions, :all)
+    .any(arguments => mismatch(rival, arguments, @versions.new.types) is none)
 }
 
 fn Pair.seems_harmless(self) -> Bool { not @details.is_empty() and @breaks.is_empty() }
@@ -273,13 +275,13 @@ fn differ_in_a_default(was: Function, now: Function) -> Bool {
   false
 }
 
-fn Family.blame(edit self, was: Int, arguments: [Argument], found: Break) {
+fn Family.blame(edit self, was: Int, found: Break) {
   proved require found.is_real(@versions.old, @versions.new)
 
   culprits = @culprits(was, found)
   for index in culprits { @pairs[index].record(found) }
 
-  conversions = @conversions_behind(was, arguments, found, culprits)
+  conversions = @conversions_behind(was, found)
   if conversions.is_empty() and not culprits.is_empty() { return }
 
   edit holder = @pairs[culprits.first() else @pair_with_old(@olds[was])]
@@ -287,19 +289,15 @@ fn Family.blame(edit self, was: Int, arguments: [Argument], found: Break) {
   if holder.details.is_empty() { holder.record(found) }
 }
 
-fn Family.conversions_behind(
-  self,
-  was: Int,
-  arguments: [Argument],
-  found: Break,
-  culprits: [Int],
-) -> List<Conversion> {
+fn Family.conversions_behind(self, was: Int, found: Break) -> List<Conversion> {
+  :call(call) = found.example else panic("it's a broken call")
   var rivals =
     found.problem.contenders().filter_map(function => @pairs[@pair_with_new(function)].was)
 
-  // If only the types break the call, a new overload may hide the old ones that they send it to.
-  if culprits.is_empty() {
-    match resolve(@olds, arguments, @versions.new.types) {
+  // If the types break the call by themselves, new overloads may hide the old ones that they send
+  // it to.
+  if not call.works_as_before(@olds[was], @olds, @versions.new.types) {
+    match resolve(@olds, call.arguments, @versions.new.types) {
       :target(index) => rivals.push(index)
       :ambiguous(indexes) => rivals.append(indexes)
       :no_target => {}
@@ -307,7 +305,7 @@ fn Family.conversions_behind(
   }
 
   Set.of([was] + rivals).keys().flat_map(rival => {
-    changed_conversions(arguments, @olds[was], @olds[rival], @versions)
+    changed_conversions(call.arguments, @olds[was], @olds[rival], @versions)
   })
 }
 
