@@ -208,8 +208,13 @@ fn expect_causes_are_blamed(was: Library, edits: [Edit]) {
     if not is_valid(alone) or not is_valid(rest) { continue }
 
     // These tell of the edit's breaks when it's the only one. Other tests see that none is missed.
-    breaking = read_report(report_of(was, alone)).filter(entry => entry.section != :harmless)
+    own = read_report(report_of(was, alone))
+    breaking = own.filter(entry => entry.section != :harmless)
     first = breaking.first() else continue
+
+    // A re-export and a new function can add an overload together, which then stands for both.
+    separate = (own + read_report(report_of(was, rest))).map(entry => entry.line)
+    if blamed.any(line => line.ends_with("overload added") and not separate.has(line)) { continue }
 
     is_excused = breaking.all(entry => harmless.has(entry.line))
     expect_of(was, now, first.line, not (is_excused and is_cause(was, now, alone, rest)))
