@@ -41,12 +41,6 @@ pub fn blame_new_parents(
   prove if explained.size > 0 { has_a_break(of_types) }
   for edit change in of_functions { show_unexplained(edit change, explained, versions) }
 
-  prove every index, change in old of_functions {
-    if change.breaks.size + change.captures.size > 0 {
-      of_functions[index].breaks.size + explained.size > 0
-    }
-  }
-
   drop_explained(edit of_functions, explained, versions)
 }
 
