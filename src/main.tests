@@ -238,6 +238,108 @@ test "a changed default is harmless if no call relied on it" with scenarios {
   })
 }
 
+test "a name that now runs another function breaks callers" with scenarios {
+  was = `
+    module hash
+    fn sha256(data: Text) -> Text
+    fn md5(data: Text) -> Text
+    module easy
+    export hash.sha256 as digest
+    `
+  now = `
+    module hash
+    fn sha256(data: Text) -> Text
+    fn md5(data: Text) -> Text
+    module easy
+    export hash.md5 as digest
+    `
+  with_listings(was, now, () => {
+    expect run_command("old.api new.api") == CommandResult {
+      exit_code: 1,
+      stdout: `
+        BREAKS CALLERS
+
+        fn easy.digest(Text): now leads to hash.md5 in place of hash.sha256
+          This still compiles, but it calls hash.md5 in place of hash.sha256:
+            fn example(text: Text) {
+              easy.digest(text)
+            }
+
+        1 change: 1 breaks callers, 0 break implementers, 0 are harmless.
+
+        `,
+    }
+  })
+}
+
+test "so does a wildcard that's pointed at a new function, which is listed as added"
+    with scenarios {
+  was = `
+    module v1
+    fn get(id: Int)
+    module api
+    export v1.*
+    `
+  now = `
+    module v1
+    fn get(id: Int)
+    module v2
+    fn get(id: Int)
+    module api
+    export v2.*
+    `
+  with_listings(was, now, () => {
+    expect run_command("old.api new.api") == CommandResult {
+      exit_code: 1,
+      stdout: `
+        BREAKS CALLERS
+
+        fn api.get(Int): now leads to v2.get in place of v1.get
+          This still compiles, but it calls v2.get in place of v1.get:
+            fn example(int: Int) {
+              api.get(int)
+            }
+
+        HARMLESS
+
+        fn v2.get(Int): added
+
+        2 changes: 1 breaks callers, 0 break implementers, 1 is harmless.
+
+        `,
+    }
+  })
+}
+
+test "a re-export that follows its function to a new name is harmless" with scenarios {
+  was = `
+    module hash
+    fn sha(data: Text) -> Text
+    module easy
+    export hash.sha as digest
+    `
+  now = `
+    module hash
+    fn sha256(data: Text) -> Text
+    export hash.sha256 as sha
+    module easy
+    export hash.sha256 as digest
+    `
+  with_listings(was, now, () => {
+    expect run_command("old.api new.api") == CommandResult {
+      exit_code: 0,
+      stdout: `
+        HARMLESS
+
+        fn hash.sha(Text) (also easy.digest): moved to hash.sha256, and still reachable by this name
+
+        1 change: 0 break callers, 0 break implementers, 1 is harmless.
+
+        `,
+    }
+  })
+}
+
 const readme: [u8] = embed "../README.md"
 const old_example: [u8] = embed "../examples/old.api"
 const new_example: [u8] = embed "../examples/new.api"
