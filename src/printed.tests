@@ -58,6 +58,10 @@ fn fault_in(sentence: Str) -> Fault {
     return wordings.first_where(each => sentence.contains(each.0))?.1 else :no_target
   }
 
+  if sentence.contains("but it calls ") {
+    return :other_function(between(sentence, "in place of ", ":"), between(sentence, "calls ", " "))
+  }
+
   if sentence.contains(" goes to ") { return :other_parameter }
   now = number_in(between(sentence, " gets ", " "))
   :other_default(number_in(between(sentence, "in place of ", ":")), now)

@@ -11,7 +11,8 @@ const built_in: List<Text> = ["Any", "Bool", "Float", "Int", "Text"]
 pub type Invalid {}
 
 // A function or a method, with full names in its `routine` and their meanings in its `overload`.
-pub data Member { routine: Routine, overload: Overload }
+// A function's `origin` is the full name that it's declared by.
+pub data Member { routine: Routine, overload: Overload, origin: Text = "" }
 
 // All that code outside a library can reach.
 pub data Scope {
@@ -19,7 +20,8 @@ pub data Scope {
   parents: List<List<Int>> = [],
   open: Set<Int> = Set(),
   functions: Map<Text, List<Member>> = Map(),
-  methods: List<List<Member>> = [],  // by base, including inherited ones
+  targets: Map<Text, List<Text>> = Map(),  // the function names that each one re-exports
+  methods: List<List<Member>> = [],        // by base, including inherited ones
 }
 
 pub fn Scope.kind(self, mention: Mention) -> Kind? {
@@ -68,14 +70,19 @@ pub fn scope_of(library: Library) -> Scope {
     members = origins(library, name, :functions).map(index => {
       declaration = library.declarations[index]
       :function(routine) = declaration.body else panic("it's a function")
-      (declaration.full_name(), scope.member(routine, declaration.module))
+      origin = path(declaration.module, routine.name)
+      Member { ..scope.member(routine, declaration.module), origin }
     })
 
-    if Set.of(members.map(((origin, member)) => (origin, kinds_of(member)))).size < members.size {
+    if Set.of(members.map(member => (member.origin, kinds_of(member)))).size < members.size {
       fail Invalid {}
     }
 
-    if not members.is_empty() { scope.functions[name] = members.map(each => each.1) }
+    if not members.is_empty() { scope.functions[name] = members }
+  }
+
+  for name in scope.functions.keys() {
+    scope.targets[name] = targets_of(library, name).filter(target => scope.functions.has(target))
   }
 
   for declaration in library.declarations {
@@ -84,6 +91,17 @@ pub fn scope_of(library: Library) -> Scope {
   }
 
   scope
+}
+
+fn targets_of(library: Library, name: Text) -> List<Text> {
+  library.declarations.filter_map(declaration => {
+    if path(declaration.module, declaration.name() else last_part(name)) != name { return none }
+    match declaration.body {
+      :export(_, target) => some(copy target)
+      :wildcard(source) => some(path(source, last_part(name)))
+      else => none
+    }
+  })
 }
 
 type Space = types | functions

@@ -27,6 +27,7 @@ pub type Fault =
   | not_implemented  // or an override doesn't fit
   | other_default(was: Int, now: Int)
   | other_parameter
+  | other_function(was: Text, now: Text)
 
 pub fn Use.is_callers(self) -> Bool { self is :mention(_) | :conversion(..) | :call(..) }
 
@@ -38,12 +39,67 @@ pub fn harms(use: Use, was: Scope, now: Scope) -> List<Fault> {
   if not found.is_empty() { return found }
 
   (some(before), some(after)) = (passed(values, was), passed(values, now)) else panic("it compiles")
-  changed_values(before, was.world(members(target, was)), after, now.world(members(target, now)))
-    .map(pair => if pair is (:default(a), :default(b)) {
-      Fault.other_default(a, b)
+  (first, second) = (called(target, before, was), called(target, after, now))
+  var switches = List<Fault>()
+  if target.receiver is none and is_another_function(target.name, first, second, was, now) {
+    switches.push(:other_function(first.origin, second.origin))
+  }
+
+  switches
+    + changed_values(
+      before,
+      was.world(members(target, was)),
+      after,
+      now.world(members(target, now)),
+    )
+      .map(pair => if pair is (:default(a), :default(b)) {
+        Fault.other_default(a, b)
+      } else {
+        Fault.other_parameter
+      })
+}
+
+// The call has to compile.
+pub fn called(target: Target, call: [Passed], scope: Scope) -> Member {
+  all = members(target, scope)
+  chosen = target_of(scope.world(all), call)
+  all.first_where(member => member.overload == chosen) else panic("it compiles")
+}
+
+fn leads_to(scope: Scope, name: Str, origin: Str) -> Bool {
+  members(Target { name }, scope).any(member => member.origin == origin)
+}
+
+// Whether a call of `name`, which went to `first` and goes to `second`, was sent elsewhere.
+fn is_another_function(name: Text, first: Member, second: Member, was: Scope, now: Scope) -> Bool {
+  if Set.of([name, first.origin, second.origin]).size < 3 { return false }
+
+  by_own_name = members(Target { name: first.origin }, now)
+  is_still_there = by_own_name.any(member => {
+    member.origin == first.origin
+      and member.routine.inputs.map(input => now.kind(input.type))
+        == first.routine.inputs.map(input => now.kind(input.type))
+  })
+
+  has_moved = leads_to(now, first.origin, second.origin) and not is_still_there
+  if by_own_name.is_empty() or has_moved { return false }
+
+  is_new = not leads_to(was, name, second.origin)
+  if is_new and by_own_name.all(member => not leads_to(now, name, member.origin)) { return true }
+  (is_new or not leads_to(now, name, first.origin)) and has_swapped_a_target(name, was, now)
+}
+
+// A target is kept if the name still has one that leads to the same functions.
+fn has_swapped_a_target(name: Text, was: Scope, now: Scope, visited: [Text] = []) -> Bool {
+  if visited.has(name) { return false }
+  (before, after) = (was.targets.get(name) else [], now.targets.get(name) else [])
+  before.any(target => {
+    if after.any(other => now.functions.get(other) == now.functions.get(target)) {
+      has_swapped_a_target(target, was, now, visited + [name])
     } else {
-      Fault.other_parameter
-    })
+      after.any(other => not before.has(other))
+    }
+  })
 }
 
 pub fn members(target: Target, scope: Scope) -> List<Member> {
@@ -91,7 +147,7 @@ fn call_faults(target: Target, values: [Given], result: Mention?, scope: Scope) 
 }
 
 // Returns none if a type is unknown.
-fn passed(values: [Given], scope: Scope) -> List<Passed>? {
+pub fn passed(values: [Given], scope: Scope) -> List<Passed>? {
   var call = List<Passed>()
   for value in values {
     var each = Passed { label: value.label, kind: none }

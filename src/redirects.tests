@@ -1,0 +1,168 @@
+// Random libraries of functions and re-exports, whose releases change where the names lead.
+import random { Rng }
+import ./compare { compare }
+import ./fixtures { versions_of }
+import ./libraries { Body, Class, Declaration, Input, Library, Mention, Routine, modules, path }
+import ./printed { Entry, read_report }
+import ./releases { Edit, edited, is_valid }
+import ./report { report }
+import ./scopes { Scope, scope_of }
+import ./uses { Use, called, every_use, harms, passed }
+
+const names: List<Text> = ["f", "g", "h"]
+
+fn pick(choices: [Text], edit rng: Rng) -> Text { choices[rng.below(choices.size)] }
+
+fn random_function(edit rng: Rng) -> Body {
+  type = Mention { name: pick(["Shape", "Shape", "Circle", "Int"], edit rng) }
+  inputs: List<Input> = [Input { label: none, type, default: none }]
+  :function(Routine { name: pick(names, edit rng), inputs, returns: none })
+}
+
+fn random_export(name: Text, edit rng: Rng) -> Body {
+  if rng.chance(0.25) { return :wildcard(pick(modules[1..], edit rng)) }
+  :export(name, path(pick(modules, edit rng), pick(names, edit rng)))
+}
+
+fn random_declaration(edit rng: Rng) -> Declaration {
+  module = pick(modules, edit rng)
+  if rng.chance(0.35) {
+    return Declaration { module, body: random_function(edit rng) }
+  }
+
+  Declaration { module, body: random_export(pick(names, edit rng), edit rng) }
+}
+
+fn random_library(edit rng: Rng) -> Library {
+  classes = [Class { name: "Shape" }, Class { name: "Circle", parents: ["Shape"] }]
+  var library = Library {
+    declarations: classes.map(class => Declaration { module: "", body: :class(class) }),
+  }
+
+  for _ in 0..6 + rng.below(10) {
+    next = edited(library, [Edit { at: none, added: [random_declaration(edit rng)] }])
+    if is_valid(next) { library = next }
+  }
+
+  library
+}
+
+// Returns none unless the declaration is a re-export.
+fn pointed_elsewhere(declaration: Declaration, edit rng: Rng) -> Declaration? {
+  body: Body = match declaration.body {
+    :export(name, _) => :export(name, path(pick(modules, edit rng), pick(names, edit rng)))
+    :wildcard(_) => :wildcard(pick(modules[1..], edit rng))
+    else => return none
+  }
+
+  Declaration { ..declaration, body }
+}
+
+fn entries_of(was: Library, now: Library) -> List<Entry> {
+  read_report(report(compare(versions_of(was.written(), now.written()))))
+}
+
+// Shows the listings on a failure, since a seed says little.
+fn expect_of(was: Library, now: Library, holds: Bool) {
+  if not holds { Console.print("{was.written()}=>\n{now.written()}") }
+  expect holds
+}
+
+// The ticket leaves out a call whose name is the function's own, in either listing.
+fn runs_another_function(use: Use, was: Scope, now: Scope) -> Bool {
+  :call(target, values, _) = use else return false
+  if not harms(use, was, now).all(fault => fault is :other_function(..)) { return false }
+  call = passed(values, was) else panic("it compiles")
+  Set.of([target.name, called(target, call, was).origin, called(target, call, now).origin]).size
+    == 3
+}
+
+// This takes no view of the rule. No function changes, so none can have moved.
+test "a call never silently runs another function when a re-export is pointed elsewhere" (
+  seed: u64,
+) {
+  set_time_limit(120s)
+  var rng = random.new(seed)
+  for _ in 0..5 {
+    was = random_library(edit rng)
+    for at, declaration in was.declarations {
+      now = edited(was, [
+        Edit { at, added: [pointed_elsewhere(declaration, edit rng) else continue] },
+      ])
+      new_scope = scope_of(now) catch _ { continue }
+      old_scope = scope_of(was)
+
+      // A name that only gains a target, or only loses one, just has other overloads.
+      (before, after) = (old_scope.targets, new_scope.targets)
+      has_both = before.all((name, targets) => {
+        others = after.get(name) else []
+        targets.all(each => others.has(each)) == others.all(each => targets.has(each))
+      })
+
+      if not has_both or entries_of(was, now).any(entry => entry.section == :callers) { continue }
+      uses = every_use(old_scope, [new_scope])
+      expect_of(was, now, not uses.any(use => runs_another_function(use, old_scope, new_scope)))
+    }
+  }
+}
+
+test "a function that only moves is harmless, whichever re-exports follow it" (seed: u64) {
+  set_time_limit(120s)
+  var rng = random.new(seed)
+  for _ in 0..5 {
+    was = random_library(edit rng)
+    for at, declaration in was.declarations {
+      :function(routine) = declaration.body else continue
+      own_name = path(declaration.module, routine.name)
+      var now = copy was
+      now.declarations[at].body = :export(routine.name, "moved")
+      now.declarations.push(Declaration {
+        module: "",
+        body: :function(Routine { ..routine, name: "moved" }),
+      })
+
+      // A re-export can only follow a function that had its name to itself.
+      is_alone = scope_of(was).functions[own_name].size == 1
+      for edit other in now.declarations {
+        if is_alone
+            and other.body is :export(name, target)
+            and target == own_name
+            and rng.chance(0.7) {
+          other.body = :export(name, "moved")
+        }
+      }
+
+      expect_of(was, now, entries_of(was, now).all(entry => entry.section == :harmless))
+    }
+  }
+}
+
+test "a call is shown running another function exactly when the model has one" (seed: u64) {
+  set_time_limit(120s)
+  var rng = random.new(seed)
+  for _ in 0..10 {
+    was = random_library(edit rng)
+    var now = copy was
+    for edit declaration in now.declarations[2..] {
+      if rng.chance(0.3) {
+        declaration = pointed_elsewhere(declaration, edit rng) else random_declaration(edit rng)
+      }
+    }
+
+    if rng.chance(0.3) { now.declarations.push(random_declaration(edit rng)) }
+    new_scope = scope_of(now) catch _ { continue }
+    old_scope = scope_of(was)
+    shown = entries_of(was, now).flat_map(entry => entry.examples)
+    for example in shown {
+      expect_of(was, now, harms(example.use, old_scope, new_scope).has(example.fault))
+    }
+
+    for use in every_use(old_scope, [new_scope]) {
+      for fault in harms(use, old_scope, new_scope) {
+        if fault is :other_function(..) {
+          expect_of(was, now, shown.any(each => each.fault == fault))
+        }
+      }
+    }
+  }
+}
