@@ -14,9 +14,10 @@
   overrides are tried as the listing spells them. The alternative is to try other spellings too.
 - **Is a default of `1.00` another default than `1.0`?** Today it's a break. The alternative is to
   compare numbers by value.
-- **Is a name that's re-exported from another function a move?** If `export a.f as g` becomes
-  `export a.h as g`, and both functions remain, `g` is called moved, and is harmless if the signature
-  fits. The alternative is to call it a change of meaning.
+- **Does a name run another function if it only gains a re-export, or only loses one?** Today that
+  adds or removes an overload, and a call that just goes to another overload is harmless. It's a
+  break if a re-export is swapped for another, even when one of the two targets includes the other.
+  The alternative is to call it a break whenever a call goes to a function with another name.
 
 ## Rules that must always hold
 1. A listing compared with itself yields no changes.
@@ -30,10 +31,15 @@
 6. A listing with a mistake in it is refused, with the place of the mistake, and never compared.
 7. If an old call would silently get another default, I'm told of a break and shown such a call,
    whether or not the parameter has a name.
+8. If an old call would silently run another function through a re-export that was pointed
+   elsewhere, I'm told of a break. A function that only moved is still harmless.
 
 ## Other rules
-- A call that still compiles breaks callers if it gets another default, or its arguments land in
-  other parameters. One that just goes to another overload is harmless.
+- A call that just goes to another overload is harmless.
+- A call that runs another function is shown for that, whatever else changes in it, and once for
+  each old overload. If it's due to an overload that's added or removed, the heading says just that.
+- A function hasn't moved if it's still declared with the same parameter types, even if its own name
+  now leads to the second function too.
 - The old calls are those whose arguments are `none`, or variables of types that the old listing can
   spell. Nested calls, and callers' own types with two unrelated parents, aren't tried.
 - A change is to one type or one overload. If it breaks both callers and implementers, it's listed
@@ -58,7 +64,8 @@
 - An example's own function or type is called `example` or `Example`, with a number after it if that
   would hide a name that the example uses. No variable is called `none`, `return` or `_`.
 - The methods of a type that's added or removed aren't listed.
-- The place that something moved to isn't also listed as added.
+- The place that something moved to isn't also listed as added. A new function that a name now
+  leads to in place of another is.
 - Every name in a listing is public. Moving something without re-exporting it removes it.
 - Renaming a parameter breaks callers, unless it was `_`. It doesn't break implementers.
 - A parameter that gets another default is called what the old listing called it, by its number if

@@ -16,6 +16,7 @@ pub type Api {
   pub readonly types: Hierarchy,
   pub readonly type_origins: Map<Text, Text>,
   functions: Map<Text, Overloads> = Map(),
+  function_targets: Map<Text, List<Text>>,
   methods: Map<Text, Map<Text, Overloads>> = Map(),  // by declared type, including inherited ones
 }
   claim @types.is_sound()
@@ -47,7 +48,12 @@ fn Api.of(listing: Listing) -> Api {
   types = Hierarchy.of(listing, names)
   functions = listing.functions.map(function => with_full_names(function, function.scope, names))
   check_signatures(functions, types)
-  var api = Api { types, type_origins: names.types, functions: overloads_by_name(functions, names) }
+  var api = Api {
+    types,
+    type_origins: names.types,
+    functions: overloads_by_name(functions, names),
+    function_targets: names.function_targets,
+  }
 
   var declarations = Map<Text, read TypeDeclaration>()
   for declaration in listing.types { declarations[declaration.name] = declaration }
@@ -78,6 +84,20 @@ pub spec fn Api.listed(self, callee: Callee) -> [Function] {
   some(:named(declared)) = @types.meanings.get(receiver) else return []
   methods = @methods.get(declared) else return []
   methods.get(callee.name)?.value else []
+}
+
+// Returns the declared names of the functions that a name leads to.
+pub fn Api.origins(self, name: Text) -> Set<Text> {
+  claim every origin: Text { result.has(origin) == @leads_to(name, origin) }
+
+  Set.of(@overloads(Callee { name }).map(function => function.full_name()))
+}
+
+// Returns the function names that a name re-exports directly.
+pub fn Api.targets(self, name: Text) -> [Text] {
+  from self
+
+  @function_targets.get(name) else []
 }
 
 pub fn Api.function_names(self) -> List<Text> { @functions.keys() }

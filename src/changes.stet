@@ -34,6 +34,7 @@ pub type Detail =
   | added
   | removed
   | moved(to: Text)
+  | redirected(to: Text, from: Text)
   | stands_for(Type)
   | split_from(Type)
   | lost_ancestor(Text)
@@ -98,6 +99,7 @@ fn Detail.description(self) -> Text {
     :added => "added"
     :removed => "removed"
     :moved(to) => "moved to {to}, and still reachable by this name"
+    :redirected(to, from) => "now leads to {to} in place of {from}"
     :stands_for(meaning) => "now stands for {meaning.spelling()}"
     :split_from(target) => "no longer the same type as {target.spelling()}"
     :lost_ancestor(ancestor) => "no longer inherits from {ancestor}"

@@ -1,4 +1,4 @@
-import ./examples { example_lines }
+import ./examples { example_lines, explanation }
 import ./fixtures { verdicts, versions_of }
 
 fn found(old_text: Str, new_text: Str) -> List<Text> {
@@ -317,4 +317,64 @@ test "a function that a release doesn't affect can't hold it up" {
   )
   now = was.replace(before, after)
   expect found(was + tangled_overloads(), now + tangled_overloads()) == found(was, now)
+}
+
+const hashes = "  module hash  fn sha(_: Text)  fn md5(_: Text)  "
+
+test "a name runs another function at the end of any chain, and is listed once" {
+  was = "export m.digest  module m  export n.*  module n  export hash.sha as digest" + hashes
+  expect found(was, was.replace("hash.sha", "hash.md5")) == [
+    "[callers] fn digest(Text) (also m.digest and n.digest): "
+      + "now leads to hash.md5 in place of hash.sha",
+  ]
+}
+
+test "a name runs another function, though the first has moved or changed" {
+  first = each("fn sha2(_: Text)  export hash.sha2 as sha", "fn sha(_: Int)")
+  now = "export hash.md5 as digest  module hash  fn md5(_: Text)  {first}"
+  expect found("export hash.sha as digest" + hashes, now)[0]
+    == "[callers] fn digest(Text): now leads to hash.md5 in place of hash.sha"
+}
+
+test "it's a move if the first function's name is gone, or the name is a function's own" {
+  was = "export hash.sha as digest" + hashes
+  expect found(was, "export hash.md5 as digest  module hash  fn md5(_: Text)")[0]
+    == "[harmless] fn digest(Text): moved to hash.md5, and still reachable by this name"
+  expect found(was, "fn digest(_: Text)" + hashes)
+    == ["[harmless] fn digest(Text): declared as digest in place of hash.sha"]
+  expect found("fn digest(_: Text)" + hashes, was)
+    == ["[harmless] fn digest(Text): moved to hash.sha, and still reachable by this name"]
+}
+
+test "a re-export of a name that has become a function's own runs another function" {
+  was = "export m.digest  module m  export hash.sha as digest" + hashes
+  expect found(was, "export m.digest  module m  fn digest(_: Text)" + hashes) == [
+    "[callers] fn digest(Text): now leads to m.digest in place of hash.sha",
+    "[harmless] fn m.digest(Text): declared as m.digest in place of hash.sha",
+  ]
+}
+
+test "a re-export that's only added or dropped just changes the overloads" {
+  both = "export b.f  export a.f  type S  type C: S  module a  fn f(_: S)  module b  fn f(_: C)"
+  one = both.trim_prefix("export b.f")
+  expect found(one, both) == ["[harmless] fn f(C): overload added"]
+  expect found(both, one) == ["[harmless] fn f(C): overload removed"]
+}
+
+test "a re-export that's pointed elsewhere breaks a call, though one target includes the other" {
+  rest = "  type S  type C: S  module v1  fn f(_: S)  module v2  export v1.*  fn f(_: C)"
+  (first, second) = ("export v1.*" + rest, "export v2.*" + rest)
+  expect found(first, second) == ["[callers] fn f(C): overload added"]
+  expect found(second, first) == ["[callers] fn f(C): overload removed"]
+}
+
+test "a redirected call that stops compiling is shown as any other, and the rest once" {
+  was = "export a.f  type S  type C: S  module a  fn f(_: S, n: Int = 1) -> Int  module b  "
+    + "fn f(_: S)  fn f(_: C)"
+  [change, _] = compare(versions_of(was, was.replace("a.f", "b.f"))) else panic("two changes")
+  expect change.breaks.map(each => explanation(each.problem))[..2] == [
+    "This still compiles, but it calls b.f in place of a.f:",
+    "This stops working, because b.f(S) returns nothing:",
+  ]
+  expect change.breaks.count(each => each.problem is :other_function(..)) == 1
 }

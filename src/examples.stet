@@ -89,7 +89,7 @@ fn first_part(full_name: Str) -> Text { full_name.cut('.').0 }
 
 // The line that introduces an example.
 pub fn explanation(problem: Problem) -> Text {
-  if problem is :other_default(..) | :other_parameter(..) {
+  if problem is :other_function(..) | :other_default(..) | :other_parameter(..) {
     "This still compiles, but {reason(problem)}:"
   } else {
     "This stops working, because {reason(problem)}:"
@@ -116,6 +116,7 @@ fn reason(problem: Problem) -> Text {
     :overrides_final(method) => "{overload(method)} is final"
     :wrong_override_result(method) => "{overload(method)} has to return {returned(method)}"
     :not_implemented(method) => "it doesn't implement {overload(method)}"
+    :other_function(target, was) => "it calls {target.full_name()} in place of {was}"
     :other_default(_, name, was, now) => "parameter {name} gets {now} in place of {was}"
     :other_parameter(target, position, was) => {
       "the value for parameter {was} goes to {target.parameter_name(position)}"

@@ -6,6 +6,7 @@ import ./calls { Argument, mismatch, resolve }
 import ./changes { Capture, Change, Conversion, Detail, are_real, have_real_breaks, is_true_of }
 import ./listing { Function }
 import ./pairing { pair_overloads }
+import ./redirects { is_redirected }
 import ./samples { Subtypes }
 import ./search { calls_to_try }
 import ./signatures { differences }
@@ -58,7 +59,8 @@ spec fn are_alike(callees: [Callee], versions: Versions) -> Bool {
 }
 
 // Gathers the names that lead to the same overloads in the old listing, and in the new one too.
-// A function that's re-exported, or a method that's inherited, is then compared only once.
+// A function that's re-exported, or a method that's inherited, is then compared only once. Names
+// are kept apart if a call runs another function by one of them, but not by the other.
 fn callee_groups(versions: Versions) -> List<List<Callee>> {
   claim every group in result { are_alike(group, versions) }
 
@@ -76,9 +78,23 @@ fn callee_groups(versions: Versions) -> List<List<Callee>> {
       callee => (
         versions.old.overloads(callee).map(function => function.at),
         versions.new.overloads(callee).map(function => function.at),
+        redirections(callee, versions),
       )
     )
     .values()
+}
+
+// Returns each old overload's place, with each function that would be another one to its calls.
+fn redirections(callee: Callee, versions: Versions) -> List<(Size, Text)> {
+  if callee.receiver is not none { return [] }
+  origins = versions.new.origins(callee.name)
+  if origins == versions.old.origins(callee.name) { return [] }
+
+  versions.old.overloads(callee).flat_map(was => {
+    origins
+      .filter(origin => is_redirected(callee, was, origin, versions.old, versions.new))
+      .map(origin => (was.at, copy origin))
+  })
 }
 
 // The old and new overloads of one name.
@@ -116,7 +132,8 @@ fn Family.of(callees: [Callee], versions: Versions) -> Family {
   var pairs = List<Pair>()
   for (was, now) in pairing.kept {
     var details = List<Detail>()
-    if relocation(olds[was], news[now], callees, versions) is some(moved) { details.push(moved) }
+    original = versions.old.overloads(callees[0])[was]
+    if relocation(original, news[now], callees, versions) is some(moved) { details.push(moved) }
     for text in differences(olds[was], news[now], versions.new.types) {
       details.push(:altered(text))
     }
@@ -150,6 +167,10 @@ fn Family.of(callees: [Callee], versions: Versions) -> Family {
 
 fn relocation(was: Function, now: Function, callees: [Callee], versions: Versions) -> Detail? {
   if was.full_name() == now.full_name() { return none }
+  if is_redirected(callees[0], was, now.full_name(), versions.old, versions.new) {
+    return :redirected(now.full_name(), was.full_name())
+  }
+
   if callees.has(Callee { name: now.full_name() }) {
     return :altered("declared as {now.full_name()} in place of {was.full_name()}")
   }
@@ -278,6 +299,10 @@ fn differ_in_a_default(was: Function, now: Function) -> Bool {
 fn Family.blame(edit self, was: Int, found: Break) {
   proved require found.is_real(@versions.old, @versions.new)
 
+  if found.problem is :other_function(target, _) {
+    return @pairs[@pair_that_redirects(was, target)].record(found)
+  }
+
   culprits = @culprits(was, found)
   for index in culprits { @pairs[index].record(found) }
 
@@ -287,6 +312,13 @@ fn Family.blame(edit self, was: Int, found: Break) {
   edit holder = @pairs[culprits.first() else @pair_with_old(@olds[was])]
   holder.captures.push(Capture { found, conversions })
   if holder.details.is_empty() { holder.record(found) }
+}
+
+// Returns the old target's pair, unless the name has kept that function and another takes its call.
+fn Family.pair_that_redirects(self, was: Int, target: Function) -> Int {
+  (own, rival) = (@pair_with_old(@olds[was]), @pair_with_new(target))
+  is_kept = @pairs[own].now is not none and @pairs[own].details is not [:redirected(..), ..]
+  if is_kept and not @pairs[rival].details.is_empty() { rival } else { own }
 }
 
 fn Family.conversions_behind(self, was: Int, found: Break) -> List<Conversion> {
@@ -375,8 +407,9 @@ fn Family.pair_with_new(self, function: Function) -> Int {
     else panic("every overload is in a pair")
 }
 
-// Keeps the first example of each problem. One ambiguous call is enough, and so is one implementer,
-// except that each clash of two methods is kept, since it shows a type to blame.
+// Keeps the first example of each problem. One ambiguous call is enough, and one that runs another
+// function, whichever overload. So is one implementer, except that each clash of two methods is
+// kept, since it shows a type to blame.
 fn Pair.record(edit self, found: Break) {
   claim identical(self, Pair { ..old self, breaks: @breaks })
   claim every kept in @breaks { kept == found or (old @breaks).has(kept) }
@@ -384,6 +417,8 @@ fn Pair.record(edit self, found: Break) {
   is_known = @breaks.any(other => {
     other.problem == found.problem
       or (other.problem, found.problem) is (:ambiguous(_), :ambiguous(_))
+      or ((other.problem, found.problem) is (:other_function(a, first), :other_function(b, same))
+        and (a.full_name(), first) == (b.full_name(), same))
       or ((other.audience(), found.audience()) == (:implementers, :implementers)
         and found.problem is not :written_twice(..))
   })

@@ -4,8 +4,9 @@ import ./listing { Export, Listing, Mistake, Wildcard, qualified, scope_of, shor
 import ./types { Type, built_in_types }
 
 pub data Names {
-  types: Map<Text, Text>,            // the full name of the type or alias that each name leads to
+  types: Map<Text, Text>,  // the full name of the type or alias that each name leads to
   functions: Map<Text, List<Text>>,  // several origins are overloads of one another
+  function_targets: Map<Text, List<Text>>,  // the names that each one re-exports directly
 }
 
 // Whether the listing re-exports the name `from` as `to`, by itself or by a wildcard.
@@ -44,7 +45,8 @@ pub fn Names.of(listing: Listing) -> Names {
   type_names = declared_type_names(listing)
   function_names = Set.of(listing.functions.map(function => function.full_name()))
   functions = origins_by_name(routes.follow(function_names, hiding: Set()))
-  var names = Names { types: Map(), functions }
+  function_targets = routes.targets(functions.keys(), hiding: Set())
+  var names = Names { types: Map(), functions, function_targets }
   for reached in routes.follow(type_names, hiding: type_names) {
     if names.types.get(reached.name) is some(first) {
       message = "{reached.name} would stand for both {first} and {reached.origin}"
@@ -174,6 +176,18 @@ fn Routes.follow(self, declared: Set<Text>, hiding: Set<Text>) -> List<Reached> 
     @add_steps(reached, hiding, edit pending)
     found.push(reached)
   }
+}
+
+// Returns which of these names each name re-exports directly, in the order that they're given.
+fn Routes.targets(self, names: [Text], hiding: Set<Text>) -> Map<Text, List<Text>> {
+  var targets = Map<Text, List<Text>>()
+  for name in names {
+    var steps = Deque<Reached>()
+    @add_steps(Reached { name, origin: name, at: 0 }, hiding, edit steps)
+    for step in steps { targets.get_or_insert(step.name, []).push(name) }
+  }
+
+  targets
 }
 
 fn Routes.add_steps(self, from: Reached, hiding: Set<Text>, edit pending: Deque<Reached>) {

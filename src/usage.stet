@@ -8,6 +8,7 @@ import ./calls {
 }
 import ./hierarchy { Hierarchy }
 import ./listing { Function }
+import ./redirects { is_redirected }
 import ./types { Type }
 
 // Names in code are looked up afresh in each listing.
@@ -39,7 +40,8 @@ pub type Problem =
   | overrides_final(Function)
   | wrong_override_result(overridden: Function)
   | not_implemented(Function)
-  // With these two the call still compiles, but means something else.
+  // With these three the call still compiles, but means something else.
+  | other_function(target: Function, was: Text)
   | other_default(target: Function, parameter: Text, was: Text, now: Text)
   | other_parameter(target: Function, position: Int, was: Text)
 
@@ -48,6 +50,7 @@ pub fn Problem.contenders(self) -> List<Function> {
   match self {
     :ambiguous(rivals) => rivals
     :wrong_result(target, _) | :other_default(target, ..) | :other_parameter(target, ..) => [target]
+    :other_function(target, _) => [target]
     :overrides_final(method) | :wrong_override_result(method) | :not_implemented(method) => [method]
     :unknown_type(_) | :no_conversion(..) | :unknown_function(_) | :refused(..) | :no_overload => []
     :not_open(_) | :overrides_nothing(_) | :written_twice(..) => []
@@ -86,6 +89,8 @@ pub spec fn Break.is_real(self, old_api: Api, new_api: Api) -> Bool {
   :call(call) = @example else return false
   if not (call.target(old_api) returns _ and call.target(new_api) returns _) { return false }
   match @problem {
+    :other_function(..) =>
+      redirects(call.callee, call.target(old_api), call.target(new_api), old_api, new_api)
     :other_default(..) => gets_other_default(call, call.target(old_api), call.target(new_api))
     :other_parameter(..) => lands_elsewhere(call, call.target(old_api), call.target(new_api))
     else => false
@@ -104,14 +109,17 @@ pub fn breaks_in(code: Code, old_api: Api, new_api: Api) -> List<Break> {
   claim every found in result {
     found.example == code
       and (problems(code, new_api).has(found.problem)
-        or found.problem is :other_default(..) | :other_parameter(..))
+        or found.problem is :other_function(..) | :other_default(..) | :other_parameter(..))
   }
 
   // A call that compiles with both is a break exactly when its meaning has changed.
   claim if code is :call(call)
       and problems(code, old_api).size + problems(code, new_api).size == 0 {
     (was, now) = (call.target(old_api), call.target(new_api))
-    (result.size > 0) == (gets_other_default(call, was, now) or lands_elsewhere(call, was, now))
+    (result.size > 0)
+      == (is_redirected(call.callee, was, now.full_name(), old_api, new_api)
+        or gets_other_default(call, was, now)
+        or lands_elsewhere(call, was, now))
   }
 
   claim every found in result { found.is_real(old_api, new_api) }
@@ -119,7 +127,10 @@ pub fn breaks_in(code: Code, old_api: Api, new_api: Api) -> List<Break> {
   if not problems(code, old_api).is_empty() { return [] }
   var found = problems(code, new_api)
   if found.is_empty() and code is :call(call) {
-    if drift(call, call.target(old_api), call.target(new_api)) is [problem, ..] {
+    (was, now) = (call.target(old_api), call.target(new_api))
+    if is_redirected(call.callee, was, now.full_name(), old_api, new_api) {
+      found.push(:other_function(now, was.full_name()))
+    } else if drift(call, was, now) is [problem, ..] {
       found.push(problem)
     }
   }
@@ -267,6 +278,17 @@ fn Call.target(self, api: Api) -> Function {
 pub fn Call.works_as_before(self, was: Function, overloads: [Function], types: Hierarchy) -> Bool {
   :target(index) = resolve(overloads, @arguments, types) else return false
   @can_use_result_of(overloads[index], types) and drift(self, was, overloads[index]).is_empty()
+}
+
+spec fn redirects(
+  callee: Callee,
+  was: Function,
+  now: Function,
+  old_api: Api,
+  new_api: Api,
+) -> Bool {
+  is_redirected(callee, was, now.full_name(), old_api, new_api) returns _
+    and is_redirected(callee, was, now.full_name(), old_api, new_api)
 }
 
 // README.md's rule for when the parameter at `a` in one target is the one at `b` in the other.

@@ -9,12 +9,14 @@ pub proof fn nothing_breaks_by_itself(code: Code, api: Api) {
 
 pub proof fn none_is_real_by_itself(found: Break, api: Api) { claim not found.is_real(api, api) }
 
-// The types are as they were, and so are the callee's overloads, but for broader parameters.
+// The types are as they were, and so are the callee's overloads, but for broader parameters. They
+// may have moved, but the name hasn't been pointed at others.
 pub spec fn only_broadens(callee: Callee, old_api: Api, new_api: Api) -> Bool {
   identical(old_api.types, new_api.types)
     and old_api.listed(callee).size == new_api.listed(callee).size
     and every index, was in old_api.listed(callee) {
       is_broadened(was, new_api.listed(callee)[index], old_api.types)
+        and not redirects(callee, was, new_api.listed(callee)[index], old_api, new_api)
     }
 }
 
