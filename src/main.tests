@@ -340,6 +340,90 @@ test "a re-export that follows its function to a new name is harmless" with scen
   })
 }
 
+test "a redefined alias breaks an implementer that spelled it out" with scenarios {
+  was = `
+    alias Id = Int
+    alias Key = Float
+    open type Store {
+      required fn get(id: Id) -> Text
+      final fn has(key: Key) -> Bool
+    }
+    `
+  now = `
+    alias Id = Text
+    alias Key = Text
+    open type Store {
+      required fn get(id: Id) -> Text
+      final fn has(key: Key) -> Bool
+    }
+    `
+  with_listings(was, now, () => {
+    expect run_command("old.api new.api") == CommandResult {
+      exit_code: 1,
+      stdout: `
+        BREAKS CALLERS
+
+        type Id: now stands for Text
+          This stops working, because Int doesn't convert to Id:
+            fn example(value: Int) -> Id { return value }
+
+        type Key: now stands for Text
+          This stops working, because Float doesn't convert to Key:
+            fn example(value: Float) -> Key { return value }
+
+        BREAKS IMPLEMENTERS
+
+        type Id: now stands for Text
+          This stops working, because there's no get(Int) to override:
+            type Example: Store {
+              override fn get(id: Int) -> Text { ... }
+              # and whatever Store used to require
+            }
+
+        2 changes: 2 break callers, 1 breaks implementers, 0 are harmless.
+
+        `,
+    }
+  })
+}
+
+test "a lost parent breaks an implementer that returned its heir" with scenarios {
+  was = `
+    type Shape
+    type Circle: Shape
+    open type Maker { required fn make() -> Shape }
+    `
+  now = `
+    type Shape
+    type Circle
+    open type Maker { required fn make() -> Shape }
+    `
+  with_listings(was, now, () => {
+    expect run_command("old.api new.api") == CommandResult {
+      exit_code: 1,
+      stdout: `
+        BREAKS CALLERS
+
+        type Circle: no longer inherits from Shape
+          This stops working, because Circle doesn't convert to Shape:
+            fn example(value: Circle) -> Shape { return value }
+
+        BREAKS IMPLEMENTERS
+
+        type Circle: no longer inherits from Shape
+          This stops working, because Maker.make() has to return Shape:
+            type Example: Maker {
+              override fn make() -> Circle { ... }
+              # and whatever Maker used to require
+            }
+
+        1 change: 1 breaks callers, 1 breaks implementers, 0 are harmless.
+
+        `,
+    }
+  })
+}
+
 const readme: [u8] = embed "../README.md"
 const old_example: [u8] = embed "../examples/old.api"
 const new_example: [u8] = embed "../examples/new.api"
