@@ -10,7 +10,7 @@ import ./releases { random_lattice }
 import ./report { report }
 import ./scopes { Member, Scope, scope_of }
 import ./usage { Audience }
-import ./uses { Target, Use, every_use, harms, members }
+import ./uses { Target, Use, every_respelled_implementer, every_use, harms, members }
 
 // Each generated seed is used for these libraries.
 const rounds: List<Focus> = [:names, :names, :names, :overloads, :overloads]
@@ -153,6 +153,23 @@ test "no broken code is missed, whatever name it uses" (seed: u64) {
       })
 
       expect_of(was, now, "{use}", is_listed)
+    }
+  }
+}
+
+// An implementer that spells a type which is gone is left to that type's removal.
+test "no broken implementer is missed, however it spells its types" (seed: u64) {
+  set_time_limit(120s)
+  var rng = random.new(seed)
+  for focus in rounds {
+    was = random_library(focus, edit rng)
+    now = edited(was, random_release(was, focus, 1 + rng.below(5), edit rng))
+    (old_scope, new_scope) = (scope_of(was), scope_of(now))
+    if old_scope.types.any((name, _) => not new_scope.types.has(name)) { continue }
+    if read_report(report_of(was, now)).any(entry => entry.section == :implementers) { continue }
+
+    for use in every_respelled_implementer(old_scope) {
+      expect_of(was, now, "{use}", harms(use, old_scope, new_scope).is_empty())
     }
   }
 }

@@ -226,3 +226,48 @@ fn calls(target: Target, overloads: [Member], mentions: [Mention], scope: Scope)
 
   uses
 }
+
+// Returns implementers with one type of one override written in any way that fits. Each has just
+// the required methods beside it, or all that it may.
+pub fn every_respelled_implementer(was: Scope) -> List<Use> {
+  shapes = wrappings + wrappings.filter(each => each.size == 2).map(each => each + [false])
+  mentions = was.types.keys().flat_map(name => shapes.map(layers => Mention { name, layers }))
+  var uses = List<Use>()
+  for receiver in was.types.keys() {
+    base = was.base(receiver) else continue
+    if not was.open.has(base) { continue }
+    for method in was.methods[base] {
+      target = Target { receiver, name: method.routine.name }
+      others = members(target, was).filter(other => other != method).map(other => other.routine)
+      for written in respellings(method, mentions, was) {
+        uses.push(
+          :implementer(target, others.filter(each => each.modifier == "required ") + [written])
+        )
+        uses.push(
+          :implementer(target, others.filter(each => each.modifier != "final ") + [written])
+        )
+      }
+    }
+  }
+
+  Set.of(uses).keys().filter(use => faults(use, was).is_empty())
+}
+
+fn respellings(method: Member, mentions: [Mention], scope: Scope) -> List<Routine> {
+  var found = List<Routine>()
+  for mention in mentions {
+    kind = scope.kind(mention)
+    if method.overload.returns is some(wanted) and fits(scope.world([]), kind, wanted) {
+      found.push(Routine { ..method.routine, returns: mention })
+    }
+
+    for at, slot in method.overload.slots {
+      if kind != slot.kind { continue }
+      var routine = copy method.routine
+      routine.inputs[at].type = mention
+      found.push(routine)
+    }
+  }
+
+  found
+}

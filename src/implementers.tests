@@ -1,0 +1,128 @@
+// Random releases that redefine aliases and take away parents, under an open type's methods. The
+// plain model says which implementers break, in every spelling.
+import random { Rng }
+import ./compare { compare }
+import ./fixtures { versions_of }
+import ./libraries { Body, Class, Declaration, Input, Library, Mention, Routine }
+import ./printed { Entry, read_report }
+import ./releases { Edit, edited, is_valid }
+import ./report { report }
+import ./scopes { scope_of }
+import ./uses { Use, every_respelled_implementer, harms }
+import ./worlds { random_layers }
+
+// Each only mentions those before it. The first two are built in, and the last three are aliases.
+const names: List<Text> = ["Any", "Int", "A", "B", "C", "D", "X", "Y", "Z"]
+const first_alias = 6
+
+fn random_mention(limit: Int, edit rng: Rng) -> Mention {
+  Mention { name: names[rng.below(limit)], layers: random_layers(edit rng) }
+}
+
+fn random_alias(index: Int, edit rng: Rng) -> Body {
+  target = random_mention(index, edit rng)
+  if rng.chance(0.2) { :export(names[index], target.name) } else { :alias(names[index], target) }
+}
+
+fn random_method(edit rng: Rng) -> Routine {
+  Routine {
+    name: if rng.chance(0.7) { "f" } else { "g" },
+    inputs: List.filled_by(rng.below(3), _ => {
+      Input { label: none, type: random_mention(names.size, edit rng), default: none }
+    }),
+    returns: if rng.chance(0.3) { none } else { random_mention(names.size, edit rng) },
+    modifier: ["", "", "required ", "final "][rng.below(4)],
+  }
+}
+
+// It may have a mistake. The last declaration is the open type.
+fn random_library(edit rng: Rng) -> Library {
+  var bodies = List<Body>()
+  for index in 2..names.size {
+    bodies.push(
+      if index >= first_alias {
+        random_alias(index, edit rng)
+      } else {
+        :class(Class { name: names[index], parents: names[2..index].filter(_ => rng.chance(0.5)) })
+      }
+    )
+  }
+
+  methods = List.filled_by(1 + rng.below(3), _ => random_method(edit rng))
+  bodies.push(:class(Class { name: "Open", is_open: true, methods }))
+  Library { declarations: bodies.map(body => Declaration { module: "", body }) }
+}
+
+fn random_edit(library: Library, at: Int, edit rng: Rng) -> Edit {
+  body: Body = match library.declarations[at].body {
+    :class(class) => :class(Class { ..class, parents: class.parents.filter(_ => rng.chance(0.4)) })
+    _ if rng.chance(0.2) => :class(Class { name: names[at + 2] })
+    else => random_alias(at + 2, edit rng)
+  }
+
+  Edit { at, added: [Declaration { module: "", body }] }
+}
+
+fn for_implementers(was: Library, now: Library) -> List<Entry> {
+  read_report(report(compare(versions_of(was.written(), now.written()))))
+    .filter(entry => entry.section == :implementers)
+}
+
+fn is_listed(entries: [Entry], at: Int) -> Bool {
+  entries.any(entry => entry.line.starts_with("type {names[at + 2]}:"))
+}
+
+fn broken(uses: [Use], was: Library, now: Library) -> List<Use> {
+  (old_scope, new_scope) = (scope_of(was), scope_of(now))
+  uses.filter(use => not harms(use, old_scope, new_scope).is_empty())
+}
+
+// Shows the listings on a failure, since a seed says little.
+fn expect_of(was: Library, now: Library, holds: Bool) {
+  if not holds { Console.print("{was.written()}=>\n{now.written()}") }
+  expect holds
+}
+
+test "one change to a type is listed for implementers exactly when it breaks one" (seed: u64) {
+  set_time_limit(120s)
+  var rng = random.new(seed)
+  for _ in 0..3 {
+    was = random_library(edit rng)
+    uses = every_respelled_implementer(scope_of(was) catch _ { continue })
+    for at in 0..names.size - 2 {
+      now = edited(was, [random_edit(was, at, edit rng)])
+      if not is_valid(now) { continue }
+      entries = for_implementers(was, now)
+      breaks_one = not broken(uses, was, now).is_empty()
+      expect_of(was, now, is_listed(entries, at) == breaks_one and entries.is_empty() != breaks_one)
+      expect_of(
+        was,
+        now,
+        entries.all(each => each.line.starts_with("type ") and each.examples.size == 1),
+      )
+    }
+  }
+}
+
+test "of several changes to types, each is listed if undoing it mends an implementer" (seed: u64) {
+  set_time_limit(120s)
+  var rng = random.new(seed)
+  for _ in 0..5 {
+    was = random_library(edit rng)
+    places = List.filled_by(names.size - 2, at => at).filter(_ => rng.chance(0.4))
+    edits = places.map(at => random_edit(was, at, edit rng))
+    now = edited(was, edits)
+    if not is_valid(was) or not is_valid(now) { continue }
+
+    entries = for_implementers(was, now)
+    shown = entries.flat_map(entry => entry.examples.map(example => example.use))
+    uses = broken(every_respelled_implementer(scope_of(was)), was, now)
+    expect_of(was, now, broken(shown, was, now) == shown and entries.is_empty() == uses.is_empty())
+    for at in places {
+      rest = edited(was, edits.filter(other => other.at != at))
+      if is_valid(rest) and broken(uses, was, rest) != uses {
+        expect_of(was, now, is_listed(entries, at))
+      }
+    }
+  }
+}
