@@ -4,7 +4,7 @@ import random { Rng }
 import ./compare { compare }
 import ./fixtures { versions_of }
 import ./libraries { Body, Class, Declaration, Input, Library, Mention, Routine }
-import ./printed { Entry, read_report }
+import ./printed { Entry, Section, read_report }
 import ./releases { Edit, edited, is_valid }
 import ./report { report }
 import ./scopes { scope_of }
@@ -53,9 +53,13 @@ fn random_library(edit rng: Rng) -> Library {
   Library { declarations: bodies.map(body => Declaration { module: "", body }) }
 }
 
-fn random_edit(library: Library, at: Int, edit rng: Rng) -> Edit {
+fn random_edit(library: Library, at: Int, parents_lost: Int, edit rng: Rng) -> Edit {
   body: Body = match library.declarations[at].body {
-    :class(class) => :class(Class { ..class, parents: class.parents.filter(_ => rng.chance(0.4)) })
+    :class(class) => {
+      var parents = copy class.parents
+      rng.shuffle(edit parents)
+      :class(Class { ..class, parents: parents[min(parents_lost, parents.size)..] })
+    }
     _ if rng.chance(0.2) => :class(Class { name: names[at + 2] })
     else => random_alias(at + 2, edit rng)
   }
@@ -63,9 +67,9 @@ fn random_edit(library: Library, at: Int, edit rng: Rng) -> Edit {
   Edit { at, added: [Declaration { module: "", body }] }
 }
 
-fn for_implementers(was: Library, now: Library) -> List<Entry> {
+fn listed_for(section: Section, was: Library, now: Library) -> List<Entry> {
   read_report(report(compare(versions_of(was.written(), now.written()))))
-    .filter(entry => entry.section == :implementers)
+    .filter(entry => entry.section == section)
 }
 
 fn is_listed(entries: [Entry], at: Int) -> Bool {
@@ -90,9 +94,9 @@ test "one change to a type is listed for implementers exactly when it breaks one
     was = random_library(edit rng)
     uses = every_respelled_implementer(scope_of(was) catch _ { continue })
     for at in 0..names.size - 2 {
-      now = edited(was, [random_edit(was, at, edit rng)])
+      now = edited(was, [random_edit(was, at, 1 + rng.below(3), edit rng)])
       if not is_valid(now) { continue }
-      entries = for_implementers(was, now)
+      entries = listed_for(:implementers, was, now)
       breaks_one = not broken(uses, was, now).is_empty()
       expect_of(was, now, is_listed(entries, at) == breaks_one and entries.is_empty() != breaks_one)
       expect_of(
@@ -104,25 +108,30 @@ test "one change to a type is listed for implementers exactly when it breaks one
   }
 }
 
-test "of several changes to types, each is listed if undoing it mends an implementer" (seed: u64) {
+// An edit is the cause if an implementer breaks with it alone, and with all, but not with the rest.
+test "of several changes to types, each is listed if it causes an implementer's break" (seed: u64) {
   set_time_limit(120s)
   var rng = random.new(seed)
   for _ in 0..5 {
     was = random_library(edit rng)
     places = List.filled_by(names.size - 2, at => at).filter(_ => rng.chance(0.4))
-    edits = places.map(at => random_edit(was, at, edit rng))
+    edits = places.map(at => random_edit(was, at, 1, edit rng))
     now = edited(was, edits)
     if not is_valid(was) or not is_valid(now) { continue }
 
-    entries = for_implementers(was, now)
+    entries = listed_for(:implementers, was, now)
     shown = entries.flat_map(entry => entry.examples.map(example => example.use))
     uses = broken(every_respelled_implementer(scope_of(was)), was, now)
     expect_of(was, now, broken(shown, was, now) == shown and entries.is_empty() == uses.is_empty())
-    for at in places {
+
+    // An edit isn't a change if it leaves its type with the meaning and the ancestors that it had.
+    for_callers = listed_for(:callers, was, now)
+    for at in places.filter(each => is_listed(for_callers, each)) {
+      alone = edited(was, edits.filter(other => other.at == at))
       rest = edited(was, edits.filter(other => other.at != at))
-      if is_valid(rest) and broken(uses, was, rest) != uses {
-        expect_of(was, now, is_listed(entries, at))
-      }
+      if not is_valid(alone) or not is_valid(rest) { continue }
+      own = broken(uses, was, alone)
+      if broken(own, was, rest) != own { expect_of(was, now, is_listed(entries, at)) }
     }
   }
 }

@@ -3,6 +3,7 @@
 import ./libraries { Mention, Routine }
 import ./model { Passed, changed_values, fits, implements, is_taken, takes, target_of, wrappings }
 import ./scopes { Member, Scope }
+import ./worlds { Layers }
 
 // With no type, it's `none`.
 pub data Given { label: Text?, type: Mention? }
@@ -230,8 +231,6 @@ fn calls(target: Target, overloads: [Member], mentions: [Mention], scope: Scope)
 // Returns implementers with one type of one override written in any way that fits. Each has just
 // the required methods beside it, or all that it may.
 pub fn every_respelled_implementer(was: Scope) -> List<Use> {
-  shapes = wrappings + wrappings.filter(each => each.size == 2).map(each => each + [false])
-  mentions = was.types.keys().flat_map(name => shapes.map(layers => Mention { name, layers }))
   var uses = List<Use>()
   for receiver in was.types.keys() {
     base = was.base(receiver) else continue
@@ -239,7 +238,7 @@ pub fn every_respelled_implementer(was: Scope) -> List<Use> {
     for method in was.methods[base] {
       target = Target { receiver, name: method.routine.name }
       others = members(target, was).filter(other => other != method).map(other => other.routine)
-      for written in respellings(method, mentions, was) {
+      for written in respellings(method, was) {
         uses.push(
           :implementer(target, others.filter(each => each.modifier == "required ") + [written])
         )
@@ -253,7 +252,18 @@ pub fn every_respelled_implementer(was: Scope) -> List<Use> {
   Set.of(uses).keys().filter(use => faults(use, was).is_empty())
 }
 
-fn respellings(method: Member, mentions: [Mention], scope: Scope) -> List<Routine> {
+// Returns every way to wrap a name in fewer than this many lists.
+fn layerings(limit: Int) -> List<Layers> {
+  if limit == 0 { return [] }
+  inner = layerings(limit - 1) + [Layers()]
+  inner.flat_map(layers => [layers + [false], layers + [true]])
+}
+
+fn respellings(method: Member, scope: Scope) -> List<Routine> {
+  kinds = method.overload.slots.map(slot => slot.kind)
+    + [method.overload.returns].filter_map(kind => kind)
+  shapes = layerings((kinds.map(kind => kind.layers.size).max() else 0) + 1)
+  mentions = scope.types.keys().flat_map(name => shapes.map(layers => Mention { name, layers }))
   var found = List<Routine>()
   for mention in mentions {
     kind = scope.kind(mention)
