@@ -8,10 +8,9 @@
   an ancestor by two new routes, the new parents on both are blamed. So is a type that has become an
   alias, whenever a broken call's argument newly converts to it, even through a new parent. The
   alternative is to blame only what has to be undone, which could leave both routes HARMLESS.
-- **Should a lost parent or a redefined alias also be listed for implementers?** After
-  `alias Id = Int` becomes `alias Id = Text`, an override that wrote `Int` for `Id` no longer fits.
-  So does one that returns a subtype which has lost its parent. Only callers are said to break, since
-  overrides are tried as the listing spells them. The alternative is to try other spellings too.
+- **Should a lost parent be listed for implementers if it only takes a method away?** Today the lost
+  method is listed for them, as it always was, and the parent only for callers. So it is when an
+  alias comes to stand for a type with other methods. The alternative is to list the type too.
 - **Is a default of `1.00` another default than `1.0`?** Today it's a break. The alternative is to
   compare numbers by value.
 - **Does a name run another function if it only gains a re-export, or only loses one?** Today that
@@ -33,6 +32,8 @@
    whether or not the parameter has a name.
 8. If an old call would silently run another function through a re-export that was pointed
    elsewhere, I'm told of a break. A function that only moved is still harmless.
+9. If an override that fitted stops fitting because of a lost parent or a redefined alias, I'm told
+   that implementers break.
 
 ## Other rules
 - A call that just goes to another overload is harmless.
@@ -61,6 +62,11 @@
   function's examples does, one such call is added. That may list a function that's itself
   unchanged. A rival overload or a new parent that breaks a call which passes such an alias is
   listed too.
+- Such a change is also listed for implementers, with one example, if it stops an override from
+  fitting. That goes for each alias and re-export that the method's type passes through, and for a
+  type that loses an ancestor by becoming an alias. It isn't listed if the method's own change breaks
+  that override anyway, or the type is no longer open. An override that now fits another overload
+  breaks if it clashes with that one's own, or leaves a required method out.
 - An example's own function or type is called `example` or `Example`, with a number after it if that
   would hide a name that the example uses. No variable is called `none`, `return` or `_`.
 - The methods of a type that's added or removed aren't listed.

@@ -14,7 +14,7 @@ type Overloads = Frozen<List<Function>>
 // The types in its functions have full names, but still mention aliases, as the listing did.
 pub type Api {
   pub readonly types: Hierarchy,
-  pub readonly type_origins: Map<Text, Text>,
+  definitions: Map<Text, Type>,  // what each alias, and each re-export of a type, is written as
   functions: Map<Text, Overloads> = Map(),
   function_targets: Map<Text, List<Text>>,
   methods: Map<Text, Map<Text, Overloads>> = Map(),  // by declared type, including inherited ones
@@ -50,7 +50,7 @@ fn Api.of(listing: Listing) -> Api {
   check_signatures(functions, types)
   var api = Api {
     types,
-    type_origins: names.types,
+    definitions: definitions_in(listing, names),
     functions: overloads_by_name(functions, names),
     function_targets: names.function_targets,
   }
@@ -100,6 +100,18 @@ pub fn Api.targets(self, name: Text) -> [Text] {
   @function_targets.get(name) else []
 }
 
+// Returns the type, and then what it becomes as each alias or re-export on its way is followed.
+pub fn Api.spellings(self, written: Type) -> List<Type> {
+  var spellings: List<Type> = [written]
+  while spellings.last() is some(last)
+      and last.core() is some(core)
+      and @definitions.get(core) is some(target) {
+    spellings.push(last.with_core(target))
+  }
+
+  spellings
+}
+
 pub fn Api.function_names(self) -> List<Text> { @functions.keys() }
 
 pub fn Api.method_names(self, receiver: Str) -> List<Text> {
@@ -115,6 +127,19 @@ pub fn parameter_types(function: Function, types: Hierarchy) -> List<Type>? {
   var expanded = List<Type>()
   for parameter in function.parameters { expanded.push(try types.expand(parameter.type)) }
   expanded
+}
+
+fn definitions_in(listing: Listing, names: Names) -> Map<Text, Type> {
+  var definitions = Map<Text, Type>()
+  for name, origin in names.types {
+    if name != origin { definitions[name] = :named(names.type_targets[name][0]) }
+  }
+
+  for alias in listing.aliases {
+    definitions[alias.name] = names.qualify(alias.target, scope_of(alias.name), alias.at)
+  }
+
+  definitions
 }
 
 fn overloads_by_name(functions: [Function], names: Names) -> Map<Text, Overloads> {

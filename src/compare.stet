@@ -2,6 +2,7 @@
 import ./changes { Change, have_real_breaks }
 import ./function_changes { function_changes }
 import ./new_parents { blame_new_parents }
+import ./overrides { blame_broken_overrides }
 import ./samples { Subtypes }
 import ./type_changes { type_changes }
 import ./usage { Break, Call, broadening_only_breaks_by_rivalry, loses_its_target, only_broadens }
@@ -23,6 +24,7 @@ pub fn compare(versions: Versions) -> List<Change> {
   has_broken_types = of_types.any(change => not change.is_harmless())
   var of_functions = without_destinations(function_changes(versions, subtypes, has_broken_types))
   blame_new_parents(edit of_types, edit of_functions, subtypes, versions)
+  blame_broken_overrides(edit of_types, versions)
   var changes = of_types + of_functions
   changes.sort_by(change => change.names[0][..])
   changes

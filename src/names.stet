@@ -7,6 +7,7 @@ pub data Names {
   types: Map<Text, Text>,  // the full name of the type or alias that each name leads to
   functions: Map<Text, List<Text>>,  // several origins are overloads of one another
   function_targets: Map<Text, List<Text>>,  // the names that each one re-exports directly
+  type_targets: Map<Text, List<Text>> = Map(),  // the same, with the nearest to its origin first
 }
 
 // Whether the listing re-exports the name `from` as `to`, by itself or by a wildcard.
@@ -56,6 +57,7 @@ pub fn Names.of(listing: Listing) -> Names {
     names.types[reached.name] = reached.origin
   }
 
+  names.type_targets = routes.targets(names.types.keys(), hiding: type_names)
   for export in listing.exports {
     if not names.types.has(export.target) and not names.functions.has(export.target) {
       fail Mistake { at: export.at, message: "{export.target} doesn't lead to any declaration" }

@@ -73,7 +73,8 @@ fn Subtypes.keeps_its_subtypes(self, declared: Text, versions: Versions) -> Bool
   @in_old[declared].has_all(@in_new[now]) and @in_new[now].has_all(@in_old[declared])
 }
 
-fn old_core(written: Type, versions: Versions) -> Text {
+// Returns the old declared type that's inside the brackets, question marks and aliases.
+pub fn old_core(written: Type, versions: Versions) -> Text {
   versions.old.types.expand(written)?.core() else panic("the old listing spells this type")
 }
 
