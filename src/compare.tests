@@ -378,3 +378,9 @@ test "a redirected call that stops compiling is shown as any other, and the rest
   ]
   expect change.breaks.count(each => each.problem is :other_function(..)) == 1
 }
+
+test "a re-export that's pointed elsewhere breaks a call, though its old target leads back to it" {
+  rest = "  type S  type C: S  module a  fn f(_: S)  module b  export f  module c  export a.f  fn f(_: C)"
+  expect found("export a.f  export b.f" + rest, "export a.f  export c.f" + rest)
+    .has("[callers] fn b.f(C) (also f): overload added")
+}

@@ -52,22 +52,16 @@ fn is_still_declared(was: Function, new_api: Api) -> Bool {
   })
 }
 
-// Whether the name, or one that it goes through, has given up one target and gained another. A
-// target isn't given up for one that leads to the same functions.
+// Whether the name, or one that it goes through, has given up one target and gained another.
 fn has_replaced_a_target(name: Text, old_api: Api, new_api: Api) -> Bool {
   var pending: List<Text> = [name], seen = Set<Text>()
   while pending.pop() is some(next) {
     if seen.has(next) { continue }
     seen.add(next)
     (before, after) = (old_api.targets(next), new_api.targets(next))
-    for target in before {
-      if after.has(target)
-          or after.any(other => new_api.origins(other) == new_api.origins(target)) {
-        pending.push(target)
-      } else if after.any(other => not before.has(other)) {
-        return true
-      }
-    }
+    kept = before.filter(target => after.has(target))
+    if kept.size < before.size and after.any(target => not before.has(target)) { return true }
+    pending.append(kept)
   }
 
   false

@@ -90,12 +90,11 @@ fn is_another_function(name: Text, first: Member, second: Member, was: Scope, no
   (is_new or not leads_to(now, name, first.origin)) and has_swapped_a_target(name, was, now)
 }
 
-// A target is kept if the name still has one that leads to the same functions.
 fn has_swapped_a_target(name: Text, was: Scope, now: Scope, visited: [Text] = []) -> Bool {
   if visited.has(name) { return false }
   (before, after) = (was.targets.get(name) else [], now.targets.get(name) else [])
   before.any(target => {
-    if after.any(other => now.functions.get(other) == now.functions.get(target)) {
+    if after.has(target) {
       has_swapped_a_target(target, was, now, visited + [name])
     } else {
       after.any(other => not before.has(other))
