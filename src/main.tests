@@ -424,6 +424,63 @@ test "a lost parent breaks an implementer that returned its heir" with scenarios
   })
 }
 
+test "another spelling of the same number is no change" with scenarios {
+  was = `
+    alias Ratio = Float
+    fn scale(by: Ratio? = 1.0, gap: Float = 0.50, tag: Any = -2.0)
+    `
+  now = `
+    alias Ratio = Float
+    fn scale(by: Ratio? = 1, gap: Float = 0.5, tag: Any = -2.00)
+    `
+  with_listings(was, now, () => {
+    expect run_command("old.api new.api") == CommandResult { stdout: "No changes.\n" }
+  })
+}
+
+test "another number is another default, and so is a point that only a Float may gain"
+    with scenarios {
+  was = `
+    fn pad(by: Float = 10)
+    fn seed(n: Int = 9007199254740992)
+    fn show(x: Any = 1)
+    `
+  now = `
+    fn pad(by: Float = 100)
+    fn seed(n: Int = 9007199254740993)
+    fn show(x: Any = 1.0)
+    `
+  with_listings(was, now, () => {
+    expect run_command("old.api new.api") == CommandResult {
+      exit_code: 1,
+      stdout: `
+        BREAKS CALLERS
+
+        fn pad(Float): the default of by is 100, and was 10
+          This still compiles, but parameter by gets 100 in place of 10:
+            fn example() {
+              pad()
+            }
+
+        fn seed(Int): the default of n is 9007199254740993, and was 9007199254740992
+          This still compiles, but parameter n gets 9007199254740993 in place of 9007199254740992:
+            fn example() {
+              seed()
+            }
+
+        fn show(Any): the default of x is 1.0, and was 1
+          This still compiles, but parameter x gets 1.0 in place of 1:
+            fn example() {
+              show()
+            }
+
+        3 changes: 3 break callers, 0 break implementers, 0 are harmless.
+
+        `,
+    }
+  })
+}
+
 const readme: [u8] = embed "../README.md"
 const old_example: [u8] = embed "../examples/old.api"
 const new_example: [u8] = embed "../examples/new.api"
