@@ -11,8 +11,6 @@
 - **Should a lost parent be listed for implementers if it only takes a method away?** Today the lost
   method is listed for them, as it always was, and the parent only for callers. So it is when an
   alias comes to stand for a type with other methods. The alternative is to list the type too.
-- **Is a default of `1.00` another default than `1.0`?** Today it's a break. The alternative is to
-  compare numbers by value.
 - **Does a name run another function if it only gains a re-export, or only loses one?** Today that
   adds or removes an overload, and a call that just goes to another overload is harmless. It's a
   break if a re-export is swapped for another, even when one of the two targets includes the other.
@@ -34,6 +32,7 @@
    elsewhere, I'm told of a break. A function that only moved is still harmless.
 9. If an override that fitted stops fitting because of a lost parent or a redefined alias, I'm told
    that implementers break.
+10. Two defaults with different values are never taken for the same, however many digits they have.
 
 ## Other rules
 - A call that just goes to another overload is harmless.
@@ -76,7 +75,8 @@
 - Renaming a parameter breaks callers, unless it was `_`. It doesn't break implementers.
 - A parameter that gets another default is called what the old listing called it, by its number if
   it was `_`: "the default of by", but "the default of parameter 1".
-- Defaults are compared as they're spelled, so `1.0` differs from `1.00`. They aren't type-checked.
+- Defaults aren't type-checked. `01` differs from `1`, and `-0.0` from `0.0`. A parameter's alias is
+  followed in its own listing, to see whether it's a `Float`.
 - A new method that isn't required doesn't break implementers, though one of them might have a
   method of that name already.
 - Functions that are exported under one name become overloads of each other. Two types can't share

@@ -46,7 +46,8 @@ fn Api.of(listing: Listing) -> Api {
 
   names = Names.of(listing)
   types = Hierarchy.of(listing, names)
-  functions = listing.functions.map(function => with_full_names(function, function.scope, names))
+  functions =
+    listing.functions.map(function => with_full_names(function, function.scope, names, types))
   check_signatures(functions, types)
   var api = Api {
     types,
@@ -174,10 +175,15 @@ spec fn has_origin(overloads: [Function], origin: Text) -> Bool {
   any function in overloads { function.full_name() == origin }
 }
 
-fn with_full_names(function: Function, module: Str, names: Names) -> Function {
+fn with_full_names(function: Function, module: Str, names: Names, types: Hierarchy) -> Function {
   var resolved = copy function
   for position, parameter in function.parameters {
-    resolved.set_type(position, names.qualify(parameter.type, module, function.at))
+    written = names.qualify(parameter.type, module, function.at)
+    if parameter.default is not none and types.is_float(written) {
+      resolved.mark_as_float(position)
+    }
+
+    resolved.set_type(position, written)
   }
 
   if function.returns is some(returned) {
@@ -207,7 +213,7 @@ fn check_signatures(functions: [Function], types: Hierarchy) {
 // The methods of the type's parents have to be known already.
 fn Api.methods_of(self, declaration: TypeDeclaration, names: Names) -> Map<Text, Overloads> {
   module = scope_of(declaration.name)
-  own = declaration.methods.map(method => with_full_names(method, module, names))
+  own = declaration.methods.map(method => with_full_names(method, module, names, @types))
   check_signatures(own, @types)
   var methods = Map<Text, Overloads>()
   var sources = Map<Text, List<Overloads>>()
@@ -274,6 +280,8 @@ fn Api.overrides(self, method: Function, other: Function) -> Bool {
 fn Api.is_alike(self, a: Function, b: Function) -> Bool {
   a.returns.map(returned => @types.expand(returned))
       == b.returns.map(returned => @types.expand(returned))
-    and a.parameters.map(each => (each.label, each.default))
-      == b.parameters.map(each => (each.label, each.default))
+    and a.parameters.map(each => each.label) == b.parameters.map(each => each.label)
+    and List
+      .filled_by(a.parameters.size, at => a.parameters[at].has_default_of(b.parameters[at]))
+      .all(is_same => is_same)
 }

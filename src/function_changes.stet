@@ -209,7 +209,7 @@ fn Family.takers(self, subtypes: Subtypes) -> List<Function> {
   for pair in changed {
     was = @olds[pair.was else continue]
     if not was.parameters.all(parameter => @versions.new.types.knows(parameter.type)) { continue }
-    if pair.now is some(now) and @news[now].parameters == was.parameters { continue }
+    if pair.now is some(now) and @news[now].has_parameters_of(was) { continue }
     if changed.size > 1 or subtypes.takes_more(was, @versions) { takers.push(was) }
   }
 
@@ -290,7 +290,7 @@ fn Pair.seems_harmless(self) -> Bool { not @details.is_empty() and @breaks.is_em
 fn differ_in_a_default(was: Function, now: Function) -> Bool {
   for position, parameter in was.parameters {
     at = was.position_in(now, position) else continue
-    if parameter.default != now.parameters[at].default { return true }
+    if not parameter.has_default_of(now.parameters[at]) { return true }
   }
 
   false

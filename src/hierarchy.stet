@@ -82,6 +82,11 @@ pub fn Hierarchy.is_same(self, a: Type, b: Type) -> Bool {
   @expand(a) is some(expanded) and @expand(b) == expanded
 }
 
+// Whether it's Float or Float?, once aliases are followed.
+pub fn Hierarchy.is_float(self, written: Type) -> Bool {
+  @expand(written) is some(:named("Float") | :optional(:named("Float")))
+}
+
 // Returns the declared type that a name stands for, or none if it's a list, optional or unknown.
 pub fn Hierarchy.declared_name(self, name: Str) -> Text? {
   :named(declared) = try @meanings.get(name) else return none

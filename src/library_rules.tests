@@ -57,7 +57,7 @@ fn expect_the_models_overloads(library: Library) {
     // Two parents may spell the same method differently, so this leaves out the types' names.
     found = api.overloads(Callee { receiver: target.receiver, name: target.name }).map(function => {
       modifier = if function.role == :provided { "" } else { "{function.role.name} " }
-      (modifier, function.parameters.map(each => (each.label, each.default?.to_int())))
+      (modifier, function.parameters.map(each => (each.label, each.default?.spelling.to_int())))
     })
 
     modeled = members(target, scope).map(member => {

@@ -1,5 +1,6 @@
 // A listing as it was written. Each declaration has its full name, such as `geo.Circle`, but the
 // names that it mentions haven't been looked up. `at` is always a byte offset in the listing.
+import ./defaults { Default }
 import ./types { Type }
 
 pub data Listing {
@@ -14,7 +15,7 @@ pub data Listing {
 pub data Parameter {
   label: Text?,  // none if it can only be passed by position
   type: Type,
-  default: Text?,
+  default: Default?,
 }
 
 // What a method asks of implementers. A function outside a type is always `provided`.
@@ -78,6 +79,10 @@ pub fn Function.set_type(edit self, position: Int, take written: Type) {
   @parameters[position].type = written
 }
 
+pub fn Function.mark_as_float(edit self, position: Int) {
+  if edit @parameters[position].default is some(default) { default.is_float = true }
+}
+
 pub fn Function.full_name(self) -> Text { qualified(@scope, @name) }
 
 // Returns the types of its parameters and its result.
@@ -87,8 +92,31 @@ pub fn Function.mentioned_types(self) -> List<Type> {
   mentioned
 }
 
+// Whether both have the same default, or neither has one.
+pub fn Parameter.has_default_of(self, other: Parameter) -> Bool {
+  match (@default, other.default) {
+    (some(ours), some(theirs)) => ours.is_same_as(theirs)
+    (ours, theirs) => ours is none and theirs is none
+  }
+}
+
+// Whether their parameters are written alike, apart from how a default's number is spelled.
+pub fn Function.has_parameters_of(self, other: Function) -> Bool {
+  claim if self == other { result }
+
+  if @parameters.size != other.parameters.size { return false }
+  for position, ours in @parameters {
+    theirs = other.parameters[position]
+    if ours.label != theirs.label or ours.type != theirs.type or not ours.has_default_of(theirs) {
+      return false
+    }
+  }
+
+  true
+}
+
 pub fn Parameter.spelling(self) -> Text {
-  default = if @default is some(value) { " = {value}" } else { "" }
+  default = if @default is some(value) { " = {value.spelling}" } else { "" }
   "{@label else "_"}: {@type.spelling()}{default}"
 }
 

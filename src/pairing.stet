@@ -135,7 +135,7 @@ fn likeness(was: Function, now: Function, types: Hierarchy) -> Likeness {
     shared,
     closeness_in_size: -(was.parameters.size - now.parameters.size).abs(),
     has_same_origin: was.scope == now.scope and was.name == now.name,
-    is_spelled_alike: was.parameters == now.parameters and was.returns == now.returns,
+    is_spelled_alike: was.has_parameters_of(now) and was.returns == now.returns,
   }
 }
 

@@ -1,6 +1,7 @@
 // Reads the notation that README.md describes.
 import scan { Scanner }
 import unicode
+import ./defaults { Default }
 import ./listing { Alias, Export, Function, Listing, Mistake, Parameter, Role, TypeDeclaration }
 import ./listing { Wildcard, qualified, short_name }
 import ./types { Type, max_list_depth }
@@ -107,11 +108,11 @@ fn parse_parameter(edit input: Scanner) -> Parameter {
   name = parse_name(edit input, "a parameter's name")
   input.expect_token(":")
   declared = parse_type(edit input)
-  default: Text? = if input.eat_token("=") { parse_default(edit input) } else { none }
+  default: Default? = if input.eat_token("=") { parse_default(edit input) } else { none }
   Parameter { label: if name == "_" { none } else { name }, type: declared, default }
 }
 
-fn parse_default(edit input: Scanner) -> Text {
+fn parse_default(edit input: Scanner) -> Default {
   start = token_offset(edit input)
   if input.eat("\"") {
     while not input.eat("\"") {
@@ -129,7 +130,7 @@ fn parse_default(edit input: Scanner) -> Text {
     }
   }
 
-  input.text_since(start)
+  Default { spelling: input.text_since(start) }
 }
 
 fn parse_type(edit input: Scanner, list_depth: Int = 0) -> Type {

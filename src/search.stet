@@ -142,8 +142,11 @@ fn Standing.without(self, parameter: Parameter, contenders: [Contender]) -> Stan
   for index in @alive {
     contender = contenders[index]
     if contender.function.position_of(label) is some(at) and at >= @positional {
-      default = contender.function.parameters[at].default else continue
-      if contender.side == :new and parameter.default != default { next.other_default.push(index) }
+      theirs = contender.function.parameters[at]
+      if theirs.default is none { continue }
+      if contender.side == :new and not parameter.has_default_of(theirs) {
+        next.other_default.push(index)
+      }
     }
 
     next.alive.push(index)

@@ -66,11 +66,11 @@ fn parameter_differences(
   }
 
   match (was.default, now.default) {
-    (none, some(value)) => found.push("parameter {name} now has the default {value}")
+    (none, some(value)) => found.push("parameter {name} now has the default {value.spelling}")
     (some(_), none) => found.push("parameter {name} no longer has a default")
-    (some(a), some(b)) => if a != b {
+    (some(a), some(b)) => if not a.is_same_as(b) {
       subject: Text = if was.label is none { "parameter {name}" } else { name }
-      found.push("the default of {subject} is {b}, and was {a}")
+      found.push("the default of {subject} is {b.spelling}, and was {a.spelling}")
     }
     (none, none) => {}
   }

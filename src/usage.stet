@@ -310,7 +310,7 @@ spec fn is_filled_differently(call: Call, was: Function, a: Int, now: Function) 
       is_same_parameter(was, a, now, b)
         and min(a, b) >= positional
         and (parameter.default, now.parameters[b].default) is (some(before), some(after))
-        and before != after
+        and not before.is_same_as(after)
     }
 }
 
@@ -354,8 +354,9 @@ fn drift(call: Call, was: Function, now: Function) -> List<Problem> {
     }
 
     if parameter.label is some(name) and call.arguments.any(each => each.label == name) { continue }
-    if (parameter.default, now.parameters[new_position].default) is (some(a), some(b)) and a != b {
-      found.push(:other_default(now, was.parameter_name(old_position), a, b))
+    if (parameter.default, now.parameters[new_position].default) is (some(a), some(b))
+        and not a.is_same_as(b) {
+      found.push(:other_default(now, was.parameter_name(old_position), a.spelling, b.spelling))
     }
   }
 

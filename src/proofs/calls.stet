@@ -92,7 +92,7 @@ pub spec fn is_broadened(was: Function, now: Function, types: Hierarchy) -> Bool
     and was.parameters.size == now.parameters.size
     and every position, parameter in was.parameters {
       now.parameters[position].label == parameter.label
-        and now.parameters[position].default == parameter.default
+        and parameter.has_default_of(now.parameters[position])
         and types.is_convertible(parameter.type, now.parameters[position].type)
     }
 }
