@@ -481,6 +481,83 @@ test "another number is another default, and so is a point that only a Float may
   })
 }
 
+test "each type in a chain is listed once for losing its parent" with scenarios {
+  was = `
+    type A
+    type B: A
+    type C: B
+    type D: C
+    `
+  now = `
+    type A
+    type B
+    type C
+    type D
+    `
+  with_listings(was, now, () => {
+    expect run_command("old.api new.api") == CommandResult {
+      exit_code: 1,
+      stdout: `
+        BREAKS CALLERS
+
+        type B: no longer inherits from A
+          This stops working, because B doesn't convert to A:
+            fn example(value: B) -> A { return value }
+
+        type C: no longer inherits from B
+          This stops working, because C doesn't convert to B:
+            fn example(value: C) -> B { return value }
+
+        type D: no longer inherits from C
+          This stops working, because D doesn't convert to C:
+            fn example(value: D) -> C { return value }
+
+        3 changes: 3 break callers, 0 break implementers, 0 are harmless.
+
+        `,
+    }
+  })
+}
+
+test "an ancestor that's left out counts for the lost parent that led to it" with scenarios {
+  was = `
+    type Shape
+    type Round: Shape
+    type Circle: Round
+    open type Maker { required fn make() -> Shape }
+    `
+  now = `
+    type Shape
+    type Round: Shape
+    type Circle
+    open type Maker { required fn make() -> Shape }
+    `
+  with_listings(was, now, () => {
+    expect run_command("old.api new.api") == CommandResult {
+      exit_code: 1,
+      stdout: `
+        BREAKS CALLERS
+
+        type Circle: no longer inherits from Round
+          This stops working, because Circle doesn't convert to Round:
+            fn example(value: Circle) -> Round { return value }
+
+        BREAKS IMPLEMENTERS
+
+        type Circle: no longer inherits from Round
+          This stops working, because Maker.make() has to return Shape:
+            type Example: Maker {
+              override fn make() -> Circle { ... }
+              # and whatever Maker used to require
+            }
+
+        1 change: 1 breaks callers, 1 breaks implementers, 0 are harmless.
+
+        `,
+    }
+  })
+}
+
 const readme: [u8] = embed "../README.md"
 const old_example: [u8] = embed "../examples/old.api"
 const new_example: [u8] = embed "../examples/new.api"
