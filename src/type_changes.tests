@@ -1,4 +1,7 @@
+import random
 import ./fixtures { verdicts, versions_of }
+import ./model { inherits }
+import ./worlds { World }
 
 fn found(old_text: Str, new_text: Str) -> List<Text> {
   versions = versions_of(old_text, new_text)
@@ -53,4 +56,47 @@ test "implementers need the type to stay open" {
   expect found("type A", "open type A") == ["[harmless] type A: now open to implementers"]
   expect found("open type A", "") == ["[callers, implementers] type A: removed"]
   expect found("open type A", "alias A = Int") == ["[implementers] type A: now stands for Int"]
+}
+
+// Each type only inherits from those before it, and the first is Any.
+fn written(world: World) -> Text {
+  var text = ""
+  for heir in 1..world.parents.size {
+    parents = world.parents[heir].map(parent => "T{parent}").join(", ")
+    text.add("type T{heir}{if parents.is_empty() { "" } else { ": " }}{parents}\n")
+  }
+
+  text
+}
+
+test "a type is listed for the nearest ancestors that it lost, and only for those" (seed: u64) {
+  var rng = random.new(seed)
+  types = List.filled_by(8, at => at + 1)
+  for _ in 0..10 {
+    parents = List.filled_by(9, heir => types.filter(other => other < heir and rng.chance(0.4)))
+    was = World { parents, overloads: [] }
+    now = World { ..was, parents: parents.map(each => each.filter(_ => rng.chance(0.5))) }
+
+    var expected = List<Text>()
+    for heir in types {
+      // What a remaining parent has lost is listed for that parent.
+      kept = parents[heir].filter(parent => inherits(now, heir, parent))
+      lost = types.filter(ancestor => {
+        inherits(was, heir, ancestor)
+          and not inherits(now, heir, ancestor)
+          and not kept.any(parent => inherits(was, parent, ancestor))
+      })
+
+      for ancestor in lost {
+        if lost.any(other => other != ancestor and inherits(was, other, ancestor)) { continue }
+        expected.push("[callers] type T{heir}: no longer inherits from T{ancestor}")
+      }
+    }
+
+    listed = found(written(was), written(now))
+    expect listed == expected
+
+    // Whatever the rule, there are no more changes than the maintainer made.
+    expect listed.size <= was.parents.join([]).size - now.parents.join([]).size
+  }
 }

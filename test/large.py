@@ -1,5 +1,5 @@
 #!/usr/bin/env python3
-"""Runs the built program on two releases of a large library, with a known set of changes."""
+"""Runs the built program on releases of large libraries, with known sets of changes."""
 import os
 import subprocess
 
@@ -42,10 +42,25 @@ def last_line(old, new, exit_code):
     return run.stdout.splitlines()[-1]
 
 
-for name, is_new in [("old.api", False), ("new.api", True)]:
-    with open(name, "w") as file:
-        file.write(library(is_new))
+def write_both(listing):
+    for name, is_new in [("old.api", False), ("new.api", True)]:
+        with open(name, "w") as file:
+            file.write(listing(is_new))
 
+
+write_both(library)
 summary = last_line("old.api", "new.api", 1)
 assert summary == "10,400 changes: 200 break callers, 200 break implementers, 10,000 are harmless.", summary
 assert last_line("new.api", "new.api", 0) == "No changes."
+
+
+def chain(is_new):
+    """Each type loses its parent, and an override could return any of them for the first."""
+    lines = ["open type Maker { required fn make() -> T0 }", "type T0"]
+    lines += [f"type T{i}" if is_new else f"type T{i}: T{i - 1}" for i in range(1, 1000)]
+    return "\n".join(lines) + "\n"
+
+
+write_both(chain)
+summary = last_line("old.api", "new.api", 1)
+assert summary == "999 changes: 999 break callers, 999 break implementers, 0 are harmless.", summary
