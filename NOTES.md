@@ -61,8 +61,11 @@
   function's examples does, one such call is added. That may list a function that's itself
   unchanged. A rival overload or a new parent that breaks a call which passes such an alias is
   listed too.
-- Such a change is also listed for implementers, with one example, if it stops an override from
-  fitting. That goes for each alias and re-export that the method's type passes through, and for a
+- A type is only listed for the nearest ancestors that it lost, and not for what a remaining parent
+  lost. One that has become an alias likewise only gets examples for those. If an ancestor that's left
+  out breaks an implementer, each listed one that led to it is listed for implementers.
+- A lost parent or a redefined alias is listed for implementers, with one example, if it stops an
+  override from fitting. That goes for each alias and re-export that the method's type passes through, and for a
   type that loses an ancestor by becoming an alias. It isn't listed if the method's own change breaks
   that override anyway, or the type is no longer open. An override that now fits another overload
   breaks if it clashes with that one's own, or leaves a required method out.

@@ -116,7 +116,8 @@ fn is_moved(name: Text, destination: Text, versions: Versions) -> Bool {
 
 fn upcast(name: Text, ancestor: Text) -> Code { :conversion(:named(name), :named(ancestor)) }
 
-// Leaves out an ancestor that was lost by a parent, since that's reported for the parent.
+// Leaves out an ancestor that was lost by a parent, since that's reported for the parent. It also
+// leaves out one that another lost ancestor led to.
 fn lost_ancestors(name: Text, declared: Text, versions: Versions) -> List<Text> {
   claim if versions.are_the_same() and name == declared { result.size == 0 }
 
@@ -126,15 +127,20 @@ fn lost_ancestors(name: Text, declared: Text, versions: Versions) -> List<Text> 
       and versions.new.types.converts(:named(name), :named(kept))
   })
 
-  var lost = List<Text>()
+  var lost = List<(Text, Text)>(), further = Set<Text>()
   for ancestor in old_types.declared[declared].ancestors {
+    if further.has(ancestor) { continue }
     surviving = versions.surviving_name(ancestor) else continue
     if versions.new.types.converts(:named(name), :named(surviving)) { continue }
     if kept_parents.any(parent => old_types.declared[parent].ancestors.has(ancestor)) { continue }
-    lost.push(surviving)
+
+    lost.push((ancestor, surviving))
+    for above in old_types.declared[ancestor].ancestors {
+      if above != ancestor { further.add(above) }
+    }
   }
 
-  lost.sorted()
+  lost.filter(each => not further.has(each.0)).map(each => each.1).sorted()
 }
 
 fn gained_parents(name: Text, declared: Text, versions: Versions) -> List<Text> {

@@ -41,6 +41,15 @@ test "a lost ancestor is reported for the type that lost it" {
     == ["[callers] type B: removed", "[callers] type C: no longer inherits from A"]
 }
 
+test "a lost ancestor is left out if another led to it, even through a type that's gone" {
+  was = "type A  type B: A  type C: B  type D: A, C"
+  expect found(was, "type A  type C: A  type D")
+    == ["[callers] type B: removed", "[callers] type D: no longer inherits from C"]
+
+  versions = versions_of(was, was.replace("type D: A, C", "alias D = Int?"))
+  expect type_changes(versions, Subtypes.of(versions)) is [only] and only.breaks.size == 1
+}
+
 test "a type may become an alias, if it still converts to all that it did" {
   expect found("type A", "alias A = Int") == ["[harmless] type A: now stands for Int"]
   expect found("type A", "alias A = Int?") == ["[callers] type A: now stands for Int?"]
