@@ -1,13 +1,6 @@
 # Notes
 
 ## Open questions
-- **Should a new parent be blamed for a break that it only shares?** It's HARMLESS if a call breaks
-  only together with an added or changed overload, or if it brings an override, as when it makes a
-  method final. The overload or the method is listed as the break. The alternative is to list both.
-- **Should a type be blamed for a call that the other changes would break anyway?** If a type gains
-  an ancestor by two new routes, the new parents on both are blamed. So is a type that has become an
-  alias, whenever a broken call's argument newly converts to it, even through a new parent. The
-  alternative is to blame only what has to be undone, which could leave both routes HARMLESS.
 - **Should a lost parent be listed for implementers if it only takes a method away?** Today the lost
   method is listed for them, as it always was, and the parent only for callers. So it is when an
   alias comes to stand for a type with other methods. The alternative is to list the type too.
@@ -54,6 +47,11 @@
   several such types, each is blamed. A type isn't blamed for an ancestor that it always had, nor an
   alias for its target's other heirs. A new parent that brings an override isn't blamed, but the
   method is.
+- A new parent is harmless if a call only breaks together with an added or changed overload, which
+  is listed as the break.
+- A type may be blamed for a call that the other changes would break anyway. If it gains an ancestor
+  by two new routes, the new parents on both are blamed. So is a type that has become an alias,
+  whenever a broken call's argument newly converts to it, even through a new parent.
 - Two types that become one new type are each said to stand for it, and not to have moved. If an
   implementer could have a method for each, the two now clash, and that's a break.
 - A lost parent, or an alias with a new meaning, is reported for the type, and not again for each
@@ -62,18 +60,19 @@
   unchanged. A rival overload or a new parent that breaks a call which passes such an alias is
   listed too.
 - A type is only listed for the nearest ancestors that it lost, and not for what a remaining parent
-  lost. One that has become an alias likewise only gets examples for those. If an ancestor that's left
-  out breaks an implementer, each listed one that led to it is listed for implementers.
+  lost. One that has become an alias likewise only gets examples for those. If an ancestor that's
+  left out breaks an implementer, each listed one that led to it is listed for implementers.
 - A lost parent or a redefined alias is listed for implementers, with one example, if it stops an
-  override from fitting. That goes for each alias and re-export that the method's type passes through, and for a
-  type that loses an ancestor by becoming an alias. It isn't listed if the method's own change breaks
-  that override anyway, or the type is no longer open. An override that now fits another overload
-  breaks if it clashes with that one's own, or leaves a required method out.
+  override from fitting. That goes for each alias and re-export that the method's type passes
+  through, and for a type that loses an ancestor by becoming an alias. It isn't listed if the
+  method's own change breaks that override anyway, or the type is no longer open. An override that
+  now fits another overload breaks if it clashes with that one's own, or leaves a required method
+  out.
 - An example's own function or type is called `example` or `Example`, with a number after it if that
   would hide a name that the example uses. No variable is called `none`, `return` or `_`.
 - The methods of a type that's added or removed aren't listed.
 - The place that something moved to isn't also listed as added. A new function that a name now
-  leads to in place of another is.
+  leads to in place of another is, unless something moved there too.
 - Every name in a listing is public. Moving something without re-exporting it removes it.
 - Renaming a parameter breaks callers, unless it was `_`. It doesn't break implementers.
 - A parameter that gets another default is called what the old listing called it, by its number if
