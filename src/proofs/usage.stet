@@ -48,4 +48,9 @@ pub proof fn broadening_only_breaks_by_rivalry(
   } by {
     still_takes(was, news[index], call.arguments, old_api.types)
   }
+
+  // A call that keeps its target keeps its meaning.
+  prove every index, was in olds {
+    not gets_other_default(call, was, news[index]) and not lands_elsewhere(call, was, news[index])
+  }
 }
