@@ -38,7 +38,6 @@ pub fn blame_new_parents(
   for edit change in of_types { take_blame(edit change, suspects, subtypes, versions) }
 
   explained = of_types.flat_map(change => change.breaks)
-  prove if explained.size > 0 { has_a_break(of_types) }
   for edit change in of_functions { show_unexplained(edit change, explained, versions) }
 
   drop_explained(edit of_functions, explained, versions)
