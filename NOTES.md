@@ -1,13 +1,12 @@
 # Notes
 
 ## Open questions
-- **Should a lost parent be listed for implementers if it only takes a method away?** Today the lost
-  method is listed for them, as it always was, and the parent only for callers. So it is when an
-  alias comes to stand for a type with other methods. The alternative is to list the type too.
-- **Does a name run another function if it only gains a re-export, or only loses one?** Today that
-  adds or removes an overload, and a call that just goes to another overload is harmless. It's a
-  break if a re-export is swapped for another, even when one of the two targets includes the other.
-  The alternative is to call it a break whenever a call goes to a function with another name.
+- **Should a `callers` acceptance of a type also let through the silent calls that are left to that
+  type?** A lost parent or a redefined alias can hand a call to another overload, where its arguments
+  land in other parameters. The report lists that for the type alone, as code that stops compiling.
+  So today there's no `silent` break to accept, and the `callers` line passes the check. A call that
+  gets another default is still shown, and needs a `silent` line. The alternative is to show such
+  calls too, which would change the report even without `--accept`.
 
 ## Rules that must always hold
 1. A listing compared with itself yields no changes.
@@ -17,8 +16,9 @@
    another overload with which it stops compiling or changes meaning. Those are breaks.
 4. Every break comes with an example that works with the old listing, and not with the new one.
 5. If an old call or an old implementation stops working, I'm told of a break, and the exit code
-   says so.
-6. A listing with a mistake in it is refused, with the place of the mistake, and never compared.
+   says so unless I've accepted that break.
+6. A listing or a file of acceptances with a mistake in it is refused, with the place of the mistake,
+   and nothing is compared.
 7. If an old call would silently get another default, I'm told of a break and shown such a call,
    whether or not the parameter has a name.
 8. If an old call would silently run another function through a re-export that was pointed
@@ -26,9 +26,17 @@
 9. If an override that fitted stops fitting because of a lost parent or a redefined alias, I'm told
    that implementers break.
 10. Two defaults with different values are never taken for the same, however many digits they have.
+11. A break that I haven't accepted, by its kind and its whole heading, always fails the check and is
+    shown.
+12. Accepting loses nothing. Every change and example that I'd get without the file is still in the
+    report, and no break is called harmless.
+13. Once I add the lines that `--unaccepted` prints to my file, the same comparison passes, and none
+    of those lines is unused.
 
 ## Other rules
-- A call that just goes to another overload is harmless.
+- A call that just goes to another overload is harmless. So it is when a name only gains a
+  re-export, or only loses one. Swapping one for another is a break, even when one of the two targets
+  includes the other.
 - A call that runs another function is shown for that, whatever else changes in it, and once for
   each old overload. If it's due to an overload that's added or removed, the heading says just that.
 - A function hasn't moved if it's still declared with the same parameter types, even if its own name
@@ -68,6 +76,8 @@
   method's own change breaks that override anyway, or the type is no longer open. An override that
   now fits another overload breaks if it clashes with that one's own, or leaves a required method
   out.
+- A lost parent that only takes a method away is listed for callers, and the method for
+  implementers. So it is when an alias comes to stand for a type with other methods.
 - An example's own function or type is called `example` or `Example`, with a number after it if that
   would hide a name that the example uses. No variable is called `none`, `return` or `_`.
 - The methods of a type that's added or removed aren't listed.
@@ -88,3 +98,10 @@
   the same labels, defaults and return type. If they do, one with a body meets the other's
   requirement.
 - A listing's own overrides aren't checked against what they override. The nearest one counts.
+- An acceptance covers each change that has its heading, if several read the same. Its notes go
+  with just those that have a break of its kind. One for a harmless change is unused.
+- Each copy of a repeated acceptance gives its own notes, or is listed as unused by its own line.
+- Under ACCEPTED, callers' examples keep the order that they had, whether or not they're silent.
+- A note is indented by spaces or tabs, and may start with `#`. Blank lines and comments don't part
+  it from its acceptance. A mistake in the file is placed at the start of its line.
+- Only the last `--accept` on a command line is read.
