@@ -74,9 +74,7 @@ pub spec fn Change.removes_only_what_is_gone(self, versions: Versions) -> Bool {
 
 pub fn Change.is_harmless(self) -> Bool { @breaks.is_empty() }
 
-pub fn Change.breaks_for(self, audience: Audience) -> List<Break> {
-  @breaks.filter(each => each.audience() == audience)
-}
+pub fn Change.breaks_for(self, audience: Audience) -> List<Break> { audience.breaks_among(@breaks) }
 
 pub fn Change.description(self) -> Text {
   title = match @subject {

@@ -89,7 +89,7 @@ fn first_part(full_name: Str) -> Text { full_name.cut('.').0 }
 
 // The line that introduces an example.
 pub fn explanation(problem: Problem) -> Text {
-  if problem is :other_function(..) | :other_default(..) | :other_parameter(..) {
+  if problem.is_silent() {
     "This still compiles, but {reason(problem)}:"
   } else {
     "This stops working, because {reason(problem)}:"

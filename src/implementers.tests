@@ -7,6 +7,7 @@ import ./libraries { Body, Class, Declaration, Input, Library, Mention, Routine 
 import ./printed { Entry, Section, read_report }
 import ./releases { Edit, edited, is_valid }
 import ./report { report }
+import ./review { Review }
 import ./scopes { scope_of }
 import ./uses { Use, every_respelled_implementer, harms }
 import ./worlds { random_layers }
@@ -68,7 +69,7 @@ fn random_edit(library: Library, at: Int, parents_lost: Int, edit rng: Rng) -> E
 }
 
 fn listed_for(section: Section, was: Library, now: Library) -> List<Entry> {
-  read_report(report(compare(versions_of(was.written(), now.written()))))
+  read_report(report(Review.of(compare(versions_of(was.written(), now.written())), [])))
     .filter(entry => entry.section == section)
 }
 

@@ -8,6 +8,7 @@ import ./printed { Section, read_report }
 import ./releases { Edit, Focus, edited, is_valid, random_edit, random_library, random_release }
 import ./releases { random_lattice }
 import ./report { report }
+import ./review { Review }
 import ./scopes { Member, Scope, scope_of }
 import ./usage { Audience }
 import ./uses { Target, Use, every_respelled_implementer, every_use, harms, members }
@@ -16,7 +17,7 @@ import ./uses { Target, Use, every_respelled_implementer, every_use, harms, memb
 const rounds: List<Focus> = [:names, :names, :names, :overloads, :overloads]
 
 fn report_of(was: Library, now: Library) -> Text {
-  report(compare(versions_of(was.written(), now.written())))
+  report(Review.of(compare(versions_of(was.written(), now.written())), []))
 }
 
 // Shows the listings on a failure, since a seed says little.
@@ -102,7 +103,7 @@ test "each change is printed under every heading that applies, and under no othe
     was = random_library(focus, edit rng)
     now = edited(was, random_release(was, focus, 1 + rng.below(5), edit rng))
     changes = compare(versions_of(was.written(), now.written()))
-    entries = read_report(report(changes))
+    entries = read_report(report(Review.of(changes, [])))
     for section in Section.all {
       expected = changes.filter_map(change => {
         count = change.breaks.count(found => found.audience().name == section.name)

@@ -1,20 +1,24 @@
 import cli
 import io
 import scan
+import ./acceptances { Signoff, parse_signoffs }
 import ./api { Api }
-import ./changes { Change }
 import ./compare { compare }
 import ./report { report }
+import ./review { Review, accepts_all }
 import ./versions { Versions }
 
 // Compares two listings of a library's public interface, and says which changes break callers,
-// which break implementers and which are harmless. Exits with 1 if anything breaks.
+// which break implementers and which are harmless. Exits with 1 if any break isn't accepted.
 data Options {
   old_file: cli.File,  // the listing of the last release
   new_file: cli.File,  // the listing of the next one
+  accept: cli.File?,   // the breaks to accept, each as a kind and a change's heading
 }
 
-Options is cli.Cli { old_file as "OLD", new_file as "NEW" }
+Options is cli.Cli {
+  old_file as "OLD", new_file as "NEW", accept as "--accept FILE"
+}
 
 data BadInput { message: Text }
 
@@ -22,42 +26,52 @@ const exit_breaks: u8 = 1
 const exit_bad_input: u8 = 2
 const exit_output_lost: u8 = 3
 
+fn contents(file: cli.File) -> Text {
+  io.read_text(file.path()) catch e { fail BadInput { message: e.unquoted() } }
+}
+
 fn load(file: cli.File) -> Api {
-  text = io.read_text(file.path()) catch e { fail BadInput { message: e.unquoted() } }
+  text = contents(file)
   Api.read(text) catch mistake {
     place = scan.position(text, mistake.at)
     fail BadInput { message: "{file.text()}:{place.line}:{place.column}: {mistake.message}" }
   }
 }
 
-fn exit_code(changes: [Change]) -> u8 {
-  claim (result == 0) == every change in changes { change.breaks.size == 0 }
-  claim result == 0 or result == 1
-
-  if changes.all(change => change.is_harmless()) { 0 } else { exit_breaks }
+fn load_signoffs(accept: cli.File?) -> List<Signoff> {
+  file = accept else return []
+  text = contents(file)
+  parse_signoffs(text) catch bad {
+    fail BadInput { message: "{file.text()}:{bad.line_number}:1: {bad.flaw.message}" }
+  }
 }
 
 fn main() -> u8 {
-  // A listing that's refused is never compared.
-  claim if load failed _ { compare never called and result == 2 }
+  // If a listing or the acceptances are refused, nothing is compared.
+  claim if load failed _ or load_signoffs failed _ { compare never called and result == 2 }
 
   // Unless the output is lost, it's the report of the comparison, and the exit code agrees with it.
   claim every compare(_) returned changes {
-    result == 3
-      or (io.printed() == report(changes)
-        and (result == 0) == every change in changes { change.breaks.size == 0 })
+    every load_signoffs(accept) returned signoffs {
+      result == 3
+        or (io.printed() == report(Review.of(changes, signoffs), accept is not none)
+          and result == if accepts_all(signoffs, changes) { 0 } else { 1 })
+    }
   }
 
   options = cli.read<Options>("will-callers-break") catch e { return cli.report(e) }
-  versions = Versions.of(load(options.old_file), load(options.new_file)) catch e {
+  (versions, signoffs) = (
+    Versions.of(load(options.old_file), load(options.new_file)),
+    load_signoffs(options.accept),
+  ) catch e {
     io.print_error("will-callers-break: {e.message}")
     return exit_bad_input
   }
 
-  changes = compare(versions)
-  io.write_stdout(report(changes)) catch e {
+  review = Review.of(compare(versions), signoffs)
+  io.write_stdout(report(review, counts_accepted: options.accept is not none)) catch e {
     return io.report(exit_output_lost, "will-callers-break: the report is incomplete: {e}")
   }
 
-  exit_code(changes)
+  if review.passes() { 0 } else { exit_breaks }
 }

@@ -6,6 +6,7 @@ import ./libraries { Body, Class, Declaration, Input, Library, Mention, Routine,
 import ./printed { Entry, read_report }
 import ./releases { Edit, edited, is_valid }
 import ./report { report }
+import ./review { Review }
 import ./scopes { Scope, scope_of }
 import ./uses { Use, called, every_use, harms, passed }
 
@@ -59,7 +60,7 @@ fn pointed_elsewhere(declaration: Declaration, edit rng: Rng) -> Declaration? {
 }
 
 fn entries_of(was: Library, now: Library) -> List<Entry> {
-  read_report(report(compare(versions_of(was.written(), now.written()))))
+  read_report(report(Review.of(compare(versions_of(was.written(), now.written())), [])))
 }
 
 // Shows the listings on a failure, since a seed says little.

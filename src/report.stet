@@ -1,37 +1,56 @@
 // The text that the command prints. A change that breaks both callers and implementers is listed
 // under each, with the examples that concern them.
-import ./changes { Change }
 import ./examples { example_lines, explanation }
-import ./usage { Audience }
+import ./review { Review }
+import ./usage { Audience, Break }
 
-pub fn report(changes: [Change]) -> Text {
-  claim if changes.size == 0 { result == "No changes.\n" }
-
-  if changes.is_empty() { return "No changes.\n" }
+pub fn report(review: Review, counts_accepted: Bool = false) -> Text {
+  claim if review.findings.size + review.unused.size == 0 { result == "No changes.\n" }
 
   var text = "", totals = List<Text>()
   for audience in Audience.all {
-    breaking = changes.filter(change => not change.breaks_for(audience).is_empty())
+    breaking = review.findings.filter_map(finding => {
+      breaks = audience.breaks_among(finding.unaccepted)
+      if breaks.is_empty() { none } else { explained(finding.heading, [], breaks) }
+    })
+
     totals.push("{breaking.size.with_noun("breaks", "break")} {audience.name}")
-    if not breaking.is_empty() { text.add("BREAKS {audience.name.upper_ascii()}\n\n") }
-    for change in breaking { text.add(explained(change, audience)) }
+    text.add(section("BREAKS {audience.name.upper_ascii()}", breaking))
   }
 
-  harmless = changes.filter(change => change.is_harmless())
+  accepted = review.findings.filter_map(finding => {
+    breaks = Audience.all.flat_map(audience => audience.breaks_among(finding.accepted))
+    if breaks.is_empty() { none } else { explained(finding.heading, finding.notes, breaks) }
+  })
+
+  text.add(section("ACCEPTED", accepted))
+  if counts_accepted {
+    count = review.findings.count(finding => finding.is_accepted())
+    totals.push("{count.with_noun("is", "are")} accepted")
+  }
+
+  harmless = review.findings.filter(finding => finding.is_harmless())
   totals.push("{harmless.size.with_noun("is", "are")} harmless")
-  if not harmless.is_empty() {
-    text.add("HARMLESS\n\n{harmless.map(change => change.description()).join("\n")}\n\n")
-  }
+  text.add(section("HARMLESS", harmless.map(finding => finding.heading), "\n"))
 
-  text + "{changes.size.with_noun("change", "changes")}: {totals.join(", ")}.\n"
+  unused = review.unused.map(each => "line {each.line_number}: {each.acceptance.line()}")
+  text.add(section("UNUSED ACCEPTANCES", unused, "\n"))
+
+  if review.findings.is_empty() { return text + "No changes.\n" }
+  text + "{review.findings.size.with_noun("change", "changes")}: {totals.join(", ")}.\n"
 }
 
-fn explained(change: Change, audience: Audience) -> Text {
-  var text = "{change.description()}\n"
-  for each in change.breaks_for(audience) {
-    text.add("  {explanation(each.problem)}\n")
-    for line in example_lines(each.example) { text.add("    {line}\n") }
+fn section(title: Str, entries: [Text], separator: Str = "\n\n") -> Text {
+  if entries.is_empty() { "" } else { "{title}\n\n{entries.join(separator)}\n\n" }
+}
+
+fn explained(heading: Str, notes: [Text], breaks: [Break]) -> Text {
+  var text = copy heading
+  for note in notes { text.add("\n  Note: {note}") }
+  for each in breaks {
+    text.add("\n  {explanation(each.problem)}")
+    for line in example_lines(each.example) { text.add("\n    {line}") }
   }
 
-  text + "\n"
+  text
 }

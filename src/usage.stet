@@ -45,6 +45,11 @@ pub type Problem =
   | other_default(target: Function, parameter: Text, was: Text, now: Text)
   | other_parameter(target: Function, position: Int, was: Text)
 
+// Whether the call still compiles.
+pub fn Problem.is_silent(self) -> Bool {
+  self is :other_function(..) | :other_default(..) | :other_parameter(..)
+}
+
 // Returns the new overloads that the code runs into.
 pub fn Problem.contenders(self) -> List<Function> {
   match self {
@@ -67,6 +72,10 @@ pub fn Break.audience(self) -> Audience {
     :mention(_) | :conversion(_, _) | :call(_) => :callers
     :heir(_) | :implementation(_) => :implementers
   }
+}
+
+pub fn Audience.breaks_among(self, breaks: [Break]) -> List<Break> {
+  breaks.filter(each => each.audience() == self)
 }
 
 // Whether the example gets another default, even if it's shown for a different problem.
