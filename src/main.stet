@@ -4,7 +4,7 @@ import scan
 import ./acceptances { Signoff, parse_signoffs }
 import ./api { Api }
 import ./compare { compare }
-import ./report { report }
+import ./report { missing_lines, report }
 import ./review { Review, accepts_all }
 import ./versions { Versions }
 
@@ -14,6 +14,7 @@ data Options {
   old_file: cli.File,  // the listing of the last release
   new_file: cli.File,  // the listing of the next one
   accept: cli.File?,   // the breaks to accept, each as a kind and a change's heading
+  unaccepted: Bool,    // print the acceptances that are missing, in place of the report
 }
 
 Options is cli.Cli {
@@ -46,16 +47,23 @@ fn load_signoffs(accept: cli.File?) -> List<Signoff> {
   }
 }
 
+fn output(review: Review, options: Options) -> Text {
+  if options.unaccepted { return missing_lines(review) }
+  report(review, counts_accepted: options.accept is not none)
+}
+
 fn main() -> u8 {
   // If a listing or the acceptances are refused, nothing is compared.
   claim if load failed _ or load_signoffs failed _ { compare never called and result == 2 }
 
-  // Unless the output is lost, it's the report of the comparison, and the exit code agrees with it.
-  claim every compare(_) returned changes {
-    every load_signoffs(accept) returned signoffs {
-      result == 3
-        or (io.printed() == report(Review.of(changes, signoffs), accept is not none)
-          and result == if accepts_all(signoffs, changes) { 0 } else { 1 })
+  // Unless the output is lost, it's about the comparison, and the exit code agrees with it.
+  claim every cli.read<Options> returned options {
+    every load_signoffs(_) returned signoffs {
+      every compare(_) returned changes {
+        result == 3
+          or (io.printed() == output(Review.of(changes, signoffs), options)
+            and result == if accepts_all(signoffs, changes) { 0 } else { 1 })
+      }
     }
   }
 
@@ -69,7 +77,7 @@ fn main() -> u8 {
   }
 
   review = Review.of(compare(versions), signoffs)
-  io.write_stdout(report(review, counts_accepted: options.accept is not none)) catch e {
+  io.write_stdout(output(review, options)) catch e {
     return io.report(exit_output_lost, "will-callers-break: the report is incomplete: {e}")
   }
 

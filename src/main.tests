@@ -789,6 +789,101 @@ test "acceptances that can't be read are refused" with scenarios {
   })
 }
 
+test "--unaccepted prints the acceptances that are missing" with scenarios {
+  was = `
+    open type Store {
+      fn close()
+    }
+    fn scan(limit: Int = 10)
+    fn wipe()
+    fn zip()
+    `
+  now = `
+    open type Store {
+      fn close()
+      required fn flush()
+    }
+    fn scan(limit: Int = 20)
+    `
+  accepted = `
+    callers fn wipe(): removed
+    callers fn gone(): removed
+    `
+  with_acceptances(was, now, accepted, () => {
+    expect run_command("--accept accepted.txt --unaccepted old.api new.api") == CommandResult {
+      exit_code: 1,
+      stdout: `
+        silent fn scan(Int): the default of limit is 20, and was 10
+        callers fn zip(): removed
+        implementers fn Store.flush(): added as a required method
+
+        `,
+    }
+  })
+}
+
+test "--unaccepted needs no file, and what it prints makes one that passes" with scenarios {
+  with_listings("fn f(a: Any, b: Int)", "fn f(b: Int, a: Any)", () => {
+    lines = `
+      callers fn f(Any, Int): the parameters are reordered
+      silent fn f(Any, Int): the parameters are reordered
+
+      `
+    expect run_command("--unaccepted old.api new.api")
+      == CommandResult { exit_code: 1, stdout: lines }
+    expect run_command("--unaccepted old.api old.api") == CommandResult {}
+
+    write_file("accepted.txt", lines)
+    expect run_command("--accept accepted.txt --unaccepted old.api new.api") == CommandResult {}
+  })
+}
+
+test "one acceptance covers the changes that read the same, but not a harmless one" with scenarios {
+  was = `
+    module a  fn f(x: Int)
+    module b  fn f(y: Int)
+    module c  fn f(z: Int)
+    module d  fn f(x: Int = 1)
+    `
+  exports = "module all  export b.f  export c.f  export a.f  export d.f"
+  with_acceptances("{was} {exports}", was, "callers fn all.f(Int): removed\n  Gone.", () => {
+    expect run_command("--unaccepted old.api new.api").stdout == "callers fn all.f(Int): removed\n"
+    expect run_command("--accept accepted.txt old.api new.api") == CommandResult {
+      stdout: `
+        ACCEPTED
+
+        fn all.f(Int): removed
+          Note: Gone.
+          This stops working, because there's no function named all.f:
+            fn example(int: Int) {
+              all.f(y: int)
+            }
+
+        fn all.f(Int): removed
+          Note: Gone.
+          This stops working, because there's no function named all.f:
+            fn example(int: Int) {
+              all.f(z: int)
+            }
+
+        fn all.f(Int): removed
+          Note: Gone.
+          This stops working, because there's no function named all.f:
+            fn example() {
+              all.f()
+            }
+
+        HARMLESS
+
+        fn all.f(Int): removed
+
+        4 changes: 0 break callers, 0 break implementers, 3 are accepted, 1 is harmless.
+
+        `,
+    }
+  })
+}
+
 const readme: [u8] = embed "../README.md"
 const old_example: [u8] = embed "../examples/old.api"
 const new_example: [u8] = embed "../examples/new.api"

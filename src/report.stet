@@ -40,6 +40,11 @@ pub fn report(review: Review, counts_accepted: Bool = false) -> Text {
   text + "{review.findings.size.with_noun("change", "changes")}: {totals.join(", ")}.\n"
 }
 
+// Lines to add to the file of acceptances.
+pub fn missing_lines(review: Review) -> Text {
+  review.missing().map(acceptance => "{acceptance.line()}\n").join("")
+}
+
 fn section(title: Str, entries: [Text], separator: Str = "\n\n") -> Text {
   if entries.is_empty() { "" } else { "{title}\n\n{entries.join(separator)}\n\n" }
 }

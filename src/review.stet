@@ -1,7 +1,7 @@
 // Sets a comparison's breaks against the acceptances.
 import ./acceptances { Acceptance, Kind, Signoff }
 import ./changes { Change }
-import ./usage { Break }
+import ./usage { Audience, Break }
 
 pub data Review {
   findings: List<Finding>,  // one for each change, in the same order
@@ -56,6 +56,20 @@ pub fn Review.of(changes: [Change], signoffs: [Signoff]) -> Review {
 }
 
 pub fn Review.passes(self) -> Bool { @findings.all(finding => finding.unaccepted.is_empty()) }
+
+// Returns each acceptance that's still needed, in the order in which the report first needs it.
+pub fn Review.missing(self) -> List<Acceptance> {
+  var missing = Set<Acceptance>()
+  for audience in Audience.all {
+    for finding in @findings {
+      for found in finding.unaccepted {
+        if found.audience() == audience { missing.add(finding.acceptance_for(found)) }
+      }
+    }
+  }
+
+  missing.keys()
+}
 
 // The signoffs are those with this heading.
 fn Finding.of(heading: Str, breaks: [Break], signoffs: [Signoff]) -> Finding {
