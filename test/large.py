@@ -36,10 +36,14 @@ def library(is_new):
     return "\n".join(lines) + "\n"
 
 
-def last_line(old, new, exit_code):
-    run = subprocess.run([os.environ["PROGRAM"], old, new], capture_output=True, text=True, timeout=120)
+def output(arguments, exit_code):
+    run = subprocess.run([os.environ["PROGRAM"], *arguments], capture_output=True, text=True, timeout=120)
     assert (run.returncode, run.stderr) == (exit_code, ""), (run.returncode, run.stderr)
-    return run.stdout.splitlines()[-1]
+    return run.stdout
+
+
+def last_line(old, new, exit_code):
+    return output([old, new], exit_code).splitlines()[-1]
 
 
 def write_both(listing):
@@ -64,3 +68,24 @@ def chain(is_new):
 write_both(chain)
 summary = last_line("old.api", "new.api", 1)
 assert summary == "999 changes: 999 break callers, 999 break implementers, 0 are harmless.", summary
+
+
+def removals(is_new):
+    return "".join(f"fn {'g' if is_new else 'f'}{i}(x: Int)\n" for i in range(50_000))
+
+
+# A major release accepts all its breaks, and has as many lines left over from the last one.
+write_both(removals)
+missing = output(["--unaccepted", "old.api", "new.api"], 1).splitlines()
+assert missing == sorted(f"callers fn f{i}(Int): removed" for i in range(50_000)), missing[:5]
+with open("accepted.txt", "w") as file:
+    file.writelines(f"{line}\n  Use g.\ncallers fn old{i}(): removed\n" for i, line in enumerate(missing))
+
+lines = output(["--accept", "accepted.txt", "old.api", "new.api"], 0).splitlines()
+assert lines.count("  Note: Use g.") == 50_000
+assert sum(line.startswith("line ") for line in lines) == 50_000
+assert lines[-3:] == [
+    "line 150000: callers fn old49999(): removed",
+    "",
+    "100,000 changes: 0 break callers, 0 break implementers, 50,000 are accepted, 50,000 are harmless.",
+], lines[-3:]
