@@ -56,6 +56,13 @@ fn main() -> u8 {
   // If a listing or the acceptances are refused, nothing is compared.
   claim if load failed _ or load_signoffs failed _ { compare never called and result == 2 }
 
+  // Without a file, nothing is accepted.
+  claim before compare(_) {
+    any cli.read<Options> returned options {
+      any load_signoffs(_) returned signoffs { options.accept is not none or signoffs.size == 0 }
+    }
+  }
+
   // Unless the output is lost, it's about the comparison, and the exit code agrees with it.
   claim every cli.read<Options> returned options {
     every load_signoffs(_) returned signoffs {

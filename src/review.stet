@@ -1,4 +1,6 @@
 // Sets a comparison's breaks against the acceptances.
+part proofs/review
+
 import ./acceptances { Acceptance, Kind, Signoff }
 import ./changes { Change }
 import ./usage { Audience, Break }
@@ -16,63 +18,88 @@ pub data Finding {
   notes: List<Text>,
 }
 
-// The kind that the acceptance of a break has to have.
-spec fn is_of_kind(found: Break, kind: Kind) -> Bool {
-  is_implementer = found.example is :heir(_) | :implementation(_)
-  compiles = found.problem is :other_function(..) | :other_default(..) | :other_parameter(..)
-  match kind {
-    :callers => not is_implementer and not compiles
-    :silent => not is_implementer and compiles
-    :implementers => is_implementer
-  }
-}
-
-spec fn accepts(acceptance: Acceptance, heading: Text, found: Break) -> Bool {
-  acceptance.heading == heading and is_of_kind(found, acceptance.kind)
-}
-
-spec fn is_signed_off(signoffs: [Signoff], heading: Text, found: Break) -> Bool {
-  any signoff in signoffs { accepts(signoff.acceptance, heading, found) }
-}
-
-pub spec fn accepts_all(signoffs: [Signoff], changes: [Change]) -> Bool {
-  every change in changes, found in change.breaks {
-    is_signed_off(signoffs, change.description(), found)
-  }
-}
-
 pub fn Review.of(changes: [Change], signoffs: [Signoff]) -> Review {
-  by_heading = signoffs.group_by(signoff => signoff.acceptance.heading)
-  findings = changes.map(change => {
-    heading = change.description()
-    Finding.of(heading, change.breaks, by_heading.get(heading) else [])
-  })
+  // Every change is kept, and a break is accepted exactly when a line has its kind and heading.
+  claim are_found_in(result.findings, changes, signoffs)
+  claim result.passes() == accepts_all(signoffs, changes)
+  claim every signoff in result.unused { not is_used(signoff.acceptance, result.findings) }
+  claim every signoff in signoffs {
+    is_used(signoff.acceptance, result.findings) or result.unused.has(signoff)
+  }
 
-  used = Set.of(findings.flat_map(finding => {
-    finding.accepted.map(found => finding.acceptance_for(found))
-  }))
-
-  Review { findings, unused: signoffs.filter(signoff => not used.has(signoff.acceptance)) }
+  findings = findings_in(changes, signoffs)
+  Review { findings, unused: unused_among(signoffs, findings) }
 }
 
 pub fn Review.passes(self) -> Bool { @findings.all(finding => finding.unaccepted.is_empty()) }
 
 // Returns each acceptance that's still needed, in the order in which the report first needs it.
 pub fn Review.missing(self) -> List<Acceptance> {
-  var missing = Set<Acceptance>()
-  for audience in Audience.all {
-    for finding in @findings {
-      for found in finding.unaccepted {
-        if found.audience() == audience { missing.add(finding.acceptance_for(found)) }
-      }
+  claim every finding in @findings, found in finding.unaccepted {
+    result.has(finding.acceptance_for(found))
+  }
+
+  claim every acceptance in result {
+    any finding in @findings, found in finding.unaccepted {
+      acceptance == finding.acceptance_for(found)
     }
   }
 
-  missing.keys()
+  Set.of(Audience.all.flat_map(audience => @missing_for(audience))).keys()
 }
 
-// The signoffs are those with this heading.
+fn Review.missing_for(self, audience: Audience) -> List<Acceptance> {
+  claim every finding in @findings, found in finding.unaccepted {
+    if found.audience() == audience { result.has(finding.acceptance_for(found)) }
+  }
+
+  claim every acceptance in result {
+    any finding in @findings, found in finding.unaccepted {
+      acceptance == finding.acceptance_for(found)
+    }
+  }
+
+  @findings.flat_map(finding => {
+    audience.breaks_among(finding.unaccepted).map(found => finding.acceptance_for(found))
+  })
+}
+
+fn findings_in(changes: [Change], signoffs: [Signoff]) -> List<Finding> {
+  claim are_found_in(result, changes, signoffs)
+
+  by_heading = signoffs.group_by(signoff => signoff.acceptance.heading)
+  changes.map(change => {
+    heading = change.description()
+    own = by_heading.get(heading) else []
+    prove every signoff in own {
+      signoffs.has(signoff) and signoff.acceptance.heading == heading
+    }
+
+    prove every signoff in signoffs {
+      if signoff.acceptance.heading == heading { own.has(signoff) }
+    }
+
+    finding = Finding.of(heading, change.breaks, own)
+    prove finding.divides(change.breaks, signoffs)
+    finding
+  })
+}
+
+fn unused_among(signoffs: [Signoff], findings: [Finding]) -> List<Signoff> {
+  claim every signoff in result { not is_used(signoff.acceptance, findings) }
+  claim every signoff in signoffs { is_used(signoff.acceptance, findings) or result.has(signoff) }
+
+  used = Set.of(findings.flat_map(finding => {
+    finding.accepted.map(found => finding.acceptance_for(found))
+  }))
+
+  signoffs.filter(signoff => not used.has(signoff.acceptance))
+}
+
 fn Finding.of(heading: Str, breaks: [Break], signoffs: [Signoff]) -> Finding {
+  proved require every signoff in signoffs { signoff.acceptance.heading == heading }
+  claim result.heading == heading and result.divides(breaks, signoffs)
+
   kinds = Set.of(breaks.map(kind_of))
   matched = signoffs.filter(signoff => kinds.has(signoff.acceptance.kind))
   accepted_kinds = Set.of(matched.map(signoff => signoff.acceptance.kind))
@@ -93,6 +120,12 @@ fn Finding.acceptance_for(self, found: Break) -> Acceptance {
 }
 
 fn kind_of(found: Break) -> Kind {
+  claim (result == :implementers) == (found.example is :heir(_) | :implementation(_))
+  claim if result != :implementers {
+    (result == :silent)
+      == (found.problem is :other_function(..) | :other_default(..) | :other_parameter(..))
+  }
+
   match found.audience() {
     :callers => if found.problem.is_silent() { :silent } else { :callers }
     :implementers => :implementers
