@@ -51,7 +51,6 @@ pub proof fn missing_lines_are_enough(changes: [Change], file: [Signoff], longer
       and Review.of(changes, longer) returns after
       and has_lines(longer, missing) {
     prove every index, was in before.findings { accepts_the_rest(after.findings[index], was) } by {
-      prove every found in was.unaccepted { missing.has(was.acceptance_for(found)) }
       prove every found in was.unaccepted { is_signed_off(longer, was.heading, found) }
       none_is_left(changes[index].breaks, was, file, after.findings[index], longer)
     }
@@ -83,6 +82,4 @@ proof fn none_is_left(
   require every signoff in file { longer.has(signoff) }
   require every found in was.unaccepted { is_signed_off(longer, was.heading, found) }
   claim accepts_the_rest(now, was)
-
-  prove every found in breaks { is_signed_off(longer, was.heading, found) }
 }
