@@ -904,3 +904,10 @@ test "README.md's sample of the notation is a listing" with scenarios {
     expect run_command("old.api new.api") == CommandResult { stdout: "No changes.\n" }
   })
 }
+
+test "README.md's file accepts all of its example's breaks" with scenarios {
+  with_acceptances(old_example.utf8_lossy(), new_example.utf8_lossy(), readme_block(2), () => {
+    run = run_command("--accept accepted.txt old.api new.api")
+    expect run.exit_code == 0 and not run.stdout.contains("UNUSED")
+  })
+}
