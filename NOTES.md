@@ -1,12 +1,13 @@
 # Notes
 
 ## Open questions
-- **Should a `callers` acceptance of a type also let through the silent calls that are left to that
-  type?** A lost parent or a redefined alias can hand a call to another overload, where its arguments
-  land in other parameters. The report lists that for the type alone, as code that stops compiling.
-  So today there's no `silent` break to accept, and the `callers` line passes the check. A call that
-  gets another default is still shown, and needs a `silent` line. The alternative is to show such
-  calls too, which would change the report even without `--accept`.
+- **Should `--public` show a break that users can meet without spelling an internal name?** The ticket
+  leaves out what concerns only internal names, and rule 5 says that no broken code passes. So a break
+  under an internal heading stays if it can reach public code, as when a public function takes an
+  alias that's redefined. Two such cases could go either way, and today they stay:
+  - A method such as `_Conn.close`, if a public function returns a `_Conn`.
+  - A required method such as `Shape._hook` that's changed or removed, if `Shape` is open. Every
+    implementer of `Shape` had to write it.
 
 ## Rules that must always hold
 1. A listing compared with itself yields no changes.
@@ -32,6 +33,10 @@
     report, and no break is called harmless.
 13. Once I add the lines that `--unaccepted` prints to my file, the same comparison passes, and none
     of those lines is unused.
+14. If neither listing has an internal name, `--public` makes no difference.
+15. A check that passes without `--public` also passes with it, with the same acceptances.
+16. `--public` only leaves out whole changes. With it, rules 5, 7, 8 and 9 still hold for all code that
+    spells no internal name, and rules 11 to 13 for the changes that stay.
 
 ## Other rules
 - A call that just goes to another overload is harmless. So it is when a name only gains a
@@ -83,7 +88,8 @@
 - The methods of a type that's added or removed aren't listed.
 - The place that something moved to isn't also listed as added. A new function that a name now
   leads to in place of another is, unless something moved there too.
-- Every name in a listing is public. Moving something without re-exporting it removes it.
+- Without `--public`, every name in a listing counts. Moving something without re-exporting it removes
+  it.
 - Renaming a parameter breaks callers, unless it was `_`. It doesn't break implementers.
 - A parameter that gets another default is called what the old listing called it, by its number if
   it was `_`: "the default of by", but "the default of parameter 1".
@@ -98,6 +104,9 @@
   the same labels, defaults and return type. If they do, one with a body meets the other's
   requirement.
 - A listing's own overrides aren't checked against what they override. The nearest one counts.
+- A `callers` acceptance of a lost parent or a redefined alias also lets through the calls that are
+  left to that type, even if their arguments silently land in other parameters. A call that gets
+  another default is still shown, and needs a `silent` line.
 - An acceptance covers each change that has its heading, if several read the same. Its notes go
   with just those that have a break of its kind. One for a harmless change is unused.
 - Each copy of a repeated acceptance gives its own notes, or is listed as unused by its own line.
@@ -105,3 +114,8 @@
 - A note is indented by spaces or tabs, and may start with `#`. Blank lines and comments don't part
   it from its acceptance. A mistake in the file is placed at the start of its line.
 - Only the last `--accept` on a command line is read.
+- With `--public`, a change stays if any of its names is public, even if its examples spell internal
+  ones. So does a move to a public name, since that name isn't also listed as added.
+- A change to a type that a public name stands for stays too, even if it's harmless, unless it only
+  adds or removes an internal name. Any other harmless change with only internal names is left out,
+  even a new parent that public heirs get.
