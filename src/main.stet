@@ -4,6 +4,7 @@ import scan
 import ./acceptances { Signoff, parse_signoffs }
 import ./api { Api }
 import ./compare { compare }
+import ./internal { public_changes }
 import ./report { missing_lines, report }
 import ./review { Review, accepts_all }
 import ./versions { Versions }
@@ -15,6 +16,7 @@ data Options {
   new_file: cli.File,  // the listing of the next one
   accept: cli.File?,   // the breaks to accept, each as a kind and a change's heading
   unaccepted: Bool,    // print the acceptances that are missing, in place of the report
+  public: Bool,        // leave out the changes that concern only internal names, such as _helper
 }
 
 Options is cli.Cli {
@@ -47,9 +49,9 @@ fn load_signoffs(accept: cli.File?) -> List<Signoff> {
   }
 }
 
-fn output(review: Review, options: Options) -> Text {
+fn output(review: Review, left_out: Int, options: Options) -> Text {
   if options.unaccepted { return missing_lines(review) }
-  report(review, counts_accepted: options.accept is not none)
+  report(review, counts_accepted: options.accept is not none, left_out: left_out)
 }
 
 fn main() -> u8 {
@@ -67,9 +69,10 @@ fn main() -> u8 {
   claim every cli.read<Options> returned options {
     every load_signoffs(_) returned signoffs {
       every compare(_) returned changes {
+        shown = if options.public { public_changes(changes) } else { changes }
         result == 3
-          or (io.printed() == output(Review.of(changes, signoffs), options)
-            and result == if accepts_all(signoffs, changes) { 0 } else { 1 })
+          or (io.printed() == output(Review.of(shown, signoffs), changes.size - shown.size, options)
+            and result == if accepts_all(signoffs, shown) { 0 } else { 1 })
       }
     }
   }
@@ -83,8 +86,11 @@ fn main() -> u8 {
     return exit_bad_input
   }
 
-  review = Review.of(compare(versions), signoffs)
-  io.write_stdout(output(review, options)) catch e {
+  changes = compare(versions)
+  total = changes.size
+  shown = if options.public { public_changes(changes) } else { changes }
+  review = Review.of(shown, signoffs)
+  io.write_stdout(output(review, total - shown.size, options)) catch e {
     return io.report(exit_output_lost, "will-callers-break: the report is incomplete: {e}")
   }
 

@@ -4,8 +4,10 @@ import ./examples { example_lines, explanation }
 import ./review { Review }
 import ./usage { Audience, Break }
 
-pub fn report(review: Review, counts_accepted: Bool = false) -> Text {
-  claim if review.findings.size + review.unused.size == 0 { result == "No changes.\n" }
+pub fn report(review: Review, counts_accepted: Bool = false, left_out: Int = 0) -> Text {
+  claim if review.findings.size + review.unused.size == 0 and left_out == 0 {
+    result == "No changes.\n"
+  }
 
   var text = "", totals = List<Text>()
   for audience in Audience.all {
@@ -36,8 +38,17 @@ pub fn report(review: Review, counts_accepted: Bool = false) -> Text {
   unused = review.unused.map(each => "line {each.line_number}: {each.acceptance.line()}")
   text.add(section("UNUSED ACCEPTANCES", unused, "\n"))
 
-  if review.findings.is_empty() { return text + "No changes.\n" }
-  text + "{review.findings.size.with_noun("change", "changes")}: {totals.join(", ")}.\n"
+  if review.findings.is_empty() {
+    text.add("No changes.")
+  } else {
+    text.add("{review.findings.size.with_noun("change", "changes")}: {totals.join(", ")}.")
+  }
+
+  if left_out > 0 {
+    text.add(" {left_out.with_noun("internal change is", "internal changes are")} left out.")
+  }
+
+  text + "\n"
 }
 
 // Lines to add to the file of acceptances.
