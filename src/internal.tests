@@ -1,11 +1,12 @@
 import ./compare { compare }
 import ./fixtures { verdicts, versions_of }
+import ./surface { is_internal }
 
 // Returns the changes that stay, and how many are left out.
 fn with_public(old_text: Str, new_text: Str) -> (List<Text>, Int) {
   versions = versions_of(old_text, new_text)
   changes = compare(versions)
-  kept = public_changes(changes)
+  kept = public_changes(changes, versions)
   (verdicts(kept), changes.size - kept.size)
 }
 
@@ -37,4 +38,43 @@ test "a move stays if it's from a public name or to one" {
   expect with_public("fn _get()", "fn get()  export get as _get")
     == (["[harmless] fn _get(): moved to get, and still reachable by this name"], 0)
   expect with_public("fn _get()", "fn _fetch()  export _fetch as _get") == ([], 1)
+}
+
+test "an internal method that a public type's implementers have to write stays" {
+  (was, now, detail) = each(
+    ("", "required fn _hook()", "added as a required method"),
+    ("fn _hook()", "required fn _hook()", "now required"),
+    ("required fn _hook()", "required fn _hook() -> Int", "now returns Int"),
+  )
+  expect with_public("open type Shape \{ {was} }", "open type Shape \{ {now} }")
+    == (["[implementers] fn Shape._hook(): {detail}"], 0)
+
+  heir = "open type Shape: _Base"
+  expect with_public("open type _Base \{ {was} } {heir}", "open type _Base \{ {now} } {heir}")
+    == (["[implementers] fn _Base._hook() (also Shape._hook): {detail}"], 0)
+}
+
+test "an internal method that no implementer of a public type has to write is left out" {
+  expect with_public(`open type Shape { fn _cache() }`, "open type Shape") == ([], 1)
+  expect with_public("open type Shape", `open type Shape { fn _cache() }`) == ([], 1)
+
+  heir = "type Shape: _Base"
+  expect with_public("open type _Base  {heir}", "open type _Base \{ required fn _hook() } {heir}")
+    == ([], 1)
+}
+
+test "a break in an internal type's method stays if public code is handed that type" {
+  (was, now) = (`type _Row { fn get()  fn _raw() }`, `type _Row { fn put() }`)
+  source = each(
+    "fn first() -> _Row?",
+    `fn open() -> _Conn  type _Conn { fn rows() -> [_Row] }`,
+    `open type Reader { required fn read(row: _Row) }`,
+  )
+  expect with_public("{was} {source}", "{now} {source}")
+    == (["[callers] fn _Row.get(): removed"], 2)
+}
+
+test "an internal type's methods are left out if public code never has a value of it" {
+  source = each("", "fn _first() -> _Row", "fn save(row: _Row)", `type Db { fn _first() -> _Row }`)
+  expect with_public("type _Row \{ fn get() } {source}", "type _Row  {source}") == ([], 1)
 }

@@ -68,8 +68,8 @@ fn main() -> u8 {
   // Unless the output is lost, it's about the comparison, and the exit code agrees with it.
   claim every cli.read<Options> returned options {
     every load_signoffs(_) returned signoffs {
-      every compare(_) returned changes {
-        shown = if options.public { public_changes(changes) } else { changes }
+      every compare(compared) returned changes {
+        shown = if options.public { public_changes(changes, compared) } else { changes }
         result == 3
           or (io.printed() == output(Review.of(shown, signoffs), changes.size - shown.size, options)
             and result == if accepts_all(signoffs, shown) { 0 } else { 1 })
@@ -88,7 +88,7 @@ fn main() -> u8 {
 
   changes = compare(versions)
   total = changes.size
-  shown = if options.public { public_changes(changes) } else { changes }
+  shown = if options.public { public_changes(changes, versions) } else { changes }
   review = Review.of(shown, signoffs)
   io.write_stdout(output(review, total - shown.size, options)) catch e {
     return io.report(exit_output_lost, "will-callers-break: the report is incomplete: {e}")

@@ -205,7 +205,7 @@ fn only_wanted_has_changed(given: Type, wanted: Type, versions: Versions) -> Boo
     and Side.all.all(side => versions.types(side).converts(given, meaning))
 }
 
-fn names_in(types: [Type], versions: Versions) -> List<Text> {
+pub fn names_in(types: [Type], versions: Versions) -> List<Text> {
   (types + types.map(written => versions.without_aliases(written))).filter_map(
     written => written.core()
   )

@@ -1,0 +1,63 @@
+// What code can reach in the old listing without spelling an internal name.
+import ./api { Callee }
+import ./listing { Function }
+import ./new_parents { names_in }
+import ./types { Type }
+import ./versions { Versions }
+
+// A type is in a set by the name that's written, and by the surviving name of what that stood for.
+pub data Surface {
+  held: Set<Text> = Set(),  // Such code can have a value of these types.
+}
+
+pub fn is_internal(name: Str) -> Bool { name.starts_with("_") or name.contains("._") }
+
+// Whether it's a public name that implementers can inherit from, in both listings.
+pub fn is_public_parent(name: Str, versions: Versions) -> Bool {
+  not is_internal(name) and versions.old.types.is_open(name) and versions.new.types.is_open(name)
+}
+
+pub fn Surface.of(versions: Versions) -> Surface {
+  var surface = Surface {}
+  for name, _ in versions.old.types.meanings {
+    if not is_internal(name) { surface.held.extend(names_in([Type.named(name)], versions)) }
+  }
+
+  for name in versions.old.function_names() {
+    if not is_internal(name) { surface.add_calls(Callee { name }, versions) }
+  }
+
+  // A method may hand out another type, whose own methods are then reached too.
+  var done = 0
+  while done < surface.held.size {
+    surface.add_methods(copy surface.held.key_at(done), versions)
+    done += 1
+  }
+
+  surface
+}
+
+fn Surface.add_methods(edit self, receiver: Text, versions: Versions) {
+  for name in versions.old.method_names(receiver) {
+    callee = Callee { receiver, name }
+    if not is_internal(name) { @add_calls(callee, versions) }
+    if not is_public_parent(receiver, versions) { continue }
+
+    for method in versions.old.overloads(callee) {
+      if method.role == :required { @held.extend(taken_by(method, versions)) }
+    }
+  }
+}
+
+fn Surface.add_calls(edit self, callee: Callee, versions: Versions) {
+  for function in versions.old.overloads(callee) { @held.extend(returned_by(function, versions)) }
+}
+
+fn taken_by(function: Function, versions: Versions) -> List<Text> {
+  names_in(function.parameters.map(parameter => parameter.type), versions)
+}
+
+fn returned_by(function: Function, versions: Versions) -> List<Text> {
+  returned = function.returns else return []
+  names_in([returned], versions)
+}
