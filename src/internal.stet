@@ -2,15 +2,20 @@
 // are, since a break that's listed under an internal name may stop code that never spells it.
 import ./changes { Change }
 import ./listing { scope_of }
+import ./overrides { lost_types }
+import ./samples { Subtypes, old_core }
 import ./surface { Surface, is_internal, is_public_parent }
+import ./types { Type }
 import ./versions { Versions }
 
-pub fn public_changes(take changes: List<Change>, versions: Versions) -> List<Change> {
-  surface = Surface.of(versions)
-  changes.retain(change => {
-    has_public_name(change) or method_breaks_public_code(change, surface, versions)
-  })
+type Sieve { versions: read Versions, subtypes: Subtypes, surface: Surface, losses: List<Loss> }
 
+// The old declared type `heir` no longer converts to these, and public code may rely on that.
+data Loss { heir: Text, ancestors: Set<Text> }
+
+pub fn public_changes(take changes: List<Change>, versions: Versions) -> List<Change> {
+  sieve = Sieve.of(versions)
+  changes.retain(change => has_public_name(change) or sieve.reaches_public_code(change))
   changes
 }
 
@@ -20,15 +25,59 @@ fn has_public_name(change: Change) -> Bool {
     or change.details.any(detail => detail is :moved(to) and not is_internal(to))
 }
 
+fn Sieve.of(versions: Versions) -> Sieve {
+  surface = Surface.of(versions)
+  losses = surface.given.filter_map(name => loss_of(name, surface, versions))
+  Sieve { versions, subtypes: Subtypes.of(versions), surface, losses }
+}
+
+fn loss_of(name: Text, surface: Surface, versions: Versions) -> Loss? {
+  heir = old_core(:named(name), versions)
+  if versions.surviving_name(heir) != name { return none }
+
+  ancestors = versions.old.types.declared[heir].ancestors.filter(ancestor => {
+    versions.surviving_name(ancestor) is some(surviving)
+      and surface.wanted.has(surviving)
+      and not versions.new.types.converts(:named(name), :named(surviving))
+  })
+
+  if ancestors.is_empty() { none } else { Loss { heir, ancestors } }
+}
+
+fn Sieve.reaches_public_code(self, change: Change) -> Bool {
+  if change.subject != :type { return @stops_public_use_of_method(change) }
+
+  name = change.names[0]
+  if change.details is [:added | :removed] { return false }
+  if @subtypes.is_redefined(name) { return @relies_on_old_meaning(name) }
+  @surface.named.has(name) or lost_types(change).any(lost => @relies_on_ancestor(name, lost))
+}
+
 // A caller needn't spell the type of a value that it's handed, and an implementer has no say in
 // which methods are required.
-fn method_breaks_public_code(change: Change, surface: Surface, versions: Versions) -> Bool {
+fn Sieve.stops_public_use_of_method(self, change: Change) -> Bool {
   change.breaks.any(found => match found.example {
     :call(call) => call.callee.receiver is not none
       and not is_internal(call.callee.name)
-      and change.names.any(name => surface.held.has(scope_of(name)))
+      and change.names.any(name => @surface.held.has(scope_of(name)))
     :implementation(implementation) => implementation.methods.all(each => each.role == :required)
-      and change.names.any(name => is_public_parent(scope_of(name), versions))
+      and change.names.any(name => is_public_parent(scope_of(name), @versions))
     :mention(_) | :conversion(..) | :heir(_) => false
   })
+}
+
+// An alias may be widened if it's only taken, and narrowed if it's only returned.
+fn Sieve.relies_on_old_meaning(self, name: Text) -> Bool {
+  (alias, types) = (Type.named(name), @versions.new.types)
+  was = @versions.without_aliases(alias)
+  (@surface.wanted.has(name) and not types.converts(was, alias))
+    or (@surface.given.has(name) and not types.converts(alias, was))
+}
+
+// A lost parent is listed for the type that lost it, and not for its heirs.
+fn Sieve.relies_on_ancestor(self, name: Text, lost: Type) -> Bool {
+  declared = @versions.old.types.declared
+  (own, further) =
+    (old_core(:named(name), @versions), declared[old_core(lost, @versions)].ancestors)
+  @losses.any(loss => declared[loss.heir].ancestors.has(own) and further.has_any(loss.ancestors))
 }

@@ -78,3 +78,73 @@ test "an internal type's methods are left out if public code never has a value o
   source = each("", "fn _first() -> _Row", "fn save(row: _Row)", `type Db { fn _first() -> _Row }`)
   expect with_public("type _Row \{ fn get() } {source}", "type _Row  {source}") == ([], 1)
 }
+
+test "a change to an internal type stays if a public name stands for it" {
+  name = each("alias Pool = _Pool", "export _Pool as Pool")
+  expect with_public("open type _Pool  {name}", "type _Pool  {name}")
+    == (["[implementers] type _Pool: no longer open to implementers"], 0)
+  expect with_public("type _Pool  {name}", "open type _Pool  {name}")
+    == (["[harmless] type _Pool: now open to implementers"], 0)
+  expect with_public("type _Pool  {name}", "type Pool") == ([], 1)
+
+  heir = "open type Pool: _Pool"
+  expect with_public("open type _Pool  {heir}", "type _Pool  {heir}") == ([], 1)
+}
+
+// Whether the one change that comes of redefining `_Id` stays.
+fn keeps_alias(was: Str, now: Str, rest: Str) -> Bool {
+  (kept, left_out) = with_public("alias _Id = {was}  {rest}", "alias _Id = {now}  {rest}")
+  expect kept.size + left_out == 1
+  left_out == 0
+}
+
+test "a redefined internal alias stays if public code relies on what it meant" {
+  expect keeps_alias("Int", "Text", "fn get(id: _Id)")
+  expect keeps_alias("Int?", "Int", "fn get(ids: [_Id])")
+  expect keeps_alias("Int", "Int?", "fn next() -> _Id")
+  expect keeps_alias("Int", "Any", `open type Store { fn get(id: _Id) }`)
+  expect keeps_alias("Int", "Any", `open type Store { required fn _get(id: _Id) }`)
+  expect keeps_alias("Int", "Int?", "fn get(id: _Id)  fn get(id: Text?)")
+
+  expect not keeps_alias("Int", "Text", "fn _get(id: _Id)  fn get(id: Int)")
+  expect not keeps_alias("Int", "Text", `open type Store { fn _get(id: _Id) }`)
+  expect not keeps_alias("Int", "Any", "fn get(id: _Id)")
+  expect not keeps_alias("Int?", "Int", "fn next() -> _Id")
+}
+
+test "an internal alias is left out if it's spelled out, or a public one has the same break" {
+  expect with_public("alias _Id = Int  fn get(id: _Id)", "fn get(id: Int)") == ([], 1)
+
+  rest = "alias Id = _Id  fn get(id: Id)"
+  expect with_public("alias _Id = Int  {rest}", "alias _Id = Text  {rest}")
+    == (["[callers] type Id: now stands for Text"], 1)
+}
+
+// Whether it stays that `_Base` has lost its parent.
+fn keeps_loss(parent: Str, rest: Str) -> Bool {
+  (kept, left_out) =
+    with_public("type {parent}  type _Base: {parent}  {rest}", "type {parent}  type _Base  {rest}")
+  expect kept.size + left_out == 1
+  left_out == 0
+}
+
+test "an internal type's lost parent stays if public code converts through it" {
+  expect keeps_loss("Shape", "type Circle: _Base")
+  expect keeps_loss("Shape", "type _Round: _Base  fn make() -> [_Round]")
+  expect keeps_loss("_Root", "type Circle: _Base  fn draw(x: _Root)")
+  expect keeps_loss("_Root", `type Circle: _Base  open type Maker { fn make() -> _Root }`)
+
+  expect not keeps_loss("Shape", "fn _make() -> _Base")
+  expect not keeps_loss("Shape", "type Circle: _Base, Shape  fn draw(x: _Base)")
+  expect not keeps_loss("_Root", "type Circle: _Base  fn _draw(x: _Root)")
+}
+
+test "an internal type's lost parent stays if it ranked a public function's overloads" {
+  rest = "type _Root  type Circle: _Base, _Root  fn draw(x: _Root)  fn draw(x: _Base)"
+  kept: List<Text> = [
+    "[callers] type _Base: no longer inherits from _Root",
+    "[callers] fn draw(_Base): unchanged, but the types that it takes are related differently",
+  ]
+
+  expect with_public("type _Base: _Root  {rest}", "type _Base  {rest}") == (kept, 0)
+}

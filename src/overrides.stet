@@ -42,7 +42,7 @@ fn add_broken_override(edit change: Change, places: Places, versions: Versions) 
 }
 
 // Returns the ancestors that the change takes from its type, or an alias's old meaning.
-fn lost_types(change: Change) -> List<Type> {
+pub fn lost_types(change: Change) -> List<Type> {
   change.breaks.filter_map(found => {
     :conversion(given, wanted) = found.example else return none
     if given == :named(change.names[0]) { wanted } else { given }

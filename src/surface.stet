@@ -7,7 +7,10 @@ import ./versions { Versions }
 
 // A type is in a set by the name that's written, and by the surviving name of what that stood for.
 pub data Surface {
-  held: Set<Text> = Set(),  // Such code can have a value of these types.
+  named: Set<Text> = Set(),   // A public name stands for these declared types.
+  held: Set<Text> = Set(),    // Such code can have a value of these types.
+  given: Set<Text> = Set(),   // It may rely on converting one of these,
+  wanted: Set<Text> = Set(),  // to one of these.
 }
 
 pub fn is_internal(name: Str) -> Bool { name.starts_with("_") or name.contains("._") }
@@ -19,10 +22,13 @@ pub fn is_public_parent(name: Str, versions: Versions) -> Bool {
 
 pub fn Surface.of(versions: Versions) -> Surface {
   var surface = Surface {}
-  for name, _ in versions.old.types.meanings {
-    if not is_internal(name) { surface.held.extend(names_in([Type.named(name)], versions)) }
+  for name, meaning in versions.old.types.meanings {
+    if is_internal(name) { continue }
+    surface.held.extend(names_in([Type.named(name)], versions))
+    if meaning is :named(_) { surface.named.extend(names_in([Type.named(name)], versions)) }
   }
 
+  surface.wanted.add_all(copy surface.held)
   for name in versions.old.function_names() {
     if not is_internal(name) { surface.add_calls(Callee { name }, versions) }
   }
@@ -34,6 +40,7 @@ pub fn Surface.of(versions: Versions) -> Surface {
     done += 1
   }
 
+  surface.given.add_all(copy surface.held)
   surface
 }
 
@@ -45,12 +52,26 @@ fn Surface.add_methods(edit self, receiver: Text, versions: Versions) {
 
     for method in versions.old.overloads(callee) {
       if method.role == :required { @held.extend(taken_by(method, versions)) }
+      if method.role == :required or (method.role == :provided and not is_internal(name)) {
+        @add_both_ways(names_in(method.mentioned_types(), versions))
+      }
     }
   }
 }
 
 fn Surface.add_calls(edit self, callee: Callee, versions: Versions) {
-  for function in versions.old.overloads(callee) { @held.extend(returned_by(function, versions)) }
+  has_rivals = versions.new.overloads(callee).size > 1
+  for function in versions.old.overloads(callee) {
+    @held.extend(returned_by(function, versions))
+    taken = taken_by(function, versions)
+    if has_rivals { @add_both_ways(taken) } else { @wanted.extend(taken) }
+  }
+}
+
+// Overloads are ranked by comparing their types, and an override's are compared with its method's.
+fn Surface.add_both_ways(edit self, names: [Text]) {
+  @given.extend(names)
+  @wanted.extend(names)
 }
 
 fn taken_by(function: Function, versions: Versions) -> List<Text> {
