@@ -2,10 +2,12 @@
 // are, since a break that's listed under an internal name may stop code that never spells it.
 import ./changes { Change }
 import ./listing { scope_of }
+import ./new_parents { heirs_of, new_parent }
 import ./overrides { lost_types }
 import ./samples { Subtypes, old_core }
 import ./surface { Surface, is_internal, is_public_parent }
 import ./types { Type }
+import ./usage { Implementation }
 import ./versions { Versions }
 
 type Sieve { versions: read Versions, subtypes: Subtypes, surface: Surface, losses: List<Loss> }
@@ -48,9 +50,12 @@ fn Sieve.reaches_public_code(self, change: Change) -> Bool {
   if change.subject != :type { return @stops_public_use_of_method(change) }
 
   name = change.names[0]
-  if change.details is [:added | :removed] { return false }
+  if change.details is [:added] { return false }
+  if change.details is [:removed] { return @may_hide_calls(name) }
   if @subtypes.is_redefined(name) { return @relies_on_old_meaning(name) }
-  @surface.named.has(name) or lost_types(change).any(lost => @relies_on_ancestor(name, lost))
+  @surface.named.has(name)
+    or lost_types(change).any(lost => @relies_on_ancestor(name, lost))
+    or @new_parent_stops_public_code(change)
 }
 
 // A caller needn't spell the type of a value that it's handed, and an implementer has no say in
@@ -60,7 +65,7 @@ fn Sieve.stops_public_use_of_method(self, change: Change) -> Bool {
     :call(call) => call.callee.receiver is not none
       and not is_internal(call.callee.name)
       and change.names.any(name => @surface.held.has(scope_of(name)))
-    :implementation(implementation) => implementation.methods.all(each => each.role == :required)
+    :implementation(implementation) => is_forced(implementation)
       and change.names.any(name => is_public_parent(scope_of(name), @versions))
     :mention(_) | :conversion(..) | :heir(_) => false
   })
@@ -80,4 +85,30 @@ fn Sieve.relies_on_ancestor(self, name: Text, lost: Type) -> Bool {
   (own, further) =
     (old_core(:named(name), @versions), declared[old_core(lost, @versions)].ancestors)
   @losses.any(loss => declared[loss.heir].ancestors.has(own) and further.has_any(loss.ancestors))
+}
+
+// Once a type is gone under every name, its heirs aren't tried against competing overloads.
+fn Sieve.may_hide_calls(self, name: Text) -> Bool {
+  @surface.contested.has(name) and not @versions.new.types.knows(@versions.respell(:named(name)))
+}
+
+// An example stands for the same code with each of the type's heirs, and by any of the function's
+// names. One that gets another default may be the only one that's shown for its function.
+fn Sieve.new_parent_stops_public_code(self, change: Change) -> Bool {
+  if change.is_harmless() or new_parent(change) is none { return false }
+
+  heirs = heirs_of(change, @subtypes, @versions)
+  is_met = @surface.wanted.has(change.names[0]) and change.details is [:stands_for(_)]
+    or heirs.any(heir => @surface.held.has(heir))
+  change.breaks.any(found => match found.example {
+    :call(_) => (is_met or found.shows_other_default(@versions.old, @versions.new))
+      and found.problem.contenders().any(function => @surface.callable.has(function.at))
+    :implementation(implementation) => heirs.any(heir => is_public_parent(heir, @versions))
+      and (not is_internal(implementation.name) or is_forced(implementation))
+    :mention(_) | :conversion(..) | :heir(_) => false
+  })
+}
+
+fn is_forced(implementation: Implementation) -> Bool {
+  implementation.methods.all(method => method.role == :required)
 }

@@ -148,3 +148,46 @@ test "an internal type's lost parent stays if it ranked a public function's over
 
   expect with_public("type _Base: _Root  {rest}", "type _Base  {rest}") == (kept, 0)
 }
+
+// Returns what stays once `_Base` has gained a parent.
+fn kept_for_gain(rest: Str) -> List<Text> {
+  both = "type Shape  type Saved  {rest}"
+  with_public("type _Base: Shape  {both}", "type _Base: Shape, Saved  {both}").0
+}
+
+test "an internal type's new parent stays if it breaks a call that public code can make" {
+  gain: List<Text> = ["[callers] type _Base: now inherits from Saved"]
+  (public, internal) = ("fn f(x: Shape)  fn f(x: Saved)", "fn _f(x: Shape)  fn _f(x: Saved)")
+  expect kept_for_gain("{public}  type Circle: _Base") == gain
+  expect kept_for_gain("{public}  fn make() -> _Base") == gain
+  expect kept_for_gain("{internal}  type Circle: _Base  export _f as f") == gain
+
+  expect kept_for_gain(public) == []
+  expect kept_for_gain("{internal}  type Circle: _Base") == []
+  expect kept_for_gain("type Circle: _Base") == []
+}
+
+test "an internal type's new parent stays if it gives a public type's implementers more to write" {
+  saved = `type _Saved { required fn save() }`
+  expect with_public(
+    "{saved}  open type _Base  open type Shape: _Base",
+    "{saved}  open type _Base: _Saved  open type Shape: _Base",
+  ).0
+    == [
+      "[implementers] fn Shape.save() (also _Base.save): added as a required method",
+      "[implementers] type _Base: now inherits from _Saved",
+    ]
+
+  expect with_public("{saved}  open type _Base", "{saved}  open type _Base: _Saved") == ([], 2)
+}
+
+test "a removed internal type stays if it may hide a broken call of a public function" {
+  both = "type Shape  type Saved"
+  expect with_public(
+    "{both}  type _Base: Shape  type Circle: _Base, Saved  fn f(x: _Base)",
+    "{both}  type Circle: Shape, Saved  fn f(x: Shape)  fn f(x: Saved)",
+  ).0.has("[callers] type _Base: removed")
+
+  expect with_public("type _Base  type Circle: _Base", "type Circle") == ([], 1)
+  expect with_public("alias _Id = Int  fn f(x: _Id)  fn f()", "fn f(x: Int)  fn f()") == ([], 1)
+}

@@ -130,7 +130,7 @@ fn caused_by(
 }
 
 // A type that has become an alias converts to what it stands for, as it would to a parent.
-fn new_parent(change: Change) -> Text? {
+pub fn new_parent(change: Change) -> Text? {
   match change.details {
     [:gained_parent(parent)] => parent
     [:stands_for(meaning)] => meaning.core()
@@ -139,7 +139,7 @@ fn new_parent(change: Change) -> Text? {
 }
 
 // Returns the old types that the change gives its new parent to.
-fn heirs_of(change: Change, subtypes: Subtypes, versions: Versions) -> List<Text> {
+pub fn heirs_of(change: Change, subtypes: Subtypes, versions: Versions) -> List<Text> {
   name = change.names[0]
   if subtypes.is_redefined(name) { return [] }
   if change.details is [:gained_parent(_)] { return subtypes.now_converting_to(name, versions) }

@@ -7,10 +7,12 @@ import ./versions { Versions }
 
 // A type is in a set by the name that's written, and by the surviving name of what that stood for.
 pub data Surface {
-  named: Set<Text> = Set(),   // A public name stands for these declared types.
-  held: Set<Text> = Set(),    // Such code can have a value of these types.
-  given: Set<Text> = Set(),   // It may rely on converting one of these,
-  wanted: Set<Text> = Set(),  // to one of these.
+  named: Set<Text> = Set(),      // A public name stands for these declared types.
+  held: Set<Text> = Set(),       // Such code can have a value of these types.
+  given: Set<Text> = Set(),      // It may rely on converting one of these,
+  wanted: Set<Text> = Set(),     // to one of these.
+  contested: Set<Text> = Set(),  // It calls a function that took these, and has several overloads.
+  callable: Set<Size> = Set(),   // the places of the new overloads that its calls may run into
 }
 
 pub fn is_internal(name: Str) -> Bool { name.starts_with("_") or name.contains("._") }
@@ -40,7 +42,8 @@ pub fn Surface.of(versions: Versions) -> Surface {
     done += 1
   }
 
-  surface.given.add_all(copy surface.held)
+  // Overloads are ranked by converting what one takes to what another does.
+  surface.given.add_all(surface.held.union(surface.contested))
   surface
 }
 
@@ -53,25 +56,24 @@ fn Surface.add_methods(edit self, receiver: Text, versions: Versions) {
     for method in versions.old.overloads(callee) {
       if method.role == :required { @held.extend(taken_by(method, versions)) }
       if method.role == :required or (method.role == :provided and not is_internal(name)) {
-        @add_both_ways(names_in(method.mentioned_types(), versions))
+        overridden = names_in(method.mentioned_types(), versions)
+        @given.extend(overridden)
+        @wanted.extend(overridden)
       }
     }
   }
 }
 
 fn Surface.add_calls(edit self, callee: Callee, versions: Versions) {
-  has_rivals = versions.new.overloads(callee).size > 1
+  news = versions.new.overloads(callee)
+  for function in news { @callable.add(function.at) }
+
   for function in versions.old.overloads(callee) {
     @held.extend(returned_by(function, versions))
     taken = taken_by(function, versions)
-    if has_rivals { @add_both_ways(taken) } else { @wanted.extend(taken) }
+    @wanted.extend(taken)
+    if news.size > 1 { @contested.extend(taken) }
   }
-}
-
-// Overloads are ranked by comparing their types, and an override's are compared with its method's.
-fn Surface.add_both_ways(edit self, names: [Text]) {
-  @given.extend(names)
-  @wanted.extend(names)
 }
 
 fn taken_by(function: Function, versions: Versions) -> List<Text> {
