@@ -87,7 +87,8 @@ fn Sieve.relies_on_ancestor(self, name: Text, lost: Type) -> Bool {
   @losses.any(loss => declared[loss.heir].ancestors.has(own) and further.has_any(loss.ancestors))
 }
 
-// Once a type is gone under every name, its heirs aren't tried against competing overloads.
+// Once a type is gone under every name, a call that it had a part in is left to its removal, even
+// if the call now runs into another overload.
 fn Sieve.may_hide_calls(self, name: Text) -> Bool {
   @surface.contested.has(name) and not @versions.new.types.knows(@versions.respell(:named(name)))
 }

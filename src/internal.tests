@@ -188,6 +188,31 @@ test "a removed internal type stays if it may hide a broken call of a public fun
     "{both}  type Circle: Shape, Saved  fn f(x: Shape)  fn f(x: Saved)",
   ).0.has("[callers] type _Base: removed")
 
+  expect with_public(
+    "type _Old  type _New: _Old  fn f(x: Any) -> _Old",
+    "type _New  fn f(x: Any) -> _New  fn f(x: Int) -> Any?",
+  ).0.has("[callers] type _Old: removed")
+
   expect with_public("type _Base  type Circle: _Base", "type Circle") == ([], 1)
   expect with_public("alias _Id = Int  fn f(x: _Id)  fn f()", "fn f(x: Int)  fn f()") == ([], 1)
+}
+
+test "a lost ancestor stays if its type has taken the place of one that's gone" {
+  expect with_public(
+    "type Shape  type _Old: Shape  type _New: _Old  fn make() -> _Old",
+    "type Shape  type _New  fn make() -> _New",
+  ).0
+    == [
+      "[callers] type _New: no longer inherits from Shape",
+      "[harmless] fn make(): the return type is changed from _Old to _New",
+    ]
+
+  expect with_public(
+    "type _New  type _Old: _New  type _Base: _Old  type Circle: _Base  fn draw(x: _Old)",
+    "type _New  type _Base  type Circle: _Base  fn draw(x: _New)",
+  ).0
+    == [
+      "[callers] type _Base: no longer inherits from _New",
+      "[harmless] fn draw(_Old): parameter x is changed from _Old to _New",
+    ]
 }

@@ -1,5 +1,6 @@
 // What code can reach in the old listing without spelling an internal name.
 import ./api { Callee }
+import ./hierarchy { Hierarchy }
 import ./listing { Function }
 import ./new_parents { names_in }
 import ./types { Type }
@@ -11,7 +12,7 @@ pub data Surface {
   held: Set<Text> = Set(),       // Such code can have a value of these types.
   given: Set<Text> = Set(),      // It may rely on converting one of these,
   wanted: Set<Text> = Set(),     // to one of these.
-  contested: Set<Text> = Set(),  // It calls a function that took these, and has several overloads.
+  contested: Set<Text> = Set(),  // It calls a function that had these, and has several overloads.
   callable: Set<Size> = Set(),   // the places of the new overloads that its calls may run into
 }
 
@@ -68,12 +69,26 @@ fn Surface.add_calls(edit self, callee: Callee, versions: Versions) {
   news = versions.new.overloads(callee)
   for function in news { @callable.add(function.at) }
 
-  for function in versions.old.overloads(callee) {
-    @held.extend(returned_by(function, versions))
-    taken = taken_by(function, versions)
+  olds = versions.old.overloads(callee)
+  for function in olds {
+    (taken, returned) = (taken_by(function, versions), returned_by(function, versions))
+    @held.extend(returned)
     @wanted.extend(taken)
-    if news.size > 1 { @contested.extend(taken) }
+    if news.size > 1 { @contested.extend(taken + returned) }
   }
+
+  // Where a type's name is gone, the function is only judged by how the old types were related. So
+  // the calls rely on those that have taken its place.
+  if olds.all(function => is_spelled_in(function, versions.new.types)) { return }
+  for function in news {
+    if not is_spelled_in(function, versions.old.types) { continue }
+    @given.extend(returned_by(function, versions))
+    @wanted.extend(taken_by(function, versions))
+  }
+}
+
+fn is_spelled_in(function: Function, types: Hierarchy) -> Bool {
+  function.mentioned_types().all(written => types.knows(written))
 }
 
 fn taken_by(function: Function, versions: Versions) -> List<Text> {
