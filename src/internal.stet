@@ -5,18 +5,24 @@ import ./listing { scope_of }
 import ./new_parents { heirs_of, new_parent }
 import ./overrides { lost_types }
 import ./samples { Subtypes, old_core }
-import ./surface { Surface, is_internal, is_public_parent }
+import ./surface { Surface, Title, is_internal, is_public_parent }
 import ./types { Type }
 import ./usage { Implementation }
 import ./versions { Versions }
 
-type Sieve { versions: read Versions, subtypes: Subtypes, surface: Surface, losses: List<Loss> }
+type Sieve {
+  versions: read Versions,
+  subtypes: Subtypes,
+  surface: Surface,
+  losses: List<Loss>,
+  broken: Set<Title>,  // These are listed as breaking callers.
+}
 
 // The old declared type `heir` no longer converts to these, and public code may rely on that.
 data Loss { heir: Text, ancestors: Set<Text> }
 
 pub fn public_changes(take changes: List<Change>, versions: Versions) -> List<Change> {
-  sieve = Sieve.of(versions)
+  sieve = Sieve.of(changes, versions)
   changes.retain(change => has_public_name(change) or sieve.reaches_public_code(change))
   changes
 }
@@ -27,10 +33,18 @@ fn has_public_name(change: Change) -> Bool {
     or change.details.any(detail => detail is :moved(to) and not is_internal(to))
 }
 
-fn Sieve.of(versions: Versions) -> Sieve {
+fn Sieve.of(changes: [Change], versions: Versions) -> Sieve {
+  from versions
+
   surface = Surface.of(versions)
   losses = surface.given.filter_map(name => loss_of(name, surface, versions))
-  Sieve { versions, subtypes: Subtypes.of(versions), surface, losses }
+  var broken = Set<Title>()
+  for change in changes {
+    if change.breaks_for(:callers).is_empty() { continue }
+    for name in change.names { broken.add(Title { name, subject: change.subject }) }
+  }
+
+  Sieve { versions, subtypes: Subtypes.of(versions), surface, losses, broken }
 }
 
 fn loss_of(name: Text, surface: Surface, versions: Versions) -> Loss? {
@@ -87,10 +101,10 @@ fn Sieve.relies_on_ancestor(self, name: Text, lost: Type) -> Bool {
   @losses.any(loss => declared[loss.heir].ancestors.has(own) and further.has_any(loss.ancestors))
 }
 
-// Once a type is gone under every name, a call that it had a part in is left to its removal, even
-// if the call now runs into another overload.
+// A call that a gone type had a part in is left to its removal, even if it now runs into another
+// overload. That does no harm if its old target has a break of its own.
 fn Sieve.may_hide_calls(self, name: Text) -> Bool {
-  @surface.contested.has(name) and not @versions.new.types.knows(@versions.respell(:named(name)))
+  @surface.contested.get(name) is some(titles) and titles.any(title => not @broken.has(title))
 }
 
 // An example stands for the same code with each of the type's heirs, and by any of the function's

@@ -193,6 +193,8 @@ test "a removed internal type stays if it may hide a broken call of a public fun
     "type _New  fn f(x: Any) -> _New  fn f(x: Int) -> Any?",
   ).0.has("[callers] type _Old: removed")
 
+  expect with_public("type _Old  fn f(x: _Old)  fn f()", "type _New  fn f(x: _New)  fn f()")
+    == (["[callers] fn f(_Old): parameter x is changed from _Old to _New"], 2)
   expect with_public("type _Base  type Circle: _Base", "type Circle") == ([], 1)
   expect with_public("alias _Id = Int  fn f(x: _Id)  fn f()", "fn f(x: Int)  fn f()") == ([], 1)
 }

@@ -1,5 +1,6 @@
 // What code can reach in the old listing without spelling an internal name.
 import ./api { Callee }
+import ./changes { Subject }
 import ./hierarchy { Hierarchy }
 import ./listing { Function }
 import ./new_parents { names_in }
@@ -8,13 +9,17 @@ import ./versions { Versions }
 
 // A type is in a set by the name that's written, and by the surviving name of what that stood for.
 pub data Surface {
-  named: Set<Text> = Set(),      // A public name stands for these declared types.
-  held: Set<Text> = Set(),       // Such code can have a value of these types.
-  given: Set<Text> = Set(),      // It may rely on converting one of these,
-  wanted: Set<Text> = Set(),     // to one of these.
-  contested: Set<Text> = Set(),  // It calls a function that had these, and has several overloads.
-  callable: Set<Size> = Set(),   // the places of the new overloads that its calls may run into
+  named: Set<Text> = Set(),     // A public name stands for these declared types.
+  held: Set<Text> = Set(),      // Such code can have a value of these types.
+  given: Set<Text> = Set(),     // It may rely on converting one of these,
+  wanted: Set<Text> = Set(),    // to one of these.
+  callable: Set<Size> = Set(),  // the places of the new overloads that its calls may run into
+  // by each type that's gone: the old overloads that had it, if their names still have several
+  contested: Map<Text, List<Title>> = Map(),
 }
+
+// One of the names of an overload, and what its change would have as a subject.
+pub data Title { name: Text, subject: Subject }
 
 pub fn is_internal(name: Str) -> Bool { name.starts_with("_") or name.contains("._") }
 
@@ -43,8 +48,7 @@ pub fn Surface.of(versions: Versions) -> Surface {
     done += 1
   }
 
-  // Overloads are ranked by converting what one takes to what another does.
-  surface.given.add_all(surface.held.union(surface.contested))
+  surface.given.add_all(copy surface.held)
   surface
 }
 
@@ -71,10 +75,9 @@ fn Surface.add_calls(edit self, callee: Callee, versions: Versions) {
 
   olds = versions.old.overloads(callee)
   for function in olds {
-    (taken, returned) = (taken_by(function, versions), returned_by(function, versions))
-    @held.extend(returned)
-    @wanted.extend(taken)
-    if news.size > 1 { @contested.extend(taken + returned) }
+    @held.extend(returned_by(function, versions))
+    @wanted.extend(taken_by(function, versions))
+    if news.size > 1 { @add_rivalry(callee, function, versions) }
   }
 
   // Where a type's name is gone, the function is only judged by how the old types were related. So
@@ -84,6 +87,18 @@ fn Surface.add_calls(edit self, callee: Callee, versions: Versions) {
     if not is_spelled_in(function, versions.old.types) { continue }
     @given.extend(returned_by(function, versions))
     @wanted.extend(taken_by(function, versions))
+  }
+}
+
+// Overloads are ranked by converting what one takes to what another does.
+fn Surface.add_rivalry(edit self, callee: Callee, was: Function, versions: Versions) {
+  @given.extend(taken_by(was, versions))
+
+  respelled = versions.respell_function(was)
+  for name in names_in(respelled.mentioned_types(), versions) {
+    if versions.new.types.knows(versions.respell(:named(name))) { continue }
+    title = Title { name: callee.full_name(), subject: :function(respelled.parameter_list()) }
+    @contested.get_or_insert(name, []).push(title)
   }
 }
 
