@@ -1,6 +1,7 @@
 #!/usr/bin/env python3
 """Runs the built program on releases of large libraries, with known sets of changes."""
 import os
+import re
 import subprocess
 
 MODULES = 200
@@ -57,6 +58,14 @@ summary = last_line("old.api", "new.api", 1)
 assert summary == "10,400 changes: 200 break callers, 200 break implementers, 10,000 are harmless.", summary
 assert last_line("new.api", "new.api", 0) == "No changes."
 
+# The modules become internal. Only the first half keep their re-exports, and so their 52 changes.
+write_both(lambda is_new: re.sub(r"export _m1\d\d\.\*\n", "", re.sub(r"(module|export) m", r"\1 _m", library(is_new))))
+summary = output(["--public", "old.api", "new.api"], 1).splitlines()[-1]
+assert summary == (
+    "5,200 changes: 100 break callers, 100 break implementers, 5,000 are harmless."
+    " 5,200 internal changes are left out."
+), summary
+
 
 def chain(is_new):
     """Each type loses its parent, and an override could return any of them for the first."""
@@ -68,6 +77,14 @@ def chain(is_new):
 write_both(chain)
 summary = last_line("old.api", "new.api", 1)
 assert summary == "999 changes: 999 break callers, 999 break implementers, 0 are harmless.", summary
+
+# Only the lower half of the chain lies between two public types.
+write_both(lambda is_new: re.sub(r"\bT(?!0\b|500\b)", "_T", chain(is_new)))
+summary = output(["--public", "old.api", "new.api"], 1).splitlines()[-1]
+assert summary == (
+    "500 changes: 500 break callers, 500 break implementers, 0 are harmless."
+    " 499 internal changes are left out."
+), summary
 
 
 def removals(is_new):
