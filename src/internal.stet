@@ -1,9 +1,11 @@
 // Leaves out the changes that concern only internal names. A heading alone can't tell which those
 // are, since a break that's listed under an internal name may stop code that never spells it.
+import ./acceptances { Signoff }
 import ./changes { Change }
 import ./listing { scope_of }
 import ./new_parents { heirs_of, new_parent }
 import ./overrides { lost_types }
+import ./review { Review }
 import ./samples { Subtypes, old_core }
 import ./surface { Surface, Title, is_internal, is_public_parent }
 import ./types { Type }
@@ -22,9 +24,34 @@ type Sieve {
 data Loss { heir: Text, ancestors: Set<Text> }
 
 pub fn public_changes(take changes: List<Change>, versions: Versions) -> List<Change> {
+  // The changes that stay are as they were, and in the same order.
+  claim every change in result { (old changes).has(change) }
+  claim result == (old changes).filter(change => result.has(change))
+
+  // A change with a public name always stays, so without internal names they all do.
+  claim every change in old changes {
+    if is_named_publicly(change) { result.has(change) }
+  }
+
+  claim if every change in old changes { is_named_publicly(change) } { result == old changes }
+
   sieve = Sieve.of(changes, versions)
   changes.retain(change => has_public_name(change) or sieve.reaches_public_code(change))
   changes
+}
+
+spec fn is_named_publicly(change: Change) -> Bool {
+  any name in change.names { not is_internal(name) }
+}
+
+// A check that passes without --public also passes with it, with the same acceptances.
+pub proof fn leaving_out_fails_no_check(changes: [Change], versions: Versions, file: [Signoff]) {
+  claim if Review.of(changes, file) returns whole
+      and public_changes(changes, versions) returns shown
+      and Review.of(shown, file) returns narrowed
+      and whole.passes() {
+    narrowed.passes()
+  }
 }
 
 // The place that something moved to has no line of its own, so it counts as one of the names.

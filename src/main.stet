@@ -68,11 +68,35 @@ fn main() -> u8 {
   // Unless the output is lost, it's about the comparison, and the exit code agrees with it.
   claim every cli.read<Options> returned options {
     every load_signoffs(_) returned signoffs {
-      every compare(compared) returned changes {
-        shown = if options.public { public_changes(changes, compared) } else { changes }
-        result == 3
-          or (io.printed() == output(Review.of(shown, signoffs), changes.size - shown.size, options)
-            and result == if accepts_all(signoffs, shown) { 0 } else { 1 })
+      every compare(_) returned changes {
+        options.public
+          or result == 3
+          or (io.printed() == output(Review.of(changes, signoffs), 0, options)
+            and result == if accepts_all(signoffs, changes) { 0 } else { 1 })
+      }
+    }
+  }
+
+  // With --public, the same goes for the comparison's changes that stay.
+  claim compare never called
+    or public_changes called
+    or every cli.read<Options> returned options { not options.public }
+
+  claim before public_changes(sifted, among) {
+    any compare(compared) returned changes {
+      identical(sifted, changes) and identical(among, compared)
+    }
+  }
+
+  claim every cli.read<Options> returned options {
+    every load_signoffs(_) returned signoffs {
+      every compare(_) returned changes {
+        every public_changes(_, _) returned shown {
+          result == 3
+            or (io.printed()
+                == output(Review.of(shown, signoffs), changes.size - shown.size, options)
+              and result == if accepts_all(signoffs, shown) { 0 } else { 1 })
+        }
       }
     }
   }
