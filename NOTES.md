@@ -119,3 +119,6 @@
 - A change to a type that a public name stands for stays too, even if it's harmless, unless it only
   adds or removes an internal name. Any other harmless change with only internal names is left out,
   even a new parent that public heirs get.
+- An internal alias's break is left out if only a public alias leads to it, since that one has its own.
+- An internal type's new parent stays if its example calls a public function and gets another
+  default, even if public code can't pass that type. It may be the only such call that's shown.
