@@ -75,3 +75,99 @@ that `draw(make())` gets another default, to add an overload that's ambiguous fo
 with two parents, or to add a `final` method to an open type.
 
 A smaller thing: a name with a combining mark, such as `नमस्ते`, is refused with "expected `(`".
+
+## 2027-01-07, at b04ae29
+The code is as it was for the review above, so its findings stand. I looked where it didn't:
+- About 100,000 random small releases with modules, moves, re-exports, wildcards and inherited
+  methods, against a model of my own, with and without `--public`. Two thirds also had values of
+  internal types that public functions return, and were run again beside an unrelated break and in
+  another order. None panicked, and none that broke code passed. Without `--public`, none failed that
+  broke nothing, and what `--unaccepted` printed was always enough.
+- About 25 shapes of large release, chiefly overloads that are inherited or gathered by wildcards.
+- By hand: keywords as names, odd defaults, and acceptances with a BOM, with CRLF or from a pipe.
+
+### Bug 3. A new parent that silently swaps arguments is called harmless, unless some alias changes too
+```text
+# old.api                                      # new.api is the same, but for this line
+type Person  type Firm  alias Id = Int
+type Account: Person                           type Account: Firm
+fn pay(who: Person, amount: Int, fee: Int)
+fn pay(who: Firm, fee: Int, amount: Int)
+```
+**Right answer.** `pay(account, amount, fee)` still compiles, with the two swapped. NOTES.md says that
+a new parent "is blamed if it lets in an old overload that a broken call runs into". So `type Account:
+now inherits from Firm` is a `silent` break. README.md's limit lets a lost parent's acceptance cover
+the call, but doesn't make the new parent harmless. In any case `Id`, which nothing uses, shouldn't
+decide it.
+
+**What it did.** It lists the new parent under HARMLESS, and `callers type Account: no longer inherits
+from Person` gives exit 0. But with `alias Id = Text` in new.api, it shows the swap, and asks for
+`silent type Account: now inherits from Firm`.
+
+### Bug 4. Adding one method to a visitor takes minutes if its heirs each override one
+```python
+import sys  # python3 gen.py 300 > old.api; python3 gen.py 301 > new.api
+nodes = [f"Node{i}" for i in range(int(sys.argv[1]))]
+print(*(f"type {node}" for node in nodes))
+print("open type Visitor {", *(f"fn visit(node: {node})" for node in nodes), "}")
+for i in range(500):
+    print(f"type Rule{i}: Visitor {{ fn visit(node: Node{i % 300}) }}")
+```
+**Right answer.** A new type and a new overload, both harmless, in a few seconds. The listing is a
+linter's, with 800 methods in 36 KB. No two overloads share a parameter's type, so README.md's slow
+cases don't apply. Without the rules it takes 0.4 seconds.
+
+**What it did.** It took 149 seconds, and gave 502 harmless changes (see bug 6). With 100 rules it took
+31. Comparing old.api with itself took 20.
+
+### Bug 5. Adding one module takes minutes if wildcards gather its functions under shared names
+```python
+import sys  # python3 gen.py 1000 > old.api; python3 gen.py 1001 > new.api
+for i in range(int(sys.argv[1])):
+    print(f"module m{i}  type T{i}  fn encode(value: T{i}) -> Text  fn check(value: T{i})")
+    print(f"module sdk  export m{i}.*")
+```
+**Right answer.** Six harmless changes, in seconds. There are 2,000 functions, and again no two
+overloads share a parameter's type. With everything declared in `sdk` itself, it takes 8 seconds.
+
+**What it did.** It gave those six after 191 seconds. With 500 modules it took 24.
+
+### Bug 6. An inherited method's change is listed again for each heir that overrides another overload
+```text
+# old.api. In new.api, flush is false.
+type Log { fn put(x: Int)  fn put(x: Text, flush: Bool = true) }
+type FileLog: Log { fn put(x: Int) }
+type NetLog: Log { fn put(x: Int) }
+```
+**Right answer.** One change, `fn Log.put(Text, Bool) (also FileLog.put and NetLog.put)`, as it is if
+the heirs override nothing. NOTES.md says that a method "that several names lead to is listed once".
+
+**What it did.** It said "3 changes: 3 break callers", and each needs its own acceptance.
+
+### For the owner to decide
+Each of these follows README.md or NOTES.md, and could hurt a user. I saw each one.
+
+5. **A function that's meant to hide a wildcard's is never checked.** Start with `module v1 fn get(id:
+   Int)` and `module v2 export v1.* fn get(id: Int)`. A module's own type would hide the other, but
+   these become overloads, so no call of `v2.get` ever compiled, and nothing says so. Changing it to
+   `fn get(id: Text, key: Text)` is then HARMLESS, with exit 0.
+6. **A name can come to run another existing function, with exit 0.** From `fn digest(d: Text)` and
+   `fn md5(d: Text)`, replace the first by `export md5 as digest`: that's "moved to md5". Moving
+   `encrypt` and `decrypt` to another module, and re-exporting each under the other's name, is two
+   harmless moves. And if `digest` re-exports `sha256(d: Any)`, adding `export md5 as digest` is a
+   harmless "overload added", though it takes every call that passes a `Text`.
+7. **Renaming a returned internal type hides every change to its methods.** Have `fn connect() ->
+   _Conn` return `_Link`, which has lost `read()`, and whose `close(force: Bool = false)` now defaults
+   to `true`. With `--public`, the one example is "there's no type named _Conn", which no user would
+   meet, and its `callers` line gives exit 0. It's like bug 1, but these methods aren't compared at all.
+8. **`--public` leaves out names such as `__len__`,** as the ticket's rule says. Removing that method
+   from a public type gives "No changes", though a Python library's users rely on it.
+
+Smaller things:
+- If two overloads are equally like a new one, their order in the listing decides the headings, so
+  reordering them can stop acceptances from matching. From `f(_: Int?)` and `f(_: Text)` to
+  `f(_: Bool)`, the first is "changed" and the second "removed".
+- A new parent gets an example for every function that it makes ambiguous. With 5,000 types that gain
+  one, and 100 such functions, the report is 69 MB, and takes 1.2 GB of memory.
+- If a listing's lines end in a lone carriage return, a comment at its top hides all the rest. Two such
+  listings give "No changes".
