@@ -1098,6 +1098,61 @@ test "--help describes --public" with scenarios {
   })
 }
 
+test "a name that's pointed at an old function runs it, though the first is deleted"
+    with scenarios {
+  was = `
+    fn _sha256(d: Text)
+    fn _md5(d: Text)
+    export _sha256 as digest
+    `
+  now = `
+    fn _md5(d: Text)
+    export _md5 as digest
+    `
+  with_listings(was, now, () => {
+    expect run_command("--public old.api new.api") == CommandResult {
+      exit_code: 1,
+      stdout: `
+        BREAKS CALLERS
+
+        fn digest(Text): now leads to _md5 in place of _sha256
+          This still compiles, but it calls _md5 in place of _sha256:
+            fn example(text: Text) {
+              digest(text)
+            }
+
+        1 change: 1 breaks callers, 0 break implementers, 0 are harmless. 1 internal change is left out.
+
+        `,
+    }
+  })
+}
+
+test "a function that's renamed behind its re-export has only moved" with scenarios {
+  was = `
+    fn _sha(d: Text)
+    fn _md5(d: Text)
+    export _sha as digest
+    `
+  now = `
+    fn _sha256(d: Text)
+    fn _md5(d: Text)
+    export _sha256 as digest
+    `
+  with_listings(was, now, () => {
+    expect run_command("--public old.api new.api") == CommandResult {
+      stdout: `
+        HARMLESS
+
+        fn digest(Text): moved to _sha256, and still reachable by this name
+
+        1 change: 0 break callers, 0 break implementers, 1 is harmless. 1 internal change is left out.
+
+        `,
+    }
+  })
+}
+
 const readme: [u8] = embed "../README.md"
 const old_example: [u8] = embed "../examples/old.api"
 const new_example: [u8] = embed "../examples/new.api"
