@@ -167,3 +167,46 @@ test "a call is shown running another function exactly when the model has one" (
     }
   }
 }
+
+// Returns the library without a function's own name, and without the re-exports that spell it.
+fn without_function(take library: Library, name: Text) -> Library {
+  library.declarations.retain(each => {
+    each.full_name() != name and not (each.body is :export(_, target) and target == name)
+  })
+
+  library
+}
+
+// Returns each name that's listed for running another function, with the one that it used to run.
+fn redirected_names(was: Library, now: Library) -> Set<(Text, Text)> {
+  Set.of(compare(versions_of(was.written(), now.written())).flat_map(change => {
+    change.breaks.flat_map(found => {
+      :other_function(_, first) = found.problem else return []
+      change.names.map(name => (copy name, copy first))
+    })
+  }))
+}
+
+// No function is added, so there's nowhere that the first can have moved to.
+test "deleting the function that a name used to run hides no call of another" (seed: u64) {
+  set_time_limit(120s)
+  var rng = random.new(seed)
+  for _ in 0..5 {
+    was = random_library(edit rng)
+    for at, declaration in was.declarations {
+      kept =
+        edited(was, [Edit { at, added: [pointed_elsewhere(declaration, edit rng) else continue] }])
+      if not is_valid(kept) { continue }
+
+      for (name, first) in redirected_names(was, kept) {
+        now = without_function(kept, first)
+        new_scope = scope_of(now) catch _ { continue }
+
+        // The deletion mustn't take anything else from the name.
+        if new_scope.functions.get(name) != scope_of(kept).functions.get(name) { continue }
+        if new_scope.functions.has(first) { continue }
+        expect_of(was, now, redirected_names(was, now).has((name, first)))
+      }
+    }
+  }
+}
