@@ -1,13 +1,10 @@
 # Notes
 
 ## Open questions
-- **Should `--public` show a break that users can meet without spelling an internal name?** The ticket
-  leaves out what concerns only internal names, and rule 5 says that no broken code passes. So a break
-  under an internal heading stays if it can reach public code, as when a public function takes an
-  alias that's redefined. Two such cases could go either way, and today they stay:
-  - A method such as `_Conn.close`, if a public function returns a `_Conn`.
-  - A required method such as `Shape._hook` that's changed or removed, if `Shape` is open. Every
-    implementer of `Shape` had to write it.
+- **When a deleted function's re-export is pointed at another, whose parameter types count?** It's no
+  move if the old listing declared the second "with the same parameter types". Those could be the ones
+  that the second has now, or the ones that the first had. Today either makes it a break, since
+  callers get another function both ways.
 
 ## Rules that must always hold
 1. A listing compared with itself yields no changes.
@@ -23,7 +20,8 @@
 7. If an old call would silently get another default, I'm told of a break and shown such a call,
    whether or not the parameter has a name.
 8. If an old call would silently run another function through a re-export that was pointed
-   elsewhere, I'm told of a break. A function that only moved is still harmless.
+   elsewhere, I'm told of a break, even if the first function is deleted. A function that only moved
+   is still harmless.
 9. If an override that fitted stops fitting because of a lost parent or a redefined alias, I'm told
    that implementers break.
 10. Two defaults with different values are never taken for the same, however many digits they have.

@@ -336,10 +336,31 @@ test "a name runs another function, though the first has moved or changed" {
     == "[callers] fn digest(Text): now leads to hash.md5 in place of hash.sha"
 }
 
-test "it's a move if the first function's name is gone, or the name is a function's own" {
-  was = "export hash.sha as digest" + hashes
-  expect found(was, "export hash.md5 as digest  module hash  fn md5(_: Text)")[0]
+// Returns what's said of `digest`, once `sha` is deleted and it's pointed at `md5`.
+fn without_sha(old_md5: Str, new_md5: Str) -> Text {
+  was = "export hash.sha as digest  module hash  fn sha(_: Text)  {old_md5}"
+  found(was, "export hash.md5 as digest  module hash  {new_md5}")[0]
+}
+
+test "it's no move if the first function's name is gone, but the second was declared already" {
+  (was, now) = each(
+    ("fn md5(_: Text)", "fn md5(_: Text)"),
+    ("fn md5(_: Any)", "fn md5(_: Any)"),
+    ("fn md5(_: Text)", "fn md5(_: Text, salt: Int = 0)"),
+  )
+  expect without_sha(was, now).starts_with("[callers] fn digest(Text): now leads to hash.md5 in")
+}
+
+test "it's a move if the first function's name is gone, and the second is new" {
+  (was, now) = each(("", "fn md5(_: Text)"), ("fn md5(_: Int)", "fn md5(_: Int)  fn md5(_: Text)"))
+  expect without_sha(was, now)
     == "[harmless] fn digest(Text): moved to hash.md5, and still reachable by this name"
+  expect without_sha("export hash.sha as md5", "fn md5(_: Text)")
+    == "[harmless] fn hash.md5(Text) (also digest): declared as hash.md5 in place of hash.sha"
+}
+
+test "it's a move if the name is a function's own" {
+  was = "export hash.sha as digest" + hashes
   expect found(was, "fn digest(_: Text)" + hashes)
     == ["[harmless] fn digest(Text): declared as digest in place of hash.sha"]
   expect found("fn digest(_: Text)" + hashes, was)

@@ -6,7 +6,7 @@ import ./calls { Argument, mismatch, resolve }
 import ./changes { Capture, Change, Conversion, Detail, are_real, have_real_breaks, is_true_of }
 import ./listing { Function }
 import ./pairing { pair_overloads }
-import ./redirects { is_redirected }
+import ./redirects { is_redirected, may_be_redirected }
 import ./samples { Subtypes }
 import ./search { calls_to_try }
 import ./signatures { differences }
@@ -92,7 +92,10 @@ fn redirections(callee: Callee, versions: Versions) -> List<(Size, Text)> {
 
   versions.old.overloads(callee).flat_map(was => {
     origins
-      .filter(origin => is_redirected(callee, was, origin, versions.old, versions.new))
+      .filter(origin => may_be_redirected(callee, was, origin, versions.old, versions.new))
+      .filter(origin => versions.new.overloads(callee).any(now => {
+        now.full_name() == origin and is_redirected(callee, was, now, versions.old, versions.new)
+      }))
       .map(origin => (was.at, copy origin))
   })
 }
@@ -167,7 +170,7 @@ fn Family.of(callees: [Callee], versions: Versions) -> Family {
 
 fn relocation(was: Function, now: Function, callees: [Callee], versions: Versions) -> Detail? {
   if was.full_name() == now.full_name() { return none }
-  if is_redirected(callees[0], was, now.full_name(), versions.old, versions.new) {
+  if is_redirected(callees[0], was, now, versions.old, versions.new) {
     return :redirected(now.full_name(), was.full_name())
   }
 

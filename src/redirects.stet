@@ -2,40 +2,56 @@
 import ./api { Api, Callee, parameter_types }
 import ./listing { Function }
 
-// Whether a call of this name runs another function, if it went to `was` and now goes to one that's
-// declared as `second`. It doesn't if `was` has moved, or if the name just has other overloads.
+// Whether a call of this name runs another function, if it went to `was` and goes to `now`. It
+// doesn't if `was` has moved, or if the name just has other overloads.
 pub fn is_redirected(
   callee: Callee,
   was: Function,
-  second: Text,
+  now: Function,
   old_api: Api,
   new_api: Api,
 ) -> Bool {
-  // A function isn't another one if it has kept its place, or its own name is gone.
+  // A function isn't another one if it has kept its place, or has left its own name for a new one.
   claim if result {
-    was.full_name() != second and any origin: Text { new_api.leads_to(was.full_name(), origin) }
+    was.full_name() != now.full_name()
+      and (old_api.leads_to(now.full_name(), now.full_name())
+        or any origin: Text { new_api.leads_to(was.full_name(), origin) })
   }
 
-  // A re-export that has left a function behind for another is always caught.
+  // A re-export that has left a function behind for another is always caught. So is one that has
+  // left a deleted function for one that was there all along.
   claim if callee.receiver is none
-      and callee.name != second
+      and callee.name != now.full_name()
       and old_api.leads_to(callee.name, was.full_name())
-      and not old_api.leads_to(callee.name, second)
-      and new_api.leads_to(callee.name, second)
-      and new_api.leads_to(was.full_name(), was.full_name())
+      and not old_api.leads_to(callee.name, now.full_name())
+      and new_api.leads_to(callee.name, now.full_name())
+      and (new_api.leads_to(was.full_name(), was.full_name()) or is_unchanged(now, old_api))
       and every origin: Text {
         not (new_api.leads_to(was.full_name(), origin) and new_api.leads_to(callee.name, origin))
       } {
     result
   }
 
+  is_gone = new_api.overloads(Callee { name: was.full_name() }).is_empty()
+  (not is_gone or was_already_declared(now, was, old_api, new_api))
+    and may_be_redirected(callee, was, now.full_name(), old_api, new_api)
+}
+
+// All that `is_redirected` asks which is the same for each overload that's declared as `second`.
+pub fn may_be_redirected(
+  callee: Callee,
+  was: Function,
+  second: Text,
+  old_api: Api,
+  new_api: Api,
+) -> Bool {
   (name, first) = (callee.name, was.full_name())
   if callee.receiver is not none or first == second or name == first or name == second {
     return false
   }
 
   by_own_name = new_api.origins(first)
-  if by_own_name.is_empty() { return false }
+  if by_own_name.is_empty() and not old_api.origins(second).has(second) { return false }
   if by_own_name.has(second) and not is_still_declared(was, new_api) { return false }
 
   (had, has) = (old_api.origins(name), new_api.origins(name))
@@ -45,11 +61,48 @@ pub fn is_redirected(
   (not had.has(second) or not has.has(first)) and has_replaced_a_target(name, old_api, new_api)
 }
 
+// Whether the old listing declares the function, with its parameters' types written just the same.
+spec fn is_unchanged(now: Function, old_api: Api) -> Bool {
+  any earlier in old_api.listed(Callee { name: now.full_name() }) {
+    earlier.full_name() == now.full_name() and are_written_alike(earlier, now)
+  }
+}
+
+spec fn are_written_alike(was: Function, now: Function) -> Bool {
+  was.parameters.size == now.parameters.size and every position, parameter in was.parameters {
+    parameter.type == now.parameters[position].type
+  }
+}
+
+// Whether the old listing declared `now` with the parameter types that it has, or that `was` had.
+fn was_already_declared(now: Function, was: Function, old_api: Api, new_api: Api) -> Bool {
+  claim if is_unchanged(now, old_api) { result }
+  claim if result { old_api.leads_to(now.full_name(), now.full_name()) }
+
+  old_api.overloads(Callee { name: now.full_name() }).any(earlier => {
+    earlier.full_name() == now.full_name()
+      and (keeps_its_types(earlier, now, new_api)
+        or parameter_types(earlier, old_api.types) == parameter_types(was, old_api.types))
+  })
+}
+
 fn is_still_declared(was: Function, new_api: Api) -> Bool {
   new_api.overloads(Callee { name: was.full_name() }).any(now => {
-    now.full_name() == was.full_name()
-      and parameter_types(now, new_api.types) == parameter_types(was, new_api.types)
+    now.full_name() == was.full_name() and keeps_its_types(was, now, new_api)
   })
+}
+
+// Whether an old function and a new one have the same parameter types.
+fn keeps_its_types(was: Function, now: Function, new_api: Api) -> Bool {
+  claim if are_written_alike(was, now) { result }
+
+  if was.parameters.size != now.parameters.size { return false }
+  for position, parameter in was.parameters {
+    (before, after) = (parameter.type, now.parameters[position].type)
+    if before != after and not new_api.types.is_same(before, after) { return false }
+  }
+
+  true
 }
 
 // Whether the name, or one that it goes through, has given up one target and gained another.

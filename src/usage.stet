@@ -126,7 +126,7 @@ pub fn breaks_in(code: Code, old_api: Api, new_api: Api) -> List<Break> {
       and problems(code, old_api).size + problems(code, new_api).size == 0 {
     (was, now) = (call.target(old_api), call.target(new_api))
     (result.size > 0)
-      == (is_redirected(call.callee, was, now.full_name(), old_api, new_api)
+      == (is_redirected(call.callee, was, now, old_api, new_api)
         or gets_other_default(call, was, now)
         or lands_elsewhere(call, was, now))
   }
@@ -137,7 +137,7 @@ pub fn breaks_in(code: Code, old_api: Api, new_api: Api) -> List<Break> {
   var found = problems(code, new_api)
   if found.is_empty() and code is :call(call) {
     (was, now) = (call.target(old_api), call.target(new_api))
-    if is_redirected(call.callee, was, now.full_name(), old_api, new_api) {
+    if is_redirected(call.callee, was, now, old_api, new_api) {
       found.push(:other_function(now, was.full_name()))
     } else if drift(call, was, now) is [problem, ..] {
       found.push(problem)
@@ -296,8 +296,8 @@ spec fn redirects(
   old_api: Api,
   new_api: Api,
 ) -> Bool {
-  is_redirected(callee, was, now.full_name(), old_api, new_api) returns _
-    and is_redirected(callee, was, now.full_name(), old_api, new_api)
+  is_redirected(callee, was, now, old_api, new_api) returns _
+    and is_redirected(callee, was, now, old_api, new_api)
 }
 
 // README.md's rule for when the parameter at `a` in one target is the one at `b` in the other.

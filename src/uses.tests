@@ -3,7 +3,7 @@
 import ./libraries { Mention, Routine }
 import ./model { Passed, changed_values, fits, implements, is_taken, takes, target_of, wrappings }
 import ./scopes { Member, Scope }
-import ./worlds { Layers }
+import ./worlds { Kind, Layers }
 
 // With no type, it's `none`.
 pub data Given { label: Text?, type: Mention? }
@@ -71,19 +71,32 @@ fn leads_to(scope: Scope, name: Str, origin: Str) -> Bool {
   members(Target { name }, scope).any(member => member.origin == origin)
 }
 
+fn kinds_in(member: Member, scope: Scope) -> List<Kind?> {
+  member.routine.inputs.map(input => scope.kind(input.type))
+}
+
 // Whether a call of `name`, which went to `first` and goes to `second`, was sent elsewhere.
 fn is_another_function(name: Text, first: Member, second: Member, was: Scope, now: Scope) -> Bool {
   if Set.of([name, first.origin, second.origin]).size < 3 { return false }
 
   by_own_name = members(Target { name: first.origin }, now)
   is_still_there = by_own_name.any(member => {
-    member.origin == first.origin
-      and member.routine.inputs.map(input => now.kind(input.type))
-        == first.routine.inputs.map(input => now.kind(input.type))
+    member.origin == first.origin and kinds_in(member, now) == kinds_in(first, now)
   })
 
-  has_moved = leads_to(now, first.origin, second.origin) and not is_still_there
-  if by_own_name.is_empty() or has_moved { return false }
+  was_there = members(Target { name: second.origin }, was).any(member => {
+    member.origin == second.origin
+      and (kinds_in(member, now) == kinds_in(second, now)
+        or kinds_in(member, was) == kinds_in(first, was))
+  })
+
+  has_moved = if by_own_name.is_empty() {
+    not was_there
+  } else {
+    leads_to(now, first.origin, second.origin) and not is_still_there
+  }
+
+  if has_moved { return false }
 
   is_new = not leads_to(was, name, second.origin)
   if is_new and by_own_name.all(member => not leads_to(now, name, member.origin)) { return true }
