@@ -1153,6 +1153,64 @@ test "a function that's renamed behind its re-export has only moved" with scenar
   })
 }
 
+test "swapped arguments need a silent line, though a parameter's type is renamed" with scenarios {
+  was = `
+    type _Base
+    type Account: _Base
+    fn pay(who: _Base, amount: Int, fee: Int)
+    `
+  now = `
+    type _Root
+    type Account: _Root
+    fn pay(who: _Root, fee: Int, amount: Int)
+    `
+  accepted = `
+    callers fn pay(_Base, Int, Int): parameter who is changed from _Base to _Root; the parameters are reordered
+    `
+  with_acceptances(was, now, accepted, () => {
+    expect run_command("--public --accept accepted.txt --unaccepted old.api new.api")
+      == CommandResult {
+        exit_code: 1,
+        stdout: `
+          silent fn pay(_Base, Int, Int): parameter who is changed from _Base to _Root; the parameters are reordered
+
+          `,
+      }
+  })
+}
+
+test "so does a call that runs another function, and without --public" with scenarios {
+  was = `
+    type Data
+    type File: Data
+    fn sha256(d: Data)
+    fn md5(d: Data)
+    export sha256 as digest
+    `
+  now = `
+    type Bytes
+    type File: Bytes
+    fn sha256(d: Bytes)
+    fn md5(d: Bytes)
+    export md5 as digest
+    `
+  accepted = `
+    callers type Data: removed
+    callers fn digest(Data): now leads to md5 in place of sha256; parameter d is changed from Data to Bytes
+    callers fn md5(Data): parameter d is changed from Data to Bytes
+    callers fn sha256(Data): parameter d is changed from Data to Bytes
+    `
+  with_acceptances(was, now, accepted, () => {
+    expect run_command("--accept accepted.txt --unaccepted old.api new.api") == CommandResult {
+      exit_code: 1,
+      stdout: `
+        silent fn digest(Data): now leads to md5 in place of sha256; parameter d is changed from Data to Bytes
+
+        `,
+    }
+  })
+}
+
 const readme: [u8] = embed "../README.md"
 const old_example: [u8] = embed "../examples/old.api"
 const new_example: [u8] = embed "../examples/new.api"
