@@ -210,3 +210,33 @@ test "deleting the function that a name used to run hides no call of another" (s
     }
   }
 }
+
+// The model sees the release without the new name. No call that it's asked about spells the old
+// one.
+test "renaming a type hides no call that runs another function" (seed: u64) {
+  set_time_limit(120s)
+  var rng = random.new(seed)
+  for _ in 0..10 {
+    was = random_library(edit rng)
+    var now = copy was
+    for edit declaration in now.declarations[2..] {
+      if rng.chance(0.3) {
+        declaration = pointed_elsewhere(declaration, edit rng) else random_declaration(edit rng)
+      }
+    }
+
+    new_scope = scope_of(now) catch _ { continue }
+    old_scope = scope_of(was)
+    renamed = versions_of(was.written(), now.written().replace("Shape", "Figure"))
+    shown = read_report(report(Review.of(compare(renamed), []))).flat_map(entry => entry.examples)
+    for use in every_use(old_scope, [new_scope]) {
+      :call(_, [value], _) = use else continue
+      if value.type?.name == "Shape" { continue }
+      for fault in harms(use, old_scope, new_scope) {
+        if fault is :other_function(..) {
+          expect_of(was, now, shown.any(each => each.fault == fault))
+        }
+      }
+    }
+  }
+}

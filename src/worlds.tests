@@ -13,7 +13,7 @@ pub data Kind { base: Int, layers: Layers = [false] }
 pub data Slot { label: Text?, kind: Kind, default: Int? }
 pub data Overload { slots: List<Slot>, returns: Kind?, modifier: Text = "" }
 
-// A type only inherits from those with lower numbers.
+// A type only inherits from those with lower numbers, except after `with_other_parents`.
 pub data World { parents: List<List<Int>>, overloads: List<Overload> }
 
 pub fn wrapped(name: Str, layers: [Bool]) -> Text {
@@ -249,4 +249,41 @@ pub fn Merger.listing(self, written: Str, is_renamed: Bool) -> Text {
   } else {
     merged
   }
+}
+
+// Overloads that each take one of the types, and then the same two numbers in either order.
+pub fn random_payments(edit rng: Rng) -> World {
+  var world = World { parents: List.filled(type_count, List<Int>()), overloads: [] }
+  for _ in 0..rng.below(6) { add_parent(edit world, edit rng) }
+
+  for _ in 0..=rng.below(4) { add_payment(edit world, edit rng) }
+  world
+}
+
+pub fn add_payment(edit world: World, edit rng: Rng) {
+  var numbers: List<Slot> =
+    ["b", "c"].map(label => Slot { label: copy label, kind: Kind { base: 0 }, default: none })
+  rng.shuffle(edit numbers)
+  payer = Slot { label: "a", kind: Kind { base: rng.below(type_count) }, default: none }
+  world.overloads.push(Overload { slots: [payer] + numbers, returns: none })
+  if rng.chance(0.2) { world.overloads[world.overloads.size - 1].slots[0].kind = random_kind(edit rng) }
+  if world.has_duplicates() { _ = world.overloads.pop() }
+}
+
+// Puts the types in another order of inheritance, which may turn a parent into an heir.
+pub fn with_other_parents(was: World, edit rng: Rng) -> World {
+  var now = copy was
+  for _ in 0..=rng.below(3) {
+    (heir, parent) = (1 + rng.below(type_count - 1), 1 + rng.below(type_count - 1))
+    if heir == parent { continue }
+    if rng.chance(0.5) { now.parents[heir].clear() }
+    if now.leads_up(parent, heir) { now.parents[parent].clear() }
+    _ = now.parents[heir].push_unique(parent)
+  }
+
+  now
+}
+
+fn World.leads_up(self, heir: Int, ancestor: Int) -> Bool {
+  heir == ancestor or @parents[heir].any(parent => @leads_up(parent, ancestor))
 }

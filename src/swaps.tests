@@ -1,0 +1,66 @@
+// Calls that still compile, but whose arguments land in other parameters, in random releases that
+// change the types too. The plain model says which calls those are.
+import random
+import ./changes { Change }
+import ./compare { compare }
+import ./fixtures { modeled_call, verdicts, versions_of }
+import ./model { Passed, changed_values, every_kind, takes, target_of }
+import ./worlds { Kind, World, add_payment, random_payments, type_count, with_other_parents }
+
+// Each generated seed is used for this many libraries.
+const rounds = 20
+
+fn swapped_calls(was: World, now: World) -> List<List<Passed>> {
+  number = Passed { label: none, kind: Kind { base: 0 } }
+  payers: List<Kind?> = every_kind().map(kind => some(kind)) + [none]
+  payers
+    .map(kind => [Passed { label: none, kind }, number, number][..].map(each => copy each))
+    .filter(call => not changed_values(call, was, call, now).is_empty())
+}
+
+fn shows_a_swap(change: Change) -> Bool {
+  change.breaks.any(found => found.problem is :other_parameter(..))
+}
+
+// Shows the release on a failure, since a seed says little.
+fn expect_of(old_text: Str, new_text: Str, holds: Bool) {
+  if not holds {
+    Console.print("{old_text}=>\n{new_text}")
+    for line in verdicts(compare(versions_of(old_text, new_text))) { Console.print(line) }
+  }
+
+  expect holds
+}
+
+test "renaming a type spares no swapped call its silent break" (seed: u64) {
+  set_time_limit(120s)
+  var rng = random.new(seed)
+  for _ in 0..rounds {
+    was = random_payments(edit rng)
+    var now = if rng.chance(0.5) { copy was } else { with_other_parents(was, edit rng) }
+    for edit overload in now.overloads {
+      if rng.chance(0.2) { overload.slots.swap(1, 2) }
+    }
+
+    if rng.chance(0.3) { _ = now.overloads.pop() }
+    if rng.chance(0.3) { add_payment(edit now, edit rng) }
+
+    plain = compare(versions_of(was.written(), now.written()))
+    shown = plain
+      .flat_map(change => change.breaks)
+      .filter(found => found.problem is :other_parameter(..))
+      .map(modeled_call)
+    for renamed in 1..type_count {
+      // Other calls are left to a lost parent. One that's renamed isn't listed as lost.
+      needs_a_line = swapped_calls(was, now).any(call => {
+        target = target_of(was, call) else panic("it compiles")
+        had_a_line = shown.has(call) or (takes(now, target, call) and not shown.is_empty())
+        call[0].kind?.base != renamed and (had_a_line or target.slots[0].kind.base == renamed)
+      })
+
+      if not needs_a_line { continue }
+      (old_text, new_text) = (was.written(), now.written().replace("T{renamed}", "U"))
+      expect_of(old_text, new_text, compare(versions_of(old_text, new_text)).any(shows_a_swap))
+    }
+  }
+}
