@@ -35,6 +35,8 @@
 15. A check that passes without `--public` also passes with it, with the same acceptances.
 16. `--public` only leaves out whole changes. With it, rules 5, 7, 8 and 9 still hold for all code that
     spells no internal name, and rules 11 to 13 for the changes that stay.
+17. If an old call still compiles, but runs another function or has its arguments land in other
+    parameters, renaming a parameter's type in the same release never spares it a `silent` line.
 
 ## Other rules
 - A call that just goes to another overload is harmless. So it is when a name only gains a
@@ -43,7 +45,10 @@
 - A call that runs another function is shown for that, whatever else changes in it, and once for
   each old overload. If it's due to an overload that's added or removed, the heading says just that.
 - A function hasn't moved if it's still declared with the same parameter types, even if its own name
-  now leads to the second function too.
+  now leads to the second function too. In telling a move from another function, a type whose name
+  is gone counts as the same as any whose name is new.
+- A type counts as renamed if the new listing has no name for it, so a removed one does too. If its
+  old name stays, its heirs have lost a parent, and their calls are left to that.
 - The old calls are those whose arguments are `none`, or variables of types that the old listing can
   spell. Nested calls, and callers' own types with two unrelated parents, aren't tried.
 - A change is to one type or one overload. If it breaks both callers and implementers, it's listed

@@ -14,7 +14,12 @@ pub data Change {
 }
 
 // A broken call that a change to a type may be to blame for, through one of these conversions.
-pub data Capture { found: Break, conversions: List<Conversion> }
+pub data Capture {
+  found: Break,
+  conversions: List<Conversion>,
+  // Its arguments land elsewhere, and its old target took a type whose name is gone.
+  is_behind_a_rename: Bool,
+}
 
 // It works in just one of the listings, and bears on where the argument at this index goes.
 pub data Conversion { argument: Int, given: Type, wanted: Type }

@@ -405,3 +405,38 @@ test "a re-export that's pointed elsewhere breaks a call, though its old target 
   expect found("export a.f  export b.f" + rest, "export a.f  export c.f" + rest)
     .has("[callers] fn b.f(C) (also f): overload added")
 }
+
+// Returns each call that's shown as still compiling, after the name that it's listed under.
+fn silent_calls(old_text: Str, new_text: Str) -> List<Text> {
+  compare(versions_of(old_text, new_text)).flat_map(change => {
+    change.breaks
+      .filter(each => each.problem.is_silent())
+      .map(each => "{change.names[0]}: {example_lines(each.example)[1].trim()}")
+  })
+}
+
+test "a swapped call is shown behind a rename, if it can be made without the type's name" {
+  (written, heirs, shown) = each(
+    ("Old", "type A: Old", "pay: pay(a, int, int2)"),
+    ("[Old]", "type A: Old", "pay: pay(a, int, int2)"),
+    ("Old?", "", "pay: pay(none, int, int2)"),
+    ("Old", "", ""),
+  )
+  was = "type Old  {heirs}  fn pay(who: {written}, amount: Int, fee: Int)"
+  now = was.replace("Old", "New").replace("amount: Int, fee: Int", "fee: Int, amount: Int")
+  expect silent_calls(was, now).join("") == shown
+  expect silent_calls(was, was.replace("Old", "New")) == []
+}
+
+test "a renamed type hides no call of an old function, or of one that's left behind" {
+  types = "type Data  type File: Data  "
+  was = types + "fn sha(_: File)  fn md5(_: Data)  export sha as digest"
+  now = types + "fn md5(_: Data)  export md5 as digest"
+  expect silent_calls(was, now.replace("Data", "Bytes")) == ["digest: digest(file)"]
+
+  kept = types + "fn sha(_: Data)  fn md5(_: File)  export md5 as "
+  expect silent_calls(
+    kept + "other  export sha as digest",
+    kept.replace("Data", "Bytes") + "sha  export md5 as digest",
+  ) == ["digest: digest(file)"]
+}

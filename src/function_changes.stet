@@ -46,6 +46,10 @@ fn changes_in_family(
     family.try_hidden_defaults(subtypes)
   }
 
+  if not family.olds.all(was => versions.new.types.knows_parameters_of(was)) {
+    family.try_renamed_types(subtypes)
+  }
+
   if subtypes.has_redefined_names() { family.try_redefined_names(subtypes) }
   family.try_implementations()
   family.changes()
@@ -211,7 +215,7 @@ fn Family.takers(self, subtypes: Subtypes) -> List<Function> {
   var takers = copy @news
   for pair in changed {
     was = @olds[pair.was else continue]
-    if not was.parameters.all(parameter => @versions.new.types.knows(parameter.type)) { continue }
+    if not @versions.new.types.knows_parameters_of(was) { continue }
     if pair.now is some(now) and @news[now].has_parameters_of(was) { continue }
     if changed.size > 1 or subtypes.takes_more(was, @versions) { takers.push(was) }
   }
@@ -251,6 +255,36 @@ fn Family.try_hidden_defaults(edit self, subtypes: Subtypes) {
       return
     }
   }
+}
+
+// A call that spells a type whose name is gone stops compiling. But one that passes its heir may go
+// on, to another function or with its arguments in other parameters, and no compiler will say so.
+fn Family.try_renamed_types(edit self, subtypes: Subtypes) {
+  newly_typed = @news.filter(now => not @versions.old.types.knows_parameters_of(now))
+  for was in 0..@olds.size {
+    // The renamed type may be the old target's, or the new one's.
+    is_renamed = not @versions.new.types.knows_parameters_of(@olds[was])
+    targets = if is_renamed { copy @news } else { copy newly_typed }
+    if not targets.any(now => @could_mislead(@olds[was], now)) { continue }
+
+    for arguments in calls_to_try(@olds[was], @olds, @news, subtypes, @versions, :all) {
+      for found in @breaks_of_call(was, arguments) {
+        if found.problem is :other_function(target, _) | :other_parameter(target, ..)
+            and targets.has(target) {
+          @blame(was, found)
+        }
+      }
+    }
+  }
+}
+
+// Whether `now` may be another function than `was`, or has one of its parameters in another place.
+fn Family.could_mislead(self, was: Function, now: Function) -> Bool {
+  for position in 0..was.parameters.size {
+    if was.position_in(now, position) is some(at) and at != position { return true }
+  }
+
+  may_be_redirected(@callees[0], was, now.full_name(), @versions.old, @versions.new)
 }
 
 // Calls that pass an alias with a new meaning are left to that alias's own break. But an overload's
@@ -312,8 +346,10 @@ fn Family.blame(edit self, was: Int, found: Break) {
   conversions = @conversions_behind(was, found)
   if conversions.is_empty() and not culprits.is_empty() { return }
 
+  is_behind_a_rename = found.problem is :other_parameter(..)
+    and not @versions.new.types.knows_parameters_of(@olds[was])
   edit holder = @pairs[culprits.first() else @pair_with_old(@olds[was])]
-  holder.captures.push(Capture { found, conversions })
+  holder.captures.push(Capture { found, conversions, is_behind_a_rename })
   if holder.details.is_empty() { holder.record(found) }
 }
 

@@ -52,6 +52,10 @@ pub fn Hierarchy.expand(self, written: Type) -> Type? {
 
 pub fn Hierarchy.knows(self, written: Type) -> Bool { @expand(written) is not none }
 
+pub fn Hierarchy.knows_parameters_of(self, function: Function) -> Bool {
+  function.parameters.all(parameter => @knows(parameter.type))
+}
+
 // Whether a value of one type may be used where the other is expected.
 pub fn Hierarchy.converts(self, given: Type, wanted: Type) -> Bool {
   claim if @is_sound() { result == @is_convertible(given, wanted) }

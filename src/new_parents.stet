@@ -71,7 +71,8 @@ fn take_blame(edit change: Change, suspects: [Suspect], subtypes: Subtypes, vers
 }
 
 // A call that only the types break is left to them. But if no type says that callers break, or the
-// call gets another default and none like it is shown, it stays with the function.
+// call gets another default or is behind a rename, and none like it is shown, it stays with the
+// function.
 fn show_unexplained(edit change: Change, explained: [Break], versions: Versions) {
   proved require are_real(change.breaks, change.captures, versions)
   claim are_real(change.breaks, change.captures, versions)
@@ -85,6 +86,9 @@ fn show_unexplained(edit change: Change, explained: [Break], versions: Versions)
     is_shown = if found.shows_other_default(versions.old, versions.new) {
       change.breaks.any(other => other.shows_other_default(versions.old, versions.new))
         or explained.any(other => stands_in(other, found, versions))
+    } else if capture.is_behind_a_rename {
+      change.breaks.any(other => other.problem == found.problem)
+        or explained.any(other => other.problem == found.problem)
     } else {
       change.breaks.any(other => other.audience() == :callers)
         or explained.any(other => other.audience() == :callers)

@@ -52,7 +52,7 @@ pub fn may_be_redirected(
 
   by_own_name = new_api.origins(first)
   if by_own_name.is_empty() and not old_api.origins(second).has(second) { return false }
-  if by_own_name.has(second) and not is_still_declared(was, new_api) { return false }
+  if by_own_name.has(second) and not is_still_declared(was, old_api, new_api) { return false }
 
   (had, has) = (old_api.origins(name), new_api.origins(name))
   if not had.has(second) and not by_own_name.any(origin => has.has(origin)) { return true }
@@ -81,25 +81,32 @@ fn was_already_declared(now: Function, was: Function, old_api: Api, new_api: Api
 
   old_api.overloads(Callee { name: now.full_name() }).any(earlier => {
     earlier.full_name() == now.full_name()
-      and (keeps_its_types(earlier, now, new_api)
+      and (keeps_its_types(earlier, now, old_api, new_api)
         or parameter_types(earlier, old_api.types) == parameter_types(was, old_api.types))
   })
 }
 
-fn is_still_declared(was: Function, new_api: Api) -> Bool {
+fn is_still_declared(was: Function, old_api: Api, new_api: Api) -> Bool {
   new_api.overloads(Callee { name: was.full_name() }).any(now => {
-    now.full_name() == was.full_name() and keeps_its_types(was, now, new_api)
+    now.full_name() == was.full_name() and keeps_its_types(was, now, old_api, new_api)
   })
 }
 
-// Whether an old function and a new one have the same parameter types.
-fn keeps_its_types(was: Function, now: Function, new_api: Api) -> Bool {
+// Whether an old function and a new one have the same parameter types. A type whose name is gone
+// may have been renamed to any that's new, or spelled in another way.
+fn keeps_its_types(was: Function, now: Function, old_api: Api, new_api: Api) -> Bool {
   claim if are_written_alike(was, now) { result }
 
   if was.parameters.size != now.parameters.size { return false }
   for position, parameter in was.parameters {
     (before, after) = (parameter.type, now.parameters[position].type)
-    if before != after and not new_api.types.is_same(before, after) { return false }
+    is_kept = if new_api.types.knows(before) {
+      new_api.types.is_same(before, after)
+    } else {
+      not old_api.types.knows(after) or old_api.types.is_same(before, after)
+    }
+
+    if before != after and not is_kept { return false }
   }
 
   true

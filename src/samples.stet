@@ -85,11 +85,10 @@ pub fn Subtypes.disturbs(self, function: Function, versions: Versions) -> Bool {
 
 // Whether one of the old functions could be written in the new listing, and would take more types.
 pub fn Subtypes.takes_more(self, function: Function, versions: Versions) -> Bool {
-  function.parameters.all(parameter => versions.new.types.knows(parameter.type))
-    and function.parameters.any(parameter => {
-      declared = old_core(parameter.type, versions)
-      versions.successor(declared) is some(now) and not @in_old[declared].has_all(@in_new[now])
-    })
+  versions.new.types.knows_parameters_of(function) and function.parameters.any(parameter => {
+    declared = old_core(parameter.type, versions)
+    versions.successor(declared) is some(now) and not @in_old[declared].has_all(@in_new[now])
+  })
 }
 
 pub fn Subtypes.has_redefined_names(self) -> Bool { not @redefined.is_empty() }

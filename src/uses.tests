@@ -75,18 +75,27 @@ fn kinds_in(member: Member, scope: Scope) -> List<Kind?> {
   member.routine.inputs.map(input => scope.kind(input.type))
 }
 
+// A type that's gone is compared in the old library, and is taken for any that isn't there.
+fn has_same_inputs(before: Member, after: Member, was: Scope, now: Scope) -> Bool {
+  (ours, theirs) = (kinds_in(before, now), kinds_in(after, now))
+  ours.size == theirs.size and List.filled_by(ours.size, at => at).all(at => {
+    if ours[at] is not none { return ours[at] == theirs[at] }
+    kinds_in(after, was)[at] is none or kinds_in(after, was)[at] == kinds_in(before, was)[at]
+  })
+}
+
 // Whether a call of `name`, which went to `first` and goes to `second`, was sent elsewhere.
 fn is_another_function(name: Text, first: Member, second: Member, was: Scope, now: Scope) -> Bool {
   if Set.of([name, first.origin, second.origin]).size < 3 { return false }
 
   by_own_name = members(Target { name: first.origin }, now)
   is_still_there = by_own_name.any(member => {
-    member.origin == first.origin and kinds_in(member, now) == kinds_in(first, now)
+    member.origin == first.origin and has_same_inputs(first, member, was, now)
   })
 
   was_there = members(Target { name: second.origin }, was).any(member => {
     member.origin == second.origin
-      and (kinds_in(member, now) == kinds_in(second, now)
+      and (has_same_inputs(member, second, was, now)
         or kinds_in(member, was) == kinds_in(first, was))
   })
 

@@ -266,7 +266,10 @@ pub fn add_payment(edit world: World, edit rng: Rng) {
   rng.shuffle(edit numbers)
   payer = Slot { label: "a", kind: Kind { base: rng.below(type_count) }, default: none }
   world.overloads.push(Overload { slots: [payer] + numbers, returns: none })
-  if rng.chance(0.2) { world.overloads[world.overloads.size - 1].slots[0].kind = random_kind(edit rng) }
+  if rng.chance(0.2) {
+    world.overloads[world.overloads.size - 1].slots[0].kind = random_kind(edit rng)
+  }
+
   if world.has_duplicates() { _ = world.overloads.pop() }
 }
 
