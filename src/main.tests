@@ -1211,6 +1211,45 @@ test "so does a call that runs another function, and without --public" with scen
   })
 }
 
+test "a new parent that swaps a call's arguments isn't harmless, though the old one is lost"
+    with scenarios {
+  was = `
+    type Person
+    type Firm
+    type Account: Person
+    fn pay(who: Person, amount: Int, fee: Int)
+    fn pay(who: Firm, fee: Int, amount: Int)
+    `
+  now = `
+    type Person
+    type Firm
+    type Account: Firm
+    fn pay(who: Person, amount: Int, fee: Int)
+    fn pay(who: Firm, fee: Int, amount: Int)
+    `
+  with_listings(was, now, () => {
+    expect run_command("old.api new.api") == CommandResult {
+      exit_code: 1,
+      stdout: `
+        BREAKS CALLERS
+
+        type Account: no longer inherits from Person
+          This stops working, because Account doesn't convert to Person:
+            fn example(value: Account) -> Person { return value }
+
+        type Account: now inherits from Firm
+          This still compiles, but the value for parameter amount goes to fee:
+            fn example(account: Account, int: Int, int2: Int) {
+              pay(account, int, int2)
+            }
+
+        2 changes: 2 break callers, 0 break implementers, 0 are harmless.
+
+        `,
+    }
+  })
+}
+
 const readme: [u8] = embed "../README.md"
 const old_example: [u8] = embed "../examples/old.api"
 const new_example: [u8] = embed "../examples/new.api"
