@@ -4,7 +4,7 @@ import random
 import ./changes { Change }
 import ./compare { compare }
 import ./fixtures { modeled_call, verdicts, versions_of }
-import ./model { Passed, changed_values, every_kind, takes, target_of }
+import ./model { Passed, changed_values, every_kind, inherits, takes, target_of }
 import ./worlds { Kind, World, add_payment, random_payments, type_count, with_other_parents }
 
 // Each generated seed is used for this many libraries.
@@ -61,6 +61,57 @@ test "renaming a type spares no swapped call its silent break" (seed: u64) {
       if not needs_a_line { continue }
       (old_text, new_text) = (was.written(), now.written().replace("T{renamed}", "U"))
       expect_of(old_text, new_text, compare(versions_of(old_text, new_text)).any(shows_a_swap))
+    }
+  }
+}
+
+// Takes a new parent away again. Each type keeps the old ancestors that it still has.
+fn without_parent(heir: Int, parent: Int, was: World, now: World) -> World {
+  var undone = copy now
+  undone.parents[heir].retain(each => each != parent)
+  for below in 1..type_count {
+    for above in 1..type_count {
+      if below != above and inherits(was, below, above) and inherits(now, below, above) {
+        undone.parents[below].push(above)
+      }
+    }
+  }
+
+  undone
+}
+
+// This takes no view of how blame is shared out. A parent hands a call over if it wouldn't go there
+// without it.
+test "a new parent that hands a swapped call to an unchanged overload has a silent break" (
+  seed: u64,
+) {
+  set_time_limit(120s)
+  var rng = random.new(seed)
+  for _ in 0..rounds * 3 {
+    was = random_payments(edit rng)
+    var now = with_other_parents(was, edit rng)
+    if rng.chance(0.2) { _ = now.overloads.pop() }
+    if rng.chance(0.3) { add_payment(edit now, edit rng) }
+
+    calls = swapped_calls(was, now).filter(call => {
+      target_of(now, call) is some(target) and was.overloads.has(target)
+    })
+
+    if calls.is_empty() { continue }
+    changes = compare(versions_of(was.written(), now.written()))
+    for heir, parents in now.parents {
+      for parent in parents {
+        undone = without_parent(heir, parent, was, now)
+        if calls.all(call => target_of(undone, call) == target_of(now, call)) { continue }
+        expect_of(
+          was.written(),
+          now.written(),
+          changes.any(change => {
+            change.description() == "type T{heir}: now inherits from T{parent}"
+              and shows_a_swap(change)
+          }),
+        )
+      }
     }
   }
 }
