@@ -5,6 +5,10 @@
   move if the old listing declared the second "with the same parameter types". Those could be the ones
   that the second has now, or the ones that the first had. Today either makes it a break, since
   callers get another function both ways.
+- **Should an added overload be blamed for a call that's left to a lost parent?** Say `Dot` loses
+  `Shape`, and `f(Dot)` is added beside `f(Shape)`, with the other arguments swapped. The limit on
+  accepting a lost parent is to stay, so the overload is harmless. But it's blamed if some alias is
+  redefined too, even one that nothing uses.
 
 ## Rules that must always hold
 1. A listing compared with itself yields no changes.
@@ -37,6 +41,8 @@
     spells no internal name, and rules 11 to 13 for the changes that stay.
 17. If an old call still compiles, but runs another function or has its arguments land in other
     parameters, renaming a parameter's type in the same release never spares it a `silent` line.
+18. A new parent that hands an old call to an unchanged overload, where its arguments land in other
+    parameters, is never called harmless.
 
 ## Other rules
 - A call that just goes to another overload is harmless. So it is when a name only gains a
@@ -59,10 +65,13 @@
   If no one change does either, every changed overload that takes or took the call is listed, unless
   the changes to types break it by themselves.
 - A new parent, or a type that has become an alias, is blamed if it lets in an old overload that a
-  broken call runs into, or that would break the call had no overload changed. If the call needs
-  several such types, each is blamed. A type isn't blamed for an ancestor that it always had, nor an
-  alias for its target's other heirs. A new parent that brings an override isn't blamed, but the
+  broken call runs into, or that would break the call had no overload changed. That holds even if
+  the argument has lost a parent too. If the call needs several such types, each is blamed. A type
+  isn't blamed for an ancestor that it always had, nor an alias for its target's other heirs. A new
+  parent that brings an override, or a method in place of a lost parent's, isn't blamed, but the
   method is.
+- A new parent is also blamed if a call's arguments land elsewhere in an unchanged overload, and it
+  ranks that one above a rival that would take the call anyway.
 - A new parent is harmless if a call only breaks together with an added or changed overload, which
   is listed as the break.
 - A type may be blamed for a call that the other changes would break anyway. If it gains an ancestor
@@ -109,7 +118,7 @@
 - A listing's own overrides aren't checked against what they override. The nearest one counts.
 - A `callers` acceptance of a lost parent or a redefined alias also lets through the calls that are
   left to that type, even if their arguments silently land in other parameters. A call that gets
-  another default is still shown, and needs a `silent` line.
+  another default is still shown, and needs a `silent` line. So is one that rule 17 or 18 covers.
 - An acceptance covers each change that has its heading, if several read the same. Its notes go
   with just those that have a break of its kind. One for a harmless change is unused.
 - Each copy of a repeated acceptance gives its own notes, or is listed as unused by its own line.
@@ -124,4 +133,5 @@
   even a new parent that public heirs get.
 - An internal alias's break is left out if only a public alias leads to it, since that one has its own.
 - An internal type's new parent stays if its example calls a public function and gets another
-  default, even if public code can't pass that type. It may be the only such call that's shown.
+  default, even if public code can't pass that type. It may be the only such call that's shown. It also
+  stays if its example's arguments land elsewhere, in an overload that takes the type as an optional.

@@ -1,7 +1,9 @@
 // Works out which changes a broken call is due to, by trying it with only some of them made.
 import ./calls { Argument, mismatch, wanted_types }
-import ./changes { Conversion }
+import ./changes { Conversion, Link }
 import ./listing { Function }
+import ./samples { Subtypes }
+import ./types { Type }
 import ./usage { Call }
 import ./versions { Side, Versions }
 
@@ -99,4 +101,74 @@ pub fn changed_conversions(
     versions.old.types.converts(each.given, each.wanted)
       != versions.new.types.converts(each.given, each.wanted)
   })
+}
+
+// Returns the new parents by which a call's new target beats a rival that would take it anyway.
+pub fn deciding_links(
+  arguments: [Argument],
+  target: Function,
+  news: [Function],
+  subtypes: Subtypes,
+  versions: Versions,
+) -> List<Link> {
+  types = versions.new.types
+  var links = List<Link>()
+  ours = wanted_types(target, arguments)
+  for rival in news {
+    if mismatch(rival, arguments, types) is not none { continue }
+    for at, theirs in wanted_types(rival, arguments) {
+      (some(narrower), some(wider)) = (types.declared_core(ours[at]), types.declared_core(theirs))
+        else panic("a listing knows its own types")
+      links.append(links_between(narrower, wider, subtypes, versions).filter(link => {
+        converts_without(link, arguments[at].type, wider, subtypes, versions)
+      }))
+    }
+  }
+
+  links
+}
+
+// Returns the new parents on the way from one type to another, unless it converted before.
+fn links_between(
+  narrower: Text,
+  wider: Text,
+  subtypes: Subtypes,
+  versions: Versions,
+) -> List<Link> {
+  if subtypes.used_to_inherit(narrower, wider, versions) { return [] }
+
+  declared = versions.new.types.declared
+  var links = List<Link>()
+  for heir in declared[narrower].ancestors {
+    if subtypes.used_to_inherit(heir, wider, versions) { continue }
+    for parent in declared[heir].parents {
+      if declared[parent].ancestors.has(wider)
+          and not subtypes.used_to_inherit(heir, parent, versions) {
+        links.push(Link { heir, parent })
+      }
+    }
+  }
+
+  links
+}
+
+// Whether an argument that converts to `wider` would do so without the link.
+fn converts_without(
+  link: Link,
+  given: Type,
+  wider: Text,
+  subtypes: Subtypes,
+  versions: Versions,
+) -> Bool {
+  types = versions.new.types
+  core = types.declared_core(given) else return true  // It's `none`.
+  var reached = Set.of([core]), done = 0
+  while done < reached.size {
+    heir = copy reached.key_at(done)
+    if heir == wider or subtypes.used_to_inherit(heir, wider, versions) { return true }
+    reached.extend(types.declared[heir].parents.filter(parent => Link { heir, parent } != link))
+    done += 1
+  }
+
+  false
 }

@@ -13,10 +13,12 @@ pub data Change {
   captures: List<Capture> = [],
 }
 
-// A broken call that a change to a type may be to blame for, through one of these conversions.
+// A broken call that a change to a type may be to blame for, through one of these conversions or
+// links.
 pub data Capture {
   found: Break,
   conversions: List<Conversion>,
+  links: List<Link>,
   // Its arguments land elsewhere, and its old target took a type whose name is gone.
   is_behind_a_rename: Bool,
 }
@@ -32,6 +34,9 @@ pub fn Conversion.is_gained(self, versions: Versions) -> Bool {
       versions.without_aliases(@wanted),
     )
 }
+
+// A new declared type and its new parent, which make a call's new target beat another overload.
+pub data Link { heir: Text, parent: Text }
 
 pub type Subject = type | function(parameter_list: Text)
 

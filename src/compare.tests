@@ -440,3 +440,28 @@ test "a renamed type hides no call of an old function, or of one that's left beh
     kept.replace("Data", "Bytes") + "sha  export md5 as digest",
   ) == ["digest: digest(file)"]
 }
+
+const payments =
+  "  fn pay(_: Person, amount: Int, fee: Int)  fn pay(_: Firm, fee: Int, amount: Int)"
+
+test "a new parent is to blame for a swap, if it makes the call's new target the narrowest" {
+  both = "  type Account: Person, Firm" + payments
+  expect silent_calls(
+    "type Person: Firm  type Firm" + both,
+    "type Person  type Firm: Person" + both,
+  ) == ["Firm: pay(account, int, int2)"]
+}
+
+test "a swap is left to a lost parent, if no new one has a hand in it" {
+  rest = "  type Party  fn pay(_: Party, amount: Int, fee: Int)" + payments
+  was = "type Firm  type Person: Firm  type Account: Person, Firm" + rest
+  now = was.replace("Account: Person, ", "Account: ")
+  expect silent_calls(was, now) == []
+  expect silent_calls(was, now.replace("type Firm", "type Firm: Party")) == []
+}
+
+test "a new parent is to blame for a call that stops compiling, though the old one is lost" {
+  common = "type P  type Q  fn f(a: P) -> Int  fn f(a: Q)  "
+  expect found(common + "type A: P", common + "type A: Q")
+    == ["[callers] type A: no longer inherits from P", "[callers] type A: now inherits from Q"]
+}

@@ -1,9 +1,11 @@
 // Changes to functions and methods. Each pair of overloads is one change, and each call that breaks
 // is put down to the change that caused it.
 import ./api { Callee, parameter_types }
-import ./blame { Overload, causes, changed_conversions }
+import ./blame { Overload, causes, changed_conversions, deciding_links }
 import ./calls { Argument, mismatch, resolve }
-import ./changes { Capture, Change, Conversion, Detail, are_real, have_real_breaks, is_true_of }
+import ./changes {
+  Capture, Change, Conversion, Detail, Link, are_real, have_real_breaks, is_true_of,
+}
 import ./listing { Function }
 import ./pairing { pair_overloads }
 import ./redirects { is_redirected, may_be_redirected }
@@ -50,7 +52,7 @@ fn changes_in_family(
     family.try_renamed_types(subtypes)
   }
 
-  if subtypes.has_redefined_names() { family.try_redefined_names(subtypes) }
+  family.try_calls_left_to_types(subtypes)
   family.try_implementations()
   family.changes()
 }
@@ -202,7 +204,7 @@ fn Family.try_calls(edit self, subtypes: Subtypes) {
   takers = @takers(subtypes)
   for was in 0..@olds.size {
     for arguments in calls_to_try(@olds[was], @olds, takers, subtypes, @versions) {
-      for found in @breaks_of_call(was, arguments) { @blame(was, found) }
+      for found in @breaks_of_call(was, arguments) { @blame(was, found, subtypes) }
     }
   }
 }
@@ -251,7 +253,7 @@ fn Family.try_hidden_defaults(edit self, subtypes: Subtypes) {
 
       call = Call { callee: @callees[0], arguments }
       found = default_break(:call(call), @versions.old, @versions.new) else continue
-      @blame(was, found)
+      @blame(was, found, subtypes)
       return
     }
   }
@@ -271,7 +273,7 @@ fn Family.try_renamed_types(edit self, subtypes: Subtypes) {
       for found in @breaks_of_call(was, arguments) {
         if found.problem is :other_function(target, _) | :other_parameter(target, ..)
             and targets.has(target) {
-          @blame(was, found)
+          @blame(was, found, subtypes)
         }
       }
     }
@@ -288,11 +290,15 @@ fn Family.could_mislead(self, was: Function, now: Function) -> Bool {
 }
 
 // Calls that pass an alias with a new meaning are left to that alias's own break. But an overload's
-// change or a new parent mustn't be called harmless if it breaks such a call.
-fn Family.try_redefined_names(edit self, subtypes: Subtypes) {
+// change or a new parent mustn't be called harmless if it breaks such a call. The same goes for a
+// new parent, and a call that's left to a lost one.
+fn Family.try_calls_left_to_types(edit self, subtypes: Subtypes) {
   if @pairs.size < 2 { return }
 
+  has_aliases = subtypes.has_redefined_names()
   for was in 0..@olds.size {
+    if not has_aliases and not subtypes.takes_fewer(@olds[was], @versions) { continue }
+
     has_a_suspect = @pairs.any(pair => {
       if pair.was == was { return false }
       if pair.was is some(before)
@@ -307,9 +313,11 @@ fn Family.try_redefined_names(edit self, subtypes: Subtypes) {
     if not has_a_suspect { continue }
     for arguments in calls_to_try(@olds[was], @olds, @takers(subtypes), subtypes, @versions, :all) {
       for found in @breaks_of_call(was, arguments) {
-        has_another_cause = @culprits(was, found).any(index => @pairs[index].seems_harmless())
+        has_another_cause = (has_aliases
+            and @culprits(was, found).any(index => @pairs[index].seems_harmless()))
           or @conversions_behind(was, found).any(each => each.is_gained(@versions))
-        if has_another_cause { @blame(was, found) }
+          or not @links_behind(found, subtypes).is_empty()
+        if has_another_cause { @blame(was, found, subtypes) }
       }
     }
   }
@@ -333,7 +341,7 @@ fn differ_in_a_default(was: Function, now: Function) -> Bool {
   false
 }
 
-fn Family.blame(edit self, was: Int, found: Break) {
+fn Family.blame(edit self, was: Int, found: Break, subtypes: Subtypes) {
   proved require found.is_real(@versions.old, @versions.new)
 
   if found.problem is :other_function(target, _) {
@@ -343,13 +351,13 @@ fn Family.blame(edit self, was: Int, found: Break) {
   culprits = @culprits(was, found)
   for index in culprits { @pairs[index].record(found) }
 
-  conversions = @conversions_behind(was, found)
-  if conversions.is_empty() and not culprits.is_empty() { return }
+  (conversions, links) = (@conversions_behind(was, found), @links_behind(found, subtypes))
+  if conversions.is_empty() and links.is_empty() and not culprits.is_empty() { return }
 
   is_behind_a_rename = found.problem is :other_parameter(..)
     and not @versions.new.types.knows_parameters_of(@olds[was])
   edit holder = @pairs[culprits.first() else @pair_with_old(@olds[was])]
-  holder.captures.push(Capture { found, conversions, is_behind_a_rename })
+  holder.captures.push(Capture { found, conversions, links, is_behind_a_rename })
   if holder.details.is_empty() { holder.record(found) }
 }
 
@@ -378,6 +386,14 @@ fn Family.conversions_behind(self, was: Int, found: Break) -> List<Conversion> {
   Set.of([was] + rivals).keys().flat_map(rival => {
     changed_conversions(call.arguments, @olds[was], @olds[rival], @versions)
   })
+}
+
+// A new parent can also hand a call to an unchanged overload by making that one the narrowest.
+fn Family.links_behind(self, found: Break, subtypes: Subtypes) -> List<Link> {
+  :call(call) = found.example else panic("it's a broken call")
+  :other_parameter(target, ..) = found.problem else return []
+  if not @pairs[@pair_with_new(target)].details.is_empty() { return [] }
+  deciding_links(call.arguments, target, @news, subtypes, @versions)
 }
 
 // Returns the pairs that are to blame for a broken call, which used to go to the overload `was`.

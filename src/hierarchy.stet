@@ -97,6 +97,9 @@ pub fn Hierarchy.declared_name(self, name: Str) -> Text? {
   declared
 }
 
+// Returns the declared type that's inside the brackets, question marks and aliases.
+pub fn Hierarchy.declared_core(self, written: Type) -> Text? { @expand(written)?.core() }
+
 // Whether code outside the library may inherit from the type of this name.
 pub fn Hierarchy.is_open(self, name: Str) -> Bool {
   @declared_name(name) is some(declared) and @declared[declared].is_open

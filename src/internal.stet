@@ -9,7 +9,7 @@ import ./review { Review }
 import ./samples { Subtypes, old_core }
 import ./surface { Surface, Title, is_internal, is_public_parent }
 import ./types { Type }
-import ./usage { Implementation }
+import ./usage { Break, Implementation }
 import ./versions { Versions }
 
 type Sieve {
@@ -143,11 +143,23 @@ fn Sieve.new_parent_stops_public_code(self, change: Change) -> Bool {
   is_met = @surface.wanted.has(change.names[0]) and change.details is [:stands_for(_)]
     or heirs.any(heir => @surface.held.has(heir))
   change.breaks.any(found => match found.example {
-    :call(_) => (is_met or found.shows_other_default(@versions.old, @versions.new))
+    :call(_) => (is_met
+        or found.shows_other_default(@versions.old, @versions.new)
+        or @may_swap_for_none(found, change.names[0]))
       and found.problem.contenders().any(function => @surface.callable.has(function.at))
     :implementation(implementation) => heirs.any(heir => is_public_parent(heir, @versions))
       and (not is_internal(implementation.name) or is_forced(implementation))
     :mention(_) | :conversion(..) | :heir(_) => false
+  })
+}
+
+// Public code can pass `none` for an optional, though it has no value of the type or its heirs.
+fn Sieve.may_swap_for_none(self, found: Break, name: Text) -> Bool {
+  types = @versions.new.types
+  found.problem is :other_parameter(target, ..) and target.parameters.any(parameter => {
+    types.converts(:none_literal, parameter.type)
+      and types.declared_core(parameter.type) is some(core)
+      and types.converts(:named(core), :named(name))
   })
 }
 

@@ -167,6 +167,12 @@ test "an internal type's new parent stays if it breaks a call that public code c
   expect kept_for_gain("type Circle: _Base") == []
 }
 
+test "an internal type's new parent stays if it swaps the arguments of a call that passes none" {
+  functions = "  fn pay(_: _A?, amount: Int, fee: Int)  fn pay(_: _B?, fee: Int, amount: Int)"
+  expect with_public("type _A: _B  type _B" + functions, "type _A  type _B: _A" + functions).0
+    .has("[callers] type _B: now inherits from _A")
+}
+
 test "an internal type's new parent stays if it gives a public type's implementers more to write" {
   saved = `type _Saved { required fn save() }`
   expect with_public(

@@ -1,15 +1,21 @@
 // A new parent is usually harmless. But it can bring a method that implementers don't have, or let
 // a second overload accept the type, and those breaks are found with the functions. This gives them
 // to the type that gained the parent.
-import ./changes { Change, are_real, have_real_breaks }
+import ./changes { Change, Link, are_real, have_real_breaks }
 import ./samples { Subtypes, built_like }
 import ./types { Type }
 import ./usage { Break, Code, breaks_in }
 import ./versions { Side, Versions }
 
-// A break that may come from one of its example's types newly converting to `wanted`, or from one
-// of `names` standing for something else.
-data Suspect { found: Break, slot: Slot, wanted: Type?, names: List<Text> = [] }
+// A break that may come from one of its example's types newly converting to `wanted`, from one of
+// `names` standing for something else, or from one of `links`.
+data Suspect {
+  found: Break,
+  slot: Slot = :receiver,
+  wanted: Type? = none,
+  names: List<Text> = [],
+  links: List<Link> = [],
+}
 
 type Slot = receiver | argument(Int)
 
@@ -123,6 +129,14 @@ fn caused_by(
     if suspect.repeated_for(heirs, versions) is some(found) { caused.push(found) }
   }
 
+  if change.details is [:gained_parent(_)]
+      and versions.new.types.declared_name(name) is some(heir) {
+    link = Link { heir, parent }
+    for suspect in suspects {
+      if suspect.links.has(link) { caused.push(suspect.found) }
+    }
+  }
+
   // A type that has become an alias also newly converts to its target, and its target to it.
   if change.details is [:stands_for(_)] {
     for suspect in suspects {
@@ -197,6 +211,10 @@ fn suspects_in(change: Change, subtypes: Subtypes, versions: Versions) -> List<S
         wanted: versions.without_aliases(each.wanted),
         names: changed,
       })
+    }
+
+    if not capture.links.is_empty() {
+      suspects.push(Suspect { found: capture.found, links: capture.links })
     }
   }
 

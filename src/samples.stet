@@ -75,7 +75,7 @@ fn Subtypes.keeps_its_subtypes(self, declared: Text, versions: Versions) -> Bool
 
 // Returns the old declared type that's inside the brackets, question marks and aliases.
 pub fn old_core(written: Type, versions: Versions) -> Text {
-  versions.old.types.expand(written)?.core() else panic("the old listing spells this type")
+  versions.old.types.declared_core(written) else panic("the old listing spells this type")
 }
 
 // Whether the changes to types may affect which arguments one of the old functions takes.
@@ -88,6 +88,14 @@ pub fn Subtypes.takes_more(self, function: Function, versions: Versions) -> Bool
   versions.new.types.knows_parameters_of(function) and function.parameters.any(parameter => {
     declared = old_core(parameter.type, versions)
     versions.successor(declared) is some(now) and not @in_old[declared].has_all(@in_new[now])
+  })
+}
+
+// Whether one of the old functions asks for a type that's still there, but has lost an heir.
+pub fn Subtypes.takes_fewer(self, function: Function, versions: Versions) -> Bool {
+  function.parameters.any(parameter => {
+    declared = old_core(parameter.type, versions)
+    versions.successor(declared) is some(now) and not @in_new[now].has_all(@in_old[declared])
   })
 }
 
@@ -155,6 +163,13 @@ pub fn Subtypes.lasting_heirs(self, name: Text, versions: Versions) -> List<Text
 // Returns the old types that have become this one, or its own name if it's new.
 pub fn Subtypes.old_names_of(self, declared: Text) -> List<Text> {
   @by_new_name.get(declared) else [declared]
+}
+
+// Whether one of the new declared types converted to the other in the old listing.
+pub fn Subtypes.used_to_inherit(self, heir: Text, ancestor: Text, versions: Versions) -> Bool {
+  @old_names_of(heir).any(below => {
+    @old_names_of(ancestor).any(above => versions.old.types.converts(:named(below), :named(above)))
+  })
 }
 
 // Whether several old types have become this one.
