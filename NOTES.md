@@ -54,7 +54,8 @@
   now leads to the second function too. In telling a move from another function, a type whose name
   is gone counts as the same as any whose name is new.
 - A type counts as renamed if the new listing has no name for it, so a removed one does too. If its
-  old name stays, its heirs have lost a parent, and their calls are left to that.
+  old name stays, its heirs have lost a parent, and their calls are left to that. If any overload
+  took a renamed type, none of that function's silent breaks is left to a type.
 - The old calls are those whose arguments are `none`, or variables of types that the old listing can
   spell. Nested calls, and callers' own types with two unrelated parents, aren't tried.
 - A change is to one type or one overload. If it breaks both callers and implementers, it's listed

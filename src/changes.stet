@@ -19,7 +19,7 @@ pub data Capture {
   found: Break,
   conversions: List<Conversion>,
   links: List<Link>,
-  // Its arguments land elsewhere, and its old target took a type whose name is gone.
+  // Its arguments land elsewhere, and an old overload took a type whose name is gone.
   is_behind_a_rename: Bool,
 }
 

@@ -428,6 +428,14 @@ test "a swapped call is shown behind a rename, if it can be made without the typ
   expect silent_calls(was, was.replace("Old", "New")) == []
 }
 
+test "a swapped call is shown, though it's neither of its targets that takes the renamed type" {
+  common = "type P  fn f(_: P, b: Int, c: Int)  "
+  expect silent_calls(
+    common + "type A: P  type Old  fn f(_: Old, c: Int, b: Int)",
+    common + "type A: New  type New  fn f(_: A, c: Int, b: Int)",
+  ) == ["f: f(a, int, int2)"]
+}
+
 test "a renamed type hides no call of an old function, or of one that's left behind" {
   types = "type Data  type File: Data  "
   was = types + "fn sha(_: File)  fn md5(_: Data)  export sha as digest"

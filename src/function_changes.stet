@@ -48,10 +48,7 @@ fn changes_in_family(
     family.try_hidden_defaults(subtypes)
   }
 
-  if not family.olds.all(was => versions.new.types.knows_parameters_of(was)) {
-    family.try_renamed_types(subtypes)
-  }
-
+  if family.has_renamed_types() { family.try_renamed_types(subtypes) }
   family.try_calls_left_to_types(subtypes)
   family.try_implementations()
   family.changes()
@@ -262,22 +259,21 @@ fn Family.try_hidden_defaults(edit self, subtypes: Subtypes) {
 // A call that spells a type whose name is gone stops compiling. But one that passes its heir may go
 // on, to another function or with its arguments in other parameters, and no compiler will say so.
 fn Family.try_renamed_types(edit self, subtypes: Subtypes) {
-  newly_typed = @news.filter(now => not @versions.old.types.knows_parameters_of(now))
   for was in 0..@olds.size {
-    // The renamed type may be the old target's, or the new one's.
-    is_renamed = not @versions.new.types.knows_parameters_of(@olds[was])
-    targets = if is_renamed { copy @news } else { copy newly_typed }
-    if not targets.any(now => @could_mislead(@olds[was], now)) { continue }
-
+    if not @news.any(now => @could_mislead(@olds[was], now)) { continue }
     for arguments in calls_to_try(@olds[was], @olds, @news, subtypes, @versions, :all) {
       for found in @breaks_of_call(was, arguments) {
-        if found.problem is :other_function(target, _) | :other_parameter(target, ..)
-            and targets.has(target) {
+        if found.problem is :other_function(..) | :other_parameter(..) {
           @blame(was, found, subtypes)
         }
       }
     }
   }
+}
+
+// Whether an old overload takes a type that the new listing has no name for.
+fn Family.has_renamed_types(self) -> Bool {
+  not @olds.all(was => @versions.new.types.knows_parameters_of(was))
 }
 
 // Whether `now` may be another function than `was`, or has one of its parameters in another place.
@@ -354,8 +350,7 @@ fn Family.blame(edit self, was: Int, found: Break, subtypes: Subtypes) {
   (conversions, links) = (@conversions_behind(was, found), @links_behind(found, subtypes))
   if conversions.is_empty() and links.is_empty() and not culprits.is_empty() { return }
 
-  is_behind_a_rename = found.problem is :other_parameter(..)
-    and not @versions.new.types.knows_parameters_of(@olds[was])
+  is_behind_a_rename = found.problem is :other_parameter(..) and @has_renamed_types()
   edit holder = @pairs[culprits.first() else @pair_with_old(@olds[was])]
   holder.captures.push(Capture { found, conversions, links, is_behind_a_rename })
   if holder.details.is_empty() { holder.record(found) }
