@@ -72,7 +72,7 @@
   parent that brings an override, or a method in place of a lost parent's, isn't blamed, but the
   method is.
 - A new parent is also blamed if a call's arguments land elsewhere in an unchanged overload, and it
-  ranks that one above a rival that would take the call anyway.
+  ranks that one above a rival that would take such a call anyway.
 - A new parent is harmless if a call only breaks together with an added or changed overload, which
   is listed as the break.
 - A type may be blamed for a call that the other changes would break anyway. If it gains an ancestor

@@ -3,7 +3,6 @@ import ./calls { Argument, mismatch, wanted_types }
 import ./changes { Conversion, Link }
 import ./listing { Function }
 import ./samples { Subtypes }
-import ./types { Type }
 import ./usage { Call }
 import ./versions { Side, Versions }
 
@@ -103,7 +102,9 @@ pub fn changed_conversions(
   })
 }
 
-// Returns the new parents by which a call's new target beats a rival that would take it anyway.
+// Returns the new parents by which a call's new target beats a rival that doesn't need them. The
+// search tries just one of the types that the same overloads take, so the call stands for the
+// others.
 pub fn deciding_links(
   arguments: [Argument],
   target: Function,
@@ -120,7 +121,8 @@ pub fn deciding_links(
       (some(narrower), some(wider)) = (types.declared_core(ours[at]), types.declared_core(theirs))
         else panic("a listing knows its own types")
       links.append(links_between(narrower, wider, subtypes, versions).filter(link => {
-        converts_without(link, arguments[at].type, wider, subtypes, versions)
+        arguments[at].type.core() is none
+          or has_another_route(narrower, wider, link, subtypes, versions)
       }))
     }
   }
@@ -152,17 +154,17 @@ fn links_between(
   links
 }
 
-// Whether an argument that converts to `wider` would do so without the link.
-fn converts_without(
-  link: Link,
-  given: Type,
+// Whether one of the old types that convert to `narrower` would reach `wider` without the link.
+fn has_another_route(
+  narrower: Text,
   wider: Text,
+  link: Link,
   subtypes: Subtypes,
   versions: Versions,
 ) -> Bool {
   types = versions.new.types
-  core = types.declared_core(given) else return true  // It's `none`.
-  var reached = Set.of([core]), done = 0
+  heirs = subtypes.now_converting_to(narrower, versions)
+  var reached = Set.of(heirs.filter_map(name => types.declared_core(:named(name)))), done = 0
   while done < reached.size {
     heir = copy reached.key_at(done)
     if heir == wider or subtypes.used_to_inherit(heir, wider, versions) { return true }

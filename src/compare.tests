@@ -460,6 +460,15 @@ test "a new parent is to blame for a swap, if it makes the call's new target the
   ) == ["Firm: pay(account, int, int2)"]
 }
 
+test "a new parent is to blame for such a swap, though only one of two like types needs it" {
+  rest = "  fn pay(_: Any, fee: Int, amount: Int)"
+    + payments.replace("fee: Int, amount: Int", "amount: Int, fee: Int")
+  expect found(
+    "type Person  type Firm  type A  type B" + rest,
+    "type Person  type Firm: Person  type A: Firm  type B: Firm, Person" + rest,
+  ).has("[callers] type Firm: now inherits from Person")
+}
+
 test "a swap is left to a lost parent, if no new one has a hand in it" {
   rest = "  type Party  fn pay(_: Party, amount: Int, fee: Int)" + payments
   was = "type Firm  type Person: Firm  type Account: Person, Firm" + rest
