@@ -2,10 +2,10 @@
 import ./api { Api }
 import ./calls { Argument }
 import ./changes { Change }
-import ./model { Passed, every_kind }
+import ./model { Harm, Passed, every_kind }
 import ./parser
 import ./types { Type }
-import ./usage { Audience, Break }
+import ./usage { Audience, Break, Problem }
 import ./versions { Versions }
 
 // Reads a type in the listing notation, or `none`.
@@ -43,4 +43,14 @@ pub fn modeled_call(found: Break) -> List<Passed> {
     expect kind is not none or argument.type == :none_literal
     Passed { label: argument.label, kind }
   })
+}
+
+pub fn harm_of(problem: Problem) -> Harm {
+  match problem {
+    :unknown_function(_) | :refused(..) | :no_overload => :no_target
+    :ambiguous(_) => :ambiguous
+    :wrong_result(..) => :wrong_result
+    :other_default(..) | :other_parameter(..) => :other_meaning
+    else => panic("only calls can break here")
+  }
 }

@@ -4,12 +4,12 @@ import ./api { Callee }
 import ./calls { Argument }
 import ./changes { Change }
 import ./compare { compare }
-import ./fixtures { modeled_call, spelled, versions_of }
-import ./model { Harm, every_kind, fits, harms_implementers, harms_to, harms_to_callers }
+import ./fixtures { harm_of, modeled_call, spelled, versions_of }
+import ./model { every_kind, fits, harms_implementers, harms_to, harms_to_callers }
 import ./model {
   calls_of, gets_other_default, implementers_of, implements, loses_a_conversion, target_of,
 }
-import ./usage { Audience, Break, Call, Code, Problem, breaks_in }
+import ./usage { Audience, Break, Call, Code, breaks_in }
 import ./worlds {
   Kind, Slot, World, add_fallback, give_roles, next_release, random_merger, random_world,
   vary_defaults_and_names, with_names_changed,
@@ -24,16 +24,6 @@ fn changes_between(old_text: Str, new_text: Str) -> List<Change> {
 
 fn breaks_between(old_text: Str, new_text: Str, audience: Audience) -> List<Break> {
   changes_between(old_text, new_text).flat_map(change => change.breaks_for(audience))
-}
-
-fn harm_of(problem: Problem) -> Harm {
-  match problem {
-    :unknown_function(_) | :refused(..) | :no_overload => :no_target
-    :ambiguous(_) => :ambiguous
-    :wrong_result(..) => :wrong_result
-    :other_default(..) | :other_parameter(..) => :other_meaning
-    else => panic("only calls can break here")
-  }
 }
 
 fn expect_the_models_breaks(was: World, now: World) {
