@@ -43,6 +43,7 @@
     parameters, renaming a parameter's type in the same release never spares it a `silent` line.
 18. A new parent that hands an old call to an unchanged overload, where its arguments land in other
     parameters, is never called harmless.
+19. Listing a change once for several heirs never hides a break that only one of them has.
 
 ## Other rules
 - A call that just goes to another overload is harmless. So it is when a name only gains a
@@ -60,7 +61,11 @@
   spell. Nested calls, and callers' own types with two unrelated parents, aren't tried.
 - A change is to one type or one overload. If it breaks both callers and implementers, it's listed
   under each, and counted once in the total. Each section is sorted by name.
-- A function or method that several names lead to is listed once, with its other names.
+- A function or method that several names lead to is listed once, with its other names. That goes
+  for an heir with overloads of its own too, unless they give the change another heading or other
+  kinds of break. Its example is left out if one that's shown has the same arguments and problem, or
+  if both calls break alike for both types. But a function is listed again for a re-export that has
+  other overloads beside it.
 - A broken call is blamed on each overload whose change, if undone, would mend it. It's also blamed
   on its old target, and on each overload that it now runs into, if that change would break it alone.
   If no one change does either, every changed overload that takes or took the call is listed, unless

@@ -11,6 +11,7 @@ pub data Change {
   details: List<Detail>,
   breaks: List<Break> = [],
   captures: List<Capture> = [],
+  declared_as: List<Text> = [],  // only for a method: its full names where it was, and is, declared
 }
 
 // A broken call that a change to a type may be to blame for, through one of these conversions or

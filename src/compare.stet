@@ -1,6 +1,7 @@
 // Finds every change between two listings.
 import ./changes { Change, have_real_breaks }
 import ./function_changes { function_changes }
+import ./heirs { merge_heirs }
 import ./new_parents { blame_new_parents }
 import ./overrides { blame_broken_overrides }
 import ./samples { Subtypes }
@@ -25,7 +26,7 @@ pub fn compare(versions: Versions) -> List<Change> {
   var of_functions = without_destinations(function_changes(versions, subtypes, has_broken_types))
   blame_new_parents(edit of_types, edit of_functions, subtypes, versions)
   blame_broken_overrides(edit of_types, versions)
-  var changes = of_types + of_functions
+  var changes = of_types + merge_heirs(of_functions, versions)
   changes.sort_by(change => change.names[0][..])
   changes
 }

@@ -499,6 +499,14 @@ fn Family.changes(self) -> List<Change> {
       details: if pair.details.is_empty() { [:types_changed] } else { pair.details },
       breaks: pair.breaks,
       captures: pair.captures,
+      declared_as: if @callees[0].receiver is none { [] } else { @declared_names(pair) },
     }
   })
+}
+
+fn Family.declared_names(self, pair: Pair) -> List<Text> {
+  [
+    pair.was.map(was => @olds[was].full_name()),
+    pair.now.map(now => @news[now].full_name()),
+  ].filter_map(name => name)
 }

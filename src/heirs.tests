@@ -2,6 +2,7 @@
 import random { Rng }
 import ./changes { Change }
 import ./compare { compare }
+import ./examples { example_lines }
 import ./fixtures { harm_of, modeled_call, verdicts, versions_of }
 import ./model { harms_implementers, harms_to, harms_to_callers }
 import ./worlds { Overload, World, change_overloads, give_roles, next_release, random_world }
@@ -78,4 +79,41 @@ test "each heir is listed for just the ways that it breaks, with a call that sho
         == harms_implementers(before, after)
     }
   }
+}
+
+// Returns each change's verdict, followed by the calls that it's shown with.
+fn listed(old_text: Str, new_text: Str) -> List<Text> {
+  compare(versions_of(old_text, new_text)).flat_map(change => {
+    calls = change.breaks_for(:callers).map(found => copy example_lines(found.example)[1].trim())
+    verdicts([copy change]) + calls
+  })
+}
+
+test "a change that's listed once keeps a broken call that only one heir has" {
+  was = "type Shape  type Saved  type Shown  type Dot: Shape, Shown  type Page: Saved, Shown  "
+    + `type Log { fn put(x: Shape) }  type FileLog: Log { fn put(x: Saved) }  `
+    + `type NetLog: Log { fn put(x: Shape) }  type TapeLog: FileLog { fn put(x: Int) }`
+  expect listed(was, was.replace(`type Log { `, `type Log { fn put(x: Shown) `)) == [
+    "[callers] fn Log.put(Shown) (also FileLog.put, NetLog.put and 1 more): overload added",
+    "log.put(dot)",
+    "filelog.put(page)",
+  ]
+}
+
+test "an heir stays apart if the change has another heading for it, or other kinds of break" {
+  heir = `  type Heir: Log { fn put(x: Text) }`
+  expect verdicts(compare(versions_of("type Log" + heir, `type Log { fn put() }` + heir)))
+    == ["[harmless] fn Heir.put(): overload added", "[harmless] fn Log.put(): added"]
+
+  was = `open type Log { fn put(x: Int) }` + heir
+  expect verdicts(compare(versions_of(was, was.replace("Int", "Bool")))) == [
+    "[callers] fn Heir.put(Int): parameter x is changed from Int to Bool",
+    "[callers, implementers] fn Log.put(Int): parameter x is changed from Int to Bool",
+  ]
+}
+
+test "two types' own methods are listed apart, though they change alike" {
+  was = `type A { fn put(x: Int) }  type B: A { fn put(x: Int) }`
+  expect compare(versions_of(was, was.replace("Int", "Any"))).map(change => change.names.size)
+    == [1, 1]
 }

@@ -185,6 +185,21 @@ fn with_other_defaults(uses: [Use], was: Scope, now: Scope) -> Set<(List<Member>
   }))
 }
 
+// A method's example stands for the same call on each type that its change is listed for.
+fn printed_uses(was: Library, now: Library) -> List<Use> {
+  changes = compare(versions_of(was.written(), now.written()))
+  read_report(report_of(was, now)).flat_map(entry => entry.examples.flat_map(example => {
+    :call(Target { receiver: some(_), name }, values, result) =
+      example.use else return [example.use]
+    changes
+      .filter(change => change.description() == entry.line)
+      .flat_map(change => change.names)
+      .map(
+        full_name => Use.call(Target { receiver: full_name.cut_last('.').0, name }, values, result)
+      )
+  }))
+}
+
 test "each function that gives a call another default has such a call printed" (seed: u64) {
   set_time_limit(120s)
   var rng = random.new(seed)
@@ -192,7 +207,7 @@ test "each function that gives a call another default has such a call printed" (
     was = random_library(focus, edit rng)
     now = edited(was, random_release(was, focus, 2 + rng.below(5), edit rng))
     (old_scope, new_scope) = (scope_of(was), scope_of(now))
-    shown = read_report(report_of(was, now)).flat_map(entry => entry.examples.map(each => each.use))
+    shown = printed_uses(was, now)
     affected = with_other_defaults(every_use(old_scope, [new_scope]), old_scope, new_scope)
     expect_of(
       was,

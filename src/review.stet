@@ -119,7 +119,7 @@ fn Finding.acceptance_for(self, found: Break) -> Acceptance {
   Acceptance { kind: kind_of(found), heading: @heading }
 }
 
-fn kind_of(found: Break) -> Kind {
+pub fn kind_of(found: Break) -> Kind {
   claim (result == :implementers) == (found.example is :heir(_) | :implementation(_))
   claim if result != :implementers {
     (result == :silent)
