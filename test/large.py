@@ -37,8 +37,8 @@ def library(is_new):
     return "\n".join(lines) + "\n"
 
 
-def output(arguments, exit_code):
-    run = subprocess.run([os.environ["PROGRAM"], *arguments], capture_output=True, text=True, timeout=120)
+def output(arguments, exit_code, seconds=120):
+    run = subprocess.run([os.environ["PROGRAM"], *arguments], capture_output=True, text=True, timeout=seconds)
     assert (run.returncode, run.stderr) == (exit_code, ""), (run.returncode, run.stderr)
     return run.stdout
 
@@ -85,6 +85,25 @@ assert summary == (
     "500 changes: 500 break callers, 500 break implementers, 0 are harmless."
     " 499 internal changes are left out."
 ), summary
+
+
+def visitor(is_new):
+    """Each heir overrides one of the overloads, and the release adds another."""
+    nodes = [f"Node{i}" for i in range(301 if is_new else 300)]
+    lines = [f"type {node}" for node in nodes]
+    lines += ["open type Visitor {", *(f"  fn visit(node: {node})" for node in nodes), "}"]
+    lines += [f"type Rule{i}: Visitor {{ fn visit(node: Node{i % 300}) }}" for i in range(500)]
+    return "\n".join(lines) + "\n"
+
+
+write_both(visitor)
+assert output(["old.api", "old.api"], 0, seconds=10) == "No changes.\n"
+assert output(["old.api", "new.api"], 0, seconds=10).splitlines()[2:] == [
+    "type Node300: added",
+    "fn Visitor.visit(Node300) (also Rule0.visit, Rule1.visit and 498 more): overload added",
+    "",
+    "2 changes: 0 break callers, 0 break implementers, 2 are harmless.",
+]
 
 
 def removals(is_new):
