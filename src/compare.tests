@@ -319,6 +319,18 @@ test "a function that a release doesn't affect can't hold it up" {
   expect found(was + tangled_overloads(), now + tangled_overloads()) == found(was, now)
 }
 
+test "nor can overloads that share no call with one that changes" {
+  (was, now) = each(
+    ("", "fn tangled(_: Int)"),
+    ("fn tangled(_: Int)", ""),
+    ("fn tangled(_: Int, _: Int = 1)", "fn tangled(_: Int, _: Int = 2)"),
+    ("type P  type A: P  fn tangled(_: P)", "type P  type A  fn tangled(_: P)"),
+  )
+  others = "  type Shape  type Circle: Shape  fn tangled(_: Text)  "
+  expect found(was + others + tangled_overloads(), now + others + tangled_overloads())
+    == found(was + others, now + others)
+}
+
 const hashes = "  module hash  fn sha(_: Text)  fn md5(_: Text)  "
 
 test "a name runs another function at the end of any chain, and is listed once" {

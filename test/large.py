@@ -106,6 +106,36 @@ assert output(["old.api", "new.api"], 0, seconds=10).splitlines()[2:] == [
 ]
 
 
+def open_visitor(has_overrides):
+    """No heir overrides the overloads for the first two nodes, which are the ones that change."""
+    parameters = "(node: Node{}, depth: Int = 0) -> Node"
+    lines = ["type Node", "type Saved", *(f"type Node{i}: Node" for i in range(300))]
+    lines += ["open type Visitor {", *(f"  fn visit{parameters.format(i)}" for i in range(300)), "}"]
+    for i in range(500):
+        own = f"fn visit{parameters.format(2 + i % 298)}" if has_overrides else ""
+        lines.append(f"open type Rule{i}: Visitor {{ {own} }}")
+    return "\n".join(lines) + "\n"
+
+
+# Whatever happens to one overload, the overrides make no difference to the report, or much to the time.
+first = "fn visit(node: Node0, depth: Int = 0) -> Node"
+for before, after, exit_code in [
+    (first, "", 1),
+    (first, f"required {first}", 1),
+    (first, f"{first}  fn visit(node: Saved)", 0),
+    (first, first.replace("= 0", "= 1"), 1),
+    (first, first.replace("Node0", "Node0?"), 1),
+    (first, first.replace("-> Node", "-> Node0"), 1),
+    ("type Node0: Node", "type Node0: Node1", 0),
+]:
+    reports = []
+    for has_overrides in [False, True]:
+        listing = open_visitor(has_overrides)
+        write_both(lambda is_new: listing.replace(before, after) if is_new else listing)
+        reports.append(output(["--public", "old.api", "new.api"], exit_code, seconds=20))
+    assert reports[0] == reports[1], reports
+
+
 def removals(is_new):
     return "".join(f"fn {'g' if is_new else 'f'}{i}(x: Int)\n" for i in range(50_000))
 
