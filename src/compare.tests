@@ -166,6 +166,13 @@ test "making two types one breaks an implementer that has a method for each" {
     == ["[implementers] type A: now stands for B", "[implementers] fn V.f(A): overload removed"]
 }
 
+test "so it does if one is required, and the other's type is the first one's old parent" {
+  expect found(
+    `type B  type A: B  type Base { required fn f(x: A) }  open type V: Base { fn f(x: B) }`,
+    `type B  alias A = B  type Base { required fn f(x: A) }  open type V: Base { fn f(x: B) }`,
+  ) == ["[implementers] type A: now stands for B", "[implementers] fn V.f(A): overload removed"]
+}
+
 test "a lost parent can leave a call with no narrowest overload" {
   common = "type A  type C: A, B  fn f(x: A)  fn f(x: B)  "
   expect found(common + "type B: A", common + "type B") == [

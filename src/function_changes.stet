@@ -41,16 +41,18 @@ fn changes_in_family(
   claim if versions.are_the_same() { result.size == 0 }
 
   var family = Family.of(callees, versions)
-  if family.is_unaffected(subtypes) { return [] }
+  affected = family.affected(subtypes)
+  if affected.is_empty() { return [] }
 
-  family.try_calls(subtypes)
+  exposed = family.exposed(affected, subtypes)
+  family.try_calls(exposed, subtypes)
   if has_broken_types or family.pairs.any(pair => pair.breaks.size + pair.captures.size > 0) {
-    family.try_hidden_defaults(subtypes)
+    family.try_hidden_defaults(exposed, subtypes)
   }
 
-  if family.has_renamed_types() { family.try_renamed_types(subtypes) }
-  family.try_calls_left_to_types(subtypes)
-  family.try_implementations()
+  if family.has_renamed_types() { family.try_renamed_types(exposed, subtypes) }
+  family.try_calls_left_to_types(exposed, subtypes)
+  family.try_implementations(affected)
   family.changes()
 }
 
@@ -191,15 +193,27 @@ fn relocation(was: Function, now: Function, callees: [Callee], versions: Version
   :altered("now declared in {now.scope}")
 }
 
-// The same overloads take the same arguments as before, so there's nothing to search for.
-fn Family.is_unaffected(self, subtypes: Subtypes) -> Bool {
-  @pairs.all(pair => pair.details.is_empty())
-    and not @olds.any(function => subtypes.disturbs(function, @versions))
+// Returns the pairs that have changed, or that may take other arguments since the types have.
+fn Family.affected(self, subtypes: Subtypes) -> List<Pair> {
+  @pairs.filter(pair => {
+    not pair.details.is_empty()
+      or (pair.was is some(was) and subtypes.disturbs(@olds[was], @versions))
+  })
 }
 
-fn Family.try_calls(edit self, subtypes: Subtypes) {
+// Returns the old overloads whose calls have to be searched. Any other still takes all its calls,
+// and only has the rivals for them that it had.
+fn Family.exposed(self, affected: [Pair], subtypes: Subtypes) -> List<Int> {
+  (own, rivals) =
+    (Set.of(affected.filter_map(pair => pair.was)), affected.filter_map(pair => pair.now))
+  List.filled_by(@olds.size, was => was).filter(was => {
+    own.has(was) or rivals.any(now => subtypes.may_share_a_call(@olds[was], @news[now], @versions))
+  })
+}
+
+fn Family.try_calls(edit self, exposed: [Int], subtypes: Subtypes) {
   takers = @takers(subtypes)
-  for was in 0..@olds.size {
+  for was in exposed {
     for arguments in calls_to_try(@olds[was], @olds, takers, subtypes, @versions) {
       for found in @breaks_of_call(was, arguments) { @blame(was, found, subtypes) }
     }
@@ -239,11 +253,11 @@ fn Family.breaks_of_call(self, was: Int, arguments: [Argument]) -> List<Break> {
 
 // Another break can hide a call that gets another default, as when the argument's type has lost a
 // parent. No compiler will point such a call out, so if none is shown yet, this looks for one.
-fn Family.try_hidden_defaults(edit self, subtypes: Subtypes) {
+fn Family.try_hidden_defaults(edit self, exposed: [Int], subtypes: Subtypes) {
   shown = @pairs.flat_map(pair => pair.breaks)
   if shown.any(found => found.shows_other_default(@versions.old, @versions.new)) { return }
 
-  for was in 0..@olds.size {
+  for was in exposed {
     if not @news.any(now => differ_in_a_default(@olds[was], now)) { continue }
     for arguments in calls_to_try(@olds[was], @olds, @news, subtypes, @versions, :all) {
       if resolve(@olds, arguments, @versions.old.types) != :target(was) { continue }
@@ -258,8 +272,8 @@ fn Family.try_hidden_defaults(edit self, subtypes: Subtypes) {
 
 // A call that spells a type whose name is gone stops compiling. But one that passes its heir may go
 // on, to another function or with its arguments in other parameters, and no compiler will say so.
-fn Family.try_renamed_types(edit self, subtypes: Subtypes) {
-  for was in 0..@olds.size {
+fn Family.try_renamed_types(edit self, exposed: [Int], subtypes: Subtypes) {
+  for was in exposed {
     if not @news.any(now => @could_mislead(@olds[was], now)) { continue }
     for arguments in calls_to_try(@olds[was], @olds, @news, subtypes, @versions, :all) {
       for found in @breaks_of_call(was, arguments) {
@@ -288,11 +302,11 @@ fn Family.could_mislead(self, was: Function, now: Function) -> Bool {
 // Calls that pass an alias with a new meaning are left to that alias's own break. But an overload's
 // change or a new parent mustn't be called harmless if it breaks such a call. The same goes for a
 // new parent, and a call that's left to a lost one.
-fn Family.try_calls_left_to_types(edit self, subtypes: Subtypes) {
+fn Family.try_calls_left_to_types(edit self, exposed: [Int], subtypes: Subtypes) {
   if @pairs.size < 2 { return }
 
   has_aliases = subtypes.has_redefined_names()
-  for was in 0..@olds.size {
+  for was in exposed {
     if not has_aliases and not subtypes.takes_fewer(@olds[was], @versions) { continue }
 
     has_a_suspect = @pairs.any(pair => {
@@ -408,8 +422,9 @@ fn Family.culprits(self, was: Int, found: Break) -> List<Int> {
   causes(call, @olds[was], overloads, @versions)
 }
 
-// Tries an implementer that writes only the required overloads, and one for each that it may add.
-fn Family.try_implementations(edit self) {
+// Tries an implementer that writes only the required overloads, and one for each that it may add,
+// if that's affected or now has the same types as one that is.
+fn Family.try_implementations(edit self, affected: [Pair]) {
   // A type that's no longer open has a change of its own.
   parent = @callees.filter_map(callee => callee.receiver).first_where(receiver => {
     @versions.old.types.is_open(receiver) and @versions.new.types.is_open(receiver)
@@ -417,8 +432,15 @@ fn Family.try_implementations(edit self) {
 
   required = @olds.filter(method => method.role == :required)
   var attempts: List<List<Function>> = [required]
+  at_risk =
+    Set.of(affected.filter_map(pair => parameter_types(@olds[try pair.was], @versions.new.types)))
   for method in @olds {
-    if method.role == :provided { attempts.push(required + [method]) }
+    if method.role != :provided { continue }
+    if parameter_types(method, @versions.new.types) is some(types) and not at_risk.has(types) {
+      continue
+    }
+
+    attempts.push(required + [method])
   }
 
   // Overloads whose types have become the same only clash if they're written together.

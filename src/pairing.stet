@@ -1,8 +1,10 @@
 // Decides which new overload is the successor of which old one. This only shapes how changes are
 // described. Whether code breaks doesn't depend on it.
+import ./api { parameter_types }
 import ./calls { Argument, mismatch }
 import ./hierarchy { Hierarchy, converts_to_itself }
 import ./listing { Function }
+import ./types { Type }
 
 // Each Int is an index among the old or the new overloads.
 pub data Pairing { kept: List<(Int, Int)>, removed: List<Int>, added: List<Int> }
@@ -15,6 +17,59 @@ pub fn pair_overloads(olds: [Function], news: [Function], types: Hierarchy) -> P
   claim result.kept.size == min(olds.size, news.size)
 
   // Overloads that haven't changed are each paired with themselves.
+  spec is_unchanged = olds == news
+    and types.is_sound()
+    and every was in olds { types.knows_all_in(was) }
+  claim if is_unchanged {
+    every pair in result.kept { pair.0 == pair.1 }
+  }
+
+  // Two that alone have the same types are the most alike, so only the rest need scores.
+  var removed = List.filled_by(olds.size, index => index)
+  var added = List.filled_by(news.size, index => index)
+  var kept = List<(Int, Int)>()
+  for (was, now) in twins(olds, news, types) {
+    invariant if is_unchanged {
+      removed == added and every pair in kept { pair.0 == pair.1 }
+    }
+
+    (some(row), some(column)) = (removed.find(was), added.find(now)) else panic("it has one twin")
+    kept.push((removed.remove(row), added.remove(column)))
+  }
+
+  rest = pair_by_likeness(removed.map(was => olds[was]), added.map(now => news[now]), types)
+  Pairing {
+    kept: (kept + rest.kept.map(((row, column)) => (removed[row], added[column]))).sorted(),
+    removed: rest.removed.map(row => removed[row]),
+    added: rest.added.map(column => added[column]),
+  }
+}
+
+// Returns each old overload and new one that have parameter types which no other has.
+fn twins(olds: [Function], news: [Function], types: Hierarchy) -> List<(Int, Int)> {
+  claim if olds == news {
+    every pair in result { pair.0 == pair.1 }
+  }
+
+  new_indexes = by_parameter_types(news, types)
+  by_parameter_types(olds, types).filter_map((written, old_indexes) => {
+    [was] = old_indexes else return none
+    [now] = try new_indexes.get(written) else return none
+    (was, now)
+  })
+}
+
+fn by_parameter_types(overloads: [Function], types: Hierarchy) -> Map<List<Type>?, List<Int>> {
+  List
+    .filled_by(overloads.size, index => index)
+    .group_by(index => parameter_types(overloads[index], types))
+}
+
+fn pair_by_likeness(olds: [Function], news: [Function], types: Hierarchy) -> Pairing {
+  claim result.removed.size == max(olds.size - news.size, 0)
+  claim result.added.size == max(news.size - olds.size, 0)
+  claim result.kept.size == min(olds.size, news.size)
+
   spec is_unchanged = olds == news
     and types.is_sound()
     and every was in olds { types.knows_all_in(was) }
@@ -37,7 +92,7 @@ pub fn pair_overloads(olds: [Function], news: [Function], types: Hierarchy) -> P
     kept.push((removed.remove(row), added.remove(column)))
   }
 
-  Pairing { kept: kept.sorted(), removed, added }
+  Pairing { kept, removed, added }
 }
 
 // No overload is more like another than either is like itself.

@@ -28,6 +28,26 @@ test "re-exported overloads with the same types are paired by where they're decl
     == Pairing { kept: [(1, 0)], removed: [0], added: [] }
 }
 
+test "pairing the twins first gives what scoring every two overloads would" (seed: u64) {
+  var rng = random.new(seed)
+  for _ in 0..10 {
+    was = random_world(edit rng)
+    now = next_release(next_release(was, edit rng), edit rng)
+
+    // A re-export may bring overloads that have the same types as the module's own.
+    [old_api, new_api] = [was, now].map(world => {
+      exported = if rng.chance(0.5) { was.overloads_written() } else { "" }
+      Api.read("{world.written()}export m.*  module m  {exported}")
+    }) else panic("there are two")
+
+    (olds, news) =
+      (old_api.overloads(Callee { name: "f" }), new_api.overloads(Callee { name: "f" }))
+    scored = pair_by_likeness(olds, news, new_api.types)
+    expect pair_overloads(olds, news, new_api.types)
+      == Pairing { ..scored, kept: scored.kept.sorted() }
+  }
+}
+
 // It has the same types, or it takes every call that the old overload took.
 fn carries_on(now: Overload, was: Overload, world: World) -> Bool {
   now.slots.map(slot => slot.kind) == was.slots.map(slot => slot.kind)

@@ -1,6 +1,7 @@
 // Chooses the few argument types that are worth passing to a parameter. Two types that the same
 // overloads accept behave alike in every call, so one of them will do.
 import bitset { BitSet }
+import ./calls { destination }
 import ./listing { Function }
 import ./types { Type }
 import ./versions { Side, Versions }
@@ -97,6 +98,30 @@ pub fn Subtypes.takes_fewer(self, function: Function, versions: Versions) -> Boo
     declared = old_core(parameter.type, versions)
     versions.successor(declared) is some(now) and not @in_new[now].has_all(@in_old[declared])
   })
+}
+
+// Whether a new overload may take one of the calls of an old one, which mustn't be disturbed. It
+// can't if it has no place for any argument that a required parameter takes.
+pub fn Subtypes.may_share_a_call(self, was: Function, rival: Function, versions: Versions) -> Bool {
+  for position, parameter in was.parameters {
+    if parameter.default is not none { continue }
+    has_a_place = [none, parameter.label].any(label => {
+      destination(rival, position, label) is some(at)
+        and @may_overlap(parameter.type, rival.parameters[at].type, versions)
+    })
+
+    if not has_a_place { return false }
+  }
+
+  true
+}
+
+// Whether an argument may convert both to an old type and to a new one.
+fn Subtypes.may_overlap(self, declared: Type, wanted: Type, versions: Versions) -> Bool {
+  (old_types, new_types) = (versions.old.types, versions.new.types)
+  core = new_types.declared_core(wanted) else panic("a listing knows its own types")
+  (@in_new.get(core) is some(heirs) and heirs.has_any(@in_old[old_core(declared, versions)]))
+    or (old_types.converts(:none_literal, declared) and new_types.converts(:none_literal, wanted))
 }
 
 pub fn Subtypes.has_redefined_names(self) -> Bool { not @redefined.is_empty() }
