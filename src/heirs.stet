@@ -19,14 +19,12 @@ pub fn merge_heirs(take changes: List<Change>, versions: Versions) -> List<Chang
   claim every change in result { change.removes_only_what_is_gone(versions) }
   claim result.size <= old changes.size
 
-  // The type that declares the method comes first.
-  groups = changes
-    .filter(change => not change.declared_as.is_empty())
-    .sorted_by(change => (not change.declared_as.has(change.names[0]), change.names[0][..]))
-    .group_by(outcome)
-
+  groups = by_outcome(changes)
   var merged = List<Change>()
   for change in take changes {
+    invariant have_real_breaks(merged, versions)
+    invariant every done in merged { done.removes_only_what_is_gone(versions) }
+
     group = groups.get(outcome(change)) else []
     if group.size < 2 {
       merged.push(change)
@@ -36,6 +34,20 @@ pub fn merge_heirs(take changes: List<Change>, versions: Versions) -> List<Chang
   }
 
   merged
+}
+
+// Groups the changes to methods. The type that declares one comes first.
+fn by_outcome(changes: [Change]) -> Map<Outcome, List<Change>> {
+  claim every key, group in result {
+    every change in group {
+      changes.has(change) and change.subject == key.subject and change.details == key.details
+    }
+  }
+
+  changes
+    .filter(change => not change.declared_as.is_empty())
+    .sorted_by(change => (not change.declared_as.has(change.names[0]), change.names[0][..]))
+    .group_by(outcome)
 }
 
 fn outcome(change: Change) -> Outcome {
@@ -49,6 +61,15 @@ fn outcome(change: Change) -> Outcome {
 
 // It has the first change's examples, and each of the others' that shows something more.
 fn as_one(group: [Change], versions: Versions) -> Change {
+  proved require have_real_breaks(group, versions)
+  proved require every change in group {
+    change.removes_only_what_is_gone(versions)
+      and (change.subject, change.details) == (group[0].subject, group[0].details)
+  }
+
+  claim are_real(result.breaks, result.captures, versions)
+  claim result.removes_only_what_is_gone(versions)
+
   var breaks = copy group[0].breaks
   for change in group[1..] {
     for found in change.breaks {
