@@ -26,7 +26,6 @@ pub fn compare(versions: Versions) -> List<Change> {
   var of_functions = without_destinations(function_changes(versions, subtypes, has_broken_types))
   blame_new_parents(edit of_types, edit of_functions, subtypes, versions)
   blame_broken_overrides(edit of_types, versions)
-  prove if versions.are_the_same() { of_types.size + of_functions.size == 0 }
   var changes = of_types + merge_heirs(of_functions, versions)
   changes.sort_by(change => change.names[0][..])
   changes

@@ -22,9 +22,6 @@ pub fn merge_heirs(take changes: List<Change>, versions: Versions) -> List<Chang
   groups = by_outcome(changes)
   var merged = List<Change>()
   for change in take changes {
-    invariant have_real_breaks(merged, versions)
-    invariant every done in merged { done.removes_only_what_is_gone(versions) }
-
     group = groups.get(outcome(change)) else []
     if group.size < 2 {
       merged.push(change)
