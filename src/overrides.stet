@@ -51,6 +51,9 @@ pub fn lost_types(change: Change) -> List<Type> {
 
 fn Places.of(versions: Versions) -> Places {
   var places = Places {}, seen = Set<(List<Size>, List<Size>)>()
+
+  // Which two overloads have nothing to add is the same for each heir that inherits both.
+  var misfits = Set<(Size, Size)>()
   for parent in Set.of(versions.old.types.declared.keys() + versions.old.types.meanings.keys()) {
     if not versions.old.types.is_open(parent) or not versions.new.types.is_open(parent) { continue }
     for name in versions.old.method_names(parent) {
@@ -63,7 +66,10 @@ fn Places.of(versions: Versions) -> Places {
       seen.add(key)
       for was in olds {
         respelled = versions.respell_function(was)
-        for now in news { places.add(parent, respelled, now, versions) }
+        for now in news {
+          if misfits.has((was.at, now.at)) { continue }
+          if not places.add(parent, respelled, now, versions) { misfits.add((was.at, now.at)) }
+        }
       }
     }
   }
@@ -71,12 +77,12 @@ fn Places.of(versions: Versions) -> Places {
   places
 }
 
-// Adds nothing if no override of `was` could be one of `now`, since the method is to blame for
-// that.
-fn Places.add(edit self, parent: Text, was: Function, now: Function, versions: Versions) {
-  if was.role == :final or now.role == :final { return }
+// Adds nothing, and returns false, if no override of `was` could be one of `now`, since the method
+// is to blame for that.
+fn Places.add(edit self, parent: Text, was: Function, now: Function, versions: Versions) -> Bool {
+  if was.role == :final or now.role == :final { return false }
   (befores, afters) = (was.mentioned_types(), now.mentioned_types())
-  if was.parameters.size != now.parameters.size or befores.size != afters.size { return }
+  if was.parameters.size != now.parameters.size or befores.size != afters.size { return false }
 
   var fitting = copy was, found = List<(Int?, Demand, List<Type>)>()
   for at, before in befores {
@@ -87,7 +93,7 @@ fn Places.add(edit self, parent: Text, was: Function, now: Function, versions: V
     ).filter(
       written => demand.was_met_by(written, versions) and demand.is_met_by(written, versions)
     )
-    if spellings.is_empty() and not demand.is_result { return }
+    if spellings.is_empty() and not demand.is_result { return false }
     fitting = with_type(fitting, position, spellings.first() else afters[at])
     found.push((position, demand, spellings))
   }
@@ -104,6 +110,8 @@ fn Places.add(edit self, parent: Text, was: Function, now: Function, versions: V
       @by_alias.get_or_insert(alias, []).push((place, meaning))
     }
   }
+
+  true
 }
 
 // Either the method goes through the name and the override doesn't, or the override spells it.

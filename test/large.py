@@ -127,6 +127,7 @@ for before, after, exit_code in [
     (first, first.replace("Node0", "Node0?"), 1),
     (first, first.replace("-> Node", "-> Node0"), 1),
     ("type Node0: Node", "type Node0: Node1", 0),
+    ("type Node0: Node", "type Node0", 1),
 ]:
     reports = []
     for has_overrides in [False, True]:
