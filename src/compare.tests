@@ -488,6 +488,16 @@ test "a new parent is to blame for such a swap, though only one of two like type
   ).has("[callers] type Firm: now inherits from Person")
 }
 
+test "a new parent is to blame for such a swap, though the rival is new and breaks other calls" {
+  rest = "  type Person: Firm  type Party  type Bank  type Both: Party, Bank  "
+    + "fn pay(_: Bank, amount: Int, fee: Int)"
+    + payments
+  expect found(
+    "type Firm  type Account: Person, Party" + rest,
+    "type Firm: Party  type Account: Firm, Party  fn pay(_: Party, amount: Int, fee: Int)" + rest,
+  ).has("[callers] type Firm: now inherits from Party")
+}
+
 test "a swap is left to a lost parent, if no new one has a hand in it" {
   rest = "  type Party  fn pay(_: Party, amount: Int, fee: Int)" + payments
   was = "type Firm  type Person: Firm  type Account: Person, Firm" + rest

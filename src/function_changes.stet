@@ -307,7 +307,8 @@ fn Family.try_calls_left_to_types(edit self, exposed: [Int], subtypes: Subtypes)
 
   has_aliases = subtypes.has_redefined_names()
   for was in exposed {
-    if not has_aliases and not subtypes.takes_fewer(@olds[was], @versions) { continue }
+    has_lost_heirs = subtypes.takes_fewer(@olds[was], @versions)
+    if not has_aliases and not has_lost_heirs { continue }
 
     has_a_suspect = @pairs.any(pair => {
       if pair.was == was { return false }
@@ -317,7 +318,9 @@ fn Family.try_calls_left_to_types(edit self, exposed: [Int], subtypes: Subtypes)
         return true
       }
 
-      pair.seems_harmless() and pair.now is some(now) and @competes_with(was, @news[now], subtypes)
+      // A new parent may rank another overload above one that has changed, harmless or not.
+      is_suspect = if has_lost_heirs { not pair.details.is_empty() } else { pair.seems_harmless() }
+      is_suspect and pair.now is some(now) and @competes_with(was, @news[now], subtypes)
     })
 
     if not has_a_suspect { continue }
