@@ -91,6 +91,8 @@ fn callee_groups(versions: Versions) -> List<List<Callee>> {
 
 // Returns each old overload's place, with each function that would be another one to its calls.
 fn redirections(callee: Callee, versions: Versions) -> List<(Size, Text)> {
+  claim if callee.receiver is not none { result.size == 0 }
+
   if callee.receiver is not none { return [] }
   origins = versions.new.origins(callee.name)
   if origins == versions.old.origins(callee.name) { return [] }
