@@ -1,95 +1,88 @@
 # Notes
 
-## Open questions
-- **When a deleted function's re-export is pointed at another, whose parameter types count?** It's no
-  move if the old listing declared the second "with the same parameter types". Those could be the ones
-  that the second has now, or the ones that the first had. Today either makes it a break, since
-  callers get another function both ways.
-- **Should an added overload be blamed for a call that's left to a lost parent?** Say `Dot` loses
-  `Shape`, and `f(Dot)` is added beside `f(Shape)`, with the other arguments swapped. The limit on
-  accepting a lost parent is to stay, so the overload is harmless. But it's blamed if some alias is
-  redefined too, even one that nothing uses.
-
 ## Rules that must always hold
 1. A listing compared with itself yields no changes.
 2. A function that has moved, but is still reachable under its old name, is never reported as
-   removed.
+   removed. If it has only moved, that's harmless.
 3. Accepting a broader type is safe for callers, unless it makes a call ambiguous, or hands it to
    another overload with which it stops compiling or changes meaning. Those are breaks.
 4. Every break comes with an example that works with the old listing, and not with the new one.
-5. If an old call or an old implementation stops working, I'm told of a break, and the exit code
-   says so unless I've accepted that break.
-6. A listing or a file of acceptances with a mistake in it is refused, with the place of the mistake,
+5. If an old call or an old implementation stops working, I'm told of a break. If an override stops
+   fitting because of a lost parent or a redefined alias, I'm told that implementers break. Listing
+   a change once for several heirs never hides a break that only one of them has.
+6. If an old call still compiles but does something else, I'm told of a break.
+   - If it gets another default, I'm shown such a call, whether or not the parameter has a name.
+   - If it runs another function through a re-export that was pointed elsewhere, that's a break even
+     if the first function is deleted.
+   - If it runs another function or has its arguments land in other parameters, renaming a
+     parameter's type in the same release never spares it a `silent` line.
+   - If a new parent hands it to an unchanged overload, where its arguments land in other
+     parameters, that parent is never called harmless.
+7. Two defaults with different values are never taken for the same, however many digits they have.
+8. A listing or a file of acceptances with a mistake in it is refused, with the place of the mistake,
    and nothing is compared.
-7. If an old call would silently get another default, I'm told of a break and shown such a call,
-   whether or not the parameter has a name.
-8. If an old call would silently run another function through a re-export that was pointed
-   elsewhere, I'm told of a break, even if the first function is deleted. A function that only moved
-   is still harmless.
-9. If an override that fitted stops fitting because of a lost parent or a redefined alias, I'm told
-   that implementers break.
-10. Two defaults with different values are never taken for the same, however many digits they have.
-11. A break that I haven't accepted, by its kind and its whole heading, always fails the check and is
-    shown.
-12. Accepting loses nothing. Every change and example that I'd get without the file is still in the
+9. A break that I haven't accepted, by its kind and its whole heading, always fails the check and is
+   shown.
+10. Accepting loses nothing. Every change and example that I'd get without the file is still in the
     report, and no break is called harmless.
-13. Once I add the lines that `--unaccepted` prints to my file, the same comparison passes, and none
+11. Once I add the lines that `--unaccepted` prints to my file, the same comparison passes, and none
     of those lines is unused.
-14. If neither listing has an internal name, `--public` makes no difference.
-15. A check that passes without `--public` also passes with it, with the same acceptances.
-16. `--public` only leaves out whole changes. With it, rules 5, 7, 8 and 9 still hold for all code that
-    spells no internal name, and rules 11 to 13 for the changes that stay.
-17. If an old call still compiles, but runs another function or has its arguments land in other
-    parameters, renaming a parameter's type in the same release never spares it a `silent` line.
-18. A new parent that hands an old call to an unchanged overload, where its arguments land in other
-    parameters, is never called harmless.
-19. Listing a change once for several heirs never hides a break that only one of them has.
+12. `--public` only leaves out whole changes, and none if neither listing has an internal name. A
+    check that passes without it also passes with it, with the same acceptances. With it, rules 5
+    and 6 still hold for all code that spells no internal name, and rules 9 to 11 for the changes
+    that stay.
 
 ## Other rules
-- A call that just goes to another overload is harmless. So it is when a name only gains a
-  re-export, or only loses one. Swapping one for another is a break, even when one of the two targets
-  includes the other.
-- A call that runs another function is shown for that, whatever else changes in it, and once for
-  each old overload. If it's due to an overload that's added or removed, the heading says just that.
-- A function hasn't moved if it's still declared with the same parameter types, even if its own name
-  now leads to the second function too. In telling a move from another function, a type whose name
-  is gone counts as the same as any whose name is new.
-- A type counts as renamed if the new listing has no name for it, so a removed one does too. If its
-  old name stays, its heirs have lost a parent, and their calls are left to that. If any overload
-  took a renamed type, none of that function's silent breaks is left to a type.
+### Listings
+- Functions that are exported under one name become overloads of each other. Two types can't share
+  a name, except that a module's own type hides one that comes from a wildcard.
+- Two overloads that are declared in one place can't have the same parameter types.
+- A type that inherits one method from two unrelated parents has to list its own, unless they have
+  the same labels, defaults and return type. If they do, one with a body meets the other's
+  requirement.
+- A listing's own overrides aren't checked against what they override. The nearest one counts.
+- Defaults aren't type-checked. `01` differs from `1`, and `-0.0` from `0.0`. A parameter's alias is
+  followed in its own listing, to see whether it's a `Float`.
+
+### What breaks
 - The old calls are those whose arguments are `none`, or variables of types that the old listing can
-  spell. Nested calls, and callers' own types with two unrelated parents, aren't tried.
-- A change is to one type or one overload. If it breaks both callers and implementers, it's listed
-  under each, and counted once in the total. Each section is sorted by name.
-- A function or method that several names lead to is listed once, with its other names. That goes
-  for an heir with overloads of its own too, unless they give the change another heading or other
-  kinds of break. Its example is left out if one that's shown has the same arguments and problem, or
-  if both calls break alike for both types. But a function is listed again for a re-export that has
-  other overloads beside it.
+  spell. One that just goes to another overload is harmless.
+- Renaming a parameter breaks callers, unless it was `_`. It doesn't break implementers.
+- Moving something without re-exporting it removes it.
+- A name that only gains a re-export, or only loses one, just has other overloads. Swapping one for
+  another is a break, even when one of the two targets includes the other.
+- A function hasn't moved if it's still declared with the same parameter types, even if its own name
+  now leads to the second function too. Nor has one that's deleted, if the old listing declared the
+  second function with either one's parameter types. In comparing those, a type whose name is gone
+  counts as the same as any whose name is new.
+- Two types that become one new type are each said to stand for it, and not to have moved. If an
+  implementer could have a method for each, the two now clash, and that's a break.
+
+### Which change is blamed
 - A broken call is blamed on each overload whose change, if undone, would mend it. It's also blamed
   on its old target, and on each overload that it now runs into, if that change would break it alone.
   If no one change does either, every changed overload that takes or took the call is listed, unless
   the changes to types break it by themselves.
 - A new parent, or a type that has become an alias, is blamed if it lets in an old overload that a
-  broken call runs into, or that would break the call had no overload changed. That holds even if
-  the argument has lost a parent too. If the call needs several such types, each is blamed. A type
-  isn't blamed for an ancestor that it always had, nor an alias for its target's other heirs. A new
-  parent that brings an override, or a method in place of a lost parent's, isn't blamed, but the
-  method is.
-- A new parent is also blamed if a call's arguments land elsewhere in an unchanged overload, and it
-  ranks that one above a rival that would take such a call anyway.
-- A new parent is harmless if a call only breaks together with an added or changed overload, which
-  is listed as the break.
-- A type may be blamed for a call that the other changes would break anyway. If it gains an ancestor
-  by two new routes, the new parents on both are blamed. So is a type that has become an alias,
-  whenever a broken call's argument newly converts to it, even through a new parent.
-- Two types that become one new type are each said to stand for it, and not to have moved. If an
-  implementer could have a method for each, the two now clash, and that's a break.
+  broken call runs into, or that would break the call had no overload changed. A new parent is also
+  blamed if a call's arguments land elsewhere in an unchanged overload, and it ranks that one above a
+  rival that would take such a call anyway.
+  - That holds even if the argument has lost a parent too, or the other changes would break the call
+    anyway. Each type that the call needs is blamed, and so are the new parents on both of two new
+    routes to an ancestor. So is a type that has become an alias, whenever a broken call's argument
+    newly converts to it, even through a new parent.
+  - A type isn't blamed for an ancestor that it always had, nor an alias for its target's other heirs.
+  - If the call only breaks together with an added or changed overload, that overload is blamed in
+    the parent's place. So is an override that the parent brings, or a method that it brings in place
+    of a lost parent's.
 - A lost parent, or an alias with a new meaning, is reported for the type, and not again for each
-  function that takes it. But if some call of a function gets another default, and none of the
-  function's examples does, one such call is added. That may list a function that's itself
-  unchanged. A rival overload or a new parent that breaks a call which passes such an alias is
-  listed too.
+  function that takes it. But a rival overload or a new parent that breaks a call which passes such
+  an alias is listed too, and so are two kinds of silent break. These may list a function that's
+  itself unchanged.
+  - If some call of a function gets another default, and none of the function's examples does, one
+    such call is added.
+  - If any of a function's overloads took a type that the new listing has no name for, whether it
+    was renamed or removed, none of that function's silent breaks is left to a type.
 - A type is only listed for the nearest ancestors that it lost, and not for what a remaining parent
   lost. One that has become an alias likewise only gets examples for those. If an ancestor that's
   left out breaks an implementer, each listed one that led to it is listed for implementers.
@@ -101,30 +94,26 @@
   out.
 - A lost parent that only takes a method away is listed for callers, and the method for
   implementers. So it is when an alias comes to stand for a type with other methods.
-- An example's own function or type is called `example` or `Example`, with a number after it if that
-  would hide a name that the example uses. No variable is called `none`, `return` or `_`.
+
+### The report
+- A change is to one type or one overload. If it breaks both callers and implementers, it's listed
+  under each, and counted once in the total. Each section is sorted by name.
+- A function or method that several names lead to is listed once, with its other names. That goes
+  for an heir with overloads of its own too, unless they give the change another heading or other
+  kinds of break. Its example is left out if one that's shown has the same arguments and problem, or
+  if both calls break alike for both types. But a function is listed again for a re-export that has
+  other overloads beside it.
+- A call that runs another function is shown for that, whatever else changes in it, and once for
+  each old overload. If it's due to an overload that's added or removed, the heading says just that.
 - The methods of a type that's added or removed aren't listed.
 - The place that something moved to isn't also listed as added. A new function that a name now
   leads to in place of another is, unless something moved there too.
-- Without `--public`, every name in a listing counts. Moving something without re-exporting it removes
-  it.
-- Renaming a parameter breaks callers, unless it was `_`. It doesn't break implementers.
 - A parameter that gets another default is called what the old listing called it, by its number if
   it was `_`: "the default of by", but "the default of parameter 1".
-- Defaults aren't type-checked. `01` differs from `1`, and `-0.0` from `0.0`. A parameter's alias is
-  followed in its own listing, to see whether it's a `Float`.
-- A new method that isn't required doesn't break implementers, though one of them might have a
-  method of that name already.
-- Functions that are exported under one name become overloads of each other. Two types can't share
-  a name, except that a module's own type hides one that comes from a wildcard.
-- Two overloads that are declared in one place can't have the same parameter types.
-- A type that inherits one method from two unrelated parents has to list its own, unless they have
-  the same labels, defaults and return type. If they do, one with a body meets the other's
-  requirement.
-- A listing's own overrides aren't checked against what they override. The nearest one counts.
-- A `callers` acceptance of a lost parent or a redefined alias also lets through the calls that are
-  left to that type, even if their arguments silently land in other parameters. A call that gets
-  another default is still shown, and needs a `silent` line. So is one that rule 17 or 18 covers.
+- An example's own function or type is called `example` or `Example`, with a number after it if that
+  would hide a name that the example uses. No variable is called `none`, `return` or `_`.
+
+### Acceptances
 - An acceptance covers each change that has its heading, if several read the same. Its notes go
   with just those that have a break of its kind. One for a harmless change is unused.
 - Each copy of a repeated acceptance gives its own notes, or is listed as unused by its own line.
@@ -132,6 +121,8 @@
 - A note is indented by spaces or tabs, and may start with `#`. Blank lines and comments don't part
   it from its acceptance. A mistake in the file is placed at the start of its line.
 - Only the last `--accept` on a command line is read.
+
+### Internal names
 - With `--public`, a change stays if any of its names is public, even if its examples spell internal
   ones. So does a move to a public name, since that name isn't also listed as added.
 - A change to a type that a public name stands for stays too, even if it's harmless, unless it only
