@@ -103,6 +103,43 @@ test "an unnamed parameter's default is followed through a move" with scenarios 
   })
 }
 
+test "an unchanged function is listed if a lost parent gives its call another default"
+    with scenarios {
+  was = `
+    type Shape
+    type Dot: Shape
+    fn draw(x: Shape, width: Int = 1)
+    fn draw(x: Any, width: Int = 2)
+    `
+  now = `
+    type Shape
+    type Dot
+    fn draw(x: Shape, width: Int = 1)
+    fn draw(x: Any, width: Int = 2)
+    `
+  with_listings(was, now, () => {
+    expect run_command("old.api new.api") == CommandResult {
+      exit_code: 1,
+      stdout: `
+        BREAKS CALLERS
+
+        type Dot: no longer inherits from Shape
+          This stops working, because Dot doesn't convert to Shape:
+            fn example(value: Dot) -> Shape { return value }
+
+        fn draw(Shape, Int): unchanged, but the types that it takes are related differently
+          This still compiles, but parameter width gets 2 in place of 1:
+            fn example(dot: Dot) {
+              draw(dot)
+            }
+
+        2 changes: 2 break callers, 0 break implementers, 0 are harmless.
+
+        `,
+    }
+  })
+}
+
 test "a changed default is harmless if no call relied on it" with scenarios {
   was = "fn wait()\nfn wait(_: Int = 30)"
   with_listings(was, "fn wait()\nfn wait(_: Int = 60)", () => {

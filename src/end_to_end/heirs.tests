@@ -77,6 +77,53 @@ test "an added overload is listed once, though each heir overrides another" with
   })
 }
 
+test "a change that's listed once also shows the call that only an heir has" with scenarios {
+  was = `
+    type Shape
+    type Saved
+    type Shown
+    type Dot: Shape, Shown
+    type Page: Saved, Shown
+    type Log {
+      fn put(x: Shape)
+    }
+    type FileLog: Log { fn put(x: Saved) }
+    `
+  now = `
+    type Shape
+    type Saved
+    type Shown
+    type Dot: Shape, Shown
+    type Page: Saved, Shown
+    type Log {
+      fn put(x: Shape)
+      fn put(x: Shown)
+    }
+    type FileLog: Log { fn put(x: Saved) }
+    `
+  with_listings(was, now, () => {
+    expect run_command("old.api new.api") == CommandResult {
+      exit_code: 1,
+      stdout: `
+        BREAKS CALLERS
+
+        fn Log.put(Shown) (also FileLog.put): overload added
+          This stops working, because it's ambiguous between Log.put(Shape) and Log.put(Shown):
+            fn example(log: Log, dot: Dot) {
+              log.put(dot)
+            }
+          This stops working, because it's ambiguous between FileLog.put(Saved) and Log.put(Shown):
+            fn example(filelog: FileLog, page: Page) {
+              filelog.put(page)
+            }
+
+        1 change: 1 breaks callers, 0 break implementers, 0 are harmless.
+
+        `,
+    }
+  })
+}
+
 test "an heir stays apart if its own overloads give the change a break" with scenarios {
   was = `
     type Shape

@@ -143,6 +143,43 @@ test "a method can be internal, but a parameter can't" with scenarios {
   })
 }
 
+test "an internal break stays if it reaches public callers or implementers" with scenarios {
+  was = `
+    alias _Id = Int
+    fn get(id: _Id)
+    open type Shape
+    fn _log()
+    `
+  now = `
+    alias _Id = Text
+    fn get(id: _Id)
+    open type Shape { required fn _hook() }
+    `
+  with_listings(was, now, () => {
+    expect run_command("--public old.api new.api") == CommandResult {
+      exit_code: 1,
+      stdout: `
+        BREAKS CALLERS
+
+        type _Id: now stands for Text
+          This stops working, because Int doesn't convert to _Id:
+            fn example(value: Int) -> _Id { return value }
+
+        BREAKS IMPLEMENTERS
+
+        fn Shape._hook(): added as a required method
+          This stops working, because it doesn't implement Shape._hook():
+            type Example: Shape {
+              # just whatever Shape used to require
+            }
+
+        2 changes: 1 breaks callers, 1 breaks implementers, 0 are harmless. 1 internal change is left out.
+
+        `,
+    }
+  })
+}
+
 test "an acceptance of a change that's left out is unused" with scenarios {
   was = `
     fn _log()

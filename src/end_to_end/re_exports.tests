@@ -105,6 +105,36 @@ test "a name that's pointed at an old function runs it, though the first is dele
   })
 }
 
+test "a name runs another function if the second took other types, though the first is deleted"
+    with scenarios {
+  was = `
+    fn _sha256(d: Text)
+    fn _md5(d: Any)
+    export _sha256 as digest
+    `
+  now = `
+    fn _md5(d: Any)
+    export _md5 as digest
+    `
+  with_listings(was, now, () => {
+    expect run_command("--public old.api new.api") == CommandResult {
+      exit_code: 1,
+      stdout: `
+        BREAKS CALLERS
+
+        fn digest(Text): now leads to _md5 in place of _sha256; parameter d is widened from Text to Any
+          This still compiles, but it calls _md5 in place of _sha256:
+            fn example(text: Text) {
+              digest(text)
+            }
+
+        1 change: 1 breaks callers, 0 break implementers, 0 are harmless. 1 internal change is left out.
+
+        `,
+    }
+  })
+}
+
 test "a call that runs another function needs a silent line, though a parameter's type is renamed"
     with scenarios {
   was = `

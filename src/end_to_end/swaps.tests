@@ -66,3 +66,41 @@ test "a new parent that swaps a call's arguments isn't harmless, though the old 
     }
   })
 }
+
+test "a new parent that makes a swapped overload the narrowest isn't harmless" with scenarios {
+  was = `
+    type Firm
+    type Person: Firm
+    type Account: Person, Firm
+    fn pay(who: Person, amount: Int, fee: Int)
+    fn pay(who: Firm, fee: Int, amount: Int)
+    `
+  now = `
+    type Firm: Person
+    type Person
+    type Account: Person, Firm
+    fn pay(who: Person, amount: Int, fee: Int)
+    fn pay(who: Firm, fee: Int, amount: Int)
+    `
+  with_listings(was, now, () => {
+    expect run_command("old.api new.api") == CommandResult {
+      exit_code: 1,
+      stdout: `
+        BREAKS CALLERS
+
+        type Firm: now inherits from Person
+          This still compiles, but the value for parameter amount goes to fee:
+            fn example(account: Account, int: Int, int2: Int) {
+              pay(account, int, int2)
+            }
+
+        type Person: no longer inherits from Firm
+          This stops working, because Person doesn't convert to Firm:
+            fn example(value: Person) -> Firm { return value }
+
+        2 changes: 2 break callers, 0 break implementers, 0 are harmless.
+
+        `,
+    }
+  })
+}

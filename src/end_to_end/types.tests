@@ -86,6 +86,51 @@ test "a lost parent breaks an implementer that returned its heir" with scenarios
   })
 }
 
+test "two types that become one break an implementer that has a method for each" with scenarios {
+  was = `
+    type Circle
+    type Oval
+    open type Painter {
+      fn paint(x: Circle)
+      fn paint(x: Oval)
+    }
+    `
+  now = `
+    alias Circle = Oval
+    type Oval
+    open type Painter {
+      fn paint(x: Oval)
+    }
+    `
+  with_listings(was, now, () => {
+    expect run_command("old.api new.api") == CommandResult {
+      exit_code: 1,
+      stdout: `
+        BREAKS IMPLEMENTERS
+
+        type Circle: now stands for Oval
+          This stops working, because paint(Circle) and paint(Oval) are the same method:
+            type Example: Painter {
+              override fn paint(x: Circle) { ... }
+              override fn paint(x: Oval) { ... }
+              # and whatever Painter used to require
+            }
+
+        fn Painter.paint(Circle): overload removed
+          This stops working, because paint(Circle) and paint(Oval) are the same method:
+            type Example: Painter {
+              override fn paint(x: Circle) { ... }
+              override fn paint(x: Oval) { ... }
+              # and whatever Painter used to require
+            }
+
+        2 changes: 0 break callers, 2 break implementers, 0 are harmless.
+
+        `,
+    }
+  })
+}
+
 test "each type in a chain is listed once for losing its parent" with scenarios {
   was = `
     type A
