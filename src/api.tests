@@ -1,13 +1,10 @@
+import ./fixtures { refusal }
+
 fn listed(text: Str, callee: Callee) -> List<Text> {
   Api.read(text).overloads(callee).map(each => "{each.role} {each.full_name()}{each.signature()}")
 }
 
 fn method(receiver: Str, name: Str) -> Callee { Callee { receiver, name } }
-
-fn refusal(text: Str) -> Text {
-  _ = Api.read(text) catch e { return e.message }
-  "accepted"
-}
 
 test "a function's overloads include re-exported ones, and their types have full names" {
   text = "module a  export b.f  fn f(x: Int)  module b  type T  fn f(x: T) -> [T]"

@@ -4,9 +4,11 @@ import random
 import ./api { Callee }
 import ./changes { Change }
 import ./compare { compare }
-import ./fixtures { modeled_call, versions_of }
-import ./model { Passed, calls_of, front_runners, harms_implementers, harms_to }
-import ./model { gets_other_default, inherits, takes, target_of }
+import ./fixtures { changes_between, modeled_call, versions_of }
+import ./model {
+  Passed, calls_of, front_runners, gets_other_default, harms_implementers, harms_to, inherits,
+  takes, target_of,
+}
 import ./pairing { pair_overloads }
 import ./usage { Audience, Break }
 import ./worlds {
@@ -244,7 +246,7 @@ test "a method is listed for implementers exactly when its own change breaks one
 }
 
 fn blamed_types(old_text: Str, new_text: Str) -> List<Text> {
-  compare(versions_of(old_text, new_text))
+  changes_between(old_text, new_text)
     .filter(change => change.subject == :type and not change.is_harmless())
     .map(change => change.names[0])
 }
@@ -280,7 +282,7 @@ test "if making two types one is all that breaks a call, one of them is blamed" 
     now = merger.world(was)
     if now.overloads.size < was.overloads.size { continue }
 
-    changes = compare(versions_of(was.written(), merger.listing(now.written(), rng.chance(0.5))))
+    changes = changes_between(was.written(), merger.listing(now.written(), rng.chance(0.5)))
     expect changes.all(change => change.is_harmless() or change.subject == :type)
   }
 }
@@ -348,7 +350,7 @@ test "a new parent's break is blamed on a type, whichever overloads are added be
 
     now.overloads.append(was.overloads)
     if now.has_duplicates() { continue }
-    for change in compare(versions_of(was.written(), now.written())) {
+    for change in changes_between(was.written(), now.written()) {
       expect change.details != [:types_changed]
     }
   }

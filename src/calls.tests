@@ -8,19 +8,19 @@ fn resolved(functions: Str, arguments: Str) -> Resolution {
   resolve(api.overloads(Callee { name: "f" }), arguments_in(arguments), api.types)
 }
 
-fn refusal(function: Str, arguments: Str) -> Mismatch? {
+fn mismatch_of(function: Str, arguments: Str) -> Mismatch? {
   api = Api.read(shapes + function)
   mismatch(api.overloads(Callee { name: "f" })[0], arguments_in(arguments), api.types)
 }
 
 test "arguments go by position or by label, and defaults fill the rest" {
   function = "fn f(_: Shape, a: Int = 1, b: Text? = none)"
-  expect refusal(function, each("Ring", "Shape, Int, none", "Shape, b: Text, a: Int")) is none
-  expect refusal(function, "Shape, Int, Text, Int") == :too_many
-  expect refusal(function, "Shape, c: Int") == :unknown_label("c")
-  expect refusal(function, "Shape, Int, a: Int") == :given_twice(1)
-  expect refusal(function, "Shape, b: Int") == :wrong_type(2)
-  expect refusal(function, "a: Int") == :left_out(0)
+  expect mismatch_of(function, each("Ring", "Shape, Int, none", "Shape, b: Text, a: Int")) is none
+  expect mismatch_of(function, "Shape, Int, Text, Int") == :too_many
+  expect mismatch_of(function, "Shape, c: Int") == :unknown_label("c")
+  expect mismatch_of(function, "Shape, Int, a: Int") == :given_twice(1)
+  expect mismatch_of(function, "Shape, b: Int") == :wrong_type(2)
+  expect mismatch_of(function, "a: Int") == :left_out(0)
 }
 
 test "the narrowest overload wins" {

@@ -1,17 +1,10 @@
 // Defaults that are spelled in many ways, wherever two are compared.
 import random { Rng }
-import ./api { Api }
-import ./compare { compare }
-import ./fixtures { verdicts, versions_of }
+import ./fixtures { changes_between, is_accepted, verdicts, verdicts_between }
 import ./releases { random_lattice }
 import ./worlds { add_fallback, next_release, random_world, vary_defaults_and_names }
 
-fn is_a_change(was: Str, now: Str) -> Bool { not compare(versions_of(was, now)).is_empty() }
-
-fn is_accepted(listing: Str) -> Bool {
-  _ = Api.read(listing) catch _ { return false }
-  true
-}
+fn is_a_change(was: Str, now: Str) -> Bool { not changes_between(was, now).is_empty() }
 
 // Its fraction has no zeros at the end, so two have the same value only if they're equal.
 data Number { whole: Text, fraction: Text }
@@ -42,8 +35,9 @@ test "two numbers are the same default exactly when the ticket says" (seed: u64)
     types = List.filled_by(2, _ => (floats + others)[rng.below(8)])
     is_same = a == b and (was.has('.') == now.has('.') or types.all(each => floats.has(each)))
 
-    changes = compare(
-      versions_of("{prelude}fn f(x: {types[0]} = {was})", "{prelude}fn f(x: {types[1]} = {now})")
+    changes = changes_between(
+      "{prelude}fn f(x: {types[0]} = {was})",
+      "{prelude}fn f(x: {types[1]} = {now})",
     )
     expect verdicts(changes).any(line => line.contains("default of x is {now}, and was {was}"))
       != is_same
@@ -73,8 +67,7 @@ test "whatever isn't a plain decimal is compared as it's spelled" {
 }
 
 test "each parameter's alias is followed in its own listing" {
-  changes =
-    compare(versions_of("alias N = Int  fn f(x: N = 1)", "alias N = Float  fn f(x: N = 1.0)"))
+  changes = changes_between("alias N = Int  fn f(x: N = 1)", "alias N = Float  fn f(x: N = 1.0)")
   expect verdicts(changes).has("[callers] fn f(N): the default of x is 1.0, and was 1")
 }
 
@@ -118,7 +111,7 @@ test "zeros at the end of the defaults make no difference to any comparison" (se
     ] {
       lines = [0, 2].map(zeros => {
         listings = [old_text, new_text].map(text => with_fractions(text, zeros, edit rng))
-        verdicts(compare(versions_of(listings[0], listings[1])))
+        verdicts_between(listings[0], listings[1])
           .map(line => line.replace(".500", ".5").replace(".50", ".5"))
       })
 

@@ -2,8 +2,14 @@
 import ./api { Api }
 import ./calls { Argument }
 import ./changes { Change }
+import ./compare { compare }
+import ./libraries { Library }
+import ./listing { Mistake }
 import ./model { Harm, Passed, every_kind }
 import ./parser
+import ./printed { Entry, read_report }
+import ./report { report }
+import ./review { Review }
 import ./types { Type }
 import ./usage { Audience, Break, Problem }
 import ./versions { Versions }
@@ -22,8 +28,21 @@ pub fn arguments_in(text: Str) -> List<Argument> {
   })
 }
 
+pub fn mistake_in(listing: Str) -> Mistake? {
+  _ = Api.read(listing) catch mistake { return mistake }
+  none
+}
+
+pub fn is_accepted(listing: Str) -> Bool { mistake_in(listing) is none }
+
+pub fn refusal(listing: Str) -> Text { mistake_in(listing)?.message else "accepted" }
+
 pub fn versions_of(old_text: Str, new_text: Str) -> Versions {
   Versions.of(Api.read(old_text), Api.read(new_text))
+}
+
+pub fn changes_between(old_text: Str, new_text: Str) -> List<Change> {
+  compare(versions_of(old_text, new_text))
 }
 
 // Returns a line for each change, which starts with whom it breaks.
@@ -33,6 +52,42 @@ pub fn verdicts(changes: [Change]) -> List<Text> {
     verdict = if broken.is_empty() { "harmless" } else { broken.map(each => each.name).join(", ") }
     "[{verdict}] {change.description()}"
   })
+}
+
+pub fn verdicts_between(old_text: Str, new_text: Str) -> List<Text> {
+  verdicts(changes_between(old_text, new_text))
+}
+
+// Returns the report that's printed when nothing is accepted.
+pub fn report_of(changes: [Change]) -> Text { report(Review.of(changes, [])) }
+
+// A listing's text, or a model's library, which is only written out when it's needed.
+pub trait Listed { listing(self) -> Text }
+
+pub Text is Listed {
+  fn listing(self) -> Text { copy self }
+}
+
+pub Library is Listed {
+  fn listing(self) -> Text { @written() }
+}
+
+fn report_between<T: Listed>(was: T, now: T) -> Text {
+  report_of(changes_between(was.listing(), now.listing()))
+}
+
+// Returns the report as its reader would understand it.
+pub fn entries_between<T: Listed>(was: T, now: T) -> List<Entry> {
+  read_report(report_between(was, now))
+}
+
+// Shows the release and its report on a failure, since a seed says little.
+pub fn expect_of<T: Listed>(was: T, now: T, holds: Bool, about: Str = "") {
+  if not holds {
+    Console.print("{about}\n{was.listing()}\n=>\n{now.listing()}\n{report_between(was, now)}")
+  }
+
+  expect holds
 }
 
 // Returns an example's arguments as the plain model has them.

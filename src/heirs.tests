@@ -1,9 +1,8 @@
 // Random methods, with heirs that have overloads of their own.
 import random { Rng }
 import ./changes { Change }
-import ./compare { compare }
 import ./examples { example_lines }
-import ./fixtures { harm_of, modeled_call, verdicts, versions_of }
+import ./fixtures { changes_between, harm_of, modeled_call, verdicts, verdicts_between }
 import ./model { harms_implementers, harms_to, harms_to_callers }
 import ./worlds { Overload, World, change_overloads, give_roles, next_release, random_world }
 
@@ -21,7 +20,7 @@ fn listing(world: World, heirs: [List<Overload>]) -> Text {
 }
 
 fn changes_with(heirs: [List<Overload>], was: World, now: World) -> List<Change> {
-  compare(versions_of(listing(was, heirs), listing(now, heirs)))
+  changes_between(listing(was, heirs), listing(now, heirs))
 }
 
 fn next_overloads(was: World, edit rng: Rng) -> World {
@@ -83,7 +82,7 @@ test "each heir is listed for just the ways that it breaks, with a call that sho
 
 // Returns each change's verdict, followed by the calls that it's shown with.
 fn listed(old_text: Str, new_text: Str) -> List<Text> {
-  compare(versions_of(old_text, new_text)).flat_map(change => {
+  changes_between(old_text, new_text).flat_map(change => {
     calls = change.breaks_for(:callers).map(found => copy example_lines(found.example)[1].trim())
     verdicts([copy change]) + calls
   })
@@ -102,11 +101,11 @@ test "a change that's listed once keeps a broken call that only one heir has" {
 
 test "an heir stays apart if the change has another heading for it, or other kinds of break" {
   heir = `  type Heir: Log { fn put(x: Text) }`
-  expect verdicts(compare(versions_of("type Log" + heir, `type Log { fn put() }` + heir)))
+  expect verdicts_between("type Log" + heir, `type Log { fn put() }` + heir)
     == ["[harmless] fn Heir.put(): overload added", "[harmless] fn Log.put(): added"]
 
   was = `open type Log { fn put(x: Int) }` + heir
-  expect verdicts(compare(versions_of(was, was.replace("Int", "Bool")))) == [
+  expect verdicts_between(was, was.replace("Int", "Bool")) == [
     "[callers] fn Heir.put(Int): parameter x is changed from Int to Bool",
     "[callers, implementers] fn Log.put(Int): parameter x is changed from Int to Bool",
   ]
@@ -114,6 +113,5 @@ test "an heir stays apart if the change has another heading for it, or other kin
 
 test "two types' own methods are listed apart, though they change alike" {
   was = `type A { fn put(x: Int) }  type B: A { fn put(x: Int) }`
-  expect compare(versions_of(was, was.replace("Int", "Any"))).map(change => change.names.size)
-    == [1, 1]
+  expect changes_between(was, was.replace("Int", "Any")).map(change => change.names.size) == [1, 1]
 }

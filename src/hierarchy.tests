@@ -1,14 +1,9 @@
-import ./fixtures { spelled }
+import ./fixtures { refusal, spelled }
 import ./parser
 
 fn hierarchy_in(text: Str) -> Hierarchy {
   listing = parser.parse(text)
   Hierarchy.of(listing, Names.of(listing))
-}
-
-fn refusal(text: Str) -> Text {
-  _ = hierarchy_in(text) catch e { return e.message }
-  "accepted"
 }
 
 const sample = `

@@ -1,13 +1,10 @@
 // Random releases that redefine aliases and take away parents, under an open type's methods. The
 // plain model says which implementers break, in every spelling.
 import random { Rng }
-import ./compare { compare }
-import ./fixtures { versions_of }
+import ./fixtures { entries_between, expect_of }
 import ./libraries { Body, Class, Declaration, Input, Library, Mention, Routine }
-import ./printed { Entry, Section, read_report }
+import ./printed { Entry }
 import ./releases { Edit, edited, is_valid }
-import ./report { report }
-import ./review { Review }
 import ./scopes { scope_of }
 import ./uses { Use, every_respelled_implementer, harms }
 import ./worlds { random_layers }
@@ -68,11 +65,6 @@ fn random_edit(library: Library, at: Int, parents_lost: Int, edit rng: Rng) -> E
   Edit { at, added: [Declaration { module: "", body }] }
 }
 
-fn listed_for(section: Section, was: Library, now: Library) -> List<Entry> {
-  read_report(report(Review.of(compare(versions_of(was.written(), now.written())), [])))
-    .filter(entry => entry.section == section)
-}
-
 fn is_listed(entries: [Entry], at: Int) -> Bool {
   entries.any(entry => entry.line.starts_with("type {names[at + 2]}:"))
 }
@@ -80,12 +72,6 @@ fn is_listed(entries: [Entry], at: Int) -> Bool {
 fn broken(uses: [Use], was: Library, now: Library) -> List<Use> {
   (old_scope, new_scope) = (scope_of(was), scope_of(now))
   uses.filter(use => not harms(use, old_scope, new_scope).is_empty())
-}
-
-// Shows the listings on a failure, since a seed says little.
-fn expect_of(was: Library, now: Library, holds: Bool) {
-  if not holds { Console.print("{was.written()}=>\n{now.written()}") }
-  expect holds
 }
 
 test "one change to a type is listed for implementers exactly when it breaks one" (seed: u64) {
@@ -97,7 +83,7 @@ test "one change to a type is listed for implementers exactly when it breaks one
     for at in 0..names.size - 2 {
       now = edited(was, [random_edit(was, at, 1 + rng.below(3), edit rng)])
       if not is_valid(now) { continue }
-      entries = listed_for(:implementers, was, now)
+      entries = entries_between(was, now).filter(entry => entry.section == :implementers)
       breaks_one = not broken(uses, was, now).is_empty()
       expect_of(was, now, is_listed(entries, at) == breaks_one and entries.is_empty() != breaks_one)
       expect_of(
@@ -120,13 +106,13 @@ test "of several changes to types, each is listed if it causes an implementer's 
     now = edited(was, edits)
     if not is_valid(was) or not is_valid(now) { continue }
 
-    entries = listed_for(:implementers, was, now)
+    entries = entries_between(was, now).filter(entry => entry.section == :implementers)
     shown = entries.flat_map(entry => entry.examples.map(example => example.use))
     uses = broken(every_respelled_implementer(scope_of(was)), was, now)
     expect_of(was, now, broken(shown, was, now) == shown and entries.is_empty() == uses.is_empty())
 
     // An edit isn't a change if it leaves its type with the meaning and the ancestors that it had.
-    for_callers = listed_for(:callers, was, now)
+    for_callers = entries_between(was, now).filter(entry => entry.section == :callers)
     for at in places.filter(each => is_listed(for_callers, each)) {
       alone = edited(was, edits.filter(other => other.at == at))
       rest = edited(was, edits.filter(other => other.at != at))

@@ -1,38 +1,18 @@
 // The rules in NOTES.md, tried on whole random libraries and compared with the plain model.
 import random
 import ./api { Api, Callee }
-import ./compare { compare }
-import ./fixtures { versions_of }
+import ./fixtures { changes_between, entries_between, expect_of, is_accepted, report_of }
 import ./libraries { Library, path }
 import ./printed { Section, read_report }
-import ./releases { Edit, Focus, edited, is_valid, random_edit, random_library, random_release }
-import ./releases { random_lattice }
-import ./report { report }
-import ./review { Review }
+import ./releases {
+  Edit, Focus, edited, is_valid, random_edit, random_lattice, random_library, random_release,
+}
 import ./scopes { Member, Scope, scope_of }
 import ./usage { Audience }
 import ./uses { Target, Use, every_respelled_implementer, every_use, harms, members }
 
 // Each generated seed is used for these libraries.
 const rounds: List<Focus> = [:names, :names, :names, :overloads, :overloads]
-
-fn report_of(was: Library, now: Library) -> Text {
-  report(Review.of(compare(versions_of(was.written(), now.written())), []))
-}
-
-// Shows the listings on a failure, since a seed says little.
-fn expect_of(was: Library, now: Library, about: Str, holds: Bool) {
-  if not holds {
-    for text in [about, was.written(), now.written(), report_of(was, now)] { Console.print(text) }
-  }
-
-  expect holds
-}
-
-fn is_accepted(library: Library) -> Bool {
-  _ = Api.read(library.written()) catch _ { return false }
-  true
-}
 
 test "a listing is refused exactly when it has a mistake" (seed: u64) {
   set_time_limit(120s)
@@ -41,7 +21,7 @@ test "a listing is refused exactly when it has a mistake" (seed: u64) {
     library = random_library(focus, edit rng)
     for _ in 0..10 {
       next = edited(library, [random_edit(library, focus, edit rng)])
-      expect is_accepted(next) == is_valid(next)
+      expect is_accepted(next.written()) == is_valid(next)
     }
   }
 }
@@ -80,7 +60,7 @@ test "a method that's inherited by many routes is the one that the model finds" 
   var rng = random.new(seed)
   for _ in 0..20 {
     library = random_lattice(edit rng)
-    expect is_accepted(library) == is_valid(library)
+    expect is_accepted(library.written()) == is_valid(library)
     if is_valid(library) { expect_the_models_overloads(library) }
   }
 }
@@ -92,7 +72,7 @@ test "a whole library compared with itself yields no changes, in any order" (see
     var library = random_library(focus, edit rng)
     in_order = library.written()
     rng.shuffle(edit library.declarations)
-    expect compare(versions_of(in_order, library.written())) == []
+    expect changes_between(in_order, library.written()) == []
   }
 }
 
@@ -102,8 +82,8 @@ test "each change is printed under every heading that applies, and under no othe
   for focus in rounds {
     was = random_library(focus, edit rng)
     now = edited(was, random_release(was, focus, 1 + rng.below(5), edit rng))
-    changes = compare(versions_of(was.written(), now.written()))
-    entries = read_report(report(Review.of(changes, [])))
+    changes = changes_between(was.written(), now.written())
+    entries = read_report(report_of(changes))
     for section in Section.all {
       expected = changes.filter_map(change => {
         count = change.breaks.count(found => found.audience().name == section.name)
@@ -124,11 +104,11 @@ test "every printed example, read back, breaks in the way that the report says" 
     was = random_library(focus, edit rng)
     now = edited(was, random_release(was, focus, 1 + rng.below(5), edit rng))
     (old_scope, new_scope) = (scope_of(was), scope_of(now))
-    for entry in read_report(report_of(was, now)) {
+    for entry in entries_between(was, now) {
       expect entry.examples.is_empty() == (entry.section == :harmless)
       for example in entry.examples {
         expect example.use.is_callers() == (entry.section == :callers)
-        expect_of(was, now, entry.line, harms(example.use, old_scope, new_scope).has(example.fault))
+        expect_of(was, now, harms(example.use, old_scope, new_scope).has(example.fault), entry.line)
       }
     }
   }
@@ -141,7 +121,7 @@ test "no broken code is missed, whatever name it uses" (seed: u64) {
   for focus in rounds {
     was = random_library(focus, edit rng)
     now = edited(was, random_release(was, focus, 1 + rng.below(3), edit rng))
-    changes = compare(versions_of(was.written(), now.written()))
+    changes = changes_between(was.written(), now.written())
     if changes.any(change => change.subject == :type and not change.is_harmless()) { continue }
 
     (old_scope, new_scope) = (scope_of(was), scope_of(now))
@@ -153,7 +133,7 @@ test "no broken code is missed, whatever name it uses" (seed: u64) {
           and not change.breaks_for(audience).is_empty()
       })
 
-      expect_of(was, now, "{use}", is_listed)
+      expect_of(was, now, is_listed, "{use}")
     }
   }
 }
@@ -167,10 +147,10 @@ test "no broken implementer is missed, however it spells its types" (seed: u64) 
     now = edited(was, random_release(was, focus, 1 + rng.below(5), edit rng))
     (old_scope, new_scope) = (scope_of(was), scope_of(now))
     if old_scope.types.any((name, _) => not new_scope.types.has(name)) { continue }
-    if read_report(report_of(was, now)).any(entry => entry.section == :implementers) { continue }
+    if entries_between(was, now).any(entry => entry.section == :implementers) { continue }
 
     for use in every_respelled_implementer(old_scope) {
-      expect_of(was, now, "{use}", harms(use, old_scope, new_scope).is_empty())
+      expect_of(was, now, harms(use, old_scope, new_scope).is_empty(), "{use}")
     }
   }
 }
@@ -187,8 +167,8 @@ fn with_other_defaults(uses: [Use], was: Scope, now: Scope) -> Set<(List<Member>
 
 // A method's example stands for the same call on each type that its change is listed for.
 fn printed_uses(was: Library, now: Library) -> List<Use> {
-  changes = compare(versions_of(was.written(), now.written()))
-  read_report(report_of(was, now)).flat_map(entry => entry.examples.flat_map(example => {
+  changes = changes_between(was.written(), now.written())
+  entries_between(was, now).flat_map(entry => entry.examples.flat_map(example => {
     :call(Target { receiver: some(_), name }, values, result) =
       example.use else return [example.use]
     changes
@@ -209,12 +189,7 @@ test "each function that gives a call another default has such a call printed" (
     (old_scope, new_scope) = (scope_of(was), scope_of(now))
     shown = printed_uses(was, now)
     affected = with_other_defaults(every_use(old_scope, [new_scope]), old_scope, new_scope)
-    expect_of(
-      was,
-      now,
-      "all shown",
-      with_other_defaults(shown, old_scope, new_scope).has_all(affected),
-    )
+    expect_of(was, now, with_other_defaults(shown, old_scope, new_scope).has_all(affected))
   }
 }
 
@@ -231,7 +206,7 @@ fn is_cause(was: Library, now: Library, alone: Library, rest: Library) -> Bool {
 
 fn expect_causes_are_blamed(was: Library, edits: [Edit]) {
   now = edited(was, edits)
-  entries = read_report(report_of(was, now))
+  entries = entries_between(was, now)
 
   // Re-exports can give a name two overloads of the same types, whose lines then read alike.
   blamed = entries.filter(entry => entry.section != :harmless).map(entry => entry.line)
@@ -241,16 +216,16 @@ fn expect_causes_are_blamed(was: Library, edits: [Edit]) {
     if not is_valid(alone) or not is_valid(rest) { continue }
 
     // These tell of the edit's breaks when it's the only one. Other tests see that none is missed.
-    own = read_report(report_of(was, alone))
+    own = entries_between(was, alone)
     breaking = own.filter(entry => entry.section != :harmless)
     first = breaking.first() else continue
 
     // A re-export and a new function can add an overload together, which then stands for both.
-    separate = (own + read_report(report_of(was, rest))).map(entry => entry.line)
+    separate = (own + entries_between(was, rest)).map(entry => entry.line)
     if blamed.any(line => line.ends_with("overload added") and not separate.has(line)) { continue }
 
     is_excused = breaking.all(entry => harmless.has(entry.line))
-    expect_of(was, now, first.line, not (is_excused and is_cause(was, now, alone, rest)))
+    expect_of(was, now, not (is_excused and is_cause(was, now, alone, rest)), first.line)
   }
 }
 

@@ -1,14 +1,10 @@
+import ./fixtures { refusal }
 import ./parser
 
-fn names_in(text: Str) -> Names { Names.of(parser.parse(text)) }
-
-fn refusal(text: Str) -> Text {
-  _ = names_in(text) catch e { return e.message }
-  "accepted"
-}
+fn names_of(text: Str) -> Names { Names.of(parser.parse(text)) }
 
 test "a chain of re-exports is followed, in any order" {
-  names = names_in(`
+  names = names_of(`
     export b.g as h
     module b  export c.f as g  export c.T
     module c  fn f()  type T
@@ -18,7 +14,7 @@ test "a chain of re-exports is followed, in any order" {
 }
 
 test "wildcards may form a cycle, and functions of one name become overloads" {
-  names = names_in(`
+  names = names_of(`
     module a  export b.*  fn f(x: Int)
     module b  export a.*  fn f(x: Text)  alias T = Int
     `)
@@ -27,17 +23,17 @@ test "wildcards may form a cycle, and functions of one name become overloads" {
 }
 
 test "a module's own type hides one from a wildcard" {
-  names = names_in("export a.*  module a  export b.*  type T  module b  type T")
+  names = names_of("export a.*  module a  export b.*  type T  module b  type T")
   expect names.types["a.T"] == "a.T" and names.types["T"] == "a.T"
 }
 
 test "an export carries both a type and its constructor" {
-  names = names_in("export a.T  module a  type T  fn T() -> T")
+  names = names_of("export a.T  module a  type T  fn T() -> T")
   expect names.types["T"] == "a.T" and names.functions["T"] == ["a.T"]
 }
 
 test "a name is looked for in its own module, and then at the top level" {
-  names = names_in("type T  type U  module a  type T")
+  names = names_of("type T  type U  module a  type T")
   expect names.qualify(:list(:named("T")), "a", 0).spelling() == "[a.T]"
   expect names.qualify(:optional(:named("U")), "a", 0).spelling() == "U?"
   expect names.qualify(:named("V"), "a", 7) fails Mistake { at: 7, .. }

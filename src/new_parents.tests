@@ -5,8 +5,9 @@ import ./api { Callee }
 import ./calls { Argument, destination }
 import ./compare { compare }
 import ./examples { explanation }
-import ./fixtures { spelled, versions_of }
+import ./fixtures { expect_of, spelled, versions_of }
 import ./usage { Call }
+import ./worlds { pick }
 
 // The overloads mostly ask for the roots, which the heirs come to convert to.
 const roots: List<Text> = ["P", "Q"]
@@ -17,8 +18,6 @@ const shapes: List<Text> = ["T", "T", "T?", "[T]"]
 // parent when the alias is undone.
 data Declaration { name: Text, was: Text, now: Text, meant: Text }
 data Release { types: List<Declaration>, functions: Text }
-
-fn pick(choices: [Text], edit rng: Rng) -> Text { choices[rng.below(choices.size)] }
 
 fn in_some_shape(name: Str, edit rng: Rng) -> Text { pick(shapes, edit rng).replace("T", name) }
 
@@ -61,22 +60,16 @@ fn random_release(edit rng: Rng) -> Release {
 }
 
 // Makes just the changes to these types.
-fn Release.with_changes_to(self, names: [Text]) -> Versions {
-  olds = @types.map(each => each.was)
-  news = @types.map(each => {
+fn Release.listing(self, names: [Text]) -> Text {
+  types = @types.map(each => {
     if names == heirs { each.now } else if names.has(each.name) { each.meant } else { each.was }
   })
 
-  versions_of("{olds.join("\n")}\n{@functions}", "{news.join("\n")}\n{@functions}")
+  "{types.join("\n")}\n{@functions}"
 }
 
-// Shows the release on a failure, since a seed says little.
-fn Release.expect_that(self, holds: Bool) {
-  if not holds {
-    Console.print("{@types.map(each => "{each.was} => {each.now}\n").join("")}{@functions}")
-  }
-
-  expect holds
+fn Release.with_changes_to(self, names: [Text]) -> Versions {
+  versions_of(@listing([]), @listing(names))
 }
 
 fn every_call() -> List<Code> {
@@ -110,7 +103,8 @@ test "a type is blamed if undoing its change would mend a call" (seed: u64) {
 
       // It's no mend to take away an ancestor that the type has always had.
       if upcasts.any(code => is_broken(code, rest) and not is_broken(code, whole)) { continue }
-      release.expect_that(broken.all(code => is_broken(code, rest)))
+      is_still_broken = broken.all(code => is_broken(code, rest))
+      expect_of(release.listing([]), release.listing(heirs), is_still_broken, name)
     }
   }
 }
@@ -170,7 +164,8 @@ test "a type is only shown with a call that its change has a hand in" (seed: u64
       if change.subject != :type or release.shares_blame(change, whole) { continue }
       for found in change.breaks {
         :call(call) = found.example else continue
-        release.expect_that(release.has_a_hand_in(change.names[0], call))
+        has_a_hand = release.has_a_hand_in(change.names[0], call)
+        expect_of(release.listing([]), release.listing(heirs), has_a_hand, change.names[0])
       }
     }
   }

@@ -1,10 +1,9 @@
-import ./compare { compare }
 import ./examples { example_lines }
-import ./fixtures { versions_of }
+import ./fixtures { changes_between }
 
 // Returns each change that breaks implementers, with the overrides in its examples.
 fn found(old_text: Str, new_text: Str) -> List<Text> {
-  compare(versions_of(old_text, new_text)).flat_map(change => {
+  changes_between(old_text, new_text).flat_map(change => {
     change.breaks_for(:implementers).map(each => {
       overrides = example_lines(each.example).filter_map(line => {
         copy (try line.strip_prefix("  override fn ")).trim_suffix(` { ... }`)

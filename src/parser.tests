@@ -1,7 +1,6 @@
-fn refusal(text: Str) -> Text {
-  _ = parse(text) catch e { return "{e.at}: {e.message}" }
-  "accepted"
-}
+import ./fixtures { is_accepted, mistake_in }
+
+fn placed(text: Str) -> Text? { mistake_in(text).map(found => "{found.at}: {found.message}") }
 
 test "every kind of declaration is read, with its full name" {
   listing = parse(`
@@ -46,16 +45,16 @@ test "layout doesn't matter" {
 }
 
 test "a mistake is refused, with its place" {
-  expect refusal("class A") == "0: expected module, fn, type, open type, alias or export"
-  expect refusal("open A") == "5: expected type"
-  expect refusal("fn 2f()") == "3: expected the function's name"
-  expect refusal("fn f(a: Int b: Int)") == "12: expected a comma or )"
-  expect refusal("fn f(a: Int, a: Int)") == "13: there are two parameters named a"
-  expect refusal("fn f(a: Int = )") == "14: expected a number, a name, a quoted text or []"
-  expect refusal("fn f(a: Text = \"x\n\")")
+  expect placed("class A") == "0: expected module, fn, type, open type, alias or export"
+  expect placed("open A") == "5: expected type"
+  expect placed("fn 2f()") == "3: expected the function's name"
+  expect placed("fn f(a: Int b: Int)") == "12: expected a comma or )"
+  expect placed("fn f(a: Int, a: Int)") == "13: there are two parameters named a"
+  expect placed("fn f(a: Int = )") == "14: expected a number, a name, a quoted text or []"
+  expect placed("fn f(a: Text = \"x\n\")")
     == "17: expected a closing quote, or a character that can be printed"
-  expect refusal("type A \{ fn f()") == "15: expected fn, required fn, final fn or }"
-  expect refusal("export a.\nfn f()") == "9: expected a name"
-  expect refusal("alias A = [[[[[[[[Int]]]]]]]]") == "accepted"
-  expect refusal("alias A = [[[[[[[[[Int]]]]]]]]]") == "19: lists are nested more than 8 deep"
+  expect placed("type A \{ fn f()") == "15: expected fn, required fn, final fn or }"
+  expect placed("export a.\nfn f()") == "9: expected a name"
+  expect is_accepted("alias A = [[[[[[[[Int]]]]]]]]")
+  expect placed("alias A = [[[[[[[[[Int]]]]]]]]]") == "19: lists are nested more than 8 deep"
 }

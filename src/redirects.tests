@@ -1,18 +1,13 @@
 // Random libraries of functions and re-exports, whose releases change where the names lead.
 import random { Rng }
-import ./compare { compare }
-import ./fixtures { versions_of }
+import ./fixtures { changes_between, entries_between, expect_of }
 import ./libraries { Body, Class, Declaration, Input, Library, Mention, Routine, modules, path }
-import ./printed { Entry, read_report }
 import ./releases { Edit, edited, is_valid }
-import ./report { report }
-import ./review { Review }
 import ./scopes { Scope, scope_of }
 import ./uses { Use, called, every_use, harms, passed }
+import ./worlds { pick }
 
 const names: List<Text> = ["f", "g", "h"]
-
-fn pick(choices: [Text], edit rng: Rng) -> Text { choices[rng.below(choices.size)] }
 
 fn random_function(edit rng: Rng) -> Body {
   type = Mention { name: pick(["Shape", "Shape", "Circle", "Int"], edit rng) }
@@ -59,16 +54,6 @@ fn pointed_elsewhere(declaration: Declaration, edit rng: Rng) -> Declaration? {
   Declaration { ..declaration, body }
 }
 
-fn entries_of(was: Library, now: Library) -> List<Entry> {
-  read_report(report(Review.of(compare(versions_of(was.written(), now.written())), [])))
-}
-
-// Shows the listings on a failure, since a seed says little.
-fn expect_of(was: Library, now: Library, holds: Bool) {
-  if not holds { Console.print("{was.written()}=>\n{now.written()}") }
-  expect holds
-}
-
 // The ticket leaves out a call whose name is the function's own, in either listing.
 fn runs_another_function(use: Use, was: Scope, now: Scope) -> Bool {
   :call(target, values, _) = use else return false
@@ -100,7 +85,10 @@ test "a call never silently runs another function when a re-export is pointed el
         targets.all(each => others.has(each)) == others.all(each => targets.has(each))
       })
 
-      if not has_both or entries_of(was, now).any(entry => entry.section == :callers) { continue }
+      if not has_both or entries_between(was, now).any(entry => entry.section == :callers) {
+        continue
+      }
+
       uses = every_use(old_scope, [new_scope])
       expect_of(was, now, not uses.any(use => runs_another_function(use, old_scope, new_scope)))
     }
@@ -133,7 +121,7 @@ test "a function that only moves is harmless, whichever re-exports follow it" (s
         }
       }
 
-      expect_of(was, now, entries_of(was, now).all(entry => entry.section == :harmless))
+      expect_of(was, now, entries_between(was, now).all(entry => entry.section == :harmless))
     }
   }
 }
@@ -153,7 +141,7 @@ test "a call is shown running another function exactly when the model has one" (
     if rng.chance(0.3) { now.declarations.push(random_declaration(edit rng)) }
     new_scope = scope_of(now) catch _ { continue }
     old_scope = scope_of(was)
-    shown = entries_of(was, now).flat_map(entry => entry.examples)
+    shown = entries_between(was, now).flat_map(entry => entry.examples)
     for example in shown {
       expect_of(was, now, harms(example.use, old_scope, new_scope).has(example.fault))
     }
@@ -179,7 +167,7 @@ fn without_function(take library: Library, name: Text) -> Library {
 
 // Returns each name that's listed for running another function, with the one that it used to run.
 fn redirected_names(was: Library, now: Library) -> Set<(Text, Text)> {
-  Set.of(compare(versions_of(was.written(), now.written())).flat_map(change => {
+  Set.of(changes_between(was.written(), now.written()).flat_map(change => {
     change.breaks.flat_map(found => {
       :other_function(_, first) = found.problem else return []
       change.names.map(name => (copy name, copy first))
@@ -227,8 +215,8 @@ test "renaming a type hides no call that runs another function" (seed: u64) {
 
     new_scope = scope_of(now) catch _ { continue }
     old_scope = scope_of(was)
-    renamed = versions_of(was.written(), now.written().replace("Shape", "Figure"))
-    shown = read_report(report(Review.of(compare(renamed), []))).flat_map(entry => entry.examples)
+    renamed = now.written().replace("Shape", "Figure")
+    shown = entries_between(was.written(), renamed).flat_map(entry => entry.examples)
     for use in every_use(old_scope, [new_scope]) {
       :call(_, [value], _) = use else continue
       if value.type?.name == "Shape" { continue }

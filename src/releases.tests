@@ -1,10 +1,11 @@
 // Random libraries, and the edits that make their next releases. They use few names, so that
 // declarations compete.
 import random { Rng }
-import ./libraries { Body, Class, Declaration, Input, Library, Mention, Routine }
-import ./libraries { last_part, modules, path }
+import ./libraries {
+  Body, Class, Declaration, Input, Library, Mention, Routine, last_part, modules, path,
+}
 import ./scopes { Scope, scope_of }
-import ./worlds { random_layers }
+import ./worlds { pick, random_layers }
 
 // Some of these are names that the printed examples would like to use for themselves.
 const type_names: List<Text> = ["A", "B", "Example", "Return", "F", "None"]
@@ -120,8 +121,6 @@ fn moved(declaration: Declaration, edit rng: Rng) -> List<Declaration> {
 
   added + [Declaration { ..declaration, body: trace_left }]
 }
-
-fn pick(names: [Text], edit rng: Rng) -> Text { names[rng.below(names.size)] }
 
 fn random_module(edit rng: Rng) -> Text {
   if rng.chance(0.6) { "" } else { pick(modules, edit rng) }

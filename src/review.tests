@@ -2,8 +2,7 @@
 // the text that each change has in a report with no file.
 import random { Rng }
 import ./acceptances { parse_signoffs }
-import ./compare { compare }
-import ./fixtures { versions_of }
+import ./fixtures { changes_between, report_of }
 import ./releases { Focus, edited, random_library, random_release }
 import ./report { missing_lines, report }
 
@@ -38,15 +37,13 @@ fn examples_in(printed: Str) -> List<Shown> {
   shown
 }
 
-fn plain_report(changes: [Change]) -> Text { report(Review.of(changes, [])) }
-
 fn File.has(self, shown: Shown) -> Bool { @entries.any(entry => entry.line == shown.line) }
 
 fn modeled_report(changes: [Change], file: File) -> Text {
   titles = sections + ["ACCEPTED", "HARMLESS", "UNUSED ACCEPTANCES"]
   var bodies: List<Text> = ["", "", "", "", ""], counts = [0, 0, 0, 0]
   for change in changes {
-    (heading, shown) = (change.description(), examples_in(plain_report([change])))
+    (heading, shown) = (change.description(), examples_in(report_of([change])))
     for at, section in sections {
       left = shown.filter(each => each.section == section and not file.has(each))
       if left.is_empty() { continue }
@@ -71,7 +68,7 @@ fn modeled_report(changes: [Change], file: File) -> Text {
     }
   }
 
-  every_example = examples_in(plain_report(changes))
+  every_example = examples_in(report_of(changes))
   for entry in file.entries.filter(entry => every_example.all(each => each.line != entry.line)) {
     bodies[4].add("line {entry.number}: {entry.line}\n")
   }
@@ -125,7 +122,7 @@ fn for_random_releases(seed: u64, check: fn([Change], File)) {
   for focus in Focus.all {
     was = random_library(focus, edit rng)
     now = edited(was, random_release(was, focus, rng.below(8), edit rng))
-    changes = compare(versions_of(was.written(), now.written()))
+    changes = changes_between(was.written(), now.written())
     for _ in 0..5 { check(changes, random_file(changes, edit rng)) }
   }
 }
@@ -143,7 +140,7 @@ test "a break that isn't accepted fails the check, is shown, and is listed as mi
   set_time_limit(120s)
   for_random_releases(seed, (changes, file) => {
     review = review_with(changes, file.text)
-    left = examples_in(plain_report(changes)).filter(each => not file.has(each))
+    left = examples_in(report_of(changes)).filter(each => not file.has(each))
     expect review.passes() == left.is_empty()
     expect examples_in(report(review, true)).filter(each => each.section != "ACCEPTED") == left
     expect missing_lines(review) == Set.of(left.map(each => "{each.line}\n")).keys().join("")
@@ -155,7 +152,7 @@ fn harmless_part(printed: Str) -> Text? { printed.cut_text("HARMLESS\n\n").1?.cu
 test "accepting loses no example, and calls nothing else harmless" (seed: u64) {
   set_time_limit(120s)
   for_random_releases(seed, (changes, file) => {
-    (before, after) = (plain_report(changes), report(review_with(changes, file.text), true))
+    (before, after) = (report_of(changes), report(review_with(changes, file.text), true))
     expect examples_in(after).map(each => each.heading + each.example).sorted()
       == examples_in(before).map(each => each.heading + each.example).sorted()
     expect harmless_part(after) == harmless_part(before)
@@ -174,7 +171,7 @@ test "adding the missing lines passes the check, and none of them is unused" (se
 
 test "any heading that's printed can be read back, whatever its names and defaults hold" {
   default = each(`"#"`, `" "`, `"a\" ; b "`, "\"\u{feff}é\u{a0}\"", "-1e+5", "[]")
-  changes = compare(versions_of("fn größe(a: Any = 1)", "fn größe(a: Any = {default})"))
+  changes = changes_between("fn größe(a: Any = 1)", "fn größe(a: Any = {default})")
   after = review_with(changes, missing_lines(Review.of(changes, [])))
   expect after.findings is [only] and only.is_accepted() and after.unused == []
 }

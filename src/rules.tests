@@ -2,12 +2,11 @@
 import random
 import ./api { Callee }
 import ./calls { Argument }
-import ./changes { Change }
 import ./compare { compare }
-import ./fixtures { harm_of, modeled_call, spelled, versions_of }
-import ./model { every_kind, fits, harms_implementers, harms_to, harms_to_callers }
+import ./fixtures { changes_between, harm_of, modeled_call, spelled, versions_of }
 import ./model {
-  calls_of, gets_other_default, implementers_of, implements, loses_a_conversion, target_of,
+  calls_of, every_kind, fits, gets_other_default, harms_implementers, harms_to, harms_to_callers,
+  implementers_of, implements, loses_a_conversion, target_of,
 }
 import ./usage { Audience, Break, Call, Code, breaks_in }
 import ./worlds {
@@ -17,10 +16,6 @@ import ./worlds {
 
 // Each generated seed is used for this many libraries.
 const rounds = 10
-
-fn changes_between(old_text: Str, new_text: Str) -> List<Change> {
-  compare(versions_of(old_text, new_text))
-}
 
 fn breaks_between(old_text: Str, new_text: Str, audience: Audience) -> List<Break> {
   changes_between(old_text, new_text).flat_map(change => change.breaks_for(audience))

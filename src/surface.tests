@@ -3,7 +3,7 @@
 import random { Rng }
 import ./changes { Change }
 import ./compare { compare }
-import ./fixtures { verdicts, versions_of }
+import ./fixtures { expect_of, versions_of }
 import ./internal { public_changes }
 import ./libraries { Library, Mention, Routine }
 import ./model { wrappings }
@@ -72,16 +72,6 @@ fn one_call_for_each_result(uses: [Use], was: Scope, now: Scope) -> List<Use> {
     .map(alike => alike[0])
 }
 
-// Shows the listings on a failure, since a seed says little.
-fn Release.expect_that(self, about: Str, holds: Bool) {
-  if not holds {
-    for text in [about, @listing(@was), @listing(@now)] { Console.print(text) }
-    for line in verdicts(compare(@versions())) { Console.print(line) }
-  }
-
-  expect holds
-}
-
 fn plain_release(focus: Focus, edit rng: Rng) -> Release {
   was = random_library(focus, edit rng)
   now = edited(was, random_release(was, focus, 1 + rng.below(4), edit rng))
@@ -133,6 +123,7 @@ test "if public code breaks, so does a change that stays" (seed: u64) {
     (was, now) = (scope_of(base.was), scope_of(base.now))
     for _ in 0..4 {
       release = Release { ..base, hidden: words.filter(_ => rng.chance(0.5)) }
+      (old_text, new_text) = (release.listing(base.was), release.listing(base.now))
       (versions, breaks) = (release.versions(), release.shown().flat_map(change => change.breaks))
       if breaks.size == compare(versions).sum(change => change.breaks.size) { continue }
 
@@ -147,10 +138,10 @@ test "if public code breaks, so does a change that stays" (seed: u64) {
             or not (use.is_callers() or keeps_its_types)
         })
 
-        release.expect_that("{use}", is_told)
+        expect_of(old_text, new_text, is_told, "{use}")
         if faults.any(fault => fault is :other_default(..)) {
           is_shown = breaks.any(found => found.shows_other_default(versions.old, versions.new))
-          release.expect_that("{use}", is_shown)
+          expect_of(old_text, new_text, is_shown, "{use}")
         }
       }
     }
@@ -165,6 +156,6 @@ test "nothing is left out if no name is internal, and nothing stays if all are" 
     expect plain.shown() == compare(plain.versions())
 
     sealed = Release { ..plain, hidden: words }
-    sealed.expect_that("all left out", sealed.shown().is_empty())
+    expect_of(sealed.listing(plain.was), sealed.listing(plain.now), sealed.shown().is_empty())
   }
 }

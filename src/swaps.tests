@@ -2,8 +2,7 @@
 // change the types too. The plain model says which calls those are.
 import random
 import ./changes { Change }
-import ./compare { compare }
-import ./fixtures { modeled_call, verdicts, versions_of }
+import ./fixtures { changes_between, expect_of, modeled_call }
 import ./model { Passed, changed_values, every_kind, inherits, takes, target_of }
 import ./worlds { Kind, World, add_payment, random_payments, type_count, with_other_parents }
 
@@ -22,16 +21,6 @@ fn shows_a_swap(change: Change) -> Bool {
   change.breaks.any(found => found.problem is :other_parameter(..))
 }
 
-// Shows the release on a failure, since a seed says little.
-fn expect_of(old_text: Str, new_text: Str, holds: Bool) {
-  if not holds {
-    Console.print("{old_text}=>\n{new_text}")
-    for line in verdicts(compare(versions_of(old_text, new_text))) { Console.print(line) }
-  }
-
-  expect holds
-}
-
 test "renaming a type spares no swapped call its silent break" (seed: u64) {
   set_time_limit(120s)
   var rng = random.new(seed)
@@ -45,7 +34,7 @@ test "renaming a type spares no swapped call its silent break" (seed: u64) {
     if rng.chance(0.3) { _ = now.overloads.pop() }
     if rng.chance(0.3) { add_payment(edit now, edit rng) }
 
-    plain = compare(versions_of(was.written(), now.written()))
+    plain = changes_between(was.written(), now.written())
     shown = plain
       .flat_map(change => change.breaks)
       .filter(found => found.problem is :other_parameter(..))
@@ -60,7 +49,7 @@ test "renaming a type spares no swapped call its silent break" (seed: u64) {
 
       if not needs_a_line { continue }
       (old_text, new_text) = (was.written(), now.written().replace("T{renamed}", "U"))
-      expect_of(old_text, new_text, compare(versions_of(old_text, new_text)).any(shows_a_swap))
+      expect_of(old_text, new_text, changes_between(old_text, new_text).any(shows_a_swap))
     }
   }
 }
@@ -98,7 +87,7 @@ test "a new parent that hands a swapped call to an unchanged overload has a sile
     })
 
     if calls.is_empty() { continue }
-    changes = compare(versions_of(was.written(), now.written()))
+    changes = changes_between(was.written(), now.written())
     for heir, parents in now.parents {
       for parent in parents {
         undone = without_parent(heir, parent, was, now)

@@ -1,7 +1,7 @@
 // Code that uses a whole library, and a plain version of README.md's rules for when it breaks. It
 // uses none of the program.
 import ./libraries { Mention, Routine }
-import ./model { Passed, changed_values, fits, implements, is_taken, takes, target_of, wrappings }
+import ./model { Passed, changed_values, fits, implements, is_taken, target_of, wrappings }
 import ./scopes { Member, Scope }
 import ./worlds { Kind, Layers }
 

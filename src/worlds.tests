@@ -16,6 +16,8 @@ pub data Overload { slots: List<Slot>, returns: Kind?, modifier: Text = "" }
 // A type only inherits from those with lower numbers, except after `with_other_parents`.
 pub data World { parents: List<List<Int>>, overloads: List<Overload> }
 
+pub fn pick(choices: [Text], edit rng: Rng) -> Text { choices[rng.below(choices.size)] }
+
 pub fn wrapped(name: Str, layers: [Bool]) -> Text {
   inner: Text = if layers.size == 1 { name } else { "[{wrapped(name, layers[1..])}]" }
   if layers[0] { "{inner}?" } else { inner }
