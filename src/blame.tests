@@ -5,16 +5,16 @@ import ./api { Callee }
 import ./changes { Change }
 import ./compare { compare }
 import ./fixtures { changes_between, modeled_call, versions_of }
-import ./model {
+import ./models/overloads/rules {
   Passed, calls_of, front_runners, gets_other_default, harms_implementers, harms_to, inherits,
   takes, target_of,
 }
-import ./pairing { pair_overloads }
-import ./usage { Audience, Break }
-import ./worlds {
+import ./models/overloads/worlds {
   Kind, Overload, Slot, World, add_parent, give_roles, next_release, random_merger, random_world,
   type_count,
 }
+import ./pairing { pair_overloads }
+import ./usage { Audience, Break }
 
 // Each generated seed is used for this many libraries.
 const rounds = 10

@@ -1,8 +1,10 @@
 // Defaults that are spelled in many ways, wherever two are compared.
 import random { Rng }
 import ./fixtures { changes_between, is_accepted, verdicts, verdicts_between }
-import ./releases { random_lattice }
-import ./worlds { add_fallback, next_release, random_world, vary_defaults_and_names }
+import ./models/libraries/releases { random_lattice }
+import ./models/overloads/worlds {
+  add_fallback, next_release, random_world, vary_defaults_and_names,
+}
 
 fn is_a_change(was: Str, now: Str) -> Bool { not changes_between(was, now).is_empty() }
 

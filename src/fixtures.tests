@@ -3,11 +3,11 @@ import ./api { Api }
 import ./calls { Argument }
 import ./changes { Change }
 import ./compare { compare }
-import ./libraries { Library }
 import ./listing { Mistake }
-import ./model { Harm, Passed, every_kind }
+import ./models/libraries/libraries { Library }
+import ./models/libraries/printed { Entry, read_report }
+import ./models/overloads/rules { Harm, Passed, every_kind }
 import ./parser
-import ./printed { Entry, read_report }
 import ./report { report }
 import ./review { Review }
 import ./types { Type }

@@ -3,8 +3,10 @@ import random { Rng }
 import ./changes { Change }
 import ./examples { example_lines }
 import ./fixtures { changes_between, harm_of, modeled_call, verdicts, verdicts_between }
-import ./model { harms_implementers, harms_to, harms_to_callers }
-import ./worlds { Overload, World, change_overloads, give_roles, next_release, random_world }
+import ./models/overloads/rules { harms_implementers, harms_to, harms_to_callers }
+import ./models/overloads/worlds {
+  Overload, World, change_overloads, give_roles, next_release, random_world,
+}
 
 // Each generated seed is used for this many libraries.
 const rounds = 5

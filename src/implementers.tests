@@ -2,12 +2,12 @@
 // plain model says which implementers break, in every spelling.
 import random { Rng }
 import ./fixtures { entries_between, expect_of }
-import ./libraries { Body, Class, Declaration, Input, Library, Mention, Routine }
-import ./printed { Entry }
-import ./releases { Edit, edited, is_valid }
-import ./scopes { scope_of }
-import ./uses { Use, every_respelled_implementer, harms }
-import ./worlds { random_layers }
+import ./models/libraries/libraries { Body, Class, Declaration, Input, Library, Mention, Routine }
+import ./models/libraries/printed { Entry }
+import ./models/libraries/releases { Edit, edited, is_valid }
+import ./models/libraries/scopes { scope_of }
+import ./models/libraries/uses { Use, every_respelled_implementer, harms }
+import ./models/overloads/worlds { random_layers }
 
 // Each only mentions those before it. The first two are built in, and the last three are aliases.
 const names: List<Text> = ["Any", "Int", "A", "B", "C", "D", "X", "Y", "Z"]

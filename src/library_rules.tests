@@ -1,15 +1,17 @@
-// The rules in NOTES.md, tried on whole random libraries and compared with the plain model.
+// The rules in NOTES.md, tried on whole random libraries, against models/libraries.
 import random
 import ./api { Api, Callee }
 import ./fixtures { changes_between, entries_between, expect_of, is_accepted, report_of }
-import ./libraries { Library, path }
-import ./printed { Section, read_report }
-import ./releases {
+import ./models/libraries/libraries { Library, path }
+import ./models/libraries/printed { Section, read_report }
+import ./models/libraries/releases {
   Edit, Focus, edited, is_valid, random_edit, random_lattice, random_library, random_release,
 }
-import ./scopes { Member, Scope, scope_of }
+import ./models/libraries/scopes { Member, Scope, scope_of }
+import ./models/libraries/uses {
+  Target, Use, every_respelled_implementer, every_use, harms, members,
+}
 import ./usage { Audience }
-import ./uses { Target, Use, every_respelled_implementer, every_use, harms, members }
 
 // Each generated seed is used for these libraries.
 const rounds: List<Focus> = [:names, :names, :names, :overloads, :overloads]

@@ -6,8 +6,8 @@ import ./calls { Argument, destination }
 import ./compare { compare }
 import ./examples { explanation }
 import ./fixtures { expect_of, spelled, versions_of }
+import ./models/overloads/worlds { pick }
 import ./usage { Call }
-import ./worlds { pick }
 
 // The overloads mostly ask for the roots, which the heirs come to convert to.
 const roots: List<Text> = ["P", "Q"]

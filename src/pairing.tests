@@ -1,7 +1,7 @@
 import random
 import ./api { Api, Callee }
-import ./model { calls_of, takes }
-import ./worlds { Overload, World, next_release, random_world }
+import ./models/overloads/rules { calls_of, takes }
+import ./models/overloads/worlds { Overload, World, next_release, random_world }
 
 fn paired(old_text: Str, new_text: Str) -> Pairing {
   shapes = "type Shape  type Circle: Shape  "

@@ -1,11 +1,13 @@
 // Random libraries of functions and re-exports, whose releases change where the names lead.
 import random { Rng }
 import ./fixtures { changes_between, entries_between, expect_of }
-import ./libraries { Body, Class, Declaration, Input, Library, Mention, Routine, modules, path }
-import ./releases { Edit, edited, is_valid }
-import ./scopes { Scope, scope_of }
-import ./uses { Use, called, every_use, harms, passed }
-import ./worlds { pick }
+import ./models/libraries/libraries {
+  Body, Class, Declaration, Input, Library, Mention, Routine, modules, path,
+}
+import ./models/libraries/releases { Edit, edited, is_valid }
+import ./models/libraries/scopes { Scope, scope_of }
+import ./models/libraries/uses { Use, called, every_use, harms, passed }
+import ./models/overloads/worlds { pick }
 
 const names: List<Text> = ["f", "g", "h"]
 

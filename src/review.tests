@@ -3,7 +3,7 @@
 import random { Rng }
 import ./acceptances { parse_signoffs }
 import ./fixtures { changes_between, report_of }
-import ./releases { Focus, edited, random_library, random_release }
+import ./models/libraries/releases { Focus, edited, random_library, random_release }
 import ./report { missing_lines, report }
 
 // `line` is what accepts it.

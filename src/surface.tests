@@ -5,11 +5,13 @@ import ./changes { Change }
 import ./compare { compare }
 import ./fixtures { expect_of, versions_of }
 import ./internal { public_changes }
-import ./libraries { Library, Mention, Routine }
-import ./model { wrappings }
-import ./releases { Focus, edited, is_valid, random_library, random_release }
-import ./scopes { Scope, scope_of }
-import ./uses { Use, called, every_respelled_implementer, every_use, harms, passed }
+import ./models/libraries/libraries { Library, Mention, Routine }
+import ./models/libraries/releases { Focus, edited, is_valid, random_library, random_release }
+import ./models/libraries/scopes { Scope, scope_of }
+import ./models/libraries/uses {
+  Use, called, every_respelled_implementer, every_use, harms, passed,
+}
+import ./models/overloads/rules { wrappings }
 
 // All that a random library's names are made of.
 const words: List<Text> = ["A", "B", "Example", "Return", "F", "None", "f", "example", "a", "b"]

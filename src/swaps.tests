@@ -3,8 +3,10 @@
 import random
 import ./changes { Change }
 import ./fixtures { changes_between, expect_of, modeled_call }
-import ./model { Passed, changed_values, every_kind, inherits, takes, target_of }
-import ./worlds { Kind, World, add_payment, random_payments, type_count, with_other_parents }
+import ./models/overloads/rules { Passed, changed_values, every_kind, inherits, takes, target_of }
+import ./models/overloads/worlds {
+  Kind, World, add_payment, random_payments, type_count, with_other_parents,
+}
 
 // Each generated seed is used for this many libraries.
 const rounds = 20

@@ -1,7 +1,7 @@
 import random
 import ./fixtures { verdicts, versions_of }
-import ./model { inherits }
-import ./worlds { World }
+import ./models/overloads/rules { inherits }
+import ./models/overloads/worlds { World }
 
 fn found(old_text: Str, new_text: Str) -> List<Text> {
   versions = versions_of(old_text, new_text)

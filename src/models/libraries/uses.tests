@@ -1,9 +1,11 @@
-// Code that uses a whole library, and a plain version of README.md's rules for when it breaks. It
+// Code that uses a whole library, and a plain version of the rules for when it breaks. It
 // uses none of the program.
+import ../overloads/rules {
+  Passed, changed_values, fits, implements, is_taken, target_of, wrappings,
+}
+import ../overloads/worlds { Kind, Layers }
 import ./libraries { Mention, Routine }
-import ./model { Passed, changed_values, fits, implements, is_taken, target_of, wrappings }
 import ./scopes { Member, Scope }
-import ./worlds { Kind, Layers }
 
 // With no type, it's `none`.
 pub data Given { label: Text?, type: Mention? }

@@ -1,8 +1,8 @@
-// A slow, plain version of README.md's rules for names. It uses none of the program, and works the
+// A slow, plain version of the rules for names. It uses none of the program, and works the
 // other way round: from each name back to its declarations.
+import ../overloads/rules { inherits }
+import ../overloads/worlds { Kind, Overload, Slot, World }
 import ./libraries { Declaration, Library, Mention, Routine, last_part, modules, path }
-import ./model { inherits }
-import ./worlds { Kind, Overload, Slot, World }
 
 // A kind's base is an index in this list, or past it for the library's own types.
 const built_in: List<Text> = ["Any", "Bool", "Float", "Int", "Text"]

@@ -1,11 +1,11 @@
 // Random libraries, and the edits that make their next releases. They use few names, so that
 // declarations compete.
 import random { Rng }
+import ../overloads/worlds { pick, random_layers }
 import ./libraries {
   Body, Class, Declaration, Input, Library, Mention, Routine, last_part, modules, path,
 }
 import ./scopes { Scope, scope_of }
-import ./worlds { pick, random_layers }
 
 // Some of these are names that the printed examples would like to use for themselves.
 const type_names: List<Text> = ["A", "B", "Example", "Return", "F", "None"]

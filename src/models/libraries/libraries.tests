@@ -1,5 +1,5 @@
 // Whole libraries as plain values, with modules, aliases, re-exports and methods.
-import ./worlds { Layers, wrapped }
+import ../overloads/worlds { Layers, wrapped }
 
 // A type as it's spelled.
 pub data Mention { name: Text, layers: Layers = [false] }

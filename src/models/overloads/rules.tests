@@ -1,4 +1,5 @@
-// A slow, plain version of README.md's rules, which tries every call. It uses none of the program.
+// A slow, plain version of the rules for overloads, which tries every call. It uses none of the
+// program.
 import ./worlds { Kind, Layers, Overload, World, type_count }
 
 // An argument with no kind is `none`.

@@ -1,18 +1,18 @@
-// The rules in NOTES.md, tried on random libraries and compared with the plain model.
+// The rules in NOTES.md, tried on one function's random overloads, against models/overloads.
 import random
 import ./api { Callee }
 import ./calls { Argument }
 import ./compare { compare }
 import ./fixtures { changes_between, harm_of, modeled_call, spelled, versions_of }
-import ./model {
+import ./models/overloads/rules {
   calls_of, every_kind, fits, gets_other_default, harms_implementers, harms_to, harms_to_callers,
   implementers_of, implements, loses_a_conversion, target_of,
 }
-import ./usage { Audience, Break, Call, Code, breaks_in }
-import ./worlds {
+import ./models/overloads/worlds {
   Kind, Slot, World, add_fallback, give_roles, next_release, random_merger, random_world,
   vary_defaults_and_names, with_names_changed,
 }
+import ./usage { Audience, Break, Call, Code, breaks_in }
 
 // Each generated seed is used for this many libraries.
 const rounds = 10
