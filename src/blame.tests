@@ -10,8 +10,8 @@ import ./models/overloads/rules {
   takes, target_of,
 }
 import ./models/overloads/worlds {
-  Kind, Overload, Slot, World, add_parent, give_roles, next_release, random_merger, random_world,
-  type_count,
+  Overload, PlainType, Slot, World, add_parent, give_roles, next_release, random_merger,
+  random_world, type_count,
 }
 import ./pairing { pair_overloads }
 import ./usage { Audience, Break }
@@ -42,7 +42,7 @@ fn Release.of(was: World, now: World) -> Release {
 
 fn Release.breaks_of(self, pair: Pair, audience: Audience) -> List<Break> {
   overload = pair.was else pair.now else panic("a pair has an overload")
-  title = "({overload.slots.map(slot => slot.kind.written()).join(", ")})"
+  title = "({overload.slots.map(slot => slot.type.written()).join(", ")})"
   @changes
     .filter(change => change.subject == :function(title))
     .flat_map(change => change.breaks_for(audience))
@@ -160,7 +160,7 @@ test "each broken call is blamed on the change that broke it, and on no bystande
 
 fn with_another_type(take overload: Overload, edit rng: random.Rng) -> Overload {
   if overload.slots.is_empty() { return overload }
-  overload.slots[rng.below(overload.slots.size)].kind.base = rng.below(type_count)
+  overload.slots[rng.below(overload.slots.size)].type.base = rng.below(type_count)
   overload
 }
 
@@ -194,13 +194,13 @@ test "the same goes for a new parent, when the overloads that it lets in get riv
     var was = random_world(edit rng)
     slots = List.filled_by(4, at => Slot {
       label: none,
-      kind: Kind { base: if at == 0 { 0 } else { rng.below(type_count) } },
+      type: PlainType { base: if at == 0 { 0 } else { rng.below(type_count) } },
       default: none,
     })
 
     // The old rival returns nothing, and has a parameter more than the new ones, which so beat it.
-    extra = Slot { label: none, kind: Kind { base: 0 }, default: 0 }
-    overloads = slots.map(slot => Overload { slots: [slot], returns: Kind { base: 0 } })
+    extra = Slot { label: none, type: PlainType { base: 0 }, default: 0 }
+    overloads = slots.map(slot => Overload { slots: [slot], returns: PlainType { base: 0 } })
     was.overloads = [overloads[0], Overload { slots: [slots[1], extra], returns: none }]
     var now = World { ..was, overloads: was.overloads + overloads[1..] }
     for _ in 0..=rng.below(3) { add_parent(edit now, edit rng) }
@@ -210,21 +210,21 @@ test "the same goes for a new parent, when the overloads that it lets in get riv
 }
 
 test "a change is judged by its example, which may leave the call's result unused" {
-  (t1, t2, any) = (Kind { base: 1 }, Kind { base: 2 }, Kind { base: 0 })
+  (t1, t2, any) = (PlainType { base: 1 }, PlainType { base: 2 }, PlainType { base: 0 })
   (first, second) =
-    (Slot { label: none, kind: any, default: none }, Slot { label: none, kind: any, default: 0 })
+    (Slot { label: none, type: any, default: none }, Slot { label: none, type: any, default: 0 })
   was = World {
     parents: [[], [], [], [1], []],
     overloads: [
-      Overload { slots: [Slot { ..first, kind: t2 }], returns: none },
-      Overload { slots: [Slot { ..first, kind: t2 }, second], returns: any },
+      Overload { slots: [Slot { ..first, type: t2 }], returns: none },
+      Overload { slots: [Slot { ..first, type: t2 }, second], returns: any },
       Overload { slots: [first, second], returns: any },
     ],
   }
 
   var now = copy was
   now.parents[3].push(2)
-  now.overloads[1].slots[0].kind = t1
+  now.overloads[1].slots[0].type = t1
   Release.of(was, now).expect_no_bystanders()
 }
 
@@ -310,7 +310,7 @@ test "an alias with a new meaning hides no new parent's break" (seed: u64) {
 
 fn random_overloads(edit rng: random.Rng) -> List<Text> {
   List.filled_by(3, _ => {
-    types = List.filled_by(2, _ => Kind { base: rng.below(3) }.written())
+    types = List.filled_by(2, _ => PlainType { base: rng.below(3) }.written())
     "_: {types.join(", _: ")}){if rng.chance(0.5) { " -> Int" } else { "" }}\n"
   })
 }
@@ -345,7 +345,7 @@ test "a new parent's break is blamed on a type, whichever overloads are added be
 
     // Each old overload has one more parameter than a new twin, which so beats it.
     for edit overload in was.overloads {
-      overload.slots.push(Slot { label: none, kind: Kind { base: 0 }, default: 0 })
+      overload.slots.push(Slot { label: none, type: PlainType { base: 0 }, default: 0 })
     }
 
     now.overloads.append(was.overloads)

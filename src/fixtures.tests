@@ -6,7 +6,7 @@ import ./compare { compare }
 import ./listing { Mistake }
 import ./models/libraries/libraries { Library }
 import ./models/libraries/printed { Entry, read_report }
-import ./models/overloads/rules { Harm, Passed, every_kind }
+import ./models/overloads/rules { Harm, Passed, every_type }
 import ./parser
 import ./report { report }
 import ./review { Review }
@@ -94,9 +94,9 @@ pub fn expect_of<T: Listed>(was: T, now: T, holds: Bool, about: Str = "") {
 pub fn modeled_call(found: Break) -> List<Passed> {
   :call(call) = found.example else panic("only calls can break here")
   call.arguments.map(argument => {
-    kind = every_kind().first_where(each => each.written() == argument.type.spelling())
-    expect kind is not none or argument.type == :none_literal
-    Passed { label: argument.label, kind }
+    type = every_type().first_where(each => each.written() == argument.type.spelling())
+    expect type is not none or argument.type == :none_literal
+    Passed { label: argument.label, type }
   })
 }
 

@@ -5,8 +5,8 @@ import ./fixtures { entries_between, expect_of }
 import ./models/libraries/libraries { Body, Class, Declaration, Input, Library, Mention, Routine }
 import ./models/libraries/printed { Entry }
 import ./models/libraries/releases { Edit, edited, is_valid }
-import ./models/libraries/scopes { scope_of }
 import ./models/libraries/uses { Use, every_respelled_implementer, harms }
+import ./models/libraries/views { view_of }
 import ./models/overloads/worlds { random_layers }
 
 // Each only mentions those before it. The first two are built in, and the last three are aliases.
@@ -70,8 +70,8 @@ fn is_listed(entries: [Entry], at: Int) -> Bool {
 }
 
 fn broken(uses: [Use], was: Library, now: Library) -> List<Use> {
-  (old_scope, new_scope) = (scope_of(was), scope_of(now))
-  uses.filter(use => not harms(use, old_scope, new_scope).is_empty())
+  (old_view, new_view) = (view_of(was), view_of(now))
+  uses.filter(use => not harms(use, old_view, new_view).is_empty())
 }
 
 test "one change to a type is listed for implementers exactly when it breaks one" (seed: u64) {
@@ -79,7 +79,7 @@ test "one change to a type is listed for implementers exactly when it breaks one
   var rng = random.new(seed)
   for _ in 0..3 {
     was = random_library(edit rng)
-    uses = every_respelled_implementer(scope_of(was) catch _ { continue })
+    uses = every_respelled_implementer(view_of(was) catch _ { continue })
     for at in 0..names.size - 2 {
       now = edited(was, [random_edit(was, at, 1 + rng.below(3), edit rng)])
       if not is_valid(now) { continue }
@@ -108,7 +108,7 @@ test "of several changes to types, each is listed if it causes an implementer's 
 
     entries = entries_between(was, now).filter(entry => entry.section == :implementers)
     shown = entries.flat_map(entry => entry.examples.map(example => example.use))
-    uses = broken(every_respelled_implementer(scope_of(was)), was, now)
+    uses = broken(every_respelled_implementer(view_of(was)), was, now)
     expect_of(was, now, broken(shown, was, now) == shown and entries.is_empty() == uses.is_empty())
 
     // An edit isn't a change if it leaves its type with the meaning and the ancestors that it had.

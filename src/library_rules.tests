@@ -7,10 +7,10 @@ import ./models/libraries/printed { Section, read_report }
 import ./models/libraries/releases {
   Edit, Focus, edited, is_valid, random_edit, random_lattice, random_library, random_release,
 }
-import ./models/libraries/scopes { Member, Scope, scope_of }
 import ./models/libraries/uses {
   Target, Use, every_respelled_implementer, every_use, harms, members,
 }
+import ./models/libraries/views { Member, View, view_of }
 import ./usage { Audience }
 
 // Each generated seed is used for these libraries.
@@ -29,13 +29,13 @@ test "a listing is refused exactly when it has a mistake" (seed: u64) {
 }
 
 fn expect_the_models_overloads(library: Library) {
-  (api, scope) = (Api.read(library.written()), scope_of(library))
-  expect Set.of(api.function_names()) == Set.of(scope.functions.keys())
-  expect Set.of(api.types.meanings.keys()) == Set.of(scope.types.keys())
+  (api, view) = (Api.read(library.written()), view_of(library))
+  expect Set.of(api.function_names()) == Set.of(view.functions.keys())
+  expect Set.of(api.types.meanings.keys()) == Set.of(view.types.keys())
 
-  method_names = Set.of(scope.methods.join([]).map(method => method.routine.name))
-  targets = scope.functions.keys().map(name => Target { name })
-    + scope.types.keys().flat_map(receiver => method_names.map(name => Target { receiver, name }))
+  method_names = Set.of(view.methods.join([]).map(method => method.routine.name))
+  targets = view.functions.keys().map(name => Target { name })
+    + view.types.keys().flat_map(receiver => method_names.map(name => Target { receiver, name }))
   for target in targets {
     // Two parents may spell the same method differently, so this leaves out the types' names.
     found = api.overloads(Callee { receiver: target.receiver, name: target.name }).map(function => {
@@ -43,7 +43,7 @@ fn expect_the_models_overloads(library: Library) {
       (modifier, function.parameters.map(each => (each.label, each.default?.spelling.to_int())))
     })
 
-    modeled = members(target, scope).map(member => {
+    modeled = members(target, view).map(member => {
       (member.routine.modifier, member.routine.inputs.map(each => (each.label, each.default)))
     })
 
@@ -105,12 +105,12 @@ test "every printed example, read back, breaks in the way that the report says" 
   for focus in rounds {
     was = random_library(focus, edit rng)
     now = edited(was, random_release(was, focus, 1 + rng.below(5), edit rng))
-    (old_scope, new_scope) = (scope_of(was), scope_of(now))
+    (old_view, new_view) = (view_of(was), view_of(now))
     for entry in entries_between(was, now) {
       expect entry.examples.is_empty() == (entry.section == :harmless)
       for example in entry.examples {
         expect example.use.is_callers() == (entry.section == :callers)
-        expect_of(was, now, harms(example.use, old_scope, new_scope).has(example.fault), entry.line)
+        expect_of(was, now, harms(example.use, old_view, new_view).has(example.fault), entry.line)
       }
     }
   }
@@ -126,9 +126,9 @@ test "no broken code is missed, whatever name it uses" (seed: u64) {
     changes = changes_between(was.written(), now.written())
     if changes.any(change => change.subject == :type and not change.is_harmless()) { continue }
 
-    (old_scope, new_scope) = (scope_of(was), scope_of(now))
-    for use in every_use(old_scope, [new_scope]) {
-      if harms(use, old_scope, new_scope).is_empty() { continue }
+    (old_view, new_view) = (view_of(was), view_of(now))
+    for use in every_use(old_view, [new_view]) {
+      if harms(use, old_view, new_view).is_empty() { continue }
       audience: Audience = if use.is_callers() { :callers } else { :implementers }
       is_listed = use is :call(target, ..) | :implementer(target, _) and changes.any(change => {
         change.names.has(path(target.receiver else "", target.name))
@@ -147,19 +147,19 @@ test "no broken implementer is missed, however it spells its types" (seed: u64) 
   for focus in rounds {
     was = random_library(focus, edit rng)
     now = edited(was, random_release(was, focus, 1 + rng.below(5), edit rng))
-    (old_scope, new_scope) = (scope_of(was), scope_of(now))
-    if old_scope.types.any((name, _) => not new_scope.types.has(name)) { continue }
+    (old_view, new_view) = (view_of(was), view_of(now))
+    if old_view.types.any((name, _) => not new_view.types.has(name)) { continue }
     if entries_between(was, now).any(entry => entry.section == :implementers) { continue }
 
-    for use in every_respelled_implementer(old_scope) {
-      expect_of(was, now, harms(use, old_scope, new_scope).is_empty(), "{use}")
+    for use in every_respelled_implementer(old_view) {
+      expect_of(was, now, harms(use, old_view, new_view).is_empty(), "{use}")
     }
   }
 }
 
 // Returns the old and new overloads of each function that one of these calls gets another default
 // from.
-fn with_other_defaults(uses: [Use], was: Scope, now: Scope) -> Set<(List<Member>, List<Member>)> {
+fn with_other_defaults(uses: [Use], was: View, now: View) -> Set<(List<Member>, List<Member>)> {
   Set.of(uses.filter_map(use => {
     :call(target, ..) = use else return none
     if not harms(use, was, now).any(fault => fault is :other_default(..)) { return none }
@@ -188,21 +188,20 @@ test "each function that gives a call another default has such a call printed" (
   for focus in rounds {
     was = random_library(focus, edit rng)
     now = edited(was, random_release(was, focus, 2 + rng.below(5), edit rng))
-    (old_scope, new_scope) = (scope_of(was), scope_of(now))
+    (old_view, new_view) = (view_of(was), view_of(now))
     shown = printed_uses(was, now)
-    affected = with_other_defaults(every_use(old_scope, [new_scope]), old_scope, new_scope)
-    expect_of(was, now, with_other_defaults(shown, old_scope, new_scope).has_all(affected))
+    affected = with_other_defaults(every_use(old_view, [new_view]), old_view, new_view)
+    expect_of(was, now, with_other_defaults(shown, old_view, new_view).has_all(affected))
   }
 }
 
 // This takes no view of how blame is shared out. An edit is the cause if code breaks with that edit
 // alone, and with the whole release, but not with the rest of the release.
 fn is_cause(was: Library, now: Library, alone: Library, rest: Library) -> Bool {
-  old_scope = scope_of(was)
-  (whole, only, others) = (scope_of(now), scope_of(alone), scope_of(rest))
-  every_use(old_scope, [whole, only, others]).any(use => {
-    [whole, only, others].map(scope => harms(use, old_scope, scope).is_empty())
-      == [false, false, true]
+  old_view = view_of(was)
+  (whole, only, others) = (view_of(now), view_of(alone), view_of(rest))
+  every_use(old_view, [whole, only, others]).any(use => {
+    [whole, only, others].map(view => harms(use, old_view, view).is_empty()) == [false, false, true]
   })
 }
 

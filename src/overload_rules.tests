@@ -5,11 +5,11 @@ import ./calls { Argument }
 import ./compare { compare }
 import ./fixtures { changes_between, harm_of, modeled_call, spelled, versions_of }
 import ./models/overloads/rules {
-  calls_of, every_kind, fits, gets_other_default, harms_implementers, harms_to, harms_to_callers,
+  calls_of, every_type, fits, gets_other_default, harms_implementers, harms_to, harms_to_callers,
   implementers_of, implements, loses_a_conversion, target_of,
 }
 import ./models/overloads/worlds {
-  Kind, Slot, World, add_fallback, give_roles, next_release, random_merger, random_world,
+  PlainType, Slot, World, add_fallback, give_roles, next_release, random_merger, random_world,
   vary_defaults_and_names, with_names_changed,
 }
 import ./usage { Audience, Break, Call, Code, breaks_in }
@@ -156,7 +156,7 @@ test "a broader parameter is safe for callers, unless it makes a call ambiguous"
     if was.overloads.is_empty() or was.overloads[0].slots.is_empty() { continue }
     var now = copy was
     edit slot = now.overloads[0].slots[rng.below(was.overloads[0].slots.size)]
-    slot.kind = rng.choice(every_kind().filter(kind => fits(was, slot.kind, kind)))
+    slot.type = rng.choice(every_type().filter(type => fits(was, slot.type, type)))
       else panic("it fits itself")
     if now.has_duplicates() { continue }
 
@@ -184,13 +184,13 @@ test "whatever becomes of the types' names, no broken code is missed" (seed: u64
     versions = versions_of(old_text, new_text) catch _ { continue }
     if not compare(versions).all(change => change.is_harmless()) { continue }
 
-    kinds = every_kind().map(kind => spelled(kind.written())) + [spelled("U")]
-    var uses = kinds.flat_map(given => kinds.map(wanted => Code.conversion(given, wanted)))
+    types = every_type().map(type => spelled(type.written())) + [spelled("U")]
+    var uses = types.flat_map(given => types.map(wanted => Code.conversion(given, wanted)))
     for overload in was.overloads {
-      result = overload.returns.map(kind => spelled(kind.written()))
+      result = overload.returns.map(type => spelled(type.written()))
       for call in calls_of(overload, was) {
         arguments = call.map(passed => {
-          Argument { label: passed.label, type: spelled(passed.kind?.written() else "none") }
+          Argument { label: passed.label, type: spelled(passed.type?.written() else "none") }
         })
 
         uses.push(:call(Call { callee: Callee { name: "f" }, arguments, result }))
@@ -229,15 +229,15 @@ test "a call that gets another default is shown exactly when there is one" (seed
 test "whatever becomes of the types' names, a call that gets another default is shown" (seed: u64) {
   set_time_limit(120s)
   var rng = random.new(seed)
-  spellings = every_kind().map(kind => kind.written())
+  spellings = every_type().map(type => type.written())
   of_aliases = spellings.flat_map(each => [each.replace("T1", "U"), each.replace("T1", "V")])
-  kinds = Set.of(spellings + of_aliases + ["none"]).map(each => spelled(each))
+  types = Set.of(spellings + of_aliases + ["none"]).map(each => spelled(each))
   for _ in 0..rounds {
     var world = random_world(edit rng)
     for edit overload in world.overloads {
       overload.slots.truncate(2)
       for edit slot in overload.slots { slot.label = none }
-      overload.slots.push(Slot { label: none, kind: Kind { base: 0 }, default: rng.below(2) })
+      overload.slots.push(Slot { label: none, type: PlainType { base: 0 }, default: rng.below(2) })
     }
 
     add_fallback(edit world, edit rng)
@@ -247,11 +247,11 @@ test "whatever becomes of the types' names, a call that gets another default is 
     })
 
     versions = versions_of(listings[0], listings[1]) catch _ { continue }
-    singles: List<List<Argument>> = kinds.map(kind => [Argument { type: kind }])
+    singles: List<List<Argument>> = types.map(type => [Argument { type }])
     calls = singles + singles.flat_map(a => singles.map(b => a + b)) + [List<Argument>()]
     codes = calls.map(arguments => Code.call(Call { callee: Callee { name: "f" }, arguments }))
 
-    // Aliases can nest lists deeper than `kinds` does, so the examples are tried as well.
+    // Aliases can nest lists deeper than `types` does, so the examples are tried as well.
     shown = compare(versions).flat_map(change => change.breaks)
     tried = codes + shown.map(found => found.example)
     broken = tried.flat_map(code => breaks_in(code, versions.old, versions.new))

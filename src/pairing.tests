@@ -50,7 +50,7 @@ test "pairing the twins first gives what scoring every two overloads would" (see
 
 // It has the same types, or it takes every call that the old overload took.
 fn carries_on(now: Overload, was: Overload, world: World) -> Bool {
-  now.slots.map(slot => slot.kind) == was.slots.map(slot => slot.kind)
+  now.slots.map(slot => slot.type) == was.slots.map(slot => slot.type)
     or calls_of(was, world).all(call => takes(world, now, call))
 }
 

@@ -5,8 +5,8 @@ import ./models/libraries/libraries {
   Body, Class, Declaration, Input, Library, Mention, Routine, modules, path,
 }
 import ./models/libraries/releases { Edit, edited, is_valid }
-import ./models/libraries/scopes { Scope, scope_of }
 import ./models/libraries/uses { Use, called, every_use, harms, passed }
+import ./models/libraries/views { View, view_of }
 import ./models/overloads/worlds { pick }
 
 const names: List<Text> = ["f", "g", "h"]
@@ -57,7 +57,7 @@ fn pointed_elsewhere(declaration: Declaration, edit rng: Rng) -> Declaration? {
 }
 
 // The ticket leaves out a call whose name is the function's own, in either listing.
-fn runs_another_function(use: Use, was: Scope, now: Scope) -> Bool {
+fn runs_another_function(use: Use, was: View, now: View) -> Bool {
   :call(target, values, _) = use else return false
   if not harms(use, was, now).all(fault => fault is :other_function(..)) { return false }
   call = passed(values, was) else panic("it compiles")
@@ -77,11 +77,11 @@ test "a call never silently runs another function when a re-export is pointed el
       now = edited(was, [
         Edit { at, added: [pointed_elsewhere(declaration, edit rng) else continue] },
       ])
-      new_scope = scope_of(now) catch _ { continue }
-      old_scope = scope_of(was)
+      new_view = view_of(now) catch _ { continue }
+      old_view = view_of(was)
 
       // A name that only gains a target, or only loses one, just has other overloads.
-      (before, after) = (old_scope.targets, new_scope.targets)
+      (before, after) = (old_view.targets, new_view.targets)
       has_both = before.all((name, targets) => {
         others = after.get(name) else []
         targets.all(each => others.has(each)) == others.all(each => targets.has(each))
@@ -91,8 +91,8 @@ test "a call never silently runs another function when a re-export is pointed el
         continue
       }
 
-      uses = every_use(old_scope, [new_scope])
-      expect_of(was, now, not uses.any(use => runs_another_function(use, old_scope, new_scope)))
+      uses = every_use(old_view, [new_view])
+      expect_of(was, now, not uses.any(use => runs_another_function(use, old_view, new_view)))
     }
   }
 }
@@ -113,7 +113,7 @@ test "a function that only moves is harmless, whichever re-exports follow it" (s
       })
 
       // A re-export can only follow a function that had its name to itself.
-      is_alone = scope_of(was).functions[own_name].size == 1
+      is_alone = view_of(was).functions[own_name].size == 1
       for edit other in now.declarations {
         if is_alone
             and other.body is :export(name, target)
@@ -141,15 +141,15 @@ test "a call is shown running another function exactly when the model has one" (
     }
 
     if rng.chance(0.3) { now.declarations.push(random_declaration(edit rng)) }
-    new_scope = scope_of(now) catch _ { continue }
-    old_scope = scope_of(was)
+    new_view = view_of(now) catch _ { continue }
+    old_view = view_of(was)
     shown = entries_between(was, now).flat_map(entry => entry.examples)
     for example in shown {
-      expect_of(was, now, harms(example.use, old_scope, new_scope).has(example.fault))
+      expect_of(was, now, harms(example.use, old_view, new_view).has(example.fault))
     }
 
-    for use in every_use(old_scope, [new_scope]) {
-      for fault in harms(use, old_scope, new_scope) {
+    for use in every_use(old_view, [new_view]) {
+      for fault in harms(use, old_view, new_view) {
         if fault is :other_function(..) {
           expect_of(was, now, shown.any(each => each.fault == fault))
         }
@@ -190,11 +190,11 @@ test "deleting the function that a name used to run hides no call of another" (s
 
       for (name, first) in redirected_names(was, kept) {
         now = without_function(kept, first)
-        new_scope = scope_of(now) catch _ { continue }
+        new_view = view_of(now) catch _ { continue }
 
         // The deletion mustn't take anything else from the name.
-        if new_scope.functions.get(name) != scope_of(kept).functions.get(name) { continue }
-        if new_scope.functions.has(first) { continue }
+        if new_view.functions.get(name) != view_of(kept).functions.get(name) { continue }
+        if new_view.functions.has(first) { continue }
         expect_of(was, now, redirected_names(was, now).has((name, first)))
       }
     }
@@ -215,14 +215,14 @@ test "renaming a type hides no call that runs another function" (seed: u64) {
       }
     }
 
-    new_scope = scope_of(now) catch _ { continue }
-    old_scope = scope_of(was)
+    new_view = view_of(now) catch _ { continue }
+    old_view = view_of(was)
     renamed = now.written().replace("Shape", "Figure")
     shown = entries_between(was.written(), renamed).flat_map(entry => entry.examples)
-    for use in every_use(old_scope, [new_scope]) {
+    for use in every_use(old_view, [new_view]) {
       :call(_, [value], _) = use else continue
       if value.type?.name == "Shape" { continue }
-      for fault in harms(use, old_scope, new_scope) {
+      for fault in harms(use, old_view, new_view) {
         if fault is :other_function(..) {
           expect_of(was, now, shown.any(each => each.fault == fault))
         }

@@ -7,10 +7,10 @@ import ./fixtures { expect_of, versions_of }
 import ./internal { public_changes }
 import ./models/libraries/libraries { Library, Mention, Routine }
 import ./models/libraries/releases { Focus, edited, is_valid, random_library, random_release }
-import ./models/libraries/scopes { Scope, scope_of }
 import ./models/libraries/uses {
   Use, called, every_respelled_implementer, every_use, harms, passed,
 }
+import ./models/libraries/views { View, view_of }
 import ./models/overloads/rules { wrappings }
 
 // All that a random library's names are made of.
@@ -43,7 +43,7 @@ fn Release.shown(self) -> List<Change> {
 fn Release.hides(self, name: Str) -> Bool { name.split('.').any(part => @hidden.has(part)) }
 
 // Returns the old code that spells no internal name.
-fn Release.public_uses(self, was: Scope, now: Scope) -> List<Use> {
+fn Release.public_uses(self, was: View, now: View) -> List<Use> {
   var visible = copy was
   visible.types.retain((name, _) => not @hides(name))
   visible.functions.retain((name, _) => not @hides(name))
@@ -63,12 +63,12 @@ fn Release.public_uses(self, was: Scope, now: Scope) -> List<Use> {
   })
 }
 
-fn one_call_for_each_result(uses: [Use], was: Scope, now: Scope) -> List<Use> {
+fn one_call_for_each_result(uses: [Use], was: View, now: View) -> List<Use> {
   working = uses.filter(use => use is :call(_, _, none) and harms(use, was, now).is_empty())
   working
-    .group_by(use => [copy was, copy now].map(scope => {
+    .group_by(use => [copy was, copy now].map(view => {
       :call(target, values, _) = use else panic("it's a call")
-      called(target, passed(values, scope) else panic("it compiles"), scope).overload.returns
+      called(target, passed(values, view) else panic("it compiles"), view).overload.returns
     }))
     .values()
     .map(alike => alike[0])
@@ -122,7 +122,7 @@ test "if public code breaks, so does a change that stays" (seed: u64) {
   var rng = random.new(seed)
   for focus in Focus.all {
     base = plain_release(focus, edit rng)
-    (was, now) = (scope_of(base.was), scope_of(base.now))
+    (was, now) = (view_of(base.was), view_of(base.now))
     for _ in 0..4 {
       release = Release { ..base, hidden: words.filter(_ => rng.chance(0.5)) }
       (old_text, new_text) = (release.listing(base.was), release.listing(base.now))

@@ -3,19 +3,19 @@
 import random
 import ./changes { Change }
 import ./fixtures { changes_between, expect_of, modeled_call }
-import ./models/overloads/rules { Passed, changed_values, every_kind, inherits, takes, target_of }
+import ./models/overloads/rules { Passed, changed_values, every_type, inherits, takes, target_of }
 import ./models/overloads/worlds {
-  Kind, World, add_payment, random_payments, type_count, with_other_parents,
+  PlainType, World, add_payment, random_payments, type_count, with_other_parents,
 }
 
 // Each generated seed is used for this many libraries.
 const rounds = 20
 
 fn swapped_calls(was: World, now: World) -> List<List<Passed>> {
-  number = Passed { label: none, kind: Kind { base: 0 } }
-  payers: List<Kind?> = every_kind().map(kind => some(kind)) + [none]
+  number = Passed { label: none, type: PlainType { base: 0 } }
+  payers: List<PlainType?> = every_type().map(type => some(type)) + [none]
   payers
-    .map(kind => [Passed { label: none, kind }, number, number][..].map(each => copy each))
+    .map(type => [Passed { label: none, type }, number, number][..].map(each => copy each))
     .filter(call => not changed_values(call, was, call, now).is_empty())
 }
 
@@ -46,7 +46,7 @@ test "renaming a type spares no swapped call its silent break" (seed: u64) {
       needs_a_line = swapped_calls(was, now).any(call => {
         target = target_of(was, call) else panic("it compiles")
         had_a_line = shown.has(call) or (takes(now, target, call) and not shown.is_empty())
-        call[0].kind?.base != renamed and (had_a_line or target.slots[0].kind.base == renamed)
+        call[0].type?.base != renamed and (had_a_line or target.slots[0].type.base == renamed)
       })
 
       if not needs_a_line { continue }

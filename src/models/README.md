@@ -13,6 +13,6 @@ It looks up the names, and then asks the first model about each call. ../library
 main user.
 - libraries.tests has the data, and writes it as a listing.
 - releases.tests makes random libraries, and the edits that give their next releases.
-- scopes.tests says what each name leads to, and whether the listing has a mistake.
+- views.tests says what each name leads to, and whether the listing has a mistake.
 - uses.tests makes the code to try, and says how it breaks.
 - printed.tests reads a report's examples back as such code.

@@ -5,7 +5,7 @@ import ../overloads/worlds { pick, random_layers }
 import ./libraries {
   Body, Class, Declaration, Input, Library, Mention, Routine, last_part, modules, path,
 }
-import ./scopes { Scope, scope_of }
+import ./views { View, view_of }
 
 // Some of these are names that the printed examples would like to use for themselves.
 const type_names: List<Text> = ["A", "B", "Example", "Return", "F", "None"]
@@ -28,7 +28,7 @@ pub fn edited(library: Library, edits: [Edit]) -> Library {
 }
 
 pub fn is_valid(library: Library) -> Bool {
-  _ = scope_of(library) catch _ { return false }
+  _ = view_of(library) catch _ { return false }
   true
 }
 
@@ -127,10 +127,10 @@ fn random_module(edit rng: Rng) -> Text {
 }
 
 // Writes declarations that mostly mention what's in a library.
-type Editor { scope: Scope, rng: Rng }
+type Editor { view: View, rng: Rng }
 
 fn Editor.new(library: Library, edit rng: Rng) -> Editor {
-  Editor { scope: scope_of(library), rng: random.new(rng.next()) }
+  Editor { view: view_of(library), rng: random.new(rng.next()) }
 }
 
 fn Editor.declaration(edit self) -> Declaration {
@@ -146,8 +146,8 @@ fn Editor.declaration(edit self) -> Declaration {
 }
 
 fn Editor.export(edit self) -> Body {
-  is_type = @scope.functions.is_empty() or @rng.chance(0.5)
-  target = if is_type { @type_name() } else { pick(@scope.functions.keys(), edit @rng) }
+  is_type = @view.functions.is_empty() or @rng.chance(0.5)
+  target = if is_type { @type_name() } else { pick(@view.functions.keys(), edit @rng) }
   other_name = pick(if is_type { type_names } else { function_names }, edit @rng)
   is_renamed = @rng.chance(0.5) or target is "Any" | "Int"
   :export(if is_renamed { other_name } else { last_part(target) }, target)
@@ -177,7 +177,7 @@ fn Editor.changed_class(edit self, take class: Class) -> Class {
     7 if at < class.methods.size => _ = class.methods.remove(at)
     8 | 9 if at < class.methods.size => class.methods[at] = @method(class.methods[at])
     else => {
-      known = @scope.methods.flat_map(members => members.map(member => member.routine))
+      known = @view.methods.flat_map(members => members.map(member => member.routine))
       like = @rng.choice(known) else @routine()
       class.methods.push(@method(like))
     }
@@ -230,6 +230,6 @@ fn Editor.mention(edit self) -> Mention {
 
 // Without its module, a name may stand for another type, or for none.
 fn Editor.type_name(edit self) -> Text {
-  name = pick(@scope.types.keys().filter(each => each is not "Bool" | "Float" | "Text"), edit @rng)
+  name = pick(@view.types.keys().filter(each => each is not "Bool" | "Float" | "Text"), edit @rng)
   if @rng.chance(0.2) { last_part(name) } else { name }
 }

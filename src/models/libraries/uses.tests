@@ -3,9 +3,9 @@
 import ../overloads/rules {
   Passed, changed_values, fits, implements, is_taken, target_of, wrappings,
 }
-import ../overloads/worlds { Kind, Layers }
+import ../overloads/worlds { Layers, PlainType }
 import ./libraries { Mention, Routine }
-import ./scopes { Member, Scope }
+import ./views { Member, View }
 
 // With no type, it's `none`.
 pub data Given { label: Text?, type: Mention? }
@@ -35,7 +35,7 @@ pub type Fault =
 pub fn Use.is_callers(self) -> Bool { self is :mention(_) | :conversion(..) | :call(..) }
 
 // Returns nothing for code that never worked.
-pub fn harms(use: Use, was: Scope, now: Scope) -> List<Fault> {
+pub fn harms(use: Use, was: View, now: View) -> List<Fault> {
   if not faults(use, was).is_empty() { return [] }
   found = faults(use, now)
   :call(target, values, _) = use else return found
@@ -63,31 +63,31 @@ pub fn harms(use: Use, was: Scope, now: Scope) -> List<Fault> {
 }
 
 // The call has to compile.
-pub fn called(target: Target, call: [Passed], scope: Scope) -> Member {
-  all = members(target, scope)
-  chosen = target_of(scope.world(all), call)
+pub fn called(target: Target, call: [Passed], view: View) -> Member {
+  all = members(target, view)
+  chosen = target_of(view.world(all), call)
   all.first_where(member => member.overload == chosen) else panic("it compiles")
 }
 
-fn leads_to(scope: Scope, name: Str, origin: Str) -> Bool {
-  members(Target { name }, scope).any(member => member.origin == origin)
+fn leads_to(view: View, name: Str, origin: Str) -> Bool {
+  members(Target { name }, view).any(member => member.origin == origin)
 }
 
-fn kinds_in(member: Member, scope: Scope) -> List<Kind?> {
-  member.routine.inputs.map(input => scope.kind(input.type))
+fn types_in(member: Member, view: View) -> List<PlainType?> {
+  member.routine.inputs.map(input => view.type_of(input.type))
 }
 
 // A type that's gone is compared in the old library, and is taken for any that isn't there.
-fn has_same_inputs(before: Member, after: Member, was: Scope, now: Scope) -> Bool {
-  (ours, theirs) = (kinds_in(before, now), kinds_in(after, now))
+fn has_same_inputs(before: Member, after: Member, was: View, now: View) -> Bool {
+  (ours, theirs) = (types_in(before, now), types_in(after, now))
   ours.size == theirs.size and List.filled_by(ours.size, at => at).all(at => {
     if ours[at] is not none { return ours[at] == theirs[at] }
-    kinds_in(after, was)[at] is none or kinds_in(after, was)[at] == kinds_in(before, was)[at]
+    types_in(after, was)[at] is none or types_in(after, was)[at] == types_in(before, was)[at]
   })
 }
 
 // Whether a call of `name`, which went to `first` and goes to `second`, was sent elsewhere.
-fn is_another_function(name: Text, first: Member, second: Member, was: Scope, now: Scope) -> Bool {
+fn is_another_function(name: Text, first: Member, second: Member, was: View, now: View) -> Bool {
   if Set.of([name, first.origin, second.origin]).size < 3 { return false }
 
   by_own_name = members(Target { name: first.origin }, now)
@@ -98,7 +98,7 @@ fn is_another_function(name: Text, first: Member, second: Member, was: Scope, no
   was_there = members(Target { name: second.origin }, was).any(member => {
     member.origin == second.origin
       and (has_same_inputs(member, second, was, now)
-        or kinds_in(member, was) == kinds_in(first, was))
+        or types_in(member, was) == types_in(first, was))
   })
 
   has_moved = if by_own_name.is_empty() {
@@ -114,7 +114,7 @@ fn is_another_function(name: Text, first: Member, second: Member, was: Scope, no
   (is_new or not leads_to(now, name, first.origin)) and has_swapped_a_target(name, was, now)
 }
 
-fn has_swapped_a_target(name: Text, was: Scope, now: Scope, visited: [Text] = []) -> Bool {
+fn has_swapped_a_target(name: Text, was: View, now: View, visited: [Text] = []) -> Bool {
   if visited.has(name) { return false }
   (before, after) = (was.targets.get(name) else [], now.targets.get(name) else [])
   before.any(target => {
@@ -126,56 +126,56 @@ fn has_swapped_a_target(name: Text, was: Scope, now: Scope, visited: [Text] = []
   })
 }
 
-pub fn members(target: Target, scope: Scope) -> List<Member> {
-  receiver = target.receiver else return scope.functions.get(target.name) else []
-  base = scope.base(receiver) else return []
-  scope.methods[base].filter(method => method.routine.name == target.name)
+pub fn members(target: Target, view: View) -> List<Member> {
+  receiver = target.receiver else return view.functions.get(target.name) else []
+  base = view.base(receiver) else return []
+  view.methods[base].filter(method => method.routine.name == target.name)
 }
 
 // Returns reasons that the code doesn't compile.
-fn faults(use: Use, scope: Scope) -> List<Fault> {
+fn faults(use: Use, view: View) -> List<Fault> {
   match use {
-    :mention(name) => if scope.types.has(name) { [] } else { [:unknown_type] }
-    :conversion(given, wanted) => match (scope.kind(given), scope.kind(wanted)) {
-      (some(a), some(b)) => if fits(scope.world([]), a, b) { [] } else { [:no_conversion] }
+    :mention(name) => if view.types.has(name) { [] } else { [:unknown_type] }
+    :conversion(given, wanted) => match (view.type_of(given), view.type_of(wanted)) {
+      (some(a), some(b)) => if fits(view.world([]), a, b) { [] } else { [:no_conversion] }
       else => [:unknown_type]
     }
-    :call(target, values, result) => call_faults(target, values, result, scope)
+    :call(target, values, result) => call_faults(target, values, result, view)
     :heir(name) => {
-      if not scope.types.has(name) { return [:unknown_type] }
-      if scope.base(name) is some(base) and scope.open.has(base) { [] } else { [:not_open] }
+      if not view.types.has(name) { return [:unknown_type] }
+      if view.base(name) is some(base) and view.open.has(base) { [] } else { [:not_open] }
     }
     :implementer(target, overrides) => {
-      of_parent = faults(:heir(target.receiver else panic("it's a method")), scope)
+      of_parent = faults(:heir(target.receiver else panic("it's a method")), view)
       if not of_parent.is_empty() { return of_parent }
-      written = overrides.filter_map(routine => scope.overload(routine))
-      world = scope.world(members(target, scope))
+      written = overrides.filter_map(routine => view.overload(routine))
+      world = view.world(members(target, view))
       if written.size == overrides.size and implements(world, written) { return [] }
       [:not_implemented]
     }
   }
 }
 
-fn call_faults(target: Target, values: [Given], result: Mention?, scope: Scope) -> List<Fault> {
-  world = scope.world(members(target, scope))
+fn call_faults(target: Target, values: [Given], result: Mention?, view: View) -> List<Fault> {
+  world = view.world(members(target, view))
   if world.overloads.is_empty() { return [:no_target] }
-  call = passed(values, scope) else return [:unknown_type]
-  if result is some(mention) and scope.kind(mention) is none { return [:unknown_type] }
+  call = passed(values, view) else return [:unknown_type]
+  if result is some(mention) and view.type_of(mention) is none { return [:unknown_type] }
 
   chosen = target_of(world, call) else {
     return if is_taken(world, call) { [:ambiguous] } else { [:no_target] }
   }
 
-  wanted = scope.kind(result else return []) else panic("it's known")
+  wanted = view.type_of(result else return []) else panic("it's known")
   if chosen.returns is some(given) and fits(world, given, wanted) { [] } else { [:wrong_result] }
 }
 
 // Returns none if a type is unknown.
-pub fn passed(values: [Given], scope: Scope) -> List<Passed>? {
+pub fn passed(values: [Given], view: View) -> List<Passed>? {
   var call = List<Passed>()
   for value in values {
-    var each = Passed { label: value.label, kind: none }
-    if value.type is some(mention) { each.kind = some(try scope.kind(mention)) }
+    var each = Passed { label: value.label, type: none }
+    if value.type is some(mention) { each.type = some(try view.type_of(mention)) }
     call.push(each)
   }
 
@@ -184,10 +184,10 @@ pub fn passed(values: [Given], scope: Scope) -> List<Passed>? {
 
 // Returns the code to try on an old library. Of the names for an argument's type that mean the
 // same in it and in each of the `later` ones, only one is passed.
-pub fn every_use(was: Scope, later: [Scope]) -> List<Use> {
+pub fn every_use(was: View, later: [View]) -> List<Use> {
   names = was.types.keys()
   mentions = names
-    .group_by(name => (was.types[name], later.map(scope => scope.types.get(name))))
+    .group_by(name => (was.types[name], later.map(view => view.types.get(name))))
     .values()
     .flat_map(alike => wrappings.map(layers => Mention { name: alike[0], layers }))
 
@@ -201,7 +201,7 @@ pub fn every_use(was: Scope, later: [Scope]) -> List<Use> {
   }
 
   method_names =
-    Set.of((later + [was]).flat_map(scope => scope.methods.join([])).map(each => each.routine.name))
+    Set.of((later + [was]).flat_map(view => view.methods.join([])).map(each => each.routine.name))
   for receiver in names {
     for name in method_names {
       target = Target { receiver, name }
@@ -219,17 +219,17 @@ pub fn every_use(was: Scope, later: [Scope]) -> List<Use> {
   uses.filter(use => faults(use, was).is_empty())
 }
 
-fn calls(target: Target, overloads: [Member], mentions: [Mention], scope: Scope) -> List<Use> {
+fn calls(target: Target, overloads: [Member], mentions: [Mention], view: View) -> List<Use> {
   types: List<Mention?> = mentions.map(mention => some(mention)) + [none]
-  world = scope.world([])
+  world = view.world([])
   var uses = List<Use>()
   for member in overloads {
     var lists: List<List<Given>> = [[]]
     for at, slot in member.overload.slots {
       var longer = if slot.default is none { List<List<Given>>() } else { copy lists }
       for type in types {
-        kind = type.map(mention => scope.kind(mention) else panic("it's an old type"))
-        if not fits(world, kind, slot.kind) { continue }
+        meaning = type.map(mention => view.type_of(mention) else panic("it's an old type"))
+        if not fits(world, meaning, slot.type) { continue }
         for values in lists {
           if values.count(value => value.label is none) == at {
             longer.push(values + [Given { label: none, type }])
@@ -253,7 +253,7 @@ fn calls(target: Target, overloads: [Member], mentions: [Mention], scope: Scope)
 
 // Returns implementers with one type of one override written in any way that fits. Each has just
 // the required methods beside it, or all that it may.
-pub fn every_respelled_implementer(was: Scope) -> List<Use> {
+pub fn every_respelled_implementer(was: View) -> List<Use> {
   var uses = List<Use>()
   for receiver in was.types.keys() {
     base = was.base(receiver) else continue
@@ -282,20 +282,20 @@ fn layerings(limit: Int) -> List<Layers> {
   inner.flat_map(layers => [layers + [false], layers + [true]])
 }
 
-fn respellings(method: Member, scope: Scope) -> List<Routine> {
-  kinds = method.overload.slots.map(slot => slot.kind)
-    + [method.overload.returns].filter_map(kind => kind)
-  shapes = layerings((kinds.map(kind => kind.layers.size).max() else 0) + 1)
-  mentions = scope.types.keys().flat_map(name => shapes.map(layers => Mention { name, layers }))
+fn respellings(method: Member, view: View) -> List<Routine> {
+  types = method.overload.slots.map(slot => slot.type)
+    + [method.overload.returns].filter_map(type => type)
+  shapes = layerings((types.map(type => type.layers.size).max() else 0) + 1)
+  mentions = view.types.keys().flat_map(name => shapes.map(layers => Mention { name, layers }))
   var found = List<Routine>()
   for mention in mentions {
-    kind = scope.kind(mention)
-    if method.overload.returns is some(wanted) and fits(scope.world([]), kind, wanted) {
+    type = view.type_of(mention)
+    if method.overload.returns is some(wanted) and fits(view.world([]), type, wanted) {
       found.push(Routine { ..method.routine, returns: mention })
     }
 
     for at, slot in method.overload.slots {
-      if kind != slot.kind { continue }
+      if type != slot.type { continue }
       var routine = copy method.routine
       routine.inputs[at].type = mention
       found.push(routine)

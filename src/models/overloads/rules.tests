@@ -1,9 +1,9 @@
 // A slow, plain version of the rules for overloads, which tries every call. It uses none of the
 // program.
-import ./worlds { Kind, Layers, Overload, World, type_count }
+import ./worlds { Layers, Overload, PlainType, World, type_count }
 
-// An argument with no kind is `none`.
-pub data Passed { label: Text?, kind: Kind? }
+// An argument with no type is `none`.
+pub data Passed { label: Text?, type: PlainType? }
 
 pub type Harm = no_target | ambiguous | wrong_result | other_meaning
 
@@ -17,8 +17,8 @@ pub const wrappings: List<Layers> = [
   [true, true],
 ]
 
-pub fn every_kind() -> List<Kind> {
-  List.filled_by(type_count, base => wrappings.map(layers => Kind { base, layers })).join([])
+pub fn every_type() -> List<PlainType> {
+  List.filled_by(type_count, base => wrappings.map(layers => PlainType { base, layers })).join([])
 }
 
 pub fn inherits(world: World, heir: Int, ancestor: Int) -> Bool {
@@ -27,19 +27,19 @@ pub fn inherits(world: World, heir: Int, ancestor: Int) -> Bool {
     or world.parents[heir].any(each => inherits(world, each, ancestor))
 }
 
-pub fn fits(world: World, given: Kind?, wanted: Kind) -> Bool {
-  kind = given else return wanted.layers[0]
-  if kind.layers.size < wanted.layers.size { return false }
+pub fn fits(world: World, given: PlainType?, wanted: PlainType) -> Bool {
+  type = given else return wanted.layers[0]
+  if type.layers.size < wanted.layers.size { return false }
   for level, is_optional in wanted.layers {
-    if kind.layers[level] and not is_optional { return false }
+    if type.layers[level] and not is_optional { return false }
   }
 
   wanted.base == 0
-    or (kind.layers.size == wanted.layers.size and inherits(world, kind.base, wanted.base))
+    or (type.layers.size == wanted.layers.size and inherits(world, type.base, wanted.base))
 }
 
 pub fn loses_a_conversion(was: World, now: World) -> Bool {
-  every_kind().any(a => every_kind().any(b => fits(was, a, b) and not fits(now, a, b)))
+  every_type().any(a => every_type().any(b => fits(was, a, b) and not fits(now, a, b)))
 }
 
 // Returns the slot that each argument fills, or none if the overload doesn't take the call.
@@ -53,7 +53,7 @@ fn bound(world: World, overload: Overload, call: [Passed]) -> List<Int>? {
     }
 
     slot = try overload.slots.get(at)
-    if filled.has(at) or not fits(world, passed.kind, slot.kind) { return none }
+    if filled.has(at) or not fits(world, passed.type, slot.type) { return none }
     filled.push(at)
   }
 
@@ -68,7 +68,7 @@ fn is_as_narrow(world: World, a: Overload, b: Overload, call: [Passed]) -> Bool 
   (some(ours), some(theirs)) =
     (bound(world, a, call), bound(world, b, call)) else panic("both apply")
   List
-    .filled_by(call.size, i => fits(world, a.slots[ours[i]].kind, b.slots[theirs[i]].kind))
+    .filled_by(call.size, i => fits(world, a.slots[ours[i]].type, b.slots[theirs[i]].type))
     .all(ok => ok)
 }
 
@@ -162,18 +162,18 @@ pub fn harms_to(call: [Passed], was: World, now: World) -> List<Harm> {
 }
 
 pub fn calls_of(overload: Overload, world: World) -> List<List<Passed>> {
-  kinds: List<Kind?> = every_kind().map(kind => some(kind)) + [none]
+  types: List<PlainType?> = every_type().map(type => some(type)) + [none]
   var calls: List<List<Passed>> = [[]]
   for at, slot in overload.slots {
     var longer = if slot.default is none { List<List<Passed>>() } else { copy calls }
     for call in calls {
-      for kind in kinds {
-        if not fits(world, kind, slot.kind) { continue }
+      for type in types {
+        if not fits(world, type, slot.type) { continue }
         if call.count(passed => passed.label is none) == at {
-          longer.push(call + [Passed { label: none, kind }])
+          longer.push(call + [Passed { label: none, type }])
         }
 
-        if slot.label is not none { longer.push(call + [Passed { label: slot.label, kind }]) }
+        if slot.label is not none { longer.push(call + [Passed { label: slot.label, type }]) }
       }
     }
 
@@ -192,13 +192,13 @@ pub fn harms_to_callers(was: World, now: World) -> Set<Harm> {
   harms
 }
 
-fn has_same_kinds(a: Overload, b: Overload) -> Bool {
-  a.slots.map(slot => slot.kind) == b.slots.map(slot => slot.kind)
+fn has_same_types(a: Overload, b: Overload) -> Bool {
+  a.slots.map(slot => slot.type) == b.slots.map(slot => slot.type)
 }
 
 pub fn implements(world: World, written: [Overload]) -> Bool {
   is_complete = world.overloads.all(method => {
-    method.modifier != "required " or written.any(own => has_same_kinds(own, method))
+    method.modifier != "required " or written.any(own => has_same_types(own, method))
   })
 
   is_complete
@@ -210,7 +210,7 @@ pub fn implements(world: World, written: [Overload]) -> Bool {
         own.returns is none
       }
 
-      has_same_kinds(own, method) and method.modifier != "final " and returns_fit
+      has_same_types(own, method) and method.modifier != "final " and returns_fit
     }))
 }
 
@@ -227,10 +227,10 @@ pub fn harms_implementers(was: World, now: World) -> Bool {
 
 test "lists fit at any depth" {
   world = World { parents: [[], [], [1]], overloads: [] }
-  nested = Kind { base: 2, layers: [false, false, true] }
+  nested = PlainType { base: 2, layers: [false, false, true] }
   expect nested.written() == "[[T2?]]"
-  expect fits(world, nested, Kind { base: 1, layers: [true, false, true] })
-  expect fits(world, nested, Kind { base: 0, layers: [false, false] })
-  expect not fits(world, nested, Kind { base: 0, layers: [false, false, false] })
-  expect not fits(world, nested, Kind { base: 2, layers: [false, true] })
+  expect fits(world, nested, PlainType { base: 1, layers: [true, false, true] })
+  expect fits(world, nested, PlainType { base: 0, layers: [false, false] })
+  expect not fits(world, nested, PlainType { base: 0, layers: [false, false, false] })
+  expect not fits(world, nested, PlainType { base: 2, layers: [false, true] })
 }

@@ -8,10 +8,11 @@ pub const type_count = 5
 // Whether a type is optional, and then whether the items are, for each level of list.
 pub type Layers = List<Bool>
 
-pub data Kind { base: Int, layers: Layers = [false] }
+// A type with no aliases: the number of the one at its core, and what that's wrapped in.
+pub data PlainType { base: Int, layers: Layers = [false] }
 
-pub data Slot { label: Text?, kind: Kind, default: Int? }
-pub data Overload { slots: List<Slot>, returns: Kind?, modifier: Text = "" }
+pub data Slot { label: Text?, type: PlainType, default: Int? }
+pub data Overload { slots: List<Slot>, returns: PlainType?, modifier: Text = "" }
 
 // A type only inherits from those with lower numbers, except after `with_other_parents`.
 pub data World { parents: List<List<Int>>, overloads: List<Overload> }
@@ -23,11 +24,11 @@ pub fn wrapped(name: Str, layers: [Bool]) -> Text {
   if layers[0] { "{inner}?" } else { inner }
 }
 
-pub fn Kind.written(self) -> Text {
+pub fn PlainType.written(self) -> Text {
   wrapped(if @base == 0 { "Any" } else { "T{@base}" }, @layers)
 }
 
-pub fn Overload.written(self) -> Text { @written_with(@slots.map(slot => slot.kind.written())) }
+pub fn Overload.written(self) -> Text { @written_with(@slots.map(slot => slot.type.written())) }
 
 fn Overload.written_with(self, types: [Text]) -> Text {
   slots = List.filled_by(@slots.size, at => {
@@ -35,7 +36,7 @@ fn Overload.written_with(self, types: [Text]) -> Text {
     "{@slots[at].label else "_"}: {types[at]}{default}"
   })
 
-  returns = if @returns is some(kind) { " -> {kind.written()}" } else { "" }
+  returns = if @returns is some(type) { " -> {type.written()}" } else { "" }
   "{@modifier}fn f({slots.join(", ")}){returns}\n"
 }
 
@@ -61,7 +62,7 @@ pub fn World.written_as_methods(self, inherited: Int) -> Text {
 }
 
 pub fn World.has_duplicates(self) -> Bool {
-  Set.of(@overloads.map(each => each.slots.map(slot => slot.kind))).size < @overloads.size
+  Set.of(@overloads.map(each => each.slots.map(slot => slot.type))).size < @overloads.size
 }
 
 pub fn random_world(edit rng: Rng) -> World {
@@ -116,7 +117,7 @@ pub fn vary_defaults_and_names(edit world: World, edit rng: Rng) {
 pub fn add_fallback(edit world: World, edit rng: Rng) {
   var fallback = rng.choice(world.overloads) else return
   if fallback.slots.is_empty() { return }
-  fallback.slots[0].kind = Kind { base: 0, layers: [true] }
+  fallback.slots[0].type = PlainType { base: 0, layers: [true] }
   for edit slot in fallback.slots { slot.default = slot.default.map(_ => 2) }
 
   world.overloads.push(fallback)
@@ -149,9 +150,9 @@ fn altered(overload: Overload, edit rng: Rng) -> Overload {
       2 => next.slots.swap(0, at)
       3 => next.slots[at].label = random_slot(next.slots, edit rng).label
       4 => next.slots[at].default = random_slot([], edit rng).default
-      5 => next.returns = if rng.chance(0.2) { none } else { random_kind(edit rng) }
-      6 => next.slots[at].kind = random_kind(edit rng)
-      else => next.slots[at].kind.base = rng.below(type_count)
+      5 => next.returns = if rng.chance(0.2) { none } else { random_type(edit rng) }
+      6 => next.slots[at].type = random_type(edit rng)
+      else => next.slots[at].type.base = rng.below(type_count)
     }
   }
 
@@ -159,7 +160,7 @@ fn altered(overload: Overload, edit rng: Rng) -> Overload {
 }
 
 fn random_overload(edit rng: Rng) -> Overload {
-  var overload = Overload { slots: [], returns: random_kind(edit rng) }
+  var overload = Overload { slots: [], returns: random_type(edit rng) }
   for _ in 0..=rng.below(3) { overload.slots.push(random_slot(overload.slots, edit rng)) }
   overload
 }
@@ -168,13 +169,13 @@ fn random_slot(others: [Slot], edit rng: Rng) -> Slot {
   label: Text = ["a", "b", "c", "d"][rng.below(4)]
   Slot {
     label: if others.any(other => other.label == label) { none } else { label },
-    kind: random_kind(edit rng),
+    type: random_type(edit rng),
     default: if rng.chance(0.4) { rng.below(2) } else { none },
   }
 }
 
-fn random_kind(edit rng: Rng) -> Kind {
-  Kind { base: rng.below(type_count), layers: random_layers(edit rng) }
+fn random_type(edit rng: Rng) -> PlainType {
+  PlainType { base: rng.below(type_count), layers: random_layers(edit rng) }
 }
 
 pub fn random_layers(edit rng: Rng) -> Layers {
@@ -190,8 +191,8 @@ pub fn with_names_changed(listing: Str, edit rng: Rng) -> Text {
   match rng.below(5) {
     0 => listing.replace(name, "U")
     1 => listing.replace(name, "U") + "alias {name} = U\n"
-    2 => listing.replace("type {name}", "alias {name} = {random_kind(edit rng).written()} #")
-    3 => listing + "alias U = {random_kind(edit rng).written()}\n"
+    2 => listing.replace("type {name}", "alias {name} = {random_type(edit rng).written()} #")
+    3 => listing + "alias U = {random_type(edit rng).written()}\n"
     else => listing
   }
 }
@@ -200,7 +201,7 @@ pub fn with_names_changed(listing: Str, edit rng: Rng) -> Text {
 pub fn World.written_with_aliases(self) -> Text {
   var text = @types_written()
   for index, overload in @overloads {
-    for at, slot in overload.slots { text.add("alias P{index}_{at} = {slot.kind.written()}\n") }
+    for at, slot in overload.slots { text.add("alias P{index}_{at} = {slot.type.written()}\n") }
 
     text.add(overload.written_with(List.filled_by(overload.slots.size, at => "P{index}_{at}")))
   }
@@ -220,13 +221,15 @@ fn Merger.base(self, base: Int) -> Int {
   if base == @gone { @kept } else { base }
 }
 
-pub fn Merger.kind(self, kind: Kind) -> Kind { Kind { ..kind, base: @base(kind.base) } }
+pub fn Merger.type(self, type: PlainType) -> PlainType {
+  PlainType { ..type, base: @base(type.base) }
+}
 
 pub fn Merger.overload(self, overload: Overload) -> Overload {
   Overload {
     ..overload,
-    slots: overload.slots.map(slot => Slot { ..slot, kind: @kind(slot.kind) }),
-    returns: overload.returns.map(kind => @kind(kind)),
+    slots: overload.slots.map(slot => Slot { ..slot, type: @type(slot.type) }),
+    returns: overload.returns.map(type => @type(type)),
   }
 }
 
@@ -264,12 +267,12 @@ pub fn random_payments(edit rng: Rng) -> World {
 
 pub fn add_payment(edit world: World, edit rng: Rng) {
   var numbers: List<Slot> =
-    ["b", "c"].map(label => Slot { label: copy label, kind: Kind { base: 0 }, default: none })
+    ["b", "c"].map(label => Slot { label: copy label, type: PlainType { base: 0 }, default: none })
   rng.shuffle(edit numbers)
-  payer = Slot { label: "a", kind: Kind { base: rng.below(type_count) }, default: none }
+  payer = Slot { label: "a", type: PlainType { base: rng.below(type_count) }, default: none }
   world.overloads.push(Overload { slots: [payer] + numbers, returns: none })
   if rng.chance(0.2) {
-    world.overloads[world.overloads.size - 1].slots[0].kind = random_kind(edit rng)
+    world.overloads[world.overloads.size - 1].slots[0].type = random_type(edit rng)
   }
 
   if world.has_duplicates() { _ = world.overloads.pop() }

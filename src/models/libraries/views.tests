@@ -1,10 +1,10 @@
 // A slow, plain version of the rules for names. It uses none of the program, and works the
 // other way round: from each name back to its declarations.
 import ../overloads/rules { inherits }
-import ../overloads/worlds { Kind, Overload, Slot, World }
+import ../overloads/worlds { Overload, PlainType, Slot, World }
 import ./libraries { Declaration, Library, Mention, Routine, last_part, modules, path }
 
-// A kind's base is an index in this list, or past it for the library's own types.
+// A plain type's base is an index in this list, or past it for the library's own types.
 const built_in: List<Text> = ["Any", "Bool", "Float", "Int", "Text"]
 
 // The library has a mistake in it.
@@ -15,8 +15,8 @@ pub type Invalid {}
 pub data Member { routine: Routine, overload: Overload, origin: Text = "" }
 
 // All that code outside a library can reach.
-pub data Scope {
-  types: Map<Text, Kind> = Map(),
+pub data View {
+  types: Map<Text, PlainType> = Map(),
   parents: List<List<Int>> = [],
   open: Set<Int> = Set(),
   functions: Map<Text, List<Member>> = Map(),
@@ -24,73 +24,73 @@ pub data Scope {
   methods: List<List<Member>> = [],        // by base, including inherited ones
 }
 
-pub fn Scope.kind(self, mention: Mention) -> Kind? {
+pub fn View.type_of(self, mention: Mention) -> PlainType? {
   meaning = try @types.get(mention.name)
   var layers = copy mention.layers
   innermost = layers.pop() else panic("a type has a layer")
-  Kind {
+  PlainType {
     base: meaning.base,
     layers: layers + [innermost or meaning.layers[0]] + meaning.layers[1..],
   }
 }
 
 // Returns none for a list, an optional or an unknown name.
-pub fn Scope.base(self, name: Str) -> Int? {
-  kind = try @types.get(name)
-  if kind.layers == [false] { kind.base } else { none }
+pub fn View.base(self, name: Str) -> Int? {
+  type = try @types.get(name)
+  if type.layers == [false] { type.base } else { none }
 }
 
-pub fn Scope.overload(self, routine: Routine) -> Overload? {
+pub fn View.overload(self, routine: Routine) -> Overload? {
   var overload = Overload { slots: [], returns: none, modifier: routine.modifier }
   for input in routine.inputs {
-    kind = try @kind(input.type)
-    overload.slots.push(Slot { label: input.label, kind, default: input.default })
+    type = try @type_of(input.type)
+    overload.slots.push(Slot { label: input.label, type, default: input.default })
   }
 
-  if routine.returns is some(mention) { overload.returns = some(try @kind(mention)) }
+  if routine.returns is some(mention) { overload.returns = some(try @type_of(mention)) }
   overload
 }
 
-pub fn Scope.world(self, members: [Member]) -> World {
+pub fn View.world(self, members: [Member]) -> World {
   World { parents: @parents, overloads: members.map(member => member.overload) }
 }
 
-pub fn scope_of(library: Library) -> Scope {
-  var scope = Scope {}
-  for base, name in built_in { scope.types[name] = Kind { base } }
+pub fn view_of(library: Library) -> View {
+  var view = View {}
+  for base, name in built_in { view.types[name] = PlainType { base } }
 
   names = Set.of(library.declarations.filter_map(declaration => declaration.name()))
   full_names = modules.flat_map(module => names.map(name => path(module, name)))
   for name in full_names {
-    if not origins(library, name, :types).is_empty() { scope.types[name] = meaning(library, name) }
+    if not origins(library, name, :types).is_empty() { view.types[name] = meaning(library, name) }
   }
 
-  scope.add_classes(library)
+  view.add_classes(library)
   for name in full_names {
     members = origins(library, name, :functions).map(index => {
       declaration = library.declarations[index]
       :function(routine) = declaration.body else panic("it's a function")
       origin = path(declaration.module, routine.name)
-      Member { ..scope.member(routine, declaration.module), origin }
+      Member { ..view.member(routine, declaration.module), origin }
     })
 
-    if Set.of(members.map(member => (member.origin, kinds_of(member)))).size < members.size {
+    if Set.of(members.map(member => (member.origin, types_of(member)))).size < members.size {
       fail Invalid {}
     }
 
-    if not members.is_empty() { scope.functions[name] = members }
+    if not members.is_empty() { view.functions[name] = members }
   }
 
-  for name in scope.functions.keys() {
-    scope.targets[name] = targets_of(library, name).filter(target => scope.functions.has(target))
+  for name in view.functions.keys() {
+    view.targets[name] = targets_of(library, name).filter(target => view.functions.has(target))
   }
 
   for declaration in library.declarations {
     :export(_, target) = declaration.body else continue
-    if not scope.types.has(target) and not scope.functions.has(target) { fail Invalid {} }
+    if not view.types.has(target) and not view.functions.has(target) { fail Invalid {} }
   }
 
-  scope
+  view
 }
 
 fn targets_of(library: Library, name: Text) -> List<Text> {
@@ -132,17 +132,18 @@ fn full_name(library: Library, name: Text, module: Str) -> Text {
   if is_local { path(module, name) } else { name }
 }
 
-fn meaning(library: Library, name: Text, visited: [Text] = []) -> Kind {
+fn meaning(library: Library, name: Text, visited: [Text] = []) -> PlainType {
   [index] = origins(library, name, :types) else fail Invalid {}
   if visited.has(name) { fail Invalid {} }
 
   some(Declaration { module, body: :alias(_, target) }) = library.declarations.get(index)
-    else return Kind { base: built_in.size + index }
-  kind = meaning(library, full_name(library, target.name, module), visited + [name])
-  Scope { types: Map.of_pairs([(target.name, kind)]) }.kind(target) else panic("it's the only name")
+    else return PlainType { base: built_in.size + index }
+  type = meaning(library, full_name(library, target.name, module), visited + [name])
+  View { types: Map.of_pairs([(target.name, type)]) }.type_of(target)
+    else panic("it's the only name")
 }
 
-fn Scope.qualified(self, mention: Mention, module: Str) -> Mention {
+fn View.qualified(self, mention: Mention, module: Str) -> Mention {
   local = path(module, mention.name)
   if not mention.name.has('.') and @types.has(local) {
     Mention { ..mention, name: local }
@@ -151,7 +152,7 @@ fn Scope.qualified(self, mention: Mention, module: Str) -> Mention {
   }
 }
 
-fn Scope.member(self, written: Routine, module: Str) -> Member {
+fn View.member(self, written: Routine, module: Str) -> Member {
   var routine = copy written
   for edit input in routine.inputs { input.type = @qualified(input.type, module) }
   routine.returns = written.returns.map(mention => @qualified(mention, module))
@@ -159,9 +160,9 @@ fn Scope.member(self, written: Routine, module: Str) -> Member {
   Member { routine, overload }
 }
 
-fn kinds_of(member: Member) -> List<Kind> { member.overload.slots.map(slot => slot.kind) }
+fn types_of(member: Member) -> List<PlainType> { member.overload.slots.map(slot => slot.type) }
 
-fn Scope.add_classes(edit self, library: Library) {
+fn View.add_classes(edit self, library: Library) {
   count = built_in.size + library.declarations.size
   @parents = List.filled(count, List<Int>())
   var own = List.filled(count, List<Member>())
@@ -188,7 +189,7 @@ fn methods_of(heir: Int, own: [List<Member>], world: World) -> List<Member> {
     for member in members { all.push((owner, member)) }
   }
 
-  all.group_by(((_, member)) => (member.routine.name, kinds_of(member))).values().map(rivals => {
+  all.group_by(((_, member)) => (member.routine.name, types_of(member))).values().map(rivals => {
     if Set.of(rivals.map(rival => rival.0)).size < rivals.size { fail Invalid {} }
     nearest = rivals
       .filter(a => not rivals.any(b => a.0 != b.0 and inherits(world, b.0, a.0)))
