@@ -1,10 +1,9 @@
-// NOTES.md's rules for blame, tried change by change, so that no change can hide behind another's
-// break. The plain model says what breaks. The program only says which overloads are pairs.
+// Which overloads are blamed for a broken call, by NOTES.md's rules.
 import random
 import ./api { Callee }
 import ./changes { Change }
 import ./compare { compare }
-import ./fixtures { changes_between, modeled_call, versions_of }
+import ./fixtures { changes_between, modeled_call, verdicts_between, versions_of }
 import ./models/overloads/rules {
   Passed, calls_of, front_runners, gets_other_default, harms_implementers, harms_to, inherits,
   takes, target_of,
@@ -15,6 +14,64 @@ import ./models/overloads/worlds {
 }
 import ./pairing { pair_overloads }
 import ./usage { Audience, Break }
+
+test "an overload that breaks a call is blamed, though the call's old target has changed too" {
+  common = "type P  type Q  type R: P  type A: P, Q  fn f(a: P?)  "
+  expect verdicts_between(common + "fn f(a: P)", common + "fn f(a: R)  fn f(a: Q)") == [
+    "[harmless] fn f(P): parameter a is narrowed from P to R",
+    "[callers] fn f(Q): overload added",
+  ]
+}
+
+test "a broader type that makes a call ambiguous is blamed, though an overload is added too" {
+  common = "type P  type Q  type R  type A: P, Q, R  fn f(a: Q)  "
+  expect verdicts_between(common + "fn f(a: A)", common + "fn f(a: P)  fn f(a: R, b: Int = 0)") == [
+    "[callers] fn f(A): parameter a is widened from A to P",
+    "[harmless] fn f(R, Int): overload added",
+  ]
+}
+
+test "a broader type that makes a call ambiguous is blamed, though a shorter call breaks without it" {
+  common = "type P  type A: P  fn f(_: Int = 0, a: "
+  expect verdicts_between(common + "A = x)", common + "P = x)  fn f(_: Text = t, a: P = x)") == [
+    "[callers] fn f(Int, A): parameter a is widened from A to P",
+    "[callers] fn f(Text, P): overload added",
+  ]
+}
+
+test "a broader type isn't blamed for a call that a change to a type breaks" {
+  common = "  type P  type Q  fn f(a: P)  fn f(a: Q"
+  expect verdicts_between("type A: P{common})", "type A: P, Q{common}?)") == [
+    "[callers] type A: now inherits from Q",
+    "[harmless] fn f(Q): parameter a is widened from Q to Q?",
+  ]
+
+  expect verdicts_between("type A  type B: A  fn f(x: B)", "type A  fn f(x: A)")
+    == ["[callers] type B: removed", "[harmless] fn f(B): parameter x is changed from B to A"]
+}
+
+test "an overload is to blame for a call that it takes, though the argument's alias changed too" {
+  was = "alias Id = Int  fn f(a: Any) -> Int"
+  expect verdicts_between(was, "type Id  fn f(a: Any) -> Int  fn f(a: Id) -> Text")
+    == ["[callers] type Id: no longer the same type as Int", "[callers] fn f(Id): overload added"]
+}
+
+test "an overload isn't to blame for a call that only an alias's new meaning brings it" {
+  functions = "  fn f(a: Any) -> Int  fn f(a: Text"
+  expect verdicts_between("alias Id = Int{functions})", "alias Id = Text{functions}) -> Text")
+    == ["[callers] type Id: now stands for Text", "[harmless] fn f(Text): now returns Text"]
+}
+
+test "a lost parent can leave a call with no narrowest overload" {
+  common = "type A  type C: A, B  fn f(x: A)  fn f(x: B)  "
+  expect verdicts_between(common + "type B: A", common + "type B") == [
+    "[callers] type B: no longer inherits from A",
+    "[callers] fn f(B): unchanged, but the types that it takes are related differently",
+  ]
+}
+
+// The rest are random releases, tried change by change so that no change can hide behind another's
+// break. The plain model says what breaks. The program only says which overloads are pairs.
 
 // Each generated seed is used for this many libraries.
 const rounds = 10

@@ -1,9 +1,48 @@
-// Defaults that are spelled in many ways, wherever two are compared.
+// When a call gets another default, and when two spellings are the same one.
 import random { Rng }
+import ./examples { example_lines }
 import ./fixtures { changes_between, is_accepted, verdicts, verdicts_between }
 import ./models/libraries/releases { random_lattice }
 import ./models/overloads/worlds {
   add_fallback, next_release, random_world, vary_defaults_and_names,
+}
+
+test "a changed default is found, even if only a call with labels reaches it" {
+  was = "fn f(z: Int = 0, _: Int = 0)  fn f(z: Int = 0, a: Int = 0, b: Int = 1)"
+  expect verdicts_between(was, was.replace("= 1", "= 2"))
+    == ["[callers] fn f(Int, Int, Int): the default of b is 2, and was 1"]
+}
+
+// Returns the calls that are shown for getting another default.
+fn calls_with_other_defaults(old_text: Str, new_text: Str) -> List<Text> {
+  changes_between(old_text, new_text)
+    .flat_map(change => change.breaks.filter(each => each.problem is :other_default(..)))
+    .map(each => copy example_lines(each.example)[1].trim())
+}
+
+test "a call that gets another default is shown, though its argument's type breaks too" {
+  functions = "  fn f(a: Shape, _: Int = 1)  fn f(a: Any, _: Int = 2)"
+  was = "type Shape  type Dot: Shape  alias Figure = Shape" + functions
+  expect calls_with_other_defaults(was, was.replace("Dot: Shape", "Dot")) == ["f(dot)"]
+  expect calls_with_other_defaults(was, was.replace("= Shape", "= Text")) == ["f(figure)"]
+  expect calls_with_other_defaults(was, "type Dot  fn f(a: Any, _: Int = 2)") == ["f(dot)"]
+}
+
+test "a call that gets another default is shown, though its arguments are swapped too" {
+  common = "fn f(_: Int, _: Int, _: Text)  "
+  expect calls_with_other_defaults(
+    common + "fn f(a: Int, b: Int, _: Text, c: Int = 1, d: Bool = no)",
+    common + "fn f(b: Int, a: Int, _: Text, c: Int = 2, d: Bool = no)",
+  ) == ["f(int, int2, text, d: bool)"]
+}
+
+test "a call that gets another default is shown, though a new parent has a similar example" {
+  common = "  type P  type Q  type N: P, Q  type B: A, Q  type C: A, P  "
+    + "fn f(a: Int, b: Int, _: P, _: Int = 1)  fn f(a: Int, b: Int, _: Q, _: Int = 2)  "
+    + "fn f(b: Int, a: Int, _: N, _: Int = 2)"
+  breaks = changes_between("type A" + common, "type A: N" + common).flat_map(each => each.breaks)
+  expect breaks.map(each => copy example_lines(each.example)[1].trim())
+    == ["f(int, int2, b)", "f(int, int2, c)"]
 }
 
 fn is_a_change(was: Str, now: Str) -> Bool { not changes_between(was, now).is_empty() }

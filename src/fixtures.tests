@@ -3,6 +3,7 @@ import ./api { Api }
 import ./calls { Argument }
 import ./changes { Change }
 import ./compare { compare }
+import ./examples { example_lines }
 import ./listing { Mistake }
 import ./models/libraries/libraries { Library }
 import ./models/libraries/printed { Entry, read_report }
@@ -56,6 +57,15 @@ pub fn verdicts(changes: [Change]) -> List<Text> {
 
 pub fn verdicts_between(old_text: Str, new_text: Str) -> List<Text> {
   verdicts(changes_between(old_text, new_text))
+}
+
+// Returns each call that's shown as still compiling, after the name that it's listed under.
+pub fn silent_calls(old_text: Str, new_text: Str) -> List<Text> {
+  changes_between(old_text, new_text).flat_map(change => {
+    change.breaks
+      .filter(each => each.problem.is_silent())
+      .map(each => "{change.names[0]}: {example_lines(each.example)[1].trim()}")
+  })
 }
 
 // Returns the report that's printed when nothing is accepted.

@@ -1,6 +1,7 @@
-// Random libraries of functions and re-exports, whose releases change where the names lead.
+// Re-exports that are pointed at another function, and those that only follow a move.
 import random { Rng }
-import ./fixtures { changes_between, entries_between, expect_of }
+import ./examples { explanation }
+import ./fixtures { changes_between, entries_between, expect_of, silent_calls, verdicts_between }
 import ./models/libraries/libraries {
   Body, Class, Declaration, Input, Library, Mention, Routine, modules, path,
 }
@@ -8,6 +9,109 @@ import ./models/libraries/releases { Edit, edited, is_valid }
 import ./models/libraries/uses { Use, called, every_use, harms, passed }
 import ./models/libraries/views { View, view_of }
 import ./models/overloads/worlds { pick }
+
+const hashes = "  module hash  fn sha(_: Text)  fn md5(_: Text)  "
+
+test "a name runs another function at the end of any chain, and is listed once" {
+  was = "export m.digest  module m  export n.*  module n  export hash.sha as digest" + hashes
+  expect verdicts_between(was, was.replace("hash.sha", "hash.md5")) == [
+    "[callers] fn digest(Text) (also m.digest and n.digest): "
+      + "now leads to hash.md5 in place of hash.sha",
+  ]
+}
+
+test "a name runs another function, though the first has moved or changed" {
+  first = each("fn sha2(_: Text)  export hash.sha2 as sha", "fn sha(_: Int)")
+  now = "export hash.md5 as digest  module hash  fn md5(_: Text)  {first}"
+  expect verdicts_between("export hash.sha as digest" + hashes, now)[0]
+    == "[callers] fn digest(Text): now leads to hash.md5 in place of hash.sha"
+}
+
+test "a re-export of a name that has become a function's own runs another function" {
+  was = "export m.digest  module m  export hash.sha as digest" + hashes
+  expect verdicts_between(was, "export m.digest  module m  fn digest(_: Text)" + hashes) == [
+    "[callers] fn digest(Text): now leads to m.digest in place of hash.sha",
+    "[harmless] fn m.digest(Text): declared as m.digest in place of hash.sha",
+  ]
+}
+
+test "a re-export that's pointed elsewhere breaks a call, though one target includes the other" {
+  rest = "  type S  type C: S  module v1  fn f(_: S)  module v2  export v1.*  fn f(_: C)"
+  (first, second) = ("export v1.*" + rest, "export v2.*" + rest)
+  expect verdicts_between(first, second) == ["[callers] fn f(C): overload added"]
+  expect verdicts_between(second, first) == ["[callers] fn f(C): overload removed"]
+}
+
+test "a re-export that's pointed elsewhere breaks a call, though its old target leads back to it" {
+  rest = "  type S  type C: S  module a  fn f(_: S)  module b  export f  module c  export a.f  fn f(_: C)"
+  expect verdicts_between("export a.f  export b.f" + rest, "export a.f  export c.f" + rest)
+    .has("[callers] fn b.f(C) (also f): overload added")
+}
+
+test "a redirected call that stops compiling is shown as any other, and the rest once" {
+  was = "export a.f  type S  type C: S  module a  fn f(_: S, n: Int = 1) -> Int  module b  "
+    + "fn f(_: S)  fn f(_: C)"
+  [change, _] = changes_between(was, was.replace("a.f", "b.f")) else panic("two changes")
+  expect change.breaks.map(each => explanation(each.problem))[..2] == [
+    "This still compiles, but it calls b.f in place of a.f:",
+    "This stops working, because b.f(S) returns nothing:",
+  ]
+  expect change.breaks.count(each => each.problem is :other_function(..)) == 1
+}
+
+test "a renamed type hides no call of an old function, or of one that's left behind" {
+  types = "type Data  type File: Data  "
+  was = types + "fn sha(_: File)  fn md5(_: Data)  export sha as digest"
+  now = types + "fn md5(_: Data)  export md5 as digest"
+  expect silent_calls(was, now.replace("Data", "Bytes")) == ["digest: digest(file)"]
+
+  kept = types + "fn sha(_: Data)  fn md5(_: File)  export md5 as "
+  expect silent_calls(
+    kept + "other  export sha as digest",
+    kept.replace("Data", "Bytes") + "sha  export md5 as digest",
+  ) == ["digest: digest(file)"]
+}
+
+// Returns what's said of `digest`, once `sha` is deleted and it's pointed at `md5`.
+fn without_sha(old_md5: Str, new_md5: Str) -> Text {
+  was = "export hash.sha as digest  module hash  fn sha(_: Text)  {old_md5}"
+  verdicts_between(was, "export hash.md5 as digest  module hash  {new_md5}")[0]
+}
+
+test "it's no move if the first function's name is gone, but the second was declared already" {
+  (was, now) = each(
+    ("fn md5(_: Text)", "fn md5(_: Text)"),
+    ("fn md5(_: Any)", "fn md5(_: Any)"),
+    ("fn md5(_: Text)", "fn md5(_: Text, salt: Int = 0)"),
+  )
+  expect without_sha(was, now).starts_with("[callers] fn digest(Text): now leads to hash.md5 in")
+}
+
+test "it's a move if the first function's name is gone, and the second is new" {
+  (was, now) = each(("", "fn md5(_: Text)"), ("fn md5(_: Int)", "fn md5(_: Int)  fn md5(_: Text)"))
+  expect without_sha(was, now)
+    == "[harmless] fn digest(Text): moved to hash.md5, and still reachable by this name"
+  expect without_sha("export hash.sha as md5", "fn md5(_: Text)")
+    == "[harmless] fn hash.md5(Text) (also digest): declared as hash.md5 in place of hash.sha"
+}
+
+test "it's a move if the name is a function's own" {
+  was = "export hash.sha as digest" + hashes
+  expect verdicts_between(was, "fn digest(_: Text)" + hashes)
+    == ["[harmless] fn digest(Text): declared as digest in place of hash.sha"]
+  expect verdicts_between("fn digest(_: Text)" + hashes, was)
+    == ["[harmless] fn digest(Text): moved to hash.sha, and still reachable by this name"]
+}
+
+test "a re-export that's only added or dropped just changes the overloads" {
+  both = "export b.f  export a.f  type S  type C: S  module a  fn f(_: S)  module b  fn f(_: C)"
+  one = both.trim_prefix("export b.f")
+  expect verdicts_between(one, both) == ["[harmless] fn f(C): overload added"]
+  expect verdicts_between(both, one) == ["[harmless] fn f(C): overload removed"]
+}
+
+// The rest are random libraries of functions and re-exports, whose releases change where the names
+// lead.
 
 const names: List<Text> = ["f", "g", "h"]
 

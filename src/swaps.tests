@@ -1,12 +1,72 @@
-// Calls that still compile, but whose arguments land in other parameters, in random releases that
-// change the types too. The plain model says which calls those are.
+// Calls that still compile, but whose arguments land in other parameters.
 import random
 import ./changes { Change }
-import ./fixtures { changes_between, expect_of, modeled_call }
+import ./fixtures { changes_between, expect_of, modeled_call, silent_calls, verdicts_between }
 import ./models/overloads/rules { Passed, changed_values, every_type, inherits, takes, target_of }
 import ./models/overloads/worlds {
   PlainType, World, add_payment, random_payments, type_count, with_other_parents,
 }
+
+test "a swapped call is shown behind a rename, if it can be made without the type's name" {
+  (written, heirs, shown) = each(
+    ("Old", "type A: Old", "pay: pay(a, int, int2)"),
+    ("[Old]", "type A: Old", "pay: pay(a, int, int2)"),
+    ("Old?", "", "pay: pay(none, int, int2)"),
+    ("Old", "", ""),
+  )
+  was = "type Old  {heirs}  fn pay(who: {written}, amount: Int, fee: Int)"
+  now = was.replace("Old", "New").replace("amount: Int, fee: Int", "fee: Int, amount: Int")
+  expect silent_calls(was, now).join("") == shown
+  expect silent_calls(was, was.replace("Old", "New")) == []
+}
+
+test "a swapped call is shown, though it's neither of its targets that takes the renamed type" {
+  common = "type P  fn f(_: P, b: Int, c: Int)  "
+  expect silent_calls(
+    common + "type A: P  type Old  fn f(_: Old, c: Int, b: Int)",
+    common + "type A: New  type New  fn f(_: A, c: Int, b: Int)",
+  ) == ["f: f(a, int, int2)"]
+}
+
+const payments =
+  "  fn pay(_: Person, amount: Int, fee: Int)  fn pay(_: Firm, fee: Int, amount: Int)"
+
+test "a new parent is to blame for a swap, if it makes the call's new target the narrowest" {
+  both = "  type Account: Person, Firm" + payments
+  expect silent_calls(
+    "type Person: Firm  type Firm" + both,
+    "type Person  type Firm: Person" + both,
+  ) == ["Firm: pay(account, int, int2)"]
+}
+
+test "a new parent is to blame for such a swap, though only one of two like types needs it" {
+  rest = "  fn pay(_: Any, fee: Int, amount: Int)"
+    + payments.replace("fee: Int, amount: Int", "amount: Int, fee: Int")
+  expect verdicts_between(
+    "type Person  type Firm  type A  type B" + rest,
+    "type Person  type Firm: Person  type A: Firm  type B: Firm, Person" + rest,
+  ).has("[callers] type Firm: now inherits from Person")
+}
+
+test "a new parent is to blame for such a swap, though the rival is new and breaks other calls" {
+  rest = "  type Person: Firm  type Party  type Bank  type Both: Party, Bank  "
+    + "fn pay(_: Bank, amount: Int, fee: Int)"
+    + payments
+  expect verdicts_between(
+    "type Firm  type Account: Person, Party" + rest,
+    "type Firm: Party  type Account: Firm, Party  fn pay(_: Party, amount: Int, fee: Int)" + rest,
+  ).has("[callers] type Firm: now inherits from Party")
+}
+
+test "a swap is left to a lost parent, if no new one has a hand in it" {
+  rest = "  type Party  fn pay(_: Party, amount: Int, fee: Int)" + payments
+  was = "type Firm  type Person: Firm  type Account: Person, Firm" + rest
+  now = was.replace("Account: Person, ", "Account: ")
+  expect silent_calls(was, now) == []
+  expect silent_calls(was, now.replace("type Firm", "type Firm: Party")) == []
+}
+
+// The rest are random releases that change the types too. The plain model says which calls swap.
 
 // Each generated seed is used for this many libraries.
 const rounds = 20
