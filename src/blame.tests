@@ -221,7 +221,7 @@ fn with_another_type(take overload: Overload, edit rng: random.Rng) -> Overload 
   overload
 }
 
-test "the same goes for overloads that change together, and take calls that leave much out" (
+test "blame is right for overloads that change together, and take calls that leave much out" (
   seed: u64,
 ) {
   set_time_limit(120s)
@@ -244,7 +244,7 @@ test "the same goes for overloads that change together, and take calls that leav
   }
 }
 
-test "the same goes for a new parent, when the overloads that it lets in get rivals" (seed: u64) {
+test "blame is right for a new parent, when the overloads that it lets in get rivals" (seed: u64) {
   set_time_limit(120s)
   var rng = random.new(seed)
   for _ in 0..rounds * 3 {
@@ -372,7 +372,9 @@ fn random_overloads(edit rng: random.Rng) -> List<Text> {
   })
 }
 
-test "nor does such an alias hide one, if the overloads change too" (seed: u64) {
+test "an alias with a new meaning hides no new parent's break, though the overloads change too" (
+  seed: u64,
+) {
   set_time_limit(120s)
   var rng = random.new(seed)
   for _ in 0..rounds * 3 {

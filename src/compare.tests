@@ -62,7 +62,7 @@ test "a function that a release doesn't affect can't hold it up" {
     == verdicts_between(was, now)
 }
 
-test "nor can overloads that share no call with one that changes" {
+test "overloads that share no call with one that changes can't hold a release up" {
   (was, now) = each(
     ("", "fn tangled(_: Int)"),
     ("fn tangled(_: Int)", ""),

@@ -47,46 +47,6 @@ test "a call that gets another default is shown, though a new parent has a simil
 
 fn is_a_change(was: Str, now: Str) -> Bool { not changes_between(was, now).is_empty() }
 
-// Its fraction has no zeros at the end, so two have the same value only if they're equal.
-data Number { whole: Text, fraction: Text }
-
-fn random_number(edit rng: Rng) -> Number {
-  long = "9007199254740992".repeat(3)
-  Number {
-    whole: ["1", "1", "1", "-1", "10", long, "{long}0"][rng.below(7)],
-    fraction: ["", "", "", "5", "05", long, "{long}01"][rng.below(7)],
-  }
-}
-
-fn Number.spelled(self, edit rng: Rng) -> Text {
-  fraction = @fraction + "0".repeat(rng.below(3))
-  if fraction.is_empty() { @whole } else { "{@whole}.{fraction}" }
-}
-
-const floats: List<Text> = ["Float", "Float?", "Ratio", "Ratio?"]
-const others: List<Text> = ["Int", "Any", "[Float]", "Weight"]
-const prelude = "alias Ratio = Float  type Weight: Float  "
-
-test "two numbers are the same default exactly when the ticket says" (seed: u64) {
-  var rng = random.new(seed)
-  for _ in 0..30 {
-    a = random_number(edit rng)
-    b = if rng.chance(0.5) { copy a } else { random_number(edit rng) }
-    (was, now) = (a.spelled(edit rng), b.spelled(edit rng))
-    types = List.filled_by(2, _ => (floats + others)[rng.below(8)])
-    is_same = a == b and (was.has('.') == now.has('.') or types.all(each => floats.has(each)))
-
-    changes = changes_between(
-      "{prelude}fn f(x: {types[0]} = {was})",
-      "{prelude}fn f(x: {types[1]} = {now})",
-    )
-    expect verdicts(changes).any(line => line.contains("default of x is {now}, and was {was}"))
-      != is_same
-    expect changes.flat_map(each => each.breaks).any(each => each.problem is :other_default(..))
-      != is_same
-  }
-}
-
 test "whatever isn't a plain decimal is compared as it's spelled" {
   (was, now) = each(
     ("1.", "1"),
@@ -115,6 +75,50 @@ test "each parameter's alias is followed in its own listing" {
 test "two parents' methods are alike if their defaults are the same number" {
   listing = `type A { fn f(x: T = 1) }  type B { fn f(x: T = 1.0) }  type C: A, B  alias T = `
   expect is_accepted(listing + "Float") and not is_accepted(listing + "Any")
+}
+
+// The rest try random spellings of numbers.
+
+// Its fraction has no zeros at the end, so two have the same value only if they're equal.
+data Number { whole: Text, fraction: Text }
+
+fn random_number(edit rng: Rng) -> Number {
+  long = "9007199254740992".repeat(3)
+  Number {
+    whole: ["1", "1", "1", "-1", "10", long, "{long}0"][rng.below(7)],
+    fraction: ["", "", "", "5", "05", long, "{long}01"][rng.below(7)],
+  }
+}
+
+fn Number.spelled(self, edit rng: Rng) -> Text {
+  fraction = @fraction + "0".repeat(rng.below(3))
+  if fraction.is_empty() { @whole } else { "{@whole}.{fraction}" }
+}
+
+const floats: List<Text> = ["Float", "Float?", "Ratio", "Ratio?"]
+const others: List<Text> = ["Int", "Any", "[Float]", "Weight"]
+const prelude = "alias Ratio = Float  type Weight: Float  "
+
+test "two equal numbers are the same default, unless just one has a point and they aren't Floats" (
+  seed: u64,
+) {
+  var rng = random.new(seed)
+  for _ in 0..30 {
+    a = random_number(edit rng)
+    b = if rng.chance(0.5) { copy a } else { random_number(edit rng) }
+    (was, now) = (a.spelled(edit rng), b.spelled(edit rng))
+    types = List.filled_by(2, _ => (floats + others)[rng.below(8)])
+    is_same = a == b and (was.has('.') == now.has('.') or types.all(each => floats.has(each)))
+
+    changes = changes_between(
+      "{prelude}fn f(x: {types[0]} = {was})",
+      "{prelude}fn f(x: {types[1]} = {now})",
+    )
+    expect verdicts(changes).any(line => line.contains("default of x is {now}, and was {was}"))
+      != is_same
+    expect changes.flat_map(each => each.breaks).any(each => each.problem is :other_default(..))
+      != is_same
+  }
 }
 
 // Gives each default a fraction, and up to this many zeros after it.
@@ -161,7 +165,9 @@ test "zeros at the end of the defaults make no difference to any comparison" (se
   }
 }
 
-test "nor do they make any to which inherited methods clash" (seed: u64) {
+test "zeros at the end of the defaults make no difference to which inherited methods clash" (
+  seed: u64,
+) {
   var rng = random.new(seed)
   for _ in 0..10 {
     listing = random_lattice(edit rng).written()

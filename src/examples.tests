@@ -43,7 +43,7 @@ test "code that never worked isn't a break" {
   expect why(call_of_f("", "Text"), "fn f() -> Int", "") == ""
 }
 
-test "each way for a call to stop compiling" {
+test "each way for a call to stop compiling has its own reason" {
   was = "fn f(a: Int, b: Int) -> Int"
   code = call_of_f("Int, b: Int", "Int")
   expect why(code, was, "") == "there's no function named f"

@@ -1,4 +1,4 @@
-// Random methods, with heirs that have overloads of their own.
+// An inherited method's change, when its heirs have overloads of their own.
 import random { Rng }
 import ./changes { Change }
 import ./examples { example_lines }
@@ -7,6 +7,44 @@ import ./models/overloads/rules { harms_implementers, harms_to, harms_to_callers
 import ./models/overloads/worlds {
   Overload, World, change_overloads, give_roles, next_release, random_world,
 }
+
+// Returns each change's verdict, followed by the calls that it's shown with.
+fn listed(old_text: Str, new_text: Str) -> List<Text> {
+  changes_between(old_text, new_text).flat_map(change => {
+    calls = change.breaks_for(:callers).map(found => copy example_lines(found.example)[1].trim())
+    verdicts([copy change]) + calls
+  })
+}
+
+test "a change that's listed once keeps a broken call that only one heir has" {
+  was = "type Shape  type Saved  type Shown  type Dot: Shape, Shown  type Page: Saved, Shown  "
+    + `type Log { fn put(x: Shape) }  type FileLog: Log { fn put(x: Saved) }  `
+    + `type NetLog: Log { fn put(x: Shape) }  type TapeLog: FileLog { fn put(x: Int) }`
+  expect listed(was, was.replace(`type Log { `, `type Log { fn put(x: Shown) `)) == [
+    "[callers] fn Log.put(Shown) (also FileLog.put, NetLog.put and 1 more): overload added",
+    "log.put(dot)",
+    "filelog.put(page)",
+  ]
+}
+
+test "an heir stays apart if the change has another heading for it, or other kinds of break" {
+  heir = `  type Heir: Log { fn put(x: Text) }`
+  expect verdicts_between("type Log" + heir, `type Log { fn put() }` + heir)
+    == ["[harmless] fn Heir.put(): overload added", "[harmless] fn Log.put(): added"]
+
+  was = `open type Log { fn put(x: Int) }` + heir
+  expect verdicts_between(was, was.replace("Int", "Bool")) == [
+    "[callers] fn Heir.put(Int): parameter x is changed from Int to Bool",
+    "[callers, implementers] fn Log.put(Int): parameter x is changed from Int to Bool",
+  ]
+}
+
+test "two types' own methods are listed apart, though they change alike" {
+  was = `type A { fn put(x: Int) }  type B: A { fn put(x: Int) }`
+  expect changes_between(was, was.replace("Int", "Any")).map(change => change.names.size) == [1, 1]
+}
+
+// The rest are random methods. The plain model says what breaks for each heir.
 
 // Each generated seed is used for this many libraries.
 const rounds = 5
@@ -80,40 +118,4 @@ test "each heir is listed for just the ways that it breaks, with a call that sho
         == harms_implementers(before, after)
     }
   }
-}
-
-// Returns each change's verdict, followed by the calls that it's shown with.
-fn listed(old_text: Str, new_text: Str) -> List<Text> {
-  changes_between(old_text, new_text).flat_map(change => {
-    calls = change.breaks_for(:callers).map(found => copy example_lines(found.example)[1].trim())
-    verdicts([copy change]) + calls
-  })
-}
-
-test "a change that's listed once keeps a broken call that only one heir has" {
-  was = "type Shape  type Saved  type Shown  type Dot: Shape, Shown  type Page: Saved, Shown  "
-    + `type Log { fn put(x: Shape) }  type FileLog: Log { fn put(x: Saved) }  `
-    + `type NetLog: Log { fn put(x: Shape) }  type TapeLog: FileLog { fn put(x: Int) }`
-  expect listed(was, was.replace(`type Log { `, `type Log { fn put(x: Shown) `)) == [
-    "[callers] fn Log.put(Shown) (also FileLog.put, NetLog.put and 1 more): overload added",
-    "log.put(dot)",
-    "filelog.put(page)",
-  ]
-}
-
-test "an heir stays apart if the change has another heading for it, or other kinds of break" {
-  heir = `  type Heir: Log { fn put(x: Text) }`
-  expect verdicts_between("type Log" + heir, `type Log { fn put() }` + heir)
-    == ["[harmless] fn Heir.put(): overload added", "[harmless] fn Log.put(): added"]
-
-  was = `open type Log { fn put(x: Int) }` + heir
-  expect verdicts_between(was, was.replace("Int", "Bool")) == [
-    "[callers] fn Heir.put(Int): parameter x is changed from Int to Bool",
-    "[callers, implementers] fn Log.put(Int): parameter x is changed from Int to Bool",
-  ]
-}
-
-test "two types' own methods are listed apart, though they change alike" {
-  was = `type A { fn put(x: Int) }  type B: A { fn put(x: Int) }`
-  expect changes_between(was, was.replace("Int", "Any")).map(change => change.names.size) == [1, 1]
 }

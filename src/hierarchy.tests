@@ -33,7 +33,7 @@ test "a type converts to its ancestors, and so do lists and optionals of it" {
   expect hierarchy_in(sample).converts(spelled(given), spelled(wanted))
 }
 
-test "nothing else converts" {
+test "a type doesn't convert to an heir, an unrelated type, or out of a list or an optional" {
   (given, wanted) = each(
     ("Shape", "Disc"),
     ("Disc", "Saved"),

@@ -100,7 +100,7 @@ test "a new parent is to blame for a call, though it passes an alias with a new 
   ]
 }
 
-test "a new parent is to blame for such a call, though the overload has changed too" {
+test "a new parent is to blame for a call with a redefined alias, though the overload changed too" {
   common = "type P  fn f(_: Any, _: Any, _: A) -> Int  "
   expect verdicts_between(
     common + "alias Id = Int  type A  fn f(_: Id, _: A, _: P)",
@@ -188,7 +188,7 @@ test "making two types one breaks an implementer that has a method for each" {
     == ["[implementers] type A: now stands for B", "[implementers] fn V.f(A): overload removed"]
 }
 
-test "so it does if one is required, and the other's type is the first one's old parent" {
+test "making a type one with its parent breaks an implementer, if the heir's method is required" {
   expect verdicts_between(
     `type B  type A: B  type Base { required fn f(x: A) }  open type V: Base { fn f(x: B) }`,
     `type B  alias A = B  type Base { required fn f(x: A) }  open type V: Base { fn f(x: B) }`,

@@ -15,7 +15,7 @@ test "overloads with the same types are paired, whatever their labels and order"
     == Pairing { kept: [(0, 1), (1, 0)], removed: [2], added: [] }
 }
 
-test "the others are paired by related types, and by labels" {
+test "overloads with other types are paired by related types, and by labels" {
   expect paired("fn f(x: Circle)", "fn f(x: Int)  fn f(x: Shape)")
     == Pairing { kept: [(0, 1)], removed: [], added: [0] }
   expect paired("fn f(id: Int)  fn f(name: Text)", "fn f(name: Bool)  fn f(id: Float)").kept

@@ -78,7 +78,7 @@ fn without_sha(old_md5: Str, new_md5: Str) -> Text {
   verdicts_between(was, "export hash.md5 as digest  module hash  {new_md5}")[0]
 }
 
-test "it's no move if the first function's name is gone, but the second was declared already" {
+test "a deleted function hasn't moved if its re-export leads to one that was declared already" {
   (was, now) = each(
     ("fn md5(_: Text)", "fn md5(_: Text)"),
     ("fn md5(_: Any)", "fn md5(_: Any)"),
@@ -87,7 +87,7 @@ test "it's no move if the first function's name is gone, but the second was decl
   expect without_sha(was, now).starts_with("[callers] fn digest(Text): now leads to hash.md5 in")
 }
 
-test "it's a move if the first function's name is gone, and the second is new" {
+test "a function whose name is gone has moved if its re-export leads to a new one" {
   (was, now) = each(("", "fn md5(_: Text)"), ("fn md5(_: Int)", "fn md5(_: Int)  fn md5(_: Text)"))
   expect without_sha(was, now)
     == "[harmless] fn digest(Text): moved to hash.md5, and still reachable by this name"
@@ -95,7 +95,7 @@ test "it's a move if the first function's name is gone, and the second is new" {
     == "[harmless] fn hash.md5(Text) (also digest): declared as hash.md5 in place of hash.sha"
 }
 
-test "it's a move if the name is a function's own" {
+test "a name that's a function's own in either listing has only moved" {
   was = "export hash.sha as digest" + hashes
   expect verdicts_between(was, "fn digest(_: Text)" + hashes)
     == ["[harmless] fn digest(Text): declared as digest in place of hash.sha"]
@@ -160,7 +160,7 @@ fn pointed_elsewhere(declaration: Declaration, edit rng: Rng) -> Declaration? {
   Declaration { ..declaration, body }
 }
 
-// The ticket leaves out a call whose name is the function's own, in either listing.
+// A name that's the function's own in either listing is left out, since that counts as a move.
 fn runs_another_function(use: Use, was: View, now: View) -> Bool {
   :call(target, values, _) = use else return false
   if not harms(use, was, now).all(fault => fault is :other_function(..)) { return false }

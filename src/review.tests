@@ -129,7 +129,7 @@ fn for_random_releases(seed: u64, check: fn([Change], File)) {
 
 fn review_with(changes: [Change], text: Str) -> Review { Review.of(changes, parse_signoffs(text)) }
 
-test "the report with a file is the model's" (seed: u64) {
+test "the report with a file of acceptances is the one that the model writes" (seed: u64) {
   set_time_limit(120s)
   for_random_releases(seed, (changes, file) => {
     expect report(review_with(changes, file.text), true) == modeled_report(changes, file)

@@ -12,7 +12,7 @@ test "another spelling of a type is no difference" {
   expect described("fn f(a: Disc = x) -> [Circle]", "fn f(a: Circle = x) -> [Disc]") == ""
 }
 
-test "parameters that are added, removed, renamed or reordered" {
+test "a parameter is described as added, removed, renamed or reordered" {
   expect described("fn f(a: Int)", "fn f(z: Int, a: Int, b: Int = 0)")
     == "required parameter z is added before others; optional parameter b is added"
   expect described("fn f(a: Int, b: Int)", "fn f(b: Int)") == "parameter a is removed"
@@ -22,7 +22,7 @@ test "parameters that are added, removed, renamed or reordered" {
   expect described("fn f(a: Int, b: Int)", "fn f(b: Int, a: Int)") == "the parameters are reordered"
 }
 
-test "types that are widened, narrowed or changed" {
+test "a type is described as widened, narrowed or changed" {
   expect described("fn f(a: Disc, b: Int?) -> Int", "fn f(a: Shape, b: Int) -> Text")
     == "parameter a is widened from Disc to Shape; parameter b is narrowed from Int? to Int; "
       + "the return type is changed from Int to Text"
@@ -30,7 +30,7 @@ test "types that are widened, narrowed or changed" {
   expect described("fn f() -> Int", "fn f()") == "no longer returns Int"
 }
 
-test "defaults and roles" {
+test "a changed default or role is described" {
   expect described("fn f(a: Int, b: Int = 1, c: Int = 2)", "fn f(a: Int = 0, b: Int, c: Int = 3)")
     == "parameter a now has the default 0; parameter b no longer has a default; "
       + "the default of c is 3, and was 2"

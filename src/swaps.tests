@@ -39,7 +39,7 @@ test "a new parent is to blame for a swap, if it makes the call's new target the
   ) == ["Firm: pay(account, int, int2)"]
 }
 
-test "a new parent is to blame for such a swap, though only one of two like types needs it" {
+test "a new parent is to blame for a swap by ranking, though only one of two like types needs it" {
   rest = "  fn pay(_: Any, fee: Int, amount: Int)"
     + payments.replace("fee: Int, amount: Int", "amount: Int, fee: Int")
   expect verdicts_between(
@@ -48,7 +48,7 @@ test "a new parent is to blame for such a swap, though only one of two like type
   ).has("[callers] type Firm: now inherits from Person")
 }
 
-test "a new parent is to blame for such a swap, though the rival is new and breaks other calls" {
+test "a new parent is to blame for a swap by ranking, though a new rival breaks other calls" {
   rest = "  type Person: Firm  type Party  type Bank  type Both: Party, Bank  "
     + "fn pay(_: Bank, amount: Int, fee: Int)"
     + payments
