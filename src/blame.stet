@@ -2,7 +2,7 @@
 import ./calls { Argument, mismatch, wanted_types }
 import ./changes { Conversion, Link }
 import ./listing { Function }
-import ./samples { Subtypes }
+import ./subtypes { Subtypes }
 import ./usage { Call }
 import ./versions { Side, Versions }
 

@@ -4,7 +4,7 @@ import ./function_changes { function_changes }
 import ./heirs { merge_heirs }
 import ./new_parents { blame_new_parents }
 import ./overrides { blame_broken_overrides }
-import ./samples { Subtypes }
+import ./subtypes { Subtypes }
 import ./type_changes { type_changes }
 import ./usage { Break, Call, broadening_only_breaks_by_rivalry, loses_its_target, only_broadens }
 import ./versions { Versions }

@@ -9,9 +9,9 @@ import ./changes {
 import ./listing { Function }
 import ./pairing { pair_overloads }
 import ./redirects { is_redirected, may_be_redirected }
-import ./samples { Subtypes }
 import ./search { calls_to_try }
 import ./signatures { differences }
+import ./subtypes { Subtypes }
 import ./usage { Break, Call, Implementation, breaks_in, default_break, none_is_real_by_itself }
 import ./versions { Versions }
 

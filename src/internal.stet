@@ -6,7 +6,7 @@ import ./listing { scope_of }
 import ./new_parents { heirs_of, new_parent }
 import ./overrides { lost_types }
 import ./review { Review }
-import ./samples { Subtypes, old_core }
+import ./subtypes { Subtypes }
 import ./surface { Surface, Title, is_internal, is_public_parent }
 import ./types { Type }
 import ./usage { Break, Implementation }
@@ -75,7 +75,7 @@ fn Sieve.of(changes: [Change], versions: Versions) -> Sieve {
 }
 
 fn loss_of(name: Text, surface: Surface, versions: Versions) -> Loss? {
-  heir = old_core(:named(name), versions)
+  heir = versions.old_core(:named(name))
   if versions.surviving_name(heir) != name { return none }
 
   ancestors = versions.old.types.declared[heir].ancestors.filter(ancestor => {
@@ -123,8 +123,7 @@ fn Sieve.relies_on_old_meaning(self, name: Text) -> Bool {
 // A lost parent is listed for the type that lost it, and not for its heirs.
 fn Sieve.relies_on_ancestor(self, name: Text, lost: Type) -> Bool {
   declared = @versions.old.types.declared
-  (own, further) =
-    (old_core(:named(name), @versions), declared[old_core(lost, @versions)].ancestors)
+  (own, further) = (@versions.old_core(:named(name)), declared[@versions.old_core(lost)].ancestors)
   @losses.any(loss => declared[loss.heir].ancestors.has(own) and further.has_any(loss.ancestors))
 }
 

@@ -2,8 +2,8 @@
 // a second overload accept the type, and those breaks are found with the functions. This gives them
 // to the type that gained the parent.
 import ./changes { Change, Link, are_real, have_real_breaks }
-import ./samples { Subtypes, built_like }
-import ./types { Type }
+import ./subtypes { Subtypes }
+import ./types { Type, built_like }
 import ./usage { Break, Code, breaks_in }
 import ./versions { Side, Versions }
 
@@ -184,7 +184,7 @@ fn suspects_in(change: Change, subtypes: Subtypes, versions: Versions) -> List<S
       for position, parameter in a.parameters {
         other = b.parameters[position].type
         if versions.old.types.is_same(parameter.type, other) { continue }
-        names = names_in([parameter.type, other], versions)
+        names = versions.names_in([parameter.type, other])
         suspects.push(Suspect { found, slot: :argument(position), wanted: none, names })
       }
     }
@@ -200,9 +200,9 @@ fn suspects_in(change: Change, subtypes: Subtypes, versions: Versions) -> List<S
   for capture in change.captures {
     for each in capture.conversions {
       changed = if only_wanted_has_changed(each.given, each.wanted, versions) {
-        names_in([each.wanted], versions)
+        versions.names_in([each.wanted])
       } else {
-        names_in([each.given, each.wanted], versions)
+        versions.names_in([each.given, each.wanted])
       }
 
       suspects.push(Suspect {
@@ -225,12 +225,6 @@ fn suspects_in(change: Change, subtypes: Subtypes, versions: Versions) -> List<S
 fn only_wanted_has_changed(given: Type, wanted: Type, versions: Versions) -> Bool {
   versions.new.types.expand(wanted) is some(meaning)
     and Side.all.all(side => versions.types(side).converts(given, meaning))
-}
-
-pub fn names_in(types: [Type], versions: Versions) -> List<Text> {
-  (types + types.map(written => versions.without_aliases(written))).filter_map(
-    written => written.core()
-  )
 }
 
 fn has_receiver(code: Code) -> Bool {

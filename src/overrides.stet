@@ -4,8 +4,7 @@ import ./api { Callee }
 import ./changes { Change, are_real, have_real_breaks }
 import ./hierarchy { Hierarchy }
 import ./listing { Function }
-import ./samples { built_like, old_core }
-import ./types { Type }
+import ./types { Type, built_like }
 import ./usage { Break, Code, Implementation, breaks_in, problems }
 import ./versions { Versions }
 
@@ -101,7 +100,7 @@ fn Places.add(edit self, parent: Text, was: Function, now: Function, versions: V
   shared = Frozen.of(fitting)
   for (position, demand, spellings) in found {
     place = Place { parent, fitting: shared, position }
-    core = old_core(demand.was, versions)
+    core = versions.old_core(demand.was)
     @by_core.get_or_insert(core, Map()).get_or_insert(demand, []).push(place)
     for written in spellings {
       meaning = versions.without_aliases(written)
@@ -122,7 +121,7 @@ fn Places.broken_by(self, name: Text, lost: [Type], versions: Versions) -> Break
     if place.broken_with(meaning, versions) is some(found) { return found }
   }
 
-  for core in versions.old.types.declared[old_core(:named(name), versions)].ancestors {
+  for core in versions.old.types.declared[versions.old_core(:named(name))].ancestors {
     for demand, places in @by_core.get(core) else continue {
       for written in built_like([demand.was, demand.now], [name]) {
         if not demand.is_unmet_for_losing(written, lost, versions) { continue }

@@ -7,7 +7,8 @@
 // call for each argument that the changes to types have let into an overload.
 import ./calls { Argument, destination }
 import ./listing { Function, Parameter }
-import ./samples { Reach, Rival, Subtypes }
+import ./samples { Reach, Rival, samples_of }
+import ./subtypes { Subtypes }
 import ./types { Type }
 import ./versions { Side, Versions }
 
@@ -92,7 +93,7 @@ fn ways_to_pass(
   })
 
   present = rivals.filter_map(rival => rival)
-  samples = subtypes.samples(declared, present, reach, versions)
+  samples = samples_of(declared, present, reach, subtypes, versions)
   samples.map(sample => Passing {
     argument: Argument { label, type: sample },
     positions: List.filled_by(contenders.size, index => {

@@ -3,7 +3,6 @@ import ./api { Callee }
 import ./changes { Subject }
 import ./hierarchy { Hierarchy }
 import ./listing { Function }
-import ./new_parents { names_in }
 import ./types { Type }
 import ./versions { Versions }
 
@@ -32,8 +31,8 @@ pub fn Surface.of(versions: Versions) -> Surface {
   var surface = Surface {}
   for name, meaning in versions.old.types.meanings {
     if is_internal(name) { continue }
-    surface.held.extend(names_in([Type.named(name)], versions))
-    if meaning is :named(_) { surface.named.extend(names_in([Type.named(name)], versions)) }
+    surface.held.extend(versions.names_in([Type.named(name)]))
+    if meaning is :named(_) { surface.named.extend(versions.names_in([Type.named(name)])) }
   }
 
   surface.wanted.add_all(copy surface.held)
@@ -61,7 +60,7 @@ fn Surface.add_methods(edit self, receiver: Text, versions: Versions) {
     for method in versions.old.overloads(callee) {
       if method.role == :required { @held.extend(taken_by(method, versions)) }
       if method.role == :required or (method.role == :provided and not is_internal(name)) {
-        overridden = names_in(method.mentioned_types(), versions)
+        overridden = versions.names_in(method.mentioned_types())
         @given.extend(overridden)
         @wanted.extend(overridden)
       }
@@ -95,7 +94,7 @@ fn Surface.add_rivalry(edit self, callee: Callee, was: Function, versions: Versi
   @given.extend(taken_by(was, versions))
 
   respelled = versions.respell_function(was)
-  for name in names_in(respelled.mentioned_types(), versions) {
+  for name in versions.names_in(respelled.mentioned_types()) {
     if versions.new.types.knows(versions.respell(:named(name))) { continue }
     title = Title { name: callee.full_name(), subject: :function(respelled.parameter_list()) }
     @contested.get_or_insert(name, []).push(title)
@@ -107,10 +106,10 @@ fn is_spelled_in(function: Function, types: Hierarchy) -> Bool {
 }
 
 fn taken_by(function: Function, versions: Versions) -> List<Text> {
-  names_in(function.parameters.map(parameter => parameter.type), versions)
+  versions.names_in(function.parameters.map(parameter => parameter.type))
 }
 
 fn returned_by(function: Function, versions: Versions) -> List<Text> {
   returned = function.returns else return []
-  names_in([returned], versions)
+  versions.names_in([returned])
 }

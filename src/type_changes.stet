@@ -2,7 +2,7 @@
 // between old types still works.
 import ./changes { Change, Detail, are_real, have_real_breaks }
 import ./hierarchy { plain_is_its_expansion }
-import ./samples { Subtypes }
+import ./subtypes { Subtypes }
 import ./types { Type }
 import ./usage { Code, breaks_in }
 import ./versions { Versions }

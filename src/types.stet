@@ -60,6 +60,25 @@ pub fn Type.list_depth(self) -> Int {
   }
 }
 
+// Returns the types that these names make, with brackets or a `?` wherever a shape has them.
+pub fn built_like(shapes: [Type], names: [Text]) -> List<Type> {
+  var built = names.map(name => Type.named(name))
+  items = shapes.filter_map(shape => match shape {
+    :list(item) | :optional(:list(item)) => some(copy item)
+    else => none
+  })
+
+  if not items.is_empty() {
+    built.append(built_like(items, names).map(item => Type.list(item)))
+  }
+
+  if shapes.any(shape => shape is :optional(_)) {
+    built.append(built.map(each => Type.optional(each)))
+  }
+
+  built
+}
+
 pub spec fn core_of(written: Type) -> Text? {
   match written {
     :named(name) => name

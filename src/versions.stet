@@ -67,6 +67,16 @@ pub fn Versions.without_aliases(self, written: Type) -> Type {
   @respell(@old.types.expand(written) else panic("the type comes from the old listing"))
 }
 
+// Returns the old declared type that's inside the brackets, question marks and aliases.
+pub fn Versions.old_core(self, written: Type) -> Text {
+  @old.types.declared_core(written) else panic("the old listing spells this type")
+}
+
+// Returns the names inside some old types, as they're written and then without their aliases.
+pub fn Versions.names_in(self, types: [Type]) -> List<Text> {
+  (types + types.map(written => @without_aliases(written))).filter_map(written => written.core())
+}
+
 pub fn Versions.respell_function(self, function: Function) -> Function {
   claim if @are_the_same() { result == function and @new.types.knows_all_in(function) }
 
