@@ -50,7 +50,7 @@ fn changes_in_family(
     family.try_hidden_defaults(exposed, subtypes)
   }
 
-  if family.has_renamed_types() { family.try_renamed_types(exposed, subtypes) }
+  if family.takes_a_gone_type() { family.try_renamed_types(exposed, subtypes) }
   family.try_calls_left_to_types(exposed, subtypes)
   family.try_implementations(affected)
   family.changes()
@@ -287,8 +287,8 @@ fn Family.try_renamed_types(edit self, exposed: [Int], subtypes: Subtypes) {
   }
 }
 
-// Whether an old overload takes a type that the new listing has no name for.
-fn Family.has_renamed_types(self) -> Bool {
+// Whether an old overload takes a type that was renamed or removed, which look the same.
+fn Family.takes_a_gone_type(self) -> Bool {
   not @olds.all(was => @versions.new.types.knows_parameters_of(was))
 }
 
@@ -369,7 +369,7 @@ fn Family.blame(edit self, was: Int, found: Break, subtypes: Subtypes) {
   (conversions, links) = (@conversions_behind(was, found), @links_behind(found, subtypes))
   if conversions.is_empty() and links.is_empty() and not culprits.is_empty() { return }
 
-  is_behind_a_rename = found.problem is :other_parameter(..) and @has_renamed_types()
+  is_behind_a_rename = found.problem is :other_parameter(..) and @takes_a_gone_type()
   edit holder = @pairs[culprits.first() else @pair_with_old(@olds[was])]
   holder.captures.push(Capture { found, conversions, links, is_behind_a_rename })
   if holder.details.is_empty() { holder.record(found) }
@@ -459,7 +459,7 @@ fn Family.try_implementations(edit self, affected: [Pair]) {
     for found in breaks_in(:implementation(implementation), @versions.old, @versions.new) {
       culprit = match found.problem {
         :overrides_nothing(written) => @pair_with_old(written)
-        :written_twice(a, b) => @pair_with_old(if @keeps_its_types(a) { b } else { a })
+        :written_twice(a, b) => @pair_with_old(if @has_a_twin(a) { b } else { a })
         problem => @pair_with_new(problem.contenders()[0])
       }
 
@@ -468,7 +468,8 @@ fn Family.try_implementations(edit self, affected: [Pair]) {
   }
 }
 
-fn Family.keeps_its_types(self, was: Function) -> Bool {
+// Whether an old overload is paired with a new one that has the same parameter types.
+fn Family.has_a_twin(self, was: Function) -> Bool {
   types = @versions.new.types
   @pairs[@pair_with_old(was)].now is some(now)
     and parameter_types(@news[now], types) == parameter_types(was, types)

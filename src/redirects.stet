@@ -37,7 +37,8 @@ pub fn is_redirected(
     and may_be_redirected(callee, was, now.full_name(), old_api, new_api)
 }
 
-// All that `is_redirected` asks which is the same for each overload that's declared as `second`.
+// Whether the functions that are declared as `second` could be others to this name's calls of
+// `was`. It goes by their name and not their types, so one answer serves all their overloads.
 pub fn may_be_redirected(
   callee: Callee,
   was: Function,
@@ -46,18 +47,26 @@ pub fn may_be_redirected(
   new_api: Api,
 ) -> Bool {
   (name, first) = (callee.name, was.full_name())
+
+  // Only a re-export can be pointed elsewhere. A method isn't one, and nor is a function's own
+  // name.
   if callee.receiver is not none or first == second or name == first or name == second {
     return false
   }
 
+  // The first function has only moved if its name is gone and the second is new, or if its name now
+  // leads to the second and it's no longer declared.
   by_own_name = new_api.origins(first)
   if by_own_name.is_empty() and not old_api.origins(second).has(second) { return false }
   if by_own_name.has(second) and not is_still_declared(was, old_api, new_api) { return false }
 
+  // The name has plainly been pointed elsewhere if it has gained the second function, and has
+  // nothing left in common with the first one's own name.
   (had, has) = (old_api.origins(name), new_api.origins(name))
   if not had.has(second) and not by_own_name.any(origin => has.has(origin)) { return true }
 
-  // The name led to both functions, or still does, so only its re-exports can tell.
+  // Otherwise it led to both functions, or still does. If it has both before and after, or has only
+  // gained or only lost a re-export, the call just goes to another overload.
   (not had.has(second) or not has.has(first)) and has_replaced_a_target(name, old_api, new_api)
 }
 
@@ -81,20 +90,20 @@ fn was_already_declared(now: Function, was: Function, old_api: Api, new_api: Api
 
   old_api.overloads(Callee { name: now.full_name() }).any(earlier => {
     earlier.full_name() == now.full_name()
-      and (keeps_its_types(earlier, now, old_api, new_api)
+      and (could_have_same_types(earlier, now, old_api, new_api)
         or parameter_types(earlier, old_api.types) == parameter_types(was, old_api.types))
   })
 }
 
 fn is_still_declared(was: Function, old_api: Api, new_api: Api) -> Bool {
   new_api.overloads(Callee { name: was.full_name() }).any(now => {
-    now.full_name() == was.full_name() and keeps_its_types(was, now, old_api, new_api)
+    now.full_name() == was.full_name() and could_have_same_types(was, now, old_api, new_api)
   })
 }
 
-// Whether an old function and a new one have the same parameter types. A type whose name is gone
-// may have been renamed to any that's new, or spelled in another way.
-fn keeps_its_types(was: Function, now: Function, old_api: Api, new_api: Api) -> Bool {
+// Whether an old function and a new one have the same parameter types, as far as a listing shows. A
+// type whose name is gone may have been renamed to any that's new, or spelled in another way.
+fn could_have_same_types(was: Function, now: Function, old_api: Api, new_api: Api) -> Bool {
   claim if are_written_alike(was, now) { result }
 
   if was.parameters.size != now.parameters.size { return false }
