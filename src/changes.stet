@@ -46,7 +46,8 @@ pub type Detail =
   | removed
   | moved(to: Text)
   | redirected(to: Text, from: Text)
-  | stands_for(Type)
+  // a type's lost ancestors, or an alias's old meaning
+  | stands_for(meaning: Type, lost: List<Type>)
   | split_from(Type)
   | lost_ancestor(Text)
   | gained_parent(Text)
@@ -87,6 +88,16 @@ pub fn Change.is_harmless(self) -> Bool { @breaks.is_empty() }
 
 pub fn Change.breaks_for(self, audience: Audience) -> List<Break> { audience.breaks_among(@breaks) }
 
+// Returns the ancestors that the change takes from its type, or an alias's old meaning.
+pub fn Change.lost_types(self) -> List<Type> {
+  match @details {
+    [:lost_ancestor(ancestor)] => [:named(ancestor)]
+    [:split_from(meaning)] => [meaning]
+    [:stands_for(_, lost)] => lost
+    else => []
+  }
+}
+
 pub fn Change.description(self) -> Text {
   title = match @subject {
     :type => "type {@names[0]}"
@@ -109,7 +120,7 @@ fn Detail.description(self) -> Text {
     :removed => "removed"
     :moved(to) => "moved to {to}, and still reachable by this name"
     :redirected(to, from) => "now leads to {to} in place of {from}"
-    :stands_for(meaning) => "now stands for {meaning.spelling()}"
+    :stands_for(meaning, _) => "now stands for {meaning.spelling()}"
     :split_from(target) => "no longer the same type as {target.spelling()}"
     :lost_ancestor(ancestor) => "no longer inherits from {ancestor}"
     :gained_parent(parent) => "now inherits from {parent}"

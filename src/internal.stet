@@ -4,7 +4,6 @@ import ./acceptances { Signoff }
 import ./changes { Change }
 import ./listing { scope_of }
 import ./new_parents { heirs_of, new_parent }
-import ./overrides { lost_types }
 import ./review { Review }
 import ./subtypes { Subtypes }
 import ./surface { Surface, Title, is_internal, is_public_parent }
@@ -95,7 +94,7 @@ fn Sieve.reaches_public_code(self, change: Change) -> Bool {
   if change.details is [:removed] { return @may_hide_calls(name) }
   if @subtypes.is_redefined(name) { return @relies_on_old_meaning(name) }
   @surface.named.has(name)
-    or lost_types(change).any(lost => @relies_on_ancestor(name, lost))
+    or change.lost_types().any(lost => @relies_on_ancestor(name, lost))
     or @new_parent_stops_public_code(change)
 }
 
@@ -139,7 +138,7 @@ fn Sieve.new_parent_stops_public_code(self, change: Change) -> Bool {
   if change.is_harmless() or new_parent(change) is none { return false }
 
   heirs = heirs_of(change, @subtypes, @versions)
-  is_met = @surface.wanted.has(change.names[0]) and change.details is [:stands_for(_)]
+  is_met = @surface.wanted.has(change.names[0]) and change.details is [:stands_for(..)]
     or heirs.any(heir => @surface.held.has(heir))
   change.breaks.any(found => match found.example {
     :call(_) => (is_met

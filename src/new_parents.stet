@@ -138,7 +138,7 @@ fn caused_by(
   }
 
   // A type that has become an alias also newly converts to its target, and its target to it.
-  if change.details is [:stands_for(_)] {
+  if change.details is [:stands_for(..)] {
     for suspect in suspects {
       if suspect.names.has(name) { caused.push(suspect.found) }
     }
@@ -151,7 +151,7 @@ fn caused_by(
 pub fn new_parent(change: Change) -> Text? {
   match change.details {
     [:gained_parent(parent)] => parent
-    [:stands_for(meaning)] => meaning.core()
+    [:stands_for(meaning, _)] => meaning.core()
     else => none
   }
 }

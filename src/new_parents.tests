@@ -340,7 +340,7 @@ fn Release.shares_blame(self, change: Change, whole: Versions) -> Bool {
   below = heirs.filter(heir => rest.new.types.converts(spelled(heir), spelled(name)))
   above = (roots + heirs).filter(ancestor => gains(whole, name, ancestor))
   below.any(heir => above.any(ancestor => gains(rest, heir, ancestor)))
-    or (change.details is [:stands_for(_)] and @functions.replace("Any", "").contains(name))
+    or (change.details is [:stands_for(..)] and @functions.replace("Any", "").contains(name))
 }
 
 test "a type is only shown with a call that its change has a hand in" (seed: u64) {

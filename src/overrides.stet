@@ -26,7 +26,7 @@ pub fn blame_broken_overrides(edit of_types: List<Change>, versions: Versions) {
   claim have_real_breaks(of_types, versions) and of_types.size == old of_types.size
   claim every index, change in of_types { change.subject == (old of_types)[index].subject }
 
-  if of_types.all(change => lost_types(change).is_empty()) { return }
+  if of_types.all(change => change.lost_types().is_empty()) { return }
   places = Places.of(versions)
   for edit change in of_types { add_broken_override(edit change, places, versions) }
 }
@@ -35,17 +35,9 @@ fn add_broken_override(edit change: Change, places: Places, versions: Versions) 
   proved require are_real(change.breaks, change.captures, versions)
   claim are_real(change.breaks, change.captures, versions) and change.subject == old change.subject
 
-  lost = lost_types(change)
+  lost = change.lost_types()
   if lost.is_empty() or not change.breaks_for(:implementers).is_empty() { return }
   if places.broken_by(change.names[0], lost, versions) is some(found) { change.breaks.push(found) }
-}
-
-// Returns the ancestors that the change takes from its type, or an alias's old meaning.
-pub fn lost_types(change: Change) -> List<Type> {
-  change.breaks.filter_map(found => {
-    :conversion(given, wanted) = found.example else return none
-    if given == :named(change.names[0]) { wanted } else { given }
-  })
 }
 
 fn Places.of(versions: Versions) -> Places {

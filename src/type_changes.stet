@@ -63,7 +63,7 @@ fn alias_change(name: Text, meaning: Type, versions: Versions) -> Change? {
   }
 
   now = versions.new.types.meanings[name]
-  detail: Detail = if now == alias { :split_from(target) } else { :stands_for(now) }
+  detail: Detail = if now == alias { :split_from(target) } else { :stands_for(now, [target]) }
   change(name, detail, [:conversion(given, wanted), :heir(name)], versions)
 }
 
@@ -87,7 +87,8 @@ fn declaration_changes(
     }
     now => {
       upcasts = lost.map(ancestor => upcast(name, ancestor))
-      return [change(name, :stands_for(now), upcasts + [Code.heir(name)], versions)]
+      detail = Detail.stands_for(now, lost.map(ancestor => Type.named(ancestor)))
+      return [change(name, detail, upcasts + [Code.heir(name)], versions)]
     }
   }
 
