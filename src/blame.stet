@@ -1,13 +1,59 @@
 // Works out which changes a broken call is due to, by trying it with only some of them made.
-import ./calls { Argument, mismatch, wanted_types }
-import ./changes { Conversion, Link }
+import ./calls { Argument, mismatch, resolve, wanted_types }
+import ./changes { Capture, Conversion, Link }
+import ./family { Family }
 import ./listing { Function }
 import ./subtypes { Subtypes }
-import ./usage { Call }
+import ./usage { Break, Call }
 import ./versions { Side, Versions }
 
+pub fn blame(edit family: Family, was: Int, found: Break, subtypes: Subtypes) {
+  proved require found.is_real(family.versions.old, family.versions.new)
+
+  if found.problem is :other_function(target, _) {
+    return family.record(pair_that_redirects(family, was, target), found)
+  }
+
+  culprits = culprits_of(family, was, found)
+  for index in culprits { family.record(index, found) }
+
+  (conversions, links) =
+    (conversions_behind(family, was, found), links_behind(family, found, subtypes))
+  if conversions.is_empty() and links.is_empty() and not culprits.is_empty() { return }
+
+  is_behind_a_rename = found.problem is :other_parameter(..) and family.takes_a_gone_type()
+  holder = culprits.first() else family.pair_with_old(family.olds[was])
+  family.capture(holder, Capture { found, conversions, links, is_behind_a_rename })
+}
+
+// Returns the old target's pair, unless the name has kept that function and another takes its call.
+fn pair_that_redirects(family: Family, was: Int, target: Function) -> Int {
+  (own, rival) = (family.pair_with_old(family.olds[was]), family.pair_with_new(target))
+  is_kept =
+    family.pairs[own].now is not none and family.pairs[own].details is not [:redirected(..), ..]
+  if is_kept and not family.pairs[rival].details.is_empty() { rival } else { own }
+}
+
+// Returns the pairs that are to blame for a broken call, which used to go to the overload `was`.
+pub fn culprits_of(family: Family, was: Int, found: Break) -> List<Int> {
+  :call(call) = found.example else panic("it's a broken call")
+  contenders = found.problem.contenders().map(function => function.at)
+  var overloads = List<Overload>()
+  for pair in family.pairs {
+    overloads.push(Overload {
+      was: if pair.was is some(index) { family.olds.get(index) } else { none },
+      now: if pair.now is some(index) { family.news.get(index) } else { none },
+      is_changed: not pair.details.is_empty(),
+      is_contender: pair.was == was
+        or (pair.now is some(now) and contenders.has(family.news[now].at)),
+    })
+  }
+
+  causes(call, family.olds[was], overloads, family.versions)
+}
+
 // An overload before and after. It's a contender if the call used to go to it, or now runs into it.
-pub data Overload { was: read Function?, now: read Function?, is_changed: Bool, is_contender: Bool }
+data Overload { was: read Function?, now: read Function?, is_changed: Bool, is_contender: Bool }
 
 type Trial {
   call: read Call,
@@ -19,12 +65,7 @@ type Trial {
 
 // Returns the indexes of the overloads whose changes break a call that used to go to `target`. With
 // none, it's only the types that do.
-pub fn causes(
-  call: Call,
-  target: Function,
-  overloads: [Overload],
-  versions: Versions,
-) -> List<Int> {
+fn causes(call: Call, target: Function, overloads: [Overload], versions: Versions) -> List<Int> {
   involved = List
     .filled_by(overloads.size, index => index)
     .filter(index => overloads[index].ever_takes(call.arguments, versions))
@@ -75,9 +116,29 @@ fn Trial.is_broken_by(self, index: Int, types_break_it: Bool) -> Bool {
   @breaks_with(:old, other => other == index)
 }
 
+pub fn conversions_behind(family: Family, was: Int, found: Break) -> List<Conversion> {
+  :call(call) = found.example else panic("it's a broken call")
+  var rivals = found.problem.contenders()
+    .filter_map(function => family.pairs[family.pair_with_new(function)].was)
+
+  // If the types break the call by themselves, new overloads may hide the old ones that they send
+  // it to.
+  if not call.works_as_before(family.olds[was], family.olds, family.versions.new.types) {
+    match resolve(family.olds, call.arguments, family.versions.new.types) {
+      :target(index) => rivals.push(index)
+      :ambiguous(indexes) => rivals.append(indexes)
+      :no_target => {}
+    }
+  }
+
+  Set.of([was] + rivals).keys().flat_map(rival => {
+    changed_conversions(call.arguments, family.olds[was], family.olds[rival], family.versions)
+  })
+}
+
 // Returns the changed conversions that decide whether an old overload takes a call, and how it
 // ranks against the call's old target.
-pub fn changed_conversions(
+fn changed_conversions(
   arguments: [Argument],
   target: Function,
   rival: Function,
@@ -102,10 +163,18 @@ pub fn changed_conversions(
   })
 }
 
+// A new parent can also hand a call to an unchanged overload by making that one the narrowest.
+pub fn links_behind(family: Family, found: Break, subtypes: Subtypes) -> List<Link> {
+  :call(call) = found.example else panic("it's a broken call")
+  :other_parameter(target, ..) = found.problem else return []
+  if not family.pairs[family.pair_with_new(target)].details.is_empty() { return [] }
+  deciding_links(call.arguments, target, family.news, subtypes, family.versions)
+}
+
 // Returns the new parents by which a call's new target beats a rival that doesn't need them. The
 // search tries just one of the types that the same overloads take, so the call stands for the
 // others.
-pub fn deciding_links(
+fn deciding_links(
   arguments: [Argument],
   target: Function,
   news: [Function],
