@@ -7,6 +7,8 @@ import ./subtypes { Subtypes }
 import ./usage { Break, Call }
 import ./versions { Side, Versions }
 
+// Gives a broken call, which used to go to the overload `was`, to the pairs that are to blame. If a
+// type may be too, the call is captured, for new_parents.stet to decide.
 pub fn blame(edit family: Family, was: Int, found: Break, subtypes: Subtypes) {
   proved require found.is_real(family.versions.old, family.versions.new)
 
@@ -26,6 +28,17 @@ pub fn blame(edit family: Family, was: Int, found: Break, subtypes: Subtypes) {
   family.capture(holder, Capture { found, conversions, links, is_behind_a_rename })
 }
 
+// Whether the call would be blamed on a changed overload that has no break yet.
+pub fn is_due_to_a_harmless_overload(family: Family, was: Int, found: Break) -> Bool {
+  culprits_of(family, was, found).any(index => family.pairs[index].seems_harmless())
+}
+
+// Whether a new parent lets an overload take the call, or makes its new target the narrowest.
+pub fn is_due_to_a_new_parent(family: Family, was: Int, found: Break, subtypes: Subtypes) -> Bool {
+  conversions_behind(family, was, found).any(each => each.is_gained(family.versions))
+    or not links_behind(family, found, subtypes).is_empty()
+}
+
 // Returns the old target's pair, unless the name has kept that function and another takes its call.
 fn pair_that_redirects(family: Family, was: Int, target: Function) -> Int {
   (own, rival) = (family.pair_with_old(family.olds[was]), family.pair_with_new(target))
@@ -35,7 +48,7 @@ fn pair_that_redirects(family: Family, was: Int, target: Function) -> Int {
 }
 
 // Returns the pairs that are to blame for a broken call, which used to go to the overload `was`.
-pub fn culprits_of(family: Family, was: Int, found: Break) -> List<Int> {
+fn culprits_of(family: Family, was: Int, found: Break) -> List<Int> {
   :call(call) = found.example else panic("it's a broken call")
   contenders = found.problem.contenders().map(function => function.at)
   var overloads = List<Overload>()
@@ -116,7 +129,7 @@ fn Trial.is_broken_by(self, index: Int, types_break_it: Bool) -> Bool {
   @breaks_with(:old, other => other == index)
 }
 
-pub fn conversions_behind(family: Family, was: Int, found: Break) -> List<Conversion> {
+fn conversions_behind(family: Family, was: Int, found: Break) -> List<Conversion> {
   :call(call) = found.example else panic("it's a broken call")
   var rivals = found.problem.contenders()
     .filter_map(function => family.pairs[family.pair_with_new(function)].was)
@@ -164,7 +177,7 @@ fn changed_conversions(
 }
 
 // A new parent can also hand a call to an unchanged overload by making that one the narrowest.
-pub fn links_behind(family: Family, found: Break, subtypes: Subtypes) -> List<Link> {
+fn links_behind(family: Family, found: Break, subtypes: Subtypes) -> List<Link> {
   :call(call) = found.example else panic("it's a broken call")
   :other_parameter(target, ..) = found.problem else return []
   if not family.pairs[family.pair_with_new(target)].details.is_empty() { return [] }

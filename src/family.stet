@@ -110,6 +110,10 @@ pub fn Family.takes_a_gone_type(self) -> Bool {
   not @olds.all(was => @versions.new.types.knows_parameters_of(was))
 }
 
+pub fn Family.has_a_broken_call(self) -> Bool {
+  @pairs.any(pair => pair.breaks.size + pair.captures.size > 0)
+}
+
 pub fn Family.pair_with_old(self, function: Function) -> Int {
   @pairs.find_where(pair => pair.was is some(was) and @olds[was].at == function.at)
     else panic("every overload is in a pair")
