@@ -23,9 +23,8 @@ pub fn blame(edit family: Family, was: Int, found: Break, subtypes: Subtypes) {
     (conversions_behind(family, was, found), links_behind(family, found, subtypes))
   if conversions.is_empty() and links.is_empty() and not culprits.is_empty() { return }
 
-  is_behind_a_rename = found.problem is :other_parameter(..) and family.takes_a_gone_type()
   holder = culprits.first() else family.pair_with_old(family.olds[was])
-  family.capture(holder, Capture { found, conversions, links, is_behind_a_rename })
+  family.capture(holder, Capture { found, conversions, links })
 }
 
 // Whether the call would be blamed on a changed overload that has no break yet.

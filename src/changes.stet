@@ -16,13 +16,7 @@ pub data Change {
 
 // A broken call that a change to a type may be to blame for, through one of these conversions or
 // links.
-pub data Capture {
-  found: Break,
-  conversions: List<Conversion>,
-  links: List<Link>,
-  // Its arguments land elsewhere, and an old overload took a type whose name is gone.
-  is_behind_a_rename: Bool,
-}
+pub data Capture { found: Break, conversions: List<Conversion>, links: List<Link> }
 
 // It works in just one of the listings, and bears on where the argument at this index goes.
 pub data Conversion { argument: Int, given: Type, wanted: Type }

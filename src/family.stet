@@ -5,6 +5,7 @@ import ./changes { Capture, Detail, are_real, is_true_of }
 import ./listing { Function }
 import ./pairing { pair_overloads }
 import ./redirects { is_redirected }
+import ./shown { is_shown_for_overload }
 import ./signatures { differences }
 import ./subtypes { Subtypes }
 import ./usage { Break, Code, breaks_in }
@@ -105,11 +106,6 @@ pub fn Family.affected(self, subtypes: Subtypes) -> List<Pair> {
   })
 }
 
-// Whether an old overload takes a type that was renamed or removed, which look the same.
-pub fn Family.takes_a_gone_type(self) -> Bool {
-  not @olds.all(was => @versions.new.types.knows_parameters_of(was))
-}
-
 pub fn Family.has_a_broken_call(self) -> Bool {
   @pairs.any(pair => pair.breaks.size + pair.captures.size > 0)
 }
@@ -147,21 +143,9 @@ pub fn Family.capture(edit self, index: Int, take capture: Capture) {
   holder.captures.push(capture)
 }
 
-// Keeps the first example of each problem. One ambiguous call is enough, and one that runs another
-// function, whichever overload. So is one implementer, except that each clash of two methods is
-// kept, since it shows a type to blame.
 fn Pair.record(edit self, found: Break) {
   claim identical(self, Pair { ..old self, breaks: @breaks })
   claim every kept in @breaks { kept == found or (old @breaks).has(kept) }
 
-  is_known = @breaks.any(other => {
-    other.problem == found.problem
-      or (other.problem, found.problem) is (:ambiguous(_), :ambiguous(_))
-      or ((other.problem, found.problem) is (:other_function(a, first), :other_function(b, same))
-        and (a.full_name(), first) == (b.full_name(), same))
-      or ((other.audience(), found.audience()) == (:implementers, :implementers)
-        and found.problem is not :written_twice(..))
-  })
-
-  if not is_known { @breaks.push(found) }
+  if not is_shown_for_overload(found, @breaks) { @breaks.push(found) }
 }

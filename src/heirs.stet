@@ -2,11 +2,9 @@
 // what breaks. This lists an inherited method's change once, for all those that it comes out alike
 // for.
 import ./acceptances { Kind }
-import ./api { Callee }
 import ./changes { Change, Detail, Subject, are_real, have_real_breaks }
-import ./examples { explanation }
 import ./review { kind_of }
-import ./usage { Break, Call, Problem, breaks_in }
+import ./shown { is_shown_for_heir }
 import ./versions { Versions }
 
 // Changes with the same outcome are to one method, and need the same acceptances but for the names.
@@ -70,38 +68,10 @@ fn as_one(group: [Change], versions: Versions) -> Change {
   var breaks = copy group[0].breaks
   for change in group[1..] {
     for found in change.breaks {
-      if not breaks.any(shown => stands_for(shown, found, versions)) { breaks.push(found) }
+      if not is_shown_for_heir(found, breaks, versions) { breaks.push(found) }
     }
   }
 
   names = group.flat_map(change => change.names)
   Change { ..group[0], names: [names[0]] + names[1..].sorted(), breaks }
-}
-
-// One type's call stands for another's if each breaks in the same way for both types.
-fn stands_for(shown: Break, found: Break, versions: Versions) -> Bool {
-  if not are_alike(shown.problem, found.problem) { return false }
-  if found.shows_other_default(versions.old, versions.new)
-      and not shown.shows_other_default(versions.old, versions.new) {
-    return false
-  }
-
-  (:call(ours), :call(theirs)) = (shown.example, found.example) else return true
-  ours.arguments == theirs.arguments
-    or (also_breaks(theirs, ours.callee, found.problem, versions)
-      and also_breaks(ours, theirs.callee, shown.problem, versions))
-}
-
-fn also_breaks(call: Call, callee: Callee, problem: Problem, versions: Versions) -> Bool {
-  breaks_in(:call(Call { ..call, callee }), versions.old, versions.new)
-    .any(again => are_alike(again.problem, problem))
-}
-
-// Whether they differ only in the overloads that they name, which may be an heir's own.
-fn are_alike(a: Problem, b: Problem) -> Bool {
-  (a, b) is (:ambiguous(_), :ambiguous(_))
-      | (:wrong_result(..), :wrong_result(..))
-      | (:refused(..) | :no_overload, :refused(..) | :no_overload)
-    or (a.is_silent() and explanation(a) == explanation(b))
-    or a == b
 }

@@ -2,6 +2,7 @@
 // a second overload accept the type, and those breaks are found with the functions. This gives them
 // to the type that gained the parent.
 import ./changes { Change, Link, are_real, have_real_breaks }
+import ./shown { is_captured_call_shown, is_explained, is_shown_for_type }
 import ./subtypes { Subtypes }
 import ./types { Type, built_like }
 import ./usage { Break, Code, breaks_in }
@@ -58,7 +59,7 @@ fn drop_explained(edit changes: List<Change>, explained: [Break], versions: Vers
   if explained.is_empty() { return }
   changes.retain(change => {
     change.details != [:types_changed]
-      or change.breaks.any(found => not explained.any(other => stands_in(other, found, versions)))
+      or change.breaks.any(found => not is_explained(found, explained, versions))
   })
 }
 
@@ -72,13 +73,11 @@ fn take_blame(edit change: Change, suspects: [Suspect], subtypes: Subtypes, vers
   claim are_real(change.breaks, change.captures, versions) and change.subject == old change.subject
 
   for found in caused_by(change, suspects, subtypes, versions) {
-    if change.breaks.all(other => other.problem != found.problem) { change.breaks.push(found) }
+    if not is_shown_for_type(found, change.breaks) { change.breaks.push(found) }
   }
 }
 
-// A call that only the types break is left to them. But if no type says that callers break, or the
-// call gets another default or is behind a rename, and none like it is shown, it stays with the
-// function.
+// A captured call stays with the function, unless the report has enough to stand for it.
 fn show_unexplained(edit change: Change, explained: [Break], versions: Versions) {
   proved require are_real(change.breaks, change.captures, versions)
   claim are_real(change.breaks, change.captures, versions)
@@ -88,27 +87,10 @@ fn show_unexplained(edit change: Change, explained: [Break], versions: Versions)
   }
 
   for capture in change.captures {
-    found = capture.found
-    is_shown = if found.shows_other_default(versions.old, versions.new) {
-      change.breaks.any(other => other.shows_other_default(versions.old, versions.new))
-        or explained.any(other => stands_in(other, found, versions))
-    } else if capture.is_behind_a_rename {
-      change.breaks.any(other => other.problem == found.problem)
-        or explained.any(other => other.problem == found.problem)
-    } else {
-      change.breaks.any(other => other.audience() == :callers)
-        or explained.any(other => other.audience() == :callers)
+    if not is_captured_call_shown(capture.found, change.breaks, explained, versions) {
+      change.breaks.push(capture.found)
     }
-
-    if not is_shown { change.breaks.push(found) }
   }
-}
-
-// A call that gets another default may only give way to one that does too.
-fn stands_in(other: Break, found: Break, versions: Versions) -> Bool {
-  other.problem == found.problem
-    and (not found.shows_other_default(versions.old, versions.new)
-      or other.shows_other_default(versions.old, versions.new))
 }
 
 fn caused_by(

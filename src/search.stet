@@ -6,6 +6,7 @@ import ./listing { Function }
 import ./proposals { calls_to_try }
 import ./redirects { may_be_redirected }
 import ./samples { Reach }
+import ./shown { shows_a_default }
 import ./subtypes { Subtypes }
 import ./usage { Break, Call, default_break }
 
@@ -25,8 +26,7 @@ table Goal                | reach: Reach | heeds_old_forms: Bool {
   // is gone. One that spells that type stops compiling, but one that passes its heir goes on.
   astray_behind_gone_type | :all         | false
 
-  // A call that a new parent or an overload's change breaks too, so that neither is called
-  // harmless.
+  // A call that a new parent or a changed overload breaks too, lest that one be called harmless.
   shared_blame            | :all         | true
 }
 
@@ -100,12 +100,8 @@ fn Goal.applies_to(self, family: Family, has_broken_types: Bool) -> Bool {
   match self {
     :ordinary_break => true
     :hidden_default => (has_broken_types or family.has_a_broken_call())
-      and not family.pairs.any(pair => {
-        pair.breaks.any(
-          found => found.shows_other_default(family.versions.old, family.versions.new)
-        )
-      })
-    :astray_behind_gone_type => family.takes_a_gone_type()
+      and not family.pairs.any(pair => shows_a_default(pair.breaks, family.versions))
+    :astray_behind_gone_type => family.versions.takes_a_gone_type(family.callees[0])
     :shared_blame => family.pairs.size > 1
   }
 }

@@ -1,5 +1,5 @@
 // The two listings together, and what became of the old one's type names.
-import ./api { Api }
+import ./api { Api, Callee }
 import ./hierarchy { Hierarchy }
 import ./listing { Function }
 import ./types { Type }
@@ -87,4 +87,13 @@ pub fn Versions.respell_function(self, function: Function) -> Function {
 
   respelled.returns = function.returns.map(returned => @respell(returned))
   respelled
+}
+
+// Whether one of a name's old overloads takes a type that was renamed or removed, which look the
+// same.
+pub fn Versions.takes_a_gone_type(self, callee: Callee) -> Bool {
+  @old.overloads(callee).any(was => {
+    not @new.types.knows_parameters_of(was)
+      and not @new.types.knows_parameters_of(@respell_function(was))
+  })
 }
