@@ -1,6 +1,6 @@
 // Works out which changes a broken call is due to, by trying it with only some of them made.
 import ./calls { Argument, mismatch, resolve, wanted_types }
-import ./changes { Capture, Conversion, Link }
+import ./drafts { Capture, Conversion, Link }
 import ./family { Family }
 import ./listing { Function }
 import ./subtypes { Subtypes }

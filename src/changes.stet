@@ -10,28 +10,7 @@ pub data Change {
   names: List<Text>,  // every name that leads to it, with the main one first
   details: List<Detail>,
   breaks: List<Break> = [],
-  captures: List<Capture> = [],
-  declared_as: List<Text> = [],  // only for a method: its full names where it was, and is, declared
 }
-
-// A broken call that a change to a type may be to blame for, through one of these conversions or
-// links.
-pub data Capture { found: Break, conversions: List<Conversion>, links: List<Link> }
-
-// It works in just one of the listings, and bears on where the argument at this index goes.
-pub data Conversion { argument: Int, given: Type, wanted: Type }
-
-// Whether it newly works, even if every alias keeps its old meaning.
-pub fn Conversion.is_gained(self, versions: Versions) -> Bool {
-  not versions.old.types.converts(@given, @wanted)
-    and versions.new.types.converts(
-      versions.without_aliases(@given),
-      versions.without_aliases(@wanted),
-    )
-}
-
-// A new declared type and its new parent, which make a call's new target beat another overload.
-pub data Link { heir: Text, parent: Text }
 
 pub type Subject = type | function(parameter_list: Text)
 
@@ -53,13 +32,12 @@ pub type Detail =
   | altered(description: Text)
   | types_changed
 
-pub spec fn are_real(breaks: [Break], captures: [Capture], versions: Versions) -> Bool {
-  (every found in breaks { found.is_real(versions.old, versions.new) })
-    and every capture in captures { capture.found.is_real(versions.old, versions.new) }
+pub spec fn are_real(breaks: [Break], versions: Versions) -> Bool {
+  every found in breaks { found.is_real(versions.old, versions.new) }
 }
 
 pub spec fn have_real_breaks(changes: [Change], versions: Versions) -> Bool {
-  every change in changes { are_real(change.breaks, change.captures, versions) }
+  every change in changes { are_real(change.breaks, versions) }
 }
 
 // A function is only called removed if its name leads to nothing any more, and an overload only if
@@ -81,6 +59,12 @@ pub spec fn Change.removes_only_what_is_gone(self, versions: Versions) -> Bool {
 pub fn Change.is_harmless(self) -> Bool { @breaks.is_empty() }
 
 pub fn Change.breaks_for(self, audience: Audience) -> List<Break> { audience.breaks_among(@breaks) }
+
+// Returns the place that it has moved to, if it has.
+pub fn Change.destination(self) -> Text? {
+  [:moved(to), ..] = @details else return none
+  to
+}
 
 // Returns the ancestors that the change takes from its type, or an alias's old meaning.
 pub fn Change.lost_types(self) -> List<Type> {

@@ -1,5 +1,6 @@
 // Finds every change between two listings.
 import ./changes { Change, have_real_breaks }
+import ./drafts { Draft }
 import ./function_changes { function_changes }
 import ./heirs { merge_heirs }
 import ./new_parents { blame_new_parents }
@@ -21,9 +22,10 @@ pub fn compare(versions: Versions) -> List<Change> {
   claim every change in result { change.removes_only_what_is_gone(versions) }
 
   subtypes = Subtypes.of(versions)
-  var of_types = without_destinations(type_changes(versions, subtypes))
+  var of_types = types_without_destinations(type_changes(versions, subtypes))
   has_broken_types = of_types.any(change => not change.is_harmless())
-  var of_functions = without_destinations(function_changes(versions, subtypes, has_broken_types))
+  var of_functions =
+    drafts_without_destinations(function_changes(versions, subtypes, has_broken_types))
   blame_new_parents(edit of_types, edit of_functions, subtypes, versions)
   blame_broken_overrides(edit of_types, versions)
   var changes = of_types + merge_heirs(of_functions, versions)
@@ -53,29 +55,42 @@ pub proof fn broader_types_are_safe(versions: Versions) {
   }
 }
 
-// The place that something moved to isn't worth a line of its own.
-fn without_destinations(take changes: List<Change>) -> List<Change> {
+fn types_without_destinations(take changes: List<Change>) -> List<Change> {
   claim result.size <= old changes.size
   claim every kept in result {
-    any change in old changes {
-      identical(kept, Change { ..change, names: kept.names })
-        and every name in kept.names { change.names.has(name) }
-    }
+    any change in old changes { only_lost_names(change, kept) }
   }
 
-  var destinations = Set<Text>()
-  for change in changes {
-    for detail in change.details {
-      if detail is :moved(to) { destinations.add(to) }
-    }
-  }
-
-  for edit change in changes {
-    if change.is_harmless() and change.details == [:added] {
-      change.names.retain(name => not destinations.has(name))
-    }
-  }
-
+  destinations = Set.of(changes.filter_map(change => change.destination()))
+  for edit change in changes { drop_destinations(edit change, destinations) }
   changes.retain(change => not change.names.is_empty())
   changes
+}
+
+fn drafts_without_destinations(take drafts: List<Draft>) -> List<Draft> {
+  claim result.size <= old drafts.size
+  claim every kept in result {
+    any draft in old drafts {
+      kept.captures == draft.captures and only_lost_names(draft.change, kept.change)
+    }
+  }
+
+  destinations = Set.of(drafts.filter_map(draft => draft.change.destination()))
+  for edit draft in drafts { drop_destinations(edit draft.change, destinations) }
+  drafts.retain(draft => not draft.change.names.is_empty())
+  drafts
+}
+
+// The place that something moved to isn't worth a line of its own.
+fn drop_destinations(edit change: Change, destinations: Set<Text>) {
+  claim only_lost_names(old change, change)
+
+  if change.is_harmless() and change.details == [:added] {
+    change.names.retain(name => not destinations.has(name))
+  }
+}
+
+spec fn only_lost_names(was: Change, now: Change) -> Bool {
+  identical(now, Change { ..was, names: now.names })
+    and every name in now.names { was.names.has(name) }
 }

@@ -1,7 +1,8 @@
 // The old and new overloads of one name, in pairs, with the breaks that each pair is blamed for.
 import ./api { Callee }
 import ./callees { have_as_many_overloads }
-import ./changes { Capture, Detail, are_real, is_true_of }
+import ./changes { Detail, are_real, is_true_of }
+import ./drafts { Capture, have_real_calls }
 import ./listing { Function }
 import ./pairing { pair_overloads }
 import ./redirects { is_redirected }
@@ -18,7 +19,9 @@ pub type Family {
   pub readonly news: List<Function>,
   pub readonly pairs: List<Pair>,
 }
-  claim every pair in @pairs { are_real(pair.breaks, pair.captures, @versions) }
+  claim every pair in @pairs {
+    are_real(pair.breaks, @versions) and have_real_calls(pair.captures, @versions)
+  }
   claim every pair in @pairs {
     every callee in @callees { is_true_of(pair.details, callee, @versions) }
   }

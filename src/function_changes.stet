@@ -2,7 +2,8 @@
 // implementer that breaks is put down to the change that caused it.
 import ./api { Callee }
 import ./callees { callee_groups, have_as_many_overloads }
-import ./changes { Change, have_real_breaks }
+import ./changes { Change }
+import ./drafts { Callable, Draft, are_all_real }
 import ./family { Family, Pair }
 import ./implementers { try_implementations }
 import ./search { search_calls }
@@ -14,9 +15,9 @@ pub fn function_changes(
   versions: Versions,
   subtypes: Subtypes,
   has_broken_types: Bool,
-) -> List<Change> {
-  claim have_real_breaks(result, versions)
-  claim every change in result { change.removes_only_what_is_gone(versions) }
+) -> List<Draft> {
+  claim are_all_real(result, versions)
+  claim every draft in result { draft.change.removes_only_what_is_gone(versions) }
   claim if versions.are_the_same() { result.size == 0 }
 
   callee_groups(versions).flat_map(callees => {
@@ -29,10 +30,10 @@ fn changes_in_family(
   versions: Versions,
   subtypes: Subtypes,
   has_broken_types: Bool,
-) -> List<Change> {
+) -> List<Draft> {
   proved require have_as_many_overloads(callees, versions)
-  claim have_real_breaks(result, versions)
-  claim every change in result { change.removes_only_what_is_gone(versions) }
+  claim are_all_real(result, versions)
+  claim every draft in result { draft.change.removes_only_what_is_gone(versions) }
   claim if versions.are_the_same() { result.size == 0 }
 
   var family = Family.of(callees, versions)
@@ -41,12 +42,12 @@ fn changes_in_family(
 
   search_calls(edit family, affected, subtypes, has_broken_types)
   try_implementations(edit family, affected)
-  changes_of(family)
+  drafts_of(family)
 }
 
-fn changes_of(family: Family) -> List<Change> {
-  claim have_real_breaks(result, family.versions)
-  claim every change in result { change.removes_only_what_is_gone(family.versions) }
+fn drafts_of(family: Family) -> List<Draft> {
+  claim are_all_real(result, family.versions)
+  claim every draft in result { draft.change.removes_only_what_is_gone(family.versions) }
   claim if family.versions.are_the_same() { result.size == 0 }
 
   prove every pair in family.pairs {
@@ -63,24 +64,24 @@ fn changes_of(family: Family) -> List<Change> {
         (none, now) => family.news[now else panic("a pair has an overload")]
       }
 
-      Change {
+      change = Change {
         subject: :function(function.parameter_list()),
         names: family.callees.map(callee => callee.full_name()),
         details: if pair.details.is_empty() { [:types_changed] } else { pair.details },
         breaks: pair.breaks,
-        captures: pair.captures,
-        declared_as: if family.callees[0].receiver is none {
-          []
-        } else {
-          declared_names(family, pair)
-        },
       }
+
+      Draft { change, captures: pair.captures, callable: callable_of(family, pair) }
     })
 }
 
-fn declared_names(family: Family, pair: Pair) -> List<Text> {
-  [
+fn callable_of(family: Family, pair: Pair) -> Callable {
+  if family.callees[0].receiver is none { return :function }
+
+  declared_as = [
     pair.was.map(was => family.olds[was].full_name()),
     pair.now.map(now => family.news[now].full_name()),
-  ].filter_map(name => name)
+  ]
+
+  :method(declared_as.filter_map(name => name))
 }

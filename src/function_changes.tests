@@ -3,7 +3,7 @@ import ./fixtures { verdicts, versions_of }
 pub fn function_verdicts(old_text: Str, new_text: Str) -> List<Text> {
   shapes = "type Shape  type Saved  type Circle: Shape  type Ring: Circle, Saved  "
   versions = versions_of(shapes + old_text, shapes + new_text)
-  verdicts(function_changes(versions, Subtypes.of(versions), true))
+  verdicts(function_changes(versions, Subtypes.of(versions), true).map(draft => draft.change))
 }
 
 test "a function is added or removed" {

@@ -3,27 +3,28 @@
 // for.
 import ./acceptances { Kind }
 import ./changes { Change, Detail, Subject, are_real, have_real_breaks }
+import ./drafts { Callable, Draft, are_all_real }
 import ./review { kind_of }
 import ./shown { is_shown_for_heir }
 import ./versions { Versions }
 
 // Changes with the same outcome are to one method, and need the same acceptances but for the names.
-data Outcome { declared_as: List<Text>, subject: Subject, details: List<Detail>, kinds: List<Kind> }
+data Outcome { callable: Callable, subject: Subject, details: List<Detail>, kinds: List<Kind> }
 
-pub fn merge_heirs(take changes: List<Change>, versions: Versions) -> List<Change> {
-  proved require have_real_breaks(changes, versions)
-  proved require every change in changes { change.removes_only_what_is_gone(versions) }
+pub fn merge_heirs(take drafts: List<Draft>, versions: Versions) -> List<Change> {
+  proved require are_all_real(drafts, versions)
+  proved require every draft in drafts { draft.change.removes_only_what_is_gone(versions) }
   claim have_real_breaks(result, versions)
   claim every change in result { change.removes_only_what_is_gone(versions) }
-  claim result.size <= old changes.size
+  claim result.size <= old drafts.size
 
-  groups = by_outcome(changes)
+  groups = by_outcome(drafts)
   var merged = List<Change>()
-  for change in take changes {
-    group = groups.get(outcome(change)) else []
+  for draft in take drafts {
+    group = groups.get(outcome(draft)) else []
     if group.size < 2 {
-      merged.push(change)
-    } else if group[0].names == change.names {
+      merged.push(draft.change)
+    } else if group[0].change.names == draft.change.names {
       merged.push(as_one(group, versions))
     }
   }
@@ -32,22 +33,29 @@ pub fn merge_heirs(take changes: List<Change>, versions: Versions) -> List<Chang
 }
 
 // Groups the changes to methods. The type that declares one comes first.
-fn by_outcome(changes: [Change]) -> Map<Outcome, List<Change>> {
+fn by_outcome(drafts: [Draft]) -> Map<Outcome, List<Draft>> {
   claim every key, group in result {
-    every change in group {
-      changes.has(change) and change.subject == key.subject and change.details == key.details
+    every draft in group {
+      drafts.has(draft)
+        and draft.change.subject == key.subject
+        and draft.change.details == key.details
     }
   }
 
-  changes
-    .filter(change => not change.declared_as.is_empty())
-    .sorted_by(change => (not change.declared_as.has(change.names[0]), change.names[0][..]))
+  drafts
+    .filter(draft => draft.callable is :method(_))
+    .sorted_by(draft => (not is_for_declaring_type(draft), draft.change.names[0][..]))
     .group_by(outcome)
 }
 
-fn outcome(change: Change) -> Outcome {
+fn is_for_declaring_type(draft: Draft) -> Bool {
+  draft.callable is :method(declared_as) and declared_as.has(draft.change.names[0])
+}
+
+fn outcome(draft: Draft) -> Outcome {
+  change = draft.change
   Outcome {
-    declared_as: change.declared_as,
+    callable: draft.callable,
     subject: change.subject,
     details: change.details,
     kinds: Kind.all.filter(kind => change.breaks.any(found => kind_of(found) == kind)),
@@ -55,23 +63,24 @@ fn outcome(change: Change) -> Outcome {
 }
 
 // It has the first change's examples, and each of the others' that shows something more.
-fn as_one(group: [Change], versions: Versions) -> Change {
-  proved require have_real_breaks(group, versions)
-  proved require every change in group {
-    change.removes_only_what_is_gone(versions)
-      and (change.subject, change.details) == (group[0].subject, group[0].details)
+fn as_one(group: [Draft], versions: Versions) -> Change {
+  proved require are_all_real(group, versions)
+  proved require every draft in group {
+    draft.change.removes_only_what_is_gone(versions)
+      and draft.change.subject == group[0].change.subject
+      and draft.change.details == group[0].change.details
   }
 
-  claim are_real(result.breaks, result.captures, versions)
+  claim are_real(result.breaks, versions)
   claim result.removes_only_what_is_gone(versions)
 
-  var breaks = copy group[0].breaks
-  for change in group[1..] {
-    for found in change.breaks {
+  var breaks = copy group[0].change.breaks
+  for draft in group[1..] {
+    for found in draft.change.breaks {
       if not is_shown_for_heir(found, breaks, versions) { breaks.push(found) }
     }
   }
 
-  names = group.flat_map(change => change.names)
-  Change { ..group[0], names: [names[0]] + names[1..].sorted(), breaks }
+  names = group.flat_map(draft => draft.change.names)
+  Change { ..group[0].change, names: [names[0]] + names[1..].sorted(), breaks }
 }

@@ -56,7 +56,7 @@ pub proof fn leaving_out_fails_no_check(changes: [Change], versions: Versions, f
 // The place that something moved to has no line of its own, so it counts as one of the names.
 fn has_public_name(change: Change) -> Bool {
   change.names.any(name => not is_internal(name))
-    or change.details.any(detail => detail is :moved(to) and not is_internal(to))
+    or (change.destination() is some(to) and not is_internal(to))
 }
 
 fn Sieve.of(changes: [Change], versions: Versions) -> Sieve {

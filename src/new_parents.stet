@@ -1,7 +1,8 @@
 // A new parent is usually harmless. But it can bring a method that implementers don't have, or let
 // a second overload accept the type, and those breaks are found with the functions. This gives them
 // to the type that gained the parent.
-import ./changes { Change, Link, are_real, have_real_breaks }
+import ./changes { Change, are_real, have_real_breaks }
+import ./drafts { Draft, Link, are_all_real }
 import ./shown { is_captured_call_shown, is_explained, is_shown_for_type }
 import ./subtypes { Subtypes }
 import ./types { Type, built_like }
@@ -22,55 +23,57 @@ type Slot = receiver | argument(Int)
 
 pub fn blame_new_parents(
   edit of_types: List<Change>,
-  edit of_functions: List<Change>,
+  edit drafts: List<Draft>,
   subtypes: Subtypes,
   versions: Versions,
 ) {
-  proved require have_real_breaks(of_types, versions), have_real_breaks(of_functions, versions)
-  claim have_real_breaks(of_types, versions) and have_real_breaks(of_functions, versions)
-  claim of_types.size == old of_types.size and of_functions.size <= old of_functions.size
+  proved require have_real_breaks(of_types, versions), are_all_real(drafts, versions)
+  claim have_real_breaks(of_types, versions) and are_all_real(drafts, versions)
+  claim of_types.size == old of_types.size and drafts.size <= old drafts.size
   claim every index, change in of_types { change.subject == (old of_types)[index].subject }
-  claim every change in of_functions {
-    any before in old of_functions {
-      identical(change, Change { ..before, breaks: change.breaks })
-    }
+  claim every draft in drafts {
+    any before in old drafts { differ_only_in_breaks(before, draft) }
   }
 
   // However the blame is shared out, a release with a broken function isn't left looking harmless.
-  claim if any change in old of_functions { change.breaks.size + change.captures.size > 0 } {
-    has_a_break(of_types) or has_a_break(of_functions)
+  claim if any draft in old drafts { draft.change.breaks.size + draft.captures.size > 0 } {
+    (any change in of_types { change.breaks.size > 0 }) or has_a_break(drafts)
   }
 
-  suspects = of_functions.flat_map(change => suspects_in(change, subtypes, versions))
+  suspects = drafts.flat_map(draft => suspects_in(draft, subtypes, versions))
   for edit change in of_types { take_blame(edit change, suspects, subtypes, versions) }
 
   explained = of_types.flat_map(change => change.breaks)
-  for edit change in of_functions { show_unexplained(edit change, explained, versions) }
+  for edit draft in drafts { show_unexplained(edit draft, explained, versions) }
 
-  drop_explained(edit of_functions, explained, versions)
+  drop_explained(edit drafts, explained, versions)
 }
 
 // A function that hasn't changed needs no entry once its breaks are explained.
-fn drop_explained(edit changes: List<Change>, explained: [Break], versions: Versions) {
-  claim changes.size <= old changes.size
-  claim every change in changes { (old changes).has(change) }
-  claim if explained.size == 0 and has_a_break(old changes) { has_a_break(changes) }
+fn drop_explained(edit drafts: List<Draft>, explained: [Break], versions: Versions) {
+  claim drafts.size <= old drafts.size
+  claim every draft in drafts { (old drafts).has(draft) }
+  claim if explained.size == 0 and has_a_break(old drafts) { has_a_break(drafts) }
 
   if explained.is_empty() { return }
-  changes.retain(change => {
-    change.details != [:types_changed]
-      or change.breaks.any(found => not is_explained(found, explained, versions))
+  drafts.retain(draft => {
+    draft.change.details != [:types_changed]
+      or draft.change.breaks.any(found => not is_explained(found, explained, versions))
   })
 }
 
-spec fn has_a_break(changes: [Change]) -> Bool {
-  any change in changes { change.breaks.size > 0 }
+spec fn has_a_break(drafts: [Draft]) -> Bool {
+  any draft in drafts { draft.change.breaks.size > 0 }
+}
+
+spec fn differ_only_in_breaks(was: Draft, now: Draft) -> Bool {
+  identical(now, Draft { ..was, change: Change { ..was.change, breaks: now.change.breaks } })
 }
 
 fn take_blame(edit change: Change, suspects: [Suspect], subtypes: Subtypes, versions: Versions) {
   proved require every suspect in suspects { suspect.found.is_real(versions.old, versions.new) }
-  proved require are_real(change.breaks, change.captures, versions)
-  claim are_real(change.breaks, change.captures, versions) and change.subject == old change.subject
+  proved require are_real(change.breaks, versions)
+  claim are_real(change.breaks, versions) and change.subject == old change.subject
 
   for found in caused_by(change, suspects, subtypes, versions) {
     if not is_shown_for_type(found, change.breaks) { change.breaks.push(found) }
@@ -78,17 +81,16 @@ fn take_blame(edit change: Change, suspects: [Suspect], subtypes: Subtypes, vers
 }
 
 // A captured call stays with the function, unless the report has enough to stand for it.
-fn show_unexplained(edit change: Change, explained: [Break], versions: Versions) {
-  proved require are_real(change.breaks, change.captures, versions)
-  claim are_real(change.breaks, change.captures, versions)
-  claim identical(change, Change { ..old change, breaks: change.breaks })
-  claim if old change.breaks.size + change.captures.size > 0 {
-    change.breaks.size + explained.size > 0
+fn show_unexplained(edit draft: Draft, explained: [Break], versions: Versions) {
+  proved require draft.is_real(versions)
+  claim draft.is_real(versions) and differ_only_in_breaks(old draft, draft)
+  claim if old draft.change.breaks.size + draft.captures.size > 0 {
+    draft.change.breaks.size + explained.size > 0
   }
 
-  for capture in change.captures {
-    if not is_captured_call_shown(capture.found, change.breaks, explained, versions) {
-      change.breaks.push(capture.found)
+  for capture in draft.captures {
+    if not is_captured_call_shown(capture.found, draft.change.breaks, explained, versions) {
+      draft.change.breaks.push(capture.found)
     }
   }
 }
@@ -154,14 +156,15 @@ pub fn heirs_of(change: Change, subtypes: Subtypes, versions: Versions) -> List<
   })
 }
 
-fn suspects_in(change: Change, subtypes: Subtypes, versions: Versions) -> List<Suspect> {
+fn suspects_in(draft: Draft, subtypes: Subtypes, versions: Versions) -> List<Suspect> {
   claim every suspect in result {
-    change.breaks.has(suspect.found) or change.captures.any(each => each.found == suspect.found)
+    draft.change.breaks.has(suspect.found)
+      or draft.captures.any(each => each.found == suspect.found)
   }
 
-  is_added = change.details is [:added | :overload_added | :requirement_added]
+  is_added = draft.change.details is [:added | :overload_added | :requirement_added]
   var suspects = List<Suspect>()
-  for found in change.breaks {
+  for found in draft.change.breaks {
     if found.problem is :written_twice(a, b) {
       for position, parameter in a.parameters {
         other = b.parameters[position].type
@@ -179,7 +182,7 @@ fn suspects_in(change: Change, subtypes: Subtypes, versions: Versions) -> List<S
     }
   }
 
-  for capture in change.captures {
+  for capture in draft.captures {
     for each in capture.conversions {
       changed = if only_wanted_has_changed(each.given, each.wanted, versions) {
         versions.names_in([each.wanted])

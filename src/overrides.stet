@@ -32,8 +32,8 @@ pub fn blame_broken_overrides(edit of_types: List<Change>, versions: Versions) {
 }
 
 fn add_broken_override(edit change: Change, places: Places, versions: Versions) {
-  proved require are_real(change.breaks, change.captures, versions)
-  claim are_real(change.breaks, change.captures, versions) and change.subject == old change.subject
+  proved require are_real(change.breaks, versions)
+  claim are_real(change.breaks, versions) and change.subject == old change.subject
 
   lost = change.lost_types()
   if lost.is_empty() or not change.breaks_for(:implementers).is_empty() { return }

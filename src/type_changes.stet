@@ -34,7 +34,7 @@ pub fn type_changes(versions: Versions, subtypes: Subtypes) -> List<Change> {
 
 // Makes a change, with a break for each piece of code that it really stops.
 fn change(name: Str, detail: Detail, attempts: [Code], versions: Versions) -> Change {
-  claim result.subject == :type and are_real(result.breaks, result.captures, versions)
+  claim result.subject == :type and are_real(result.breaks, versions)
 
   breaks = attempts.flat_map(code => breaks_in(code, versions.old, versions.new))
   Change { subject: :type, names: [name], details: [detail], breaks }
@@ -42,9 +42,7 @@ fn change(name: Str, detail: Detail, attempts: [Code], versions: Versions) -> Ch
 
 // An alias or a re-export has to stay interchangeable with what it stood for.
 fn alias_change(name: Text, meaning: Type, versions: Versions) -> Change? {
-  claim if result is some(found) {
-    found.subject == :type and are_real(found.breaks, found.captures, versions)
-  }
+  claim if result is some(found) { found.subject == :type and are_real(found.breaks, versions) }
 
   claim if versions.are_the_same() and versions.old.types.meanings.get(name) == meaning {
     result is none
