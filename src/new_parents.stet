@@ -9,17 +9,25 @@ import ./types { Type, built_like }
 import ./usage { Break, Code, breaks_in }
 import ./versions { Side, Versions }
 
-// A break that may come from one of its example's types newly converting to `wanted`, from one of
-// `names` standing for something else, or from one of `links`.
-data Suspect {
-  found: Break,
-  slot: Slot = :receiver,
-  wanted: Type? = none,
-  names: List<Text> = [],
-  links: List<Link> = [],
-}
+// The breaks that a change to a type may be to blame for, by the way that it would be.
+data Suspects { gains: List<Gain>, meanings: List<NewMeaning>, rankings: List<NewRanking> }
 
-type Slot = receiver | argument(Int)
+// It may break because one of its example's types newly converts to `wanted`.
+data Gain { found: read Break, operand: Operand, wanted: Type }
+
+// It may break because one of these names has come to stand for something else.
+data NewMeaning { found: read Break, names: List<Text> }
+
+// It may break because one of these new parents makes another overload the narrowest.
+data NewRanking { found: read Break, links: [Link] }
+
+type Operand = receiver | argument(Int)
+
+spec fn Suspects.are_real(self, versions: Versions) -> Bool {
+  (every gain in @gains { gain.found.is_real(versions.old, versions.new) })
+    and (every meaning in @meanings { meaning.found.is_real(versions.old, versions.new) })
+    and every ranking in @rankings { ranking.found.is_real(versions.old, versions.new) }
+}
 
 pub fn blame_new_parents(
   edit of_types: List<Change>,
@@ -40,7 +48,7 @@ pub fn blame_new_parents(
     (any change in of_types { change.breaks.size > 0 }) or has_a_break(drafts)
   }
 
-  suspects = drafts.flat_map(draft => suspects_in(draft, subtypes, versions))
+  suspects = Suspects.of(drafts, subtypes, versions)
   for edit change in of_types { take_blame(edit change, suspects, subtypes, versions) }
 
   explained = of_types.flat_map(change => change.breaks)
@@ -70,8 +78,8 @@ spec fn differ_only_in_breaks(was: Draft, now: Draft) -> Bool {
   identical(now, Draft { ..was, change: Change { ..was.change, breaks: now.change.breaks } })
 }
 
-fn take_blame(edit change: Change, suspects: [Suspect], subtypes: Subtypes, versions: Versions) {
-  proved require every suspect in suspects { suspect.found.is_real(versions.old, versions.new) }
+fn take_blame(edit change: Change, suspects: Suspects, subtypes: Subtypes, versions: Versions) {
+  proved require suspects.are_real(versions)
   proved require are_real(change.breaks, versions)
   claim are_real(change.breaks, versions) and change.subject == old change.subject
 
@@ -97,34 +105,34 @@ fn show_unexplained(edit draft: Draft, explained: [Break], versions: Versions) {
 
 fn caused_by(
   change: Change,
-  suspects: [Suspect],
+  suspects: Suspects,
   subtypes: Subtypes,
   versions: Versions,
 ) -> List<Break> {
-  proved require every suspect in suspects { suspect.found.is_real(versions.old, versions.new) }
+  proved require suspects.are_real(versions)
   claim every found in result { found.is_real(versions.old, versions.new) }
 
   name = change.names[0]
   parent = new_parent(change) else return []
   heirs = heirs_of(change, subtypes, versions).filter(heir => could_gain(heir, parent, versions))
   var caused = List<Break>()
-  for suspect in suspects {
-    if not suspect.is_reached_by(name, parent, versions) { continue }
-    if suspect.repeated_for(heirs, versions) is some(found) { caused.push(found) }
+  for gain in suspects.gains {
+    if not gain.is_reached_by(name, parent, versions) { continue }
+    if gain.repeated_for(heirs, versions) is some(found) { caused.push(found) }
   }
 
   if change.details is [:gained_parent(_)]
       and versions.new.types.declared_name(name) is some(heir) {
     link = Link { heir, parent }
-    for suspect in suspects {
-      if suspect.links.has(link) { caused.push(suspect.found) }
+    for ranking in suspects.rankings {
+      if ranking.links.has(link) { caused.push(ranking.found) }
     }
   }
 
   // A type that has become an alias also newly converts to its target, and its target to it.
   if change.details is [:stands_for(..)] {
-    for suspect in suspects {
-      if suspect.names.has(name) { caused.push(suspect.found) }
+    for meaning in suspects.meanings {
+      if meaning.names.has(name) { caused.push(meaning.found) }
     }
   }
 
@@ -156,54 +164,89 @@ pub fn heirs_of(change: Change, subtypes: Subtypes, versions: Versions) -> List<
   })
 }
 
-fn suspects_in(draft: Draft, subtypes: Subtypes, versions: Versions) -> List<Suspect> {
-  claim every suspect in result {
-    draft.change.breaks.has(suspect.found)
-      or draft.captures.any(each => each.found == suspect.found)
+fn Suspects.of(drafts: [Draft], subtypes: Subtypes, versions: Versions) -> Suspects {
+  from drafts
+  proved require are_all_real(drafts, versions)
+  claim result.are_real(versions)
+
+  Suspects {
+    gains: drafts.flat_map(draft => gains_in(draft, subtypes, versions)),
+    meanings: drafts.flat_map(draft => new_meanings_in(draft, versions)),
+    rankings: drafts.flat_map(draft => new_rankings_in(draft)),
   }
+}
+
+spec fn is_from(found: Break, draft: Draft) -> Bool {
+  draft.change.breaks.has(found) or any capture in draft.captures { capture.found == found }
+}
+
+// A new parent can bring an added method to its receiver, or let a captured call's argument
+// convert.
+fn gains_in(draft: Draft, subtypes: Subtypes, versions: Versions) -> List<Gain> {
+  from draft
+  claim every gain in result { is_from(gain.found, draft) }
 
   is_added = draft.change.details is [:added | :overload_added | :requirement_added]
-  var suspects = List<Suspect>()
+  var gains = List<Gain>()
   for found in draft.change.breaks {
-    if found.problem is :written_twice(a, b) {
-      for position, parameter in a.parameters {
-        other = b.parameters[position].type
-        if versions.old.types.is_same(parameter.type, other) { continue }
-        names = versions.names_in([parameter.type, other])
-        suspects.push(Suspect { found, slot: :argument(position), wanted: none, names })
-      }
-    }
-
     if not is_added or not has_receiver(found.example) { continue }
     for function in found.problem.contenders() {
       for ancestor in subtypes.old_names_of(function.scope) {
-        suspects.push(Suspect { found, slot: :receiver, wanted: :named(ancestor) })
+        gains.push(Gain { found, operand: :receiver, wanted: :named(ancestor) })
       }
     }
   }
 
   for capture in draft.captures {
     for each in capture.conversions {
-      changed = if only_wanted_has_changed(each.given, each.wanted, versions) {
+      wanted = versions.without_aliases(each.wanted)
+      gains.push(Gain { found: capture.found, operand: :argument(each.argument), wanted })
+    }
+  }
+
+  gains
+}
+
+// An alias can give two methods the same types, or change one of a captured call's conversions.
+fn new_meanings_in(draft: Draft, versions: Versions) -> List<NewMeaning> {
+  from draft
+  claim every meaning in result { is_from(meaning.found, draft) }
+
+  var meanings = List<NewMeaning>()
+  for found in draft.change.breaks {
+    :written_twice(a, b) = found.problem else continue
+    for position, parameter in a.parameters {
+      other = b.parameters[position].type
+      if versions.old.types.is_same(parameter.type, other) { continue }
+      meanings.push(NewMeaning { found, names: versions.names_in([parameter.type, other]) })
+    }
+  }
+
+  for capture in draft.captures {
+    for each in capture.conversions {
+      names = if only_wanted_has_changed(each.given, each.wanted, versions) {
         versions.names_in([each.wanted])
       } else {
         versions.names_in([each.given, each.wanted])
       }
 
-      suspects.push(Suspect {
-        found: capture.found,
-        slot: :argument(each.argument),
-        wanted: versions.without_aliases(each.wanted),
-        names: changed,
-      })
-    }
-
-    if not capture.links.is_empty() {
-      suspects.push(Suspect { found: capture.found, links: capture.links })
+      meanings.push(NewMeaning { found: capture.found, names })
     }
   }
 
-  suspects
+  meanings
+}
+
+fn new_rankings_in(draft: Draft) -> List<NewRanking> {
+  claim every ranking in result { is_from(ranking.found, draft) }
+
+  var rankings = List<NewRanking>()
+  for capture in draft.captures {
+    if capture.links.is_empty() { continue }
+    rankings.push(NewRanking { found: capture.found, links: capture.links })
+  }
+
+  rankings
 }
 
 // Whether `given` converts in both listings to what `wanted` now stands for.
@@ -217,8 +260,8 @@ fn has_receiver(code: Code) -> Bool {
 }
 
 // Whether the parent leads to the wanted type, which the type `name` didn't convert to before.
-fn Suspect.is_reached_by(self, name: Text, parent: Text, versions: Versions) -> Bool {
-  wanted = @wanted?.core() else return false
+fn Gain.is_reached_by(self, name: Text, parent: Text, versions: Versions) -> Bool {
+  wanted = @wanted.core() else return false
   ancestor = versions.new.types.meanings.get(wanted)?.core() else return false
   versions.new.types.converts(:named(parent), :named(ancestor))
     and could_gain(name, wanted, versions)
@@ -233,16 +276,15 @@ fn could_gain(name: Text, ancestor: Text, versions: Versions) -> Bool {
 
 // The example names only one of the types that it breaks for, so this tries it with others. Each
 // may break it by itself, as an optional or in a list.
-fn Suspect.repeated_for(self, heirs: [Text], versions: Versions) -> Break? {
+fn Gain.repeated_for(self, heirs: [Text], versions: Versions) -> Break? {
   claim if result is some(again) { again.is_real(versions.old, versions.new) }
 
-  wanted = try @wanted
-  shapes = [try versions.new.types.expand(wanted)]
+  shapes = [try versions.new.types.expand(@wanted)]
   for heir in heirs {
     for given in built_like(shapes, [heir]) {
-      if versions.old.types.converts(given, wanted)
-          or not versions.new.types.converts(given, wanted)
-          or only_wanted_has_changed(given, wanted, versions) {
+      if versions.old.types.converts(given, @wanted)
+          or not versions.new.types.converts(given, @wanted)
+          or only_wanted_has_changed(given, @wanted, versions) {
         continue
       }
 
@@ -255,12 +297,12 @@ fn Suspect.repeated_for(self, heirs: [Text], versions: Versions) -> Break? {
   none
 }
 
-fn Suspect.example_with(self, given: Type) -> Code {
+fn Gain.example_with(self, given: Type) -> Code {
   var code = copy @found.example
   heir = given.core() else panic("it's built from an heir")
   match edit code {
     :implementation(implementation) => implementation.parent = heir
-    :call(call) => match @slot {
+    :call(call) => match @operand {
       :receiver => call.callee.receiver = heir
       :argument(index) => call.arguments[index].type = given
     }
