@@ -6,7 +6,9 @@ import ./versions { Versions }
 
 // A type's heading names no function, so it gets an example for each that it breaks. Problems name
 // their overloads, and only an equal one is a repeat.
-pub fn is_shown_for_type(found: Break, shown: [Break]) -> Bool {
+pub fn is_shown_for_type(found: Break, shown: [Break]) -> Bool { repeats_a_problem(found, shown) }
+
+fn repeats_a_problem(found: Break, shown: [Break]) -> Bool {
   shown.any(other => other.problem == found.problem)
 }
 
@@ -65,9 +67,9 @@ fn are_alike_for_heirs(a: Problem, b: Problem) -> Bool {
   }
 }
 
-// Whether one of the examples can take a function's break's place, wherever it's listed.
-pub fn is_explained(found: Break, shown: [Break], versions: Versions) -> Bool {
-  shown.any(other => {
+// Whether one of the types' examples can take the place of a function's.
+pub fn is_explained(found: Break, of_types: [Break], versions: Versions) -> Bool {
+  of_types.any(other => {
     other.problem == found.problem and not would_hide_a_default(other, found, versions)
   })
 }
@@ -86,7 +88,7 @@ pub fn is_captured_call_shown(
   if found.shows_other_default(versions.old, versions.new) {
     shows_a_default(of_function, versions) or is_explained(found, of_types, versions)
   } else if is_swap_behind_a_gone_type(found, versions) {
-    is_explained(found, of_function, versions) or is_explained(found, of_types, versions)
+    repeats_a_problem(found, of_function) or repeats_a_problem(found, of_types)
   } else {
     breaks_callers(of_function) or breaks_callers(of_types)
   }

@@ -28,6 +28,14 @@ test "a swapped call is shown, though it's neither of its targets that takes the
   ) == ["f: f(a, int, int2)"]
 }
 
+test "a swapped call isn't left to a lost parent, if its old target took a type that's gone" {
+  kept = "  type Party  fn f(_: Party, a: Int, b: Int)"
+  expect silent_calls(
+    "type Old: Party  type A: Old  fn f(_: Old, a: Int, b: Int)" + kept,
+    "type A  fn f(_: Any, b: Int, a: Int)" + kept,
+  ) == ["f: f(a, int, int2)"]
+}
+
 const payments =
   "  fn pay(_: Person, amount: Int, fee: Int)  fn pay(_: Firm, fee: Int, amount: Int)"
 

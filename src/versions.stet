@@ -89,11 +89,10 @@ pub fn Versions.respell_function(self, function: Function) -> Function {
   respelled
 }
 
-// Whether one of a name's old overloads takes a type that was renamed or removed, which look the
-// same.
+// Whether one of a name's old overloads takes a type that the new listing has no way to spell. It
+// may have been renamed or removed, which look the same.
 pub fn Versions.takes_a_gone_type(self, callee: Callee) -> Bool {
-  @old.overloads(callee).any(was => {
-    not @new.types.knows_parameters_of(was)
-      and not @new.types.knows_parameters_of(@respell_function(was))
-  })
+  @old.overloads(callee).any(was => was.parameters.any(parameter => {
+    not @new.types.knows(parameter.type) and @surviving_name(@old_core(parameter.type)) is none
+  }))
 }
