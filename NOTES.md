@@ -41,20 +41,32 @@
   the same labels, defaults and return type. If they do, one with a body meets the other's
   requirement.
 - A listing's own overrides aren't checked against what they override. The nearest one counts.
-- Defaults aren't type-checked. `01` differs from `1`, and `-0.0` from `0.0`. A parameter's alias is
-  followed in its own listing, to see whether it's a `Float`.
+- Defaults aren't type-checked. They're printed and compared as they're spelled, except for plain
+  decimals: an optional minus, digits, and optionally a point and more digits. Zeros at the end of a
+  fraction make no difference. Nor does a point with only zeros after it, as in `1` and `1.0`, if both
+  parameters are `Float` or `Float?`, with each one's alias followed in its own listing. `01` differs
+  from `1`, and `-0.0` from `0.0`.
 
 ### What breaks
 - The old calls are those whose arguments are `none`, or variables of types that the old listing can
   spell. One that just goes to another overload is harmless.
+- A caller's code stops compiling if a type's name is gone, a conversion no longer works, a call has
+  no clear target, or its result no longer converts to the old return type.
+- Between a call's old and new targets, a parameter is followed by its name, even into another
+  overload. Two leftover parameters at the same position are the same one if either is `_`. A changed
+  default is harmless if no old call relied on it.
 - Renaming a parameter breaks callers, unless it was `_`. It doesn't break implementers.
 - Moving something without re-exporting it removes it.
-- A name that only gains a re-export, or only loses one, just has other overloads. Swapping one for
-  another is a break, even when one of the two targets includes the other.
-- A function hasn't moved if it's still declared with the same parameter types, even if its own name
-  now leads to the second function too. Nor has one that's deleted, if the old listing declared the
-  second function with either one's parameter types. In comparing those, a type whose name is gone
-  counts as the same as any whose name is new.
+- A call runs another function if its name re-exported one, and now re-exports a second in its place.
+  Wildcards and chains count too, and so does a swap in which one target includes the other. A name
+  that only gains a re-export, or only loses one, just has other overloads. It's only a move if:
+  - the name is the function's own, in either listing;
+  - the first function's own name now leads to the second, and it's no longer declared with the same
+    parameter types; or
+  - the first function's own name is gone, and the old listing didn't declare the second with either
+    one's parameter types.
+
+  In comparing parameter types, one whose name is gone counts as the same as any whose name is new.
 - Two types that become one new type are each said to stand for it, and not to have moved. If an
   implementer could have a method for each, the two now clash, and that's a break.
 
@@ -86,12 +98,12 @@
 - A type is only listed for the nearest ancestors that it lost, and not for what a remaining parent
   lost. One that has become an alias likewise only gets examples for those. If an ancestor that's
   left out breaks an implementer, each listed one that led to it is listed for implementers.
-- A lost parent or a redefined alias is listed for implementers, with one example, if it stops an
-  override from fitting. That goes for each alias and re-export that the method's type passes
-  through, and for a type that loses an ancestor by becoming an alias. It isn't listed if the
-  method's own change breaks that override anyway, or the type is no longer open. An override that
-  now fits another overload breaks if it clashes with that one's own, or leaves a required method
-  out.
+- An override may spell its types in any way that fits. If a lost parent or a redefined alias stops
+  it from fitting, the type is listed for implementers, with one example, and not each method. That
+  goes for each alias and re-export that the method's type passes through, and for a type that loses
+  an ancestor by becoming an alias. It isn't listed if the method's own change breaks that override
+  anyway, or the type is no longer open. An override that now fits another overload breaks if it
+  clashes with that one's own, or leaves a required method out.
 - A lost parent that only takes a method away is listed for callers, and the method for
   implementers. So it is when an alias comes to stand for a type with other methods.
 
@@ -117,14 +129,32 @@
 - An acceptance covers each change that has its heading, if several read the same. Its notes go
   with just those that have a break of its kind. One for a harmless change is unused.
 - Each copy of a repeated acceptance gives its own notes, or is listed as unused by its own line.
-- Under ACCEPTED, callers' examples keep the order that they had, whether or not they're silent.
+- Accepted examples are shown under their change's heading and notes. Callers' examples keep the
+  order that they had, whether or not they're silent. A change counts as accepted once all its breaks
+  are.
 - A note is indented by spaces or tabs, and may start with `#`. Blank lines and comments don't part
-  it from its acceptance. A mistake in the file is placed at the start of its line.
+  it from its acceptance. Spaces, tabs and a carriage return at a line's end are ignored.
+- An unknown kind, a missing heading, or a note before any acceptance is refused. The mistake is
+  placed at the start of its line.
+- `--unaccepted` exits as the report would, and also works without `--accept`.
 - Only the last `--accept` on a command line is read.
 
 ### Internal names
-- With `--public`, a change stays if any of its names is public, even if its examples spell internal
-  ones. So does a move to a public name, since that name isn't also listed as added.
+- A parameter's name is never internal. Making a public function internal removes it, and a mistake
+  in an internal declaration is still refused.
+- A change that `--public` leaves out isn't in the totals, and `--unaccepted` prints no line for it.
+  An acceptance that matches nothing else is unused. The changes that stay keep their headings,
+  examples and order.
+- A break with only internal names stays in these cases:
+  - An internal alias is redefined so that a public function may take less, or return more. Any new
+    meaning counts if implementers can override the method, or overloads compete for the parameter.
+  - An internal type loses or gains a parent, and that reaches a public heir or function.
+  - Implementers of a public type have to write an internal method, or had to.
+  - A method such as `_Conn.close` breaks its callers, and a public function returns a `_Conn`.
+  - An internal type is removed, and a public function that had it still has several overloads, unless
+    the overload that had it is itself listed as breaking callers.
+- A change stays if any of its names is public, even if its examples spell internal ones. So does a
+  move to a public name, since that name isn't also listed as added.
 - A change to a type that a public name stands for stays too, even if it's harmless, unless it only
   adds or removes an internal name. Any other harmless change with only internal names is left out,
   even a new parent that public heirs get.

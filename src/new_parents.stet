@@ -180,8 +180,7 @@ spec fn is_from(found: Break, draft: Draft) -> Bool {
   draft.change.breaks.has(found) or any capture in draft.captures { capture.found == found }
 }
 
-// A new parent can bring an added method to its receiver, or let a captured call's argument
-// convert.
+// A new parent can bring an added method to its receiver, or let an argument convert.
 fn gains_in(draft: Draft, subtypes: Subtypes, versions: Versions) -> List<Gain> {
   from draft
   claim every gain in result { is_from(gain.found, draft) }

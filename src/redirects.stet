@@ -48,8 +48,7 @@ pub fn may_be_redirected(
 ) -> Bool {
   (name, first) = (callee.name, was.full_name())
 
-  // Only a re-export can be pointed elsewhere. A method isn't one, and nor is a function's own
-  // name.
+  // Only a re-export can be pointed elsewhere. A method or a function's own name isn't one.
   if callee.receiver is not none or first == second or name == first or name == second {
     return false
   }

@@ -75,8 +75,7 @@ pub fn is_explained(found: Break, of_types: [Break], versions: Versions) -> Bool
 }
 
 // A call that only the types break is left to them, so any break of callers stands for it. But two
-// kinds of silent break have to be shown themselves, since an acceptance of that one would hide
-// them.
+// kinds of silent break have to be shown themselves, or a `callers` line would let them through.
 pub fn is_captured_call_shown(
   found: Break,
   of_function: [Break],
@@ -102,15 +101,15 @@ fn is_swap_behind_a_gone_type(found: Break, versions: Versions) -> Bool {
 
 fn breaks_callers(shown: [Break]) -> Bool { shown.any(found => found.audience() == :callers) }
 
-// A function has to show one call that gets another default, if it has any. Which one doesn't
-// matter.
+// A function has to show one call that gets another default, if it has any, and any will do.
 pub fn shows_a_default(shown: [Break], versions: Versions) -> Bool {
   shown.any(found => found.shows_other_default(versions.old, versions.new))
 }
 
-// So such a call only gives way to one that gets another default too, whatever problem it's shown
-// for. A type or an overload needn't ask this as it gathers examples. A call that a type turns down
-// stays with its function, and a search of its own makes up for one that an overload does.
+// A call that gets another default only gives way to one that does too, whatever problem it's shown
+// for. A type or an overload needn't ask this as it gathers examples. If a type turns the call
+// down, it stays with its function, and if an overload does, the search for hidden defaults finds
+// one.
 fn would_hide_a_default(shown: Break, found: Break, versions: Versions) -> Bool {
   found.shows_other_default(versions.old, versions.new)
     and not shown.shows_other_default(versions.old, versions.new)

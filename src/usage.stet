@@ -300,7 +300,7 @@ spec fn redirects(
     and is_redirected(callee, was, now, old_api, new_api)
 }
 
-// README.md's rule for when the parameter at `a` in one target is the one at `b` in the other.
+// NOTES.md's rule for when the parameter at `a` in one target is the one at `b` in the other.
 spec fn is_same_parameter(was: Function, a: Int, now: Function, b: Int) -> Bool {
   match (was.parameters[a].label, now.parameters[b].label) {
     (some(name), some(other)) => name == other
